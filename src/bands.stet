@@ -19,6 +19,8 @@ pub table Band | start: Days | end: Days | label: Str {
   older        | 2191        | max_days  | "6y+"
 }
 
+pub const count = Band.all.size
+
 pub fn Band.holds(self, age: Int) -> Bool { @start <= age < @end }
 
 // No day falls in two bands, and none falls between them.

@@ -1,0 +1,75 @@
+// The whole fleet, grouped by batch and hall.
+import arrays
+import time { DayNumber }
+import ./bands { Band }
+import ./group { Group, Tally }
+import ./service { Dates }
+
+// The fleet as it stood at the end of the day `as_of`.
+pub type Fleet {
+  pub readonly as_of: DayNumber,
+  pub readonly installed_later: Int = 0,       // These drives are left out.
+  pub readonly failed_after_removal: Int = 0,  // These count as retired.
+  by_batch_and_hall: Map<Text, Map<Text, Group>> = Map(),
+}
+
+pub fn Fleet.new(as_of: DayNumber) -> Fleet { Fleet { as_of } }
+
+pub fn Fleet.add(edit self, batch: Str, hall: Str, dates: Dates) {
+  require dates.are_in_order()
+
+  drive = dates.service(@as_of) else {
+    @installed_later += 1
+    return
+  }
+
+  if drive.status is :retired and dates.failed is some(day) and day <= @as_of {
+    @failed_after_removal += 1
+  }
+
+  @by_batch_and_hall.get_or_insert(batch, Map()).get_or_insert(hall, Group.new()).add(drive)
+}
+
+// The totals of one batch in one hall. `hall` is a position in the list of halls.
+pub data Cell { hall: Size, drives: Int, running: Int, by_band: [Tally; bands.count] }
+
+pub data Batch { name: Text, cells: List<Cell> }
+
+// Halls, batches and each batch's cells are sorted by name, so the order of the input doesn't show.
+pub data Totals { halls: List<Text>, batches: List<Batch> }
+
+pub fn Cell.total(self) -> Tally {
+  var total = Tally {}
+  for tally in @by_band { total.add(tally) }
+  total
+}
+
+fn cell_of(hall: Size, drives: Group) -> Cell {
+  Cell {
+    hall,
+    drives: drives.size(),
+    running: drives.running.size,
+    by_band: arrays.map(Band.all, band => drives.tally(band)),
+  }
+}
+
+pub fn Fleet.totals(self) -> Totals {
+  var hall_names = Set<Text>()
+  for _, by_hall in @by_batch_and_hall {
+    for hall, _ in by_hall { hall_names.add(hall) }
+  }
+
+  halls = hall_names.keys().sorted()
+  var batches = List<Batch>()
+  for name, by_hall in @by_batch_and_hall {
+    var cells = by_hall.map((hall, drives) => {
+      cell_of(halls.partition_point(other => other < hall), drives)
+    })
+
+    cells.sort_by(cell => cell.hall)
+    batches.push(Batch { name, cells })
+  }
+
+  batches.sort_by(batch => batch.name[..])
+  Totals { halls, batches }
+}

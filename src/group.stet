@@ -1,0 +1,68 @@
+// The drives of one batch in one hall, and their totals by age band.
+import ./bands { Band, Days }
+import ./service { Service }
+import ./sums { overlap }
+
+// Drive-days of service, and the failures that happened on those days.
+pub data Tally { days: Int = 0, failures: Int = 0 }
+
+pub fn Tally.add(edit self, other: Tally) {
+  @days += other.days
+  @failures += other.failures
+}
+
+// Each list has lengths of service, packed for the vector sums.
+pub type Group {
+  pub readonly running: List<Days> = [],
+  pub readonly retired: List<Days> = [],
+  pub readonly failed: List<Days> = [],
+}
+
+pub fn Group.new() -> Group { Group {} }
+
+pub fn Group.size(self) -> Int { @running.size + @retired.size + @failed.size }
+
+spec fn Group.lengths(self) -> [Days] { @running + @retired + @failed }
+
+spec fn Group.days_in(self, band: Band) -> Int {
+  @lengths().sum(length => overlap(length, band.start, band.end))
+}
+
+spec fn Group.failures_in(self, band: Band) -> Int {
+  @failed.count(length => band.start <= length - 1 < band.end)
+}
+
+pub fn Group.add(edit self, drive: Service) {
+  // A drive adds its own days, and adds a failure only if it failed, in the band of its last day.
+  claim every band: Band {
+    @days_in(band) == (old self).days_in(band) + overlap(drive.days, band.start, band.end)
+  }
+
+  claim every band: Band {
+    @failures_in(band)
+      == (old self).failures_in(band) + Int(drive.status is :failed and band.holds(drive.days - 1))
+  }
+
+  match drive.status {
+    :running => @running.push(drive.days)
+    :retired => @retired.push(drive.days)
+    :failed => @failed.push(drive.days)
+  }
+}
+
+pub fn Group.tally(self, band: Band) -> Tally {
+  claim result.days == @days_in(band)
+  claim result.failures == @failures_in(band)
+
+  Tally {
+    days: sums.days_between(@running, band.start, band.end)
+      + sums.days_between(@retired, band.start, band.end)
+      + sums.days_between(@failed, band.start, band.end),
+    failures: sums.endings_between(@failed, band.start, band.end),
+  }
+}
+
+// A drive's days in all the bands add up to its service: none is lost, and none is counted twice.
+claim every length: Days {
+  Band.all.sum(band => overlap(length, band.start, band.end)) == length
+}
