@@ -1,0 +1,62 @@
+import ./group { Tally }
+
+const header = "serial,batch,hall,installed,removed,failed\n"
+
+// Day 30 is 1970-01-31.
+fn totals_of(input: [u8]) -> fleet.Totals { read_fleet(input, 30).totals() }
+
+fn refusal(input: [u8]) -> Text {
+  _ = totals_of(input) catch e { return e.message() }
+  "accepted"
+}
+
+test "columns are found by name, whatever the quoting, spacing and line endings" {
+  plain = totals_of(header + "s1,A,H,1970-01-01,,1970-01-10\ns2,A,H,1970-01-22,,\n")
+  expect plain.batches[0].cells[0].total() == Tally { days: 20, failures: 1 }
+  expect plain == totals_of(
+    "\u{feff}failed, hall,note,batch,serial,removed,installed\r\n"
+      + "1970-01-10 ,H,\"a,\nb\",\"A\",s1,,1970-01-01\r\n\r\n ,H ,, A,s2,\"\",1970-01-22"
+  )
+}
+
+table Damaged | row: Str                       | reason: Str {
+  no_serial   | ",A,H,1970-01-01,,"            | "serial is empty"
+  no_batch    | "s2, ,H,1970-01-01,,"          | "batch is empty"
+  no_hall     | "s2,A,,1970-01-01,,"           | "hall is empty"
+  no_start    | "s2,A,H,,,"                    | "installed is empty"
+  no_such_day | "s2,A,H,1970-02-29,,"          | "installed isn't a date of the form YYYY-MM-DD"
+  bad_removed | "s2,A,H,1970-01-01,NULL,"      | "removed isn't a date of the form YYYY-MM-DD"
+  cut_short   | "s2,A,H,1970-01-01,,1970-01-1" | "failed isn't a date of the form YYYY-MM-DD"
+  repeated    | " s1,B,J,1999-01-01,,"         | "the same serial is on line 2"
+}
+
+test "a damaged row is refused, with its line" {
+  damaged = each(Damaged.all)
+  expect refusal("{header}s1,A,H,1970-01-01,,\n{damaged.row}\n") == "line 3: {damaged.reason}"
+}
+
+test "dates out of order are refused, even after the report's date" {
+  dates = each("1970-01-02,1970-01-01,", "1970-01-02,,1970-01-01", "1999-01-02,,1999-01-01")
+  expect totals_of("{header}s,A,H,{dates}") fails BadRecord {
+    line: 2,
+    problem: :ends_before_installed,
+  }
+}
+
+test "a file that isn't the right CSV is refused" {
+  expect refusal("") == "line 1: the header has no column called serial"
+  expect refusal("serial,batch,hall,installed,removed\n")
+    == "line 1: the header has no column called failed"
+  expect totals_of(header + each("s,A,H,1970-01-01,", "s,A,H,1970-01-01,,,")) fails BadRecord {
+    line: 2,
+    problem: :bad_csv(:wrong_cell_count),
+  }
+
+  expect totals_of(header + "\"s,A,H,1970-01-01,,\n") fails BadRecord {
+    line: 2,
+    problem: :bad_csv(:unclosed_quote),
+  }
+
+  expect refusal(concat([header, "s,A", [u8(0xff)], ",H,1970-01-01,,"]))
+    == "line 2: the text isn't UTF-8"
+}
