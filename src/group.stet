@@ -4,7 +4,7 @@ import ./service { Service }
 import ./sums { overlap }
 
 // Drive-days of service, and the failures that happened on those days.
-pub data Tally { days: Int = 0, failures: Int = 0 }
+pub data Tally { days: Size = 0, failures: Size = 0 }
 
 pub fn Tally.add(edit self, other: Tally) {
   @days += other.days
