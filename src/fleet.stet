@@ -33,7 +33,9 @@ pub fn Fleet.add(edit self, batch: Str, hall: Str, dates: Dates) {
 // The totals of one batch in one hall. `hall` is a position in the list of halls.
 pub data Cell { hall: Size, drives: Int, running: Int, by_band: [Tally; bands.count] }
 
+// A batch has one cell for each of its halls. With two, it could be compared with itself.
 pub data Batch { name: Text, cells: List<Cell> }
+  where every i in 1..cells.size { cells[i - 1].hall < cells[i].hall }
 
 // Halls, batches and each batch's cells are sorted by name, so the order of the input doesn't show.
 pub data Totals { halls: List<Text>, batches: List<Batch> }

@@ -1,6 +1,6 @@
 // Sets each batch beside similar drives of other batches, and decides whether to blame it.
 import ./bands
-import ./fleet { Batch, Totals }
+import ./fleet { Batch, Cell, Totals }
 import ./group { Tally }
 import ./odds { Fit, Matchup }
 
@@ -40,23 +40,98 @@ fn judge(matchups: [Matchup], batch_count: Int) -> Assessment {
 
 type ByBand = [Tally; bands.count]
 
+// The drive-days that these cells have in one hall and band.
+spec fn days_in(cells: [Cell], hall: Int, band: Int) -> Int {
+  require 0 <= band < bands.count
+
+  cells.sum(cell => if cell.hall == hall { cell.by_band[band].days } else { 0 })
+}
+
+spec fn all_days_in(batches: [Batch], hall: Int, band: Int) -> Int {
+  require 0 <= band < bands.count
+
+  batches.sum(batch => days_in(batch.cells, hall, band))
+}
+
+// Whether another batch has served in one of this batch's halls, at an age that this one did there.
+spec fn has_peers(batches: [Batch], at: Int) -> Bool {
+  require 0 <= at < batches.size
+
+  any cell in batches[at].cells {
+    any band in 0..bands.count {
+      cell.by_band[band].days > 0
+        and all_days_in(batches[..at], cell.hall, band)
+            + all_days_in(batches[at + 1..], cell.hall, band)
+          > 0
+    }
+  }
+}
+
+fn add_cell(edit pooled: [ByBand], cell: Cell) {
+  claim every hall in 0..pooled.size {
+    every band in 0..bands.count {
+      pooled[hall][band].days
+        == (old pooled)[hall][band].days
+          + if cell.hall == hall { cell.by_band[band].days } else { 0 }
+    }
+  }
+
+  for band, tally in cell.by_band { pooled[cell.hall][band].add(tally) }
+}
+
 // Adds up all the batches, for each hall.
 fn pool(totals: Totals) -> List<ByBand> {
+  claim every hall in 0..result.size {
+    every band in 0..bands.count {
+      result[hall][band].days == all_days_in(totals.batches, hall, band)
+    }
+  }
+
   var pooled = List<ByBand>.filled(totals.halls.size, [Tally {}; bands.count])
-  for batch in totals.batches {
-    for cell in batch.cells {
-      for band, tally in cell.by_band { pooled[cell.hall][band].add(tally) }
+  for i, batch in totals.batches {
+    invariant every hall in 0..pooled.size {
+      every band in 0..bands.count {
+        pooled[hall][band].days == all_days_in(totals.batches[..i], hall, band)
+      }
+    }
+
+    for j, cell in batch.cells {
+      invariant every hall in 0..pooled.size {
+        every band in 0..bands.count {
+          pooled[hall][band].days
+            == all_days_in(totals.batches[..i], hall, band) + days_in(batch.cells[..j], hall, band)
+        }
+      }
+
+      add_cell(edit pooled, cell)
     }
   }
 
   pooled
 }
 
+// Whether the cell has some, but not all, of its hall's service in a band.
+spec fn is_shared(cell: Cell, pooled: [ByBand]) -> Bool {
+  cell.hall < pooled.size
+    and any band in 0..bands.count { 0 < cell.by_band[band].days < pooled[cell.hall][band].days }
+}
+
 fn matchups_of(batch: Batch, pooled: [ByBand]) -> List<Matchup> {
+  claim every cell in batch.cells { cell.hall < pooled.size }
+  claim (result.size > 0) == any cell in batch.cells { is_shared(cell, pooled) }
+
   var matchups = List<Matchup>()
-  for cell in batch.cells {
+  for i, cell in batch.cells {
+    invariant every done in batch.cells[..i] { done.hall < pooled.size }
+    invariant (matchups.size > 0) == any done in batch.cells[..i] { is_shared(done, pooled) }
+
+    in_hall = pooled[cell.hall]
+    spec before = matchups.size
     for band, own in cell.by_band {
-      all = pooled[cell.hall][band]
+      invariant (matchups.size > 0)
+        == (before > 0 or any done in 0..band { 0 < cell.by_band[done].days < in_hall[done].days })
+
+      all = in_hall[band]
       peers = Tally { days: all.days - own.days, failures: all.failures - own.failures }
       if own.days > 0 and peers.days > 0 { matchups.push(Matchup { own, peers }) }
     }
@@ -65,8 +140,61 @@ fn matchups_of(batch: Batch, pooled: [ByBand]) -> List<Matchup> {
   matchups
 }
 
+proof fn one_cell_per_hall(cells: [Cell], at: Int, band: Int) {
+  require 0 <= at < cells.size, 0 <= band < bands.count
+  require every i in 1..cells.size { cells[i - 1].hall < cells[i].hall }
+  claim days_in(cells, cells[at].hall, band) == cells[at].by_band[band].days
+
+  prove every i in at + 1..cells.size { cells[at].hall < cells[i].hall }
+  prove every i in 1..at + 1 { cells[at - i].hall < cells[at].hall }
+  prove days_in(cells[..at], cells[at].hall, band) == 0
+  prove days_in(cells[at + 1..], cells[at].hall, band) == 0
+}
+
+// What's left of a hall's days, once a cell's are taken away, belongs to other batches.
+proof fn pooled_days(batches: [Batch], at: Int, cell_at: Int, band: Int) {
+  require 0 <= at < batches.size, 0 <= cell_at < batches[at].cells.size, 0 <= band < bands.count
+
+  spec cell = batches[at].cells[cell_at]
+  claim all_days_in(batches, cell.hall, band)
+    == cell.by_band[band].days
+      + all_days_in(batches[..at], cell.hall, band)
+      + all_days_in(batches[at + 1..], cell.hall, band)
+
+  one_cell_per_hall(batches[at].cells, cell_at, band)
+}
+
 // Returns an assessment for each of `totals.batches`.
 pub fn assess(totals: Totals) -> List<Assessment> {
+  claim result.size == totals.batches.size
+  claim every at in 0..result.size {
+    (result[at].verdict is :unassessable) == not has_peers(totals.batches, at)
+  }
+
   pooled = pool(totals)
-  totals.batches.map(batch => judge(matchups_of(batch, pooled), totals.batches.size))
+  var assessments = List<Assessment>()
+  for at, batch in totals.batches {
+    invariant assessments.size == at
+    invariant every done in 0..at {
+      (assessments[done].verdict is :unassessable) == not has_peers(totals.batches, done)
+    }
+
+    matchups = matchups_of(batch, pooled)
+    prove (matchups.size > 0) == has_peers(totals.batches, at) by {
+      prove every i in 0..batch.cells.size {
+        every band in 0..bands.count {
+          pooled[batch.cells[i].hall][band].days
+            == batch.cells[i].by_band[band].days
+              + all_days_in(totals.batches[..at], batch.cells[i].hall, band)
+              + all_days_in(totals.batches[at + 1..], batch.cells[i].hall, band)
+        }
+      } by {
+        pooled_days(totals.batches, at, i, band)
+      }
+    }
+
+    assessments.push(judge(matchups, totals.batches.size))
+  }
+
+  assessments
 }
