@@ -31,7 +31,13 @@ pub fn Fleet.add(edit self, batch: Str, hall: Str, dates: Dates) {
 }
 
 // The totals of one batch in one hall. `hall` is a position in the list of halls.
-pub data Cell { hall: Size, drives: Int, running: Int, by_band: [Tally; bands.count] }
+pub data Cell {
+  hall: Size,
+  drives: Int,
+  running: Int,
+  by_band: [Tally; bands.count],
+  days_ahead: [Int; bands.count],
+}
 
 // A batch has one cell for each of its halls. With two, it could be compared with itself.
 pub data Batch { name: Text, cells: List<Cell> }
@@ -46,12 +52,24 @@ pub fn Cell.total(self) -> Tally {
   total
 }
 
+pub fn Totals.by_band(self) -> [Tally; bands.count] {
+  var by_band = [Tally {}; bands.count]
+  for batch in @batches {
+    for cell in batch.cells {
+      for band, tally in cell.by_band { by_band[band].add(tally) }
+    }
+  }
+
+  by_band
+}
+
 fn cell_of(hall: Size, drives: Group) -> Cell {
   Cell {
     hall,
     drives: drives.size(),
     running: drives.running.size,
     by_band: arrays.map(Band.all, band => drives.tally(band)),
+    days_ahead: arrays.map(Band.all, band => drives.days_ahead(band)),
   }
 }
 

@@ -62,6 +62,22 @@ pub fn Group.tally(self, band: Band) -> Tally {
   }
 }
 
+pub const quarter_days = 91
+
+// Returns the days that the running drives will serve in this band next quarter, if none leaves.
+pub fn Group.days_ahead(self, band: Band) -> Int {
+  claim result
+    == @running.sum(length => overlap(length + quarter_days, band.start, band.end))
+      - @running.sum(length => overlap(length, band.start, band.end))
+
+  // Moving the band earlier is the same as making every drive older. Every drive has lived through
+  // the part that this moves below age 0.
+  below_zero = max(quarter_days - band.start, 0)
+  (start, end) = (band.start - quarter_days + below_zero, band.end - quarter_days)
+  by_then = sums.days_between(@running, start, end) + @running.size * below_zero
+  by_then - sums.days_between(@running, band.start, band.end)
+}
+
 // A drive's days in all the bands add up to its service: none is lost, and none is counted twice.
 claim every length: Days {
   Band.all.sum(band => overlap(length, band.start, band.end)) == length

@@ -1,0 +1,65 @@
+import ./fleets { Lot, totals_of }
+
+fn forecast(lots: [Lot]) -> List<F64> {
+  expected_failures(totals_of(lots)) else panic("the lots have failures")
+}
+
+const lot = Lot { batch: "a", hall: "cool", days: 500, drives: 10_000 }
+
+test "next quarter's days are split between the bands that a drive passes through" {
+  totals = totals_of([
+    Lot { ..lot, days: each(1, 90, 91, 300, 2190, 5000), drives: 3, failures: 1, retired: 1 },
+  ])
+  cell = totals.batches[0].cells[0]
+  age = cell.total().days / 3
+  for at, band in bands.Band.all {
+    expect cell.days_ahead[at]
+      == List.filled_by(91, day => age + day).count(next => band.holds(next))
+  }
+}
+
+test "running drives are forecast at their age's rate" {
+  // 1,000 failures in 1,350,000 days of the second year, and 9,000 drives with 91 days to go.
+  expect forecast([Lot { ..lot, failures: 1000 }])[0].is_near(606.7, 6.0)
+}
+
+test "drives that are about to reach a worse age need more spares" {
+  history = Lot { ..lot, days: 800, failures: 2000, retired: 8000 }
+  young = forecast([history, Lot { ..lot, days: 500, drives: 100 }])[0]
+  aging = forecast([history, Lot { ..lot, days: 729, drives: 100 }])[0]
+  expect young < 0.1 and 24.0 < aging < 27.0
+}
+
+test "an age that no drive has reached takes the rate of the one before" {
+  // 1,000 failures in 3,650,000 days of the second year.
+  expect forecast([Lot { ..lot, days: 730, failures: 1000 }])[0].is_near(224.4, 3.0)
+}
+
+test "a hot hall needs more spares, and an empty one needs none" {
+  [cool, empty, hot] = forecast([
+    Lot { ..lot, failures: 200, retired: 400 },
+    Lot { ..lot, hall: "empty", failures: 400, retired: 9600 },
+    Lot { ..lot, hall: "hot", failures: 600 },
+  ]) else panic("there are three halls")
+  expect empty == 0.0 and (hot / cool).is_near(3.0, 0.05)
+}
+
+test "a poor batch needs fewer spares once it's retired" {
+  good = Lot { ..lot, failures: 100, retired: 800 }
+  poor = Lot { ..lot, batch: "b", failures: 900 }
+  without_good = forecast([Lot { ..good, retired: 9900 }, poor])[0]
+  without_poor = forecast([good, Lot { ..poor, retired: 9100 }])[0]
+  expect (without_good / without_poor).is_near(9.0, 0.3)
+}
+
+test "one drive that's dead on arrival doesn't set a new hall's rate" {
+  new_hall = Lot { ..lot, batch: "b", hall: "new", days: 1, drives: 100, failures: 1 }
+  expect forecast([Lot { ..lot, days: 91, failures: 100 }, new_hall])[1] < 2.0
+}
+
+test "there's no estimate without a failure" { expect expected_failures(totals_of([lot])) is none }
+
+test "spares are the Poisson distribution's 95th percentile" {
+  expect [0.0, 0.05, 0.06, 1.0, 10.0, 100.0, 1000.0, 1e6].map(mean => to_stock(mean))
+    == [0, 0, 1, 3, 15, 117, 1052, 1_001_645]
+}
