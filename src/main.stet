@@ -9,6 +9,7 @@ import ./report
 data Options {
   file: cli.FileOrDash,  // CSV with the columns serial, batch, hall, installed, removed and failed
   as_of: Date,           // the last day that the records cover, as YYYY-MM-DD
+  totals: Bool,          // print only the exact totals by batch, hall and age, as CSV
 }
 
 Options is cli.Cli { file as "FILE", as_of as "--as-of DATE" }
@@ -24,7 +25,12 @@ fn main() -> u8 {
     return stop(1, e.message())
   }
 
-  output = report.totals_csv(drives.totals())
+  output = if options.totals {
+    report.totals_csv(drives.totals())
+  } else {
+    report.summary_text(drives)
+  }
+
   io.with_stdout(add => add(output)) catch e { return stop(3, "the output is incomplete: {e}") }
   0
 }

@@ -23,8 +23,9 @@ test "totals come from a file or from standard input" with scenarios {
 
     """
   with_tool(() => {
-    expect run_command("fleet.csv --as-of 2026-12-31") == CommandResult { stdout }
-    expect run_command("- --as-of 2026-12-31", input: small_fleet) == CommandResult { stdout }
+    expect run_command("fleet.csv --as-of 2026-12-31 --totals") == CommandResult { stdout }
+    expect run_command("- --as-of 2026-12-31 --totals", input: small_fleet)
+      == CommandResult { stdout }
   })
 }
 
@@ -40,5 +41,67 @@ test "a bad record exits with 1, and a bad command line with 2" with scenarios {
       == CommandResult { exit_code: 2, stderr: "fleet-rates: \"x\": no such file or folder\n" }
     expect run_command("fleet.csv").exit_code == 2
     expect run_command("fleet.csv --as-of 2026-02-30").exit_code == 2
+  })
+}
+
+// Each batch has 100 drives that served for a year, of which some failed on the last day.
+fn year_of(batch: Str, hall: Str, failures: Int) -> Text {
+  rows = List.filled_by(100, n => {
+    "{batch}{n},{batch},{hall},2026-01-01,,{if n < failures { "2026-12-31" } else { "" }}\n"
+  })
+
+  rows.join("")
+}
+
+const header = "serial,batch,hall,installed,removed,failed\n"
+
+test "the report names the poor batch, and not the one with no peers" with scenarios {
+  input =
+    header + year_of("alone", "lab", 90) + year_of("fine", "east", 4) + year_of("poor", "east", 32)
+  stdout = """
+    As of 2026-12-31: 3 batches, 1 poor, 1 unassessable.
+
+    batch  verdict       drives  running  drive-days  failures  per year  compared  observed  expected  ratio
+    poor   POOR             100       68      36,500        32    32.02%      100%        32       4.0   8.00
+    fine   not flagged      100       96      36,500         4     4.00%      100%         4      32.0   0.13
+    alone  unassessable     100       10      36,500        90    90.06%        0%         -         -      -
+
+    hall       drives  running  drive-days  failures  per year  next quarter  spares
+    east          200      164      73,000        36    18.01%           8.6      14
+    lab           100       10      36,500        90    90.06%           2.9       6
+    all halls     300      174     109,500       126    42.03%          11.5      17
+
+    age    drive-days  failures  per year
+    0-3m       27,300         0     0.00%
+    3m-1y      82,200       126    55.99%
+
+    """
+  with_tool(() => {
+    expect run_command("- --as-of 2026-12-31", input: input) == CommandResult { stdout }
+  })
+}
+
+test "the report says what it left out" with scenarios {
+  with_tool(() => {
+    expect run_command("fleet.csv --as-of 2026-12-31").stdout.ends_with("""
+
+      Left out: 1 drive installed later.
+      Counted as retired: 1 drive with a failure dated after removal.
+
+      """)
+    expect run_command("- --as-of 2026-12-31", input: header).stdout == """
+      As of 2026-12-31: 0 batches, 0 poor, 0 unassessable.
+
+      Spares can't be estimated until a drive has failed.
+
+      """
+  })
+}
+
+test "a name can't send control characters to the terminal" with scenarios {
+  input = header + "s,\"a\u{1b}[2J\nb\",h\u{7},2026-01-01,,"
+  with_tool(() => {
+    stdout = run_command("- --as-of 2026-12-31", input: input).stdout
+    expect stdout.contains("a\u{fffd}[2J\u{fffd}b") and stdout.contains("h\u{fffd}")
   })
 }
