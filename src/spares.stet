@@ -1,7 +1,7 @@
 // Estimates next quarter's failures, and the spares that will cover them. A drive's daily rate is
 // its age band's rate, times a factor for its hall, times a factor for its batch.
 import ./bands
-import ./fleet { Cell, Totals }
+import ./fleet { Totals }
 
 // How sure a stock of spares is to last the quarter.
 const coverage = 0.95
@@ -10,68 +10,113 @@ const coverage = 0.95
 // unlucky drive in a new hall or batch doesn't set the rate for thousands.
 const prior_failures = 3.0
 
-fn factor(observed: Int, expected: F64) -> F64 {
-  (F64(observed) + prior_failures) / (expected + prior_failures)
+data Record { observed: Int = 0, expected: F64 = 0.0 }
+
+// Turns each hall's or batch's record into a factor. They're scaled to average 1 over the fleet's
+// service, so that one with a short record stays close to the typical drive.
+fn factors(records: [Record]) -> List<F64> {
+  raw = records.map(
+    record => (F64(record.observed) + prior_failures) / (record.expected + prior_failures)
+  )
+  var weighted = 0.0
+  for at, record in records { weighted += raw[at] * record.expected }
+  average = weighted / records.sum(record => record.expected)
+  raw.map(factor => factor / average)
 }
 
-// Failures per drive-day, in each band.
-type Rates = [F64; bands.count]
+// Old batches and hot halls overlap, so each part of the model is fitted in turn with the others
+// held still, this many times over.
+const fitting_rounds = 30
+
+// `by_age` is in failures per drive-day. The other two are factors.
+data Model { by_age: [F64; bands.count], by_hall: List<F64>, by_batch: List<F64> }
+
+// The failures that these days of service would bring, before the hall's and batch's factors.
+fn Model.failures_by_age(self, days_in: fn(Int) -> Int) -> F64 {
+  var failures = 0.0
+  for band, rate in @by_age { failures += rate * F64(days_in(band)) }
+  failures
+}
 
 // Each band starts from the one before it, which also gives a rate to ages that no drive has
-// reached. Returns none if there's no failure to estimate from.
-fn rates_by_age(totals: Totals) -> Rates? {
+// reached.
+fn Model.fit_ages(edit self, totals: Totals, fleet_rate: F64) {
+  var failures = [0; bands.count], days = [0.0; bands.count]
+  for at, batch in totals.batches {
+    for cell in batch.cells {
+      for band, tally in cell.by_band {
+        failures[band] += tally.failures
+        days[band] += @by_batch[at] * @by_hall[cell.hall] * F64(tally.days)
+      }
+    }
+  }
+
+  // This weight is fixed, or a band with no failures would outweigh the next one's own record.
+  prior_days = prior_failures / fleet_rate
+  var rate = fleet_rate
+  for band in 0..bands.count {
+    rate = (F64(failures[band]) + rate * prior_days) / (days[band] + prior_days)
+    @by_age[band] = rate
+  }
+}
+
+fn Model.fit_halls(edit self, totals: Totals) {
+  var records = List.filled(totals.halls.size, Record {})
+  for at, batch in totals.batches {
+    for cell in batch.cells {
+      edit record = records[cell.hall]
+      record.observed += cell.total().failures
+      record.expected += @by_batch[at] * @failures_by_age(band => cell.by_band[band].days)
+    }
+  }
+
+  @by_hall = factors(records)
+}
+
+fn Model.fit_batches(edit self, totals: Totals) {
+  var records = List.filled(totals.batches.size, Record {})
+  for at, batch in totals.batches {
+    for cell in batch.cells {
+      edit record = records[at]
+      record.observed += cell.total().failures
+      record.expected += @by_hall[cell.hall] * @failures_by_age(band => cell.by_band[band].days)
+    }
+  }
+
+  @by_batch = factors(records)
+}
+
+// Returns none if there's no failure to estimate from.
+fn Model.fit(totals: Totals) -> Model? {
   by_band = totals.by_band()
   failures = by_band.sum(tally => tally.failures)
   if failures == 0 { return none }
 
-  var rate = F64(failures) / F64(by_band.sum(tally => tally.days)), rates = [0.0; bands.count]
-
-  // This weight is fixed, or a band with no failures would outweigh the next one's own record.
-  prior_days = prior_failures / rate
-  for band, tally in by_band {
-    rate = (F64(tally.failures) + rate * prior_days) / (F64(tally.days) + prior_days)
-    rates[band] = rate
+  fleet_rate = F64(failures) / F64(by_band.sum(tally => tally.days))
+  var model = Model {
+    by_age: [fleet_rate; bands.count],
+    by_hall: List.filled(totals.halls.size, 1.0),
+    by_batch: List.filled(totals.batches.size, 1.0),
   }
 
-  rates
-}
-
-fn failures_at(rates: Rates, days_in: fn(Int) -> Int) -> F64 {
-  var failures = 0.0
-  for band, rate in rates { failures += rate * F64(days_in(band)) }
-  failures
-}
-
-fn expected_so_far(cell: Cell, rates: Rates) -> F64 {
-  failures_at(rates, band => cell.by_band[band].days)
-}
-
-fn hall_factors(totals: Totals, rates: Rates) -> List<F64> {
-  var observed = List.filled(totals.halls.size, 0), expected = List.filled(totals.halls.size, 0.0)
-  for batch in totals.batches {
-    for cell in batch.cells {
-      observed[cell.hall] += cell.total().failures
-      expected[cell.hall] += expected_so_far(cell, rates)
-    }
+  for _ in 0..fitting_rounds {
+    model.fit_ages(totals, fleet_rate)
+    model.fit_halls(totals)
+    model.fit_batches(totals)
   }
 
-  List.filled_by(totals.halls.size, hall => factor(observed[hall], expected[hall]))
+  model
 }
 
 // Returns next quarter's expected failures in each of `totals.halls`, or none if no drive has ever
 // failed. A drive that fails is taken to be replaced by one like it.
 pub fn expected_failures(totals: Totals) -> List<F64>? {
-  rates = try rates_by_age(totals)
-  halls = hall_factors(totals, rates)
+  model = try Model.fit(totals)
   var expected = List.filled(totals.halls.size, 0.0)
-  for batch in totals.batches {
-    batch_factor = factor(
-      batch.cells.sum(cell => cell.total().failures),
-      batch.cells.sum(cell => halls[cell.hall] * expected_so_far(cell, rates)),
-    )
+  for at, batch in totals.batches {
     for cell in batch.cells {
-      ahead = failures_at(rates, band => cell.days_ahead[band])
-      expected[cell.hall] += batch_factor * halls[cell.hall] * ahead
+      ahead = model.failures_by_age(band => cell.days_ahead[band])
+      expected[cell.hall] += model.by_batch[at] * model.by_hall[cell.hall] * ahead
     }
   }
 

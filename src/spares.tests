@@ -19,8 +19,9 @@ test "next quarter's days are split between the bands that a drive passes throug
 }
 
 test "running drives are forecast at their age's rate" {
-  // 1,000 failures in 1,350,000 days of the second year, and 9,000 drives with 91 days to go.
-  expect forecast([Lot { ..lot, failures: 1000 }])[0].is_near(606.7, 6.0)
+  // 1,000 failures in 1,350,000 days of the second year, and 9,000 drives with 91 days to go. The
+  // first year had none, and adds 15,000 days: three failures' worth, at the fleet's rate.
+  expect forecast([Lot { ..lot, failures: 1000 }])[0].is_near(600.0, 0.1)
 }
 
 test "drives that are about to reach a worse age need more spares" {
@@ -62,4 +63,14 @@ test "there's no estimate without a failure" { expect expected_failures(totals_o
 test "spares are the Poisson distribution's 95th percentile" {
   expect [0.0, 0.05, 0.06, 1.0, 10.0, 100.0, 1000.0, 1e6].map(mean => to_stock(mean))
     == [0, 0, 1, 3, 15, 117, 1052, 1_001_645]
+}
+
+test "a poor young batch in another hall doesn't change this hall's forecast" {
+  // Each of 99,000 drives has 65 days ahead at 1,000 failures in 48,300,000 days, and then 26 at
+  // 1,000 in 33,500,000.
+  young = Lot { ..lot, days: 300, drives: 100_000, failures: 1000 }
+  older = Lot { ..young, days: 700, retired: 99_000 }
+  poor = Lot { ..young, batch: "b", hall: "hot", failures: 20_000 }
+  expect forecast([young, older])[0].is_near(210.1, 2.0)
+  expect forecast([young, older, poor])[0].is_near(210.1, 2.0)
 }
