@@ -69,7 +69,7 @@ test "the report names the poor batch, and not the one with no peers" with scena
     hall       drives  running  drive-days  failures  per year  next quarter  spares
     east          200      164      73,000        36    18.01%           8.7      14
     lab           100       10      36,500        90    90.06%           2.8       6
-    all halls     300      174     109,500       126    42.03%          11.6      17
+    all halls     300      174     109,500       126    42.03%          11.6      18
 
     age    drive-days  failures  per year
     0-3m       27,300         0     0.00%

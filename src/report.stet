@@ -88,12 +88,12 @@ fn batch_table(totals: Totals, assessments: [Assessment]) -> Text {
   format_table(rows, 2)
 }
 
-fn hall_row(name: Str, summary: Summary, forecast: F64?) -> List<Text> {
+fn hall_row(name: Str, summary: Summary, whole: Summary, forecast: F64?) -> List<Text> {
   var row: List<Text> = [name]
   row += summary.cells()
-  row.push(if forecast is some(mean) { mean.to_fixed(1) } else { "-" })
-  row.push(if forecast is some(mean) { spares.to_stock(mean).with_commas() } else { "-" })
-  row
+  mean = forecast else return row + ["-", "-"]
+  evidence = spares.evidence(summary.tally.failures, whole.tally.failures)
+  row + [mean.to_fixed(1), spares.to_stock(mean, evidence).with_commas()]
 }
 
 fn hall_table(totals: Totals, forecasts: List<F64>?) -> Text {
@@ -108,10 +108,10 @@ fn hall_table(totals: Totals, forecasts: List<F64>?) -> Text {
   var rows: List<List<Text>> = [["hall"]]
   rows[0] += summary_headings + ["next quarter", "spares"]
   for hall, name in totals.halls {
-    rows.push(hall_row(name, by_hall[hall], forecasts.map(means => means[hall])))
+    rows.push(hall_row(name, by_hall[hall], whole, forecasts.map(means => means[hall])))
   }
 
-  rows.push(hall_row("all halls", whole, forecasts.map(means => means.sum())))
+  rows.push(hall_row("all halls", whole, whole, forecasts.map(means => means.sum())))
   format_table(rows, 1)
 }
 

@@ -8,7 +8,7 @@ const coverage = 0.95
 
 // Each estimate starts with this many failures' worth of belief in a broader one, so that one
 // unlucky drive in a new hall or batch doesn't set the rate for thousands.
-const prior_failures = 3.0
+const prior_failures = 3
 
 data Record { observed: Int = 0, expected: F64 = 0.0 }
 
@@ -16,7 +16,7 @@ data Record { observed: Int = 0, expected: F64 = 0.0 }
 // service, so that one with a short record stays close to the typical drive.
 fn factors(records: [Record]) -> List<F64> {
   raw = records.map(
-    record => (F64(record.observed) + prior_failures) / (record.expected + prior_failures)
+    record => F64(record.observed + prior_failures) / (record.expected + F64(prior_failures))
   )
   var weighted = 0.0
   for at, record in records { weighted += raw[at] * record.expected }
@@ -52,7 +52,7 @@ fn Model.fit_ages(edit self, totals: Totals, fleet_rate: F64) {
   }
 
   // This weight is fixed, or a band with no failures would outweigh the next one's own record.
-  prior_days = prior_failures / fleet_rate
+  prior_days = F64(prior_failures) / fleet_rate
   var rate = fleet_rate
   for band in 0..bands.count {
     rate = (F64(failures[band]) + rate * prior_days) / (days[band] + prior_days)
@@ -123,20 +123,26 @@ pub fn expected_failures(totals: Totals) -> List<F64>? {
   expected
 }
 
-// Returns the fewest spares that cover a Poisson number of failures with this mean.
-pub fn to_stock(mean: F64) -> Int {
-  require mean >= 0.0
+// Returns the fewest spares that cover a quarter with this mean number of failures. The mean is
+// only as sure as the count of past failures that it rests on, which is `evidence`, so the number
+// of failures is negative binomial. With much evidence, that comes close to Poisson.
+pub fn to_stock(mean: F64, evidence: Int) -> Int {
+  require mean >= 0.0, evidence > 0
 
   if mean == 0.0 { return 0 }
 
-  // The counts more than ten standard deviations below the mean add nothing to the sum.
-  lowest = (mean - 10.0 * mean.sqrt()).to_int() else panic("a mean is finite")
-  var spares = max(lowest, 0), covered = 0.0
-  var chance = (F64(spares) * mean.ln() - mean - F64(spares + 1).ln_gamma()).exp()
+  // The chance of no failures can be too small for a float, so the chances are kept as logarithms.
+  shape = F64(evidence)
+  var spares = 0, covered = 0.0, log_chance = -shape * (mean / shape).log1p()
   loop {
-    covered += chance
+    covered += log_chance.exp()
     if covered >= coverage { return spares }
+    log_chance += ((F64(spares) + shape) / F64(spares + 1) * mean / (mean + shape)).ln()
     spares += 1
-    chance *= mean / F64(spares)
   }
+}
+
+// The evidence for one hall's mean, which also draws a little on the rest of the fleet's failures.
+pub fn evidence(own_failures: Int, fleet_failures: Int) -> Int {
+  min(own_failures + prior_failures, fleet_failures)
 }
