@@ -116,7 +116,10 @@ pub fn expected_failures(totals: Totals) -> List<F64>? {
   for at, batch in totals.batches {
     for cell in batch.cells {
       ahead = model.failures_by_age(band => cell.days_ahead[band])
-      expected[cell.hall] += model.by_batch[at] * model.by_hall[cell.hall] * ahead
+      failures = model.by_batch[at] * model.by_hall[cell.hall] * ahead
+
+      // Extreme factors can multiply to more than a failure on every day, which can't happen.
+      expected[cell.hall] += min(failures, F64(cell.days_ahead.sum()))
     }
   }
 

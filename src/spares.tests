@@ -80,3 +80,10 @@ test "a poor young batch in another hall doesn't change this hall's forecast" {
   expect forecast([young, older])[0].is_near(210.1, 2.0)
   expect forecast([young, older, poor])[0].is_near(210.1, 2.0)
 }
+
+test "no forecast is above one failure a day for each running drive" {
+  // The first batch dies on arrival. The second is sound, until its 92nd day.
+  deadly = Lot { ..lot, days: 1, drives: 1000, failures: 999 }
+  late = Lot { ..lot, batch: "b", days: 92, drives: 1000, failures: 1000 }
+  expect forecast([deadly, late])[0] <= 91.0
+}
