@@ -1,3 +1,4 @@
+import random
 import ./fleets { Lot, totals_of }
 
 fn verdicts_of(lots: [Lot]) -> List<Verdict> { assess(totals_of(lots)).map(one => one.verdict) }
@@ -61,4 +62,23 @@ test "the more batches there are, the more evidence it takes" {
   }
 
   expect verdicts_of(lots)[0] == :not_flagged
+}
+
+test "fleets with no bad batch seldom raise an alarm, even with one at the margin" {
+  var rng = random.new(1), alarms = 0
+  for _ in 0..100 {
+    var lots = List<Lot>()
+    for (batch, ratio) in [("a", fair_ratio), ("b", 1.0), ("c", 1.0)] {
+      for (hall, chance) in [("cool", 0.05), ("hot", 0.3)] {
+        drives = rng.between(1, 300)
+        var failures = 0
+        for _ in 0..drives { failures += Int(rng.chance(ratio * chance)) }
+        lots.push(Lot { ..lot, batch, hall, drives, failures })
+      }
+    }
+
+    alarms += Int(verdicts_of(lots).has(:poor))
+  }
+
+  expect alarms <= 5
 }
