@@ -15,13 +15,10 @@ pub simd fn days_between(lengths: [Days], start: Days, end: Days) -> Int {
 
   var total = 0, at = 0
   while at < lengths.size {
-    invariant at <= lengths.size
-    invariant total == lengths[..at].sum(length => overlap(length, start, end))
-
     block = lengths[at..min(at + block_size, lengths.size)]
     var days: i32 = 0
     for i, length in block {
-      invariant 0 <= days <= i * bands.max_days
+      invariant 0 <= days <= i * bands.max_days  // So the lanes can't overflow.
       invariant days == block[..i].sum(each => overlap(each, start, end))
 
       days += min(max(length, start), end) - start

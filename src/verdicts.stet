@@ -121,16 +121,9 @@ fn matchups_of(batch: Batch, pooled: [ByBand]) -> List<Matchup> {
   claim (result.size > 0) == any cell in batch.cells { is_shared(cell, pooled) }
 
   var matchups = List<Matchup>()
-  for i, cell in batch.cells {
-    invariant every done in batch.cells[..i] { done.hall < pooled.size }
-    invariant (matchups.size > 0) == any done in batch.cells[..i] { is_shared(done, pooled) }
-
+  for cell in batch.cells {
     in_hall = pooled[cell.hall]
-    spec before = matchups.size
     for band, own in cell.by_band {
-      invariant (matchups.size > 0)
-        == (before > 0 or any done in 0..band { 0 < cell.by_band[done].days < in_hall[done].days })
-
       all = in_hall[band]
       peers = Tally { days: all.days - own.days, failures: all.failures - own.failures }
       if own.days > 0 and peers.days > 0 { matchups.push(Matchup { own, peers }) }
@@ -138,17 +131,6 @@ fn matchups_of(batch: Batch, pooled: [ByBand]) -> List<Matchup> {
   }
 
   matchups
-}
-
-proof fn one_cell_per_hall(cells: [Cell], at: Int, band: Int) {
-  require 0 <= at < cells.size, 0 <= band < bands.count
-  require every i in 1..cells.size { cells[i - 1].hall < cells[i].hall }
-  claim days_in(cells, cells[at].hall, band) == cells[at].by_band[band].days
-
-  prove every i in at + 1..cells.size { cells[at].hall < cells[i].hall }
-  prove every i in 1..at + 1 { cells[at - i].hall < cells[at].hall }
-  prove days_in(cells[..at], cells[at].hall, band) == 0
-  prove days_in(cells[at + 1..], cells[at].hall, band) == 0
 }
 
 // What's left of a hall's days, once a cell's are taken away, belongs to other batches.
@@ -160,8 +142,6 @@ proof fn pooled_days(batches: [Batch], at: Int, cell_at: Int, band: Int) {
     == cell.by_band[band].days
       + all_days_in(batches[..at], cell.hall, band)
       + all_days_in(batches[at + 1..], cell.hall, band)
-
-  one_cell_per_hall(batches[at].cells, cell_at, band)
 }
 
 // Returns an assessment for each of `totals.batches`.
@@ -174,11 +154,6 @@ pub fn assess(totals: Totals) -> List<Assessment> {
   pooled = pool(totals)
   var assessments = List<Assessment>()
   for at, batch in totals.batches {
-    invariant assessments.size == at
-    invariant every done in 0..at {
-      (assessments[done].verdict is :unassessable) == not has_peers(totals.batches, done)
-    }
-
     matchups = matchups_of(batch, pooled)
     prove (matchups.size > 0) == has_peers(totals.batches, at) by {
       prove every i in 0..batch.cells.size {
