@@ -1,5 +1,4 @@
 // The whole fleet, grouped by batch and hall.
-import arrays
 import time { DayNumber }
 import ./bands { Band }
 import ./group { Group, Tally }
@@ -75,13 +74,15 @@ pub fn Totals.by_band(self) -> [Tally; bands.count] {
 }
 
 fn cell_of(hall: Size, drives: Group) -> Cell {
-  Cell {
-    hall,
-    drives: drives.size(),
-    running: drives.running.size,
-    by_band: arrays.map(Band.all, band => drives.tally(band)),
-    days_ahead: arrays.map(Band.all, band => drives.days_ahead(band)),
+  claim every at, band in Band.all { result.by_band[at] == drives.tally(band) }
+
+  var by_band = [Tally {}; bands.count], days_ahead = [0; bands.count]
+  for at, band in Band.all {
+    by_band[at] = drives.tally(band)
+    days_ahead[at] = drives.days_ahead(band)
   }
+
+  Cell { hall, drives: drives.size(), running: drives.running.size, by_band, days_ahead }
 }
 
 pub fn Fleet.totals(self) -> Totals {
