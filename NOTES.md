@@ -19,3 +19,18 @@ SPEC.md is a brief, so these were decided here. The owner may want another answe
 4. A batch with no comparable drives elsewhere is marked unassessable, and is never blamed.
 5. A batch isn't blamed for being old, or for being in a hot hall.
 6. A damaged or repeated row stops the run. It's never skipped, or counted twice.
+
+## Other rules
+- A failure on the day of removal counts as a failure.
+- `--as-of` has no default, since today's date would add healthy days to a stale export.
+- Spaces around a cell are dropped. Apart from that, names must match exactly, including their case.
+- A row is checked even if its drive was installed after `--as-of`. A batch that has only such
+  drives isn't listed.
+- Poor batches are listed first and unassessable ones last, each by falling ratio and then by name.
+  Halls, and the rows of `--totals`, go by name.
+- A year is 365.25 days. `compared` is rounded down, and `ratio` is `-` if no peer has failed.
+- A batch's peers include any poor batches, so one very poor batch can hide a milder one beside it.
+- A fleet with no failure on record gets no estimate of spares.
+- An age that no drive has reached is forecast at the rate of the band before it. A hall or batch
+  with few failures is forecast at close to the fleet's rate.
+- `--totals` writes names as they came, for programs to read. The report replaces control characters.
