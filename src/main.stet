@@ -2,7 +2,9 @@ import cli
 import io
 import system
 import time { Date }
-import ./records
+import ./input { Input }
+import ./reader
+import ./records { BadRecord }
 import ./report
 
 // Compares batches of drives by failures per year of service, adjusting for age and hall.
@@ -20,9 +22,12 @@ fn stop(exit_code: u8, message: Str) -> u8 {
 
 fn main() -> u8 {
   options = cli.read<Options>("fleet-rates") catch e { return cli.report(e) }
-  input = io.reader_or_stdin(options.file.path()).read_all() catch e { return stop(2, "{e}") }
-  drives = records.read_fleet(input, options.as_of.day_number()) catch e {
-    return stop(1, e.message())
+  input = Input.open(options.file.path()) catch e { return stop(2, "{e}") }
+  drives = reader.read_fleet(input, options.as_of.day_number()) catch e {
+    return match e {
+      BadRecord(record) => stop(1, record.message())
+      io.Error(reason) => stop(2, "{reason}")
+    }
   }
 
   output = if options.totals {

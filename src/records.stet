@@ -1,10 +1,7 @@
-// Reads the drive records, which are CSV with a header row.
+// The plain reader of the drive records, which are CSV with a header row. It says what's valid, and
+// words each refusal.
 import csv
-import parallel
 import time { Date, DayNumber }
-import xxh
-import csv/split
-import sorted/numbers
 import ./fleet { Fleet }
 import ./service { Dates }
 
@@ -34,13 +31,20 @@ pub fn BadRecord.message(self) -> Text {
 }
 
 // Where each column is in a row.
-data Columns { serial: Size, batch: Size, hall: Size, installed: Size, removed: Size, failed: Size }
+pub data Columns {
+  serial: Size,
+  batch: Size,
+  hall: Size,
+  installed: Size,
+  removed: Size,
+  failed: Size,
+}
 
 fn position(header: [Text], name: Str) -> Size {
   header.find_where(cell => cell.trim() == name) else fail Problem.missing_column(name)
 }
 
-fn Columns.of(header: [Text]) -> Columns {
+pub fn Columns.of(header: [Text]) -> Columns {
   Columns {
     serial: position(header, "serial"),
     batch: position(header, "batch"),
@@ -66,7 +70,7 @@ fn day_in(cell: Str, column: Str) -> DayNumber? {
 }
 
 // Adds a row's drive to the fleet, and returns its serial.
-fn add_row(edit drives: Fleet, columns: Columns, row: [Text]) -> Str {
+pub fn add_row(edit drives: Fleet, columns: Columns, row: [Text]) -> Str {
   serial = name_in(row[columns.serial], "serial")
   batch = name_in(row[columns.batch], "batch")
   hall = name_in(row[columns.hall], "hall")
@@ -109,68 +113,9 @@ fn as_text(input: [u8]) -> Str {
   }
 }
 
-fn read_in_order(input: [u8], as_of: DayNumber) -> Fleet {
+// Fails at the first bad row, since a skipped row could hide a failure.
+pub fn read_in_order(input: [u8], as_of: DayNumber) -> Fleet {
   read_rows(as_text(input), as_of) catch csv.ParseError(e) {
     fail BadRecord { line: e.line, problem: :bad_csv(e.kind) }
   }
-}
-
-// A run of whole rows, read by one core. It keeps only a hash of each serial.
-data Piece { drives: Fleet, serial_hashes: List<u64> }
-
-// The parallel reader gives up if anything may be wrong, and leaves the details to `read_in_order`.
-data InDoubt {}
-
-fn read_piece(bytes: [u8], header: [Text], has_header: Bool, as_of: DayNumber) -> Piece {
-  text = bytes.utf8() else fail InDoubt {}
-
-  // A reader drops a byte-order mark, which past the header would be part of a cell.
-  if not has_header and text.starts_with("\u{feff}") { fail InDoubt {} }
-  var rows = csv.reader(text, ',')
-  if has_header and not rows.next() { fail InDoubt {} }
-
-  columns = Columns.of(header)
-  var piece = Piece { drives: Fleet(as_of), serial_hashes: [] }
-  while rows.next() {
-    if rows.row.size != header.size { fail InDoubt {} }
-    piece.serial_hashes.push(xxh.xxh64(add_row(edit piece.drives, columns, rows.row), 0))
-  }
-
-  piece
-}
-
-fn has_repeat(take hashes: List<u64>) -> Bool {
-  numbers.sort_u64s(edit hashes)
-  for at in 1..hashes.size {
-    if hashes[at - 1] == hashes[at] { return true }
-  }
-
-  false
-}
-
-fn read_in_parallel(input: [u8], as_of: DayNumber, piece_bytes: Size) -> Fleet {
-  require piece_bytes > 0
-
-  bounds = [0] + split.split_offsets(input, piece_bytes) + [input.size]
-  header = csv.named_reader(input[..bounds[1]].utf8() else fail InDoubt {}, ',').names
-  pieces = parallel.filled_by(bounds.size - 1, at => {
-    read_piece(input[bounds[at]..bounds[at + 1]], header, at == 0, as_of)
-  })
-
-  var drives = Fleet(as_of), hashes = List<u64>()
-  for piece in pieces {
-    drives.merge(piece.drives)
-    hashes.extend(piece.serial_hashes)
-  }
-
-  if has_repeat(hashes) { fail InDoubt {} }
-  drives
-}
-
-// Fails at the first bad row, since a skipped row could hide a failure.
-pub fn read_fleet(input: [u8], as_of: DayNumber, piece_bytes: Size = 1 << 22) -> Fleet {
-  proved require piece_bytes > 0
-  tested claim same as read_in_order
-
-  read_in_parallel(input, as_of, piece_bytes) catch _ { read_in_order(input, as_of) }
 }

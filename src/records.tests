@@ -1,12 +1,13 @@
 import ./group { Tally }
+import ./reader
 
 const header = "serial,batch,hall,installed,removed,failed\n"
 
-// Day 30 is 1970-01-31.
-fn totals_of(input: [u8]) -> fleet.Totals { read_fleet(input, 30).totals() }
+// Day 30 is 1970-01-31. The fast reader has the first try, as it does in the program.
+fn totals_of(input: [u8]) -> fleet.Totals { reader.read_fleet(:bytes(copy input), 30).totals() }
 
 fn refusal(input: [u8]) -> Text {
-  _ = totals_of(input) catch e { return e.message() }
+  _ = totals_of(input) catch BadRecord(e) { return e.message() }
   "accepted"
 }
 
@@ -59,43 +60,4 @@ test "a file that isn't the right CSV is refused" {
 
   expect refusal(concat([header, "s,A", [u8(0xff)], ",H,1970-01-01,,"]))
     == "line 2: the text isn't UTF-8"
-}
-
-const awkward = header
-  + "s1,A,H,1970-01-01,,1970-01-10\r\n"
-  + "s2,\"B,\n\"\"b\"\"\",H,1970-01-02,1970-01-05,1970-01-06\n\n"
-  + "s3,A,Hé,1970-01-03,1970-01-09,\n"
-  + "s4,A,H,1971-01-01,,\n"
-  + "s5,A,H,1970-01-04,,1970-01-04"
-
-test "the parallel reader handles a good file itself, wherever it's split" {
-  expect read_in_parallel(awkward, 30, each(1..awkward.size + 1)) == read_in_order(awkward, 30)
-}
-
-test "a serial that's repeated in another piece is refused" {
-  expect read_fleet(awkward + "\ns1,C,J,1970-01-01,,", 30, each(1, 50, 1000)) fails BadRecord {
-    line: 9,
-    problem: :repeated_serial(2),
-  }
-}
-
-test "a byte-order mark at the start of a piece stays in its cell" {
-  input = "batch,serial,hall,installed,removed,failed\n\u{feff}A,s1,H,1970-01-01,,\n"
-  expect read_fleet(input, 30, 1).totals().batches[0].name == "\u{feff}A"
-}
-
-fn outcome(reading: fn() -> Fleet fails BadRecord) -> (Fleet?, BadRecord?) {
-  drives = reading() catch e { return (none, e) }
-  (drives, none)
-}
-
-test "both readers agree on a file with any one byte changed, or cut short" {
-  piece_bytes = each(1, 70, 1000)
-  new_byte = each<u8?>(none, '"', ',', '\n', '\r', ' ', '1', 0xff)
-  for at in 0..awkward.size {
-    var input = copy awkward.bytes
-    if new_byte is some(byte) { input[at] = byte } else { input.truncate(at) }
-    expect outcome(() => read_fleet(input, 30, piece_bytes))
-      == outcome(() => read_in_order(input, 30))
-  }
 }

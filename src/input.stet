@@ -1,0 +1,43 @@
+// The records, as bytes that several cores can read parts of at once.
+import io
+
+// The fast reader gives up if anything may be wrong, and leaves the details to the plain one.
+pub data InDoubt {}
+
+// A pipe can't be read twice, so what came through it is kept in memory.
+pub type Input = file(io.File, size: Size) | bytes(List<u8>)
+
+fn regular_file(path: Path?) -> io.File? {
+  named = path else return io.open_stdin()
+  if io.stat(named)?.kind is some(:file) { io.open(named) } else { none }
+}
+
+// Opens standard input if there's no path.
+pub fn Input.open(path: Path?) -> Input {
+  file = regular_file(path) else return :bytes(io.reader_or_stdin(path).read_all())
+  size = file.size()
+  :file(file, size)
+}
+
+pub fn Input.size(self) -> Size {
+  match self {
+    :file(_, size) => size
+    :bytes(bytes) => bytes.size
+  }
+}
+
+pub fn Input.read(self, at: Size, edit into: [u8]) {
+  require at + into.size <= @size()
+
+  match self {
+    :file(file, _) => if file.read_at(at, edit into) < into.size { fail InDoubt {} }
+    :bytes(bytes) => into.copy_from(bytes[at..at + into.size])
+  }
+}
+
+pub fn Input.read_all(take self) -> List<u8> {
+  match take self {
+    :file(file, _) => file.into_reader().read_all()
+    :bytes(bytes) => bytes
+  }
+}
