@@ -1,0 +1,145 @@
+// Finds the serials that may be repeated, from 40 bits of each one's hash. Eight of those pick a
+// bucket, so a serial takes four bytes. Ten million different serials have some 45 false matches,
+// which the reader clears by looking at those few pieces again.
+import masks
+import parallel
+import cpu/simd
+import cpu/simd512
+import sorted/numbers
+
+const bucket_count = 256
+
+// A bucket is copied in runs of this many, which is usually all that a piece has in it.
+const run = 32
+
+pub fn fingerprint(hash: u64) -> u64 { hash >> 24 }
+
+// One piece's fingerprints. Bucket b has the low bits at `starts[b]..starts[b + 1]`.
+pub type Fingerprints { piece: Size, starts: [u16; bucket_count + 1], low_bits: List<u32> }
+
+pub fn Fingerprints.of(piece: Size, hashes: [u64]) -> Fingerprints {
+  require hashes.size <= u16.max_value()
+
+  var counts = [0; bucket_count]
+  for hash in hashes { counts[Int(hash >> 56)] += 1 }
+
+  var starts = [u16(0); bucket_count + 1], next = [0; bucket_count], total = 0
+  for bucket, count in counts {
+    next[bucket] = total
+    total += count
+    starts[bucket + 1] = u16(total)
+  }
+
+  var low_bits = List<u32>.filled(hashes.size + run, 0)
+  for hash in hashes {
+    edit at = next[Int(hash >> 56)]
+    low_bits[at] = u32.wrap(fingerprint(hash))
+    at += 1
+  }
+
+  Fingerprints { piece, starts, low_bits }
+}
+
+// One bucket of every piece. The first `size` values are in use, and the nth piece's end at
+// `ends[n]`. `filter` is scratch space.
+data Bucket {
+  values: List<u32> = [],
+  size: Size = 0,
+  ends: List<Size> = [],
+  filter: List<u32> = [],
+}
+
+simd fn Bucket.collect(edit self, all: [Fingerprints], bucket: Size) {
+  require bucket < bucket_count
+
+  simd512.enable()
+  var size = 0
+  @ends.clear()
+  for n, one in all {
+    if all.get(n + 12) is some(later) { later.low_bits.prefetch(later.starts[bucket] + run) }
+    (start, end) = (Int(one.starts[bucket]), Int(one.starts[bucket + 1]))
+    @values.grow_to(size + end - start + 64, 0)
+    for at in start..end by run {
+      copy_run(one.low_bits[at..at + run], edit @values[size + at - start..])
+    }
+
+    size += end - start
+    @ends.push(size)
+  }
+
+  @size = size
+}
+
+inline fn copy_run(from: [u32], edit to: [u32]) {
+  require from.size == run, to.size >= run
+
+  for k in 0..run { to[k] = from[k] }
+}
+
+// A value's place in a Bloom filter is two bits of one word.
+inline fn filter_bits(value: u32) -> u32 {
+  (u32(1) << Int(value >> 27)) | (u32(1) << Int((value >> 22) & 31))
+}
+
+// Returns the position of every value that's repeated, and of a few others, each below its value.
+simd fn Bucket.candidates(edit self) -> List<u64> {
+  simd512.enable()
+  simd.enable_gathers()
+  @filter.grow_to(1 << max(u64(@size).bit_width() - 1, 0), 0)
+  edit filter = @filter[..]
+  last_word = u32(filter.size - 1)
+  var seen_before = List<u32>()
+  filter.fill(0)
+  for value in @values[..@size] {
+    edit word = filter[Int(value & last_word)]
+    if filter_bits(value) & ~word == 0 { seen_before.push(value) }
+    word |= filter_bits(value)
+  }
+
+  filter.fill(0)
+  for value in seen_before { filter[Int(value & last_word)] |= filter_bits(value) }
+
+  var candidates = List<u64>()
+  for first in 0..@size by 64 {
+    values = @values[first..first + 64]
+    var missing = [u32(0); 64]
+    for k in 0..64 {
+      missing[k] = filter_bits(values[k]) & ~filter[Int(values[k] & last_word)]
+    }
+
+    var found = masks.bitmask_x64(k => missing[k] == 0)
+    while found != 0 {
+      at = first + masks.first_set_bit(found)
+      if at < @size { candidates.push((u64(@values[at]) << 32) | u64(u32(at))) }
+      found = masks.clear_first_set_bit(found)
+    }
+  }
+
+  candidates
+}
+
+// A fingerprint that this piece has, and that's there again, in this piece or another.
+pub data Match { piece: Size, fingerprint: u64 }
+
+pub fn matches(all: [Fingerprints]) -> List<Match> {
+  // Neighboring buckets share cache lines, so one core does several.
+  parallel
+    .filled_by(bucket_count / 8, group => {
+      var found = List<Match>(), bucket = Bucket {}
+      for number in group * 8..group * 8 + 8 {
+        bucket.collect(all, number)
+        var candidates = bucket.candidates()
+        numbers.sort_u64s(edit candidates)
+        for alike in candidates.chunks_by(candidate => candidate >> 32) {
+          if alike.size == 1 { continue }
+          for candidate in alike {
+            piece = all[bucket.ends.partition_point(end => end <= u32.wrap(candidate))].piece
+            found.push(Match { piece, fingerprint: (u64(number) << 32) | (candidate >> 32) })
+          }
+        }
+      }
+
+      found
+    })
+    .flatten()
+}
