@@ -1,0 +1,86 @@
+// The vector sums of the fast reader. A vector has two lanes for each age band, so one clamp adds a
+// drive to all of its cell's totals.
+import ./bands { Band }
+import ./group { Tally, quarter_days }
+import ./service { Service, Status }
+
+const lane_count = 2 * bands.count
+
+// The first half has each band's drive-days. The second has its days in the next quarter, and in
+// the bits above those, its failures.
+pub type LaneSums = [u32; lane_count]
+
+pub const empty: LaneSums = [0; lane_count]
+
+const failure_shift = 16
+
+// This many drives fit in one LaneSums, however long they've served.
+pub const max_drives = 512
+
+// A service in 24 bits: its days, and then two bits for its status. It's never 0.
+pub type Packed = u32 where it < 1 << 24
+
+pub fn pack(drive: Service) -> Packed { (u32(drive.days) << 2) | u32(Int(drive.status)) }
+
+pub fn is_running(drive: Packed) -> Bool { drive & 3 == u32(Int(Status.running)) }
+
+// Each lane counts the days of a period that fall in its band. The period is given relative to the
+// end of the drive's service.
+type Offset = i32 where -bands.max_days <= it <= quarter_days
+type Shift = u32 where it <= failure_shift
+data Periods { from: [Offset; lane_count], to: [Offset; lane_count], shift: [Shift; lane_count] }
+
+fn periods_of(second_from: Offset, second_to: Offset, second_shift: Shift) -> Periods {
+  var periods = Periods {
+    from: [-bands.max_days; lane_count],
+    to: [0; lane_count],
+    shift: [0; lane_count],
+  }
+
+  for lane in bands.count..lane_count {
+    periods.from[lane] = second_from
+    periods.to[lane] = second_to
+    periods.shift[lane] = second_shift
+  }
+
+  periods
+}
+
+// By status. The second half counts a running drive's next quarter, and a failed drive's last day.
+const periods_by_status: [Periods; 4] = [
+  periods_of(0, quarter_days, 0),
+  periods_of(0, 0, 0),
+  periods_of(-1, 0, failure_shift),
+  periods_of(0, 0, 0),
+]
+
+fn by_lane(edge: fn(Band) -> bands.Days) -> [bands.Days; lane_count] {
+  var edges: [bands.Days; lane_count] = [0; lane_count]
+  for lane in 0..lane_count { edges[lane] = edge(Band.all[lane % bands.count]) }
+  edges
+}
+
+const starts = by_lane(band => band.start)
+const ends = by_lane(band => band.end)
+
+pub inline fn add(edit sums: LaneSums, drive: Packed) {
+  length = i32(drive >> 2)
+  periods = periods_by_status[Int(drive & 3)]
+  for lane in 0..lane_count {
+    from = max(length + periods.from[lane], starts[lane])
+    to = min(length + periods.to[lane], ends[lane])
+    sums[lane] += u32(max(to - from, 0)) << Int(periods.shift[lane])
+  }
+}
+
+pub fn tally(sums: LaneSums, band: Int) -> Tally {
+  require 0 <= band < bands.count
+
+  Tally { days: Int(sums[band]), failures: Int(sums[bands.count + band] >> failure_shift) }
+}
+
+pub fn days_ahead(sums: LaneSums, band: Int) -> Int {
+  require 0 <= band < bands.count
+
+  Int(sums[bands.count + band] % (1 << failure_shift))
+}

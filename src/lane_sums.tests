@@ -1,0 +1,32 @@
+import ./group { Group }
+
+fn expect_plain_sums(drives: [Service]) {
+  var sums = empty, plain = Group.new()
+  for drive in drives {
+    add(edit sums, pack(drive))
+    plain.add(drive)
+    expect is_running(pack(drive)) == (drive.status is :running)
+  }
+
+  for at, band in Band.all {
+    expect tally(sums, at) == plain.tally(band)
+    expect days_ahead(sums, at) == plain.days_ahead(band)
+  }
+}
+
+type Short = i32 where 1 <= it <= 2400
+
+test "the lanes match the plain sums" (drives: List<(Short, Status)>) {
+  expect_plain_sums(drives.first_items(max_drives)
+    .map(((days, status)) => Service { days, status }))
+}
+
+test "the lanes match the plain sums at every length" {
+  status = each(Status.all)
+  for days in 1..2400 { expect_plain_sums([Service { days: i32(days), status }]) }
+}
+
+test "a full set of drives doesn't overflow a lane, or carry into the failures" {
+  days: bands.Days = each(1, 100, bands.max_days - quarter_days, bands.max_days)
+  expect_plain_sums(List.filled(max_drives, Service { days, status: each(Status.all) }))
+}
