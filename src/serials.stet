@@ -3,14 +3,56 @@
 // which the reader clears by looking at those few pieces again.
 import masks
 import parallel
+import xxh
 import cpu/simd
 import cpu/simd512
 import sorted/numbers
+import ./cells { Column, block_rows }
+import ./input { InDoubt }
+import ./keys { Key, Keys }
 
 const bucket_count = 256
 
 // A bucket is copied in runs of this many, which is usually all that a piece has in it.
 const run = 32
+
+inline fn mix(head: u64, tail: u64) -> u64 {
+  first = head *% 0x9e37_79b9_7f4a_7c15
+  second = ((first ^ (first >> 32)) +% tail) *% 0xc2b2_ae3d_27d4_eb4f
+  (second ^ (second >> 32)) *% 0xd6e8_feb8_6659_fd93
+}
+
+fn hash_of(cell: [u8]) -> u64 {
+  serial = cells.content(cell)
+  if serial.is_empty() { fail InDoubt {} }
+  if serial.size > keys.max_size { return xxh.xxh64(serial, 0) }
+  key = Key.of(serial)
+  mix(key.head, key.tail)
+}
+
+// Writes the hash of each cell's serial. Fails if one is empty. `block` is scratch space.
+pub simd fn hash_column(column: Column, edit block: Keys, edit hashes: [u64]) {
+  require hashes.size == block_rows
+
+  simd512.enable()
+  simd.enable_gathers()
+  block.read(column)
+  for k in 0..block_rows { hashes[k] = mix(block.heads[k], block.tails[k]) }
+
+  // A quote, and everything that's trimmed, sorts before '#'.
+  var odd = block.too_long | masks.bitmask_x64(k => {
+    size = u64(block.sizes[k])
+    last_word = if size > 8 { block.tails[k] } else { block.heads[k] }
+    last = (last_word >> Int(8 * ((size + 7) % 8))) & 0xff
+    (size == 0) | (min(block.heads[k] & 0xff, last) < '#')
+  })
+
+  while odd != 0 {
+    row = masks.first_set_bit(odd)
+    hashes[row] = hash_of(column.cell(row))
+    odd = masks.clear_first_set_bit(odd)
+  }
+}
 
 pub fn fingerprint(hash: u64) -> u64 { hash >> 24 }
 

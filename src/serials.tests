@@ -1,4 +1,31 @@
 import random
+import ./columns { each_column }
+
+fn hashes_of(written: [Text]) -> List<u64> {
+  var all = List<u64>(), block = Keys {}, hashes = [u64(0); block_rows]
+  each_column(written, column => {
+    hash_column(column, edit block, edit hashes)
+    all.extend(hashes[..column.size])
+  })
+
+  all
+}
+
+test "a serial has one hash, however it's written" {
+  serial = "0123456789abcdefghij"[..each(1..=20)]
+  hashes = hashes_of([serial, " {serial}", "{serial}\t", "\"{serial}\"", "\"{serial} \""])
+  expect hashes.all(hash => hash == hashes_of([serial])[0])
+}
+
+test "serials that count up get different fingerprints" {
+  prefix = each("", "SN0000", "a long serial no. ")
+  hashes = hashes_of(List.filled_by(3000, n => "{prefix}{n}"))
+  expect Set.of(hashes.map(fingerprint)).size == 3000
+}
+
+test "an empty serial raises a doubt" {
+  expect hashes_of(["a", each<Text>("", " ", "\"\"")]) fails InDoubt {}
+}
 
 fn plain_matches(pieces: [List<u64>]) -> List<(Int, u64)> {
   var counts = Map<u64, Int>(), found = List<(Int, u64)>()
