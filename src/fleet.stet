@@ -29,17 +29,6 @@ pub fn Fleet.add(edit self, batch: Str, hall: Str, dates: Dates) {
   @by_batch_and_hall.get_or_insert(batch, Map()).get_or_insert(hall, Group.new()).add(drive)
 }
 
-pub fn Fleet.merge(edit self, other: Fleet) {
-  require other.as_of == @as_of
-
-  @installed_later += other.installed_later
-  @failed_after_removal += other.failed_after_removal
-  for batch, other_halls in other.by_batch_and_hall {
-    edit by_hall = @by_batch_and_hall.get_or_insert(batch, Map())
-    for hall, drives in other_halls { by_hall.get_or_insert(hall, Group.new()).merge(drives) }
-  }
-}
-
 // The totals of one batch in one hall. `hall` is a position in the list of halls.
 pub data Cell {
   hall: Size,
@@ -104,4 +93,21 @@ pub fn Fleet.totals(self) -> Totals {
 
   batches.sort_by(batch => batch.name[..])
   Totals { halls, batches }
+}
+
+// All that's known of the fleet at the end of the day `as_of`. The counts are as in Fleet.
+pub data Census {
+  as_of: DayNumber,
+  installed_later: Int,
+  failed_after_removal: Int,
+  totals: Totals,
+}
+
+pub fn Fleet.census(self) -> Census {
+  Census {
+    as_of: @as_of,
+    installed_later: @installed_later,
+    failed_after_removal: @failed_after_removal,
+    totals: @totals(),
+  }
 }

@@ -50,20 +50,6 @@ pub fn Group.add(edit self, drive: Service) {
   }
 }
 
-pub fn Group.merge(edit self, other: Group) {
-  claim every band: Band {
-    @days_in(band) == (old self).days_in(band) + other.days_in(band)
-  }
-
-  claim every band: Band {
-    @failures_in(band) == (old self).failures_in(band) + other.failures_in(band)
-  }
-
-  @running.extend(other.running)
-  @retired.extend(other.retired)
-  @failed.extend(other.failed)
-}
-
 pub fn Group.tally(self, band: Band) -> Tally {
   claim result.days == @days_in(band)
   claim result.failures == @failures_in(band)

@@ -23,7 +23,7 @@ fn stop(exit_code: u8, message: Str) -> u8 {
 fn main() -> u8 {
   options = cli.read<Options>("fleet-rates") catch e { return cli.report(e) }
   input = Input.open(options.file.path()) catch e { return stop(2, "{e}") }
-  drives = reader.read_fleet(input, options.as_of.day_number()) catch e {
+  census = reader.read_census(input, options.as_of.day_number()) catch e {
     return match e {
       BadRecord(record) => stop(1, record.message())
       io.Error(reason) => stop(2, "{reason}")
@@ -31,9 +31,9 @@ fn main() -> u8 {
   }
 
   output = if options.totals {
-    report.totals_csv(drives.totals())
+    report.totals_csv(census.totals)
   } else {
-    report.summary_text(drives)
+    report.summary_text(census)
   }
 
   io.with_stdout(add => add(output)) catch e { return stop(3, "the output is incomplete: {e}") }

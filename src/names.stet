@@ -20,7 +20,7 @@ pub fn Registry.ids_of(edit self, names: [Text]) -> List<u32> {
 }
 
 // Returns the names in the order of their ids.
-pub fn Registry.into_names(take self) -> List<Text> { @ids.keys() }
+pub fn Registry.names(self) -> List<Text> { @ids.keys() }
 
 // No cell begins with this word, since UTF-8 has no byte 0xfe.
 const no_head: u64 = 0xfe

@@ -10,7 +10,7 @@ fn names_of(written: [Text], limit: Int = 1 << 20) -> List<Text> {
     for number in numbers[..column.size] { ids.push(spellings.ids[Int(number)]) }
   })
 
-  names = registry.into_names()
+  names = registry.names()
   ids.map(id => copy names[Int(id)])
 }
 

@@ -3,6 +3,7 @@
 import cores
 import csv
 import ./input { InDoubt, Input }
+import ./records { Columns }
 
 // A piece's text ends with this many blank lines, so that vector loads can run past its last row.
 pub const padding = 192
@@ -14,7 +15,8 @@ const overrun = 512
 // inside quotes. Without it, the first line break of each is taken to end a row. If one doesn't,
 // the piece before it has a quote that isn't closed, so a wrong guess can't give a wrong answer.
 pub type Pieces {
-  pub readonly header: List<Text>,
+  pub readonly columns: Columns,
+  pub readonly width: Size,
   pub readonly count: Size,
   start: Size,
   stretch: Size,
@@ -77,7 +79,8 @@ pub fn Pieces.of(input: Input, stretch: Size) -> Pieces {
   var buffer = List<u8>()
   start = read_until(input, 0, overrun, edit buffer, find_header_end)
   header = csv.named_reader(buffer[..start + 1].utf8() else fail InDoubt {}, ',').names
-  Pieces { header, count: (input.size() - start).ceil_div(stretch), start, stretch }
+  count = (input.size() - start).ceil_div(stretch)
+  Pieces { columns: Columns.of(header), width: header.size, count, start, stretch }
 }
 
 // Takes away the guess about where rows end, at the cost of reading the whole input.

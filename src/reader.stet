@@ -1,14 +1,17 @@
 // Reads the drive records on all cores. It gives the answers of the plain reader in records.stet,
 // and leaves any input that may be damaged to that one.
 import cores
-import csv
 import time { DayNumber }
-import xxh
-import ./fleet { Fleet }
+import ./cells { Block, Scanner, block_rows }
+import ./dates { BlockDates }
+import ./fleet { Census }
 import ./input { InDoubt, Input }
+import ./keys { Keys }
+import ./names { Registry, Spellings }
 import ./pieces { Pieces }
 import ./records { Columns }
 import ./serials { Fingerprints }
+import ./shards { Backlog, Shard, Shards }
 
 // A piece of this size stays in a core's own cache while it's read.
 const piece_bytes = 1 << 18
@@ -26,37 +29,106 @@ pub fn Counter.take_number(edit self) -> Size {
   @next - 1
 }
 
-// What one core has read.
-data Share { drives: Fleet, fingerprints: List<Fingerprints> }
+locked port Batches = Registry
+locked port Halls = Registry
+
+// A block's drives, with one core's own numbers for their names.
+data Drives {
+  size: Size = 0,
+  batches: [u32; block_rows] = [0; block_rows],
+  halls: [u32; block_rows] = [0; block_rows],
+  services: [u32; block_rows] = [0; block_rows],
+}
+
+// What one core has found, apart from what it adds to the shards.
+data Share {
+  installed_later: Int = 0,
+  failed_after_removal: Int = 0,
+  fingerprints: List<Fingerprints> = [],
+}
+
+// One core's state. The current piece has the first `rows` of `hashes`, and of the rows in
+// `drives`.
+data Worker {
+  columns: Columns,
+  as_of: DayNumber,
+  batches: Spellings = Spellings.new(),
+  halls: Spellings = Spellings.new(),
+  backlog: Backlog = Backlog.new(),
+  share: Share = Share {},
+  rows: Size = 0,
+  hashes: List<u64> = [],
+  drives: List<Drives> = [],
+  serial_keys: Keys = Keys {},
+  block_dates: BlockDates = BlockDates {},
+}
+
+// Only a piece's last block may be short.
+fn Worker.read_block(edit self, block: Block) {
+  @hashes.grow_to(@rows + block_rows, 0)
+  edit hashes = @hashes[@rows..@rows + block_rows]
+  serials.hash_column(block.column(@columns.serial), edit @serial_keys, edit hashes)
+
+  if @drives.size * block_rows == @rows { @drives.push(Drives {}) }
+  edit drives = @drives[@rows / block_rows]
+  drives.size = block.size
+  @batches.number(block.column(@columns.batch), edit drives.batches)
+  @halls.number(block.column(@columns.hall), edit drives.halls)
+
+  dates.read_column(block.column(@columns.installed), edit @block_dates.installed)
+  dates.read_column(block.column(@columns.removed), edit @block_dates.removed)
+  dates.read_column(block.column(@columns.failed), edit @block_dates.failed)
+  @share.failed_after_removal += @block_dates.serve(@as_of, block.size, edit drives.services)
+  @rows += block.size
+}
+
+fn Worker.finish_piece(edit self, number: Size) {
+  @share.fingerprints.push(Fingerprints.of(number, @hashes[..@rows]))
+  @batches.register(shards.max_batches, new_names => Batches.ids_of(new_names))
+  @halls.register(shards.max_halls, new_names => Halls.ids_of(new_names))
+  (batch_ids, hall_ids) = (@batches.ids[..], @halls.ids[..])
+  for drives in @drives[..@rows.ceil_div(block_rows)] {
+    for row in 0..drives.size {
+      if drives.services[row] == 0 {
+        @share.installed_later += 1
+      } else {
+        batch = batch_ids[Int(drives.batches[row])]
+        @backlog.add(batch, hall_ids[Int(drives.halls[row])], drives.services[row])
+      }
+    }
+  }
+
+  @rows = 0
+}
 
 fn read_share(input: Input, pieces: Pieces, as_of: DayNumber) -> Share {
-  columns = Columns.of(pieces.header)
-  var share = Share { drives: Fleet(as_of), fingerprints: [] }, buffer = List<u8>()
+  var worker = Worker { columns: pieces.columns, as_of }
+  var buffer = List<u8>(), scanner = Scanner.new()
   loop {
     number = Queue.take_number()
-    if number >= pieces.count { return share }
+    if number >= pieces.count { break }
     (start, end) = pieces.read(input, number, edit buffer)
-    text = buffer[start..end].utf8() else fail InDoubt {}
-    var rows = csv.reader(text, ','), hashes = List<u64>()
-    while rows.next() {
-      if rows.row.size != pieces.header.size { fail InDoubt {} }
-      hashes.push(xxh.xxh64(records.add_row(edit share.drives, columns, rows.row), 0))
-    }
-
-    share.fingerprints.push(Fingerprints.of(number, hashes))
+    scanner.each_block(buffer[start..end], pieces.width, block => worker.read_block(block))
+    worker.finish_piece(number)
   }
+
+  Worker { backlog, share, .. } = take worker
+  backlog.finish()
+  share
 }
 
 // Returns a piece's serials that have one of these fingerprints.
-fn serials_among(input: Input, pieces: Pieces, number: Size, wanted: Set<u64>) -> List<Text> {
-  column = Columns.of(pieces.header).serial
-  var buffer = List<u8>(), found = List<Text>()
+fn serials_among(input: Input, pieces: Pieces, number: Size, wanted: Set<u64>) -> List<List<u8>> {
+  var buffer = List<u8>(), scanner = Scanner.new(), found = List<List<u8>>()
+  var serial_keys = Keys {}, hashes = [u64(0); block_rows]
   (start, end) = pieces.read(input, number, edit buffer)
-  var rows = csv.reader(buffer[start..end].utf8() else fail InDoubt {}, ',')
-  while rows.next() {
-    serial = (rows.row.get(column) else fail InDoubt {}).trim()
-    if wanted.has(serials.fingerprint(xxh.xxh64(serial, 0))) { found.push(serial) }
-  }
+  scanner.each_block(buffer[start..end], pieces.width, block => {
+    column = block.column(pieces.columns.serial)
+    serials.hash_column(column, edit serial_keys, edit hashes)
+    for row, hash in hashes[..block.size] {
+      if wanted.has(serials.fingerprint(hash)) { found.push(copy cells.content(column.cell(row))) }
+    }
+  })
 
   found
 }
@@ -73,21 +145,33 @@ fn has_repeated_serial(input: Input, pieces: Pieces, fingerprints: [Fingerprints
   Set.of(found).size < found.size
 }
 
-fn read_pieces(input: Input, pieces: Pieces, as_of: DayNumber) -> Fleet {
-  workers = List.filled(min(cores.count(), pieces.count + 1), ())
-  shares = with Queue = Counter {} { cores.map(workers, _ => read_share(input, pieces, as_of)) }
-
-  var drives = Fleet(as_of), fingerprints = List<Fingerprints>()
-  for share in take shares {
-    drives.merge(share.drives)
-    fingerprints.append(share.fingerprints)
+fn read_pieces(input: Input, pieces: Pieces, as_of: DayNumber) -> Census {
+  var sums = List.filled_by(shards.count, _ => Shard.new())
+  workers = List.filled(min(cores.count(), pieces.count), ())
+  (shares, batches, halls) = with Queue = Counter {},
+      Batches = Registry.new(),
+      Halls = Registry.new(),
+      Shards = edit sums {
+    (cores.map(workers, _ => read_share(input, pieces, as_of)), Batches.names(), Halls.names())
   }
 
-  if has_repeated_serial(input, pieces, fingerprints) { fail InDoubt {} }
-  drives
+  var whole = Share {}
+  for share in take shares {
+    whole.installed_later += share.installed_later
+    whole.failed_after_removal += share.failed_after_removal
+    whole.fingerprints.append(share.fingerprints)
+  }
+
+  if has_repeated_serial(input, pieces, whole.fingerprints.take()) { fail InDoubt {} }
+  Census {
+    as_of,
+    installed_later: whole.installed_later,
+    failed_after_removal: whole.failed_after_removal,
+    totals: shards.totals(sums, batches, halls),
+  }
 }
 
-fn read_fast(input: Input, as_of: DayNumber, stretch: Stretch) -> Fleet {
+fn read_fast(input: Input, as_of: DayNumber, stretch: Stretch) -> Census {
   var pieces = Pieces.of(input, stretch)
   read_pieces(input, pieces, as_of) catch _ {
     // A piece may have begun at a line break inside a cell.
@@ -97,6 +181,8 @@ fn read_fast(input: Input, as_of: DayNumber, stretch: Stretch) -> Fleet {
 }
 
 // Fails at the first bad row, since a skipped row could hide a failure.
-pub fn read_fleet(take input: Input, as_of: DayNumber, stretch: Stretch = piece_bytes) -> Fleet {
-  read_fast(input, as_of, stretch) catch _ { records.read_in_order(input.read_all(), as_of) }
+pub fn read_census(take input: Input, as_of: DayNumber, stretch: Stretch = piece_bytes) -> Census {
+  read_fast(input, as_of, stretch) catch _ {
+    records.read_in_order(input.read_all(), as_of).census()
+  }
 }

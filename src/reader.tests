@@ -13,12 +13,13 @@ const awkward = header
   + "s5,A,H,1970-01-04,,1970-01-04"
 
 test "the fast reader handles a good file itself, wherever it's split" {
-  expect read_fast(input_of(awkward), 30, each(1..awkward.size + 1)) == read_in_order(awkward, 30)
+  expect read_fast(input_of(awkward), 30, each(1..awkward.size + 1))
+    == read_in_order(awkward, 30).census()
 }
 
 test "a serial that's repeated in another piece is refused" {
   input = input_of(awkward + "\ns1,C,J,1970-01-01,,")
-  expect read_fleet(input, 30, each(1, 50, 1000)) fails BadRecord {
+  expect read_census(input, 30, each(1, 50, 1000)) fails BadRecord {
     line: 9,
     problem: :repeated_serial(2),
   }
@@ -26,10 +27,10 @@ test "a serial that's repeated in another piece is refused" {
 
 test "a byte-order mark at the start of a piece stays in its cell" {
   input = "batch,serial,hall,installed,removed,failed\n\u{feff}A,s1,H,1970-01-01,,\n"
-  expect read_fleet(input_of(input), 30, 1).totals().batches[0].name == "\u{feff}A"
+  expect read_census(input_of(input), 30, 1).totals.batches[0].name == "\u{feff}A"
 }
 
-fn outcome(reading: fn() -> Fleet fails BadRecord | io.Error) -> (Fleet?, BadRecord?) {
+fn outcome(reading: fn() -> Census fails BadRecord | io.Error) -> (Census?, BadRecord?) {
   drives = reading() catch BadRecord(e) { return (none, e) }
   (drives, none)
 }
@@ -40,7 +41,7 @@ test "both readers agree on a file with any one byte changed, or cut short" {
   for at in 0..awkward.size {
     var input = copy awkward.bytes
     if new_byte is some(byte) { input[at] = byte } else { input.truncate(at) }
-    expect outcome(() => read_fleet(input_of(input), 30, stretch))
-      == outcome(() => read_in_order(input, 30))
+    expect outcome(() => read_census(input_of(input), 30, stretch))
+      == outcome(() => read_in_order(input, 30).census())
   }
 }

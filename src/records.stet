@@ -70,7 +70,7 @@ fn day_in(cell: Str, column: Str) -> DayNumber? {
 }
 
 // Adds a row's drive to the fleet, and returns its serial.
-pub fn add_row(edit drives: Fleet, columns: Columns, row: [Text]) -> Str {
+fn add_row(edit drives: Fleet, columns: Columns, row: [Text]) -> Str {
   serial = name_in(row[columns.serial], "serial")
   batch = name_in(row[columns.batch], "batch")
   hall = name_in(row[columns.hall], "hall")

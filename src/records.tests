@@ -4,7 +4,7 @@ import ./reader
 const header = "serial,batch,hall,installed,removed,failed\n"
 
 // Day 30 is 1970-01-31. The fast reader has the first try, as it does in the program.
-fn totals_of(input: [u8]) -> fleet.Totals { reader.read_fleet(:bytes(copy input), 30).totals() }
+fn totals_of(input: [u8]) -> fleet.Totals { reader.read_census(:bytes(copy input), 30).totals }
 
 fn refusal(input: [u8]) -> Text {
   _ = totals_of(input) catch BadRecord(e) { return e.message() }

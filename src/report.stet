@@ -3,7 +3,7 @@ import csv
 import time { Date }
 import unicode { Align }
 import ./bands { Band }
-import ./fleet { Cell, Fleet, Totals }
+import ./fleet { Cell, Census, Totals }
 import ./group { Tally }
 import ./spares
 import ./verdicts { Assessment }
@@ -133,14 +133,14 @@ fn headline(as_of: Date, assessments: [Assessment]) -> Text {
   "As of {as_of}: {batches}, {poor} poor, {unassessable} unassessable.\n"
 }
 
-fn notes(drives: Fleet, has_forecast: Bool) -> Text {
+fn notes(census: Census, has_forecast: Bool) -> Text {
   var lines = ""
-  if drives.installed_later > 0 {
-    lines += "Left out: {drives.installed_later.with_noun("drive", "drives")} installed later.\n"
+  if census.installed_later > 0 {
+    lines += "Left out: {census.installed_later.with_noun("drive", "drives")} installed later.\n"
   }
 
-  if drives.failed_after_removal > 0 {
-    count = drives.failed_after_removal.with_noun("drive", "drives")
+  if census.failed_after_removal > 0 {
+    count = census.failed_after_removal.with_noun("drive", "drives")
     lines += "Counted as retired: {count} with a failure dated after removal.\n"
   }
 
@@ -152,15 +152,15 @@ fn notes(drives: Fleet, has_forecast: Bool) -> Text {
 }
 
 // The report for people: batches, halls and ages.
-pub fn summary_text(drives: Fleet) -> Text {
-  totals = drives.totals()
+pub fn summary_text(census: Census) -> Text {
+  totals = census.totals
   assessments = verdicts.assess(totals)
   forecasts = spares.expected_failures(totals)
-  var sections: List<Text> = [headline(Date.from_day_number(drives.as_of), assessments)]
+  var sections: List<Text> = [headline(Date.from_day_number(census.as_of), assessments)]
   if not totals.batches.is_empty() {
     sections += [batch_table(totals, assessments), hall_table(totals, forecasts), age_table(totals)]
   }
 
-  sections.push(notes(drives, forecasts is not none))
+  sections.push(notes(census, forecasts is not none))
   sections.filter(section => not section.is_empty()).join("\n")
 }

@@ -1,3 +1,4 @@
+import ./fleet { Fleet }
 import ./service { Dates }
 
 type Name = a | b | c
@@ -25,6 +26,6 @@ test "any fleet gets a report whose figures are all finite" (lots: List<Drives>)
     for _ in 0..lot.copies { drives.add(lot.batch.name, lot.hall.name, dates) }
   }
 
-  text = summary_text(drives).lower_ascii()
+  text = summary_text(drives.census()).lower_ascii()
   expect not text.contains("nan") and not text.contains("inf")
 }
