@@ -53,12 +53,13 @@ inline fn day_from(year_text: u32, middle: u32, end: u32) -> i32 {
 
 // Reads the dates that follow the first `count` offsets, and perhaps some after those.
 inline fn read_after(text: [u8], before: Offsets, count: Int, edit days: Days) {
+  (at_year, at_middle, at_end) = (text[1..], text[5..], text[7..])
   for first in 0..block_rows by lanes {
     if first >= count { break }
     var year_text = [u32(0); lanes], middle = [u32(0); lanes], end = [u32(0); lanes]
-    for k in 0..lanes { year_text[k] = text[1..].load_le32(Int(before[first + k])) }
-    for k in 0..lanes { middle[k] = text[5..].load_le32(Int(before[first + k])) }
-    for k in 0..lanes { end[k] = text[7..].load_le32(Int(before[first + k])) }
+    for k in 0..lanes { year_text[k] = at_year.load_le32(Int(before[first + k])) }
+    for k in 0..lanes { middle[k] = at_middle.load_le32(Int(before[first + k])) }
+    for k in 0..lanes { end[k] = at_end.load_le32(Int(before[first + k])) }
     for k in 0..lanes { days[first + k] = day_from(year_text[k], middle[k], end[k]) }
   }
 }

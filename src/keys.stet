@@ -36,9 +36,10 @@ pub data Keys {
 }
 
 pub inline fn Keys.read(edit self, column: Column) {
+  (at_head, at_tail) = (column.text[1..], column.text[9..])
   for k in 0..block_rows { @sizes[k] = column.after[k] - column.before[k] - 1 }
   for k in 0..block_rows {
-    @heads[k] = filled(column.text[1..].load_le64(Int(column.before[k])), u64(@sizes[k]))
+    @heads[k] = filled(at_head.load_le64(Int(column.before[k])), u64(@sizes[k]))
   }
 
   was_wide = @is_wide
@@ -47,7 +48,7 @@ pub inline fn Keys.read(edit self, column: Column) {
   if @is_wide {
     for k in 0..block_rows {
       rest = max(@sizes[k], 8) - 8
-      @tails[k] = filled(column.text[9..].load_le64(Int(column.before[k])), u64(rest))
+      @tails[k] = filled(at_tail.load_le64(Int(column.before[k])), u64(rest))
     }
   } else if was_wide {
     @tails = [blank; block_rows]

@@ -66,11 +66,14 @@ const ends = by_lane(band => band.end)
 pub inline fn add(edit sums: LaneSums, drive: Packed) {
   length = i32(drive >> 2)
   periods = periods_by_status[Int(drive & 3)]
+  var added = [u32(0); lane_count]
   for lane in 0..lane_count {
     from = max(length + periods.from[lane], starts[lane])
     to = min(length + periods.to[lane], ends[lane])
-    sums[lane] += u32(max(to - from, 0)) << Int(periods.shift[lane])
+    added[lane] = u32(max(to - from, 0)) << Int(periods.shift[lane])
   }
+
+  for lane in 0..lane_count { sums[lane] += added[lane] }
 }
 
 pub fn tally(sums: LaneSums, band: Int) -> Tally {
