@@ -6,6 +6,7 @@ import ./input { Input }
 import ./reader
 import ./records { BadRecord }
 import ./report
+import ./totals_csv
 
 // Compares batches of drives by failures per year of service, adjusting for age and hall.
 data Options {
@@ -30,12 +31,16 @@ fn main() -> u8 {
     }
   }
 
-  output = if options.totals {
-    report.totals_csv(census.totals)
-  } else {
-    report.summary_text(census)
+  io.with_stdout(add => {
+    if options.totals {
+      // `add` can't be called beside a parallel loop. This has the same buffer, and the same check.
+      totals_csv.write(census.totals, bytes => Stdout.write(bytes))
+    } else {
+      add(report.summary_text(census))
+    }
+  }) catch e {
+    return stop(3, "the output is incomplete: {e}")
   }
 
-  io.with_stdout(add => add(output)) catch e { return stop(3, "the output is incomplete: {e}") }
   0
 }
