@@ -45,6 +45,15 @@ pub data Batch { name: Text, cells: List<Cell> }
 // Halls, batches and each batch's cells are sorted by name, so the order of the input doesn't show.
 pub data Totals { halls: List<Text>, batches: List<Batch> }
 
+// Cuts the batches into runs for the cores. Work on a run keeps sums for every hall, so a fleet
+// with few cells to a hall gets few runs. They don't depend on the machine, and so nor do sums of
+// floats.
+pub fn Totals.runs(self) -> List<[Batch]> {
+  cell_count = @batches.sum(batch => batch.cells.size)
+  run_count = (cell_count / (8 * @halls.size + 256)).clamp(1, 16)
+  @batches.chunks(max(@batches.size.ceil_div(run_count), 1)).list()
+}
+
 pub fn Cell.total(self) -> Tally {
   var total = Tally {}
   for tally in @by_band { total.add(tally) }

@@ -3,8 +3,8 @@ import time { Date }
 import unicode { Align }
 import ./bands { Band }
 import ./fleet { Cell, Census, Totals }
+import ./forecast { Outlook }
 import ./group { Tally }
-import ./spares
 import ./verdicts { Assessment }
 
 const days_per_year = 365.25
@@ -70,15 +70,14 @@ fn batch_table(totals: Totals, assessments: [Assessment]) -> Text {
   format_table(rows, 2)
 }
 
-fn hall_row(name: Str, summary: Summary, whole: Summary, forecast: F64?) -> List<Text> {
+fn hall_row(name: Str, summary: Summary, outlook: Outlook?) -> List<Text> {
   var row: List<Text> = [name]
   row += summary.cells()
-  mean = forecast else return row + ["-", "-"]
-  evidence = spares.evidence(summary.tally.failures, whole.tally.failures)
-  row + [mean.to_fixed(1), spares.to_stock(mean, evidence).with_commas()]
+  ahead = outlook else return row + ["-", "-"]
+  row + [ahead.failures, ahead.spares.with_commas()]
 }
 
-fn hall_table(totals: Totals, forecasts: List<F64>?) -> Text {
+fn hall_table(totals: Totals) -> Text {
   var by_hall = List.filled(totals.halls.size, Summary {}), whole = Summary {}
   for batch in totals.batches {
     for cell in batch.cells {
@@ -87,13 +86,11 @@ fn hall_table(totals: Totals, forecasts: List<F64>?) -> Text {
     }
   }
 
+  outlooks = forecast.outlooks(totals, by_hall.map(summary => summary.tally.failures)) else []
   var rows: List<List<Text>> = [["hall"]]
   rows[0] += summary_headings + ["next quarter", "spares"]
-  for hall, name in totals.halls {
-    rows.push(hall_row(name, by_hall[hall], whole, forecasts.map(means => means[hall])))
-  }
-
-  rows.push(hall_row("all halls", whole, whole, forecasts.map(means => means.sum())))
+  for hall, name in totals.halls { rows.push(hall_row(name, by_hall[hall], outlooks.get(hall))) }
+  rows.push(hall_row("all halls", whole, outlooks.last()))
   format_table(rows, 1)
 }
 
@@ -137,12 +134,11 @@ fn notes(census: Census, has_forecast: Bool) -> Text {
 pub fn summary_text(census: Census) -> Text {
   totals = census.totals
   assessments = verdicts.assess(totals)
-  forecasts = spares.expected_failures(totals)
   var sections: List<Text> = [headline(Date.from_day_number(census.as_of), assessments)]
   if not totals.batches.is_empty() {
-    sections += [batch_table(totals, assessments), hall_table(totals, forecasts), age_table(totals)]
+    sections += [batch_table(totals, assessments), hall_table(totals), age_table(totals)]
   }
 
-  sections.push(notes(census, forecasts is not none))
+  sections.push(notes(census, totals.by_band().any(tally => tally.failures > 0)))
   sections.filter(section => not section.is_empty()).join("\n")
 }

@@ -1,5 +1,6 @@
 // Estimates next quarter's failures, and the spares that will cover them. A drive's daily rate is
-// its age band's rate, times a factor for its hall, times a factor for its batch.
+// its age band's rate, times a factor for its hall, times a factor for its batch. This is the
+// plain fit, and forecast.stet has the fast one.
 import ./bands
 import ./fleet { Totals }
 
@@ -8,7 +9,7 @@ const coverage = 0.95
 
 // Each estimate starts with this many failures' worth of belief in a broader one, so that one
 // unlucky drive in a new hall or batch doesn't set the rate for thousands.
-const prior_failures = 3
+pub const prior_failures = 3
 
 data Record { observed: Int = 0, expected: F64 = 0.0 }
 
@@ -26,7 +27,7 @@ fn factors(records: [Record]) -> List<F64> {
 
 // Old batches and hot halls overlap, so each part of the model is fitted in turn with the others
 // held still, this many times over.
-const fitting_rounds = 30
+pub const fitting_rounds = 30
 
 // `by_age` is in failures per drive-day. The other two are factors.
 data Model { by_age: [F64; bands.count], by_hall: List<F64>, by_batch: List<F64> }

@@ -1,0 +1,229 @@
+// Fits the model of spares.stet on all cores, with one pass over the cells in each round. That adds
+// its floats in another order, so a figure that's about to round the other way is left to the plain
+// fit.
+import parallel
+import cpu/simd512
+import ./bands
+import ./fleet { Batch, Totals }
+import ./spares { fitting_rounds, prior_failures }
+
+type ByBand = [F64; bands.count]
+
+const zeros: ByBand = [0.0; bands.count]
+
+inline fn dot(a: ByBand, b: ByBand) -> F64 {
+  var terms = zeros
+  for band in 0..bands.count { terms[band] = a[band] * b[band] }
+  ((terms[0] + terms[4]) + (terms[2] + terms[6])) + ((terms[1] + terms[5]) + (terms[3] + terms[7]))
+}
+
+// A batch's factor isn't yet scaled to average 1. Its rows end at `end`.
+data Member { at: Size, end: Size, failures: F64, factor: F64 = 1.0 }
+
+// A run of batches, packed to stay in one core's cache. A cell takes one row of `halls` and `days`,
+// or more if its days don't fit. The last three fields are the sums from the latest pass.
+data Part {
+  members: List<Member> = [],
+  halls: List<u32> = [],
+  days: List<[i32; bands.count]> = [],
+  failures: List<ByBand>,
+  weighted_days: List<ByBand>,
+  expected: F64 = 0.0,
+  weighted_expected: F64 = 0.0,
+}
+
+fn Part.of(batches: [Batch], hall_count: Size) -> Part {
+  var part = Part {
+    failures: List.filled(hall_count, zeros),
+    weighted_days: List.filled(hall_count, zeros),
+  }
+
+  cell_count = batches.sum(batch => batch.cells.size)
+  part.halls.reserve_exact(cell_count)
+  part.days.reserve_exact(cell_count)
+
+  // With batches of one size together, the loops over their rows are easy to predict.
+  var order = List.filled_by(batches.size, at => at)
+  order.sort_by_int(at => batches[at].cells.size)
+  for at in order {
+    var failures = 0
+    for cell in batches[at].cells {
+      var rest = [0; bands.count]
+      for band, tally in cell.by_band {
+        rest[band] = tally.days
+        failures += tally.failures
+        part.failures[cell.hall][band] += F64(tally.failures)
+        part.weighted_days[cell.hall][band] += F64(tally.days)
+      }
+
+      loop {
+        var row = [i32(0); bands.count]
+        for band in 0..bands.count {
+          row[band] = i32(min(rest[band], Int(i32.max_value())))
+          rest[band] -= Int(row[band])
+        }
+
+        part.halls.push(u32(cell.hall))
+        part.days.push(row)
+        if rest.sum() == 0 { break }
+      }
+    }
+
+    part.members.push(Member { at, end: part.days.size, failures: F64(failures) })
+  }
+
+  part
+}
+
+// Fits each batch to these rates by hall and band, and adds up its days for the next round.
+simd fn Part.fit_batches(edit self, rates: [ByBand]) {
+  simd512.enable()
+  @weighted_days.fill(zeros)
+  var start = 0, all_expected = 0.0, weighted_expected = 0.0
+  for edit member in @members {
+    (halls, days) = (@halls[start..member.end], @days[start..member.end])
+    var by_band = zeros
+    for row, hall in halls {
+      (rate, served) = (rates[Int(hall)], days[row])
+      for band in 0..bands.count { by_band[band] += rate[band] * F64(served[band]) }
+    }
+
+    expected = dot(by_band, [1.0; bands.count])
+    factor = (member.failures + F64(prior_failures)) / (expected + F64(prior_failures))
+    for row, hall in halls {
+      edit sums = @weighted_days[Int(hall)]
+      served = days[row]
+      for band in 0..bands.count { sums[band] += factor * F64(served[band]) }
+    }
+
+    (member.factor, start) = (factor, member.end)
+    all_expected += expected
+    weighted_expected += factor * expected
+  }
+
+  (@expected, @weighted_expected) = (all_expected, weighted_expected)
+}
+
+// Adds up each hall's row over all the parts.
+fn pooled(parts: [Part], hall_count: Size, row_of: fn(Part, Size) -> ByBand) -> List<ByBand> {
+  var sums = List.filled(hall_count, zeros)
+  for part in parts {
+    for hall, edit sum in sums {
+      row = row_of(part, hall)
+      for band in 0..bands.count { sum[band] += row[band] }
+    }
+  }
+
+  sums
+}
+
+fn fit_ages(failures: [ByBand], days: [ByBand], by_hall: [F64], fleet_rate: F64) -> ByBand {
+  prior_days = F64(prior_failures) / fleet_rate
+  var by_age = zeros, rate = fleet_rate
+  for band in 0..bands.count {
+    var served = 0.0
+    for hall, factor in by_hall { served += factor * days[hall][band] }
+    rate = (failures.sum(row => row[band]) + rate * prior_days) / (served + prior_days)
+    by_age[band] = rate
+  }
+
+  by_age
+}
+
+fn fit_halls(failures: [ByBand], days: [ByBand], by_age: ByBand) -> List<F64> {
+  var factors = List<F64>(), all_expected = 0.0, weighted_expected = 0.0
+  for hall, served in days {
+    expected = dot(by_age, served)
+    factor = (failures[hall].sum() + F64(prior_failures)) / (expected + F64(prior_failures))
+    factors.push(factor)
+    all_expected += expected
+    weighted_expected += factor * expected
+  }
+
+  factors.map(factor => factor * all_expected / weighted_expected)
+}
+
+fn scaled(take row: ByBand, factor: F64) -> ByBand {
+  for edit item in row { item *= factor }
+  row
+}
+
+fn Part.failures_ahead(self, batches: [Batch], rates: [ByBand], scale: F64) -> List<F64> {
+  var by_hall = List.filled(rates.size, 0.0)
+  for member in @members {
+    for cell in batches[member.at].cells {
+      var ahead = zeros
+      for band, days in cell.days_ahead { ahead[band] = F64(days) }
+      failures = member.factor * scale * dot(rates[cell.hall], ahead)
+      by_hall[cell.hall] += min(failures, F64(cell.days_ahead.sum()))
+    }
+  }
+
+  by_hall
+}
+
+// Returns `spares.expected_failures(totals)`, apart from rounding.
+fn expected_failures(totals: Totals) -> List<F64>? {
+  (runs, hall_count) = (totals.runs(), totals.halls.size)
+  var parts = parallel.map(runs, run => Part.of(run, hall_count))
+  failures = pooled(parts, hall_count, (part, hall) => part.failures[hall])
+  failure_count = failures.sum(row => row.sum())
+  if failure_count == 0.0 { return none }
+
+  var days = pooled(parts, hall_count, (part, hall) => part.weighted_days[hall])
+  fleet_rate = failure_count / days.sum(row => row.sum())
+  var by_hall = List.filled(hall_count, 1.0), rates = List<ByBand>(), scale = 1.0
+  for _ in 0..fitting_rounds {
+    by_age = fit_ages(failures, days, by_hall, fleet_rate)
+    by_hall = fit_halls(failures, days, by_age)
+    rates = by_hall.map(factor => scaled(by_age, factor))
+    parts.parallel_each((_, edit part) => part.fit_batches(rates))
+    scale = parts.sum(part => part.expected) / parts.sum(part => part.weighted_expected)
+    days = pooled(parts, hall_count, (part, hall) => scaled(part.weighted_days[hall], scale))
+  }
+
+  ahead = parallel.filled_by(parts.size, at => parts[at].failures_ahead(runs[at], rates, scale))
+  List.filled_by(hall_count, hall => ahead.sum(of_part => of_part[hall]))
+}
+
+// Next quarter's failures to one decimal place, and the spares that cover them.
+pub data Outlook { failures: Text, spares: Int }
+
+// The two fits differ by some 1e-14 of their size, so this margin is ample.
+const margin = 1e-9
+
+// Returns the outlook for each hall and then for the fleet, with each mean times each factor.
+fn outlooks_at(means: [F64], hall_failures: [Int], factors: [F64]) -> List<List<Outlook>> {
+  fleet_failures = hall_failures.sum()
+  rows = means.size + 1
+  all = parallel.filled_by(rows * factors.size, job => {
+    // The fleet's is by far the longest job, so the rows are done last to first.
+    (row, factor) = (rows - 1 - job / factors.size, factors[job % factors.size])
+    (mean, failures) = if row < means.size {
+      (means[row], hall_failures[row])
+    } else {
+      (means.sum(), fleet_failures)
+    }
+
+    Outlook {
+      failures: (mean * factor).to_fixed(1),
+      spares: spares.to_stock(mean * factor, spares.evidence(failures, fleet_failures)),
+    }
+  })
+
+  List.filled_by(factors.size, at => {
+    List.filled_by(rows, row => copy all[(rows - 1 - row) * factors.size + at])
+  })
+}
+
+fn plain_outlooks(totals: Totals, hall_failures: [Int]) -> List<Outlook>? {
+  outlooks_at(try spares.expected_failures(totals), hall_failures, [1.0]).pop()
+}
+
+// Returns the outlook for each hall and then for the whole fleet, or none if no drive has failed.
+// `hall_failures` has each hall's failures so far.
+pub fn outlooks(totals: Totals, hall_failures: [Int]) -> List<Outlook>? {
+  means = try expected_failures(totals)
+  var bounds = outlooks_at(means, hall_failures, [1.0 - margin, 1.0 + margin])
+  if bounds[0] == bounds[1] { bounds.pop() } else { plain_outlooks(totals, hall_failures) }
+}
