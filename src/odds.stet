@@ -25,7 +25,7 @@ const max_log_ratio = 100.0
 // Finds the most likely ratio, by bisection. Simply applying each matchup's peer rate would let one
 // peer that was dead on arrival predict a failure per drive per day, and so hide a bad batch. In
 // the fit, a matchup with little service on either side has little weight.
-pub fn fit(matchups: [Matchup]) -> Fit {
+fn plain_fit(matchups: [Matchup]) -> Fit {
   observed = matchups.sum(matchup => matchup.own.failures)
   if observed == 0 {
     return Fit { observed, expected: expected_at(matchups, 0.0), ratio: 0.0 }
@@ -43,6 +43,71 @@ pub fn fit(matchups: [Matchup]) -> Fit {
   }
 
   ratio = high.exp()
+  Fit { observed, expected: F64(observed) / ratio, ratio }
+}
+
+// Returns the failures that the batch would get at this ratio, and how fast that grows with it.
+fn share_and_slope(matchups: [Matchup], ratio: F64) -> (F64, F64) {
+  var share = 0.0, slope = 0.0
+  for matchup in matchups {
+    per_day = 1.0 / matchup.weighted_days(ratio)
+    expected = F64(matchup.own.days) * matchup.failures() * per_day
+    share += ratio * expected
+    slope += expected * F64(matchup.peers.days) * per_day
+  }
+
+  (share, slope)
+}
+
+// Returns a narrow range of logarithms, outside of which the bisection's test has a known answer.
+// Newton's method proposes it. The share only grows with the ratio, so it's enough to check that at
+// each end the share is off by more than rounding could explain.
+fn unsure_range(matchups: [Matchup], observed: F64) -> (F64, F64) {
+  rounding = observed * F64(matchups.size + 12) * F64.epsilon()
+  var ratio = 0.0
+  for _ in 0..30 {
+    (share, slope) = share_and_slope(matchups, ratio)
+    step = (observed - share) / slope
+    ratio += step
+    if step.abs() < ratio * 1e-8 {
+      reach = 1.25 * rounding / (slope * ratio)
+      (low, high) = (ratio.ln() - reach, ratio.ln() + reach)
+      if share_at(matchups, low) < observed - rounding
+          and share_at(matchups, high) > observed + rounding {
+        return (low, high)
+      }
+
+      break
+    }
+  }
+
+  (-max_log_ratio, max_log_ratio)
+}
+
+fn share_at(matchups: [Matchup], log_ratio: F64) -> F64 {
+  ratio = log_ratio.exp()
+  ratio * expected_at(matchups, ratio)
+}
+
+// Takes the plain bisection's steps, but only works out the last few.
+pub fn fit(matchups: [Matchup]) -> Fit {
+  tested claim same as plain_fit
+
+  observed = matchups.sum(matchup => matchup.own.failures)
+  if observed == 0 or matchups.all(matchup => matchup.peers.failures == 0) {
+    return plain_fit(matchups)
+  }
+
+  (least, most) = unsure_range(matchups, F64(observed))
+  var ends = [-max_log_ratio, max_log_ratio]
+  for _ in 0..60 {
+    middle = (ends[0] + ends[1]) / 2.0
+    is_unsure = (least <= middle) & (middle <= most)
+    is_too_low = if is_unsure { share_at(matchups, middle) < F64(observed) } else { middle < least }
+    ends[Int(not is_too_low)] = middle
+  }
+
+  ratio = ends[1].exp()
   Fit { observed, expected: F64(observed) / ratio, ratio }
 }
 

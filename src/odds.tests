@@ -1,3 +1,5 @@
+import random
+
 fn matchup(own: (Int, Int), peers: (Int, Int)) -> Matchup {
   Matchup {
     own: Tally { failures: own.0, days: own.1 },
@@ -56,4 +58,20 @@ test "the chance is never understated, and is within 30 times the exact one" (
   matchups = rows.map(row => matchup((row.0, row.1), (row.2, row.3)))
   exact = exact_chance(matchups, 1.25)
   expect exact * (1.0 - 1e-9) <= fit(matchups).chance(matchups, 1.25) <= exact * 30.0
+}
+
+test "the fit is the plain one to the last bit, and seldom needs every step" {
+  var rng = random.new(1), narrow = 0
+  for _ in 0..300 {
+    peer_days = 1 << rng.between(8, 30)
+    matchups = List.filled_by(rng.between(1, 60), _ => {
+      matchup((rng.below(4), rng.between(1, 30_000)), (rng.below(999), rng.between(1, peer_days)))
+    })
+
+    expect fit(matchups) == plain_fit(matchups)
+    (low, high) = unsure_range(matchups, F64(fit(matchups).observed))
+    narrow += Int(high - low < 1e-11)
+  }
+
+  expect narrow > 280
 }

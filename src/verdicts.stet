@@ -1,4 +1,5 @@
 // Sets each batch beside similar drives of other batches, and decides whether to blame it.
+import parallel
 import ./bands
 import ./fleet { Batch, Cell, Totals }
 import ./group { Tally }
@@ -79,19 +80,17 @@ fn add_cell(edit pooled: [ByBand], cell: Cell) {
   for band, tally in cell.by_band { pooled[cell.hall][band].add(tally) }
 }
 
-// Adds up all the batches, for each hall.
-fn pool(totals: Totals) -> List<ByBand> {
+// Adds up these batches, for each hall.
+fn pool_run(batches: [Batch], hall_count: Size) -> List<ByBand> {
   claim every hall in 0..result.size {
-    every band in 0..bands.count {
-      result[hall][band].days == all_days_in(totals.batches, hall, band)
-    }
+    every band in 0..bands.count { result[hall][band].days == all_days_in(batches, hall, band) }
   }
 
-  var pooled = List<ByBand>.filled(totals.halls.size, [Tally {}; bands.count])
-  for i, batch in totals.batches {
+  var pooled = List<ByBand>.filled(hall_count, [Tally {}; bands.count])
+  for i, batch in batches {
     invariant every hall in 0..pooled.size {
       every band in 0..bands.count {
-        pooled[hall][band].days == all_days_in(totals.batches[..i], hall, band)
+        pooled[hall][band].days == all_days_in(batches[..i], hall, band)
       }
     }
 
@@ -99,12 +98,36 @@ fn pool(totals: Totals) -> List<ByBand> {
       invariant every hall in 0..pooled.size {
         every band in 0..bands.count {
           pooled[hall][band].days
-            == all_days_in(totals.batches[..i], hall, band) + days_in(batch.cells[..j], hall, band)
+            == all_days_in(batches[..i], hall, band) + days_in(batch.cells[..j], hall, band)
         }
       }
 
       add_cell(edit pooled, cell)
     }
+  }
+
+  pooled
+}
+
+fn add_pool(edit pooled: [ByBand], part: [ByBand]) {
+  require part.size == pooled.size
+
+  for hall, by_band in part {
+    for band, tally in by_band { pooled[hall][band].add(tally) }
+  }
+}
+
+// Adds up all the batches, for each hall.
+fn pool(totals: Totals) -> List<ByBand> {
+  tested claim every hall in 0..result.size {
+    every band in 0..bands.count {
+      result[hall][band].days == all_days_in(totals.batches, hall, band)
+    }
+  }
+
+  var pooled = List<ByBand>.filled(totals.halls.size, [Tally {}; bands.count])
+  for part in parallel.map(totals.runs(), run => pool_run(run, totals.halls.size)) {
+    add_pool(edit pooled, part)
   }
 
   pooled
@@ -121,6 +144,7 @@ fn matchups_of(batch: Batch, pooled: [ByBand]) -> List<Matchup> {
   claim (result.size > 0) == any cell in batch.cells { is_shared(cell, pooled) }
 
   var matchups = List<Matchup>()
+  matchups.reserve_exact(batch.cells.size * bands.count)
   for cell in batch.cells {
     in_hall = pooled[cell.hall]
     for band, own in cell.by_band {
@@ -144,32 +168,39 @@ proof fn pooled_days(batches: [Batch], at: Int, cell_at: Int, band: Int) {
       + all_days_in(batches[at + 1..], cell.hall, band)
 }
 
+fn assess_batch(batches: [Batch], at: Size, pooled: [ByBand]) -> Assessment {
+  require at < batches.size
+  proved require every hall in 0..pooled.size {
+    every band in 0..bands.count { pooled[hall][band].days == all_days_in(batches, hall, band) }
+  }
+
+  claim (result.verdict is :unassessable) == not has_peers(batches, at)
+
+  batch = batches[at]
+  matchups = matchups_of(batch, pooled)
+  prove (matchups.size > 0) == has_peers(batches, at) by {
+    prove every i in 0..batch.cells.size {
+      every band in 0..bands.count {
+        pooled[batch.cells[i].hall][band].days
+          == batch.cells[i].by_band[band].days
+            + all_days_in(batches[..at], batch.cells[i].hall, band)
+            + all_days_in(batches[at + 1..], batch.cells[i].hall, band)
+      }
+    } by {
+      pooled_days(batches, at, i, band)
+    }
+  }
+
+  judge(matchups, batches.size)
+}
+
 // Returns an assessment for each of `totals.batches`.
 pub fn assess(totals: Totals) -> List<Assessment> {
   claim result.size == totals.batches.size
-  claim every at in 0..result.size {
+  tested claim every at in 0..result.size {
     (result[at].verdict is :unassessable) == not has_peers(totals.batches, at)
   }
 
   pooled = pool(totals)
-  var assessments = List<Assessment>()
-  for at, batch in totals.batches {
-    matchups = matchups_of(batch, pooled)
-    prove (matchups.size > 0) == has_peers(totals.batches, at) by {
-      prove every i in 0..batch.cells.size {
-        every band in 0..bands.count {
-          pooled[batch.cells[i].hall][band].days
-            == batch.cells[i].by_band[band].days
-              + all_days_in(totals.batches[..at], batch.cells[i].hall, band)
-              + all_days_in(totals.batches[at + 1..], batch.cells[i].hall, band)
-        }
-      } by {
-        pooled_days(totals.batches, at, i, band)
-      }
-    }
-
-    assessments.push(judge(matchups, totals.batches.size))
-  }
-
-  assessments
+  parallel.filled_by(totals.batches.size, at => assess_batch(totals.batches, at, pooled))
 }
