@@ -36,7 +36,7 @@ fn main() -> u8 {
       // `add` can't be called beside a parallel loop. This has the same buffer, and the same check.
       totals_csv.write(census.totals, bytes => Stdout.write(bytes))
     } else {
-      add(report.summary_text(census))
+      for part in report.parts_of(census) { add(part) }
     }
   }) catch e {
     return stop(3, "the output is incomplete: {e}")

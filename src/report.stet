@@ -1,108 +1,147 @@
 // The report for people.
+import parallel
 import time { Date }
-import unicode { Align }
 import ./bands { Band }
-import ./fleet { Cell, Census, Totals }
-import ./forecast { Outlook }
+import ./fleet { Batch, Cell, Census, Totals }
+import ./forecast
 import ./group { Tally }
+import ./tables { Cells }
 import ./verdicts { Assessment }
 
 const days_per_year = 365.25
 
+// The report is printed a part at a time, since joining the parts would copy them.
+type Parts = List<List<u8>>
+
 // The totals of any set of cells.
 data Summary { drives: Int = 0, running: Int = 0, tally: Tally = Tally {} }
 
-fn Summary.add(edit self, cell: Cell) {
-  @drives += cell.drives
-  @running += cell.running
-  @tally.add(cell.total())
+fn Summary.of(cell: Cell) -> Summary {
+  Summary { drives: cell.drives, running: cell.running, tally: cell.total() }
+}
+
+fn Summary.add(edit self, other: Summary) {
+  @drives += other.drives
+  @running += other.running
+  @tally.add(other.tally)
+}
+
+// The sums that the three tables show, for a run of batches or for all of them.
+data Overview {
+  by_batch: List<Summary> = [],
+  by_hall: List<Summary>,
+  by_band: [Tally; bands.count] = [Tally {}; bands.count],
+}
+
+fn Overview.of_run(batches: [Batch], hall_count: Size) -> Overview {
+  var overview = Overview { by_hall: List.filled(hall_count, Summary {}) }
+  for batch in batches {
+    var of_batch = Summary {}
+    for cell in batch.cells {
+      summary = Summary.of(cell)
+      of_batch.add(summary)
+      overview.by_hall[cell.hall].add(summary)
+      for band, tally in cell.by_band { overview.by_band[band].add(tally) }
+    }
+
+    overview.by_batch.push(of_batch)
+  }
+
+  overview
+}
+
+fn Overview.of(totals: Totals) -> Overview {
+  var whole = Overview.of_run([], totals.halls.size)
+  for part in parallel.map(totals.runs(), run => Overview.of_run(run, totals.halls.size)) {
+    whole.by_batch.extend(part.by_batch)
+    for hall, summary in part.by_hall { whole.by_hall[hall].add(summary) }
+    for band, tally in part.by_band { whole.by_band[band].add(tally) }
+  }
+
+  whole
 }
 
 const tally_headings: List<Text> = ["drive-days", "failures", "per year"]
 
-fn tally_cells(tally: Tally) -> List<Text> {
+fn add_tally(edit cells: Cells, tally: Tally) {
   percent = 100.0 * F64(tally.failures) * days_per_year / F64(tally.days)
-  rate = if tally.days == 0 { "-" } else { "{percent.to_fixed(2)}%" }
-  [tally.days.with_commas(), tally.failures.with_commas(), rate]
+  cells.add_count(tally.days)
+  cells.add_count(tally.failures)
+  cells.add(if tally.days == 0 { "-" } else { "{percent.to_fixed(2)}%" })
 }
 
 const summary_headings: List<Text> = ["drives", "running"] + tally_headings
 
-fn Summary.cells(self) -> List<Text> {
-  counts: List<Text> = [@drives.with_commas(), @running.with_commas()]
-  counts + tally_cells(@tally)
+fn add_summary(edit cells: Cells, summary: Summary) {
+  cells.add_count(summary.drives)
+  cells.add_count(summary.running)
+  add_tally(edit cells, summary.tally)
 }
 
-// The first `names` columns are aligned left, and the rest are numbers.
-fn format_table(rows: [List<Text>], names: Int) -> Text {
-  alignments =
-    List<Align>.filled_by(rows[0].size, column => if column < names { :left } else { :right })
-  unicode.format_table(rows, alignments)
-}
+fn add_comparison(edit cells: Cells, assessment: Assessment, all_days: Int) {
+  if assessment.verdict is :unassessable {
+    for text in ["0%", "-", "-", "-"] { cells.add(text) }
+    return
+  }
 
-fn comparison_cells(assessment: Assessment, all_days: Int) -> List<Text> {
-  if assessment.verdict is :unassessable { return ["0%", "-", "-", "-"] }
   fit = assessment.fit
   percent = 100 * assessment.compared_days / all_days
-  [
-    if percent == 0 { "<1%" } else { "{percent}%" },
-    fit.observed.with_commas(),
-    fit.expected.to_fixed(1),
-    if fit.expected == 0.0 { "-" } else { fit.ratio.to_fixed(2) },
-  ]
+  cells.add(if percent == 0 { "<1%" } else { "{percent}%" })
+  cells.add_count(fit.observed)
+  cells.add(fit.expected.to_fixed(1))
+  cells.add(if fit.expected == 0.0 { "-" } else { fit.ratio.to_fixed(2) })
 }
+
+const comparison_headings: List<Text> = ["compared", "observed", "expected", "ratio"]
 
 // Poor batches come first and unassessable ones last. Within a verdict, the worst ratio is first.
-fn batch_table(totals: Totals, assessments: [Assessment]) -> Text {
-  var order = List.filled_by(assessments.size, at => at)
-  order.sort_by(at => (Int(assessments[at].verdict), -assessments[at].fit.ratio))
+fn batch_order(assessments: [Assessment]) -> List<Size> {
+  var order = List<Size>.filled_by(assessments.size, at => at)
 
-  var rows: List<List<Text>> = [["batch", "verdict"]]
-  rows[0] += summary_headings + ["compared", "observed", "expected", "ratio"]
-  for at in order {
-    batch = totals.batches[at]
-    var summary = Summary {}
-    for cell in batch.cells { summary.add(cell) }
-    names: List<Text> = [batch.name, assessments[at].verdict.label]
-    rows.push(names + summary.cells() + comparison_cells(assessments[at], summary.tally.days))
-  }
-
-  format_table(rows, 2)
+  // A ratio is never negative, so it sorts as its bits do.
+  order.sort_by_int(at => -Int(assessments[at].fit.ratio.bits()))
+  order.sort_by_int(at => Int(assessments[at].verdict))
+  order
 }
 
-fn hall_row(name: Str, summary: Summary, outlook: Outlook?) -> List<Text> {
-  var row: List<Text> = [name]
-  row += summary.cells()
-  ahead = outlook else return row + ["-", "-"]
-  row + [ahead.failures, ahead.spares.with_commas()]
+fn batch_table(batches: [Batch], summaries: [Summary], assessments: [Assessment]) -> Parts {
+  order = batch_order(assessments)
+  headings: List<Text> = ["batch", "verdict"] + summary_headings + comparison_headings
+  tables.format(headings, 2, order.size, (row, edit cells) => {
+    at = order[row]
+    cells.add_name(batches[at].name)
+    cells.add(assessments[at].verdict.label)
+    add_summary(edit cells, summaries[at])
+    add_comparison(edit cells, assessments[at], summaries[at].tally.days)
+  })
 }
 
-fn hall_table(totals: Totals) -> Text {
-  var by_hall = List.filled(totals.halls.size, Summary {}), whole = Summary {}
-  for batch in totals.batches {
-    for cell in batch.cells {
-      by_hall[cell.hall].add(cell)
-      whole.add(cell)
+fn hall_table(totals: Totals, summaries: [Summary]) -> Parts {
+  var whole = Summary {}
+  for summary in summaries { whole.add(summary) }
+
+  outlooks = forecast.outlooks(totals, summaries.map(summary => summary.tally.failures)) else []
+  headings: List<Text> = ["hall"] + summary_headings + ["next quarter", "spares"]
+  tables.format(headings, 1, summaries.size + 1, (row, edit cells) => {
+    cells.add_name(if row < summaries.size { totals.halls[row] } else { "all halls" })
+    add_summary(edit cells, summaries.get(row) else whole)
+    if outlooks.get(row) is some(outlook) {
+      cells.add(outlook.failures)
+      cells.add_count(outlook.spares)
+    } else {
+      cells.add("-")
+      cells.add("-")
     }
-  }
-
-  outlooks = forecast.outlooks(totals, by_hall.map(summary => summary.tally.failures)) else []
-  var rows: List<List<Text>> = [["hall"]]
-  rows[0] += summary_headings + ["next quarter", "spares"]
-  for hall, name in totals.halls { rows.push(hall_row(name, by_hall[hall], outlooks.get(hall))) }
-  rows.push(hall_row("all halls", whole, outlooks.last()))
-  format_table(rows, 1)
+  })
 }
 
-fn age_table(totals: Totals) -> Text {
-  var rows: List<List<Text>> = [["age"]]
-  rows[0] += tally_headings
-  for band, tally in totals.by_band() {
-    label: List<Text> = [Band.all[band].label]
-    if tally.days > 0 { rows.push(label + tally_cells(tally)) }
-  }
-
-  format_table(rows, 1)
+fn age_table(by_band: [Tally; bands.count]) -> Parts {
+  reached = Band.all.filter(band => by_band[Int(band)].days > 0)
+  headings: List<Text> = ["age"] + tally_headings
+  tables.format(headings, 1, reached.size, (row, edit cells) => {
+    cells.add(reached[row].label)
+    add_tally(edit cells, by_band[Int(reached[row])])
+  })
 }
 
 fn headline(as_of: Date, assessments: [Assessment]) -> Text {
@@ -130,15 +169,24 @@ fn notes(census: Census, has_forecast: Bool) -> Text {
   lines
 }
 
-// The report for people: batches, halls and ages.
-pub fn summary_text(census: Census) -> Text {
+fn add_section(edit parts: Parts, take section: Parts) {
+  parts.push(['\n'])
+  parts.append(section)
+}
+
+// The report on batches, halls and ages.
+pub fn parts_of(census: Census) -> Parts {
   totals = census.totals
+  overview = Overview.of(totals)
   assessments = verdicts.assess(totals)
-  var sections: List<Text> = [headline(Date.from_day_number(census.as_of), assessments)]
+  var parts: Parts = [headline(Date.from_day_number(census.as_of), assessments).into_bytes()]
   if not totals.batches.is_empty() {
-    sections += [batch_table(totals, assessments), hall_table(totals), age_table(totals)]
+    add_section(edit parts, batch_table(totals.batches, overview.by_batch, assessments))
+    add_section(edit parts, hall_table(totals, overview.by_hall))
+    add_section(edit parts, age_table(overview.by_band))
   }
 
-  sections.push(notes(census, totals.by_band().any(tally => tally.failures > 0)))
-  sections.filter(section => not section.is_empty()).join("\n")
+  remarks = notes(census, overview.by_band.any(tally => tally.failures > 0))
+  if not remarks.is_empty() { add_section(edit parts, [remarks.into_bytes()]) }
+  parts
 }

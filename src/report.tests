@@ -1,5 +1,7 @@
 import ./fleet { Fleet }
+import ./odds { Fit }
 import ./service { Dates }
+import ./verdicts { Verdict }
 
 type Name = a | b | c
 type Age = Int where 0 <= it <= 2400
@@ -26,6 +28,20 @@ test "any fleet gets a report whose figures are all finite" (lots: List<Drives>)
     for _ in 0..lot.copies { drives.add(lot.batch.name, lot.hall.name, dates) }
   }
 
-  text = summary_text(drives.census()).lower_ascii()
+  text = parts_of(drives.census()).flatten().lower_ascii()
   expect not text.contains("nan") and not text.contains("inf")
+}
+
+type Ratio = Int where 0 <= it <= 12
+
+test "batches go by verdict, then by falling ratio, then by name" (rows: List<(Verdict, Ratio)>) {
+  assessments = rows.map(((verdict, ratio)) => Assessment {
+    compared_days: 1,
+    fit: Fit { observed: 1, expected: 1.0, ratio: F64(ratio).powi(9) / 1000.0 },
+    verdict,
+  })
+
+  var plain = List<Size>.filled_by(assessments.size, at => at)
+  plain.sort_by(at => (Int(assessments[at].verdict), -assessments[at].fit.ratio))
+  expect batch_order(assessments) == plain
 }
