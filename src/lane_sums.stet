@@ -2,17 +2,19 @@
 // drive to all of its cell's totals.
 import ./bands { Band }
 import ./group { Tally, quarter_days }
-import ./service { Service, Status }
+import ./service { Service }
 
 const lane_count = 2 * bands.count
 
 // The first half has each band's drive-days. The second has its days in the next quarter, and in
-// the bits above those, its failures.
+// the bits above those, its failures. The first two bands are short, so the top bits of their
+// drive-days are free to count the drives, and those that are running.
 pub type LaneSums = [u32; lane_count]
 
 pub const empty: LaneSums = [0; lane_count]
 
 const failure_shift = 16
+const count_shift = 20
 
 // This many drives fit in one LaneSums, however long they've served.
 pub const max_drives = 512
@@ -22,33 +24,32 @@ pub type Packed = u32 where it < 1 << 24
 
 pub fn pack(drive: Service) -> Packed { (u32(drive.days) << 2) | u32(Int(drive.status)) }
 
-pub fn is_running(drive: Packed) -> Bool { drive & 3 == u32(Int(Status.running)) }
-
 // Each lane counts the days of a period that fall in its band. The period is given relative to the
-// end of the drive's service.
+// end of the drive's service. The count is shifted, and joined with `mark`.
 type Offset = i32 where -bands.max_days <= it <= quarter_days
 type Shift = u32 where it <= failure_shift
-data Periods { from: [Offset; lane_count], to: [Offset; lane_count], shift: [Shift; lane_count] }
 
-fn periods_of(second_from: Offset, second_to: Offset, second_shift: Shift) -> Periods {
-  var periods = Periods {
-    from: [-bands.max_days; lane_count],
-    to: [0; lane_count],
-    shift: [0; lane_count],
-  }
+data Periods {
+  from: [Offset; lane_count] = [-bands.max_days; lane_count],
+  to: [Offset; lane_count] = [0; lane_count],
+  shift: [Shift; lane_count] = [0; lane_count],
+  mark: [u32; lane_count] = [0; lane_count],
+}
 
+fn periods_of(from: Offset, to: Offset, shift: Shift, is_running: Bool = false) -> Periods {
+  var periods = Periods {}
   for lane in bands.count..lane_count {
-    periods.from[lane] = second_from
-    periods.to[lane] = second_to
-    periods.shift[lane] = second_shift
+    (periods.from[lane], periods.to[lane], periods.shift[lane]) = (from, to, shift)
   }
 
+  periods.mark[0] = 1 << count_shift
+  periods.mark[1] = if is_running { 1 << count_shift } else { 0 }
   periods
 }
 
 // By status. The second half counts a running drive's next quarter, and a failed drive's last day.
 const periods_by_status: [Periods; 4] = [
-  periods_of(0, quarter_days, 0),
+  periods_of(0, quarter_days, 0, is_running: true),
   periods_of(0, 0, 0),
   periods_of(-1, 0, failure_shift),
   periods_of(0, 0, 0),
@@ -70,16 +71,21 @@ pub inline fn add(edit sums: LaneSums, drive: Packed) {
   for lane in 0..lane_count {
     from = max(length + periods.from[lane], starts[lane])
     to = min(length + periods.to[lane], ends[lane])
-    added[lane] = u32(max(to - from, 0)) << Int(periods.shift[lane])
+    added[lane] = (u32(max(to - from, 0)) << Int(periods.shift[lane])) | periods.mark[lane]
   }
 
   for lane in 0..lane_count { sums[lane] += added[lane] }
 }
 
+pub inline fn drives(sums: LaneSums) -> Int { Int(sums[0] >> count_shift) }
+
+pub fn running(sums: LaneSums) -> Int { Int(sums[1] >> count_shift) }
+
 pub fn tally(sums: LaneSums, band: Int) -> Tally {
   require 0 <= band < bands.count
 
-  Tally { days: Int(sums[band]), failures: Int(sums[bands.count + band] >> failure_shift) }
+  days = if band < 2 { sums[band] % (1 << count_shift) } else { sums[band] }
+  Tally { days: Int(days), failures: Int(sums[bands.count + band] >> failure_shift) }
 }
 
 pub fn days_ahead(sums: LaneSums, band: Int) -> Int {

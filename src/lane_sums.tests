@@ -1,13 +1,14 @@
 import ./group { Group }
+import ./service { Status }
 
-fn expect_plain_sums(drives: [Service]) {
+fn expect_plain_sums(services: [Service]) {
   var sums = empty, plain = Group.new()
-  for drive in drives {
+  for drive in services {
     add(edit sums, pack(drive))
     plain.add(drive)
-    expect is_running(pack(drive)) == (drive.status is :running)
   }
 
+  expect (drives(sums), running(sums)) == (plain.size(), plain.running.size)
   for at, band in Band.all {
     expect tally(sums, at) == plain.tally(band)
     expect days_ahead(sums, at) == plain.days_ahead(band)
@@ -16,9 +17,8 @@ fn expect_plain_sums(drives: [Service]) {
 
 type Short = i32 where 1 <= it <= 2400
 
-test "the lanes match the plain sums" (drives: List<(Short, Status)>) {
-  expect_plain_sums(drives.first_items(max_drives)
-    .map(((days, status)) => Service { days, status }))
+test "the lanes match the plain sums" (rows: List<(Short, Status)>) {
+  expect_plain_sums(rows.first_items(max_drives).map(((days, status)) => Service { days, status }))
 }
 
 test "the lanes match the plain sums at every length" {

@@ -11,7 +11,7 @@ import ./names { Registry, Spellings }
 import ./pieces { Pieces }
 import ./records { Columns }
 import ./serials { Fingerprints }
-import ./shards { Backlog, Shard, Shards }
+import ./shards { Backlog, Inbox, Inboxes, Shard, Shards }
 
 // A piece of this size stays in a core's own cache while it's read.
 const piece_bytes = 1 << 18
@@ -101,7 +101,7 @@ fn Worker.finish_piece(edit self, number: Size) {
   @rows = 0
 }
 
-fn read_share(input: Input, pieces: Pieces, as_of: DayNumber) -> Share {
+fn read_share(input: Input, pieces: Pieces, as_of: DayNumber, first_shard: Size) -> Share {
   var worker = Worker { columns: pieces.columns, as_of }
   var buffer = List<u8>(), scanner = Scanner.new()
   loop {
@@ -112,9 +112,8 @@ fn read_share(input: Input, pieces: Pieces, as_of: DayNumber) -> Share {
     worker.finish_piece(number)
   }
 
-  Worker { backlog, share, .. } = take worker
-  backlog.finish()
-  share
+  worker.backlog.finish(first_shard)
+  take worker.share
 }
 
 // Returns a piece's serials that have one of these fingerprints.
@@ -147,12 +146,19 @@ fn has_repeated_serial(input: Input, pieces: Pieces, fingerprints: [Fingerprints
 
 fn read_pieces(input: Input, pieces: Pieces, as_of: DayNumber) -> Census {
   var sums = List.filled_by(shards.count, _ => Shard.new())
-  workers = List.filled(min(cores.count(), pieces.count), ())
+  var inboxes = List.filled_by(shards.count, _ => Inbox.new())
+  workers = min(cores.count(), pieces.count)
+  first_shards = List.filled_by(workers, worker => worker * shards.count / workers)
   (shares, batches, halls) = with Queue = Counter {},
       Batches = Registry.new(),
       Halls = Registry.new(),
-      Shards = edit sums {
-    (cores.map(workers, _ => read_share(input, pieces, as_of)), Batches.names(), Halls.names())
+      Shards = edit sums,
+      Inboxes = edit inboxes {
+    (
+      cores.map(first_shards, first => read_share(input, pieces, as_of, first)),
+      Batches.names(),
+      Halls.names(),
+    )
   }
 
   var whole = Share {}

@@ -1,6 +1,9 @@
 // The running totals of every batch in every hall. All cores share them, in shards that each have a
 // lock and some of the batches. A core saves up drives for a shard, and adds many at once.
+import hint
+import masks
 import parallel
+import cpu/simd
 import cpu/simd512
 import ./bands
 import ./fleet { Batch, Cell, Totals }
@@ -25,18 +28,20 @@ pub fn entry_of(batch: u32, hall: u32, drive: Packed) -> Entry {
   (((u64(batch / count) << hall_bits) | u64(hall)) << 24) | u64(drive)
 }
 
-// The batch, hall and counts of the drives in one LaneSums. When that's full, another is begun.
-data Label { key: u64, drives: u32 = 0, running: u32 = 0 }
+fn key_of(entry: Entry) -> u64 { entry >> 24 }
 
-fn Label.batch(self) -> Int { Int(@key >> hall_bits) }
+fn batch_of(key: u64) -> Int { Int(key >> hall_bits) }
 
-fn Label.hall(self) -> Int { Int(@key % max_halls) }
+fn hall_of(key: u64) -> Int { Int(key % max_halls) }
+
+type SlotBits = Int where 0 < it < 64
 
 // `slots` is a hash table of positions in the other lists. Their first item matches no key, so 0
-// marks a free slot.
+// marks a free slot. When a key's sums are full, it gets another position.
 pub locked type Shard {
-  slots: List<u32> = [0],
-  labels: List<Label> = [Label { key: u64.max_value() }],
+  slot_bits: SlotBits = 1,
+  slots: List<u32> = [0, 0],
+  keys: List<u64> = [u64.max_value()],
   sums: List<LaneSums> = [lane_sums.empty],
 }
 
@@ -48,19 +53,17 @@ pub port Shards {
 }
 
 pub Shard is Shards {
-  fn add(edit self, _shard: Int, entries: [Entry]) {
-    for block in entries.chunks(block_size) { @add_block(block) }
-  }
+  fn add(edit self, _shard: Int, entries: [Entry]) { @add_entries(entries) }
 }
 
-inline fn first_slot(key: u64, slot_count: Size) -> Size {
-  Int((key *% 0x9e37_79b9_7f4a_7c15).mul_high(u64(slot_count)))
+inline fn first_slot(key: u64, slot_bits: SlotBits) -> Int {
+  Int((key *% 0x9e37_79b9_7f4a_7c15) >> (64 - slot_bits))
 }
 
 // Returns the slot that has this key, or else a free one.
-fn Shard.slot_of(self, key: u64) -> Size {
-  var slot = first_slot(key, @slots.size)
-  while @slots[slot] != 0 and @labels[Int(@slots[slot])].key != key {
+inline fn Shard.slot_of(self, key: u64) -> Size {
+  var slot = first_slot(key, @slot_bits)
+  while @keys[Int(@slots[slot])] != key and @slots[slot] != 0 {
     slot = if slot + 1 < @slots.size { slot + 1 } else { 0 }
   }
 
@@ -68,50 +71,84 @@ fn Shard.slot_of(self, key: u64) -> Size {
 }
 
 // Returns the position of sums that have this key and room for a drive.
-fn Shard.find_room(edit self, key: u64) -> Int {
-  if @labels.size * 3 > @slots.size {
-    @slots = List.filled(@labels.size * 6, 0)
-    for at in 1..@labels.size { @slots[@slot_of(@labels[at].key)] = u32(at) }
+fn Shard.find_room(edit self, key: u64) -> u32 {
+  hint.no_inline()
+  if @keys.size * 3 > @slots.size {
+    @slot_bits += 1
+    @slots = List.filled(1 << @slot_bits, 0)
+    for at in 1..@keys.size { @slots[@slot_of(@keys[at])] = u32(at) }
   }
 
   slot = @slot_of(key)
-  if @slots[slot] == 0 or @labels[Int(@slots[slot])].drives == lane_sums.max_drives {
-    @slots[slot] = u32(@labels.size)
-    @labels.push(Label { key })
+  if @slots[slot] == 0 or lane_sums.drives(@sums[Int(@slots[slot])]) == lane_sums.max_drives {
+    @slots[slot] = u32(@keys.size)
+    @keys.push(key)
     @sums.push(lane_sums.empty)
   }
 
-  Int(@slots[slot])
+  @slots[slot]
 }
 
-const block_size = 256
+// Memory is much quicker to read in order than at random.
+inline fn prefetch_all<T: Any>(items: [T], per_line: Size) {
+  for at in 0..items.size by per_line { items.prefetch(at) }
+}
 
-// The first loop finds each drive's sums and starts to fetch them, so the second doesn't wait.
-simd fn Shard.add_block(edit self, entries: [Entry]) {
-  require entries.size <= block_size
+const block_size = 64
 
+simd fn Shard.add_entries(edit self, entries: [Entry]) {
   simd512.enable()
-  var places = [u32(0); block_size]
-  for n, entry in entries {
-    key = entry >> 24
-    var at = Int(@slots[first_slot(key, @slots.size)])
-    if @labels[at].key != key or @labels[at].drives == lane_sums.max_drives { at = @find_room(key) }
-
-    @sums.prefetch(at)
-    edit label = @labels[at]
-    label.drives += 1
-    label.running += u32(Int(lane_sums.is_running(service_of(entry))))
-    places[n] = u32(at)
+  simd.enable_gathers()
+  if @keys.size < entries.size {
+    prefetch_all(@slots, 16)
+    prefetch_all(@keys, 8)
+    prefetch_all(@sums, 1)
   }
 
-  for n, entry in entries { lane_sums.add(edit @sums[Int(places[n])], service_of(entry)) }
+  whole = entries.size - entries.size % block_size
+  var places = [u32(0); block_size]
+  for first in 0..whole by block_size {
+    // The vectors only try each key's first slot.
+    block = entries[first..first + block_size]
+    for k in 0..block_size { places[k] = @slots[first_slot(key_of(block[k]), @slot_bits)] }
+    var missed = masks.bitmask_x64(k => @keys[Int(places[k])] != key_of(block[k]))
+    while missed != 0 {
+      k = masks.first_set_bit(missed)
+      missed = masks.clear_first_set_bit(missed)
+      places[k] = @slots[@slot_of(key_of(block[k]))]
+      if places[k] == 0 { places[k] = @find_room(key_of(block[k])) }
+    }
+
+    var full: u64 = 0
+    edit sums = @sums[..]
+    for k, entry in block {
+      edit of_key = sums[Int(places[k])]
+      if lane_sums.drives(of_key) < lane_sums.max_drives {
+        lane_sums.add(edit of_key, service_of(entry))
+      } else {
+        full |= u64(1) << k
+      }
+    }
+
+    while full != 0 {
+      @add_entry(block[masks.first_set_bit(full)])
+      full = masks.clear_first_set_bit(full)
+    }
+  }
+
+  for entry in entries[whole..] { @add_entry(entry) }
+}
+
+inline fn Shard.add_entry(edit self, entry: Entry) {
+  at = @find_room(key_of(entry))
+  lane_sums.add(edit @sums[Int(at)], service_of(entry))
 }
 
 fn service_of(entry: Entry) -> Packed { u32(entry % (1 << 24)) }
 
-fn add_to_cell(edit cell: Cell, label: Label, sums: LaneSums) {
-  cell.drives += Int(label.drives)
-  cell.running += Int(label.running)
+fn add_to_cell(edit cell: Cell, sums: LaneSums) {
+  cell.drives += lane_sums.drives(sums)
+  cell.running += lane_sums.running(sums)
   for band in 0..bands.count {
     cell.by_band[band].add(lane_sums.tally(sums, band))
     cell.days_ahead[band] += lane_sums.days_ahead(sums, band)
@@ -128,18 +165,18 @@ const empty_cell = Cell {
 
 // `places` has each hall's position in the sorted list of halls.
 fn Shard.batches(self, shard: Int, names: [Text], places: [Size]) -> List<Batch> {
-  var order = List.filled_by(@labels.size - 1, at => at + 1)
-  order.sort_by_int(at => @labels[at].batch() * places.size + places[@labels[at].hall()])
-  order.chunks_by(at => @labels[at].batch()).map(of_batch => {
+  var order = List.filled_by(@keys.size - 1, at => at + 1)
+  order.sort_by_int(at => batch_of(@keys[at]) * places.size + places[hall_of(@keys[at])])
+  order.chunks_by(at => batch_of(@keys[at])).map(of_batch => {
     var cells = List<Cell>()
     cells.reserve_exact(min(of_batch.size, places.size))
     for at in of_batch {
-      hall = places[@labels[at].hall()]
+      hall = places[hall_of(@keys[at])]
       if cells.last()?.hall != hall { cells.push(Cell { ..empty_cell, hall }) }
-      add_to_cell(edit cells[cells.size - 1], @labels[at], @sums[at])
+      add_to_cell(edit cells[cells.size - 1], @sums[at])
     }
 
-    Batch { name: names[@labels[of_batch[0]].batch() * count + shard], cells }
+    Batch { name: names[batch_of(@keys[of_batch[0]]) * count + shard], cells }
   })
 }
 
@@ -147,7 +184,7 @@ fn Shard.batches(self, shard: Int, names: [Text], places: [Size]) -> List<Batch>
 pub fn totals(take all: List<Shard>, batch_names: [Text], hall_names: [Text]) -> Totals {
   var is_used = List.filled(hall_names.size, false)
   for shard in all {
-    for label in shard.labels[1..] { is_used[label.hall()] = true }
+    for key in shard.keys[1..] { is_used[hall_of(key)] = true }
   }
 
   var used = List.filled_by(hall_names.size, hall => hall).filter(hall => is_used[hall])
@@ -164,23 +201,58 @@ pub fn totals(take all: List<Shard>, batch_names: [Text], hall_names: [Text]) ->
   Totals { halls: used.map(hall => hall_names[hall]), batches }
 }
 
-// A core saves up this many entries for each shard, so that a visit adds to most sums a few times.
-const backlog_size = 4096
+// A core's backlog stays in its own cache. It goes on to an inbox that all the cores share, which
+// is large enough that a visit to the shard adds to most of its sums several times.
+const backlog_size = 512
+const inbox_size = 16_384
 
-// The entries that one core hasn't added yet.
-pub type Backlog { by_shard: List<List<Entry>> = List.filled(count, []) }
+pub locked type Inbox { entries: List<Entry> = [] }
 
-pub fn Backlog.new() -> Backlog { Backlog {} }
+pub fn Inbox.new() -> Inbox { Inbox {} }
 
-pub inline fn Backlog.add(edit self, batch: u32, hall: u32, drive: Packed) {
-  edit entries = @by_shard[shard_of(batch)]
-  entries.push(entry_of(batch, hall, drive))
-  if entries.size == backlog_size {
-    Shards.add(shard_of(batch), entries)
-    entries.clear()
+// An inbox has its own lock, so that it stays open while a core is adding to its shard.
+pub port Inboxes {
+  // If the inbox then has at least `least` entries, it trades them for `spare`, which is empty.
+  deliver(shard: Int, entries: [Entry], least: Size, edit spare: List<Entry>)
+}
+
+pub Inbox is Inboxes {
+  fn deliver(edit self, _shard: Int, entries: [Entry], least: Size, edit spare: List<Entry>) {
+    if not @entries.is_empty() { @entries.reserve_exact(inbox_size - @entries.size) }
+    @entries.extend(entries)
+    if @entries.size >= least { swap(edit @entries, edit spare) }
   }
 }
 
-pub fn Backlog.finish(take self) {
-  for shard, entries in @by_shard { Shards.add(shard, entries) }
+// The entries that one core hasn't delivered yet.
+pub type Backlog {
+  sizes: [Size; count] = [0; count],
+  entries: List<Entry> = List.filled(count * stride, 0),
+  spare: List<Entry> = [],
+}
+
+// The shards' entries aren't a power of two apart, or they'd compete for the same few cache lines.
+const stride = backlog_size + 8
+
+pub fn Backlog.new() -> Backlog { Backlog {} }
+
+fn Backlog.deliver(edit self, shard: Int, least: Size) {
+  hint.no_inline()
+  Inboxes.deliver(shard, @entries.chunk(shard, stride)[..@sizes[shard]], least, edit @spare)
+  @sizes[shard] = 0
+  if not @spare.is_empty() { Shards.add(shard, @spare) }
+  @spare.clear()
+}
+
+pub inline fn Backlog.add(edit self, batch: u32, hall: u32, drive: Packed) {
+  shard = shard_of(batch)
+  size = @sizes[shard]
+  @entries[shard * stride + size] = entry_of(batch, hall, drive)
+  @sizes[shard] = size + 1
+  if size + 1 == backlog_size { @deliver(shard, inbox_size - backlog_size + 1) }
+}
+
+// Empties the inboxes too. Cores that finish together should start at different shards.
+pub fn Backlog.finish(edit self, first_shard: Size) {
+  for step in 0..count { @deliver((first_shard + step) % count, 0) }
 }

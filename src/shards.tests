@@ -21,11 +21,12 @@ fn any_drives(seed: Int, size: Int, batches: Int, halls: Int) -> List<Drive> {
 }
 
 test "cores that add drives at the same time get the plain totals" {
-  // One fleet fills its sums and a backlog, and the other has many cells and some unused names.
-  (size, batches, halls) = each((5000, 1, 2), (400, 900, 300))
+  // One fleet fills its sums and an inbox, and the other has many cells and some unused names.
+  (size, batches, halls) = each((6000, 1, 2), (400, 900, 300))
   shares = List.filled_by(3, core => any_drives(core, size, batches, halls))
   var all = List.filled_by(count, _ => Shard.new())
-  with Shards = edit all {
+  var inboxes = List.filled_by(count, _ => Inbox.new())
+  with Shards = edit all, Inboxes = edit inboxes {
     _ = cores.map(shares, drives => {
       var backlog = Backlog.new()
       for drive in drives {
@@ -33,7 +34,7 @@ test "cores that add drives at the same time get the plain totals" {
         backlog.add(drive.batch, drive.hall, lane_sums.pack(served))
       }
 
-      backlog.finish()
+      backlog.finish(0)
     })
   }
 
