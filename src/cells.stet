@@ -9,8 +9,24 @@ import ./pieces { padding }
 
 pub const block_rows = 64
 
-// An offset in the piece's text, for each row of a block.
-pub type Offsets = [u32; block_rows]
+// Offsets have 32 bits, so a piece with a row that's longer than this is left to the plain reader.
+const max_text = 1 << 29
+
+// An offset in the piece's text, or in the marks after it.
+pub type Offset = u32 where it <= 2 * max_text
+
+pub type Offsets = [Offset; block_rows]
+
+// Returns a bit for each row. On lanes that are wider than a byte, this is quicker than one mask
+// of 64.
+pub inline fn rows_where(test: fn(masks.Lane64) -> Bool) -> u64 {
+  var rows: u64 = 0
+  for first in 0..block_rows by 16 {
+    rows |= u64(masks.bitmask_x16(k => test(first + k))) << first
+  }
+
+  rows
+}
 
 // One column of a block. Each cell lies between two separators, which are at these offsets. The
 // lanes from `size` on repeat the first row.
@@ -34,12 +50,9 @@ pub fn Block.column(self, at: Size) -> Column {
 
 // Scratch space. `separators` has a bit for each comma, CR and LF that's outside quotes, and
 // `breaks` lists those CRs and LFs. So a CR LF has a blank line in the middle.
-pub type Scanner { separators: List<u8> = [], breaks: List<u32> = [], edges: List<Offsets> = [] }
+pub type Scanner { separators: List<u8> = [], breaks: List<Offset> = [], edges: List<Offsets> = [] }
 
 pub fn Scanner.new() -> Scanner { Scanner {} }
-
-// Offsets have 32 bits, so a row that's longer than this is left to the plain reader.
-const max_text = 1 << 30
 
 inline fn places_of(byte: u8, bytes: [u8]) -> u64 {
   require bytes.size >= 64
@@ -50,12 +63,16 @@ inline fn places_of(byte: u8, bytes: [u8]) -> u64 {
 // Sets each bit that has an odd number of set bits at or below it.
 inline fn running_parity(bits: u64) -> u64 {
   var parity = bits
-  for step in 0..6 { parity ^= parity <<% (1 << step) }
-  parity
+  parity ^= parity <<% 1
+  parity ^= parity <<% 2
+  parity ^= parity <<% 4
+  parity ^= parity <<% 8
+  parity ^= parity <<% 16
+  parity ^ (parity <<% 32)
 }
 
 // Marks the separators, and returns the number of breaks. It may count some of the padding's.
-simd fn mark(text: [u8], edit separators: [u8], edit breaks: List<u32>) -> Size {
+simd fn mark(text: [u8], edit separators: [u8], edit breaks: List<Offset>) -> Size {
   require padding <= text.size <= max_text, separators.size * 8 >= text.size
 
   simd512.enable()
@@ -66,12 +83,13 @@ simd fn mark(text: [u8], edit separators: [u8], edit breaks: List<u32>) -> Size 
   for at in 0..=text.size - padding by 64 {
     bytes = text[at..at + 65]
     var commas = places_of(',', bytes), ends = places_of('\n', bytes)
-    quotes = places_of('"', bytes)
 
-    // As signed numbers, the bytes that aren't ASCII are below CR too.
-    unusual = masks.bitmask_x64(k => i8.wrap(bytes[k]) <= 13) ^ ends
-    if (quotes | unusual | quoted) != 0 {
+    // This finds quotes, control characters and what isn't ASCII, which is negative. Flipping a bit
+    // moves the quote below the space.
+    unusual = masks.bitmask_x64(k => i8.wrap(bytes[k] ^ 2) <= 0x20) ^ ends
+    if (unusual | quoted) != 0 {
       hint.cold_path()
+      quotes = places_of('"', bytes)
       inside = running_parity(quotes) ^ quoted
       quoted = if inside >> 63 == 1 { u64.max_value() } else { 0 }
       returns = places_of('\r', bytes)
@@ -98,9 +116,12 @@ simd fn mark(text: [u8], edit separators: [u8], edit breaks: List<u32>) -> Size 
     breaks[count] = u32(at + masks.first_set_bit(ends))
     ends = masks.clear_first_set_bit(ends)
     breaks[count + 1] = u32(at + masks.first_set_bit(ends))
-    for n in 2..found {
-      ends = masks.clear_first_set_bit(ends)
-      breaks[count + n] = u32(at + masks.first_set_bit(ends))
+    if found > 2 {
+      hint.cold_path()
+      for n in 2..found {
+        ends = masks.clear_first_set_bit(ends)
+        breaks[count + n] = u32(at + masks.first_set_bit(ends))
+      }
     }
 
     count += found
@@ -113,7 +134,7 @@ simd fn mark(text: [u8], edit separators: [u8], edit breaks: List<u32>) -> Size 
 // Takes up to a block of rows that aren't blank, from the break at `next` on. It writes the breaks
 // before and after each, and returns how many there are.
 simd fn take_rows(
-  breaks: [u32],
+  breaks: [Offset],
   edit next: Size,
   edit before: Offsets,
   edit after: Offsets,
@@ -121,7 +142,7 @@ simd fn take_rows(
   if next + block_rows < breaks.size {
     before.copy_from(breaks[next..next + block_rows])
     after.copy_from(breaks[next + 1..next + 1 + block_rows])
-    if masks.bitmask_x64(k => before[k] + 1 == after[k]) == 0 {
+    if rows_where(k => before[k] + 1 == after[k]) == 0 {
       next += block_rows
       return block_rows
     }
@@ -163,12 +184,11 @@ simd fn follow_rows(separators: [u8], edit edges: [Offsets]) {
         for k in 0..lanes { step[k] = min(u32(bits[k].trailing_zeros()), window) }
       }
 
-      for k in 0..lanes {
-        step[k] = u32(bits[k].trailing_zeros())
-        edge[first + k] = base[k] + step[k]
-        step[k] += 1
-        bits[k] &= bits[k] -% 1
-      }
+      var ends = [u32(0); lanes]
+      for k in 0..lanes { step[k] = u32(bits[k].trailing_zeros()) }
+      for k in 0..lanes { ends[k] = base[k] + step[k] }
+      for k in 0..lanes { edge[first + k] = ends[k] }
+      for k in 0..lanes { (step[k], bits[k]) = (step[k] + 1, bits[k] & (bits[k] -% 1)) }
     }
   }
 }

@@ -3,8 +3,9 @@ import masks
 import time { Date, DayNumber }
 import cpu/simd
 import cpu/simd512
-import ./cells { Column, Offsets, block_rows }
+import ./cells { Column, Offsets, block_rows, rows_where }
 import ./input { InDoubt }
+import ./lane_sums { Packed }
 import ./service { Status }
 
 // An empty cell is read as the day after the calendar ends.
@@ -73,10 +74,10 @@ fn day_in(cell: [u8]) -> i32 {
 pub simd fn read_column(column: Column, edit days: Days) {
   simd512.enable()
   simd.enable_gathers()
-  var spans = [u32(0); block_rows]
-  for k in 0..block_rows { spans[k] = column.after[k] - column.before[k] }
-  dated = masks.bitmask_x64(k => spans[k] == date_size + 1)
-  filled = masks.bitmask_x64(k => spans[k] != 1)
+  var spans = [i32(0); block_rows]
+  for k in 0..block_rows { spans[k] = i32(column.after[k]) - i32(column.before[k]) }
+  dated = rows_where(k => spans[k] == date_size + 1)
+  filled = rows_where(k => spans[k] != 1)
   if dated == u64.max_value() {
     read_after(column.text, column.before, block_rows, edit days)
   } else {
@@ -95,7 +96,7 @@ pub simd fn read_column(column: Column, edit days: Days) {
     for n in 0..count { days[Int(rows[n])] = found[n] }
   }
 
-  var odd = (filled & ~dated) | masks.bitmask_x64(k => days[k] == unread)
+  var odd = (filled & ~dated) | rows_where(k => days[k] == unread)
   while odd != 0 {
     row = masks.first_set_bit(odd)
     days[row] = day_in(column.cell(row))
@@ -116,25 +117,27 @@ pub simd fn BlockDates.serve(
   self,
   as_of: DayNumber,
   size: Size,
-  edit services: [u32; block_rows],
+  edit services: [Packed; block_rows],
 ) -> Int {
   require 0 < size <= block_rows
 
   simd512.enable()
   today = i32(as_of)
-  if masks.bitmask_x64(k => min(min(@removed[k], @failed[k]), no_day - 1) < @installed[k]) != 0 {
+  if rows_where(k => min(min(@removed[k], @failed[k]), no_day - 1) < @installed[k]) != 0 {
     fail InDoubt {}
   }
 
+  var packed = [u32(0); block_rows]
   for k in 0..block_rows {
     last_day = min(min(@removed[k], @failed[k]), today)
     ending = if @removed[k] == last_day { code(:retired) } else { code(:running) }
     status = if @failed[k] == last_day { code(:failed) } else { ending }
     days = u32(max(last_day - @installed[k] + 1, 0))
-    services[k] = if days == 0 { 0 } else { (days << 2) | status }
+    packed[k] = if days == 0 { 0 } else { (days << 2) | status }
   }
 
-  late_failures = masks.bitmask_x64(k => (@removed[k] < @failed[k]) & (@failed[k] <= today))
+  for k in 0..block_rows { services[k] = packed[k] }
+  late_failures = rows_where(k => (@removed[k] < @failed[k]) & (@failed[k] <= today))
   (late_failures <<% (block_rows - size)).count_ones()
 }
 

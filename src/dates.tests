@@ -1,5 +1,4 @@
 import ./columns { each_column }
-import ./lane_sums
 import ./service { Dates }
 
 fn vector_day(text: [u8]) -> Int? {
@@ -75,7 +74,7 @@ test "a block's services are the plain ones, for dates in every order" {
           failed: [i32(failed else no_day); block_rows],
         }
 
-        var services = [u32(9); block_rows]
+        var services: [Packed; block_rows] = [9; block_rows]
         dates = Dates { installed: installed else 0, removed, failed }
         if installed is none or not dates.are_in_order() {
           expect block.serve(as_of, 3, edit services) fails InDoubt {}

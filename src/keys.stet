@@ -1,6 +1,5 @@
 // Holds a short cell in two words, so that vectors can hash and compare a block of them.
-import masks
-import ./cells { Column, block_rows }
+import ./cells { Column }
 
 pub const max_size = 16
 
@@ -10,9 +9,9 @@ pub data Key { head: u64, tail: u64 }
 
 pub const blank = u64.max_value()
 
-// Keeps the first `size` bytes of a word.
-inline fn filled(word: u64, size: u64) -> u64 {
-  word | if size >= 8 { 0 } else { blank <<% Int(8 * (size % 8)) }
+// Keeps the first `size` bytes of a word, if any.
+inline fn filled(word: u64, size: Int) -> u64 {
+  word | if size >= 8 { 0 } else { blank <<% (8 * size.clamp(0, 7)) }
 }
 
 pub fn Key.of(cell: [u8]) -> Key {
@@ -20,37 +19,39 @@ pub fn Key.of(cell: [u8]) -> Key {
 
   (head, tail) = (cell.first_items(8), cell[min(cell.size, 8)..])
   Key {
-    head: filled(head.load_le64_padded(), u64(head.size)),
-    tail: filled(tail.load_le64_padded(), u64(tail.size)),
+    head: filled(head.load_le64_padded(), head.size),
+    tail: filled(tail.load_le64_padded(), tail.size),
   }
 }
 
-// A block's keys. If no cell is over 8 bytes, `is_wide` is false and the tails are blank.
-// `too_long` has a bit for each cell that doesn't fit.
-pub data Keys {
-  heads: [u64; block_rows] = [0; block_rows],
-  tails: [u64; block_rows] = [blank; block_rows],
-  sizes: [u32; block_rows] = [0; block_rows],
-  is_wide: Bool = false,
-  too_long: u64 = 0,
+// The vector code takes this many rows of a block at a time.
+pub const lanes = 16
+
+pub type Words = [u64; lanes]
+
+pub type Sizes = [i32; lanes]
+
+// The sizes of the cells from row `first` on.
+pub inline fn sizes_at(column: Column, first: Size) -> Sizes {
+  (before, after) = (column.before[first..first + lanes], column.after[first..first + lanes])
+  var sizes: Sizes = [0; lanes]
+  for k in 0..lanes { sizes[k] = i32(after[k]) - i32(before[k]) - 1 }
+  sizes
 }
 
-pub inline fn Keys.read(edit self, column: Column) {
-  (at_head, at_tail) = (column.text[1..], column.text[9..])
-  for k in 0..block_rows { @sizes[k] = column.after[k] - column.before[k] - 1 }
-  for k in 0..block_rows {
-    @heads[k] = filled(at_head.load_le64(Int(column.before[k])), u64(@sizes[k]))
-  }
+inline fn words_at(column: Column, first: Size, sizes: Sizes, skip: Size) -> Words {
+  (text, before) = (column.text[1 + skip..], column.before[first..first + lanes])
+  var words: Words = [0; lanes], offsets = [u32(0); lanes]
+  for k in 0..lanes { offsets[k] = before[k] }
+  for k in 0..lanes { words[k] = text.load_le64(Int(offsets[k])) }
+  for k in 0..lanes { words[k] = filled(words[k], Int(sizes[k]) - skip) }
+  words
+}
 
-  was_wide = @is_wide
-  @is_wide = masks.bitmask_x64(k => @sizes[k] > 8) != 0
-  @too_long = masks.bitmask_x64(k => @sizes[k] > max_size)
-  if @is_wide {
-    for k in 0..block_rows {
-      rest = max(@sizes[k], 8) - 8
-      @tails[k] = filled(at_tail.load_le64(Int(column.before[k])), u64(rest))
-    }
-  } else if was_wide {
-    @tails = [blank; block_rows]
-  }
+pub inline fn heads_at(column: Column, first: Size, sizes: Sizes) -> Words {
+  words_at(column, first, sizes, 0)
+}
+
+pub inline fn tails_at(column: Column, first: Size, sizes: Sizes) -> Words {
+  words_at(column, first, sizes, 8)
 }

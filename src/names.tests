@@ -1,13 +1,17 @@
 import ./columns { each_column }
 
 // Returns the name that each cell ends up with.
-fn names_of(written: [Text], limit: Int = 1 << 20) -> List<Text> {
+fn names_of(written: [Text], limit: u32 = 1 << 20) -> List<Text> {
   var spellings = Spellings.new(), registry = Registry.new(), ids = List<u32>()
-  var numbers = [u32(0); block_rows]
+  var numbers = [u32(0); block_rows], by_number: List<u32> = [0]
   each_column(written, column => {
     spellings.number(column, edit numbers)
-    spellings.register(limit, names => registry.ids_of(names))
-    for number in numbers[..column.size] { ids.push(spellings.ids[Int(number)]) }
+    spellings.register(
+      edit by_number,
+      names => registry.ids_of(names),
+      id => if id < limit { id } else { none },
+    )
+    for number in numbers[..column.size] { ids.push(by_number[Int(number)]) }
   })
 
   names = registry.names()

@@ -2,16 +2,16 @@
 // and leaves any input that may be damaged to that one.
 import cores
 import time { DayNumber }
+import ./backlog { Backlog, Drives, Inbox, Inboxes }
 import ./cells { Block, Scanner, block_rows }
 import ./dates { BlockDates }
 import ./fleet { Census }
 import ./input { InDoubt, Input }
-import ./keys { Keys }
 import ./names { Registry, Spellings }
 import ./pieces { Pieces }
 import ./records { Columns }
 import ./serials { Fingerprints }
-import ./shards { Backlog, Inbox, Inboxes, Shard, Shards }
+import ./shards { BatchId, HallId, Shard, Shards }
 
 // A piece of this size stays in a core's own cache while it's read.
 const piece_bytes = 1 << 18
@@ -32,14 +32,6 @@ pub fn Counter.take_number(edit self) -> Size {
 locked port Batches = Registry
 locked port Halls = Registry
 
-// A block's drives, with one core's own numbers for their names.
-data Drives {
-  size: Size = 0,
-  batches: [u32; block_rows] = [0; block_rows],
-  halls: [u32; block_rows] = [0; block_rows],
-  services: [u32; block_rows] = [0; block_rows],
-}
-
 // What one core has found, apart from what it adds to the shards.
 data Share {
   installed_later: Int = 0,
@@ -54,50 +46,39 @@ data Worker {
   as_of: DayNumber,
   batches: Spellings = Spellings.new(),
   halls: Spellings = Spellings.new(),
+  batch_ids: List<BatchId> = [0],
+  hall_ids: List<HallId> = [0],
   backlog: Backlog = Backlog.new(),
   share: Share = Share {},
   rows: Size = 0,
   hashes: List<u64> = [],
   drives: List<Drives> = [],
-  serial_keys: Keys = Keys {},
   block_dates: BlockDates = BlockDates {},
 }
 
 // Only a piece's last block may be short.
 fn Worker.read_block(edit self, block: Block) {
   @hashes.grow_to(@rows + block_rows, 0)
-  edit hashes = @hashes[@rows..@rows + block_rows]
-  serials.hash_column(block.column(@columns.serial), edit @serial_keys, edit hashes)
+  serials.hash_column(block.column(@columns.serial), edit @hashes[@rows..@rows + block_rows])
 
   if @drives.size * block_rows == @rows { @drives.push(Drives {}) }
   edit drives = @drives[@rows / block_rows]
   drives.size = block.size
-  @batches.number(block.column(@columns.batch), edit drives.batches)
-  @halls.number(block.column(@columns.hall), edit drives.halls)
-
   dates.read_column(block.column(@columns.installed), edit @block_dates.installed)
   dates.read_column(block.column(@columns.removed), edit @block_dates.removed)
   dates.read_column(block.column(@columns.failed), edit @block_dates.failed)
   @share.failed_after_removal += @block_dates.serve(@as_of, block.size, edit drives.services)
+
+  @batches.number(block.column(@columns.batch), edit drives.batches)
+  @halls.number(block.column(@columns.hall), edit drives.halls)
   @rows += block.size
 }
 
 fn Worker.finish_piece(edit self, number: Size) {
   @share.fingerprints.push(Fingerprints.of(number, @hashes[..@rows]))
-  @batches.register(shards.max_batches, new_names => Batches.ids_of(new_names))
-  @halls.register(shards.max_halls, new_names => Halls.ids_of(new_names))
-  (batch_ids, hall_ids) = (@batches.ids[..], @halls.ids[..])
-  for drives in @drives[..@rows.ceil_div(block_rows)] {
-    for row in 0..drives.size {
-      if drives.services[row] == 0 {
-        @share.installed_later += 1
-      } else {
-        batch = batch_ids[Int(drives.batches[row])]
-        @backlog.add(batch, hall_ids[Int(drives.halls[row])], drives.services[row])
-      }
-    }
-  }
-
+  @batches.register(edit @batch_ids, added => Batches.ids_of(added), id => BatchId.of(id))
+  @halls.register(edit @hall_ids, added => Halls.ids_of(added), id => HallId.of(id))
+  @backlog.add(@drives[..@rows.ceil_div(block_rows)], @batch_ids, @hall_ids)
   @rows = 0
 }
 
@@ -112,18 +93,18 @@ fn read_share(input: Input, pieces: Pieces, as_of: DayNumber, first_shard: Size)
     worker.finish_piece(number)
   }
 
-  worker.backlog.finish(first_shard)
+  worker.share.installed_later = worker.backlog.finish(first_shard)
   take worker.share
 }
 
 // Returns a piece's serials that have one of these fingerprints.
 fn serials_among(input: Input, pieces: Pieces, number: Size, wanted: Set<u64>) -> List<List<u8>> {
   var buffer = List<u8>(), scanner = Scanner.new(), found = List<List<u8>>()
-  var serial_keys = Keys {}, hashes = [u64(0); block_rows]
+  var hashes = [u64(0); block_rows]
   (start, end) = pieces.read(input, number, edit buffer)
   scanner.each_block(buffer[start..end], pieces.width, block => {
     column = block.column(pieces.columns.serial)
-    serials.hash_column(column, edit serial_keys, edit hashes)
+    serials.hash_column(column, edit hashes)
     for row, hash in hashes[..block.size] {
       if wanted.has(serials.fingerprint(hash)) { found.push(copy cells.content(column.cell(row))) }
     }

@@ -9,7 +9,7 @@ import cpu/simd512
 import sorted/numbers
 import ./cells { Column, block_rows }
 import ./input { InDoubt }
-import ./keys { Key, Keys }
+import ./keys { Key, Words, lanes }
 
 const bucket_count = 256
 
@@ -30,22 +30,29 @@ fn hash_of(cell: [u8]) -> u64 {
   mix(key.head, key.tail)
 }
 
-// Writes the hash of each cell's serial. Fails if one is empty. `block` is scratch space.
-pub simd fn hash_column(column: Column, edit block: Keys, edit hashes: [u64]) {
+// Writes the hash of each cell's serial. Fails if one is empty.
+pub simd fn hash_column(column: Column, edit hashes: [u64]) {
   require hashes.size == block_rows
 
   simd512.enable()
   simd.enable_gathers()
-  block.read(column)
-  for k in 0..block_rows { hashes[k] = mix(block.heads[k], block.tails[k]) }
+  var odd: u64 = 0
+  for first in 0..block_rows by lanes {
+    sizes = keys.sizes_at(column, first)
+    (heads, tails) = (keys.heads_at(column, first, sizes), keys.tails_at(column, first, sizes))
+    for k in 0..lanes { hashes[first + k] = mix(heads[k], tails[k]) }
 
-  // A quote, and everything that's trimmed, sorts before '#'.
-  var odd = block.too_long | masks.bitmask_x64(k => {
-    size = u64(block.sizes[k])
-    last_word = if size > 8 { block.tails[k] } else { block.heads[k] }
-    last = (last_word >> Int(8 * ((size + 7) % 8))) & 0xff
-    (size == 0) | (min(block.heads[k] & 0xff, last) < '#')
-  })
+    // A quote, and everything that's trimmed, sorts before '#'.
+    var least: Words = [0; lanes]
+    for k in 0..lanes {
+      size = Int(sizes[k])
+      last_word = if size > 8 { tails[k] } else { heads[k] }
+      least[k] = min(heads[k] & 0xff, (last_word >> (8 * ((size - 1) & 7))) & 0xff)
+    }
+
+    misfits = masks.bitmask_x16(k => (sizes[k] == 0) | (sizes[k] > keys.max_size))
+    odd |= u64(misfits | masks.bitmask_x16(k => least[k] < '#')) << first
+  }
 
   while odd != 0 {
     row = masks.first_set_bit(odd)
@@ -100,7 +107,7 @@ simd fn Bucket.collect(edit self, all: [Fingerprints], bucket: Size) {
   for n, one in all {
     if all.get(n + 12) is some(later) { later.low_bits.prefetch(later.starts[bucket] + run) }
     (start, end) = (Int(one.starts[bucket]), Int(one.starts[bucket + 1]))
-    @values.grow_to(size + end - start + 64, 0)
+    @values.grow_to(size + end - start + run, 0)
     for at in start..end by run {
       copy_run(one.low_bits[at..at + run], edit @values[size + at - start..])
     }
@@ -130,26 +137,28 @@ simd fn Bucket.candidates(edit self) -> List<u64> {
   @filter.grow_to(1 << max(u64(@size).bit_width() - 1, 0), 0)
   edit filter = @filter[..]
   last_word = u32(filter.size - 1)
+  values_in_use = @values[..@size]
   var seen_before = List<u32>()
   filter.fill(0)
-  for value in @values[..@size] {
+  for value in values_in_use {
     edit word = filter[Int(value & last_word)]
     if filter_bits(value) & ~word == 0 { seen_before.push(value) }
     word |= filter_bits(value)
   }
 
-  filter.fill(0)
-  for value in seen_before { filter[Int(value & last_word)] |= filter_bits(value) }
+  // A second filter has just those. It's far smaller, so it's quick to test every value against.
+  edit second = filter[..max(filter.size / 8, 1)]
+  last_of_second = u32(second.size - 1)
+  second.fill(0)
+  for value in seen_before { second[Int(value & last_of_second)] |= filter_bits(value) }
 
   var candidates = List<u64>()
-  for first in 0..@size by 64 {
-    values = @values[first..first + 64]
-    var missing = [u32(0); 64]
-    for k in 0..64 {
-      missing[k] = filter_bits(values[k]) & ~filter[Int(values[k] & last_word)]
-    }
-
-    var found = masks.bitmask_x64(k => missing[k] == 0)
+  for first in 0..@size by lanes {
+    var values = [u32(0); lanes], words = [u32(0); lanes]
+    row = @values[first..first + lanes]
+    for k in 0..lanes { values[k] = row[k] }
+    for k in 0..lanes { words[k] = second[Int(values[k] & last_of_second)] }
+    var found = u64(masks.bitmask_x16(k => filter_bits(values[k]) & ~words[k] == 0))
     while found != 0 {
       at = first + masks.first_set_bit(found)
       if at < @size { candidates.push((u64(@values[at]) << 32) | u64(u32(at))) }

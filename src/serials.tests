@@ -2,9 +2,9 @@ import random
 import ./columns { each_column }
 
 fn hashes_of(written: [Text]) -> List<u64> {
-  var all = List<u64>(), block = Keys {}, hashes = [u64(0); block_rows]
+  var all = List<u64>(), hashes = [u64(0); block_rows]
   each_column(written, column => {
-    hash_column(column, edit block, edit hashes)
+    hash_column(column, edit hashes)
     all.extend(hashes[..column.size])
   })
 

@@ -14,17 +14,18 @@ pub const count = 64
 
 // The fast reader leaves a fleet with more batches or halls than these to the plain one.
 const hall_bits = 20
-pub const max_halls = 1 << hall_bits
-pub const max_batches = count << 20
+const max_halls = 1 << hall_bits
+const max_batches = count << 20
 
 // A drive's batch within its shard, its hall, and its service in the low 24 bits.
 pub type Entry = u64
 
-pub fn shard_of(batch: u32) -> Int { Int(batch % count) }
+pub type BatchId = u32 where it < max_batches
+pub type HallId = u32 where it < max_halls
 
-pub fn entry_of(batch: u32, hall: u32, drive: Packed) -> Entry {
-  require batch < max_batches, hall < max_halls
+pub inline fn shard_of(batch: BatchId) -> u32 { batch % count }
 
+pub inline fn entry_of(batch: BatchId, hall: HallId, drive: Packed) -> Entry {
   (((u64(batch / count) << hall_bits) | u64(hall)) << 24) | u64(drive)
 }
 
@@ -56,13 +57,12 @@ pub Shard is Shards {
   fn add(edit self, _shard: Int, entries: [Entry]) { @add_entries(entries) }
 }
 
-inline fn first_slot(key: u64, slot_bits: SlotBits) -> Int {
-  Int((key *% 0x9e37_79b9_7f4a_7c15) >> (64 - slot_bits))
-}
+// A key's first slot is the top bits of this.
+inline fn hash(key: u64) -> u64 { key *% 0x9e37_79b9_7f4a_7c15 }
 
 // Returns the slot that has this key, or else a free one.
 inline fn Shard.slot_of(self, key: u64) -> Size {
-  var slot = first_slot(key, @slot_bits)
+  var slot = Int(hash(key) >> (64 - @slot_bits))
   while @keys[Int(@slots[slot])] != key and @slots[slot] != 0 {
     slot = if slot + 1 < @slots.size { slot + 1 } else { 0 }
   }
@@ -94,7 +94,32 @@ inline fn prefetch_all<T: Any>(items: [T], per_line: Size) {
   for at in 0..items.size by per_line { items.prefetch(at) }
 }
 
+const lanes = 16
 const block_size = 64
+
+// Writes the position of each entry's sums. Those may be full.
+inline fn Shard.find_block(edit self, block: [Entry], edit places: [u32; block_size]) {
+  (slots, known_keys, shift) = (@slots[..], @keys[..], 64 - @slot_bits)
+
+  // The vectors only try each key's first slot.
+  var missed: u64 = 0
+  for first in 0..block.size by lanes {
+    row = block[first..first + lanes]
+    var tried = [u64(0); lanes], found = [u32(0); lanes], other = [u64(0); lanes]
+    for k in 0..lanes { tried[k] = hash(key_of(row[k])) >> shift }
+    for k in 0..lanes { found[k] = slots[Int(tried[k])] }
+    for k in 0..lanes { other[k] = known_keys[Int(found[k])] ^ key_of(row[k]) }
+    for k in 0..lanes { places[first + k] = found[k] }
+    missed |= u64(masks.bitmask_x16(k => other[k] != 0)) << first
+  }
+
+  while missed != 0 {
+    at = masks.first_set_bit(missed)
+    missed = masks.clear_first_set_bit(missed)
+    places[at] = @slots[@slot_of(key_of(block[at]))]
+    if places[at] == 0 { places[at] = @find_room(key_of(block[at])) }
+  }
+}
 
 simd fn Shard.add_entries(edit self, entries: [Entry]) {
   simd512.enable()
@@ -105,28 +130,21 @@ simd fn Shard.add_entries(edit self, entries: [Entry]) {
     prefetch_all(@sums, 1)
   }
 
-  whole = entries.size - entries.size % block_size
+  whole = entries.size - entries.size % lanes
   var places = [u32(0); block_size]
   for first in 0..whole by block_size {
-    // The vectors only try each key's first slot.
-    block = entries[first..first + block_size]
-    for k in 0..block_size { places[k] = @slots[first_slot(key_of(block[k]), @slot_bits)] }
-    var missed = masks.bitmask_x64(k => @keys[Int(places[k])] != key_of(block[k]))
-    while missed != 0 {
-      k = masks.first_set_bit(missed)
-      missed = masks.clear_first_set_bit(missed)
-      places[k] = @slots[@slot_of(key_of(block[k]))]
-      if places[k] == 0 { places[k] = @find_room(key_of(block[k])) }
-    }
+    for at in 0..block_size by 8 { entries.prefetch(first + 4 * block_size + at) }
+    block = entries[first..min(first + block_size, whole)]
+    @find_block(block, edit places)
 
     var full: u64 = 0
     edit sums = @sums[..]
-    for k, entry in block {
-      edit of_key = sums[Int(places[k])]
+    for at, entry in block {
+      edit of_key = sums[Int(places[at])]
       if lane_sums.drives(of_key) < lane_sums.max_drives {
         lane_sums.add(edit of_key, service_of(entry))
       } else {
-        full |= u64(1) << k
+        full |= u64(1) << at
       }
     }
 
@@ -199,60 +217,4 @@ pub fn totals(take all: List<Shard>, batch_names: [Text], hall_names: [Text]) ->
 
   parallel.sort_owned(edit batches, (a, b) => a.name < b.name)
   Totals { halls: used.map(hall => hall_names[hall]), batches }
-}
-
-// A core's backlog stays in its own cache. It goes on to an inbox that all the cores share, which
-// is large enough that a visit to the shard adds to most of its sums several times.
-const backlog_size = 512
-const inbox_size = 16_384
-
-pub locked type Inbox { entries: List<Entry> = [] }
-
-pub fn Inbox.new() -> Inbox { Inbox {} }
-
-// An inbox has its own lock, so that it stays open while a core is adding to its shard.
-pub port Inboxes {
-  // If the inbox then has at least `least` entries, it trades them for `spare`, which is empty.
-  deliver(shard: Int, entries: [Entry], least: Size, edit spare: List<Entry>)
-}
-
-pub Inbox is Inboxes {
-  fn deliver(edit self, _shard: Int, entries: [Entry], least: Size, edit spare: List<Entry>) {
-    if not @entries.is_empty() { @entries.reserve_exact(inbox_size - @entries.size) }
-    @entries.extend(entries)
-    if @entries.size >= least { swap(edit @entries, edit spare) }
-  }
-}
-
-// The entries that one core hasn't delivered yet.
-pub type Backlog {
-  sizes: [Size; count] = [0; count],
-  entries: List<Entry> = List.filled(count * stride, 0),
-  spare: List<Entry> = [],
-}
-
-// The shards' entries aren't a power of two apart, or they'd compete for the same few cache lines.
-const stride = backlog_size + 8
-
-pub fn Backlog.new() -> Backlog { Backlog {} }
-
-fn Backlog.deliver(edit self, shard: Int, least: Size) {
-  hint.no_inline()
-  Inboxes.deliver(shard, @entries.chunk(shard, stride)[..@sizes[shard]], least, edit @spare)
-  @sizes[shard] = 0
-  if not @spare.is_empty() { Shards.add(shard, @spare) }
-  @spare.clear()
-}
-
-pub inline fn Backlog.add(edit self, batch: u32, hall: u32, drive: Packed) {
-  shard = shard_of(batch)
-  size = @sizes[shard]
-  @entries[shard * stride + size] = entry_of(batch, hall, drive)
-  @sizes[shard] = size + 1
-  if size + 1 == backlog_size { @deliver(shard, inbox_size - backlog_size + 1) }
-}
-
-// Empties the inboxes too. Cores that finish together should start at different shards.
-pub fn Backlog.finish(edit self, first_shard: Size) {
-  for step in 0..count { @deliver((first_shard + step) % count, 0) }
 }
