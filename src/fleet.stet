@@ -54,6 +54,13 @@ pub fn Totals.runs(self) -> List<[Batch]> {
   @batches.chunks(max(@batches.size.ceil_div(run_count), 1)).list()
 }
 
+// Each batch's cells are somewhere else in memory, so a loop over batches asks for them ahead.
+pub inline fn prefetch_cells(batches: [Batch], at: Int) {
+  if batches.get(at) is some(batch) {
+    for cell in 0..batch.cells.size { batch.cells.prefetch(cell) }
+  }
+}
+
 pub fn Cell.total(self) -> Tally {
   var total = Tally {}
   for tally in @by_band { total.add(tally) }

@@ -45,7 +45,8 @@ fn Part.of(batches: [Batch], hall_count: Size) -> Part {
   // With batches of one size together, the loops over their rows are easy to predict.
   var order = List.filled_by(batches.size, at => at)
   order.sort_by_int(at => batches[at].cells.size)
-  for at in order {
+  for place, at in order {
+    if order.get(place + 2) is some(later) { fleet.prefetch_cells(batches, later) }
     var failures = 0
     for cell in batches[at].cells {
       var rest = [0; bands.count]
@@ -150,7 +151,8 @@ fn scaled(take row: ByBand, factor: F64) -> ByBand {
 
 fn Part.failures_ahead(self, batches: [Batch], rates: [ByBand], scale: F64) -> List<F64> {
   var by_hall = List.filled(rates.size, 0.0)
-  for member in @members {
+  for place, member in @members {
+    if @members.get(place + 2) is some(later) { fleet.prefetch_cells(batches, later.at) }
     for cell in batches[member.at].cells {
       var ahead = zeros
       for band, days in cell.days_ahead { ahead[band] = F64(days) }

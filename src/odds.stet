@@ -46,37 +46,74 @@ fn plain_fit(matchups: [Matchup]) -> Fit {
   Fit { observed, expected: F64(observed) / ratio, ratio }
 }
 
-// Returns the failures that the batch would get at this ratio, and how fast that grows with it.
-fn share_and_slope(matchups: [Matchup], ratio: F64) -> (F64, F64) {
-  var share = 0.0, slope = 0.0
-  for matchup in matchups {
-    per_day = 1.0 / matchup.weighted_days(ratio)
-    expected = F64(matchup.own.days) * matchup.failures() * per_day
-    share += ratio * expected
-    slope += expected * F64(matchup.peers.days) * per_day
+const lanes = 8
+
+// Several matchups as floats. A lane with no matchup has no failures, and so adds nothing.
+data Terms {
+  own_days: [F64; lanes] = [0.0; lanes],
+  peer_days: [F64; lanes] = [1.0; lanes],
+  own_days_by_failures: [F64; lanes] = [0.0; lanes],
+}
+
+fn terms_of(matchups: [Matchup]) -> List<Terms> {
+  var all = List.filled(matchups.size.ceil_div(lanes), Terms {})
+  for at, matchup in matchups {
+    edit terms = all[at / lanes]
+    terms.own_days[at % lanes] = F64(matchup.own.days)
+    terms.peer_days[at % lanes] = F64(matchup.peers.days)
+    terms.own_days_by_failures[at % lanes] = F64(matchup.own.days) * matchup.failures()
   }
 
-  (share, slope)
+  all
+}
+
+// Returns the failures that the batch would get at this ratio, rounded as in the plain bisection.
+simd fn share_at(all: [Terms], log_ratio: F64) -> F64 {
+  ratio = log_ratio.exp()
+  var expected = 0.0
+  for terms in all {
+    var parts = [0.0; lanes]
+    for k in 0..lanes {
+      parts[k] = terms.own_days_by_failures[k] / (ratio * terms.own_days[k] + terms.peer_days[k])
+    }
+
+    for part in parts { expected += part }
+  }
+
+  ratio * expected
+}
+
+// Returns about the same share, and how fast it grows with the ratio.
+simd fn share_and_slope(all: [Terms], ratio: F64) -> (F64, F64) {
+  var expected = [0.0; lanes], slopes = [0.0; lanes]
+  for terms in all {
+    for k in 0..lanes {
+      per_day = 1.0 / (ratio * terms.own_days[k] + terms.peer_days[k])
+      part = terms.own_days_by_failures[k] * per_day
+      expected[k] += part
+      slopes[k] += part * terms.peer_days[k] * per_day
+    }
+  }
+
+  (ratio * expected.sum(), slopes.sum())
 }
 
 // Returns a narrow range of logarithms, outside of which the bisection's test has a known answer.
 // Newton's method proposes it. The share only grows with the ratio, so it's enough to check that at
 // each end the share is off by more than rounding could explain.
-fn unsure_range(matchups: [Matchup], observed: F64) -> (F64, F64) {
-  rounding = observed * F64(matchups.size + 12) * F64.epsilon()
+fn unsure_range(all: [Terms], observed: F64) -> (F64, F64) {
+  rounding = observed * F64(all.size * lanes + 12) * F64.epsilon()
   var ratio = 0.0
   for _ in 0..30 {
-    (share, slope) = share_and_slope(matchups, ratio)
+    (share, slope) = share_and_slope(all, ratio)
     step = (observed - share) / slope
     ratio += step
     if step.abs() < ratio * 1e-8 {
       reach = 1.25 * rounding / (slope * ratio)
       (low, high) = (ratio.ln() - reach, ratio.ln() + reach)
-      if share_at(matchups, low) < observed - rounding
-          and share_at(matchups, high) > observed + rounding {
-        return (low, high)
-      }
-
+      is_bracket =
+        share_at(all, low) < observed - rounding and share_at(all, high) > observed + rounding
+      if is_bracket { return (low, high) }
       break
     }
   }
@@ -84,9 +121,21 @@ fn unsure_range(matchups: [Matchup], observed: F64) -> (F64, F64) {
   (-max_log_ratio, max_log_ratio)
 }
 
-fn share_at(matchups: [Matchup], log_ratio: F64) -> F64 {
-  ratio = log_ratio.exp()
-  ratio * expected_at(matchups, ratio)
+// For this many steps the bisection's arithmetic is exact, so its ends lie on an even grid.
+const exact_steps = 48
+
+// Returns the bisection's ends, and its number of steps, just before a middle is first in the
+// range.
+fn skip_to(least: F64, most: F64) -> (F64, F64, Int) {
+  if -max_log_ratio < least and most < max_log_ratio {
+    for steps in reverse 1..=exact_steps {
+      width = 2.0 * max_log_ratio / F64(1 << steps)
+      low = (least / width).floor() * width
+      if low < least and most < low + width { return (low, low + width, steps) }
+    }
+  }
+
+  (-max_log_ratio, max_log_ratio, 0)
 }
 
 // Takes the plain bisection's steps, but only works out the last few.
@@ -98,16 +147,17 @@ pub fn fit(matchups: [Matchup]) -> Fit {
     return plain_fit(matchups)
   }
 
-  (least, most) = unsure_range(matchups, F64(observed))
-  var ends = [-max_log_ratio, max_log_ratio]
-  for _ in 0..60 {
-    middle = (ends[0] + ends[1]) / 2.0
-    is_unsure = (least <= middle) & (middle <= most)
-    is_too_low = if is_unsure { share_at(matchups, middle) < F64(observed) } else { middle < least }
-    ends[Int(not is_too_low)] = middle
+  terms = terms_of(matchups)
+  (least, most) = unsure_range(terms, F64(observed))
+  (start, end, skipped) = skip_to(least, most)
+  var low = start, high = end
+  for _ in skipped..60 {
+    middle = (low + high) / 2.0
+    is_too_low = middle < least or (middle <= most and share_at(terms, middle) < F64(observed))
+    if is_too_low { low = middle } else { high = middle }
   }
 
-  ratio = ends[1].exp()
+  ratio = high.exp()
   Fit { observed, expected: F64(observed) / ratio, ratio }
 }
 

@@ -69,7 +69,7 @@ test "the fit is the plain one to the last bit, and seldom needs every step" {
     })
 
     expect fit(matchups) == plain_fit(matchups)
-    (low, high) = unsure_range(matchups, F64(fit(matchups).observed))
+    (low, high) = unsure_range(terms_of(matchups), F64(fit(matchups).observed))
     narrow += Int(high - low < 1e-11)
   }
 

@@ -35,7 +35,8 @@ data Overview {
 
 fn Overview.of_run(batches: [Batch], hall_count: Size) -> Overview {
   var overview = Overview { by_hall: List.filled(hall_count, Summary {}) }
-  for batch in batches {
+  for at, batch in batches {
+    fleet.prefetch_cells(batches, at + 2)
     var of_batch = Summary {}
     for cell in batch.cells {
       summary = Summary.of(cell)

@@ -17,7 +17,8 @@ const band_cells: List<Text> = Band.all.map(band => "{band.label},")
 
 fn add_rows(edit out: List<u8>, batches: [Batch], hall_cells: [Text]) {
   var writer = new_writer(), start = List<u8>()
-  for batch in batches {
+  for at, batch in batches {
+    fleet.prefetch_cells(batches, at + 1)
     batch_cell = leading_cell(edit writer, batch.name)
     for cell in batch.cells {
       start.clear()

@@ -94,6 +94,7 @@ fn pool_run(batches: [Batch], hall_count: Size) -> List<ByBand> {
       }
     }
 
+    fleet.prefetch_cells(batches, i + 2)
     for j, cell in batch.cells {
       invariant every hall in 0..pooled.size {
         every band in 0..bands.count {
@@ -176,6 +177,7 @@ fn assess_batch(batches: [Batch], at: Size, pooled: [ByBand]) -> Assessment {
 
   claim (result.verdict is :unassessable) == not has_peers(batches, at)
 
+  fleet.prefetch_cells(batches, at + 1)
   batch = batches[at]
   matchups = matchups_of(batch, pooled)
   prove (matchups.size > 0) == has_peers(batches, at) by {
