@@ -8,7 +8,7 @@ import ./shards { BatchId, Entry, HallId, Shards }
 
 // A core's backlog stays in its own cache. It goes on to an inbox that all the cores share, which
 // is large enough that a visit to the shard adds to most of its sums several times.
-const backlog_size = 512
+const backlog_size = 256
 const inbox_size = 16_384
 
 pub locked type Inbox { entries: List<Entry> = [] }

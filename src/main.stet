@@ -1,6 +1,7 @@
 import cli
 import io
 import system
+import tasks
 import time { Date }
 import ./input { Input }
 import ./reader
@@ -42,5 +43,6 @@ fn main() -> u8 {
     return stop(3, "the output is incomplete: {e}")
   }
 
-  0
+  // Returning would first free the totals, a batch at a time.
+  tasks.quit(0)
 }

@@ -90,33 +90,39 @@ pub fn Fingerprints.of(piece: Size, hashes: [u64]) -> Fingerprints {
 }
 
 // One bucket of every piece. The first `size` values are in use, and the nth piece's end at
-// `ends[n]`. `filter` is scratch space.
-data Bucket {
-  values: List<u32> = [],
-  size: Size = 0,
-  ends: List<Size> = [],
-  filter: List<u32> = [],
-}
+// `ends[n]`.
+data Bucket { values: List<u32> = [], size: Size = 0, ends: List<Size> = [] }
 
-simd fn Bucket.collect(edit self, all: [Fingerprints], bucket: Size) {
-  require bucket < bucket_count
+// Neighboring buckets share pages and cache lines, so this many are collected together.
+const group_size = 4
+
+simd fn collect(edit buckets: [Bucket; group_size], all: [Fingerprints], first: Size) {
+  require first + group_size <= bucket_count
 
   simd512.enable()
-  var size = 0
-  @ends.clear()
-  for n, one in all {
-    if all.get(n + 12) is some(later) { later.low_bits.prefetch(later.starts[bucket] + run) }
-    (start, end) = (Int(one.starts[bucket]), Int(one.starts[bucket + 1]))
-    @values.grow_to(size + end - start + run, 0)
-    for at in start..end by run {
-      copy_run(one.low_bits[at..at + run], edit @values[size + at - start..])
-    }
-
-    size += end - start
-    @ends.push(size)
+  for edit bucket in buckets {
+    bucket.size = 0
+    bucket.ends.clear()
   }
 
-  @size = size
+  for n, one in all {
+    if all.get(n + 16) is some(later) { later.starts.prefetch(first) }
+    if all.get(n + 8) is some(later) {
+      for line in 0..5 { later.low_bits.prefetch(later.starts[first] + 16 * line) }
+    }
+
+    for at, edit bucket in buckets {
+      (start, end) = (Int(one.starts[first + at]), Int(one.starts[first + at + 1]))
+      bucket.add(one.low_bits[start..], end - start)
+    }
+  }
+}
+
+inline fn Bucket.add(edit self, values: [u32], count: Size) {
+  if @values.size < @size + count + run { @values.grow_by(count + 4096, 0) }
+  for at in 0..count by run { copy_run(values[at..at + run], edit @values[@size + at..]) }
+  @size += count
+  @ends.push(@size)
 }
 
 inline fn copy_run(from: [u32], edit to: [u32]) {
@@ -131,11 +137,11 @@ inline fn filter_bits(value: u32) -> u32 {
 }
 
 // Returns the position of every value that's repeated, and of a few others, each below its value.
-simd fn Bucket.candidates(edit self) -> List<u64> {
+simd fn Bucket.candidates(self, edit scratch: List<u32>) -> List<u64> {
   simd512.enable()
   simd.enable_gathers()
-  @filter.grow_to(1 << max(u64(@size).bit_width() - 1, 0), 0)
-  edit filter = @filter[..]
+  scratch.grow_to(1 << max(u64(@size).bit_width() - 1, 0), 0)
+  edit filter = scratch[..]
   last_word = u32(filter.size - 1)
   values_in_use = @values[..@size]
   var seen_before = List<u32>()
@@ -172,21 +178,33 @@ simd fn Bucket.candidates(edit self) -> List<u64> {
 // A fingerprint that this piece has, and that's there again, in this piece or another.
 pub data Match { piece: Size, fingerprint: u64 }
 
+fn Bucket.matches(self, number: Size, pieces: [Size], edit scratch: List<u32>) -> List<Match> {
+  var candidates = @candidates(edit scratch), found = List<Match>()
+  numbers.sort_u64s(edit candidates)
+  for alike in candidates.chunks_by(candidate => candidate >> 32) {
+    if alike.size == 1 { continue }
+    for candidate in alike {
+      piece = pieces[@ends.partition_point(end => end <= u32.wrap(candidate))]
+      found.push(Match { piece, fingerprint: (u64(number) << 32) | (candidate >> 32) })
+    }
+  }
+
+  found
+}
+
+// A job uses its scratch space for this many buckets.
+const job_size = 16
+
 pub fn matches(all: [Fingerprints]) -> List<Match> {
-  // Neighboring buckets share cache lines, so one core does several.
+  pieces = all.map(one => one.piece)
   parallel
-    .filled_by(bucket_count / 8, group => {
-      var found = List<Match>(), bucket = Bucket {}
-      for number in group * 8..group * 8 + 8 {
-        bucket.collect(all, number)
-        var candidates = bucket.candidates()
-        numbers.sort_u64s(edit candidates)
-        for alike in candidates.chunks_by(candidate => candidate >> 32) {
-          if alike.size == 1 { continue }
-          for candidate in alike {
-            piece = all[bucket.ends.partition_point(end => end <= u32.wrap(candidate))].piece
-            found.push(Match { piece, fingerprint: (u64(number) << 32) | (candidate >> 32) })
-          }
+    .filled_by(bucket_count / job_size, job => {
+      var found = List<Match>(), scratch = List<u32>()
+      var buckets = [Bucket {}, Bucket {}, Bucket {}, Bucket {}]
+      for first in job * job_size..(job + 1) * job_size by group_size {
+        collect(edit buckets, all, first)
+        for at, bucket in buckets {
+          found.append(bucket.matches(first + at, pieces, edit scratch))
         }
       }
 
