@@ -1,7 +1,6 @@
 import cli
 import io
 import system
-import tasks
 import time { Date }
 import ./input { Input }
 import ./reader
@@ -43,6 +42,5 @@ fn main() -> u8 {
     return stop(3, "the output is incomplete: {e}")
   }
 
-  // Returning would first free the totals, a batch at a time.
-  tasks.quit(0)
+  0
 }

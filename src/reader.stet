@@ -10,7 +10,7 @@ import ./input { InDoubt, Input }
 import ./names { Registry, Spellings }
 import ./pieces { Pieces }
 import ./records { Columns }
-import ./serials { Fingerprints }
+import ./serials { Fingerprints, Match }
 import ./shards { BatchId, HallId, Shard, Shards }
 
 // A piece of this size stays in a core's own cache while it's read.
@@ -113,11 +113,9 @@ fn serials_among(input: Input, pieces: Pieces, number: Size, wanted: Set<u64>) -
   found
 }
 
-fn has_repeated_serial(input: Input, pieces: Pieces, fingerprints: [Fingerprints]) -> Bool {
+fn has_repeat_among(input: Input, pieces: Pieces, matches: [Match]) -> Bool {
   var wanted = Map<Size, Set<u64>>()
-  for one in serials.matches(fingerprints) {
-    wanted.get_or_insert(one.piece, Set()).add(one.fingerprint)
-  }
+  for one in matches { wanted.get_or_insert(one.piece, Set()).add(one.fingerprint) }
 
   found = cores
     .map(wanted.entry_list(), entry => { serials_among(input, pieces, entry.key, entry.value) })
@@ -125,45 +123,57 @@ fn has_repeated_serial(input: Input, pieces: Pieces, fingerprints: [Fingerprints
   Set.of(found).size < found.size
 }
 
-fn read_pieces(input: Input, pieces: Pieces, as_of: DayNumber) -> Census {
+fn has_repeated_serial(
+  input: Input,
+  pieces: Pieces,
+  take fingerprints: List<Fingerprints>,
+) -> Bool {
+  matches = serials.matches(fingerprints)
+
+  // If a whole export was appended twice, the first pair is enough to show it.
+  has_repeat_among(input, pieces, matches.first_items(2))
+    or has_repeat_among(input, pieces, matches)
+}
+
+// What all the cores have read. The names are listed by their ids.
+data Reading { whole: Share, sums: List<Shard>, batches: List<Text>, halls: List<Text> }
+
+fn read_pieces(input: Input, pieces: Pieces, as_of: DayNumber) -> Reading {
   var sums = List.filled_by(shards.count, _ => Shard.new())
   var inboxes = List.filled_by(shards.count, _ => Inbox.new())
   workers = min(cores.count(), pieces.count)
   first_shards = List.filled_by(workers, worker => worker * shards.count / workers)
-  (shares, batches, halls) = with Queue = Counter {},
-      Batches = Registry.new(),
-      Halls = Registry.new(),
-      Shards = edit sums,
-      Inboxes = edit inboxes {
-    (
-      cores.map(first_shards, first => read_share(input, pieces, as_of, first)),
-      Batches.names(),
-      Halls.names(),
-    )
-  }
-
   var whole = Share {}
-  for share in take shares {
-    whole.installed_later += share.installed_later
-    whole.failed_after_removal += share.failed_after_removal
-    whole.fingerprints.append(share.fingerprints)
-  }
+  with Queue = Counter {}, Batches = Registry.new(), Halls = Registry.new() {
+    with Shards = edit sums, Inboxes = edit inboxes {
+      shares = cores.map(first_shards, first => read_share(input, pieces, as_of, first))
+      for share in take shares {
+        whole.installed_later += share.installed_later
+        whole.failed_after_removal += share.failed_after_removal
+        whole.fingerprints.append(share.fingerprints)
+      }
+    }
 
-  if has_repeated_serial(input, pieces, whole.fingerprints.take()) { fail InDoubt {} }
-  Census {
-    as_of,
-    installed_later: whole.installed_later,
-    failed_after_removal: whole.failed_after_removal,
-    totals: shards.totals(sums, batches, halls),
+    Reading { whole, sums, batches: Batches.names(), halls: Halls.names() }
   }
 }
 
 fn read_fast(input: Input, as_of: DayNumber, stretch: Stretch) -> Census {
   var pieces = Pieces.of(input, stretch)
-  read_pieces(input, pieces, as_of) catch _ {
+  reading = read_pieces(input, pieces, as_of) catch _ {
     // A piece may have begun at a line break inside a cell.
     pieces.count_quotes(input)
     read_pieces(input, pieces, as_of)
+  }
+
+  Reading { whole, sums, batches, halls } = take reading
+  Share { installed_later, failed_after_removal, fingerprints } = take whole
+  if has_repeated_serial(input, pieces, fingerprints) { fail InDoubt {} }
+  Census {
+    as_of,
+    installed_later,
+    failed_after_removal,
+    totals: shards.totals(sums, batches, halls),
   }
 }
 

@@ -1,0 +1,25 @@
+#!/bin/sh
+# Runs the built program on an asset export, which has many batches and some quoted notes.
+set -e
+here=$(dirname "$0")
+python3 "$here/../examples/make_export.py" "${DRIVES:-200000}" > export.csv
+python3 "$here/plain_totals.py" export.csv 2026-12-31 > plain.csv
+"$PROGRAM" export.csv --as-of 2026-12-31 --totals | cmp plain.csv -
+
+# The report is the same on one core, through a pipe, and with a line break in each note.
+"$PROGRAM" export.csv --as-of 2026-12-31 > report.txt
+STET_CORES=1 "$PROGRAM" export.csv --as-of 2026-12-31 | cmp report.txt -
+cat export.csv | "$PROGRAM" - --as-of 2026-12-31 | cmp report.txt -
+awk 'NR > 1 { sub(/,$/, ",\"one\ntwo\"") } { printf "%s\r\n", $0 }' export.csv > notes.csv
+"$PROGRAM" notes.csv --as-of 2026-12-31 | cmp report.txt -
+
+# Only the batches that fail at 2.5 times the usual rate are blamed. Their numbers end in 50.
+grep -q ' POOR ' report.txt
+test -z "$(awk '$2 == "POOR" && $1 !~ /50$/' report.txt)"
+
+# Output that can't be written is noticed.
+if test -c /dev/full; then
+  status=0
+  "$PROGRAM" export.csv --as-of 2026-12-31 --totals > /dev/full 2> error.txt || status=$?
+  test $status = 3
+fi
