@@ -45,14 +45,18 @@ pub data Batch { name: Text, cells: List<Cell> }
 // Halls, batches and each batch's cells are sorted by name, so the order of the input doesn't show.
 pub data Totals { halls: List<Text>, batches: List<Batch> }
 
-// Cuts the batches into runs for the cores. Work on a run keeps sums for every hall, so a fleet
+// The cores take runs of this many batches. Work on a run keeps sums for every hall, so a fleet
 // with few cells to a hall gets few runs. They don't depend on the machine, and so nor do sums of
 // floats.
-pub fn Totals.runs(self) -> List<[Batch]> {
+pub fn Totals.run_size(self) -> Size {
+  claim result > 0
+
   cell_count = @batches.sum(batch => batch.cells.size)
   run_count = (cell_count / (8 * @halls.size + 256)).clamp(1, 16)
-  @batches.chunks(max(@batches.size.ceil_div(run_count), 1)).list()
+  max(@batches.size.ceil_div(run_count), 1)
 }
+
+pub fn Totals.runs(self) -> List<[Batch]> { @batches.chunks(@run_size()).list() }
 
 // Each batch's cells are somewhere else in memory, so a loop over batches asks for them ahead.
 pub inline fn prefetch_cells(batches: [Batch], at: Int) {

@@ -26,6 +26,8 @@ const max_log_ratio = 100.0
 // peer that was dead on arrival predict a failure per drive per day, and so hide a bad batch. In
 // the fit, a matchup with little service on either side has little weight.
 fn plain_fit(matchups: [Matchup]) -> Fit {
+  claim result.observed > 0 or result.ratio == 0.0
+
   observed = matchups.sum(matchup => matchup.own.failures)
   if observed == 0 {
     return Fit { observed, expected: expected_at(matchups, 0.0), ratio: 0.0 }
@@ -140,6 +142,7 @@ fn skip_to(least: F64, most: F64) -> (F64, F64, Int) {
 
 // Takes the plain bisection's steps, but only works out the last few.
 pub fn fit(matchups: [Matchup]) -> Fit {
+  claim result.observed > 0 or result.ratio == 0.0
   tested claim same as plain_fit
 
   observed = matchups.sum(matchup => matchup.own.failures)

@@ -82,6 +82,7 @@ fn add_cell(edit pooled: [ByBand], cell: Cell) {
 
 // Adds up these batches, for each hall.
 fn pool_run(batches: [Batch], hall_count: Size) -> List<ByBand> {
+  claim result.size == hall_count
   claim every hall in 0..result.size {
     every band in 0..bands.count { result[hall][band].days == all_days_in(batches, hall, band) }
   }
@@ -112,25 +113,35 @@ fn pool_run(batches: [Batch], hall_count: Size) -> List<ByBand> {
 
 fn add_pool(edit pooled: [ByBand], part: [ByBand]) {
   require part.size == pooled.size
+  claim every hall in 0..pooled.size {
+    every band in 0..bands.count {
+      pooled[hall][band].days == (old pooled)[hall][band].days + part[hall][band].days
+    }
+  }
 
   for hall, by_band in part {
     for band, tally in by_band { pooled[hall][band].add(tally) }
   }
 }
 
-// Adds up all the batches, for each hall.
-fn pool(totals: Totals) -> List<ByBand> {
-  tested claim every hall in 0..result.size {
-    every band in 0..bands.count {
-      result[hall][band].days == all_days_in(totals.batches, hall, band)
-    }
+// Does the same on all cores, by halving the batches until they make one run.
+fn pool(batches: [Batch], hall_count: Size, run_size: Size) -> List<ByBand> {
+  require run_size > 0
+  decreases batches.size
+  claim result.size == hall_count
+  claim every hall in 0..result.size {
+    every band in 0..bands.count { result[hall][band].days == all_days_in(batches, hall, band) }
   }
 
-  var pooled = List<ByBand>.filled(totals.halls.size, [Tally {}; bands.count])
-  for part in parallel.map(totals.runs(), run => pool_run(run, totals.halls.size)) {
-    add_pool(edit pooled, part)
-  }
+  if batches.size <= run_size { return pool_run(batches, hall_count) }
+  middle = batches.size / 2
+  (first, second) = parallel.both_complete(
+    () => pool(batches[..middle], hall_count, run_size),
+    () => pool(batches[middle..], hall_count, run_size),
+  )
 
+  var pooled = first
+  add_pool(edit pooled, second)
   pooled
 }
 
@@ -199,10 +210,10 @@ fn assess_batch(batches: [Batch], at: Size, pooled: [ByBand]) -> Assessment {
 // Returns an assessment for each of `totals.batches`.
 pub fn assess(totals: Totals) -> List<Assessment> {
   claim result.size == totals.batches.size
-  tested claim every at in 0..result.size {
+  claim every at in 0..result.size {
     (result[at].verdict is :unassessable) == not has_peers(totals.batches, at)
   }
 
-  pooled = pool(totals)
+  pooled = pool(totals.batches, totals.halls.size, totals.run_size())
   parallel.filled_by(totals.batches.size, at => assess_batch(totals.batches, at, pooled))
 }
