@@ -3,6 +3,7 @@
 import ./bands { Band }
 import ./group { Tally, quarter_days }
 import ./service { Service }
+import ./sums { overlap }
 
 const lane_count = 2 * bands.count
 
@@ -64,7 +65,19 @@ fn by_lane(edge: fn(Band) -> bands.Days) -> [bands.Days; lane_count] {
 const starts = by_lane(band => band.start)
 const ends = by_lane(band => band.end)
 
-pub inline fn add(edit sums: LaneSums, drive: Packed) {
+// Returns the sums of just this drive.
+inline fn lanes_of(drive: Packed) -> LaneSums {
+  // A drive has its own days, and has a failure only if it failed, in the band of its last day.
+  claim every served: Service {
+    if drive == pack(served) {
+      every at, band in Band.all {
+        tally(result, at).days == overlap(served.days, band.start, band.end)
+          and tally(result, at).failures
+            == Int(served.status is :failed and band.holds(served.days - 1))
+      }
+    }
+  }
+
   length = i32(drive >> 2)
   periods = periods_by_status[Int(drive & 3)]
   var added = [u32(0); lane_count]
@@ -74,6 +87,11 @@ pub inline fn add(edit sums: LaneSums, drive: Packed) {
     added[lane] = (u32(max(to - from, 0)) << Int(periods.shift[lane])) | periods.mark[lane]
   }
 
+  added
+}
+
+pub inline fn add(edit sums: LaneSums, drive: Packed) {
+  added = lanes_of(drive)
   for lane in 0..lane_count { sums[lane] += added[lane] }
 }
 
