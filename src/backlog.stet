@@ -1,5 +1,4 @@
 // Sorts a core's drives by shard, and passes them on in bulk.
-import hint
 import cpu/simd
 import cpu/simd512
 import ./cells { block_rows }
@@ -56,7 +55,6 @@ pub type Backlog {
 pub fn Backlog.new() -> Backlog { Backlog {} }
 
 fn Backlog.deliver(edit self, bin: Int, least: Size) {
-  hint.no_inline()
   size = replace(edit @sizes[bin], 0)
   if bin == later_bin {
     @installed_later += size
@@ -101,7 +99,6 @@ simd fn make_entries(
 
 // Puts the entries from `first` on in their bins, and stops after one that fills its bin.
 fn Backlog.fill_bins(edit self, bins: [u32], entries: [Entry], first: Size) -> Size {
-  hint.no_inline()
   edit binned = @entries[..bin_count * stride]
   for row in first..bins.size {
     bin = Int(bins[row])

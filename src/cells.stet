@@ -1,6 +1,5 @@
 // Finds the cells in a piece of CSV with vectors, and checks its syntax. One pass marks the
 // separators, and a second follows those marks along many rows at once, a row in each lane.
-import hint
 import masks
 import cpu/simd
 import cpu/simd512
@@ -88,7 +87,6 @@ simd fn mark(text: [u8], edit separators: [u8], edit breaks: List<Offset>) -> Si
     // moves the quote below the space.
     unusual = masks.bitmask_x64(k => i8.wrap(bytes[k] ^ 2) <= 0x20) ^ ends
     if (unusual | quoted) != 0 {
-      hint.cold_path()
       quotes = places_of('"', bytes)
       inside = running_parity(quotes) ^ quoted
       quoted = if inside >> 63 == 1 { u64.max_value() } else { 0 }
@@ -117,7 +115,6 @@ simd fn mark(text: [u8], edit separators: [u8], edit breaks: List<Offset>) -> Si
     ends = masks.clear_first_set_bit(ends)
     breaks[count + 1] = u32(at + masks.first_set_bit(ends))
     if found > 2 {
-      hint.cold_path()
       for n in 2..found {
         ends = masks.clear_first_set_bit(ends)
         breaks[count + n] = u32(at + masks.first_set_bit(ends))

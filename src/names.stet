@@ -1,6 +1,5 @@
 // Numbers the names of batches and halls. Each core numbers the spellings that it meets, with no
 // lock, and after each piece it asks a shared registry which names the new ones are.
-import hint
 import masks
 import cpu/simd
 import cpu/simd512
@@ -104,7 +103,6 @@ fn Spellings.number_long(edit self, cell: [u8]) -> u32 {
 }
 
 fn Spellings.number_any(edit self, cell: [u8]) -> u32 {
-  hint.no_inline()
   if cell.size > keys.max_size { return @number_long(cell) }
   key = Key.of(cell)
   known = @slots[@slot_of(key)]

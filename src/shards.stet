@@ -1,6 +1,5 @@
 // The running totals of every batch in every hall. All cores share them, in shards that each have a
 // lock and some of the batches. A core saves up drives for a shard, and adds many at once.
-import hint
 import masks
 import parallel
 import cpu/simd
@@ -72,7 +71,6 @@ inline fn Shard.slot_of(self, key: u64) -> Size {
 
 // Returns the position of sums that have this key and room for a drive.
 fn Shard.find_room(edit self, key: u64) -> u32 {
-  hint.no_inline()
   if @keys.size * 3 > @slots.size {
     @slot_bits += 1
     @slots = List.filled(1 << @slot_bits, 0)
