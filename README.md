@@ -22,8 +22,11 @@ its hall, so nothing can be said of it.
     hall-01      258,604  199,791    406,943,255    21,887     1.96%        1846.9   1,921
     all halls  1,000,000  736,827  1,461,631,530   125,586     3.14%       10451.5  10,627
 
-On four cores, that takes about 0.1 s and 70 MB. With 400 batches in 24 halls it takes 0.2 s, and
-with a batch for each of the million drives, 13 s and 1.3 GB.
+On four cores with AVX-512, that takes about 0.02 s and 13 MB. An asset export of ten million drives
+in 20,000 batches (670 MB, from examples/make_export.py) takes 0.14 to 0.25 s and 86 MB, depending
+on how busy the machine is, and about a quarter longer with only AVX2. With a batch for each of a
+million drives, it takes 1.1 s and 740 MB. Input from a pipe is held in memory. A file with a bad
+record is read again on one core to find it, which takes about 0.7 s and 150 MB for a million drives.
 
 ## Input
 The file is CSV with one row for each drive, or `-` for standard input. Columns can be in any order,
@@ -56,19 +59,28 @@ line or a file that can't be read, and 3 if output was lost.
   neither grows nor shrinks. One shared stock needs fewer than the halls' stocks together.
 
 ## What's proved, and what's tested
+The program has a fast reader, and a plain one that takes over if a file may be damaged.
+
 Proved, for every input:
 - No day falls in two age bands, and a drive's days in all the bands add up to its service.
-- A drive's service is exactly the days described above. It counts as failed exactly when it failed
-  in service, so a healthy retirement never does.
-- For the drives filed under one batch and hall, the vector sums give exactly the drive-days and
-  failures in each band that a plain sum over those drives gives.
-- Given those totals, a batch is unassessable, and so not blamed, exactly when it has no peers.
+- In the plain reader, a drive's service is exactly the days described above. It counts as failed
+  exactly when it failed in service, so a healthy retirement never does.
+- In the plain reader, the vector sums for the drives filed under one batch and hall give exactly the
+  drive-days and failures in each band that a plain sum over those drives gives.
+- In the fast reader, given one drive's service, the vector that's added to the totals has exactly
+  its days in each band, and has a failure only if it failed, in the band of its last day.
+- Given the totals, a batch is unassessable, and so not blamed, exactly when it has no peers.
 - A batch is only blamed if it has a failure, and its fitted ratio is above 1.25.
 
 Checked on every run: dates are real and in order, no serial repeats, and a batch has one set of
 totals for each hall, so it's never its own peer.
 
-Only tested: reading the CSV, filing each drive under its batch and hall, the fit and its odds, the
-forecast, and printing. Totals are compared with a version that counts a day at a time.
-test/million.sh runs a million drives against a second plain version, in Python, and checks that
-only the bad batch is blamed and that a forecast comes within 5% of what followed.
+Only tested: that the fast reader agrees with the plain one. That's how every good file is read, and
+it covers the CSV, the dates, each drive's service, filing it under its batch and hall, adding up
+the vectors, and finding repeated serials. The fit and its odds, the forecast and printing are only
+tested too, each beside a plain version. The plain totals are compared with a version that counts a
+day at a time.
+
+test/million.sh runs a million drives against another plain version, in Python, and checks that only
+the bad batch is blamed and that a forecast comes within 5% of what followed. test/export.sh checks
+an asset export's totals and verdicts, and slow/ten_million.sh does so at full size.

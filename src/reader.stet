@@ -39,8 +39,8 @@ data Share {
   fingerprints: List<Fingerprints> = [],
 }
 
-// One core's state. The current piece has the first `rows` of `hashes`, and of the rows in
-// `drives`.
+// One core's state. The ids are listed by its own numbers for the names, which start at 1. The
+// current piece has the first `rows` of `hashes`, and of the rows in `drives`.
 data Worker {
   columns: Columns,
   as_of: DayNumber,

@@ -136,7 +136,8 @@ inline fn filter_bits(value: u32) -> u32 {
   (u32(1) << Int(value >> 27)) | (u32(1) << Int((value >> 22) & 31))
 }
 
-// Returns the position of every value that's repeated, and of a few others, each below its value.
+// Returns the position of every value that's repeated, and of a few others, with the value in the
+// high half of the word.
 simd fn Bucket.candidates(self, edit scratch: List<u32>) -> List<u64> {
   simd512.enable()
   simd.enable_gathers()

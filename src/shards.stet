@@ -1,5 +1,5 @@
 // The running totals of every batch in every hall. All cores share them, in shards that each have a
-// lock and some of the batches. A core saves up drives for a shard, and adds many at once.
+// lock and some of the batches. Drives reach a shard in bulk, by way of backlog.stet.
 import masks
 import parallel
 import cpu/simd

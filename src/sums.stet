@@ -1,5 +1,5 @@
-// The vector sums. They take each drive's length of service, so a drive of length n was in service
-// at the ages 0 to n - 1.
+// The plain reader's vector sums. They take each drive's length of service, so a drive of length n
+// was in service at the ages 0 to n - 1.
 import ./bands { Days }
 
 // This many lengths add up within a 32-bit lane, so the sums only widen once in each block.
