@@ -4,6 +4,11 @@
 SPEC.md is a brief, so these were decided here. The owner may want another answer.
 - **Which drives are "similar"?** Those of other batches, in the same hall and the same age band.
   The spec names only age and location, so model, workload and calendar date are ignored.
+- **How far can the bands be trusted to even out age?** Not at either end of life, where a sound
+  batch could be blamed for its age alone. So a batch has to be poor with the benefit of that doubt
+  too (README.md). The price is that a batch that only goes bad after six years is never blamed, and
+  one that's under 91 days old needs more failures. In between, rule 5 takes it that the rate of
+  failure grows by at most half in a year. More bands would ease all three, but change `--totals`.
 - **Is a drive that's found dead after its removal a failure?** No. It left service healthy, so
   it's a retirement. If failures are logged days after the swap, they'll be missed, so the report
   says how many such drives there were.
@@ -17,7 +22,7 @@ SPEC.md is a brief, so these were decided here. The owner may want another answe
 2. Each day of a drive's service falls in one age band, and never in two.
 3. A healthy retirement never counts as a failure.
 4. A batch with no comparable drives elsewhere is marked unassessable, and is never blamed.
-5. A batch isn't blamed for being old, or for being in a hot hall.
+5. A batch isn't blamed for being old or new, or for being in a hot hall.
 6. A damaged or repeated row stops the run. It's never skipped, or counted twice.
 
 ## Other rules

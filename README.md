@@ -51,9 +51,12 @@ line or a file that can't be read, and 3 if output was lost.
   each year up to six, and all later ages.
 - **observed** is the batch's failures on those days, and **expected** is what it would have had at
   its peers' rates. It's a Poisson fit, in which a hall and age with few peers has little weight.
-- **POOR** means that the **ratio** of the two is above 1.25, by more than chance explains. If drives
-  fail independently and no batch is truly above 1.25, at most 1 report in 20 blames any.
-  **not flagged** may only mean that there's too little evidence. **unassessable** means no peers.
+- **POOR** means that the **ratio** of the two is above 1.25, by more than chance explains. That has
+  to hold with the benefit of the doubt about age too: leaving out all service after six years, and
+  as if the running drives had finished their first 91 days with no more failures. If drives fail
+  independently and no batch is truly above 1.25 in any band, at most 1 report in 20 blames any.
+- **not flagged** may only mean that there's too little evidence, or that age could explain a high
+  ratio. **unassessable** means no peers.
 - **next quarter** is the failures expected among running drives in the next 91 days, from their
   ages, halls and batches. **spares** covers them 95% of the time, if those rates hold and the fleet
   neither grows nor shrinks. One shared stock needs fewer than the halls' stocks together.

@@ -1,6 +1,6 @@
 // Sets each batch beside similar drives of other batches, and decides whether to blame it.
 import parallel
-import ./bands
+import ./bands { Band }
 import ./fleet { Batch, Cell, Totals }
 import ./group { Tally }
 import ./odds { Fit, Matchup }
@@ -145,23 +145,44 @@ fn pool(batches: [Batch], hall_count: Size, run_size: Size) -> List<ByBand> {
   pooled
 }
 
+// The bands don't even out age at either end of life, so a batch is only blamed if it's also poor
+// when it's given the benefit of that doubt.
+type View = as_served | benefit_of_doubt
+
+// Returns the cell's service in a band, as it's held against its batch.
+fn counted(cell: Cell, band: Int, view: View) -> Tally {
+  require 0 <= band < bands.count
+
+  served = cell.by_band[band]
+  match (view, Band.all[band]) {
+    // A new batch has had its drives that were dead on arrival, but not yet the calm days after.
+    (:benefit_of_doubt, :new) => Tally { ..served, days: served.days + cell.days_ahead[band] }
+
+    // This band has no end, so a batch may be years older than its peers in it.
+    (:benefit_of_doubt, :older) => Tally {}
+    else => served
+  }
+}
+
 // Whether the cell has some, but not all, of its hall's service in a band.
 spec fn is_shared(cell: Cell, pooled: [ByBand]) -> Bool {
   cell.hall < pooled.size
     and any band in 0..bands.count { 0 < cell.by_band[band].days < pooled[cell.hall][band].days }
 }
 
-fn matchups_of(batch: Batch, pooled: [ByBand]) -> List<Matchup> {
+fn matchups_of(batch: Batch, pooled: [ByBand], view: View) -> List<Matchup> {
   claim every cell in batch.cells { cell.hall < pooled.size }
-  claim (result.size > 0) == any cell in batch.cells { is_shared(cell, pooled) }
+  claim if view is :as_served {
+    (result.size > 0) == any cell in batch.cells { is_shared(cell, pooled) }
+  }
 
   var matchups = List<Matchup>()
   matchups.reserve_exact(batch.cells.size * bands.count)
   for cell in batch.cells {
     in_hall = pooled[cell.hall]
-    for band, own in cell.by_band {
-      all = in_hall[band]
-      peers = Tally { days: all.days - own.days, failures: all.failures - own.failures }
+    for band, served in cell.by_band {
+      (all, own) = (in_hall[band], counted(cell, band, view))
+      peers = Tally { days: all.days - served.days, failures: all.failures - served.failures }
       if own.days > 0 and peers.days > 0 { matchups.push(Matchup { own, peers }) }
     }
   }
@@ -190,7 +211,7 @@ fn assess_batch(batches: [Batch], at: Size, pooled: [ByBand]) -> Assessment {
 
   fleet.prefetch_cells(batches, at + 1)
   batch = batches[at]
-  matchups = matchups_of(batch, pooled)
+  matchups = matchups_of(batch, pooled, :as_served)
   prove (matchups.size > 0) == has_peers(batches, at) by {
     prove every i in 0..batch.cells.size {
       every band in 0..bands.count {
@@ -204,7 +225,14 @@ fn assess_batch(batches: [Batch], at: Size, pooled: [ByBand]) -> Assessment {
     }
   }
 
-  judge(matchups, batches.size)
+  assessment = judge(matchups, batches.size)
+  if assessment.verdict is not :poor { return assessment }
+  in_doubt = judge(matchups_of(batch, pooled, :benefit_of_doubt), batches.size)
+  if in_doubt.verdict is :poor {
+    assessment
+  } else {
+    Assessment { ..assessment, verdict: :not_flagged }
+  }
 }
 
 // Returns an assessment for each of `totals.batches`.

@@ -82,3 +82,78 @@ test "fleets with no bad batch seldom raise an alarm, even with one at the margi
 
   expect alarms <= 5
 }
+
+// Every drive of every batch has the same chance of failing at each age. Some are dead on arrival,
+// and the rest wear out: by some percent a year up to six years, and at another pace after that.
+data Curve { dead_per_1000: Dead, early_wear: Wear, late_wear: LateWear }
+type Dead = Int where 0 <= it <= 50
+type Wear = Int where 0 <= it <= 50
+type LateWear = Int where 0 <= it <= 200
+
+// Returns 3,000 drives that were installed `days` ago, and that fail just as the curve says. `heat`
+// multiplies each chance.
+fn cohort(curve: Curve, batch: Str, hall: Str, heat: F64, days: Int) -> List<Lot> {
+  var lots = List<Lot>(), running = 3000, due = 3.0 * heat * F64(curve.dead_per_1000)
+  var chance = heat * 0.01 / 365.0
+  for age in 0..days {
+    due += chance * F64(running)
+    failures = due.floor().to_int_clamped(0, running)
+    lots.push(Lot { batch, hall, days: age + 1, drives: failures, failures })
+    (running, due) = (running - failures, due - F64(failures))
+    wear = if age < 2191 { curve.early_wear } else { curve.late_wear }
+    chance *= (1.0 + F64(wear) / 100.0).pow(1.0 / 365.0)
+  }
+
+  lots.push(Lot { batch, hall, days, drives: running })
+  lots
+}
+
+const wearing = Curve { dead_per_1000: 20, early_wear: 30, late_wear: 60 }
+
+// The second batch is sound. The first fails `ratio` times as often as that one does at each age.
+fn first_verdict(days: Int, peer_days: Int, ratio: F64 = 1.0) -> Verdict {
+  verdicts_of(cohort(wearing, "a", "h", ratio, days) + cohort(wearing, "b", "h", 1.0, peer_days))[0]
+}
+
+test "a batch isn't blamed for being years older than its peers in the last band" {
+  expect first_verdict(each(3650, 4400), 2555) == :not_flagged
+}
+
+test "a new batch isn't blamed for the usual share of drives that are dead on arrival" {
+  expect first_verdict(each(1, 10, 30), 700) == :not_flagged
+}
+
+test "a batch that's truly worse is still blamed, whether it's old or new" {
+  expect first_verdict(each(91, 700, 2555, 4400), each(100, 2555), ratio: 3.0) == :poor
+  expect first_verdict(10, 700, ratio: 3.0) == :poor
+}
+
+type Name = a | b | c
+
+// Most of these are close to the edge of a band, where the ages within it differ most.
+table Age      | days: Int {
+  day          | 1
+  week         | 7
+  quarter      | 91
+  months       | 120
+  year         | 365
+  third_year   | 760
+  five_years   | 1826
+  sixth_year   | 1900
+  six_years    | 2191
+  seventh_year | 2300
+  nine_years   | 3300
+}
+
+type Cohorts = List<(Name, Name, Age)> where it.size <= 5
+
+test "batches that are alike aren't blamed, whatever their ages and halls" (
+  curve: Curve,
+  cohorts: Cohorts,
+) {
+  lots = cohorts.flat_map(((batch, hall, age)) => {
+    cohort(curve, batch.name, hall.name, F64(1 + 2 * Int(hall)), age.days)
+  })
+
+  expect not verdicts_of(lots).has(:poor)
+}
