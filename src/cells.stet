@@ -19,6 +19,8 @@ pub type Offsets = [Offset; block_rows]
 // Returns a bit for each row. On lanes that are wider than a byte, this is quicker than one mask
 // of 64.
 pub inline fn rows_where(test: fn(masks.Lane64) -> Bool) -> u64 {
+  claim every row in 0..block_rows { has_bit(result, row) == test(row) }
+
   var rows: u64 = 0
   for first in 0..block_rows by 16 {
     rows |= u64(masks.bitmask_x16(k => test(first + k))) << first

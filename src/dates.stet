@@ -6,7 +6,7 @@ import cpu/simd512
 import ./cells { Column, Offsets, block_rows, rows_where }
 import ./input { InDoubt }
 import ./lane_sums { Packed }
-import ./service { Status }
+import ./service { Dates, Status }
 
 // An empty cell is read as the day after the calendar ends.
 const no_day = 2_932_897
@@ -111,6 +111,14 @@ pub data BlockDates {
   failed: Days = [0; block_rows],
 }
 
+// Whether a row holds these dates.
+spec fn BlockDates.has(self, row: Int, dates: Dates) -> Bool {
+  0 <= row < block_rows
+    and @installed[row] == dates.installed
+    and @removed[row] == (dates.removed else no_day)
+    and @failed[row] == (dates.failed else no_day)
+}
+
 // Writes each drive's packed service, or 0 if it was installed after `as_of`. Returns how many of
 // the first `size` drives retired, and then failed by that day.
 pub simd fn BlockDates.serve(
@@ -120,6 +128,28 @@ pub simd fn BlockDates.serve(
   edit services: [Packed; block_rows],
 ) -> Int {
   require 0 < size <= block_rows
+
+  // Each drive gets just the service that the plain reader gives it.
+  claim every row in 0..block_rows {
+    every dates: Dates {
+      if succeeds and @has(row, dates) {
+        dates.are_in_order() and match dates.service(as_of) {
+          some(drive) => services[row] == lane_sums.pack(drive)
+          none => services[row] == 0
+        }
+      }
+    }
+  }
+
+  // A drive only counts as failed if it has failed, and wasn't removed before that day.
+  claim every row in 0..block_rows {
+    if succeeds and services[row] & 3 == code(:failed) { @failed[row] <= min(@removed[row], as_of) }
+  }
+
+  // It gives up exactly if a drive has no date of installation, or an earlier end.
+  claim fails == any row in 0..block_rows {
+    @installed[row] >= no_day or min(@removed[row], @failed[row]) < @installed[row]
+  }
 
   simd512.enable()
   today = i32(as_of)
