@@ -1,8 +1,11 @@
 // The vector sums of the fast reader. A vector has two lanes for each age band, so one clamp adds a
 // drive to all of its cell's totals.
+part proofs/lane_sums
+
 import ./bands { Band }
+import ./figures { Figure }
 import ./group { Tally, quarter_days }
-import ./service { Service }
+import ./service { Service, Status }
 import ./sums { overlap }
 
 const lane_count = 2 * bands.count
@@ -25,13 +28,16 @@ pub type Packed = u32 where it < 1 << 24
 
 pub fn pack(drive: Service) -> Packed { (u32(drive.days) << 2) | u32(Int(drive.status)) }
 
+// No packed service is this long.
+const long_ago = 1 << 22
+
 // Each lane counts the days of a period that fall in its band. The period is given relative to the
 // end of the drive's service. The count is shifted, and joined with `mark`.
-type Offset = i32 where -bands.max_days <= it <= quarter_days
+type Offset = i32 where -long_ago <= it <= quarter_days
 type Shift = u32 where it <= failure_shift
 
 data Periods {
-  from: [Offset; lane_count] = [-bands.max_days; lane_count],
+  from: [Offset; lane_count] = [-long_ago; lane_count],
   to: [Offset; lane_count] = [0; lane_count],
   shift: [Shift; lane_count] = [0; lane_count],
   mark: [u32; lane_count] = [0; lane_count],
@@ -65,6 +71,44 @@ fn by_lane(edge: fn(Band) -> bands.Days) -> [bands.Days; lane_count] {
 const starts = by_lane(band => band.start)
 const ends = by_lane(band => band.end)
 
+// What a packed drive adds to a figure.
+pub spec fn part_of(figure: Figure, drive: Packed) -> Int {
+  opaque
+  figure.of(Int(drive) / 4, Status.all.get(Int(drive) % 4) else :retired)
+}
+
+// Packing loses nothing, and a drive that has served isn't taken for one that was installed later.
+claim every drive: Service, figure: Figure {
+  part_of(figure, pack(drive)) == figure.of(drive.days, drive.status)
+    and (drive.days == 0 or pack(drive) != 0)
+}
+
+pub spec fn figure_in(sums: LaneSums, figure: Figure) -> Int {
+  opaque
+  match figure {
+    :drives => Int(sums[0]) / (1 << count_shift)
+    :running => Int(sums[1]) / (1 << count_shift)
+    :days(band) => if Int(band) < 2 {
+      Int(sums[Int(band)]) % (1 << count_shift)
+    } else {
+      Int(sums[Int(band)])
+    }
+    :failures(band) => Int(sums[bands.count + Int(band)]) / (1 << failure_shift)
+    :days_ahead(band) => Int(sums[bands.count + Int(band)]) % (1 << failure_shift)
+  }
+}
+
+// No field has more than its drives could have added, so none is close to the one above it.
+pub spec fn is_sound(sums: LaneSums) -> Bool {
+  opaque
+  count = figure_in(sums, :drives)
+  count <= max_drives and figure_in(sums, :running) <= count and every band: Band {
+    figure_in(sums, :days(band)) <= count * (band.end - band.start)
+      and figure_in(sums, :failures(band)) <= count
+      and figure_in(sums, :days_ahead(band)) <= count * quarter_days
+  }
+}
+
 // Returns the sums of just this drive.
 inline fn lanes_of(drive: Packed) -> LaneSums {
   // A drive has its own days, and has a failure only if it failed, in the band of its last day.
@@ -77,6 +121,9 @@ inline fn lanes_of(drive: Packed) -> LaneSums {
       }
     }
   }
+
+  claim every figure: Figure { figure_in(result, figure) == part_of(figure, drive) }
+  claim is_sound(result)
 
   length = i32(drive >> 2)
   periods = periods_by_status[Int(drive & 3)]
@@ -91,16 +138,37 @@ inline fn lanes_of(drive: Packed) -> LaneSums {
 }
 
 pub inline fn add(edit sums: LaneSums, drive: Packed) {
+  proved require is_sound(sums) and drives(sums) < max_drives
+
+  // No lane overflows, and no field carries into the one above it.
+  claim never panics
+  claim is_sound(sums)
+  claim every figure: Figure {
+    figure_in(sums, figure) == figure_in(old sums, figure) + part_of(figure, drive)
+  }
+
   added = lanes_of(drive)
+  spec before = sums
   for lane in 0..lane_count { sums[lane] += added[lane] }
+  proof no_field_carries(before, added, sums)
 }
 
-pub inline fn drives(sums: LaneSums) -> Int { Int(sums[0] >> count_shift) }
+pub inline fn drives(sums: LaneSums) -> Int {
+  claim result == figure_in(sums, :drives)
 
-pub fn running(sums: LaneSums) -> Int { Int(sums[1] >> count_shift) }
+  Int(sums[0] >> count_shift)
+}
+
+pub fn running(sums: LaneSums) -> Int {
+  claim result == figure_in(sums, :running)
+
+  Int(sums[1] >> count_shift)
+}
 
 pub fn tally(sums: LaneSums, band: Int) -> Tally {
   require 0 <= band < bands.count
+  claim result.days == figure_in(sums, :days(Band.all[band]))
+  claim result.failures == figure_in(sums, :failures(Band.all[band]))
 
   days = if band < 2 { sums[band] % (1 << count_shift) } else { sums[band] }
   Tally { days: Int(days), failures: Int(sums[bands.count + band] >> failure_shift) }
@@ -108,6 +176,7 @@ pub fn tally(sums: LaneSums, band: Int) -> Tally {
 
 pub fn days_ahead(sums: LaneSums, band: Int) -> Int {
   require 0 <= band < bands.count
+  claim result == figure_in(sums, :days_ahead(Band.all[band]))
 
   Int(sums[bands.count + band] % (1 << failure_shift))
 }

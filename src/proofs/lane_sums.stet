@@ -1,0 +1,45 @@
+part of lane_sums
+
+// Adding two sets of lanes adds each of their figures.
+proof fn no_field_carries(a: LaneSums, b: LaneSums, both: LaneSums) {
+  require is_sound(a), is_sound(b), figure_in(a, :drives) + figure_in(b, :drives) <= max_drives
+  require every lane in 0..lane_count { both[lane] == a[lane] + b[lane] }
+  claim every figure: Figure {
+    figure_in(both, figure) == figure_in(a, figure) + figure_in(b, figure)
+  }
+
+  claim is_sound(both)
+
+  prove figure_in(a, :days(:new)) + figure_in(b, :days(:new)) < 1 << count_shift
+  prove figure_in(a, :days(:year_1)) + figure_in(b, :days(:year_1)) < 1 << count_shift
+  prove figure_in(both, :drives) == figure_in(a, :drives) + figure_in(b, :drives)
+  prove figure_in(both, :running) == figure_in(a, :running) + figure_in(b, :running)
+  prove every band: Band {
+    figure_in(both, :days(band)) == figure_in(a, :days(band)) + figure_in(b, :days(band))
+  } by {
+    cases band
+  }
+
+  prove every band: Band {
+    figure_in(a, :days_ahead(band)) + figure_in(b, :days_ahead(band)) < 1 << failure_shift
+  }
+
+  prove every band: Band {
+    figure_in(both, :days_ahead(band))
+      == figure_in(a, :days_ahead(band)) + figure_in(b, :days_ahead(band))
+  } by {
+    cases band
+  }
+
+  prove every band: Band {
+    figure_in(both, :failures(band))
+      == figure_in(a, :failures(band)) + figure_in(b, :failures(band))
+  } by {
+    cases band
+  }
+}
+
+pub proof fn empty_has_nothing() {
+  claim is_sound(empty)
+  claim every figure: Figure { figure_in(empty, figure) == 0 }
+}
