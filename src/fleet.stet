@@ -1,6 +1,7 @@
 // The whole fleet, grouped by batch and hall.
 import time { DayNumber }
 import ./bands { Band }
+import ./figures { Figure }
 import ./group { Group, Tally }
 import ./service { Dates }
 
@@ -12,10 +13,34 @@ pub type Fleet {
   by_batch_and_hall: Map<Text, Map<Text, Group>> = Map(),
 }
 
-pub fn Fleet.new(as_of: DayNumber) -> Fleet { Fleet { as_of } }
+pub spec fn Fleet.figure(self, batch: Str, hall: Str, figure: Figure) -> Int {
+  by_hall = @by_batch_and_hall.get(batch) else return 0
+  if by_hall.get(hall) is some(drives) { drives.figure(figure) } else { 0 }
+}
+
+pub fn Fleet.new(as_of: DayNumber) -> Fleet {
+  claim result.as_of == as_of
+  claim every batch: Text, hall: Text, figure: Figure { result.figure(batch, hall, figure) == 0 }
+
+  Fleet { as_of }
+}
 
 pub fn Fleet.add(edit self, batch: Str, hall: Str, dates: Dates) {
   require dates.are_in_order()
+
+  // A drive is added once, to the figures of its own batch and hall, and to no others.
+  claim every a_batch: Text, a_hall: Text, figure: Figure {
+    @figure(a_batch, a_hall, figure)
+      == (old self).figure(a_batch, a_hall, figure)
+        + if a_batch == batch and a_hall == hall and dates.service(@as_of) is some(served) {
+          figure.of(served.days, served.status)
+        } else {
+          0
+        }
+  }
+
+  claim @as_of == old @as_of
+  claim @installed_later == old @installed_later + Int(@as_of < dates.installed)
 
   drive = dates.service(@as_of) else {
     @installed_later += 1
@@ -38,12 +63,45 @@ pub data Cell {
   days_ahead: [Int; bands.count],
 }
 
+pub spec fn Cell.figure(self, figure: Figure) -> Int {
+  match figure {
+    :drives => @drives
+    :running => @running
+    :days(band) => @by_band[Int(band)].days
+    :failures(band) => @by_band[Int(band)].failures
+    :days_ahead(band) => @days_ahead[Int(band)]
+  }
+}
+
 // A batch has one cell for each of its halls. With two, it could be compared with itself.
 pub data Batch { name: Text, cells: List<Cell> }
   where every i in 1..cells.size { cells[i - 1].hall < cells[i].hall }
 
 // Halls, batches and each batch's cells are sorted by name, so the order of the input doesn't show.
 pub data Totals { halls: List<Text>, batches: List<Batch> }
+
+// A figure of the cells that are in the hall of this name.
+pub spec fn hall_figure(cells: [Cell], halls: [Text], hall: Str, figure: Figure) -> Int {
+  cells.sum(cell => if halls.get(cell.hall) == hall { cell.figure(figure) } else { 0 })
+}
+
+pub spec fn batch_figure(
+  batches: [Batch],
+  halls: [Text],
+  batch: Str,
+  hall: Str,
+  figure: Figure,
+) -> Int {
+  batches.sum(one => if one.name == batch {
+    hall_figure(one.cells, halls, hall, figure)
+  } else {
+    0
+  })
+}
+
+pub spec fn Totals.figure(self, batch: Str, hall: Str, figure: Figure) -> Int {
+  batch_figure(@batches, @halls, batch, hall, figure)
+}
 
 // The cores take runs of this many batches. Work on a run keeps sums for every hall, so a fleet
 // with few cells to a hall gets few runs. They don't depend on the machine, and so nor do sums of
@@ -84,6 +142,8 @@ pub fn Totals.by_band(self) -> [Tally; bands.count] {
 
 fn cell_of(hall: Size, drives: Group) -> Cell {
   claim every at, band in Band.all { result.by_band[at] == drives.tally(band) }
+  claim result.hall == hall
+  claim every figure: Figure { result.figure(figure) == drives.figure(figure) }
 
   var by_band = [Tally {}; bands.count], days_ahead = [0; bands.count]
   for at, band in Band.all {
@@ -94,21 +154,67 @@ fn cell_of(hall: Size, drives: Group) -> Cell {
   Cell { hall, drives: drives.size(), running: drives.running.size, by_band, days_ahead }
 }
 
-pub fn Fleet.totals(self) -> Totals {
-  var hall_names = Set<Text>()
-  for _, by_hall in @by_batch_and_hall {
-    for hall, _ in by_hall { hall_names.add(hall) }
+fn Fleet.halls(self) -> List<Text> {
+  claim result.is_sorted()
+  claim every _, by_hall in @by_batch_and_hall {
+    every hall, _ in by_hall { result.has(hall) }
   }
 
-  halls = hall_names.keys().sorted()
+  var names = Set<Text>()
+  for _, by_hall in @by_batch_and_hall {
+    for hall, _ in by_hall { names.add(hall) }
+  }
+
+  names.keys().sorted()
+}
+
+fn position_of(hall: Str, halls: [Text]) -> Size {
+  proved require halls.is_sorted() and halls.has(hall)
+  claim halls.get(result) == hall
+
+  halls.partition_point(other => other < hall)
+}
+
+fn cells_of(by_hall: Map<Text, Group>, halls: [Text]) -> List<Cell> {
+  proved require halls.is_sorted() and every hall, _ in by_hall { halls.has(hall) }
+  claim every hall: Text, figure: Figure {
+    hall_figure(result, halls, hall, figure)
+      == if by_hall.get(hall) is some(drives) { drives.figure(figure) } else { 0 }
+  }
+
+  var cells = List<Cell>()
+  for hall, drives in by_hall {
+    invariant every one: Text, figure: Figure {
+      hall_figure(cells, halls, one, figure)
+        == if not _rest.has(one) and by_hall.get(one) is some(done) {
+          done.figure(figure)
+        } else {
+          0
+        }
+    }
+
+    cells.push(cell_of(position_of(hall, halls), drives))
+  }
+
+  cells.sort_by(cell => cell.hall)
+  cells
+}
+
+pub fn Fleet.totals(self) -> Totals {
+  // Each batch and hall is listed with its own figures.
+  claim every batch: Text, hall: Text, figure: Figure {
+    result.figure(batch, hall, figure) == @figure(batch, hall, figure)
+  }
+
+  halls = @halls()
   var batches = List<Batch>()
   for name, by_hall in @by_batch_and_hall {
-    var cells = by_hall.map((hall, drives) => {
-      cell_of(halls.partition_point(other => other < hall), drives)
-    })
+    invariant every batch: Text, hall: Text, figure: Figure {
+      batch_figure(batches, halls, batch, hall, figure)
+        == if _rest.has(batch) { 0 } else { @figure(batch, hall, figure) }
+    }
 
-    cells.sort_by(cell => cell.hall)
-    batches.push(Batch { name, cells })
+    batches.push(Batch { name, cells: cells_of(by_hall, halls) })
   }
 
   batches.sort_by(batch => batch.name[..])

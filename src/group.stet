@@ -1,5 +1,6 @@
 // The drives of one batch in one hall, and their totals by age band.
 import ./bands { Band, Days }
+import ./figures { Figure }
 import ./service { Service }
 import ./sums { overlap }
 
@@ -18,9 +19,24 @@ pub type Group {
   pub readonly failed: List<Days> = [],
 }
 
-pub fn Group.new() -> Group { Group {} }
+pub spec fn Group.figure(self, figure: Figure) -> Int {
+  opaque
+  @running.sum(days => figure.of(days, :running))
+    + @retired.sum(days => figure.of(days, :retired))
+    + @failed.sum(days => figure.of(days, :failed))
+}
 
-pub fn Group.size(self) -> Int { @running.size + @retired.size + @failed.size }
+pub fn Group.new() -> Group {
+  claim every figure: Figure { result.figure(figure) == 0 }
+
+  Group {}
+}
+
+pub fn Group.size(self) -> Int {
+  claim result == @figure(:drives) and @running.size == @figure(:running)
+
+  @running.size + @retired.size + @failed.size
+}
 
 spec fn Group.lengths(self) -> [Days] { @running + @retired + @failed }
 
@@ -43,6 +59,10 @@ pub fn Group.add(edit self, drive: Service) {
       == (old self).failures_in(band) + Int(drive.status is :failed and band.holds(drive.days - 1))
   }
 
+  claim every figure: Figure {
+    @figure(figure) == (old self).figure(figure) + figure.of(drive.days, drive.status)
+  }
+
   match drive.status {
     :running => @running.push(drive.days)
     :retired => @retired.push(drive.days)
@@ -53,6 +73,7 @@ pub fn Group.add(edit self, drive: Service) {
 pub fn Group.tally(self, band: Band) -> Tally {
   claim result.days == @days_in(band)
   claim result.failures == @failures_in(band)
+  claim result.days == @figure(:days(band)) and result.failures == @figure(:failures(band))
 
   Tally {
     days: sums.days_between(@running, band.start, band.end)
@@ -69,6 +90,7 @@ pub fn Group.days_ahead(self, band: Band) -> Int {
   claim result
     == @running.sum(length => overlap(length + quarter_days, band.start, band.end))
       - @running.sum(length => overlap(length, band.start, band.end))
+  claim result == @figure(:days_ahead(band))
 
   // Moving the band earlier is the same as making every drive older. Every drive has lived through
   // the part that this moves below age 0.
