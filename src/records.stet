@@ -2,6 +2,7 @@
 // words each refusal.
 import csv
 import time { Date, DayNumber }
+import ./figures { Figure }
 import ./fleet { Fleet }
 import ./service { Dates }
 
@@ -45,6 +46,12 @@ fn position(header: [Text], name: Str) -> Size {
 }
 
 pub fn Columns.of(header: [Text]) -> Columns {
+  claim if succeeds {
+    [result.serial, result.batch, result.hall, result.installed, result.removed, result.failed].map(
+      at => header.get(at)?.trim()
+    ) == ["serial", "batch", "hall", "installed", "removed", "failed"]
+  }
+
   Columns {
     serial: position(header, "serial"),
     batch: position(header, "batch"),
@@ -55,6 +62,47 @@ pub fn Columns.of(header: [Text]) -> Columns {
   }
 }
 
+spec fn text_at(row: [List<u8>], column: Int) -> [u8] {
+  if 0 <= column < row.size { row[column].trim() } else { [] }
+}
+
+spec fn day_of(text: [u8]) -> Int? { time.epoch_day(try time.parsed_date(text)) }
+
+// Whether a row names its drive, and has real dates that are in order.
+spec fn is_whole(row: [List<u8>], columns: Columns) -> Bool {
+  installed = day_of(text_at(row, columns.installed)) else return false
+  (every column in [columns.serial, columns.batch, columns.hall] { text_at(row, column).size > 0 })
+    and every column in [columns.removed, columns.failed] {
+      text_at(row, column).size == 0
+        or (day_of(text_at(row, column)) is some(day) and day >= installed)
+    }
+}
+
+// What a row adds to a figure of one batch in one hall, straight from the README's words.
+spec fn row_part(
+  row: [List<u8>],
+  columns: Columns,
+  as_of: Int,
+  batch: Str,
+  hall: Str,
+  figure: Figure,
+) -> Int {
+  opaque
+  installed = day_of(text_at(row, columns.installed)) else return 0
+  if installed > as_of
+      or text_at(row, columns.batch) != batch
+      or text_at(row, columns.hall) != hall {
+    return 0
+  }
+
+  (removed, failed) = (day_of(text_at(row, columns.removed)), day_of(text_at(row, columns.failed)))
+  last_day = min(as_of, min(removed else as_of, failed else as_of))
+  figure.of(
+    last_day - installed + 1,
+    if failed == last_day { :failed } else if removed == last_day { :retired } else { :running },
+  )
+}
+
 // A stray space mustn't make a second batch, which would then be compared with the first.
 fn name_in(cell: Str, column: Str) -> Str {
   name = cell.trim()
@@ -63,6 +111,9 @@ fn name_in(cell: Str, column: Str) -> Str {
 }
 
 fn day_in(cell: Str, column: Str) -> DayNumber? {
+  claim succeeds == (cell.trim().size == 0 or day_of(cell.trim()) is not none)
+  claim if succeeds { result == day_of(cell.trim()) }
+
   text = cell.trim()
   if text.is_empty() { return none }
   date = Date.parse(text) else fail Problem.bad_date(column)
@@ -71,6 +122,18 @@ fn day_in(cell: Str, column: Str) -> DayNumber? {
 
 // Adds a row's drive to the fleet, and returns its serial.
 fn add_row(edit drives: Fleet, columns: Columns, row: [Text]) -> Str {
+  spec cells = row.map(cell => cell.bytes)
+  claim drives.as_of == old drives.as_of
+  claim succeeds == is_whole(cells, columns)
+  claim if succeeds { result == text_at(cells, columns.serial) }
+  claim every batch: Text, hall: Text, figure: Figure {
+    if succeeds {
+      drives.figure(batch, hall, figure)
+        == (old drives).figure(batch, hall, figure)
+          + row_part(cells, columns, drives.as_of, batch, hall, figure)
+    }
+  }
+
   serial = name_in(row[columns.serial], "serial")
   batch = name_in(row[columns.batch], "batch")
   hall = name_in(row[columns.hall], "hall")
@@ -86,23 +149,72 @@ fn add_row(edit drives: Fleet, columns: Columns, row: [Text]) -> Str {
   serial
 }
 
-fn read_rows(text: Str, as_of: DayNumber) -> Fleet {
-  var rows = csv.named_reader(text, ',')
-  columns = Columns.of(rows.names) catch problem { fail BadRecord { line: 1, problem } }
+fn add_rows(take rows: csv.Reader, columns: Columns, as_of: DayNumber) -> Fleet {
+  proved require not rows.is_exact() and rows.separator_byte() == ','
+  spec table = csv.table_of((old rows).remaining(), ',')
+
+  // No row is skipped or counted twice.
+  claim every batch: Text, hall: Text, figure: Figure {
+    if succeeds {
+      result.figure(batch, hall, figure)
+        == table.sum(row => row_part(row, columns, as_of, batch, hall, figure))
+    }
+  }
+
+  // A damaged or repeated row stops the run.
+  claim if succeeds {
+    every row in table { is_whole(row, columns) }
+  }
+
+  claim if succeeds {
+    every later in 0..table.size {
+      every earlier in 0..later {
+        text_at(table[earlier], columns.serial) != text_at(table[later], columns.serial)
+      }
+    }
+  }
+
   var drives = Fleet(as_of), line_of_serial = Map<Text, Int>()
+  spec var done = 0
   while rows.next() {
+    invariant not rows.is_exact() and rows.separator_byte() == ',' and drives.as_of == as_of
+    invariant 0 <= done <= table.size and csv.table_of(rows.remaining(), ',') == table[done..]
+    invariant every batch: Text, hall: Text, figure: Figure {
+      drives.figure(batch, hall, figure)
+        == table[..done].sum(row => row_part(row, columns, as_of, batch, hall, figure))
+    }
+
+    invariant every at in 0..done {
+      is_whole(table[at], columns)
+        and any serial, _ in line_of_serial { serial == text_at(table[at], columns.serial) }
+    }
+
+    invariant every later in 0..done {
+      every earlier in 0..later {
+        text_at(table[earlier], columns.serial) != text_at(table[later], columns.serial)
+      }
+    }
+
+    prove done < table.size and identical(table[done], rows.row.map(cell => cell.bytes))
     line = rows.line
     serial = add_row(edit drives, columns, rows.row) catch problem {
       fail BadRecord { line, problem }
     }
 
-    first_line = line_of_serial.get_or_insert(serial, line)
-    if first_line != line {
+    if line_of_serial.put(serial, line) is some(first_line) {
       fail BadRecord { line, problem: :repeated_serial(first_line) }
     }
+
+    spec done += 1
   }
 
   drives
+}
+
+fn read_rows(text: Str, as_of: DayNumber) -> Fleet {
+  rows = csv.named_reader(text, ',')
+  columns = Columns.of(rows.names) catch problem { fail BadRecord { line: 1, problem } }
+  add_rows(rows, columns, as_of)
 }
 
 fn as_text(input: [u8]) -> Str {
