@@ -48,3 +48,100 @@ proof fn one_more_bit(block: [Entry], without: u64, at: Int, with_it: u64) {
     )
   }
 }
+
+// What the sums at a position add to a figure of the hall that has this name.
+spec fn Shard.hall_part(
+  self,
+  at: Int,
+  places: [Size],
+  halls: [Text],
+  hall: Str,
+  figure: Figure,
+) -> Int {
+  opaque
+  key = @keys.get(at) else return 0
+  if places.get(hall_of(key)) is some(place) and halls.get(place) == hall {
+    figure_in(@sums[at], figure)
+  } else {
+    0
+  }
+}
+
+spec fn Shard.batch_part(
+  self,
+  at: Int,
+  shard: Int,
+  names: [Text],
+  places: [Size],
+  halls: [Text],
+  batch: Str,
+  hall: Str,
+  figure: Figure,
+) -> Int {
+  opaque
+  key = @keys.get(at) else return 0
+  number = batch_of(key) * count + shard
+  if 0 <= number < names.size and names[number] == batch {
+    @hall_part(at, places, halls, hall, figure)
+  } else {
+    0
+  }
+}
+
+// Whether `places` leads from each of the shard's halls to its name in `halls`.
+spec fn Shard.is_placed(self, names: [Text], places: [Size], halls: [Text]) -> Bool {
+  every at in 1..@keys.size {
+    hall = hall_of(@keys[at])
+    hall < names.size and hall < places.size and halls.get(places[hall]) == names[hall]
+  }
+}
+
+// If no name has two numbers, a batch's and a hall's names pick out one key of one shard.
+proof fn names_pick_key(
+  shard: Shard,
+  n: Int,
+  batch_names: [Text],
+  hall_names: [Text],
+  places: [Size],
+  halls: [Text],
+  batch: BatchId,
+  hall: HallId,
+  figure: Figure,
+) {
+  require 0 <= n < count, batch < batch_names.size, hall < hall_names.size
+  require are_distinct(batch_names),
+    are_distinct(hall_names),
+    shard.is_placed(hall_names, places, halls)
+
+  spec (batch_name, hall_name) = (batch_names[Int(batch)], hall_names[Int(hall)])
+  spec key = key_of(entry_of(batch, hall, 0))
+  claim range_list(1, shard.keys.size)
+      .sum(at => shard.batch_part(at, n, batch_names, places, halls, batch_name, hall_name, figure))
+    == if n == shard_of(batch) { shard.figure(key, figure) } else { 0 }
+
+  prove every at in 1..shard.keys.size {
+    shard.batch_part(at, n, batch_names, places, halls, batch_name, hall_name, figure)
+      == if n == shard_of(batch) and shard.keys[at] == key {
+        figure_in(shard.sums[at], figure)
+      } else {
+        0
+      }
+  } by {
+    prove (shard.keys[at] == key)
+      == (batch_of(shard.keys[at]) == batch_of(key) and hall_of(shard.keys[at]) == hall_of(key))
+  }
+
+  prove shard.keys[0] != key
+  sum_same(
+    range_list(1, shard.keys.size),
+    at => shard.batch_part(at, n, batch_names, places, halls, batch_name, hall_name, figure),
+    at => if n == shard_of(batch) and shard.keys[at] == key {
+      figure_in(shard.sums[at], figure)
+    } else {
+      0
+    },
+  )
+  prove shard.figure(key, figure)
+    == range_list(1, shard.keys.size)
+      .sum(at => if shard.keys[at] == key { figure_in(shard.sums[at], figure) } else { 0 })
+}
