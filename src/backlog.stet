@@ -1,4 +1,6 @@
 // Sorts a core's drives by shard, and passes them on in bulk.
+part bins
+
 import cpu/simd
 import cpu/simd512
 import ./cells { block_rows }
@@ -17,14 +19,26 @@ pub fn Inbox.new() -> Inbox { Inbox {} }
 // An inbox has its own lock, so that it stays open while a core is adding to its shard.
 pub port Inboxes {
   // If the inbox then has at least `least` entries, it trades them for `spare`, which is empty.
-  deliver(shard: Int, entries: [Entry], least: Size, edit spare: List<Entry>)
+  // Otherwise it returns `spare`.
+  deliver(shard: Int, entries: [Entry], least: Size, take spare: List<Entry>) -> List<Entry>
 }
 
 pub Inbox is Inboxes {
-  fn deliver(edit self, _shard: Int, entries: [Entry], least: Size, edit spare: List<Entry>) {
+  fn deliver(
+    edit self,
+    _shard: Int,
+    entries: [Entry],
+    least: Size,
+    take spare: List<Entry>,
+  ) -> List<Entry> {
+    // Each entry is kept or handed back, and never both.
+    claim if (old spare).is_empty() { result + @entries == old @entries + entries }
+    claim if (old spare).is_empty() and least == 0 { @entries.is_empty() }
+
     if not @entries.is_empty() { @entries.reserve_exact(inbox_size - @entries.size) }
     @entries.extend(entries)
     if @entries.size >= least { swap(edit @entries, edit spare) }
+    spare
   }
 }
 
@@ -37,36 +51,23 @@ pub data Drives {
   services: [Packed; block_rows] = [0; block_rows],
 }
 
-// There's a bin for each shard, and one for the drives that are only counted.
-const later_bin = shards.count
-const bin_count = shards.count + 1
-
-// The bins aren't a power of two apart, or they'd compete for the same few cache lines.
-const stride = backlog_size + 8
-
-// The entries that one core hasn't delivered yet.
-pub type Backlog {
-  sizes: [Size; bin_count] = [0; bin_count],
-  entries: List<Entry> = List.filled(bin_count * stride, 0),
-  spare: List<Entry> = [],
-  installed_later: Int = 0,
-}
-
-pub fn Backlog.new() -> Backlog { Backlog {} }
-
-fn Backlog.deliver(edit self, bin: Int, least: Size) {
-  size = replace(edit @sizes[bin], 0)
-  if bin == later_bin {
-    @installed_later += size
-    return
-  }
-
-  Inboxes.deliver(bin, @entries.chunk(bin, stride)[..size], least, edit @spare)
-  if not @spare.is_empty() { Shards.add(bin, @spare) }
-  @spare.clear()
-}
-
 const lanes = 16
+
+// Whether a row's drive belongs to this shard, and has this entry.
+spec fn Drives.is_filed(
+  self,
+  row: Int,
+  batch_ids: [BatchId],
+  hall_ids: [HallId],
+  shard: Int,
+  entry: Entry,
+) -> Bool {
+  0 <= row < block_rows
+    and batch_ids.get(Int(@batches[row])) is some(batch)
+    and hall_ids.get(Int(@halls[row])) is some(hall)
+    and shard == shards.shard_of(batch)
+    and entry == shards.entry_of(batch, hall, @services[row])
+}
 
 // The ids are listed by the core's own numbers.
 simd fn make_entries(
@@ -76,9 +77,25 @@ simd fn make_entries(
   edit bins: [u32; block_rows],
   edit entries: [Entry; block_rows],
 ) {
+  claim every row in 0..block_rows {
+    if drives.services[row] == 0 {
+      bins[row] == later_bin
+    } else {
+      drives.is_filed(row, batch_ids, hall_ids, Int(bins[row]), entries[row])
+    }
+  }
+
   simd512.enable()
   simd.enable_gathers()
   for first in 0..block_rows by lanes {
+    invariant every row in 0..first {
+      if drives.services[row] == 0 {
+        bins[row] == later_bin
+      } else {
+        drives.is_filed(row, batch_ids, hall_ids, Int(bins[row]), entries[row])
+      }
+    }
+
     var own = [u32(0); lanes]
     var batches: [BatchId; lanes] = [0; lanes]
     var halls: [HallId; lanes] = [0; lanes]
@@ -97,28 +114,64 @@ simd fn make_entries(
   }
 }
 
-// Puts the entries from `first` on in their bins, and stops after one that fills its bin.
-fn Backlog.fill_bins(edit self, bins: [u32], entries: [Entry], first: Size) -> Size {
-  edit binned = @entries[..bin_count * stride]
-  for row in first..bins.size {
-    bin = Int(bins[row])
-    size = @sizes[bin]
-    binned[bin * stride + size] = entries[row]
-    @sizes[bin] = size + 1
-    if size + 1 == backlog_size { return row }
-  }
+pub type Backlog { bins: Bins = Bins {} }
+  claim @bins.is_valid() and @bins.has_room(-1)
 
-  bins.size
+pub fn Backlog.new() -> Backlog {
+  claim result.bins.later() == 0
+  claim every shard: Int, entry: Entry { result.bins.waiting(shard, entry) == 0 }
+
+  Backlog {}
+}
+
+// How many of a block's drives belong to this shard, and have this entry.
+spec fn Drives.count_of(
+  self,
+  batch_ids: [BatchId],
+  hall_ids: [HallId],
+  shard: Int,
+  entry: Entry,
+) -> Int {
+  opaque
+  range_list(0, @size)
+    .count(row => @is_filed(row, batch_ids, hall_ids, shard, entry) and @services.get(row) != 0)
+}
+
+spec fn Drives.later(self) -> Int {
+  opaque
+  range_list(0, @size).count(row => @services.get(row) == 0)
 }
 
 pub fn Backlog.add(edit self, blocks: [Drives], batch_ids: [BatchId], hall_ids: [HallId]) {
+  // Each drive is either counted as installed later, or is on its way to its own shard, once.
+  claim @bins.later() == (old @bins).later() + blocks.sum(drives => drives.later())
+  claim every shard: Int, entry: Entry {
+    delivered(shard, entry) + @bins.waiting(shard, entry)
+      == (old @bins).waiting(shard, entry)
+        + blocks.sum(drives => drives.count_of(batch_ids, hall_ids, shard, entry))
+  }
+
+  // What an inbox hands back is added to its shard, and nothing else is.
+  claim every shard: Int, entry: Entry { added(shard, entry) == handed_back(shard, entry) }
+
   var bins = [u32(0); block_rows], entries: [Entry; block_rows] = [0; block_rows]
-  for drives in blocks {
+  for done, drives in blocks {
+    invariant @bins.is_valid() and @bins.has_room(-1)
+    invariant @bins.later() == (old @bins).later() + blocks[..done].sum(one => one.later())
+    invariant every shard: Int, entry: Entry {
+      delivered(shard, entry) + @bins.waiting(shard, entry)
+        == (old @bins).waiting(shard, entry)
+          + blocks[..done].sum(one => one.count_of(batch_ids, hall_ids, shard, entry))
+    }
+
+    invariant every shard: Int, entry: Entry { added(shard, entry) == handed_back(shard, entry) }
+
     make_entries(drives, batch_ids, hall_ids, edit bins, edit entries)
-    var row = @fill_bins(bins[..drives.size], entries, 0)
-    while row < drives.size {
-      @deliver(Int(bins[row]), inbox_size - backlog_size + 1)
-      row = @fill_bins(bins[..drives.size], entries, row + 1)
+    @bins.add(bins[..drives.size], entries)
+    prove later_rows(bins[..drives.size], 0, drives.size) == drives.later()
+    prove every shard: Int, entry: Entry {
+      rows_with(bins[..drives.size], entries, 0, drives.size, shard, entry)
+        == drives.count_of(batch_ids, hall_ids, shard, entry)
     }
   }
 }
@@ -126,6 +179,28 @@ pub fn Backlog.add(edit self, blocks: [Drives], batch_ids: [BatchId], hall_ids: 
 // Empties the inboxes too, and returns the number of drives that were installed too late. Cores
 // that finish together should start at different bins.
 pub fn Backlog.finish(edit self, first_bin: Size) -> Int {
-  for step in 0..bin_count { @deliver((first_bin + step) % bin_count, 0) }
-  @installed_later
+  claim result == (old @bins).later()
+  claim every shard: Int, entry: Entry {
+    delivered(shard, entry) == (old @bins).waiting(shard, entry)
+  }
+
+  claim every shard: Int, entry: Entry { added(shard, entry) == handed_back(shard, entry) }
+  claim before Inboxes.deliver(_, _, least, _) { least == 0 }
+
+  for step in 0..bin_count {
+    invariant @bins.is_valid() and @bins.has_room(-1) and @bins.later() == (old @bins).later()
+    invariant every bin in 0..bin_count {
+      (bin - first_bin % bin_count + bin_count) % bin_count >= step or @bins.sizes[bin] == 0
+    }
+
+    invariant every shard: Int, entry: Entry {
+      delivered(shard, entry) + @bins.waiting(shard, entry) == (old @bins).waiting(shard, entry)
+    }
+
+    invariant every shard: Int, entry: Entry { added(shard, entry) == handed_back(shard, entry) }
+
+    @bins.deliver((first_bin + step) % bin_count, 0)
+  }
+
+  @bins.installed_later
 }
