@@ -1,6 +1,8 @@
 // Finds the serials that may be repeated, from 40 bits of each one's hash. Eight of those pick a
 // bucket, so a serial takes four bytes. Ten million different serials have some 45 false matches,
 // which the reader clears by looking at those few pieces again.
+part candidates, proofs/serials
+
 import masks
 import parallel
 import xxh
@@ -66,24 +68,88 @@ pub fn fingerprint(hash: u64) -> u64 { hash >> 24 }
 // One piece's fingerprints. Bucket b has the low bits at `starts[b]..starts[b + 1]`.
 pub type Fingerprints { piece: Size, starts: [u16; bucket_count + 1], low_bits: List<u32> }
 
-pub fn Fingerprints.of(piece: Size, hashes: [u64]) -> Fingerprints {
+spec fn Fingerprints.bucket(self, number: Int) -> [u32] {
+  if not 0 <= number < bucket_count { return [] }
+  (start, end) = (Int(@starts[number]), Int(@starts[number + 1]))
+  if start <= end <= @low_bits.size { @low_bits[start..end] } else { [] }
+}
+
+// How many of the piece's serials have this fingerprint.
+pub spec fn Fingerprints.count_of(self, print: u64) -> Int {
+  @bucket(Int(print >> 32)).count_of(u32.wrap(print))
+}
+
+// Returns where each bucket starts, and where the last one ends.
+fn bucket_starts(hashes: [u64]) -> [u16; bucket_count + 1] {
   require hashes.size <= u16.max_value()
+  claim every bucket in 0..bucket_count {
+    result[bucket + 1] == result[bucket] + in_bucket(hashes, bucket)
+  }
+
+  claim every b in 0..=bucket_count {
+    every a in 0..b { result[a] <= result[b] }
+  }
+
+  claim result[bucket_count] == hashes.size
 
   var counts = [0; bucket_count]
-  for hash in hashes { counts[Int(hash >> 56)] += 1 }
+  for done, hash in hashes {
+    invariant every bucket in 0..bucket_count {
+      counts[bucket] == in_bucket(hashes[..done], bucket)
+    }
 
-  var starts = [u16(0); bucket_count + 1], next = [0; bucket_count], total = 0
+    invariant counts.sum() == done
+
+    counts[Int(hash >> 56)] += 1
+  }
+
+  var starts = [u16(0); bucket_count + 1], total = 0
   for bucket, count in counts {
-    next[bucket] = total
+    invariant total == counts[..bucket].sum() and starts[bucket] == total
+    invariant every b in 0..bucket { starts[b + 1] == starts[b] + counts[b] }
+    invariant every b in 0..=bucket {
+      every a in 0..b { starts[a] <= starts[b] }
+    }
+
     total += count
     starts[bucket + 1] = u16(total)
   }
 
-  var low_bits = List<u32>.filled(hashes.size + run, 0)
-  for hash in hashes {
+  starts
+}
+
+pub fn Fingerprints.of(piece: Size, hashes: [u64]) -> Fingerprints {
+  require hashes.size <= u16.max_value()
+  claim result.piece == piece
+  claim every print: u64 {
+    result.count_of(print) == hashes.count(hash => fingerprint(hash) == print)
+  }
+
+  starts = bucket_starts(hashes)
+  var next = [0; bucket_count], low_bits = List<u32>.filled(hashes.size + run, 0)
+  for bucket in 0..bucket_count { next[bucket] = Int(starts[bucket]) }
+  for done, hash in hashes {
+    invariant low_bits.size == hashes.size + run
+    invariant every bucket in 0..bucket_count {
+      next[bucket] == starts[bucket] + in_bucket(hashes[..done], bucket)
+        and starts[bucket] <= next[bucket] <= starts[bucket + 1]
+    }
+
+    invariant every bucket in 0..bucket_count {
+      low_bits[Int(starts[bucket])..next[bucket]] == low_bits_in(hashes[..done], bucket)
+    }
+
+    proof one_more_hash(hashes, done)
     edit at = next[Int(hash >> 56)]
     low_bits[at] = u32.wrap(fingerprint(hash))
     at += 1
+  }
+
+  prove every print: u64 {
+    low_bits_in(hashes, Int(print >> 32)).count_of(u32.wrap(print))
+      == hashes.count(hash => fingerprint(hash) == print)
+  } by {
+    low_bits_count(hashes, print)
   }
 
   Fingerprints { piece, starts, low_bits }
@@ -93,101 +159,134 @@ pub fn Fingerprints.of(piece: Size, hashes: [u64]) -> Fingerprints {
 // `ends[n]`.
 data Bucket { values: List<u32> = [], size: Size = 0, ends: List<Size> = [] }
 
+spec fn Bucket.start(self, n: Int) -> Int {
+  if 0 < n <= @ends.size { @ends[n - 1] } else { 0 }
+}
+
+spec fn Bucket.is_valid(self) -> Bool {
+  @size <= @values.size and @size == @start(@ends.size) and every n in 0..@ends.size {
+    @ends[n] <= @size and every m in 0..n { @ends[m] <= @ends[n] }
+  }
+}
+
+// Whether it has just what these pieces have in the bucket of this number.
+spec fn Bucket.is_from(self, all: [Fingerprints], number: Int) -> Bool {
+  opaque
+  @is_valid()
+    and @ends.size == all.size
+    and every n in 0..all.size { @values[@start(n)..@ends[n]] == all[n].bucket(number) }
+}
+
 // Neighboring buckets share pages and cache lines, so this many are collected together.
 const group_size = 4
 
 simd fn collect(edit buckets: [Bucket; group_size], all: [Fingerprints], first: Size) {
   require first + group_size <= bucket_count
+  claim every at, bucket in buckets { bucket.is_from(all, first + at) }
 
   simd512.enable()
-  for edit bucket in buckets {
+  for at, edit bucket in buckets {
+    invariant every i in 0..at { buckets[i].is_from([], first + i) }
+
     bucket.size = 0
     bucket.ends.clear()
   }
 
   for n, one in all {
+    invariant every i in 0..group_size { buckets[i].is_from(all[..n], first + i) }
+
     if all.get(n + 16) is some(later) { later.starts.prefetch(first) }
     if all.get(n + 8) is some(later) {
       for line in 0..5 { later.low_bits.prefetch(later.starts[first] + 16 * line) }
     }
 
     for at, edit bucket in buckets {
+      invariant every i in 0..group_size {
+        buckets[i].is_from(all[..if i < at { n + 1 } else { n }], first + i)
+      }
+
+      spec before = bucket
       (start, end) = (Int(one.starts[first + at]), Int(one.starts[first + at + 1]))
       bucket.add(one.low_bits[start..], end - start)
+      proof one_more_piece(before, bucket, all, n, first + at)
     }
   }
 }
 
+spec fn Bucket.extends(self, before: Bucket, values: [u32]) -> Bool {
+  @size == before.size + values.size
+    and @size <= @values.size
+    and before.size <= before.values.size
+    and @ends == before.ends + [@size]
+    and @values[..before.size] == before.values[..before.size]
+    and @values[before.size..@size] == values
+}
+
 inline fn Bucket.add(edit self, values: [u32], count: Size) {
+  require count <= values.size, @size <= @values.size
+  claim @extends(old self, values[..count])
+
   if @values.size < @size + count + run { @values.grow_by(count + 4096, 0) }
-  for at in 0..count by run { copy_run(values[at..at + run], edit @values[@size + at..]) }
+  var at: Size = 0
+  while at < count {
+    invariant @size + count <= @values.size and @values[..@size] == (old @values)[..@size]
+    invariant every i in 0..min(at, count) { @values[@size + i] == values[i] }
+
+    copy_run(values[at..at + run], edit @values[@size + at..@size + at + run])
+    at += run
+  }
+
   @size += count
   @ends.push(@size)
 }
 
 inline fn copy_run(from: [u32], edit to: [u32]) {
-  require from.size == run, to.size >= run
+  require from.size == run, to.size == run
+  claim to == from
 
   for k in 0..run { to[k] = from[k] }
-}
-
-// A value's place in a Bloom filter is two bits of one word.
-inline fn filter_bits(value: u32) -> u32 {
-  (u32(1) << Int(value >> 27)) | (u32(1) << Int((value >> 22) & 31))
-}
-
-// Returns the position of every value that's repeated, and of a few others, with the value in the
-// high half of the word.
-simd fn Bucket.candidates(self, edit scratch: List<u32>) -> List<u64> {
-  simd512.enable()
-  simd.enable_gathers()
-  scratch.grow_to(1 << max(u64(@size).bit_width() - 1, 0), 0)
-  edit filter = scratch[..]
-  last_word = u32(filter.size - 1)
-  values_in_use = @values[..@size]
-  var seen_before = List<u32>()
-  filter.fill(0)
-  for value in values_in_use {
-    edit word = filter[Int(value & last_word)]
-    if filter_bits(value) & ~word == 0 { seen_before.push(value) }
-    word |= filter_bits(value)
-  }
-
-  // A second filter has just those. It's far smaller, so it's quick to test every value against.
-  edit second = filter[..max(filter.size / 8, 1)]
-  last_of_second = u32(second.size - 1)
-  second.fill(0)
-  for value in seen_before { second[Int(value & last_of_second)] |= filter_bits(value) }
-
-  var candidates = List<u64>()
-  for first in 0..@size by lanes {
-    var values = [u32(0); lanes], words = [u32(0); lanes]
-    row = @values[first..first + lanes]
-    for k in 0..lanes { values[k] = row[k] }
-    for k in 0..lanes { words[k] = second[Int(values[k] & last_of_second)] }
-    var found = u64(masks.bitmask_x16(k => filter_bits(values[k]) & ~words[k] == 0))
-    while found != 0 {
-      at = first + masks.first_set_bit(found)
-      if at < @size { candidates.push((u64(@values[at]) << 32) | u64(u32(at))) }
-      found = masks.clear_first_set_bit(found)
-    }
-  }
-
-  candidates
 }
 
 // A fingerprint that this piece has, and that's there again, in this piece or another.
 pub data Match { piece: Size, fingerprint: u64 }
 
-fn Bucket.matches(self, number: Size, pieces: [Size], edit scratch: List<u32>) -> List<Match> {
-  var candidates = @candidates(edit scratch), found = List<Match>()
-  numbers.sort_u64s(edit candidates)
-  for alike in candidates.chunks_by(candidate => candidate >> 32) {
-    if alike.size == 1 { continue }
-    for candidate in alike {
-      piece = pieces[@ends.partition_point(end => end <= u32.wrap(candidate))]
-      found.push(Match { piece, fingerprint: (u64(number) << 32) | (candidate >> 32) })
+// Returns the number of the piece that a position came from.
+fn Bucket.source_of(self, at: Int) -> Size {
+  proved require @is_valid()
+  claim every n in 0..@ends.size {
+    if @start(n) <= at < @ends[n] { result == n }
+  }
+
+  @ends.partition_point(end => end <= at)
+}
+
+fn Bucket.matches(self, number: u8, pieces: [Size], edit scratch: List<u32>) -> List<Match> {
+  proved require @is_valid() and pieces.size == @ends.size
+  claim every n in 0..@ends.size {
+    every at in @start(n)..@ends[n] {
+      if is_repeated(@values[..@size], at) {
+        result.has(Match { piece: pieces[n], fingerprint: candidate_of(u32(number), @values[at]) })
+      }
     }
+  }
+
+  alike = alike_in(@candidates(edit scratch))
+  prove every at in 0..@size {
+    if is_repeated(@values[..@size], at) { lists(alike, @values, at) }
+  }
+
+  var found = List<Match>()
+  for done, candidate in alike {
+    invariant every n in 0..@ends.size {
+      every at in @start(n)..@ends[n] {
+        if lists(alike[..done], @values, at) {
+          found.has(Match { piece: pieces[n], fingerprint: candidate_of(u32(number), @values[at]) })
+        }
+      }
+    }
+
+    piece = pieces[@source_of(Int(candidate % (1 << 32)))]
+    found.push(Match { piece, fingerprint: candidate_of(u32(number), u32(candidate >> 32)) })
   }
 
   found
@@ -196,20 +295,81 @@ fn Bucket.matches(self, number: Size, pieces: [Size], edit scratch: List<u32>) -
 // A job uses its scratch space for this many buckets.
 const job_size = 16
 
-pub fn matches(all: [Fingerprints]) -> List<Match> {
-  pieces = all.map(one => one.piece)
-  parallel
-    .filled_by(bucket_count / job_size, job => {
-      var found = List<Match>(), scratch = List<u32>()
-      var buckets = [Bucket {}, Bucket {}, Bucket {}, Bucket {}]
-      for first in job * job_size..(job + 1) * job_size by group_size {
-        collect(edit buckets, all, first)
-        for at, bucket in buckets {
-          found.append(bucket.matches(first + at, pieces, edit scratch))
+// Whether the nth piece has this fingerprint twice, or shares it with another piece.
+pub spec fn is_twice(all: [Fingerprints], n: Int, print: u64) -> Bool {
+  0 <= n < all.size
+    and all[n].count_of(print) > 0
+    and (all[n].count_of(print) > 1
+      or any m in 0..all.size { m != n and all[m].count_of(print) > 0 })
+}
+
+// Whether it has every match in the buckets `from..to`.
+spec fn covers(found: [Match], all: [Fingerprints], from: Int, to: Int) -> Bool {
+  every n in 0..all.size {
+    every print: u64 {
+      if from <= print >> 32 < to and is_twice(all, n, print) {
+        found.has(Match { piece: all[n].piece, fingerprint: print })
+      }
+    }
+  }
+}
+
+fn matches_from(all: [Fingerprints], pieces: [Size], start: Size) -> List<Match> {
+  proved require pieces == all.map(one => one.piece)
+  claim covers(result, all, start, start + job_size)
+
+  var found = List<Match>(), scratch = List<u32>()
+  var buckets = [Bucket {}, Bucket {}, Bucket {}, Bucket {}]
+  for group in 0..job_size / group_size {
+    invariant covers(found, all, start, start + group * group_size)
+
+    first = start + group * group_size
+    collect(edit buckets, all, first)
+    for at, bucket in buckets {
+      invariant covers(found, all, start, first + at)
+
+      prove bucket.is_from(all, first + at)
+      of_bucket = bucket.matches(u8(first + at), pieces, edit scratch)
+      prove covers(of_bucket, all, first + at, first + at + 1) by {
+        prove every n in 0..all.size {
+          every print: u64 {
+            if print >> 32 == first + at and is_twice(all, n, print) {
+              of_bucket.has(Match { piece: all[n].piece, fingerprint: print })
+            }
+          }
+        } by {
+          repeat_is_in_bucket(bucket, all, n, print)
+          prove candidate_of(u32(first + at), u32.wrap(print)) == print
         }
       }
 
-      found
-    })
-    .flatten()
+      found.append(of_bucket)
+    }
+  }
+
+  found
+}
+
+pub fn matches(all: [Fingerprints]) -> List<Match> {
+  // No repeat is missed, in any of the pieces that have it.
+  claim every n in 0..all.size {
+    every print: u64 {
+      if is_twice(all, n, print) {
+        result.has(Match { piece: all[n].piece, fingerprint: print })
+      }
+    }
+  }
+
+  pieces = all.map(one => one.piece)
+  by_job =
+    parallel.filled_by(bucket_count / job_size, job => matches_from(all, pieces, job * job_size))
+  var found = List<Match>()
+  for job, of_job in by_job {
+    invariant covers(found, all, 0, job * job_size)
+
+    prove covers(of_job, all, job * job_size, job * job_size + job_size)
+    found.extend(of_job)
+  }
+
+  found
 }
