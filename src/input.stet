@@ -26,8 +26,20 @@ pub fn Input.size(self) -> Size {
   }
 }
 
+// Whether these are its bytes, as far as every read so far has shown.
+pub spec fn Input.holds(self, contents: [u8]) -> Bool {
+  match self {
+    :file(file, size) => size == contents.size and io.holds(file.name, contents)
+    :bytes(bytes) => bytes == contents
+  }
+}
+
 pub fn Input.read(self, at: Size, edit into: [u8]) {
   require at + into.size <= @size()
+  claim never uses files except [files.read]
+  claim every contents: List<u8> {
+    if succeeds and @holds(contents) { into == contents[at..at + into.size] }
+  }
 
   match self {
     :file(file, _) => if file.read_at(at, edit into) < into.size { fail InDoubt {} }
