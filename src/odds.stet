@@ -142,6 +142,7 @@ fn skip_to(least: F64, most: F64) -> (F64, F64, Int) {
 
 // Takes the plain bisection's steps, but only works out the last few.
 pub fn fit(matchups: [Matchup]) -> Fit {
+  claim result.observed == matchups.sum(matchup => matchup.own.failures)
   claim result.observed > 0 or result.ratio == 0.0
   tested claim same as plain_fit
 

@@ -1,0 +1,189 @@
+// Sets a batch's service in each hall and band beside that of the other batches there.
+part of verdicts
+
+// The bands don't even out age at either end of life, so a batch is only blamed if it's also poor
+// when it's given the benefit of that doubt.
+type View = as_served | benefit_of_doubt
+
+// Returns the cell's service in a band, as it's held against its batch.
+fn counted(cell: Cell, band: Int, view: View) -> Tally {
+  require 0 <= band < bands.count
+
+  served = cell.by_band[band]
+  match (view, Band.all[band]) {
+    // A new batch has had its drives that were dead on arrival, but not yet the calm days after.
+    (:benefit_of_doubt, :new) => Tally { ..served, days: served.days + Size(cell.days_ahead[band]) }
+
+    // This band has no end, so a batch may be years older than its peers in it.
+    (:benefit_of_doubt, :older) => Tally {}
+    else => served
+  }
+}
+
+// What all the batches but the one at `at` have in one hall and band.
+spec fn of_peers(batches: [Batch], at: Int, hall: Int, band: Int, count: Count) -> Int {
+  opaque
+  if not (0 <= at < batches.size and 0 <= band < bands.count) { return 0 }
+  batches_total(batches[..at], hall, band, count)
+    + batches_total(batches[at + 1..], hall, band, count)
+}
+
+// Whether another batch has served in this cell's hall, at an age that this one did there.
+spec fn is_compared(batches: [Batch], at: Int, cell: Cell, band: Int) -> Bool {
+  0 <= band < bands.count
+    and cell.by_band[band].days > 0
+    and of_peers(batches, at, cell.hall, band, :days) > 0
+}
+
+spec fn has_peers(batches: [Batch], at: Int) -> Bool {
+  require 0 <= at < batches.size
+
+  any cell in batches[at].cells {
+    any band in 0..bands.count { is_compared(batches, at, cell, band) }
+  }
+}
+
+// A batch's own days or failures, wherever it has peers, in the first `band_count` bands.
+spec fn compared(batches: [Batch], at: Int, count: Count, band_count: Int) -> Int {
+  require 0 <= at < batches.size
+
+  batches[at].cells.sum(cell => compared_in(batches, at, cell, count, band_count))
+}
+
+spec fn compared_in(batches: [Batch], at: Int, cell: Cell, count: Count, band_count: Int) -> Int {
+  range_list(0, band_count).sum(band => if is_compared(batches, at, cell, band) {
+    count_in(cell.by_band[band], count)
+  } else {
+    0
+  })
+}
+
+// A Matchup, with no limit on its numbers.
+spec data Pairing { own_days: Int, own_failures: Int, peer_days: Int, peer_failures: Int }
+
+spec fn pairing_of(one: Matchup) -> Pairing {
+  Pairing {
+    own_days: one.own.days,
+    own_failures: one.own.failures,
+    peer_days: one.peers.days,
+    peer_failures: one.peers.failures,
+  }
+}
+
+// Sets a cell's service in one band beside that of the other batches, if both have any.
+spec fn pairings_in(batches: [Batch], at: Int, cell: Cell, band: Int, view: View) -> [Pairing] {
+  opaque
+  if not is_compared(batches, at, cell, band)
+      or (view is :benefit_of_doubt and band == Int(Band.older)) {
+    return []
+  }
+
+  days_to_come = if view is :benefit_of_doubt and band == Int(Band.new) {
+    cell.days_ahead[band]
+  } else {
+    0
+  }
+
+  [
+    Pairing {
+      own_days: cell.by_band[band].days + days_to_come,
+      own_failures: cell.by_band[band].failures,
+      peer_days: of_peers(batches, at, cell.hall, band, :days),
+      peer_failures: of_peers(batches, at, cell.hall, band, :failures),
+    },
+  ]
+}
+
+spec fn cell_pairings(
+  batches: [Batch],
+  at: Int,
+  cell: Cell,
+  view: View,
+  band_count: Int,
+) -> [Pairing] {
+  range_list(0, band_count).flat_map(band => pairings_in(batches, at, cell, band, view))
+}
+
+spec fn are_matchups(matchups: [Matchup], batches: [Batch], at: Int, view: View) -> Bool {
+  0 <= at < batches.size
+    and matchups.map(one => pairing_of(one))
+      == batches[at].cells.flat_map(cell => cell_pairings(batches, at, cell, view, bands.count))
+}
+
+// What's left of a hall's service, once a cell's is taken away, belongs to other batches.
+proof fn rest_is_peers(batches: [Batch], at: Int, cell_at: Int, band: Int, count: Count) {
+  require 0 <= at < batches.size, 0 <= cell_at < batches[at].cells.size, 0 <= band < bands.count
+
+  spec cell = batches[at].cells[cell_at]
+  claim batches_total(batches, cell.hall, band, count)
+    == count_in(cell.by_band[band], count) + of_peers(batches, at, cell.hall, band, count)
+}
+
+fn matchups_of(batches: [Batch], at: Size, pooled: [ByBand], view: View) -> List<Matchup> {
+  require at < batches.size
+  proved require is_pool_of(pooled, batches)
+  spec band_count = if view is :as_served { bands.count } else { bands.count - 1 }
+  claim are_matchups(result, batches, at, view)
+  claim result.sum(one => one.own.failures) == compared(batches, at, :failures, band_count)
+  claim if view is :as_served {
+    result.sum(one => one.own.days) == compared(batches, at, :days, bands.count)
+  }
+
+  claim if view is :as_served { (result.size > 0) == has_peers(batches, at) }
+
+  cells = batches[at].cells
+  var matchups = List<Matchup>()
+  matchups.reserve_exact(cells.size * bands.count)
+  for done, cell in cells {
+    invariant matchups.map(one => pairing_of(one))
+      == cells[..done].flat_map(one => cell_pairings(batches, at, one, view, bands.count))
+    invariant matchups.sum(one => one.own.failures)
+      == cells[..done].sum(one => compared_in(batches, at, one, :failures, band_count))
+    invariant if view is :as_served {
+      matchups.sum(one => one.own.days)
+        == cells[..done].sum(one => compared_in(batches, at, one, :days, bands.count))
+    }
+
+    invariant if view is :as_served {
+      (matchups.size > 0) == any one in cells[..done] {
+        any band in 0..bands.count { is_compared(batches, at, one, band) }
+      }
+    }
+
+    in_hall = pooled[cell.hall]
+    spec earlier = matchups
+    for band, served in cell.by_band {
+      invariant matchups.map(one => pairing_of(one))
+        == earlier.map(one => pairing_of(one)) + cell_pairings(batches, at, cell, view, band)
+      invariant matchups.sum(one => one.own.failures)
+        == earlier.sum(one => one.own.failures)
+          + compared_in(batches, at, cell, :failures, min(band, band_count))
+      invariant if view is :as_served {
+        matchups.sum(one => one.own.days)
+          == earlier.sum(one => one.own.days) + compared_in(batches, at, cell, :days, band)
+      }
+
+      invariant if view is :as_served {
+        (matchups.size > 0)
+          == (earlier.size > 0 or any b in 0..band { is_compared(batches, at, cell, b) })
+      }
+
+      proof rest_is_peers(batches, at, done, band, :days)
+      proof rest_is_peers(batches, at, done, band, :failures)
+      (all, own) = (in_hall[band], counted(cell, band, view))
+      peers = Tally { days: all.days - served.days, failures: all.failures - served.failures }
+      prove peers.days == of_peers(batches, at, cell.hall, band, :days)
+          and peers.failures == of_peers(batches, at, cell.hall, band, :failures) by {
+        prove count_in(all, :days) == all.days and count_in(all, :failures) == all.failures
+      }
+
+      prove cell_pairings(batches, at, cell, view, band + 1)
+        == cell_pairings(batches, at, cell, view, band) + pairings_in(batches, at, cell, band, view)
+      if served.days > 0 and own.days > 0 and peers.days > 0 {
+        matchups.push(Matchup { own, peers })
+      }
+    }
+  }
+
+  matchups
+}
