@@ -34,12 +34,23 @@ pub inline fn rows_where(test: fn(masks.Lane64) -> Bool) -> u64 {
 pub data Column { text: [u8], before: read Offsets, after: read Offsets, size: Size }
   where size <= block_rows
 
+// Whether a row's offsets are in order, and within the text.
+pub spec fn Column.has(self, row: Int) -> Bool {
+  0 <= row < block_rows and @before[row] < @after[row] <= @text.size
+}
+
 // A row's cell as it was written.
 pub fn Column.cell(self, row: Int) -> [u8] { @text[Int(@before[row]) + 1..Int(@after[row])] }
+
+pub spec fn content_of(cell: [u8]) -> [u8] {
+  if cell.size >= 2 and cell[0] == '"' { cell[1..cell.size - 1].trim() } else { cell.trim() }
+}
 
 // A cell without the quotes or spaces around it. Any quotes inside it are still doubled, which is
 // the only way to write them, so two cells mean the same exactly when their contents are equal.
 pub fn content(cell: [u8]) -> [u8] {
+  claim result == content_of(cell)
+
   if cell.first() == '"' { cell[1..cell.size - 1].trim() } else { cell.trim() }
 }
 

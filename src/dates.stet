@@ -1,9 +1,11 @@
 // Reads a block's dates with vectors, and turns them into periods of service.
+part calendar
+
 import masks
 import time { Date, DayNumber }
 import cpu/simd
 import cpu/simd512
-import ./cells { Column, Offsets, block_rows, rows_where }
+import ./cells { Column, Offset, Offsets, block_rows, rows_where }
 import ./input { InDoubt }
 import ./lane_sums { Packed }
 import ./service { Dates, Status }
@@ -20,58 +22,106 @@ const unread = -1_000_000
 const date_size = 10
 const lanes = 16
 
-// Turns four digits, the first in the low byte, into two numbers, the first in the low half.
-inline fn digit_pairs(digits: u32) -> u32 {
-  (digits & 0x000f_000f) * 10 + ((digits >> 8) & 0x000f_000f)
-}
-
-// Is 0 exactly if all four bytes are digits.
-inline fn non_digits(word: u32) -> u32 {
-  ((word & 0xf0f0_f0f0) ^ 0x3030_3030) | (((word & 0x0f0f_0f0f) + 0x0606_0606) & 0x1010_1010)
-}
-
-// Takes bytes 0 to 3, 4 to 7 and 6 to 9 of YYYY-MM-DD.
-inline fn day_from(year_text: u32, middle: u32, end: u32) -> i32 {
-  month_day_text = ((middle >> 8) & 0xffff) | (end & 0xffff_0000)
-  stray =
-    non_digits(year_text) | non_digits(month_day_text) | ((middle & 0xff00_00ff) ^ 0x2d00_002d)
-  (years, month_day) = (digit_pairs(year_text), digit_pairs(month_day_text))
-  (century, in_century) = (years & 0xff, years >> 16)
-  (month, day) = (month_day & 0xff, month_day >> 16)
-  leap_part = if in_century == 0 { century } else { in_century }
-  february: u32 = if leap_part & 3 == 0 { 29 } else { 28 }
-  month_length = if month == 2 { february } else { 30 + ((month + (month >> 3)) & 1) }
-
-  // Years are counted from March of the year -400, so that a leap day comes last.
-  year = century * 100 + in_century + if month <= 2 { 399 } else { 400 }
-  from_march = if month <= 2 { month + 9 } else { month - 3 }
-  centuries = (year * 5243) >> 19
-  days = ((year * 1461) >> 2) + (centuries >> 2) + ((from_march * 979 + 16) >> 5) + day
-  number = i32(days) - i32(centuries) - 865_566
-  is_real = (stray == 0) & (month >= 1) & (month <= 12) & (day >= 1) & (day <= month_length)
-  if is_real { number } else { unread }
+// Whether this is `unread`, or the date that follows an offset.
+spec fn is_day_after(day: i32, text: [u8], before: Offset) -> Bool {
+  opaque
+  start = Int(before) + 1
+  day == unread
+    or (start + date_size <= text.size and is_day_of(Int(day), text[start..start + date_size]))
 }
 
 // Reads the dates that follow the first `count` offsets, and perhaps some after those.
 inline fn read_after(text: [u8], before: Offsets, count: Int, edit days: Days) {
+  claim every row in 0..min(count, block_rows) { is_day_after(days[row], text, before[row]) }
+
   (at_year, at_middle, at_end) = (text[1..], text[5..], text[7..])
   for first in 0..block_rows by lanes {
+    invariant every row in 0..first { is_day_after(days[row], text, before[row]) }
+
     if first >= count { break }
     var year_text = [u32(0); lanes], middle = [u32(0); lanes], end = [u32(0); lanes]
     for k in 0..lanes { year_text[k] = at_year.load_le32(Int(before[first + k])) }
     for k in 0..lanes { middle[k] = at_middle.load_le32(Int(before[first + k])) }
     for k in 0..lanes { end[k] = at_end.load_le32(Int(before[first + k])) }
-    for k in 0..lanes { days[first + k] = day_from(year_text[k], middle[k], end[k]) }
+    for k in 0..lanes {
+      invariant every row in 0..first + k { is_day_after(days[row], text, before[row]) }
+
+      days[first + k] = day_from(year_text[k], middle[k], end[k])
+      spec start = Int(before[first + k]) + 1
+      prove start + date_size <= text.size
+      prove are_words_of(text[start..start + date_size], year_text[k], middle[k], end[k])
+    }
   }
 }
 
+// Whether this is the date in a cell, or `no_day` for an empty one.
+spec fn is_day_in(day: i32, cell: [u8]) -> Bool {
+  opaque
+  text = cells.content_of(cell)
+  if text.size == 0 { day == no_day } else { is_day_of(Int(day), text) }
+}
+
 fn day_in(cell: [u8]) -> i32 {
+  claim if succeeds { is_day_in(result, cell) }
+
   text = cells.content(cell)
   if text.is_empty() { return no_day }
   i32((Date.parse(text) else fail InDoubt {}).day_number())
 }
 
+// Reads the rows whose bits are set. Most drives have no date of removal or failure, so those that
+// do are packed together.
+inline fn read_some(column: Column, dated: u64, edit days: Days) {
+  claim every row in 0..block_rows {
+    if has_bit(dated, row) {
+      is_day_after(days[row], column.text, column.before[row])
+    } else {
+      days[row] == no_day
+    }
+  }
+
+  var before: Offsets = [0; block_rows], rows = [u8(0); block_rows], found: Days = [0; block_rows]
+  var rest = dated, count: Size = 0
+  while rest != 0 {
+    invariant count <= block_rows
+    invariant every row in 0..block_rows {
+      if has_bit(rest, row) { has_bit(dated, row) }
+    }
+
+    invariant every n in 0..count {
+      has_bit(dated, Int(rows[n])) and before[n] == column.before[Int(rows[n])]
+    }
+
+    invariant every row in 0..block_rows {
+      if has_bit(dated, row) and not has_bit(rest, row) {
+        any n in 0..count { rows[n] == row }
+      }
+    }
+
+    row = masks.first_set_bit(rest)
+    (rows[count], before[count]) = (u8(row), column.before[row])
+    rest = masks.clear_first_set_bit(rest)
+    count += 1
+  }
+
+  read_after(column.text, before, count, edit found)
+  for k in 0..block_rows { days[k] = no_day }
+  for n in 0..count {
+    invariant every row in 0..block_rows { has_bit(dated, row) or days[row] == no_day }
+    invariant every done in 0..n {
+      is_day_after(days[Int(rows[done])], column.text, before[done])
+    }
+
+    days[Int(rows[n])] = found[n]
+  }
+}
+
 pub simd fn read_column(column: Column, edit days: Days) {
+  // Each row gets the date in its cell. So a cell that's neither empty nor a date raises a doubt.
+  claim every row in 0..block_rows {
+    if succeeds and column.has(row) { is_day_in(days[row], column.cell(row)) }
+  }
+
   simd512.enable()
   simd.enable_gathers()
   var spans = [i32(0); block_rows]
@@ -81,23 +131,30 @@ pub simd fn read_column(column: Column, edit days: Days) {
   if dated == u64.max_value() {
     read_after(column.text, column.before, block_rows, edit days)
   } else {
-    // Most drives have no date of removal or failure, so those that do are packed together.
-    var before: Offsets = [0; block_rows], rows = [u8(0); block_rows], found: Days = [0; block_rows]
-    var rest = dated
-    count = dated.count_ones()
-    for n in 0..count {
-      row = masks.first_set_bit(rest)
-      (rows[n], before[n]) = (u8(row), column.before[row])
-      rest = masks.clear_first_set_bit(rest)
-    }
+    read_some(column, dated, edit days)
+  }
 
-    read_after(column.text, before, count, edit found)
-    for k in 0..block_rows { days[k] = no_day }
-    for n in 0..count { days[Int(rows[n])] = found[n] }
+  prove every row in 0..block_rows {
+    if has_bit(dated, row) {
+      is_day_after(days[row], column.text, column.before[row])
+    } else {
+      days[row] == no_day
+    }
   }
 
   var odd = (filled & ~dated) | rows_where(k => days[k] == unread)
+  prove every row in 0..block_rows {
+    if column.has(row) and not has_bit(odd, row) { is_day_in(days[row], column.cell(row)) }
+  } by {
+    prove days[row] != unread and (has_bit(dated, row) or not has_bit(filled, row))
+    bare_date(days[row], column.cell(row))
+  }
+
   while odd != 0 {
+    invariant every row in 0..block_rows {
+      if column.has(row) and not has_bit(odd, row) { is_day_in(days[row], column.cell(row)) }
+    }
+
     row = masks.first_set_bit(odd)
     days[row] = day_in(column.cell(row))
     odd = masks.clear_first_set_bit(odd)
