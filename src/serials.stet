@@ -24,39 +24,94 @@ inline fn mix(head: u64, tail: u64) -> u64 {
   (second ^ (second >> 32)) *% 0xd6e8_feb8_6659_fd93
 }
 
-fn hash_of(cell: [u8]) -> u64 {
-  serial = cells.content(cell)
-  if serial.is_empty() { fail InDoubt {} }
+fn serial_hash(serial: [u8]) -> u64 {
   if serial.size > keys.max_size { return xxh.xxh64(serial, 0) }
   key = Key.of(serial)
   mix(key.head, key.tail)
+}
+
+// Whether the cell has a serial, and this is its hash.
+spec fn is_hash_of(hash: u64, cell: [u8]) -> Bool {
+  opaque
+  cells.content_of(cell).size > 0 and hash == serial_hash(cells.content_of(cell))
+}
+
+fn hash_of(cell: [u8]) -> u64 {
+  claim if succeeds { is_hash_of(result, cell) }
+
+  serial = cells.content(cell)
+  if serial.is_empty() { fail InDoubt {} }
+  serial_hash(serial)
+}
+
+// A quote, and everything that's trimmed, sorts before '#'.
+inline fn least_end(head: u64, tail: u64, size: Int) -> u64 {
+  claim every cell: List<u8> {
+    if cell.size == size and size > 0 and Key { head, tail }.is_of(cell) {
+      result == min(cell[0], cell[size - 1])
+    }
+  } by {
+    prove byte_of(head, 0) == cell[0]
+    prove byte_of(if size > 8 { tail } else { head }, (size - 1) % 8) == cell[size - 1]
+  }
+
+  last_word = if size > 8 { tail } else { head }
+  min(head & 0xff, (last_word >> (8 * ((size - 1) & 7))) & 0xff)
+}
+
+// Writes the hashes from row `first` on, and returns a bit for each that has to be done again.
+inline fn hash_lanes(column: Column, first: Size, edit hashes: [u64]) -> u16 {
+  require hashes.size == lanes
+  claim every k in 0..lanes {
+    if column.has(first + k) and not has_bit(result, k) {
+      is_hash_of(hashes[k], column.cell(first + k))
+    }
+  }
+
+  sizes = keys.sizes_at(column, first)
+  (heads, tails) = (keys.heads_at(column, first, sizes), keys.tails_at(column, first, sizes))
+  for k in 0..lanes { hashes[k] = mix(heads[k], tails[k]) }
+
+  var least: Words = [0; lanes]
+  for k in 0..lanes { least[k] = least_end(heads[k], tails[k], Int(sizes[k])) }
+  prove every k in 0..lanes {
+    if column.has(first + k) and 0 < sizes[k] <= keys.max_size and least[k] >= '#' {
+      is_hash_of(hashes[k], column.cell(first + k))
+    }
+  } by {
+    prove Key { head: heads[k], tail: tails[k] }.is_of(column.cell(first + k))
+    bare_serial(Key { head: heads[k], tail: tails[k] }, column.cell(first + k))
+  }
+
+  misfits = masks.bitmask_x16(k => (sizes[k] == 0) | (sizes[k] > keys.max_size))
+  misfits | masks.bitmask_x16(k => least[k] < '#')
 }
 
 // Writes the hash of each cell's serial. Fails if one is empty.
 pub simd fn hash_column(column: Column, edit hashes: [u64]) {
   require hashes.size == block_rows
 
+  // A serial has one hash, however it's quoted or spaced.
+  claim every row in 0..block_rows {
+    if succeeds and column.has(row) { is_hash_of(hashes[row], column.cell(row)) }
+  }
+
   simd512.enable()
   simd.enable_gathers()
   var odd: u64 = 0
   for first in 0..block_rows by lanes {
-    sizes = keys.sizes_at(column, first)
-    (heads, tails) = (keys.heads_at(column, first, sizes), keys.tails_at(column, first, sizes))
-    for k in 0..lanes { hashes[first + k] = mix(heads[k], tails[k]) }
-
-    // A quote, and everything that's trimmed, sorts before '#'.
-    var least: Words = [0; lanes]
-    for k in 0..lanes {
-      size = Int(sizes[k])
-      last_word = if size > 8 { tails[k] } else { heads[k] }
-      least[k] = min(heads[k] & 0xff, (last_word >> (8 * ((size - 1) & 7))) & 0xff)
+    invariant every row in 0..first {
+      if column.has(row) and not has_bit(odd, row) { is_hash_of(hashes[row], column.cell(row)) }
     }
 
-    misfits = masks.bitmask_x16(k => (sizes[k] == 0) | (sizes[k] > keys.max_size))
-    odd |= u64(misfits | masks.bitmask_x16(k => least[k] < '#')) << first
+    odd |= u64(hash_lanes(column, first, edit hashes[first..first + lanes])) << first
   }
 
   while odd != 0 {
+    invariant every row in 0..block_rows {
+      if column.has(row) and not has_bit(odd, row) { is_hash_of(hashes[row], column.cell(row)) }
+    }
+
     row = masks.first_set_bit(odd)
     hashes[row] = hash_of(column.cell(row))
     odd = masks.clear_first_set_bit(odd)
