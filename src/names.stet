@@ -6,21 +6,40 @@ import cpu/simd512
 import ./cells { Column, block_rows }
 import ./input { InDoubt }
 import ./keys { Key, Words, lanes }
+import ./shards
 
 // Gives each name an id, counting from 0.
 pub port type Registry { ids: Map<Text, u32> = Map() }
+  claim every id, entry in @ids.entry_list() { entry.value == id }
 
 pub fn Registry.new() -> Registry { Registry {} }
 
 pub fn Registry.ids_of(edit self, names: [Text]) -> List<u32> {
-  names.map(name => {
+  // Each name gets its own id, and keeps it.
+  claim result.size == names.size
+  claim every at, id in result { @ids.entry_list().get(Int(id))?.key == names[at] }
+  claim (old @ids).entry_list().is_prefix_of(@ids.entry_list())
+
+  var found = List<u32>()
+  for done, name in names {
+    invariant found.size == done and (old @ids).entry_list().is_prefix_of(@ids.entry_list())
+    invariant every id, entry in @ids.entry_list() { entry.value == id }
+    invariant every at, id in found { @ids.entry_list().get(Int(id))?.key == names[at] }
+
     unused = u32(@ids.size)
-    @ids.get_or_insert(name, unused)
-  })
+    found.push(@ids.get_or_insert(name, unused))
+  }
+
+  found
 }
 
 // Returns the names in the order of their ids.
-pub fn Registry.names(self) -> List<Text> { @ids.keys() }
+pub fn Registry.names(self) -> List<Text> {
+  claim result == @ids.entry_list().map(entry => entry.key)
+  claim shards.are_distinct(result)
+
+  @ids.keys()
+}
 
 // No cell begins with this word, since UTF-8 has no byte 0xfe.
 const no_head: u64 = 0xfe
@@ -49,6 +68,41 @@ pub type Spellings {
   long_ones: Map<List<u8>, u32> = Map(),
   unregistered: List<Text> = [],
   lookup: Lookup = Lookup {},
+  written: ProofOnly<List<List<u8>>> = proof_only([[]]),
+}
+  claim @heads.size == @tails.size == @written.size and @heads.size > 0 and @heads[0] == no_head
+  claim every number, cell in @written {
+    @heads[number] == no_head
+      or (is_text(cell) and Key { head: @heads[number], tail: @tails[number] }.is_of(cell))
+  }
+  claim @has_wide or every tail in @tails { tail == keys.blank }
+  claim every cell, number in @long_ones { number > 0 and @written.get(Int(number)) == cell }
+
+// UTF-8 has neither of the two highest bytes.
+spec fn is_text(cell: [u8]) -> Bool {
+  every byte in cell { byte < 0xfe }
+}
+
+// Whether this number was given to a cell that's written just like this one.
+spec fn Spellings.is_number_of(self, number: u32, cell: [u8]) -> Bool {
+  number > 0 and @written.get(Int(number)) == cell
+}
+
+spec fn Spellings.has_key(self, number: u32, key: Key) -> Bool {
+  @heads.get(Int(number)) == key.head and @tails.get(Int(number)) == key.tail
+}
+
+// Whether it only differs from `before` by more spellings.
+spec fn Spellings.extends(self, before: Spellings) -> Bool { before.written.is_prefix_of(@written) }
+
+proof fn found_by_key(spellings: Spellings, number: u32, key: Key, cell: [u8]) {
+  claim if spellings.has_key(number, key) and key.is_of(cell) and is_text(cell) {
+    spellings.is_number_of(number, cell)
+  } by {
+    prove byte_of(key.head, 0) != 0xfe
+    prove key.head != no_head
+    keys.one_cell(key, cell, spellings.written[Int(number)])
+  }
 }
 
 pub fn Spellings.new() -> Spellings { Spellings {} }
@@ -61,6 +115,8 @@ inline fn hash(head: u64, tail: u64) -> u64 {
 
 // Returns the slot that has this key, or else a free one.
 inline fn Spellings.slot_of(self, key: Key) -> Size {
+  claim result < @slots.size and (@slots[result] == 0 or @has_key(@slots[result], key))
+
   var slot = Int(hash(key.head, key.tail) >> (64 - @slot_bits))
   loop {
     number = Int(@slots[slot])
@@ -70,6 +126,8 @@ inline fn Spellings.slot_of(self, key: Key) -> Size {
 }
 
 fn Spellings.grow(edit self) {
+  claim @written == old @written
+
   @slot_bits += 1
   @slots = List.filled(1 << @slot_bits, 0)
   for number, head in @heads {
@@ -80,8 +138,14 @@ fn Spellings.grow(edit self) {
 }
 
 fn Spellings.add(edit self, cell: [u8], key: Key) -> u32 {
+  proved require key.head == no_head or key.is_of(cell)
+  claim @extends(old self)
+  claim if succeeds { @is_number_of(result, cell) }
+
   name = cells.content(cell).utf8() else fail InDoubt {}
-  if name.is_empty() { fail InDoubt {} }
+  if name.is_empty() or cell.any(byte => byte >= 0xfe) { fail InDoubt {} }
+  if key.tail != keys.blank { @has_wide = true }
+  @written = proof_only(@written + [cell])
   @unregistered.push(if name.has('"') { name.replace("\"\"", "\"") } else { name })
   @heads.push(key.head)
   @tails.push(key.tail)
@@ -89,6 +153,10 @@ fn Spellings.add(edit self, cell: [u8], key: Key) -> u32 {
 }
 
 fn Spellings.add_short(edit self, cell: [u8], key: Key) -> u32 {
+  proved require key.is_of(cell)
+  claim @extends(old self)
+  claim if succeeds { @is_number_of(result, cell) }
+
   if @heads.size * 3 > @slots.size { @grow() }
   slot = @slot_of(key)
   @slots[slot] = @add(cell, key)
@@ -96,6 +164,9 @@ fn Spellings.add_short(edit self, cell: [u8], key: Key) -> u32 {
 }
 
 fn Spellings.number_long(edit self, cell: [u8]) -> u32 {
+  claim @extends(old self)
+  claim if succeeds { @is_number_of(result, cell) }
+
   if @long_ones.get(cell) is some(number) { return number }
   number = @add(cell, Key { head: no_head, tail: keys.blank })
   @long_ones[copy cell] = number
@@ -103,37 +174,81 @@ fn Spellings.number_long(edit self, cell: [u8]) -> u32 {
 }
 
 fn Spellings.number_any(edit self, cell: [u8]) -> u32 {
+  claim @extends(old self)
+  claim if succeeds and is_text(cell) { @is_number_of(result, cell) }
+
   if cell.size > keys.max_size { return @number_long(cell) }
   key = Key.of(cell)
   known = @slots[@slot_of(key)]
+  proof found_by_key(self, known, key, cell)
   if known != 0 { known } else { @add_short(cell, key) }
 }
 
-inline fn Spellings.read_keys(edit self, column: Column) {
-  edit lookup = @lookup
-  shift = 64 - @slot_bits
-  lookup.too_long = 0
-  for first in 0..column.size by lanes {
+spec fn Lookup.key(self, row: Int) -> Key {
+  if 0 <= row < block_rows {
+    Key { head: @heads[row], tail: @tails[row] }
+  } else {
+    Key { head: 0, tail: 0 }
+  }
+}
+
+// Whether it has a row's key, unless that's too long to have one.
+spec fn Lookup.has_row(self, column: Column, row: Int, has_wide: Bool) -> Bool {
+  0 <= row < block_rows
+    and (has_wide or @tails[row] == keys.blank)
+    and (not column.has(row) or has_bit(@too_long, row) or @key(row).is_of(column.cell(row)))
+}
+
+// Returns whether any cell may have a tail.
+inline fn Lookup.read_keys(edit self, column: Column, shift: Int) -> Bool {
+  claim every row in 0..column.size { @has_row(column, row, result) }
+
+  var is_wide = false, first: Size = 0
+  @too_long = 0
+  while first < column.size {
+    invariant first <= block_rows and first % lanes == 0
+    invariant every row in 0..first { @has_row(column, row, is_wide) }
+
     sizes = keys.sizes_at(column, first)
     heads = keys.heads_at(column, first, sizes)
     var tails = [keys.blank; lanes]
     if masks.bitmask_x16(k => sizes[k] > 8) != 0 {
       tails = keys.tails_at(column, first, sizes)
-      lookup.too_long |= u64(masks.bitmask_x16(k => sizes[k] > keys.max_size)) << first
-      @has_wide = true
+      @too_long |= u64(masks.bitmask_x16(k => sizes[k] > keys.max_size)) << first
+      is_wide = true
+    } else {
+      prove every k in 0..lanes { sizes[k] <= 8 }
     }
 
-    for k in 0..lanes { lookup.heads[first + k] = heads[k] }
-    for k in 0..lanes { lookup.tails[first + k] = tails[k] }
-    for k in 0..lanes {
-      lookup.slots[first + k] = u32(hash(heads[k], tails[k]) >> shift)
+    prove every k in 0..lanes {
+      not column.has(first + k)
+        or has_bit(@too_long, first + k)
+        or Key { head: heads[k], tail: tails[k] }.is_of(column.cell(first + k))
     }
+
+    prove every row in 0..first { @has_row(column, row, is_wide) }
+    for k in 0..lanes { @heads[first + k] = heads[k] }
+    for k in 0..lanes { @tails[first + k] = tails[k] }
+    for k in 0..lanes { @slots[first + k] = u32(hash(heads[k], tails[k]) >> shift) }
+    first += lanes
   }
+
+  is_wide
+}
+
+// Whether a number has a row's key. Until `has_wide`, there's no need to look at the tails.
+spec fn Spellings.fits(self, number: u32, row: Int) -> Bool {
+  0 <= row < block_rows
+    and @heads.get(Int(number)) == @lookup.heads[row]
+    and (not @has_wide or @tails.get(Int(number)) == @lookup.tails[row])
 }
 
 // Writes the number in each key's first slot, and returns a bit for each that's another key's. Each
 // table has a loop of its own, so that its cache misses overlap.
 inline fn Spellings.try_first_slots(self, size: Size, edit numbers: [u32; block_rows]) -> u64 {
+  require size <= block_rows
+  claim every row in 0..size { has_bit(result, row) or @fits(numbers[row], row) }
+
   (lookup, slots, heads, tails) = (@lookup, @slots[..], @heads[..], @tails[..])
   for first in 0..size by lanes {
     var found = [u32(0); lanes]
@@ -142,8 +257,11 @@ inline fn Spellings.try_first_slots(self, size: Size, edit numbers: [u32; block_
     for k in 0..lanes { numbers[first + k] = found[k] }
   }
 
-  var missed: u64 = 0
-  for first in 0..size by lanes {
+  var missed: u64 = 0, first: Size = 0
+  while first < size {
+    invariant first <= block_rows and first % lanes == 0
+    invariant every row in 0..first { has_bit(missed, row) or @fits(numbers[row], row) }
+
     var found = [u32(0); lanes], other: Words = [0; lanes]
     for k in 0..lanes { found[k] = numbers[first + k] }
     for k in 0..lanes { other[k] = heads[Int(found[k])] }
@@ -154,26 +272,50 @@ inline fn Spellings.try_first_slots(self, size: Size, edit numbers: [u32; block_
       for k in 0..lanes { other[k] |= known[k] ^ lookup.tails[first + k] }
     }
 
+    prove every k in 0..lanes { other[k] != 0 or @fits(numbers[first + k], first + k) }
     missed |= u64(masks.bitmask_x16(k => other[k] != 0)) << first
+    first += lanes
   }
 
   missed
 }
 
-// Writes the number of each cell's spelling. Fails if a name is empty.
-pub simd fn Spellings.number(edit self, column: Column, edit numbers: [u32; block_rows]) {
-  simd512.enable()
-  simd.enable_gathers()
-  @read_keys(column)
-  var missed = @try_first_slots(column.size, edit numbers)
-  (lookup, slots, heads, tails) = (@lookup, @slots[..], @heads[..], @tails[..])
+// The rows whose bits are set try their next slots in rounds. With no branch on what they find,
+// their loads overlap. Returns a bit for each that came to a free slot.
+inline fn Spellings.try_later_slots(self, rows: u64, edit numbers: [u32; block_rows]) -> u64 {
+  claim every row in 0..block_rows {
+    has_bit(result, row)
+      or if has_bit(rows, row) {
+        @fits(numbers[row], row)
+      } else {
+        numbers[row] == (old numbers)[row]
+      }
+  }
 
-  // The rest try their next slots in rounds. With no branch on what they find, their loads overlap.
-  var left = lookup.too_long, step = 1
-  missed &= ~left
+  (lookup, slots, heads, tails) = (@lookup, @slots[..], @heads[..], @tails[..])
+  var missed = rows, left: u64 = 0, step = 1
   while missed != 0 {
+    invariant every row in 0..block_rows {
+      if has_bit(rows, row) {
+        has_bit(missed, row) or has_bit(left, row) or @fits(numbers[row], row)
+      } else {
+        not has_bit(missed, row) and numbers[row] == (old numbers)[row]
+      }
+    }
+
     var rest = replace(edit missed, 0)
     while rest != 0 {
+      invariant every row in 0..block_rows {
+        if has_bit(rows, row) {
+          has_bit(rest, row)
+            or has_bit(missed, row)
+            or has_bit(left, row)
+            or @fits(numbers[row], row)
+        } else {
+          not has_bit(rest, row) and not has_bit(missed, row) and numbers[row] == (old numbers)[row]
+        }
+      }
+
       row = masks.first_set_bit(rest)
       rest = masks.clear_first_set_bit(rest)
       number = slots[(Int(lookup.slots[row]) + step) & (slots.size - 1)]
@@ -187,7 +329,43 @@ pub simd fn Spellings.number(edit self, column: Column, edit numbers: [u32; bloc
     step += 1
   }
 
+  left
+}
+
+// Writes the number of each cell's spelling. Fails if a name is empty.
+pub simd fn Spellings.number(edit self, column: Column, edit numbers: [u32; block_rows]) {
+  // No name is taken for another, whatever their hashes, and a number never changes its meaning.
+  claim every row in 0..column.size {
+    if succeeds and column.has(row) and is_text(column.cell(row)) {
+      @is_number_of(numbers[row], column.cell(row))
+    }
+  }
+
+  claim @extends(old self)
+
+  simd512.enable()
+  simd.enable_gathers()
+  if @lookup.read_keys(column, 64 - @slot_bits) { @has_wide = true }
+  missed = @try_first_slots(column.size, edit numbers)
+  var left = @lookup.too_long | @try_later_slots(missed & ~@lookup.too_long, edit numbers)
+  prove every row in 0..column.size {
+    if not has_bit(left, row) and column.has(row) and is_text(column.cell(row)) {
+      @is_number_of(numbers[row], column.cell(row))
+    }
+  } by {
+    prove @lookup.has_row(column, row, @has_wide) and not has_bit(@lookup.too_long, row)
+    prove @fits(numbers[row], row)
+    found_by_key(self, numbers[row], @lookup.key(row), column.cell(row))
+  }
+
   while left != 0 {
+    invariant @extends(old self)
+    invariant every row in 0..column.size {
+      if not has_bit(left, row) and column.has(row) and is_text(column.cell(row)) {
+        @is_number_of(numbers[row], column.cell(row))
+      }
+    }
+
     row = masks.first_set_bit(left)
     left = masks.clear_first_set_bit(left)
     numbers[row] = @number_any(column.cell(row))
