@@ -225,6 +225,8 @@ fn plain_outlooks(totals: Totals, hall_failures: [Int]) -> List<Outlook>? {
 // Returns the outlook for each hall and then for the whole fleet, or none if no drive has failed.
 // `hall_failures` has each hall's failures so far.
 pub fn outlooks(totals: Totals, hall_failures: [Int]) -> List<Outlook>? {
+  tested claim result == plain_outlooks(totals, hall_failures)
+
   means = try expected_failures(totals)
   var bounds = outlooks_at(means, hall_failures, [1.0 - margin, 1.0 + margin])
   if bounds[0] == bounds[1] { bounds.pop() } else { plain_outlooks(totals, hall_failures) }

@@ -9,7 +9,7 @@ import ./fleet { Census }
 import ./input { InDoubt, Input }
 import ./names { Registry, Spellings }
 import ./pieces { Pieces }
-import ./records { Columns }
+import ./records { BadRecord, Columns }
 import ./serials { Fingerprints, Match }
 import ./shards { BatchId, HallId, Shard, Shards }
 
@@ -25,6 +25,8 @@ locked port Queue = Counter
 port type Counter { next: Size = 0 }
 
 pub fn Counter.take_number(edit self) -> Size {
+  claim result == old @next and @next == result + 1
+
   @next += 1
   @next - 1
 }
@@ -159,6 +161,8 @@ fn read_pieces(input: Input, pieces: Pieces, as_of: DayNumber) -> Reading {
 }
 
 fn read_fast(input: Input, as_of: DayNumber, stretch: Stretch) -> Census {
+  claim if succeeds { has_repeated_serial returned false }
+
   var pieces = Pieces.of(input, stretch)
   reading = read_pieces(input, pieces, as_of) catch _ {
     // A piece may have begun at a line break inside a cell.
@@ -179,6 +183,16 @@ fn read_fast(input: Input, as_of: DayNumber, stretch: Stretch) -> Census {
 
 // Fails at the first bad row, since a skipped row could hide a failure.
 pub fn read_census(take input: Input, as_of: DayNumber, stretch: Stretch = piece_bytes) -> Census {
+  tested claim if old input is :bytes(bytes) {
+    if records.read_in_order(bytes, as_of) returns plain { succeeds and result == plain.census() }
+  }
+
+  tested claim if old input is :bytes(bytes) {
+    if records.read_in_order(bytes, as_of) fails refusal {
+      fails BadRecord(record) and record == refusal
+    }
+  }
+
   read_fast(input, as_of, stretch) catch _ {
     records.read_in_order(input.read_all(), as_of).census()
   }
