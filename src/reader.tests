@@ -1,7 +1,9 @@
 import io
 import sim
+import system { FakeDisk }
 import time { Date }
 import ./columns { each_column }
+import ./day_by_day { Drive, Offset, flattened, plain_totals }
 import ./records { BadRecord, read_in_order }
 
 const header = "serial,batch,hall,installed,removed,failed\n"
@@ -49,17 +51,19 @@ test "both readers agree on a file with any one byte changed, or cut short" {
   }
 }
 
+// These serials have the same fingerprint as each other, but aren't the same.
+const look_alikes: List<Text> = ["SN000465192", "SN001091840"]
+
 test "different serials with one fingerprint are told apart, and don't hide a repeat" {
-  alike: List<Text> = ["SN000465192", "SN001091840"]
   var hashes = [u64(0); block_rows]
-  each_column(alike, column => serials.hash_column(column, edit hashes))
+  each_column(look_alikes, column => serials.hash_column(column, edit hashes))
   expect serials.fingerprint(hashes[0]) == serials.fingerprint(hashes[1])
 
   stretch = each(1, 1000)
-  input = header + alike.map(serial => "{serial},A,H,1970-01-01,,\n").join("")
+  input = header + look_alikes.map(serial => "{serial},A,H,1970-01-01,,\n").join("")
   expect read_fast(input_of(input), 30, stretch) == read_in_order(input, 30).census()
   expect read_fast(
-    input_of(input + "\" {alike[1]}\",A,H,1970-01-01,,"),
+    input_of(input + "\" {look_alikes[1]}\",A,H,1970-01-01,,"),
     30,
     stretch,
   ) fails InDoubt {}
@@ -112,4 +116,107 @@ test "both readers agree on an export with a byte changed" (rows: u8) {
   stretch = sim.one_of([200, 3000, piece_bytes])
   expect outcome(() => read_census(input_of(input), 2800, stretch))
     == outcome(() => read_in_order(input, 2800).census())
+}
+
+fn row_of(serial: Int, drive: Drive) -> Text {
+  dates = [some(0), drive.removed_at, drive.failed_at].map(age => {
+    if age is some(days) { "{Date.from_day_number(drive.installed + days)}" } else { "" }
+  })
+
+  "{serial},{drive.batch.name},{drive.hall.name},{dates.join(",")}\n"
+}
+
+test "the fast reader's totals are those of counting a day at a time" (
+  drives: List<Drive>,
+  as_of: Offset,
+) {
+  text = header + List.filled_by(drives.size, n => row_of(n, drives[n])).join("")
+  census = read_fast(input_of(text), as_of, sim.one_of([40, piece_bytes]))
+  expect flattened(census.totals) == plain_totals(drives, as_of)
+  expect census.installed_later == drives.count(drive => drive.installed > as_of)
+}
+
+fn rows_with(serials: [Text]) -> Text {
+  serials.map(serial => "{serial},A,H,1970-01-01,,\n").join("")
+}
+
+test "a repeat is refused in any two rows, however they're written or split" (
+  size: u8,
+  a: u8,
+  b: u8,
+) {
+  prefix = sim.one_of(["", "SN00000", "a long serial, no. "])
+  var serials = look_alikes + List.filled_by(size, n => "{prefix}{n}")
+  serials.insert(Int(b) % (serials.size + 1), copy serials[Int(a) % serials.size])
+  text = header + rows_with(serials.map(any_spelling))
+  expect read_census(input_of(text), 30, sim.one_of([30, 2000, piece_bytes])) fails BadRecord {
+    problem: :repeated_serial(_),
+    ..,
+  }
+}
+
+test "a false match that's looked at first doesn't hide a repeat" {
+  // Matches come in the order of their fingerprints, so some of these come after the false one.
+  repeated = "s{each(0..8)}"
+  text = header + rows_with(look_alikes + [repeated, repeated])
+  expect read_fast(input_of(text), 30, each(1, 1000)) fails InDoubt {}
+}
+
+test "a note that looks like rows isn't read as drives, wherever the file is split" {
+  fake_rows = "\nf1,A,H,1970-01-01,,1970-01-02,\n".repeat(each(1, 2))
+  text = "serial,batch,hall,installed,removed,failed,note\n"
+    + "s1,A,H,1970-01-01,,,\"{fake_rows}\"\ns2,A,H,1970-01-01,,,\"{fake_rows}f2,A,H,1970-01-01,,,\"\n"
+  cell = read_fast(input_of(text), 30, each(1..80)).totals.batches[0].cells[0]
+  expect (cell.drives, cell.total().failures) == (2, 0)
+}
+
+test "a file with thousands of names, and a cell that fills its sums, gets the plain totals" {
+  rows = List.filled_by(4500, n => {
+    (batch, hall) = if n % 3 == 0 { (n, n % 70) } else { (1, 1) }
+    "{n},b{batch},h{hall},{Date.from_day_number(n % 2600)},,{if n % 7 == 0 { "1977-03-01" } else { "" }}\n"
+  })
+
+  text = header + rows.join("")
+  expect read_fast(input_of(text), 2800, 20_000) == read_in_order(text, 2800).census()
+}
+
+fn disk_with(contents: Str) -> FakeDisk {
+  var disk = FakeDisk.new()
+  disk.files["fleet.csv"] = copy contents.bytes
+  disk
+}
+
+test "the cores may take the pieces in any order" {
+  with Fs, Disk, FileInfo, FileControl = disk_with(awkward) {
+    input = Input.open("fleet.csv")
+    expect input is :file(_, _)
+    expect simulate(only: [], () => read_fast(input, 30, 40)) == read_in_order(awkward, 30).census()
+  }
+}
+
+test "a disk that fails gives an error, and never wrong totals or a missed repeat" {
+  text = awkward + each("", "\ns1,C,J,1970-01-01,,")
+  with Fs, Disk, FileInfo, FileControl = disk_with(text) {
+    found = simulate(
+      () => outcome(() => read_census(Input.open("fleet.csv"), 30, 40))
+    ) catch io.Error(_) {
+      return
+    }
+
+    expect found == outcome(() => read_in_order(text, 30).census())
+  }
+}
+
+test "a file that's cut short once it's open isn't made up from what's in the buffer" {
+  with Fs, Disk, FileInfo, FileControl = disk_with(awkward) {
+    input = Input.open("fleet.csv")
+    size = each(header.size, 100, awkward.size - 1)
+    io.open_to_write("fleet.csv").resize(size)
+    expect read_fast(input, 30, 40) fails InDoubt {}
+    found: (Census?, BadRecord?) = (read_census(input, 30, 40), none) catch BadRecord(e) {
+      (none, e)
+    }
+
+    expect found == outcome(() => read_in_order(awkward[..size], 30).census())
+  }
 }

@@ -1,0 +1,49 @@
+// The plain version walks through the calendar a day at a time. It has its own copy of the bands,
+// and calls nothing of the program's.
+import ./fleet { Totals }
+import ./group { Tally }
+
+fn plain_band(age: Int) -> Int {
+  [91, 365, 730, 1096, 1461, 1826, 2191].count(edge => age >= edge)
+}
+
+pub type Name = a | b | c
+pub type Offset = Int where 0 <= it <= 2400
+
+pub data Drive {
+  batch: Name,
+  hall: Name,
+  installed: Offset,
+  removed_at: Offset?,
+  failed_at: Offset?,
+}
+
+pub fn plain_totals(drives: [Drive], as_of: Int) -> Map<(Text, Text, Int), Tally> {
+  var totals = Map<(Text, Text, Int), Tally>()
+  for drive in drives {
+    for day in drive.installed..=as_of {
+      age = day - drive.installed
+      key: (Text, Text, Int) = (drive.batch.name, drive.hall.name, plain_band(age))
+      edit tally = totals.get_or_insert(key, Tally {})
+      tally.days += 1
+      if drive.failed_at == age { tally.failures += 1 }
+      if drive.failed_at == age or drive.removed_at == age { break }
+    }
+  }
+
+  totals
+}
+
+// Puts the program's totals in the same form.
+pub fn flattened(totals: Totals) -> Map<(Text, Text, Int), Tally> {
+  var flat = Map<(Text, Text, Int), Tally>()
+  for batch in totals.batches {
+    for cell in batch.cells {
+      for band, tally in cell.by_band {
+        if tally != Tally {} { flat[(batch.name, totals.halls[cell.hall], band)] = tally }
+      }
+    }
+  }
+
+  flat
+}
