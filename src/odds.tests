@@ -75,3 +75,26 @@ test "the fit is the plain one to the last bit, and seldom needs every step" {
 
   expect narrow > 280
 }
+
+type Scale = Int where 0 <= it <= 40
+
+test "the fit is the plain one for counts of any size" (
+  rows: List<(Few, Few, Scale, Scale, Scale)>,
+) {
+  matchups = rows.map(((own, peers, own_days, peer_days, scale)) => {
+    matchup(
+      (own << min(scale, own_days), 12 << own_days),
+      (peers << min(scale, peer_days), 12 << peer_days),
+    )
+  })
+
+  expect fit(matchups) == plain_fit(matchups)
+}
+
+test "the fit is the plain one when the ratio is just where the bisection looks" {
+  // The first middle is a ratio of 1, and the sixth is e^3.125, which is 22.76.
+  failures = each(1, 7, 1_000_000)
+  own = each(failures - 1, failures, failures + 1, failures * 22_759_895 / 1_000_000)
+  matchups = List.filled(each(1, 8, 9), matchup((own, 1 << 30), (failures, 1 << 30)))
+  expect fit(matchups) == plain_fit(matchups)
+}

@@ -1,4 +1,5 @@
 import ./fleet { Fleet }
+import ./fleets { Lot, totals_of }
 import ./odds { Fit }
 import ./service { Dates }
 import ./verdicts { Verdict }
@@ -44,4 +45,64 @@ test "batches go by verdict, then by falling ratio, then by name" (rows: List<(V
   var plain = List<Size>.filled_by(assessments.size, at => at)
   plain.sort_by(at => (Int(assessments[at].verdict), -assessments[at].fit.ratio))
   expect batch_order(assessments) == plain
+}
+
+// Returns the cells of the report's row that begins with this name.
+fn row_in(report: Str, name: Str) -> List<Text> {
+  line = report.lines().first_where(line => line.starts_with("{name}  "))
+    else panic("there's such a row")
+  line[name.size..].words().map(word => copy word)
+}
+
+fn report_of(lots: [Lot]) -> Text {
+  census = Census { as_of: 0, installed_later: 0, failed_after_removal: 0, totals: totals_of(lots) }
+  parts_of(census).flatten().utf8_lossy()
+}
+
+// The drives, running drives, drive-days and failures of these lots, as the report writes them.
+fn counts_of(lots: [Lot]) -> List<Text> {
+  [
+    lots.sum(lot => lot.drives),
+    lots.sum(lot => lot.drives - lot.failures - lot.retired),
+    lots.sum(lot => lot.drives * lot.days),
+    lots.sum(lot => lot.failures),
+  ].map(count => count.with_commas())
+}
+
+test "a fleet that's summed in several runs has exact counts in all three tables" {
+  (batches, halls) = (List.filled_by(400, n => "b{n}"), ["east", "north", "west"])
+  lots = List.filled_by(1200, n => Lot {
+    batch: batches[n / 3],
+    hall: halls[n % 3],
+    days: 1 + n * 7 % 360,
+    drives: 3 + n % 4,
+    failures: Int(n % 5 == 0),
+    retired: n % 2,
+  })
+
+  expect totals_of(lots).runs().size > 1
+  report = report_of(lots)
+  expect row_in(report, "all halls")[..4] == counts_of(lots)
+  for hall in halls {
+    expect row_in(report, hall)[..4] == counts_of(lots.filter(lot => lot.hall == hall))
+  }
+
+  for at, batch in batches {
+    expect row_in(report, batch)[2..6] == counts_of(lots[3 * at..3 * at + 3])
+  }
+
+  new_days = lots.sum(lot => lot.drives * min(lot.days, 91))
+  new_failures = lots.sum(lot => if lot.days <= 91 { lot.failures } else { 0 })
+  expect row_in(report, "0-3m")[..2] == [new_days.with_commas(), new_failures.with_commas()]
+}
+
+test "a batch with peers for only some of its service shows what was compared" {
+  beside = Lot { batch: "a", hall: "h", days: 100, drives: 200, failures: 4 }
+  alone = Lot { ..beside, hall: "lab", drives: 100, failures: 50 }
+  peers = Lot { ..beside, batch: "b", failures: 2 }
+  expect row_in(report_of([beside, alone, peers]), "a").last_items(4) == ["66%", "4", "2.0", "2.00"]
+  expect row_in(
+    report_of([beside, Lot { ..alone, drives: 30_000 }, Lot { ..peers, failures: 0 }]),
+    "a",
+  ).last_items(4) == ["<1%", "4", "0.0", "-"]
 }

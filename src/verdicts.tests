@@ -157,3 +157,10 @@ test "batches that are alike aren't blamed, whatever their ages and halls" (
 
   expect not verdicts_of(lots).has(:poor)
 }
+
+test "with ample evidence, a batch is blamed from just above 1.25 times its peers' rate" {
+  (failures, verdict) = each<(Int, Verdict)>((124_000, :not_flagged), (128_000, :poor))
+  (own, peers) =
+    (Tally { days: 1_000_000_000, failures }, Tally { days: 1_000_000_000, failures: 100_000 })
+  expect judge([Matchup { own, peers }], 2).verdict == verdict
+}
