@@ -88,14 +88,6 @@ simd fn make_entries(
   simd512.enable()
   simd.enable_gathers()
   for first in 0..block_rows by lanes {
-    invariant every row in 0..first {
-      if drives.services[row] == 0 {
-        bins[row] == later_bin
-      } else {
-        drives.is_filed(row, batch_ids, hall_ids, Int(bins[row]), entries[row])
-      }
-    }
-
     var own = [u32(0); lanes]
     var batches: [BatchId; lanes] = [0; lanes]
     var halls: [HallId; lanes] = [0; lanes]
@@ -188,7 +180,6 @@ pub fn Backlog.finish(edit self, first_bin: Size) -> Int {
   claim before Inboxes.deliver(_, _, least, _) { least == 0 }
 
   for step in 0..bin_count {
-    invariant @bins.is_valid() and @bins.has_room(-1) and @bins.later() == (old @bins).later()
     invariant every bin in 0..bin_count {
       (bin - first_bin % bin_count + bin_count) % bin_count >= step or @bins.sizes[bin] == 0
     }
@@ -196,8 +187,6 @@ pub fn Backlog.finish(edit self, first_bin: Size) -> Int {
     invariant every shard: Int, entry: Entry {
       delivered(shard, entry) + @bins.waiting(shard, entry) == (old @bins).waiting(shard, entry)
     }
-
-    invariant every shard: Int, entry: Entry { added(shard, entry) == handed_back(shard, entry) }
 
     @bins.deliver((first_bin + step) % bin_count, 0)
   }

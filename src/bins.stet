@@ -121,7 +121,6 @@ fn Bins.fill(edit self, bins: [u32], entries: [Entry], first: Size) -> Size {
   }
 
   for row in first..bins.size {
-    invariant @is_valid() and @has_room(-1)
     invariant @later() == (old self).later() + later_rows(bins, first, row)
     invariant every shard: Int, entry: Entry {
       @waiting(shard, entry)

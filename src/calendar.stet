@@ -120,10 +120,4 @@ inline fn day_from(year_text: u32, middle: u32, end: u32) -> i32 {
 // A date has no quotes or spaces to take off.
 proof fn bare_date(day: i32, cell: [u8]) {
   claim if is_day_of(Int(day), cell) or (cell.size == 0 and day == no_day) { is_day_in(day, cell) }
-
-  prove if is_day_of(Int(day), cell) {
-    cell.size == date_size and '0' <= cell[0] <= '9' and '0' <= cell[9] <= '9'
-  }
-
-  prove if is_day_of(Int(day), cell) { cells.content_of(cell) == cell }
 }

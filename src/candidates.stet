@@ -45,9 +45,6 @@ inline fn seen_twice(values: [u32], edit filter: [u32]) -> List<u32> {
   filter.fill(0)
   for done, value in values {
     invariant every at in 0..done { may_have(filter, values[at]) }
-    invariant every at in 0..done {
-      every earlier in 0..at { values[earlier] != values[at] or seen_before.has(values[at]) }
-    }
 
     if add_to_filter(edit filter, value) { seen_before.push(value) }
   }
@@ -85,7 +82,6 @@ inline fn candidates_in(all: [u32], size: Size, filter: [u32]) -> List<u64> {
     for k in 0..lanes { values[k] = row[k] }
     for k in 0..lanes { words[k] = filter[Int(values[k] & last_word)] }
     var found = u64(masks.bitmask_x16(k => filter_bits(values[k]) & ~words[k] == 0))
-    prove every k in 0..lanes { has_bit(found, k) == may_have(filter, all[first + k]) }
     while found != 0 {
       invariant every at in 0..min(first + lanes, size) {
         if may_have(filter, all[at]) { has_bit(found, at - first) or lists(candidates, all, at) }

@@ -36,21 +36,12 @@ inline fn read_after(text: [u8], before: Offsets, count: Int, edit days: Days) {
 
   (at_year, at_middle, at_end) = (text[1..], text[5..], text[7..])
   for first in 0..block_rows by lanes {
-    invariant every row in 0..first { is_day_after(days[row], text, before[row]) }
-
     if first >= count { break }
     var year_text = [u32(0); lanes], middle = [u32(0); lanes], end = [u32(0); lanes]
     for k in 0..lanes { year_text[k] = at_year.load_le32(Int(before[first + k])) }
     for k in 0..lanes { middle[k] = at_middle.load_le32(Int(before[first + k])) }
     for k in 0..lanes { end[k] = at_end.load_le32(Int(before[first + k])) }
-    for k in 0..lanes {
-      invariant every row in 0..first + k { is_day_after(days[row], text, before[row]) }
-
-      days[first + k] = day_from(year_text[k], middle[k], end[k])
-      spec start = Int(before[first + k]) + 1
-      prove start + date_size <= text.size
-      prove are_words_of(text[start..start + date_size], year_text[k], middle[k], end[k])
-    }
+    for k in 0..lanes { days[first + k] = day_from(year_text[k], middle[k], end[k]) }
   }
 }
 

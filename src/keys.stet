@@ -21,29 +21,11 @@ pub spec fn Key.is_of(self, cell: [u8]) -> Bool {
 // A cell has only one key.
 pub proof fn one_key(a: Key, b: Key, cell: [u8]) {
   claim if a.is_of(cell) and b.is_of(cell) { a == b }
-
-  same_bytes(a.head, b.head)
-  same_bytes(a.tail, b.tail)
-}
-
-pub proof fn same_bytes(a: u64, b: u64) {
-  claim if every k in 0..8 { byte_of(a, k) == byte_of(b, k) } { a == b } by bits
 }
 
 // Two cells of text never share a key.
 pub proof fn one_cell(key: Key, a: [u8], b: [u8]) {
-  claim if key.is_of(a) and key.is_of(b) and not a.has(0xff) and not b.has(0xff) { a == b } by {
-    prove every at in 0..max_size { (a.get(at) else 0xff) == (b.get(at) else 0xff) } by {
-      prove (a.get(at) else 0xff)
-        == if at < 8 { byte_of(key.head, at) } else { byte_of(key.tail, at - 8) }
-      prove (b.get(at) else 0xff)
-        == if at < 8 { byte_of(key.head, at) } else { byte_of(key.tail, at - 8) }
-    }
-
-    prove a.size == b.size by {
-      prove (a.get(min(a.size, b.size)) else 0xff) == (b.get(min(a.size, b.size)) else 0xff)
-    }
-  }
+  claim if key.is_of(a) and key.is_of(b) and not a.has(0xff) and not b.has(0xff) { a == b }
 }
 
 // Keeps the first `size` bytes of a word, if any.
@@ -108,13 +90,7 @@ inline fn words_at(column: Column, first: Size, sizes: Sizes, skip: Size) -> Wor
     loaded_word_has_bytes(text, Int(offsets[k]))
   }
 
-  spec loaded = words
   for k in 0..lanes { words[k] = filled(words[k], Int(sizes[k]) - skip) }
-  prove every k in 0..lanes {
-    every at in 0..8 {
-      byte_of(words[k], at) == if at < sizes[k] - skip { byte_of(loaded[k], at) } else { 0xff }
-    }
-  }
 
   words
 }

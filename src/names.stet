@@ -21,11 +21,7 @@ pub fn Registry.ids_of(edit self, names: [Text]) -> List<u32> {
   claim (old @ids).entry_list().is_prefix_of(@ids.entry_list())
 
   var found = List<u32>()
-  for done, name in names {
-    invariant found.size == done and (old @ids).entry_list().is_prefix_of(@ids.entry_list())
-    invariant every id, entry in @ids.entry_list() { entry.value == id }
-    invariant every at, id in found { @ids.entry_list().get(Int(id))?.key == names[at] }
-
+  for name in names {
     unused = u32(@ids.size)
     found.push(@ids.get_or_insert(name, unused))
   }
@@ -98,10 +94,6 @@ spec fn Spellings.extends(self, before: Spellings) -> Bool { before.written.is_p
 proof fn found_by_key(spellings: Spellings, number: u32, key: Key, cell: [u8]) {
   claim if spellings.has_key(number, key) and key.is_of(cell) and is_text(cell) {
     spellings.is_number_of(number, cell)
-  } by {
-    prove byte_of(key.head, 0) != 0xfe
-    prove key.head != no_head
-    keys.one_cell(key, cell, spellings.written[Int(number)])
   }
 }
 
@@ -180,7 +172,6 @@ fn Spellings.number_any(edit self, cell: [u8]) -> u32 {
   if cell.size > keys.max_size { return @number_long(cell) }
   key = Key.of(cell)
   known = @slots[@slot_of(key)]
-  proof found_by_key(self, known, key, cell)
   if known != 0 { known } else { @add_short(cell, key) }
 }
 
@@ -206,9 +197,6 @@ inline fn Lookup.read_keys(edit self, column: Column, shift: Int) -> Bool {
   var is_wide = false, first: Size = 0
   @too_long = 0
   while first < column.size {
-    invariant first <= block_rows and first % lanes == 0
-    invariant every row in 0..first { @has_row(column, row, is_wide) }
-
     sizes = keys.sizes_at(column, first)
     heads = keys.heads_at(column, first, sizes)
     var tails = [keys.blank; lanes]
@@ -226,7 +214,6 @@ inline fn Lookup.read_keys(edit self, column: Column, shift: Int) -> Bool {
         or Key { head: heads[k], tail: tails[k] }.is_of(column.cell(first + k))
     }
 
-    prove every row in 0..first { @has_row(column, row, is_wide) }
     for k in 0..lanes { @heads[first + k] = heads[k] }
     for k in 0..lanes { @tails[first + k] = tails[k] }
     for k in 0..lanes { @slots[first + k] = u32(hash(heads[k], tails[k]) >> shift) }
@@ -260,7 +247,6 @@ inline fn Spellings.try_first_slots(self, size: Size, edit numbers: [u32; block_
   var missed: u64 = 0, first: Size = 0
   while first < size {
     invariant first <= block_rows and first % lanes == 0
-    invariant every row in 0..first { has_bit(missed, row) or @fits(numbers[row], row) }
 
     var found = [u32(0); lanes], other: Words = [0; lanes]
     for k in 0..lanes { found[k] = numbers[first + k] }
@@ -295,14 +281,6 @@ inline fn Spellings.try_later_slots(self, rows: u64, edit numbers: [u32; block_r
   (lookup, slots, heads, tails) = (@lookup, @slots[..], @heads[..], @tails[..])
   var missed = rows, left: u64 = 0, step = 1
   while missed != 0 {
-    invariant every row in 0..block_rows {
-      if has_bit(rows, row) {
-        has_bit(missed, row) or has_bit(left, row) or @fits(numbers[row], row)
-      } else {
-        not has_bit(missed, row) and numbers[row] == (old numbers)[row]
-      }
-    }
-
     var rest = replace(edit missed, 0)
     while rest != 0 {
       invariant every row in 0..block_rows {
@@ -353,13 +331,10 @@ pub simd fn Spellings.number(edit self, column: Column, edit numbers: [u32; bloc
       @is_number_of(numbers[row], column.cell(row))
     }
   } by {
-    prove @lookup.has_row(column, row, @has_wide) and not has_bit(@lookup.too_long, row)
-    prove @fits(numbers[row], row)
     found_by_key(self, numbers[row], @lookup.key(row), column.cell(row))
   }
 
   while left != 0 {
-    invariant @extends(old self)
     invariant every row in 0..column.size {
       if not has_bit(left, row) and column.has(row) and is_text(column.cell(row)) {
         @is_number_of(numbers[row], column.cell(row))

@@ -43,7 +43,6 @@ fn find_row_end(bytes: [u8], starts_quoted: Bool?) -> Int? {
   var is_quoted = starts_quoted else return bytes.find('\n')
   for at, byte in bytes {
     invariant is_quoted == (starts_quoted != flips(bytes, 0, at))
-    invariant every earlier in 0..at { not ends_row(bytes, starts_quoted, earlier) }
 
     if byte == '"' { is_quoted = not is_quoted }
     if byte == '\n' and not is_quoted { return at }
@@ -188,7 +187,6 @@ pub fn Pieces.count_quotes(edit self, input: Input) {
 
   flipped =
     cores.map(List.filled_by(@count, number => number), number => @stretch_flips(input, number))
-  prove flipped.size == @count
   prove every contents: List<u8> {
     if input.holds(contents) {
       every n in 0..@count {
@@ -204,14 +202,6 @@ pub fn Pieces.count_quotes(edit self, input: Input) {
       if input.holds(contents) and @are_of(contents) {
         every n in 0..=number { quoted[n] == flips(contents, @start, @edge(contents, n)) }
       }
-    }
-
-    prove every contents: List<u8> {
-      if input.holds(contents) and @are_of(contents) {
-        flips(contents, @start, @edge(contents, number + 1)) == (quoted[number] != is_flipped)
-      }
-    } by {
-      flips_join(contents, @start, @edge(contents, number), @edge(contents, number + 1))
     }
 
     quoted.push(quoted[number] != is_flipped)
@@ -277,14 +267,7 @@ pub fn Pieces.read(self, input: Input, number: Size, edit buffer: List<u8>) -> (
   own = min(@stretch, input.size() - at)
   (first, last) =
     read_until(input, at, own + overrun, edit buffer, bytes => @find_rows(number, bytes, own))
-  prove every contents: List<u8> {
-    if input.holds(contents) and @are_of(contents) {
-      buffer[first..last] == @rows(contents, number)
-    }
-  }
 
   buffer[last..last + padding].fill('\n')
-  prove buffer[last..last + padding] == repeated_byte('\n', padding)
-  prove buffer[first..last + padding] == buffer[first..last] + buffer[last..last + padding]
   (first, last + padding)
 }

@@ -50,9 +50,6 @@ inline fn least_end(head: u64, tail: u64, size: Int) -> u64 {
     if cell.size == size and size > 0 and Key { head, tail }.is_of(cell) {
       result == min(cell[0], cell[size - 1])
     }
-  } by {
-    prove byte_of(head, 0) == cell[0]
-    prove byte_of(if size > 8 { tail } else { head }, (size - 1) % 8) == cell[size - 1]
   }
 
   last_word = if size > 8 { tail } else { head }
@@ -79,7 +76,6 @@ inline fn hash_lanes(column: Column, first: Size, edit hashes: [u64]) -> u16 {
       is_hash_of(hashes[k], column.cell(first + k))
     }
   } by {
-    prove Key { head: heads[k], tail: tails[k] }.is_of(column.cell(first + k))
     bare_serial(Key { head: heads[k], tail: tails[k] }, column.cell(first + k))
   }
 
@@ -162,9 +158,6 @@ fn bucket_starts(hashes: [u64]) -> [u16; bucket_count + 1] {
   for bucket, count in counts {
     invariant total == counts[..bucket].sum() and starts[bucket] == total
     invariant every b in 0..bucket { starts[b + 1] == starts[b] + counts[b] }
-    invariant every b in 0..=bucket {
-      every a in 0..b { starts[a] <= starts[b] }
-    }
 
     total += count
     starts[bucket + 1] = u16(total)
@@ -184,7 +177,6 @@ pub fn Fingerprints.of(piece: Size, hashes: [u64]) -> Fingerprints {
   var next = [0; bucket_count], low_bits = List<u32>.filled(hashes.size + run, 0)
   for bucket in 0..bucket_count { next[bucket] = Int(starts[bucket]) }
   for done, hash in hashes {
-    invariant low_bits.size == hashes.size + run
     invariant every bucket in 0..bucket_count {
       next[bucket] == starts[bucket] + in_bucket(hashes[..done], bucket)
         and starts[bucket] <= next[bucket] <= starts[bucket + 1]
@@ -240,16 +232,12 @@ simd fn collect(edit buckets: [Bucket; group_size], all: [Fingerprints], first: 
   claim every at, bucket in buckets { bucket.is_from(all, first + at) }
 
   simd512.enable()
-  for at, edit bucket in buckets {
-    invariant every i in 0..at { buckets[i].is_from([], first + i) }
-
+  for edit bucket in buckets {
     bucket.size = 0
     bucket.ends.clear()
   }
 
   for n, one in all {
-    invariant every i in 0..group_size { buckets[i].is_from(all[..n], first + i) }
-
     if all.get(n + 16) is some(later) { later.starts.prefetch(first) }
     if all.get(n + 8) is some(later) {
       for line in 0..5 { later.low_bits.prefetch(later.starts[first] + 16 * line) }
@@ -284,9 +272,6 @@ inline fn Bucket.add(edit self, values: [u32], count: Size) {
   if @values.size < @size + count + run { @values.grow_by(count + 4096, 0) }
   var at: Size = 0
   while at < count {
-    invariant @size + count <= @values.size and @values[..@size] == (old @values)[..@size]
-    invariant every i in 0..min(at, count) { @values[@size + i] == values[i] }
-
     copy_run(values[at..at + run], edit @values[@size + at..@size + at + run])
     at += run
   }
@@ -376,14 +361,11 @@ fn matches_from(all: [Fingerprints], pieces: [Size], start: Size) -> List<Match>
   var found = List<Match>(), scratch = List<u32>()
   var buckets = [Bucket {}, Bucket {}, Bucket {}, Bucket {}]
   for group in 0..job_size / group_size {
-    invariant covers(found, all, start, start + group * group_size)
-
     first = start + group * group_size
     collect(edit buckets, all, first)
     for at, bucket in buckets {
       invariant covers(found, all, start, first + at)
 
-      prove bucket.is_from(all, first + at)
       of_bucket = bucket.matches(u8(first + at), pieces, edit scratch)
       prove covers(of_bucket, all, first + at, first + at + 1) by {
         prove every n in 0..all.size {
@@ -394,7 +376,6 @@ fn matches_from(all: [Fingerprints], pieces: [Size], start: Size) -> List<Match>
           }
         } by {
           repeat_is_in_bucket(bucket, all, n, print)
-          prove candidate_of(u32(first + at), u32.wrap(print)) == print
         }
       }
 
@@ -422,7 +403,6 @@ pub fn matches(all: [Fingerprints]) -> List<Match> {
   for job, of_job in by_job {
     invariant covers(found, all, 0, job * job_size)
 
-    prove covers(of_job, all, job * job_size, job * job_size + job_size)
     found.extend(of_job)
   }
 

@@ -77,7 +77,6 @@ spec fn figure_of(entries: [Entry], key: u64, figure: Figure) -> Int {
 pub fn Shard.new() -> Shard {
   claim every key: u64, figure: Figure { result.figure(key, figure) == 0 }
 
-  proof lane_sums.empty_has_nothing()
   Shard {}
 }
 
@@ -157,11 +156,6 @@ inline fn Shard.try_first_slots(self, block: [Entry], edit places: [u32; block_s
   (slots, known_keys, shift) = (@slots[..], @keys[..], 64 - @slot_bits)
   var missed: u64 = 0, first: Size = 0
   while first < block.size {
-    invariant first <= block.size
-    invariant every at in 0..first {
-      has_bit(missed, at) or known_keys.get(Int(places[at])) == key_of(block[at])
-    }
-
     row = block[first..first + lanes]
     var tried = [u64(0); lanes], found = [u32(0); lanes], other = [u64(0); lanes]
     for k in 0..lanes { tried[k] = hash(key_of(row[k])) >> shift }
@@ -191,10 +185,6 @@ inline fn Shard.find_block(edit self, block: [Entry], edit places: [u32; block_s
   while missed != 0 {
     invariant every at, entry in block {
       at < block_size and (has_bit(missed, at) or @keys.get(Int(places[at])) == key_of(entry))
-    }
-
-    invariant every key: u64, figure: Figure {
-      @figure(key, figure) == (old self).figure(key, figure)
     }
 
     at = masks.first_set_bit(missed)
@@ -261,9 +251,7 @@ inline fn add_where_room(
   }
 
   var full: u64 = 0
-  proof no_bits(block)
   for at, entry in block {
-    invariant every one in sums { lane_sums.is_sound(one) }
     invariant every k in at..64 { not has_bit(full, k) }
     invariant every key: u64, figure: Figure {
       figure_at(keys, sums, key, figure) + figure_of_bits(block, full, key, figure)
@@ -428,29 +416,23 @@ fn halls_in_use(all: [Shard], names: [Text]) -> (List<Text>, List<Size>) {
 
   var is_used = List.filled(names.size, false)
   for done, shard in all {
-    invariant is_used.size == names.size
     invariant every one in all[..done] {
       every at in 1..one.keys.size { is_used.get(hall_of(one.keys[at])) == true }
     }
 
     for at in 1..shard.keys.size {
-      invariant is_used.size == names.size
       invariant every one in all[..done] {
         every i in 1..one.keys.size { is_used.get(hall_of(one.keys[i])) == true }
       }
-
-      invariant every i in 1..at { is_used.get(hall_of(shard.keys[i])) == true }
 
       is_used[hall_of(shard.keys[at])] = true
     }
   }
 
   var used = List.filled_by(names.size, hall => hall).filter(hall => is_used[hall])
-  prove every hall in 0..names.size { not is_used[hall] or used.has(hall) }
   used.sort_by(hall => names[hall][..])
   var places = List<Size>.filled(names.size, 0)
   for place, hall in used {
-    invariant places.size == names.size
     invariant every one in used[..place] { 0 <= one < names.size and used.get(places[one]) == one }
 
     places[hall] = place
@@ -495,10 +477,6 @@ pub fn totals(take all: List<Shard>, batch_names: [Text], hall_names: [Text]) ->
   }
 
   parallel.sort_owned(edit batches, (a, b) => a.name < b.name)
-  prove every batch: Text, hall: Text, figure: Figure {
-    batch_figure(batches, halls, batch, hall, figure)
-      == range_list(0, count).sum(i => batch_figure(lists[i], halls, batch, hall, figure))
-  }
 
   prove every batch: BatchId, hall: HallId, figure: Figure {
     if are_distinct(batch_names)

@@ -10,14 +10,13 @@ proof fn no_field_carries(a: LaneSums, b: LaneSums, both: LaneSums) {
 
   claim is_sound(both)
 
+  // The first two bands' days stay below the counts that share their lanes.
   prove figure_in(a, :days(:new)) + figure_in(b, :days(:new)) < 1 << count_shift
   prove figure_in(a, :days(:year_1)) + figure_in(b, :days(:year_1)) < 1 << count_shift
   prove figure_in(both, :drives) == figure_in(a, :drives) + figure_in(b, :drives)
   prove figure_in(both, :running) == figure_in(a, :running) + figure_in(b, :running)
   prove every band: Band {
     figure_in(both, :days(band)) == figure_in(a, :days(band)) + figure_in(b, :days(band))
-  } by {
-    cases band
   }
 
   prove every band: Band {
@@ -27,15 +26,6 @@ proof fn no_field_carries(a: LaneSums, b: LaneSums, both: LaneSums) {
   prove every band: Band {
     figure_in(both, :days_ahead(band))
       == figure_in(a, :days_ahead(band)) + figure_in(b, :days_ahead(band))
-  } by {
-    cases band
-  }
-
-  prove every band: Band {
-    figure_in(both, :failures(band))
-      == figure_in(a, :failures(band)) + figure_in(b, :failures(band))
-  } by {
-    cases band
   }
 }
 

@@ -8,18 +8,7 @@ proof fn rows_up_to(pieces: Pieces, contents: [u8], count: Int) {
     and range_list(0, count).flat_map(number => pieces.rows(contents, number))
       == contents[pieces.start..end]
 
-  prove pieces.is_break(contents, pieces.start)
-  if count > 0 {
-    rows_up_to(pieces, contents, count - 1)
-    prove pieces.start <= pieces.edge(contents, count - 1) <= pieces.edge(contents, count)
-    prove pieces.next_break(contents, pieces.edge(contents, count - 1)) <= end
-    prove range_list(0, count) == range_list(0, count - 1) + [count - 1]
-  }
-}
-
-proof fn flips_join(text: [u8], from: Int, middle: Int, to: Int) {
-  require 0 <= from <= middle <= to <= text.size
-  claim flips(text, from, to) == (flips(text, from, middle) != flips(text, middle, to))
+  if count > 0 { rows_up_to(pieces, contents, count - 1) }
 }
 
 // What's read from a stretch's edge on has just the input's breaks.
@@ -40,11 +29,7 @@ proof fn breaks_from(
   claim every at in edge..edge + bytes.size {
     ends_row(bytes, starts_quoted, at - edge) == pieces.is_break(contents, at)
   } by {
-    prove pieces.start <= edge
-    prove bytes[..at - edge] == contents[edge..at]
     prove contents[pieces.start..at] == contents[pieces.start..edge] + contents[edge..at]
-    prove flips(contents, pieces.start, at)
-      == (flips(contents, pieces.start, edge) != flips(bytes, 0, at - edge))
   }
 }
 
@@ -76,16 +61,6 @@ proof fn rows_between(
 
   claim bytes[first..last] == pieces.rows(contents, number)
 
-  edge = pieces.edge(contents, number)
   breaks_from(pieces, contents, number, bytes[..own], pieces.guess(number))
   breaks_from(pieces, contents, number + 1, bytes[own..], pieces.guess(number + 1))
-  prove every at in edge..edge + first { not pieces.is_break(contents, at) }
-  prove every at in edge + own..edge + last { not pieces.is_break(contents, at) }
-  if first == own {
-    prove pieces.next_break(contents, edge) == pieces.next_break(contents, edge + own)
-  } else {
-    prove pieces.is_break(contents, edge + first) and pieces.is_break(contents, edge + last)
-    prove pieces.next_break(contents, edge) == edge + first
-    prove pieces.next_break(contents, edge + own) == edge + last
-  }
 }

@@ -28,11 +28,7 @@ proof fn low_bits_count(hashes: [u64], print: u64) {
   claim low_bits_in(hashes, Int(print >> 32)).count_of(u32.wrap(print))
     == hashes.count(hash => fingerprint(hash) == print)
 
-  if hashes.last() is some(last) {
-    low_bits_count(hashes[..hashes.size - 1], print)
-    prove (fingerprint(last) == print)
-      == (last >> 56 == print >> 32 and u32.wrap(last >> 24) == u32.wrap(print)) by bits
-  }
+  if hashes.last() is some(last) { low_bits_count(hashes[..hashes.size - 1], print) }
 }
 
 proof fn one_more_piece(before: Bucket, after: Bucket, all: [Fingerprints], n: Int, number: Int) {
@@ -40,12 +36,6 @@ proof fn one_more_piece(before: Bucket, after: Bucket, all: [Fingerprints], n: I
     before.is_from(all[..n], number),
     after.extends(before, all[n].bucket(number))
   claim after.is_from(all[..n + 1], number)
-
-  prove before.is_valid() and before.ends.size == n
-  prove after.is_valid()
-  prove every m in 0..n {
-    after.values[after.start(m)..after.ends[m]] == before.values[before.start(m)..before.ends[m]]
-  }
 }
 
 // In a sorted list, whatever is between two candidates for one value is for that value too.
@@ -54,9 +44,6 @@ proof fn like_neighbors(sorted: [u64], i: Int, j: Int) {
     0 <= j < sorted.size,
     every k in 1..sorted.size { sorted[k - 1] <= sorted[k] }
   claim if i != j and sorted[i] >> 32 == sorted[j] >> 32 { has_like_neighbor(sorted, i) }
-
-  prove every k in i + 1..j + 1 { sorted[i + 1] <= sorted[k] }
-  prove every k in j..i { sorted[j] <= sorted[k] }
 }
 
 proof fn repeat_is_in_bucket(bucket: Bucket, all: [Fingerprints], n: Int, print: u64) {
@@ -64,40 +51,12 @@ proof fn repeat_is_in_bucket(bucket: Bucket, all: [Fingerprints], n: Int, print:
   claim any at in bucket.start(n)..bucket.ends[n] {
     bucket.values[at] == u32.wrap(print) and is_repeated(bucket.values[..bucket.size], at)
   }
-
-  (value, number) = (u32.wrap(print), Int(print >> 32))
-  prove bucket.is_valid() and bucket.ends.size == all.size
-  own = all[n].bucket(number)
-  prove own == bucket.values[bucket.start(n)..bucket.ends[n]]
-  i = own.find(value) else 0
-  prove own.get(i) == value
-  at = bucket.start(n) + i
-  prove bucket.values[at] == value and at < bucket.ends[n]
-  if all[n].count_of(print) > 1 {
-    prove own[..i].count_of(value) == 0
-    prove own[i + 1..].count_of(value) > 0
-    j = i + 1 + (own[i + 1..].find(value) else 0)
-    prove own.get(j) == value
-    prove bucket.values[..bucket.size][bucket.start(n) + j] == value
-    prove is_repeated(bucket.values[..bucket.size], at)
-  } else {
-    prove every m in 0..all.size {
-      if m != n and all[m].count_of(print) > 0 { is_repeated(bucket.values[..bucket.size], at) }
-    } by {
-      prove all[m].bucket(number) == bucket.values[bucket.start(m)..bucket.ends[m]]
-      j = all[m].bucket(number).find(value) else 0
-      prove all[m].bucket(number).get(j) == value
-      prove bucket.values[..bucket.size][bucket.start(m) + j] == value and bucket.start(m) + j != at
-    }
-  }
 }
 
 // A short serial with nothing to take off has the hash of its key.
 proof fn bare_serial(key: Key, cell: [u8]) {
   require key.is_of(cell), cell.size > 0, cell[0] >= '#', cell[cell.size - 1] >= '#'
   claim is_hash_of(mix(key.head, key.tail), cell)
-
-  prove cells.content_of(cell) == cell
 
   keys.one_key(key, Key.of(cell), cell)
 }

@@ -126,21 +126,8 @@ proof fn names_pick_key(
       } else {
         0
       }
-  } by {
-    prove (shard.keys[at] == key)
-      == (batch_of(shard.keys[at]) == batch_of(key) and hall_of(shard.keys[at]) == hall_of(key))
   }
 
-  prove shard.keys[0] != key
-  sum_same(
-    range_list(1, shard.keys.size),
-    at => shard.batch_part(at, n, batch_names, places, halls, batch_name, hall_name, figure),
-    at => if n == shard_of(batch) and shard.keys[at] == key {
-      figure_in(shard.sums[at], figure)
-    } else {
-      0
-    },
-  )
   prove shard.figure(key, figure)
     == range_list(1, shard.keys.size)
       .sum(at => if shard.keys[at] == key { figure_in(shard.sums[at], figure) } else { 0 })
