@@ -8,7 +8,8 @@ SPEC.md is a brief, so these were decided here. The owner may want another answe
   batch could be blamed for its age alone. So a batch has to be poor with the benefit of that doubt
   too (README.md). The price is that a batch that only goes bad after six years is never blamed, and
   one that's under 91 days old needs more failures. In between, rule 5 takes it that the rate of
-  failure grows by at most half in a year. More bands would ease all three, but change `--totals`.
+  failure never falls steeply, and grows by at most half in a year. More bands would ease all of
+  this, but would change `--totals`.
 - **Is a drive that's found dead after its removal a failure?** No. It left service healthy, so
   it's a retirement. If failures are logged days after the swap, they'll be missed, so the report
   says how many such drives there were.

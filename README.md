@@ -62,27 +62,59 @@ line or a file that can't be read, and 3 if output was lost.
   neither grows nor shrinks. One shared stock needs fewer than the halls' stocks together.
 
 ## What's proved, and what's tested
-The program has a fast reader, and a plain one that takes over if a file may be damaged.
+The program has a fast reader, which reads every good file, and a plain one that takes over if a
+file may be damaged. The *figures* of a batch in a hall are its drives, its running drives, and each
+band's drive-days, failures and days in the next quarter. Each proof is for every input, and is
+about the calls that return.
 
-Proved, for every input:
-- No day falls in two age bands, and a drive's days in all the bands add up to its service.
-- In the plain reader, a drive's service is exactly the days described above. It counts as failed
-  exactly when it failed in service, so a healthy retirement never does.
-- In the plain reader, the vector sums for the drives filed under one batch and hall give exactly the
-  drive-days and failures in each band that a plain sum over those drives gives.
-- In the fast reader, given one drive's service, the vector that's added to the totals has exactly
-  its days in each band, and has a failure only if it failed, in the band of its last day.
-- Given the totals, a batch is unassessable, and so not blamed, exactly when it has no peers.
-- A batch is only blamed if it has a failure, and its fitted ratio is above 1.25.
+**Both readers.** No day falls in two age bands. A drive's days in the bands add up to its service,
+and are what counting them one at a time gives. A drive that failed counts once, in the band of its
+last day.
 
-Checked on every run: dates are real and in order, no serial repeats, and a batch has one set of
-totals for each hall, so it's never its own peer.
+**The plain reader** is proved from the rows after the header to the totals. If it accepts them,
+every row has its names and real dates in order, no serial repeats, and each batch and hall has
+exactly the figures of its own rows. A drive counts as failed exactly when it failed in service, so
+a healthy retirement never does. That it accepts a good file, the few lines that pass on the header
+and the totals, and the words of its refusals are only tested.
 
-Only tested: that the fast reader agrees with the plain one. That's how every good file is read, and
-it covers the CSV, the dates, each drive's service, filing it under its batch and hall, adding up
-the vectors, and finding repeated serials. The fit and its odds, the forecast and printing are only
-tested too, each beside a plain version. The plain totals are compared with a version that counts a
-day at a time.
+**The fast reader** is proved a stage at a time:
+- Each byte after the header is in exactly one piece, provided that the file doesn't change.
+- Given where its cells are, each date is read as the calendar has it, or else raises a doubt. A core
+  never gives two different names one number, and a serial has one hash however it's written.
+- Given its dates, each drive gets exactly the plain reader's service, so a healthy retirement is
+  never a failure here either. Dates that are out of order raise a doubt.
+- Given the ids of its names, a core hands each drive on once, to its own batch's shard, or counts
+  it as installed later. An inbox neither loses nor repeats one.
+- A shard adds each drive that it's given to the figures of its own batch and hall, and to no
+  others, for any number of drives. No lane overflows, and no field carries into the next. The
+  totals list those figures under the right names.
+- Among the hashes that it's given, the search for repeats misses none, in any piece.
+
+These parts of it are only tested, against the plain reader and against counting a day at a time:
+- Finding the rows and cells in a piece, and noticing that a piece was cut inside quotes.
+- Turning a name's spellings into its id, and looking again at the serials whose hashes match.
+- The code in src/reader.stet that joins the stages and the cores, and so that the two readers give
+  the same answer. That's tested with the cores in different orders, and on a disk that fails.
+- That it doesn't give up on a good file, and the count of drives that failed after removal.
+
+**Verdicts,** given the totals:
+- A batch is unassessable, and so not blamed, exactly when it has no peers.
+- Its observed failures and compared days are its own, in just the halls and bands where it has
+  peers. Each is set beside the days and failures of all the other batches in that hall and band.
+- It's blamed exactly when the fit gives a ratio above 1.25 and a small enough chance, both as it
+  served and with the benefit of the doubt. That takes a failure of a drive under six years old,
+  at an age and in a hall where it has peers.
+
+The fit and its chance are only tested, so it's only tested that this keeps a batch from being
+blamed for its age or its hall. Those tests have sound batches of many ages, in halls that differ up
+to fivefold. Some drives are dead on arrival, and the rates grow by up to half in a year, and by up
+to three times a year after the sixth.
+
+**Checked on every run:** no batch or hall is listed twice, and a batch has one set of totals for
+each hall, so it's never its own peer.
+
+**Also only tested,** each beside a plain version: the fast fit, the forecast and printing, which
+includes the report's sums by batch, hall and age. The first two rest on how floats round.
 
 test/million.sh runs a million drives against another plain version, in Python, and checks that only
 the bad batch is blamed and that a forecast comes within 5% of what followed. test/export.sh checks
