@@ -123,6 +123,16 @@ test "a new batch isn't blamed for the usual share of drives that are dead on ar
   expect first_verdict(each(1, 10, 30), 700) == :not_flagged
 }
 
+// The same drives, with those that are still running retired healthy.
+fn retired(lots: [Lot]) -> List<Lot> {
+  lots.map(one => Lot { ..one, retired: one.drives - one.failures })
+}
+
+test "a batch isn't blamed for being retired healthy soon after it arrived" {
+  pilot = retired(cohort(wearing, "a", "h", 1.0, each(1, 10, 30)))
+  expect verdicts_of(pilot + cohort(wearing, "b", "h", 1.0, 700)) == [:not_flagged, :not_flagged]
+}
+
 test "a batch that's truly worse is still blamed, whether it's old or new" {
   expect first_verdict(each(91, 700, 2555, 4400), each(100, 2555), ratio: 3.0) == :poor
   expect first_verdict(10, 700, ratio: 3.0) == :poor
