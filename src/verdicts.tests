@@ -155,14 +155,15 @@ table Age      | days: Int {
   nine_years   | 3300
 }
 
-type Cohorts = List<(Name, Name, Age)> where it.size <= 5
+type Cohorts = List<(Name, Name, Age, Bool)> where it.size <= 5
 
-test "batches that are alike aren't blamed, whatever their ages and halls" (
+test "batches that are alike aren't blamed, whatever their ages, halls and retirements" (
   curve: Curve,
   cohorts: Cohorts,
 ) {
-  lots = cohorts.flat_map(((batch, hall, age)) => {
-    cohort(curve, batch.name, hall.name, F64(1 + 2 * Int(hall)), age.days)
+  lots = cohorts.flat_map(((batch, hall, age, is_retired)) => {
+    served = cohort(curve, batch.name, hall.name, F64(1 + 2 * Int(hall)), age.days)
+    if is_retired { retired(served) } else { served }
   })
 
   expect not verdicts_of(lots).has(:poor)
