@@ -23,7 +23,7 @@ SPEC.md is a brief, so these were decided here. The owner may want another answe
 2. Each day of a drive's service falls in one age band, and never in two.
 3. A healthy retirement never counts as a failure.
 4. A batch with no comparable drives elsewhere is marked unassessable, and is never blamed.
-5. A batch isn't blamed for being old or new, or for being in a hot hall.
+5. A batch isn't blamed for being old or new, for being retired early, or for being in a hot hall.
 6. A damaged or repeated row stops the run. It's never skipped, or counted twice.
 
 ## Other rules

@@ -53,7 +53,7 @@ line or a file that can't be read, and 3 if output was lost.
   its peers' rates. It's a Poisson fit, in which a hall and age with few peers has little weight.
 - **POOR** means that the **ratio** of the two is above 1.25, by more than chance explains. That has
   to hold with the benefit of the doubt about age too: leaving out all service after six years, and
-  as if the running drives had finished their first 91 days with no more failures. If drives fail
+  as if every drive had served all of its first 91 days, with no more failures. If drives fail
   independently and no batch is truly above 1.25 in any band, at most 1 report in 20 blames any.
 - **not flagged** may only mean that there's too little evidence, or that age could explain a high
   ratio. **unassessable** means no peers.
@@ -107,8 +107,8 @@ These parts of it are only tested, against the plain reader and against counting
 
 The fit and its chance are only tested, so it's only tested that this keeps a batch from being
 blamed for its age or its hall. Those tests have sound batches of many ages, in halls that differ up
-to fivefold. Some drives are dead on arrival, and the rates grow by up to half in a year, and by up
-to three times a year after the sixth.
+to fivefold. Some drives are dead on arrival, some are retired at any age, and the rates grow by up
+to half in a year, and by up to three times a year after the sixth.
 
 **Checked on every run:** no batch or hall is listed twice, and a batch has one set of totals for
 each hall, so it's never its own peer.

@@ -5,17 +5,18 @@ part of verdicts
 // when it's given the benefit of that doubt.
 type View = as_served | benefit_of_doubt
 
-// Returns the cell's service in a band, as it's held against its batch.
-fn counted(cell: Cell, band: Int, view: View) -> Tally {
+// Returns the cell's service in a band, as it's held against its batch, or none if it isn't.
+fn counted(cell: Cell, band: Int, view: View) -> Tally? {
   require 0 <= band < bands.count
 
   served = cell.by_band[band]
   match (view, Band.all[band]) {
-    // A new batch has had its drives that were dead on arrival, but not yet the calm days after.
-    (:benefit_of_doubt, :new) => Tally { ..served, days: served.days + Size(cell.days_ahead[band]) }
+    // A batch that's new, or was soon retired, has had its drives that were dead on arrival, but
+    // not the calm days after.
+    (:benefit_of_doubt, :new) => Tally { ..served, days: Size(cell.drives * Band.new.end) }
 
     // This band has no end, so a batch may be years older than its peers in it.
-    (:benefit_of_doubt, :older) => Tally {}
+    (:benefit_of_doubt, :older) => none
     else => served
   }
 }
@@ -78,15 +79,15 @@ spec fn pairings_in(batches: [Batch], at: Int, cell: Cell, band: Int, view: View
     return []
   }
 
-  days_to_come = if view is :benefit_of_doubt and band == Int(Band.new) {
-    cell.days_ahead[band]
+  own_days = if view is :benefit_of_doubt and band == Int(Band.new) {
+    91 * cell.drives
   } else {
-    0
+    cell.by_band[band].days
   }
 
   [
     Pairing {
-      own_days: cell.by_band[band].days + days_to_come,
+      own_days,
       own_failures: cell.by_band[band].failures,
       peer_days: of_peers(batches, at, cell.hall, band, :days),
       peer_failures: of_peers(batches, at, cell.hall, band, :failures),
@@ -170,7 +171,7 @@ fn matchups_of(batches: [Batch], at: Size, pooled: [ByBand], view: View) -> List
 
       proof rest_is_peers(batches, at, done, band, :days)
       proof rest_is_peers(batches, at, done, band, :failures)
-      (all, own) = (in_hall[band], counted(cell, band, view))
+      all = in_hall[band]
       peers = Tally { days: all.days - served.days, failures: all.failures - served.failures }
       prove peers.days == of_peers(batches, at, cell.hall, band, :days)
           and peers.failures == of_peers(batches, at, cell.hall, band, :failures) by {
@@ -179,7 +180,7 @@ fn matchups_of(batches: [Batch], at: Size, pooled: [ByBand], view: View) -> List
 
       prove cell_pairings(batches, at, cell, view, band + 1)
         == cell_pairings(batches, at, cell, view, band) + pairings_in(batches, at, cell, band, view)
-      if served.days > 0 and own.days > 0 and peers.days > 0 {
+      if served.days > 0 and peers.days > 0 and counted(cell, band, view) is some(own) {
         matchups.push(Matchup { own, peers })
       }
     }

@@ -138,6 +138,11 @@ test "a batch that's truly worse is still blamed, whether it's old or new" {
   expect first_verdict(10, 700, ratio: 3.0) == :poor
 }
 
+test "a batch that's truly worse is still blamed after it's been retired" {
+  recalled = retired(cohort(wearing, "a", "h", 3.0, each(1, 10, 700)))
+  expect verdicts_of(recalled + cohort(wearing, "b", "h", 1.0, 700)) == [:poor, :not_flagged]
+}
+
 type Name = a | b | c
 
 // Most of these are close to the edge of a band, where the ages within it differ most.
