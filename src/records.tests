@@ -61,3 +61,18 @@ test "a file that isn't the right CSV is refused" {
   expect refusal(concat([header, "s,A", [u8(0xff)], ",H,1970-01-01,,"]))
     == "line 2: the text isn't UTF-8"
 }
+
+test "a header with two columns called failed is refused, however they're spaced" {
+  text = "serial,batch,hall,installed,removed,failed,{each("failed", " failed")}\n"
+    + "s1,A,H,1970-01-01,,,1970-01-10\n"
+  expect refusal(text) == "line 1: the header has more than one column called failed"
+}
+
+test "columns that aren't used may share a name" {
+  text = "id,serial,batch,hall,installed,removed,failed,id\n7,s1,A,H,1970-01-01,,,8\n"
+  expect refusal(text) == "accepted"
+}
+
+test "a header that follows blank lines is refused with its own line" {
+  expect refusal("\n\r\nserial,batch\n") == "line 3: the header has no column called hall"
+}
