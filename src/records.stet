@@ -46,6 +46,11 @@ fn position(header: [Text], name: Str) -> Size {
 }
 
 pub fn Columns.of(header: [Text]) -> Columns {
+  // There's never a choice of which column to read, and the others can't get a header refused.
+  claim succeeds == every name in ["serial", "batch", "hall", "installed", "removed", "failed"] {
+    header.count(cell => cell.trim() == name) == 1
+  }
+
   claim if succeeds {
     [result.serial, result.batch, result.hall, result.installed, result.removed, result.failed].map(
       at => header.get(at)?.trim()

@@ -1,3 +1,4 @@
+import sim
 import ./group { Tally }
 import ./reader
 
@@ -75,4 +76,25 @@ test "columns that aren't used may share a name" {
 
 test "a header that follows blank lines is refused with its own line" {
   expect refusal("\n\r\nserial,batch\n") == "line 3: the header has no column called hall"
+}
+
+type Heading = serial | batch | hall | installed | removed | failed | note
+type Extras = List<Heading> where it.size <= 3
+type BlankLines = Int where 0 <= it <= 3
+
+test "a header is refused, at its line, exactly if it repeats a column that's used" (
+  extras: Extras,
+  blank_lines: BlankLines,
+) {
+  var names = header.trim().split(',').map(name => copy name)
+  for extra in extras {
+    names.insert(Sim.below(names.size + 1), sim.one_of(["", " "]) + extra.name)
+  }
+
+  text = "\n".repeat(blank_lines) + names.join(",")
+  if extras.all(extra => extra is :note) {
+    expect refusal(text) == "accepted"
+  } else {
+    expect refusal(text).starts_with("line {blank_lines + 1}: ")
+  }
 }
