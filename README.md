@@ -29,8 +29,8 @@ million drives, it takes 1.1 s and 740 MB. Input from a pipe is held in memory. 
 record is read again on one core to find it, which takes about 0.7 s and 150 MB for a million drives.
 
 ## Input
-The file is CSV with one row for each drive, or `-` for standard input. Columns can be in any order,
-and others are ignored.
+The file is CSV with one row for each drive, or `-` for standard input. It has each of these columns once,
+in any order, and others are ignored.
 
     serial,batch,hall,installed,removed,failed
     SN1,B001,east,2024-03-01,,

@@ -18,7 +18,6 @@ const overrun = 512
 // the piece before it has a quote that isn't closed, so a wrong guess can't give a wrong answer.
 pub type Pieces {
   pub readonly columns: Columns,
-  pub readonly width: Size,
   pub readonly count: Size,
   start: Size,
   stretch: Size,
@@ -173,9 +172,9 @@ pub fn Pieces.of(input: Input, stretch: Size) -> Pieces {
 
   var buffer = List<u8>()
   start = read_until(input, 0, overrun, edit buffer, find_header_end)
-  header = csv.named_reader(buffer[..start + 1].utf8() else fail InDoubt {}, ',').names
+  var header = csv.reader(buffer[..start + 1].utf8() else fail InDoubt {}, ',')
   count = (input.size() - start).ceil_div(stretch)
-  Pieces { columns: Columns.of(header), width: header.size, count, start, stretch }
+  Pieces { columns: records.read_header(edit header), count, start, stretch }
 }
 
 // Takes away the guess about where rows end, at the cost of reading the whole input.

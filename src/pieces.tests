@@ -31,7 +31,7 @@ test "once quotes are counted, a line break in a cell doesn't end a piece" {
 test "the header may follow a byte-order mark and blank lines, and be long" {
   long = "x\n".repeat(1000)
   pieces = Pieces.of(:bytes(copy "\u{feff}\r\n\n{header},\"{long}\"".bytes), 9)
-  expect pieces.columns.serial == 0 and pieces.width == 7 and pieces.count == 0
+  expect pieces.columns.serial == 0 and pieces.columns.width == 7 and pieces.count == 0
 }
 
 test "a stray CR or an open quote at the end raises a doubt" {

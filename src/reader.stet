@@ -91,7 +91,7 @@ fn read_share(input: Input, pieces: Pieces, as_of: DayNumber, first_shard: Size)
     number = Queue.take_number()
     if number >= pieces.count { break }
     (start, end) = pieces.read(input, number, edit buffer)
-    scanner.each_block(buffer[start..end], pieces.width, block => worker.read_block(block))
+    scanner.each_block(buffer[start..end], pieces.columns.width, block => worker.read_block(block))
     worker.finish_piece(number)
   }
 
@@ -104,7 +104,7 @@ fn serials_among(input: Input, pieces: Pieces, number: Size, wanted: Set<u64>) -
   var buffer = List<u8>(), scanner = Scanner.new(), found = List<List<u8>>()
   var hashes = [u64(0); block_rows]
   (start, end) = pieces.read(input, number, edit buffer)
-  scanner.each_block(buffer[start..end], pieces.width, block => {
+  scanner.each_block(buffer[start..end], pieces.columns.width, block => {
     column = block.column(pieces.columns.serial)
     serials.hash_column(column, edit hashes)
     for row, hash in hashes[..block.size] {

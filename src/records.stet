@@ -10,6 +10,7 @@ pub type Problem =
   | not_utf8
   | bad_csv(csv.ErrorKind)
   | missing_column(Text)
+  | repeated_column(Text)
   | empty_cell(column: Text)
   | bad_date(column: Text)
   | ends_before_installed
@@ -22,6 +23,7 @@ pub fn BadRecord.message(self) -> Text {
     :not_utf8 => "the text isn't UTF-8"
     :bad_csv(kind) => "{kind.message()}"
     :missing_column(name) => "the header has no column called {name}"
+    :repeated_column(name) => "the header has more than one column called {name}"
     :empty_cell(column) => "{column} is empty"
     :bad_date(column) => "{column} isn't a date of the form YYYY-MM-DD"
     :ends_before_installed => "the drive failed or was removed before it was installed"
@@ -31,8 +33,9 @@ pub fn BadRecord.message(self) -> Text {
   "line {@line}: {reason}"
 }
 
-// Where each column is in a row.
+// How many cells a row has, and where each column is among them.
 pub data Columns {
+  width: Size,
   serial: Size,
   batch: Size,
   hall: Size,
@@ -42,10 +45,14 @@ pub data Columns {
 }
 
 fn position(header: [Text], name: Str) -> Size {
+  claim succeeds == (header.count(cell => cell.trim() == name) == 1)
+  claim if succeeds { header.get(result)?.trim() == name }
+
+  if header.count(cell => cell.trim() == name) > 1 { fail Problem.repeated_column(name) }
   header.find_where(cell => cell.trim() == name) else fail Problem.missing_column(name)
 }
 
-pub fn Columns.of(header: [Text]) -> Columns {
+fn Columns.of(header: [Text]) -> Columns {
   // There's never a choice of which column to read, and the others can't get a header refused.
   claim succeeds == every name in ["serial", "batch", "hall", "installed", "removed", "failed"] {
     header.count(cell => cell.trim() == name) == 1
@@ -58,6 +65,7 @@ pub fn Columns.of(header: [Text]) -> Columns {
   }
 
   Columns {
+    width: header.size,
     serial: position(header, "serial"),
     batch: position(header, "batch"),
     hall: position(header, "hall"),
@@ -67,16 +75,28 @@ pub fn Columns.of(header: [Text]) -> Columns {
   }
 }
 
+// Reads the first row. `csv.named_reader` would refuse a name that's repeated in unused columns.
+pub fn read_header(edit rows: csv.Reader) -> Columns {
+  if not rows.next() {
+    fail BadRecord { line: 1, problem: :missing_column("serial") }
+  }
+
+  Columns.of(rows.row) catch problem { fail BadRecord { line: rows.line, problem } }
+}
+
 spec fn text_at(row: [List<u8>], column: Int) -> [u8] {
   if 0 <= column < row.size { row[column].trim() } else { [] }
 }
 
 spec fn day_of(text: [u8]) -> Int? { time.epoch_day(try time.parsed_date(text)) }
 
-// Whether a row names its drive, and has real dates that are in order.
+// Whether a row has all its cells, names its drive, and has real dates that are in order.
 spec fn is_whole(row: [List<u8>], columns: Columns) -> Bool {
   installed = day_of(text_at(row, columns.installed)) else return false
-  (every column in [columns.serial, columns.batch, columns.hall] { text_at(row, column).size > 0 })
+  row.size == columns.width
+    and (every column in [columns.serial, columns.batch, columns.hall] {
+      text_at(row, column).size > 0
+    })
     and every column in [columns.removed, columns.failed] {
       text_at(row, column).size == 0
         or (day_of(text_at(row, column)) is some(day) and day >= installed)
@@ -139,6 +159,7 @@ fn add_row(edit drives: Fleet, columns: Columns, row: [Text]) -> Str {
     }
   }
 
+  if row.size != columns.width { fail Problem.bad_csv(:wrong_cell_count) }
   serial = name_in(row[columns.serial], "serial")
   batch = name_in(row[columns.batch], "batch")
   hall = name_in(row[columns.hall], "hall")
@@ -217,8 +238,11 @@ fn add_rows(take rows: csv.Reader, columns: Columns, as_of: DayNumber) -> Fleet 
 }
 
 fn read_rows(text: Str, as_of: DayNumber) -> Fleet {
-  rows = csv.named_reader(text, ',')
-  columns = Columns.of(rows.names) catch problem { fail BadRecord { line: 1, problem } }
+  var rows = csv.reader(text, ',')
+  columns = read_header(edit rows)
+
+  // A row that's too long is refused before its cells can fill memory.
+  rows.max_cells = columns.width
   add_rows(rows, columns, as_of)
 }
 
@@ -233,6 +257,7 @@ fn as_text(input: [u8]) -> Str {
 // Fails at the first bad row, since a skipped row could hide a failure.
 pub fn read_in_order(input: [u8], as_of: DayNumber) -> Fleet {
   read_rows(as_text(input), as_of) catch csv.ParseError(e) {
-    fail BadRecord { line: e.line, problem: :bad_csv(e.kind) }
+    kind: csv.ErrorKind = if e.kind is :too_many_cells { :wrong_cell_count } else { e.kind }
+    fail BadRecord { line: e.line, problem: :bad_csv(kind) }
   }
 }
