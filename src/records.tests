@@ -98,3 +98,9 @@ test "a header is refused, at its line, exactly if it repeats a column that's us
     expect refusal(text).starts_with("line {blank_lines + 1}: ")
   }
 }
+
+test "rows that a crash has turned to zero bytes aren't skipped" {
+  lost = "2,A,H,1970-01-01,,1970-01-10\ns3,A,H,1970-01-01,,1970-01-11\ns"
+  text = header + "s1,A,H,1970-01-01,,\ns{"\u{0}".repeat(lost.size)}4,A,H,1970-01-01,,\n"
+  expect refusal(text) == "line 3: there's a zero byte, so the file is damaged or isn't UTF-8"
+}
