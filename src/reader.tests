@@ -118,6 +118,15 @@ test "both readers agree on an export with a byte changed" (rows: u8) {
     == outcome(() => read_in_order(input, 2800).census())
 }
 
+test "an export with any stretch wiped is refused, and never read without those rows" (rows: u8) {
+  var input = any_export(rows).into_bytes()
+  start = Sim.below(input.size)
+  end = min(start + 1 + Sim.below(sim.one_of([1, 500])), input.size)
+  input[start..end].fill(sim.one_of<u8>([0, 0xff]))
+  stretch = sim.one_of([200, 3000, piece_bytes])
+  expect read_census(input_of(input), 2800, stretch) fails BadRecord { .. }
+}
+
 fn row_of(serial: Int, drive: Drive) -> Text {
   dates = [some(0), drive.removed_at, drive.failed_at].map(age => {
     if age is some(days) { "{Date.from_day_number(drive.installed + days)}" } else { "" }
