@@ -30,6 +30,8 @@ SPEC.md is a brief, so these were decided here. The owner may want another answe
 - A failure on the day of removal counts as a failure.
 - `--as-of` has no default, since today's date would add healthy days to a stale export.
 - Spaces around a cell are dropped. Apart from that, names must match exactly, including their case.
+- The file has to be UTF-8 with no zero byte, even in a column that isn't used, since a crash can
+  leave zeros in place of rows.
 - A row is checked even if its drive was installed after `--as-of`. A batch that has only such
   drives isn't listed.
 - Poor batches are listed first and unassessable ones last, each by falling ratio and then by name.

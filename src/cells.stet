@@ -112,7 +112,7 @@ simd fn mark(text: [u8], edit separators: [u8], edit breaks: List<Offset>) -> Si
       misplaced = (quotes & inside & ~after_edge)
         | (quotes & ~inside & ~before_edge)
         | (returns & ~inside & ~places_of('\n', bytes[1..]))
-      if misplaced != 0 { fail InDoubt {} }
+      if (misplaced | places_of(0, bytes)) != 0 { fail InDoubt {} }
 
       if masks.bitmask_x64(k => bytes[k] >= 128) != 0 { is_ascii = false }
       commas &= ~inside

@@ -21,7 +21,7 @@ fn names_of(written: [Text], limit: u32 = 1 << 20) -> List<Text> {
 test "names that differ only in length or in their last byte stay apart" {
   var written = List<Text>()
   for size in 0..20 {
-    for last in ["a", "b", "\u{0}", "é"] { written.push("a".repeat(size) + last) }
+    for last in ["a", "b", "\u{1}", "é"] { written.push("a".repeat(size) + last) }
   }
 
   expect names_of(written + written.reversed()) == written + written.reversed()

@@ -172,7 +172,7 @@ pub fn Pieces.of(input: Input, stretch: Size) -> Pieces {
 
   var buffer = List<u8>()
   start = read_until(input, 0, overrun, edit buffer, find_header_end)
-  var header = csv.reader(buffer[..start + 1].utf8() else fail InDoubt {}, ',')
+  var header = csv.reader(records.as_text(buffer[..start + 1]), ',')
   count = (input.size() - start).ceil_div(stretch)
   Pieces { columns: records.read_header(edit header), count, start, stretch }
 }

@@ -8,6 +8,7 @@ import ./service { Dates }
 
 pub type Problem =
   | not_utf8
+  | zero_byte
   | bad_csv(csv.ErrorKind)
   | missing_column(Text)
   | repeated_column(Text)
@@ -21,6 +22,7 @@ pub data BadRecord { line: Int, problem: Problem }
 pub fn BadRecord.message(self) -> Text {
   reason = match @problem {
     :not_utf8 => "the text isn't UTF-8"
+    :zero_byte => "there's a zero byte, so the file is damaged or isn't UTF-8"
     :bad_csv(kind) => "{kind.message()}"
     :missing_column(name) => "the header has no column called {name}"
     :repeated_column(name) => "the header has more than one column called {name}"
@@ -246,7 +248,12 @@ fn read_rows(text: Str, as_of: DayNumber) -> Fleet {
   add_rows(rows, columns, as_of)
 }
 
-fn as_text(input: [u8]) -> Str {
+pub fn as_text(input: [u8]) -> Str {
+  // A crash can leave zeros in place of rows, and what's on either side may look like one row.
+  if input.find(0) is some(at) {
+    fail BadRecord { line: input[..at].count(byte => byte == '\n') + 1, problem: :zero_byte }
+  }
+
   input.utf8() else {
     valid_lines = input.split('\n').list().find_where(line => line.utf8() is none)
       else panic("a line break can't be inside a character")
