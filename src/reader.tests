@@ -1,6 +1,7 @@
 import io
 import sim
 import system { FakeDisk }
+import tasks
 import time { Date }
 import ./columns { each_column }
 import ./day_by_day { Drive, Offset, flattened, plain_totals }
@@ -227,5 +228,22 @@ test "a file that's cut short once it's open isn't made up from what's in the bu
     }
 
     expect found == outcome(() => read_in_order(awkward[..size], 30).census())
+  }
+}
+
+// Writes over the file where it is, as `export > fleet.csv` does.
+fn rewrite(contents: [u8]) {
+  _ = tasks.sleep(1s)
+  file = io.open_to_write("fleet.csv")
+  file.resize(0)
+  file.write_at(0, contents)
+}
+
+test "a file that's rewritten once it's open isn't read up to its old size" {
+  old_rows = header + "s1,A,H,1970-01-01,,"
+  with Fs, Disk, FileInfo, FileControl = disk_with(old_rows) {
+    input = Input.open("fleet.csv")
+    rewrite(header + "s2,B,H,1970-01-01,,1970-01-10\n")
+    expect read_census(input, 30) fails io.Error { reason: :changed, .. }
   }
 }
