@@ -1,4 +1,6 @@
-import server/scenarios { CommandResult, run_command }
+import sim
+import tasks
+import server/scenarios { CommandResult, run_command, write_file }
 
 const small_fleet = """
   serial,batch,hall,installed,removed,failed
@@ -103,5 +105,31 @@ test "a name can't send control characters to the terminal" with scenarios {
   with_tool(() => {
     stdout = run_command("- --as-of 2026-12-31", input: input).stdout
     expect stdout.contains("a\u{fffd}[2J\u{fffd}b") and stdout.contains("h\u{fffd}")
+  })
+}
+
+test "a file that's rewritten at any point gives one version's totals, or none" with scenarios {
+  command = "fleet.csv --as-of 2026-12-31 --totals"
+  next = each<Text>(
+    small_fleet.replace("removed,failed", "failed,removed").replace("east", "EAST"),
+    small_fleet.replace("west", "north-west") + "2027-01-02",
+    header + "s1,A,H,2026-01-01,,\n",
+  )
+
+  with_tool(() => {
+    before = run_command(command)
+    _ = tasks.sleep(1s)
+    operation = each(1..=12)
+    (during, rewrite) = sim.pause_at_file_operation(
+      operation,
+      1m,
+      () => run_command(command),
+      _ => write_file("fleet.csv", next),
+    )
+
+    if operation == 12 { expect rewrite is none }  // So no operation was left out.
+    expect during == before
+      or during == run_command(command)
+      or (during.exit_code == 2 and during.stdout == "")
   })
 }
