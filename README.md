@@ -42,7 +42,7 @@ through the day it fails or is removed. `--as-of` is the last day that the recor
 whatever happened later is ignored.
 
 The exit code is 0 for a report, even one with a poor batch, 1 for a bad record, 2 for a bad command
-line or a file that can't be read, and 3 if output was lost.
+line or a file that can't be read or that changes while it's read, and 3 if output was lost.
 
 ## Reading the report
 - **per year** is failures per drive-year, with no adjustment.
@@ -78,7 +78,8 @@ a healthy retirement never does. That it accepts a good file, the few lines that
 and the totals, and the words of its refusals are only tested.
 
 **The fast reader** is proved a stage at a time:
-- Each byte after the header is in exactly one piece, provided that the file doesn't change.
+- Each byte after the header is in exactly one piece, provided that the file doesn't change. A
+  change is noticed by the file's size and time, which is only tested.
 - Given where its cells are, each date is read as the calendar has it, or else raises a doubt. A core
   never gives two different names one number, and a serial has one hash however it's written.
 - Given its dates, each drive gets exactly the plain reader's service, so a healthy retirement is

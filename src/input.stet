@@ -5,7 +5,7 @@ import io
 pub data InDoubt {}
 
 // A pipe can't be read twice, so what came through it is kept in memory.
-pub type Input = file(io.File, size: Size) | bytes(List<u8>)
+pub type Input = file(io.File, opened: io.Stat) | bytes(List<u8>)
 
 fn regular_file(path: Path?) -> io.File? {
   named = path else return io.open_stdin()
@@ -15,13 +15,23 @@ fn regular_file(path: Path?) -> io.File? {
 // Opens standard input if there's no path.
 pub fn Input.open(path: Path?) -> Input {
   file = regular_file(path) else return :bytes(io.reader_or_stdin(path).read_all())
-  size = file.size()
-  :file(file, size)
+  opened = file.stat()
+  :file(file, opened)
+}
+
+fn check_stat(file: io.File, opened: io.Stat) {
+  if file.stat() != opened { fail file.error(:changed) }
+}
+
+// Fails if the file has been written to since it was opened. What was read of it could then be part
+// of an export, or a mix of two.
+pub fn Input.check_unchanged(self) {
+  if self is :file(file, opened) { check_stat(file, opened) }
 }
 
 pub fn Input.size(self) -> Size {
   match self {
-    :file(_, size) => size
+    :file(_, opened) => Size(opened.size)
     :bytes(bytes) => bytes.size
   }
 }
@@ -29,7 +39,7 @@ pub fn Input.size(self) -> Size {
 // Whether these are its bytes, as far as every read so far has shown.
 pub spec fn Input.holds(self, contents: [u8]) -> Bool {
   match self {
-    :file(file, size) => size == contents.size and io.holds(file.name, contents)
+    :file(file, opened) => opened.size == contents.size and io.holds(file.name, contents)
     :bytes(bytes) => bytes == contents
   }
 }
@@ -49,7 +59,11 @@ pub fn Input.read(self, at: Size, edit into: [u8]) {
 
 pub fn Input.read_all(take self) -> List<u8> {
   match take self {
-    :file(file, _) => file.into_reader().read_all()
+    :file(file, opened) => {
+      bytes = file.read_all()
+      check_stat(file, opened)
+      bytes
+    }
     :bytes(bytes) => bytes
   }
 }

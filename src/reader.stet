@@ -173,6 +173,7 @@ fn read_fast(input: Input, as_of: DayNumber, stretch: Stretch) -> Census {
   Reading { whole, sums, batches, halls } = take reading
   Share { installed_later, failed_after_removal, fingerprints } = take whole
   if has_repeated_serial(input, pieces, fingerprints) { fail InDoubt {} }
+  input.check_unchanged()
   Census {
     as_of,
     installed_later,

@@ -223,11 +223,7 @@ test "a file that's cut short once it's open isn't made up from what's in the bu
     size = each(header.size, 100, awkward.size - 1)
     io.open_to_write("fleet.csv").resize(size)
     expect read_fast(input, 30, 40) fails InDoubt {}
-    found: (Census?, BadRecord?) = (read_census(input, 30, 40), none) catch BadRecord(e) {
-      (none, e)
-    }
-
-    expect found == outcome(() => read_in_order(awkward[..size], 30).census())
+    expect read_census(input, 30, 40) fails io.Error { reason: :changed, .. }
   }
 }
 
