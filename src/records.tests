@@ -104,3 +104,10 @@ test "rows that a crash has turned to zero bytes aren't skipped" {
   text = header + "s1,A,H,1970-01-01,,\ns{"\u{0}".repeat(lost.size)}4,A,H,1970-01-01,,\n"
   expect refusal(text) == "line 3: there's a zero byte, so the file is damaged or isn't UTF-8"
 }
+
+test "a no-break space doesn't make a second batch, or hide a repeated serial" {
+  first = header + "s1,A,H,1970-01-01,,\n"
+  expect totals_of(first + "s2,A\u{a0},H,1970-01-01,,\n").batches.size == 1
+  expect refusal(first + "s1\u{a0},A,H,1970-01-01,,\n") == "line 3: the same serial is on line 2"
+  expect refusal(first + "s2,\u{a0},H,1970-01-01,,\n") == "line 3: batch is empty"
+}
