@@ -70,10 +70,24 @@ test "different serials with one fingerprint are told apart, and don't hide a re
   ) fails InDoubt {}
 }
 
+// Unicode has no spaces after U+3000.
+const all_spaces: List<Char> = List
+  .filled_by(0x3001, code => Char.of(u32(code)) else 'x')
+  .filter(char => char.is_space() and char is not '\n' | '\r')
+
 fn any_spelling(text: Str) -> Text {
   quoted = "\"{text.replace("\"", "\"\"")}\""
   if text.bytes.any(byte => byte is '"' | ',' | '\n') { return quoted }
-  sim.one_of<Text>([text, text, text, quoted, " {text}", "{text}\t", "\" {text} \""])
+  space = sim.one_of([' ', '\t', sim.one_of(all_spaces)])
+  sim.one_of<Text>([
+    text,
+    text,
+    text,
+    quoted,
+    "{space}{text}",
+    "{text}{space}",
+    "\"{space}{text}{space}\"",
+  ])
 }
 
 fn any_date_from(day: Int) -> Text {
@@ -95,7 +109,7 @@ fn any_export(rows: Int) -> Text {
   var unused: List<Text> = ["serial", "batch", "hall", "installed", "removed", "failed", "note"]
   columns = List.filled_by(unused.size, _ => unused.swap_remove(Sim.below(unused.size)))
   ending = sim.one_of(["\n", "\r\n"])
-  var text = columns.join(",")
+  var text = columns.map(any_spelling).join(",")
   for row in 0..rows {
     installed = Sim.below(3000)
     text += ending.repeat(1 + Int(Sim.below(50) == 0))
@@ -144,6 +158,16 @@ test "the fast reader's totals are those of counting a day at a time" (
   census = read_fast(input_of(text), as_of, sim.one_of([40, piece_bytes]))
   expect flattened(census.totals) == plain_totals(drives, as_of)
   expect census.installed_later == drives.count(drive => drive.installed > as_of)
+}
+
+test "how its cells are spaced or quoted doesn't change what either reader makes of a file" (
+  drives: List<Drive>,
+  as_of: Offset,
+) {
+  bare = header + List.filled_by(drives.size, n => row_of(n, drives[n])).join("")
+  spaced = bare.trim().lines().map(line => line.split(',').map(any_spelling).join(",")).join("\n")
+  expect read_in_order(spaced, as_of).census() == read_in_order(bare, as_of).census()
+  expect read_fast(input_of(spaced), as_of, 200) == read_in_order(bare, as_of).census()
 }
 
 fn rows_with(serials: [Text]) -> Text {
