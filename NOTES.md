@@ -29,7 +29,8 @@ SPEC.md is a brief, so these were decided here. The owner may want another answe
 ## Other rules
 - A failure on the day of removal counts as a failure.
 - `--as-of` has no default, since today's date would add healthy days to a stale export.
-- Spaces around a cell are dropped. Apart from that, names must match exactly, including their case.
+- Spaces around a cell are dropped, including no-break ones and the rest of Unicode's. Apart from
+  that, names must match exactly, including their case.
 - The file has to be UTF-8 with no zero byte, even in a column that isn't used, since a crash can
   leave zeros in place of rows.
 - A row is checked even if its drive was installed after `--as-of`. A batch that has only such

@@ -1,6 +1,7 @@
 // Finds the cells in a piece of CSV with vectors, and checks its syntax. One pass marks the
 // separators, and a second follows those marks along many rows at once, a row in each lane.
 import masks
+import unicode
 import cpu/simd
 import cpu/simd512
 import ./input { InDoubt }
@@ -42,8 +43,22 @@ pub spec fn Column.has(self, row: Int) -> Bool {
 // A row's cell as it was written.
 pub fn Column.cell(self, row: Int) -> [u8] { @text[Int(@before[row]) + 1..Int(@after[row])] }
 
+// Whether it begins and ends with ASCII that can't be a quote or a space.
+pub fn is_bare(cell: [u8]) -> Bool {
+  cell.size > 0 and '#' <= cell[0] < 0x80 and '#' <= cell[cell.size - 1] < 0x80
+}
+
+fn trimmed(bytes: [u8]) -> [u8] {
+  if is_bare(bytes) { return bytes }
+  unicode.trim(bytes.utf8() else panic("the scanner only passes on UTF-8")).bytes
+}
+
+spec fn trim_of(bytes: [u8]) -> [u8] {
+  if bytes.utf8() is some(text) { unicode.trim(text).bytes } else { bytes }
+}
+
 pub spec fn content_of(cell: [u8]) -> [u8] {
-  if cell.size >= 2 and cell[0] == '"' { cell[1..cell.size - 1].trim() } else { cell.trim() }
+  trim_of(if cell.size >= 2 and cell[0] == '"' { cell[1..cell.size - 1] } else { cell })
 }
 
 // A cell without the quotes or spaces around it. Any quotes inside it are still doubled, which is
@@ -51,7 +66,7 @@ pub spec fn content_of(cell: [u8]) -> [u8] {
 pub fn content(cell: [u8]) -> [u8] {
   claim result == content_of(cell)
 
-  if cell.first() == '"' { cell[1..cell.size - 1].trim() } else { cell.trim() }
+  trimmed(if cell.first() == '"' { cell[1..cell.size - 1] } else { cell })
 }
 
 pub data Block { text: [u8], edges: [Offsets], size: Size } where size <= block_rows

@@ -21,7 +21,7 @@ fn plain_rows(rows: [u8], width: Size) -> List<List<Text>>? {
   if rows.has(0) { return none }
   found = csv.rows("\n{try rows.utf8()}\n", ',') catch _ { return none }
   if found.any(row => row.size != width) { return none }
-  found.map(row => row.map(cell => copy cell.trim()))
+  found.map(row => row.map(cell => copy unicode.trim(cell)))
 }
 
 fn any_cell() -> Text {

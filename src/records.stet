@@ -2,6 +2,7 @@
 // words each refusal.
 import csv
 import time { Date, DayNumber }
+import unicode
 import ./figures { Figure }
 import ./fleet { Fleet }
 import ./service { Dates }
@@ -47,22 +48,24 @@ pub data Columns {
 }
 
 fn position(header: [Text], name: Str) -> Size {
-  claim succeeds == (header.count(cell => cell.trim() == name) == 1)
-  claim if succeeds { header.get(result)?.trim() == name }
+  claim succeeds == (header.count(cell => unicode.trim(cell) == name) == 1)
+  claim if succeeds {
+    result < header.size and unicode.trim(header[result]) == name
+  }
 
-  if header.count(cell => cell.trim() == name) > 1 { fail Problem.repeated_column(name) }
-  header.find_where(cell => cell.trim() == name) else fail Problem.missing_column(name)
+  if header.count(cell => unicode.trim(cell) == name) > 1 { fail Problem.repeated_column(name) }
+  header.find_where(cell => unicode.trim(cell) == name) else fail Problem.missing_column(name)
 }
 
 fn Columns.of(header: [Text]) -> Columns {
   // There's never a choice of which column to read, and the others can't get a header refused.
   claim succeeds == every name in ["serial", "batch", "hall", "installed", "removed", "failed"] {
-    header.count(cell => cell.trim() == name) == 1
+    header.count(cell => unicode.trim(cell) == name) == 1
   }
 
   claim if succeeds {
     [result.serial, result.batch, result.hall, result.installed, result.removed, result.failed].map(
-      at => header.get(at)?.trim()
+      at => unicode.trim(header.get(at) else "")
     ) == ["serial", "batch", "hall", "installed", "removed", "failed"]
   }
 
@@ -87,7 +90,11 @@ pub fn read_header(edit rows: csv.Reader) -> Columns {
 }
 
 spec fn text_at(row: [List<u8>], column: Int) -> [u8] {
-  if 0 <= column < row.size { row[column].trim() } else { [] }
+  if 0 <= column < row.size and row[column].utf8() is some(text) and text.size <= Size.max_items() {
+    unicode.trim(text).bytes
+  } else {
+    []
+  }
 }
 
 spec fn day_of(text: [u8]) -> Int? { time.epoch_day(try time.parsed_date(text)) }
@@ -132,16 +139,16 @@ spec fn row_part(
 
 // A stray space mustn't make a second batch, which would then be compared with the first.
 fn name_in(cell: Str, column: Str) -> Str {
-  name = cell.trim()
+  name = unicode.trim(cell)
   if name.is_empty() { fail Problem.empty_cell(column) }
   name
 }
 
 fn day_in(cell: Str, column: Str) -> DayNumber? {
-  claim succeeds == (cell.trim().size == 0 or day_of(cell.trim()) is not none)
-  claim if succeeds { result == day_of(cell.trim()) }
+  claim succeeds == (unicode.trim(cell).size == 0 or day_of(unicode.trim(cell)) is not none)
+  claim if succeeds { result == day_of(unicode.trim(cell)) }
 
-  text = cell.trim()
+  text = unicode.trim(cell)
   if text.is_empty() { return none }
   date = Date.parse(text) else fail Problem.bad_date(column)
   date.day_number()

@@ -44,16 +44,19 @@ fn hash_of(cell: [u8]) -> u64 {
   serial_hash(serial)
 }
 
-// A quote, and everything that's trimmed, sorts before '#'.
+// With its top bit flipped, a byte that may be part of a quote or a space sorts before this.
+const least_bare = '#' ^ 0x80
+
+// Returns the lesser of a cell's first and last bytes, with their top bits flipped.
 inline fn least_end(head: u64, tail: u64, size: Int) -> u64 {
   claim every cell: List<u8> {
     if cell.size == size and size > 0 and Key { head, tail }.is_of(cell) {
-      result == min(cell[0], cell[size - 1])
+      (result >= least_bare) == cells.is_bare(cell)
     }
   }
 
   last_word = if size > 8 { tail } else { head }
-  min(head & 0xff, (last_word >> (8 * ((size - 1) & 7))) & 0xff)
+  min((head & 0xff) ^ 0x80, ((last_word >> (8 * ((size - 1) & 7))) & 0xff) ^ 0x80)
 }
 
 // Writes the hashes from row `first` on, and returns a bit for each that has to be done again.
@@ -72,7 +75,7 @@ inline fn hash_lanes(column: Column, first: Size, edit hashes: [u64]) -> u16 {
   var least: Words = [0; lanes]
   for k in 0..lanes { least[k] = least_end(heads[k], tails[k], Int(sizes[k])) }
   prove every k in 0..lanes {
-    if column.has(first + k) and 0 < sizes[k] <= keys.max_size and least[k] >= '#' {
+    if column.has(first + k) and 0 < sizes[k] <= keys.max_size and least[k] >= least_bare {
       is_hash_of(hashes[k], column.cell(first + k))
     }
   } by {
@@ -80,7 +83,7 @@ inline fn hash_lanes(column: Column, first: Size, edit hashes: [u64]) -> u16 {
   }
 
   misfits = masks.bitmask_x16(k => (sizes[k] == 0) | (sizes[k] > keys.max_size))
-  misfits | masks.bitmask_x16(k => least[k] < '#')
+  misfits | masks.bitmask_x16(k => least[k] < least_bare)
 }
 
 // Writes the hash of each cell's serial. Fails if one is empty.

@@ -55,7 +55,7 @@ proof fn repeat_is_in_bucket(bucket: Bucket, all: [Fingerprints], n: Int, print:
 
 // A short serial with nothing to take off has the hash of its key.
 proof fn bare_serial(key: Key, cell: [u8]) {
-  require key.is_of(cell), cell.size > 0, cell[0] >= '#', cell[cell.size - 1] >= '#'
+  require key.is_of(cell), cells.is_bare(cell)
   claim is_hash_of(mix(key.head, key.tail), cell)
 
   keys.one_key(key, Key.of(cell), cell)
