@@ -56,3 +56,17 @@ test "a forecast that's halfway between two figures is rounded as the plain one 
     }
   }
 }
+
+fn fleet_outlook(lots: [Lot]) -> Outlook {
+  totals = totals_of(lots)
+  (outlooks(totals, hall_failures(totals)) else []).last() else panic("the lots have failures")
+}
+
+test "a retired batch's long record doesn't make the spares for a new batch any surer" {
+  // The new batch has had 10 failures, so its next 90 could easily be 130.
+  first = Lot { batch: "old", hall: "h", days: 90, drives: 900, failures: 900 }
+  second = Lot { ..first, days: 200, drives: 9100, failures: 1000, retired: 8100 }
+  new = Lot { batch: "new", hall: "h", days: 10, drives: 1000, failures: 10 }
+  expect fleet_outlook([new]).spares > 130
+  expect fleet_outlook([first, second, new]).spares > 130
+}
