@@ -70,3 +70,73 @@ test "a retired batch's long record doesn't make the spares for a new batch any 
   expect fleet_outlook([new]).spares > 130
   expect fleet_outlook([first, second, new]).spares > 130
 }
+
+// Every drive has this chance of failing each day, whatever its batch, hall and age.
+const daily_chance = 0.001
+
+fn days_to_failure(edit rng: random.Rng) -> Int {
+  ((1.0 - rng.float()).ln() / (1.0 - daily_chance).ln()).floor().to_int_clamped(0, 1 << 20) + 1
+}
+
+// Returns the lot's drives one by one, with failures drawn. Those that last are all running, or are
+// all retired if any is.
+fn drawn(lot: Lot, edit rng: random.Rng) -> List<Lot> {
+  List.filled_by(lot.drives, _ => {
+    days = days_to_failure(edit rng)
+    if days <= lot.days {
+      Lot { ..lot, days, drives: 1, failures: 1, retired: 0 }
+    } else {
+      Lot { ..lot, drives: 1, retired: min(lot.retired, 1) }
+    }
+  })
+}
+
+// Each drive that fails is replaced.
+fn failures_next_quarter(running: Int, edit rng: random.Rng) -> Int {
+  var failures = 0, served = days_to_failure(edit rng)
+  while served <= 91 * running {
+    failures += 1
+    served += days_to_failure(edit rng)
+  }
+
+  failures
+}
+
+type Change = nothing | refresh | new_batch | new_hall | new_age | everything
+
+fn fleet_after(change: Change) -> List<Lot> {
+  settled = Lot { batch: "a", hall: "h", days: 900, drives: 600 }
+  new = Lot { ..settled, days: 10 }
+  match change {
+    :nothing => [settled, Lot { ..settled, batch: "b", hall: "j", days: 550 }]
+    :refresh => [Lot { ..settled, retired: 600 }, Lot { ..new, batch: "b" }]
+    :new_batch => [settled, Lot { ..new, batch: "b" }]
+    :new_hall => [settled, Lot { ..new, hall: "j" }]
+    :new_age => [Lot { ..settled, days: 740, drives: 1200 }]
+    :everything => [Lot { ..settled, days: 740 }, Lot { ..new, batch: "b", hall: "j" }]
+  }
+}
+
+test "spares last about 19 quarters in 20, however little is on record for the running drives" {
+  change = each(Change.all)
+  var rng = random.new(1), short_in_hall = 0, short_in_fleet = 0, stocked = 0, used = 0
+  for _ in 0..200 {
+    lots = fleet_after(change).flat_map(lot => drawn(lot, edit rng))
+    totals = totals_of(lots)
+    by_hall = totals.halls.map(hall => {
+      running = lots.count(lot => lot.hall == hall and lot.failures + lot.retired == 0)
+      failures_next_quarter(running, edit rng)
+    })
+
+    found = outlooks(totals, hall_failures(totals)) else panic("some drives have failed")
+    short_in_hall += Int(by_hall[by_hall.size - 1] > found[by_hall.size - 1].spares)
+    short_in_fleet += Int(by_hall.sum() > found[by_hall.size].spares)
+    (stocked, used) = (stocked + found[by_hall.size].spares, used + by_hall.sum())
+  }
+
+  // Ten of each are to be expected, and over 18 would come by chance less than once in 100.
+  expect short_in_hall <= 18 and short_in_fleet <= 18
+
+  // Nor are they far more than it takes.
+  expect F64(stocked) < F64(used) * if change is :nothing { 1.3 } else { 2.0 }
+}
