@@ -19,8 +19,8 @@ its hall, so nothing can be said of it.
     B008   unassessable  125,478  118,341   53,829,617     7,137     4.84%        0%         -         -      -
 
     hall          drives  running     drive-days  failures  per year  next quarter  spares
-    hall-01      258,604  199,791    406,943,255    21,887     1.96%        1846.9   1,921
-    all halls  1,000,000  736,827  1,461,631,530   125,586     3.14%       10451.5  10,627
+    hall-01      258,604  199,791    406,943,255    21,887     1.96%        1846.9   1,922
+    all halls  1,000,000  736,827  1,461,631,530   125,586     3.14%       10451.5  10,634
 
 On four cores with AVX-512, that takes about 0.02 s and 13 MB. An asset export of ten million drives
 in 20,000 batches (670 MB, from examples/make_export.py) takes 0.14 to 0.25 s and 86 MB, depending
@@ -58,8 +58,9 @@ line or a file that can't be read or that changes while it's read, and 3 if outp
 - **not flagged** may only mean that there's too little evidence, or that age could explain a high
   ratio. **unassessable** means no peers.
 - **next quarter** is the failures expected among running drives in the next 91 days, from their
-  ages, halls and batches. **spares** covers them 95% of the time, if those rates hold and the fleet
-  neither grows nor shrinks. One shared stock needs fewer than the halls' stocks together.
+  ages, halls and batches. **spares** covers them about 95% of the time, if the rates are steady
+  within each band and the fleet neither grows nor shrinks. It's larger if the running drives are of
+  a batch, hall or age that has few failures on record. The last row is for one shared stock.
 
 ## What's proved, and what's tested
 The program has a fast reader, which reads every good file, and a plain one that takes over if a
@@ -115,7 +116,8 @@ to half in a year, and by up to three times a year after the sixth.
 each hall, so it's never its own peer.
 
 **Also only tested,** each beside a plain version: the fast fit, the forecast and printing, which
-includes the report's sums by batch, hall and age. The first two rest on how floats round.
+includes the report's sums by batch, hall and age. The first two rest on how floats round. The
+spares are also counted against simulated quarters, in fleets with a new batch, hall or age.
 
 test/million.sh runs a million drives against another plain version, in Python, and checks that only
 the bad batch is blamed and that a forecast comes within 5% of what followed. test/export.sh checks

@@ -5,7 +5,7 @@ import parallel
 import cpu/simd512
 import ./bands
 import ./fleet { Batch, Totals }
-import ./spares { fitting_rounds, prior_failures }
+import ./spares { Demand, Estimate, Forecast, fitting_rounds, prior_failures }
 
 type ByBand = [F64; bands.count]
 
@@ -15,6 +15,10 @@ inline fn dot(a: ByBand, b: ByBand) -> F64 {
   var terms = zeros
   for band in 0..bands.count { terms[band] = a[band] * b[band] }
   ((terms[0] + terms[4]) + (terms[2] + terms[6])) + ((terms[1] + terms[5]) + (terms[3] + terms[7]))
+}
+
+inline fn add(edit sum: ByBand, row: ByBand) {
+  for band in 0..bands.count { sum[band] += row[band] }
 }
 
 // A batch's factor isn't yet scaled to average 1. Its rows end at `end`.
@@ -109,10 +113,7 @@ simd fn Part.fit_batches(edit self, rates: [ByBand]) {
 fn pooled(parts: [Part], hall_count: Size, row_of: fn(Part, Size) -> ByBand) -> List<ByBand> {
   var sums = List.filled(hall_count, zeros)
   for part in parts {
-    for hall, edit sum in sums {
-      row = row_of(part, hall)
-      for band in 0..bands.count { sum[band] += row[band] }
-    }
+    for hall, edit sum in sums { add(edit sum, row_of(part, hall)) }
   }
 
   sums
@@ -149,23 +150,42 @@ fn scaled(take row: ByBand, factor: F64) -> ByBand {
   row
 }
 
-fn Part.failures_ahead(self, batches: [Batch], rates: [ByBand], scale: F64) -> List<F64> {
-  var by_hall = List.filled(rates.size, 0.0)
+fn Part.forecast(self, batches: [Batch], rates: [ByBand], scale: F64) -> Forecast {
+  var forecast = Forecast { halls: @failures.map(past => Demand { past }) }
   for place, member in @members {
     if @members.get(place + 2) is some(later) { fleet.prefetch_cells(batches, later.at) }
+    var of_batch = 0.0
     for cell in batches[member.at].cells {
-      var ahead = zeros
-      for band, days in cell.days_ahead { ahead[band] = F64(days) }
-      failures = member.factor * scale * dot(rates[cell.hall], ahead)
-      by_hall[cell.hall] += min(failures, F64(cell.days_ahead.sum()))
+      edit demand = forecast.halls[cell.hall]
+      var ahead = scaled(rates[cell.hall], member.factor * scale)
+      for band, days in cell.days_ahead { ahead[band] = min(ahead[band], 1.0) * F64(days) }
+      add(edit demand.ahead, ahead)
+      demand.batch_variance += spares.variance(ahead.sum(), member.failures)
+      of_batch += ahead.sum()
+    }
+
+    forecast.batch_variance += spares.variance(of_batch, member.failures)
+  }
+
+  forecast
+}
+
+fn joined(parts: [Forecast], hall_count: Size) -> Forecast {
+  var whole = Forecast { halls: List.filled(hall_count, Demand {}) }
+  for part in parts {
+    whole.batch_variance += part.batch_variance
+    for hall, edit demand in whole.halls {
+      add(edit demand.past, part.halls[hall].past)
+      add(edit demand.ahead, part.halls[hall].ahead)
+      demand.batch_variance += part.halls[hall].batch_variance
     }
   }
 
-  by_hall
+  whole
 }
 
-// Returns `spares.expected_failures(totals)`, apart from rounding.
-fn expected_failures(totals: Totals) -> List<F64>? {
+// Returns `spares.forecast_of(totals)`, apart from rounding.
+fn forecast_of(totals: Totals) -> Forecast? {
   (runs, hall_count) = (totals.runs(), totals.halls.size)
   var parts = parallel.map(runs, run => Part.of(run, hall_count))
   failures = pooled(parts, hall_count, (part, hall) => part.failures[hall])
@@ -184,8 +204,10 @@ fn expected_failures(totals: Totals) -> List<F64>? {
     days = pooled(parts, hall_count, (part, hall) => scaled(part.weighted_days[hall], scale))
   }
 
-  ahead = parallel.filled_by(parts.size, at => parts[at].failures_ahead(runs[at], rates, scale))
-  List.filled_by(hall_count, hall => ahead.sum(of_part => of_part[hall]))
+  joined(
+    parallel.filled_by(parts.size, at => parts[at].forecast(runs[at], rates, scale)),
+    hall_count,
+  )
 }
 
 // Next quarter's failures to one decimal place, and the spares that cover them.
@@ -194,23 +216,14 @@ pub data Outlook { failures: Text, spares: Int }
 // The two fits differ by some 1e-14 of their size, so this margin is ample.
 const margin = 1e-9
 
-// Returns the outlook for each hall and then for the fleet, with each mean times each factor.
-fn outlooks_at(means: [F64], hall_failures: [Int], factors: [F64]) -> List<List<Outlook>> {
-  fleet_failures = hall_failures.sum()
-  rows = means.size + 1
+// Returns the outlook for each estimate, with each mean times each factor.
+fn outlooks_at(estimates: [Estimate], factors: [F64]) -> List<List<Outlook>> {
+  rows = estimates.size
   all = parallel.filled_by(rows * factors.size, job => {
     // The fleet's is by far the longest job, so the rows are done last to first.
-    (row, factor) = (rows - 1 - job / factors.size, factors[job % factors.size])
-    (mean, failures) = if row < means.size {
-      (means[row], hall_failures[row])
-    } else {
-      (means.sum(), fleet_failures)
-    }
-
-    Outlook {
-      failures: (mean * factor).to_fixed(1),
-      spares: spares.to_stock(mean * factor, spares.evidence(failures, fleet_failures)),
-    }
+    estimate = estimates[rows - 1 - job / factors.size]
+    mean = estimate.mean * factors[job % factors.size]
+    Outlook { failures: mean.to_fixed(1), spares: spares.to_stock(mean, estimate.evidence) }
   })
 
   List.filled_by(factors.size, at => {
@@ -218,16 +231,16 @@ fn outlooks_at(means: [F64], hall_failures: [Int], factors: [F64]) -> List<List<
   })
 }
 
-fn plain_outlooks(totals: Totals, hall_failures: [Int]) -> List<Outlook>? {
-  outlooks_at(try spares.expected_failures(totals), hall_failures, [1.0]).pop()
+fn plain_outlooks(totals: Totals) -> List<Outlook>? {
+  forecast = try spares.forecast_of(totals)
+  outlooks_at(forecast.estimates(), [1.0]).pop()
 }
 
 // Returns the outlook for each hall and then for the whole fleet, or none if no drive has failed.
-// `hall_failures` has each hall's failures so far.
-pub fn outlooks(totals: Totals, hall_failures: [Int]) -> List<Outlook>? {
-  tested claim result == plain_outlooks(totals, hall_failures)
+pub fn outlooks(totals: Totals) -> List<Outlook>? {
+  tested claim result == plain_outlooks(totals)
 
-  means = try expected_failures(totals)
-  var bounds = outlooks_at(means, hall_failures, [1.0 - margin, 1.0 + margin])
-  if bounds[0] == bounds[1] { bounds.pop() } else { plain_outlooks(totals, hall_failures) }
+  forecast = try forecast_of(totals)
+  var bounds = outlooks_at(forecast.estimates(), [1.0 - margin, 1.0 + margin])
+  if bounds[0] == bounds[1] { bounds.pop() } else { plain_outlooks(totals) }
 }

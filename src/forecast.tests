@@ -1,21 +1,13 @@
 import random
 import ./fleets { Lot, totals_of }
 
-fn hall_failures(totals: Totals) -> List<Int> {
-  var failures = List.filled(totals.halls.size, 0)
-  for batch in totals.batches {
-    for cell in batch.cells { failures[cell.hall] += cell.total().failures }
-  }
-
-  failures
-}
-
 fn expect_plain_forecast(lots: [Lot]) {
   totals = totals_of(lots)
-  expect outlooks(totals, hall_failures(totals)) == plain_outlooks(totals, hall_failures(totals))
-  fast = expected_failures(totals) else []
-  for hall, mean in spares.expected_failures(totals) else [] {
-    expect (fast[hall] - mean).abs() <= mean * margin / 1000.0
+  expect outlooks(totals) == plain_outlooks(totals)
+  fast = forecast_of(totals)?.estimates() else []
+  for row, plain in spares.forecast_of(totals)?.estimates() else [] {
+    expect (fast[row].mean - plain.mean).abs() <= plain.mean * margin / 1000.0
+    expect (fast[row].evidence - plain.evidence).abs() <= plain.evidence * margin / 1000.0
   }
 }
 
@@ -58,8 +50,7 @@ test "a forecast that's halfway between two figures is rounded as the plain one 
 }
 
 fn fleet_outlook(lots: [Lot]) -> Outlook {
-  totals = totals_of(lots)
-  (outlooks(totals, hall_failures(totals)) else []).last() else panic("the lots have failures")
+  (outlooks(totals_of(lots)) else []).last() else panic("the lots have failures")
 }
 
 test "a retired batch's long record doesn't make the spares for a new batch any surer" {
@@ -128,7 +119,7 @@ test "spares last about 19 quarters in 20, however little is on record for the r
       failures_next_quarter(running, edit rng)
     })
 
-    found = outlooks(totals, hall_failures(totals)) else panic("some drives have failed")
+    found = outlooks(totals) else panic("some drives have failed")
     short_in_hall += Int(by_hall[by_hall.size - 1] > found[by_hall.size - 1].spares)
     short_in_fleet += Int(by_hall.sum() > found[by_hall.size].spares)
     (stocked, used) = (stocked + found[by_hall.size].spares, used + by_hall.sum())

@@ -121,7 +121,7 @@ fn hall_table(totals: Totals, summaries: [Summary]) -> Parts {
   var whole = Summary {}
   for summary in summaries { whole.add(summary) }
 
-  outlooks = forecast.outlooks(totals, summaries.map(summary => summary.tally.failures)) else []
+  outlooks = forecast.outlooks(totals) else []
   headings: List<Text> = ["hall"] + summary_headings + ["next quarter", "spares"]
   tables.format(headings, 1, summaries.size + 1, (row, edit cells) => {
     cells.add_name(if row < summaries.size { totals.halls[row] } else { "all halls" })

@@ -109,44 +109,97 @@ fn Model.fit(totals: Totals) -> Model? {
   model
 }
 
-// Returns next quarter's expected failures in each of `totals.halls`, or none if no drive has ever
-// failed. A drive that fails is taken to be replaced by one like it.
-pub fn expected_failures(totals: Totals) -> List<F64>? {
-  model = try Model.fit(totals)
-  var expected = List.filled(totals.halls.size, 0.0)
-  for at, batch in totals.batches {
-    for cell in batch.cells {
-      ahead = model.failures_by_age(band => cell.days_ahead[band])
-      failures = model.by_batch[at] * model.by_hall[cell.hall] * ahead
+// One hall's failures in each band: those on record, and those that are expected next quarter.
+// `batch_variance` is how unsure the batches' factors leave the sum of the latter.
+pub data Demand {
+  past: [F64; bands.count] = [0.0; bands.count],
+  ahead: [F64; bands.count] = [0.0; bands.count],
+  batch_variance: F64 = 0.0,
+}
 
-      // Extreme factors can multiply to more than a failure on every day, which can't happen.
-      expected[cell.hall] += min(failures, F64(cell.days_ahead.sum()))
+// A batch's error is the same in all its halls, so the fleet's variance isn't the sum of theirs.
+pub data Forecast { halls: List<Demand>, batch_variance: F64 = 0.0 }
+
+// The variance of some expected failures, if they're in proportion to a rate that was estimated
+// from `past` failures.
+pub fn variance(expected: F64, past: F64) -> F64 {
+  expected * expected / (past + F64(prior_failures))
+}
+
+// Returns none if no drive has ever failed. A drive that fails is taken to be replaced by one like
+// it.
+pub fn forecast_of(totals: Totals) -> Forecast? {
+  model = try Model.fit(totals)
+  var forecast = Forecast { halls: List.filled(totals.halls.size, Demand {}) }
+  for at, batch in totals.batches {
+    past = F64(batch.cells.sum(cell => cell.total().failures))
+    var of_batch = 0.0
+    for cell in batch.cells {
+      edit demand = forecast.halls[cell.hall]
+      var of_cell = 0.0
+      for band, rate in model.by_age {
+        // Extreme factors can multiply to more than a failure on every day, which can't happen.
+        daily = min(model.by_batch[at] * model.by_hall[cell.hall] * rate, 1.0)
+        ahead = daily * F64(cell.days_ahead[band])
+        demand.past[band] += F64(cell.by_band[band].failures)
+        demand.ahead[band] += ahead
+        of_cell += ahead
+      }
+
+      demand.batch_variance += variance(of_cell, past)
+      of_batch += of_cell
     }
+
+    forecast.batch_variance += variance(of_batch, past)
   }
 
-  expected
+  forecast
+}
+
+// Next quarter's mean number of failures, which is as sure as if it rested on `evidence` past ones.
+pub data Estimate { mean: F64, evidence: F64 }
+
+// `fleet` has the failures on record in each band. The mean is never surer than all of those make
+// it, and is less sure as far as it rests on batches, halls or bands that have had few.
+fn estimate_for(halls: [Demand], batch_variance: F64, fleet: [F64; bands.count]) -> Estimate {
+  mean = halls.sum(hall => hall.ahead.sum())
+  if mean == 0.0 { return Estimate { mean, evidence: fleet.sum() } }
+
+  hall_variance = halls.sum(hall => variance(hall.ahead.sum(), hall.past.sum()))
+  var age_variance = 0.0
+  for band, past in fleet {
+    age_variance += variance(halls.sum(hall => hall.ahead[band]), past)
+  }
+
+  least = mean * mean / fleet.sum()
+  more = [batch_variance, hall_variance, age_variance].sum(one => max(one - least, 0.0))
+  Estimate { mean, evidence: mean * mean / (least + more) }
+}
+
+// Returns an estimate for each hall, and then one for the whole fleet.
+pub fn Forecast.estimates(self) -> List<Estimate> {
+  var fleet = [0.0; bands.count]
+  for band in 0..bands.count { fleet[band] = @halls.sum(hall => hall.past[band]) }
+
+  var all = @halls.map(hall => estimate_for([hall], hall.batch_variance, fleet))
+  all.push(estimate_for(@halls, @batch_variance, fleet))
+  all
 }
 
 // Returns the fewest spares that cover a quarter with this mean number of failures. The mean is
 // only as sure as the count of past failures that it rests on, which is `evidence`, so the number
 // of failures is negative binomial. With much evidence, that comes close to Poisson.
-pub fn to_stock(mean: F64, evidence: Int) -> Int {
-  require mean >= 0.0, evidence > 0
+pub fn to_stock(mean: F64, evidence: F64) -> Int {
+  require mean >= 0.0, evidence > 0.0
 
   if mean == 0.0 { return 0 }
 
   // The chance of no failures can be too small for a float, so the chances are kept as logarithms.
-  shape = F64(evidence)
-  var spares = 0, covered = 0.0, log_chance = -shape * (mean / shape).log1p()
+  var spares = 0, covered = 0.0, log_chance = -evidence * (mean / evidence).log1p()
   loop {
     covered += log_chance.exp()
     if covered >= coverage { return spares }
-    log_chance += ((F64(spares) + shape) / F64(spares + 1) * mean / (mean + shape)).ln()
+    log_chance += ((F64(spares) + evidence) / F64(spares + 1) * mean / (mean + evidence)).ln()
     spares += 1
   }
-}
-
-// The evidence for one hall's mean, which also draws a little on the rest of the fleet's failures.
-pub fn evidence(own_failures: Int, fleet_failures: Int) -> Int {
-  min(own_failures + prior_failures, fleet_failures)
 }

@@ -1,7 +1,13 @@
 import ./fleets { Lot, totals_of }
 
+fn estimates_of(lots: [Lot]) -> List<Estimate> {
+  (forecast_of(totals_of(lots)) else panic("the lots have failures")).estimates()
+}
+
+// Returns each hall's mean.
 fn forecast(lots: [Lot]) -> List<F64> {
-  expected_failures(totals_of(lots)) else panic("the lots have failures")
+  all = estimates_of(lots)
+  all[..all.size - 1].map(estimate => estimate.mean)
 }
 
 const lot = Lot { batch: "a", hall: "cool", days: 500, drives: 10_000 }
@@ -58,17 +64,22 @@ test "one drive that's dead on arrival doesn't set a new hall's rate" {
   expect forecast([Lot { ..lot, days: 91, failures: 100 }, new_hall])[1] < 2.0
 }
 
-test "there's no estimate without a failure" { expect expected_failures(totals_of([lot])) is none }
+test "there's no estimate without a failure" { expect forecast_of(totals_of([lot])) is none }
 
 test "with a long record, spares are the Poisson distribution's 95th percentile" {
-  expect [0.0, 0.05, 0.06, 1.0, 10.0, 100.0, 1000.0, 1e6].map(mean => to_stock(mean, 1 << 40))
+  expect [0.0, 0.05, 0.06, 1.0, 10.0, 100.0, 1000.0, 1e6].map(mean => to_stock(mean, F64(1 << 40)))
     == [0, 0, 1, 3, 15, 117, 1052, 1_001_645]
 }
 
 test "a short record calls for more spares" {
   // With one past failure, the count is geometric: (10 / 11)^32 is the first power below 0.05.
-  expect to_stock(10.0, 1) == 31
-  expect (evidence(0, 1), evidence(0, 500), evidence(500, 500)) == (1, 3, 500)
+  expect to_stock(10.0, 1.0) == 31
+
+  // A hall that has had no failures draws a little on the fleet's.
+  (failures, in_new_hall) = each((1, 1.0), (500, 3.0))
+  [settled, new, _] = estimates_of([Lot { ..lot, failures }, Lot { ..lot, hall: "new" }])
+    else panic("there are two halls")
+  expect settled.evidence.is_near(F64(failures), 1e-9) and new.evidence.is_near(in_new_hall, 1e-9)
 }
 
 test "a poor young batch in another hall doesn't change this hall's forecast" {
