@@ -113,7 +113,7 @@ to fivefold. Some drives are dead on arrival, some are retired at any age, and t
 to half in a year, and by up to three times a year after the sixth.
 
 **Checked on every run:** no batch or hall is listed twice, and a batch has one set of totals for
-each hall, so it's never its own peer.
+each hall, so it's never its own peer. Every such hall is listed.
 
 **Also only tested,** each beside a plain version: the fast fit, the forecast and printing, which
 includes the report's sums by batch, hall and age. The first two rest on how floats round. The

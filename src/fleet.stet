@@ -79,9 +79,11 @@ pub data Batch { name: Text, cells: List<Cell> }
 
 // Halls, batches and each batch's cells are sorted by name, so the order of the input doesn't show.
 // No name is there twice, so a batch can't be its own peer, or miss one in a second copy of a hall.
+// Each cell's hall is in the list.
 pub data Totals { halls: List<Text>, batches: List<Batch> }
   where (every i in 1..halls.size { halls[i - 1] < halls[i] })
-    and every i in 1..batches.size { batches[i - 1].name < batches[i].name }
+      and every i in 1..batches.size { batches[i - 1].name < batches[i].name },
+    every batch in batches { (batch.cells.last()?.hall else -1) < halls.size }
 
 // A figure of the cells that are in the hall of this name.
 pub spec fn hall_figure(cells: [Cell], halls: [Text], hall: Str, figure: Figure) -> Int {
