@@ -26,11 +26,12 @@ On four cores with AVX-512, that takes about 0.02 s and 13 MB. An asset export o
 in 20,000 batches (670 MB, from examples/make_export.py) takes 0.14 to 0.25 s and 86 MB, depending
 on how busy the machine is, and about a quarter longer with only AVX2. With a batch for each of a
 million drives, it takes 1.1 s and 740 MB. Input from a pipe is held in memory. A file with a bad
-record is read again on one core to find it, which takes about 0.7 s and 150 MB for a million drives.
+record is read again on one core to find it, which takes about 0.7 s and 150 MB for a million
+drives.
 
 ## Input
-The file is CSV with one row for each drive, or `-` for standard input. It has each of these columns once,
-in any order, and others are ignored.
+The file is CSV with one row for each drive, or `-` for standard input. It has each of these columns
+once, in any order, and others are ignored.
 
     serial,batch,hall,installed,removed,failed
     SN1,B001,east,2024-03-01,,
@@ -42,7 +43,8 @@ through the day it fails or is removed. `--as-of` is the last day that the recor
 whatever happened later is ignored.
 
 The exit code is 0 for a report, even one with a poor batch, 1 for a bad record, 2 for a bad command
-line or a file that can't be read or that changes while it's read, and 3 if output was lost.
+line or a file that can't be read or that changes while it's read, and 3 if output was lost. A
+pipe that closes early, as with `| head`, ends it quietly with 141.
 
 ## Reading the report
 - **per year** is failures per drive-year, with no adjustment.
@@ -70,13 +72,13 @@ about the calls that return.
 
 **Both readers.** No day falls in two age bands. A drive's days in the bands add up to its service,
 and are what counting them one at a time gives. A drive that failed counts once, in the band of its
-last day.
+last day. Given a header's cells, they're accepted exactly when each of the six names is there once.
 
 **The plain reader** is proved from the rows after the header to the totals. If it accepts them,
-every row has its names and real dates in order, no serial repeats, and each batch and hall has
-exactly the figures of its own rows. A drive counts as failed exactly when it failed in service, so
-a healthy retirement never does. That it accepts a good file, the few lines that pass on the header
-and the totals, and the words of its refusals are only tested.
+every row has all its cells, its names and real dates in order, no serial repeats, and each batch
+and hall has exactly the figures of its own rows. A drive counts as failed exactly when it failed in
+service, so a healthy retirement never does. That it accepts a good file, the few lines that pass on
+the header and the totals, and the words of its refusals are only tested.
 
 **The fast reader** is proved a stage at a time:
 - Each byte after the header is in exactly one piece, provided that the file doesn't change. A
@@ -98,6 +100,8 @@ These parts of it are only tested, against the plain reader and against counting
 - The code in src/reader.stet that joins the stages and the cores, and so that the two readers give
   the same answer. That's tested with the cores in different orders, and on a disk that fails.
 - That it doesn't give up on a good file, and the count of drives that failed after removal.
+
+That a zero byte is refused is only tested, in both readers.
 
 **Verdicts,** given the totals:
 - A batch is unassessable, and so not blamed, exactly when it has no peers.
