@@ -62,6 +62,12 @@ test "a retired batch's long record doesn't make the spares for a new batch any 
   expect fleet_outlook([first, second, new]).spares > 130
 }
 
+test "an age that no drive has reached is as sure as the one that it takes its rate from" {
+  // The second year had 1,000 failures, and about 225 will follow at that rate.
+  lot = Lot { batch: "a", hall: "h", days: 730, drives: 10_000, failures: 500 }
+  expect 240 < fleet_outlook([lot, Lot { ..lot, days: 500, drives: 500 }]).spares < 280
+}
+
 // Every drive has this chance of failing each day, whatever its batch, hall and age.
 const daily_chance = 0.001
 
