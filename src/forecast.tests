@@ -114,11 +114,13 @@ fn fleet_after(change: Change) -> List<Lot> {
   }
 }
 
-test "spares last about 19 quarters in 20, however little is on record for the running drives" {
-  change = each(Change.all)
-  var rng = random.new(1), short_in_hall = 0, short_in_fleet = 0, stocked = 0, used = 0
+// What came of 200 quarters. The hall is the last one.
+data Quarters { short_in_hall: Int = 0, short_in_fleet: Int = 0, stocked: Int = 0, used: Int = 0 }
+
+fn quarters_of(plan: [Lot]) -> Quarters {
+  var rng = random.new(1), quarters = Quarters {}
   for _ in 0..200 {
-    lots = fleet_after(change).flat_map(lot => drawn(lot, edit rng))
+    lots = plan.flat_map(lot => drawn(lot, edit rng))
     totals = totals_of(lots)
     by_hall = totals.halls.map(hall => {
       running = lots.count(lot => lot.hall == hall and lot.failures + lot.retired == 0)
@@ -126,14 +128,27 @@ test "spares last about 19 quarters in 20, however little is on record for the r
     })
 
     found = outlooks(totals) else panic("some drives have failed")
-    short_in_hall += Int(by_hall[by_hall.size - 1] > found[by_hall.size - 1].spares)
-    short_in_fleet += Int(by_hall.sum() > found[by_hall.size].spares)
-    (stocked, used) = (stocked + found[by_hall.size].spares, used + by_hall.sum())
+    quarters.short_in_hall += Int(by_hall[by_hall.size - 1] > found[by_hall.size - 1].spares)
+    quarters.short_in_fleet += Int(by_hall.sum() > found[by_hall.size].spares)
+    quarters.stocked += found[by_hall.size].spares
+    quarters.used += by_hall.sum()
   }
+
+  quarters
+}
+
+test "spares last about 19 quarters in 20, however little is on record for the running drives" {
+  change = each(Change.all)
+  Quarters { short_in_hall, short_in_fleet, stocked, used } = quarters_of(fleet_after(change))
 
   // Ten of each are to be expected, and over 18 would come by chance less than once in 100.
   expect short_in_hall <= 18 and short_in_fleet <= 18
 
   // Nor are they far more than it takes.
   expect F64(stocked) < F64(used) * if change is :nothing { 1.3 } else { 2.0 }
+}
+
+test "a small fleet's spares run out now and then, and no more, at any age" {
+  (drives, days) = each((40, 200), (100, 365), (400, 91), (400, 730), (150, 1200), (600, 1461))
+  expect 2 <= quarters_of([Lot { batch: "a", hall: "h", days, drives }]).short_in_fleet <= 18
 }
