@@ -56,6 +56,6 @@ SPEC.md is a brief, so these were decided here. The owner may want another answe
   Halls, and the rows of `--totals`, go by name.
 - A year is 365.25 days. `compared` is rounded down, and `ratio` is `-` if no peer has failed.
 - A fleet with no failure on record gets no estimate of spares.
-- An age that no drive has reached is forecast at the rate of the band before it. A hall or batch
-  with few failures is forecast at close to the fleet's rate.
+- An age that no drive has reached is forecast at the rate of the band before it, and is taken to
+  be as sure. A hall or batch with few failures is forecast at close to the fleet's rate.
 - `--totals` writes names as they came, for programs to read. The report replaces control characters.

@@ -62,7 +62,7 @@ pipe that closes early, as with `| head`, ends it quietly with 141.
 - **next quarter** is the failures expected among running drives in the next 91 days, from their
   ages, halls and batches. **spares** covers them about 95% of the time, if the rates are steady
   within each band and the fleet neither grows nor shrinks. It's larger if the running drives are of
-  a batch, hall or age that has few failures on record. The last row is for one shared stock.
+  a batch, hall or age whose rate rests on few failures. The last row is for one shared stock.
 
 ## What's proved, and what's tested
 The program has a fast reader, which reads every good file, and a plain one that takes over if a

@@ -170,8 +170,8 @@ fn Part.forecast(self, batches: [Batch], rates: [ByBand], scale: F64) -> Forecas
   forecast
 }
 
-fn joined(parts: [Forecast], hall_count: Size) -> Forecast {
-  var whole = Forecast { halls: List.filled(hall_count, Demand {}) }
+fn joined(parts: [Forecast], hall_count: Size, usual: ByBand) -> Forecast {
+  var whole = Forecast { halls: List.filled(hall_count, Demand {}), usual }
   for part in parts {
     whole.batch_variance += part.batch_variance
     for hall, edit demand in whole.halls {
@@ -194,6 +194,9 @@ fn forecast_of(totals: Totals) -> Forecast? {
 
   var days = pooled(parts, hall_count, (part, hall) => part.weighted_days[hall])
   fleet_rate = failure_count / days.sum(row => row.sum())
+  var usual = zeros
+  for row in days { add(edit usual, scaled(row, fleet_rate)) }
+
   var by_hall = List.filled(hall_count, 1.0), rates = List<ByBand>(), scale = 1.0
   for _ in 0..fitting_rounds {
     by_age = fit_ages(failures, days, by_hall, fleet_rate)
@@ -207,6 +210,7 @@ fn forecast_of(totals: Totals) -> Forecast? {
   joined(
     parallel.filled_by(parts.size, at => parts[at].forecast(runs[at], rates, scale)),
     hall_count,
+    usual,
   )
 }
 

@@ -69,9 +69,9 @@ test "the report names the poor batch, and not the one with no peers" with scena
     alone  unassessable     100       10      36,500        90    90.06%        0%         -         -      -
 
     hall       drives  running  drive-days  failures  per year  next quarter  spares
-    east          200      164      73,000        36    18.01%           8.7      20
-    lab           100       10      36,500        90    90.06%           2.8       7
-    all halls     300      174     109,500       126    42.03%          11.6      26
+    east          200      164      73,000        36    18.01%           8.7      15
+    lab           100       10      36,500        90    90.06%           2.8       6
+    all halls     300      174     109,500       126    42.03%          11.6      18
 
     age    drive-days  failures  per year
     0-3m       27,300         0     0.00%

@@ -1,6 +1,7 @@
 // Estimates next quarter's failures, and the spares that will cover them. A drive's daily rate is
 // its age band's rate, times a factor for its hall, times a factor for its batch. This is the
 // plain fit, and forecast.stet has the fast one.
+import arrays
 import ./bands
 import ./fleet { Totals }
 
@@ -29,8 +30,8 @@ fn factors(records: [Record]) -> List<F64> {
 // held still, this many times over.
 pub const fitting_rounds = 30
 
-// `by_age` is in failures per drive-day. The other two are factors.
-data Model { by_age: [F64; bands.count], by_hall: List<F64>, by_batch: List<F64> }
+// `fleet_rate` and `by_age` are in failures per drive-day. The other two are factors.
+data Model { fleet_rate: F64, by_age: [F64; bands.count], by_hall: List<F64>, by_batch: List<F64> }
 
 // The failures that these days of service would bring, before the hall's and batch's factors.
 fn Model.failures_by_age(self, days_in: fn(Int) -> Int) -> F64 {
@@ -41,7 +42,7 @@ fn Model.failures_by_age(self, days_in: fn(Int) -> Int) -> F64 {
 
 // Each band starts from the one before it, which also gives a rate to ages that no drive has
 // reached.
-fn Model.fit_ages(edit self, totals: Totals, fleet_rate: F64) {
+fn Model.fit_ages(edit self, totals: Totals) {
   var failures = [0; bands.count], days = [0.0; bands.count]
   for at, batch in totals.batches {
     for cell in batch.cells {
@@ -53,8 +54,8 @@ fn Model.fit_ages(edit self, totals: Totals, fleet_rate: F64) {
   }
 
   // This weight is fixed, or a band with no failures would outweigh the next one's own record.
-  prior_days = F64(prior_failures) / fleet_rate
-  var rate = fleet_rate
+  prior_days = F64(prior_failures) / @fleet_rate
+  var rate = @fleet_rate
   for band in 0..bands.count {
     rate = (F64(failures[band]) + rate * prior_days) / (days[band] + prior_days)
     @by_age[band] = rate
@@ -95,13 +96,14 @@ fn Model.fit(totals: Totals) -> Model? {
 
   fleet_rate = F64(failures) / F64(by_band.sum(tally => tally.days))
   var model = Model {
+    fleet_rate,
     by_age: [fleet_rate; bands.count],
     by_hall: List.filled(totals.halls.size, 1.0),
     by_batch: List.filled(totals.batches.size, 1.0),
   }
 
   for _ in 0..fitting_rounds {
-    model.fit_ages(totals, fleet_rate)
+    model.fit_ages(totals)
     model.fit_halls(totals)
     model.fit_batches(totals)
   }
@@ -118,7 +120,12 @@ pub data Demand {
 }
 
 // A batch's error is the same in all its halls, so the fleet's variance isn't the sum of theirs.
-pub data Forecast { halls: List<Demand>, batch_variance: F64 = 0.0 }
+// `usual` has the failures that each band would have had at the fleet's rate.
+pub data Forecast {
+  halls: List<Demand>,
+  batch_variance: F64 = 0.0,
+  usual: [F64; bands.count] = [0.0; bands.count],
+}
 
 // The variance of some expected failures, if they're in proportion to a rate that was estimated
 // from `past` failures.
@@ -130,7 +137,11 @@ pub fn variance(expected: F64, past: F64) -> F64 {
 // it.
 pub fn forecast_of(totals: Totals) -> Forecast? {
   model = try Model.fit(totals)
-  var forecast = Forecast { halls: List.filled(totals.halls.size, Demand {}) }
+  var forecast = Forecast {
+    halls: List.filled(totals.halls.size, Demand {}),
+    usual: arrays.map(totals.by_band(), tally => F64(tally.days) * model.fleet_rate),
+  }
+
   for at, batch in totals.batches {
     past = F64(batch.cells.sum(cell => cell.total().failures))
     var of_batch = 0.0
@@ -161,14 +172,25 @@ pub data Estimate { mean: F64, evidence: F64 }
 
 // `fleet` has the failures on record in each band. The mean is never surer than all of those make
 // it, and is less sure as far as it rests on batches, halls or bands that have had few.
-fn estimate_for(halls: [Demand], batch_variance: F64, fleet: [F64; bands.count]) -> Estimate {
+fn Forecast.estimate_for(
+  self,
+  halls: [Demand],
+  batch_variance: F64,
+  fleet: [F64; bands.count],
+) -> Estimate {
   mean = halls.sum(hall => hall.ahead.sum())
   if mean == 0.0 { return Estimate { mean, evidence: fleet.sum() } }
 
   hall_variance = halls.sum(hall => variance(hall.ahead.sum(), hall.past.sum()))
-  var age_variance = 0.0
-  for band, past in fleet {
-    age_variance += variance(halls.sum(hall => hall.ahead[band]), past)
+
+  // A band with a short record borrows much of its rate from the one before it, and that share of
+  // its forecast rests on the lender's record.
+  var age_variance = 0.0, resting = 0.0
+  for band, past in reverse fleet {
+    borrowed = F64(prior_failures) / (max(past, @usual[band]) + F64(prior_failures))
+    resting += halls.sum(hall => hall.ahead[band])
+    age_variance += variance(resting, past) * (1.0 - borrowed * borrowed)
+    resting *= borrowed
   }
 
   least = mean * mean / fleet.sum()
@@ -181,8 +203,8 @@ pub fn Forecast.estimates(self) -> List<Estimate> {
   var fleet = [0.0; bands.count]
   for band in 0..bands.count { fleet[band] = @halls.sum(hall => hall.past[band]) }
 
-  var all = @halls.map(hall => estimate_for([hall], hall.batch_variance, fleet))
-  all.push(estimate_for(@halls, @batch_variance, fleet))
+  var all = @halls.map(hall => @estimate_for([hall], hall.batch_variance, fleet))
+  all.push(@estimate_for(@halls, @batch_variance, fleet))
   all
 }
 
