@@ -68,6 +68,34 @@ test "an age that no drive has reached is as sure as the one that it takes its r
   expect 240 < fleet_outlook([lot, Lot { ..lot, days: 500, drives: 500 }]).spares < 280
 }
 
+// Drives that were installed `days` ago. Some were dead on arrival, and then `failures` more failed
+// every `gap` days.
+fn delivery(
+  batch: Str,
+  drives: Int,
+  days: Int,
+  dead: Int,
+  failures: Int,
+  gap: Int = 1,
+) -> List<Lot> {
+  var lots: List<Lot> = [Lot { batch, hall: "h", days: 1, drives: dead, failures: dead }]
+  for age in gap..days by gap {
+    lots.push(Lot { batch, hall: "h", days: age + 1, drives: failures, failures })
+  }
+
+  lots + [Lot { batch, hall: "h", days, drives: drives - lots.sum(lot => lot.drives) }]
+}
+
+fn next_quarter(lots: [Lot]) -> F64 {
+  fleet_outlook(lots).failures.to_float() else panic("it's a number")
+}
+
+test "a recent delivery isn't forecast to go on dying as it did on arrival" {
+  lots = delivery("A", 90_000, 730, dead: 1800, failures: 2)
+    + delivery("B", 10_000, 10, dead: 200, failures: 0)
+  expect 170.0 <= next_quarter(lots) <= 240.0
+}
+
 // Every drive has this chance of failing each day, whatever its batch, hall and age.
 const daily_chance = 0.001
 
