@@ -96,6 +96,18 @@ test "a recent delivery isn't forecast to go on dying as it did on arrival" {
   expect 170.0 <= next_quarter(lots) <= 240.0
 }
 
+type Recent = Int where 1 <= it <= 120
+
+test "the forecast is near the steady rate, for a delivery of any age and any share of dead" (
+  days: Recent,
+  dead_per_1000: Few,
+) {
+  // After their first day, one drive in about 10,000 fails each day.
+  lots = delivery("a", 20_000, 400, dead: 20 * dead_per_1000, failures: 2)
+    + delivery("b", 10_000, days, dead: 10 * dead_per_1000, failures: 1)
+  expect 0.85 < next_quarter(lots) / (3.0 * 91.0) < 1.2
+}
+
 // Every drive has this chance of failing each day, whatever its batch, hall and age.
 const daily_chance = 0.001
 
