@@ -133,3 +133,81 @@ test "a file that's rewritten at any point gives one version's totals, or none" 
       or (during.exit_code == 2 and during.stdout == "")
   })
 }
+
+fn expect_output(input: Str, stdout: Str, options: Str = "") {
+  with_tool(() => {
+    write_file("fleet.csv", input)
+    expect run_command("fleet.csv --as-of 2026-12-31 {options}") == CommandResult { stdout }
+  })
+}
+
+// Returns the rows of drives that were installed together. One fails at each of the ages in
+// `failed_at`, and the rest are retired at `retired_at`, or else are running.
+fn batch_rows(
+  batch: Str,
+  drives: Int,
+  installed: Str,
+  failed_at: [Int],
+  retired_at: Int? = none,
+) -> Text {
+  first_day = (Date.parse(installed) else panic("it's a date")).day_number()
+  rows = List.filled_by(drives, n => {
+    ends = [if n < failed_at.size { none } else { retired_at }, failed_at.get(n)].map(age => {
+      if age is some(days) { "{Date.from_day_number(first_day + days)}" } else { "" }
+    })
+
+    "{batch}{n},{batch},east,{installed},{ends.join(",")}\n"
+  })
+
+  rows.join("")
+}
+
+test "a sound batch isn't blamed for wearing out at an age that its peers never reached"
+    with scenarios {
+  input = header
+    + batch_rows(
+      "A",
+      60,
+      "2020-01-01",
+      [400, 1000] + List.filled_by(40, n => 2010 + 4 * n),
+      retired_at: 2190,
+    )
+    + batch_rows("B", 60, "2021-01-01", [400, 1000], retired_at: 1935)
+  expect_output(input, """
+    As of 2026-12-31: 2 batches, 0 poor, 0 unassessable.
+
+    batch  verdict      drives  running  drive-days  failures  per year  compared  observed  expected  ratio
+    A      not flagged      60        0     124,400        42    12.33%       94%         2       2.0   1.00
+    B      not flagged      60        0     113,690         2     0.64%      100%         2       2.0   1.00
+
+    hall       drives  running  drive-days  failures  per year  next quarter  spares
+    east          120        0     238,090        44     6.75%           0.0       0
+    all halls     120        0     238,090        44     6.75%           0.0       0
+
+    age        drive-days  failures  per year
+    0-1d              120         0     0.00%
+    1-7d              720         0     0.00%
+    7-30d           2,760         0     0.00%
+    1-3m            7,320         0     0.00%
+    3-6m           11,040         0     0.00%
+    6-9m           10,920         0     0.00%
+    9-12m          10,920         0     0.00%
+    1-1.5y         21,666         2     3.37%
+    1.5-2y         21,476         0     0.00%
+    2-2.5y         21,594         0     0.00%
+    2.5-3y         21,404         2     3.41%
+    3-3.25y        10,556         0     0.00%
+    3.25-3.5y      10,556         0     0.00%
+    3.5-3.75y      10,672         0     0.00%
+    3.75-4y        10,556         0     0.00%
+    4-4.25y        10,556         0     0.00%
+    4.25-4.5y      10,672         0     0.00%
+    4.5-4.75y      10,556         0     0.00%
+    4.75-5y        10,556         0     0.00%
+    5-5.25y        10,672         0     0.00%
+    5.25-5.5y       6,322         0     0.00%
+    5.5-5.75y       4,243        23   197.99%
+    5.75-6y         2,233        17   278.07%
+
+    """)
+}
