@@ -90,12 +90,23 @@ type Dead = Int where 0 <= it <= 50
 type Wear = Int where 0 <= it <= 50
 type LateWear = Int where 0 <= it <= 200
 
+// From this age on, drives fail `times` as often as the curve says.
+data Turn { age: Int = 0, times: F64 = 1.0 }
+
 // Returns 3,000 drives that were installed `days` ago, and that fail just as the curve says. `heat`
 // multiplies each chance.
-fn cohort(curve: Curve, batch: Str, hall: Str, heat: F64, days: Int) -> List<Lot> {
+fn cohort(
+  curve: Curve,
+  batch: Str,
+  hall: Str,
+  heat: F64,
+  days: Int,
+  turn: Turn = Turn {},
+) -> List<Lot> {
   var lots = List<Lot>(), running = 3000, due = 3.0 * heat * F64(curve.dead_per_1000)
   var chance = heat * 0.01 / 365.0
   for age in 0..days {
+    if age == turn.age { chance *= turn.times }
     due += chance * F64(running)
     failures = due.floor().to_int_clamped(0, running)
     lots.push(Lot { batch, hall, days: age + 1, drives: failures, failures })
@@ -172,6 +183,20 @@ test "batches that are alike aren't blamed, whatever their ages, halls and retir
   })
 
   expect not verdicts_of(lots).has(:poor)
+}
+
+type Onset = Int where 200 <= it <= 3400
+type Times = Int where 2 <= it <= 40
+
+test "a batch isn't blamed for sudden wear, at any age that its peers stopped well short of" (
+  age: Onset,
+  times: Times,
+) {
+  turn = Turn { age, times: F64(times) }
+  short_by = if age < 1096 { 183 } else { 92 }
+  lots = cohort(wearing, "a", "h", 1.0, age + 200, turn)
+    + cohort(wearing, "b", "h", 1.0, age - short_by, turn)
+  expect verdicts_of(lots) == [:not_flagged, :not_flagged]
 }
 
 test "with ample evidence, a batch is blamed from just above 1.25 times its peers' rate" {
