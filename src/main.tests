@@ -211,3 +211,53 @@ test "a sound batch isn't blamed for wearing out at an age that its peers never 
 
     """)
 }
+
+test "a batch that goes bad after six years is blamed, beside peers of its age" with scenarios {
+  input = header
+    + batch_rows("A", 30, "2019-01-01", List.filled_by(20, n => 2300 + 20 * n), retired_at: 2739)
+    + batch_rows("B", 30, "2019-01-01", [2500], retired_at: 2739)
+  expect_output(input, """
+    As of 2026-12-31: 2 batches, 1 poor, 0 unassessable.
+
+    batch  verdict      drives  running  drive-days  failures  per year  compared  observed  expected  ratio
+    A      POOR             30        0      77,220        20     9.46%      100%        20       0.6  32.18
+    B      not flagged      30        0      81,961         1     0.45%      100%         1      32.2   0.03
+
+    hall       drives  running  drive-days  failures  per year  next quarter  spares
+    east           60        0     159,181        21     4.82%           0.0       0
+    all halls      60        0     159,181        21     4.82%           0.0       0
+
+    age        drive-days  failures  per year
+    0-1d               60         0     0.00%
+    1-7d              360         0     0.00%
+    7-30d           1,380         0     0.00%
+    1-3m            3,660         0     0.00%
+    3-6m            5,520         0     0.00%
+    6-9m            5,460         0     0.00%
+    9-12m           5,460         0     0.00%
+    1-1.5y         10,980         0     0.00%
+    1.5-2y         10,920         0     0.00%
+    2-2.5y         10,980         0     0.00%
+    2.5-3y         10,980         0     0.00%
+    3-3.25y         5,460         0     0.00%
+    3.25-3.5y       5,460         0     0.00%
+    3.5-3.75y       5,520         0     0.00%
+    3.75-4y         5,460         0     0.00%
+    4-4.25y         5,460         0     0.00%
+    4.25-4.5y       5,520         0     0.00%
+    4.5-4.75y       5,460         0     0.00%
+    4.75-5y         5,460         0     0.00%
+    5-5.25y         5,520         0     0.00%
+    5.25-5.5y       5,460         0     0.00%
+    5.5-5.75y       5,460         0     0.00%
+    5.75-6y         5,460         0     0.00%
+    6-6.25y         5,520         0     0.00%
+    6.25-6.5y       5,288         4    27.63%
+    6.5-6.75y       4,876         5    37.45%
+    6.75-7y         4,452         5    41.02%
+    7-7.25y         3,951         5    46.22%
+    7.25-7.5y       3,595         2    20.32%
+    7.5-7.75y          39         0     0.00%
+
+    """)
+}
