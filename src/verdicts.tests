@@ -199,6 +199,14 @@ test "a batch isn't blamed for sudden wear, at any age that its peers stopped we
   expect verdicts_of(lots) == [:not_flagged, :not_flagged]
 }
 
+type BeforeEight = Int where 0 <= it <= 2800
+
+test "a batch that goes bad is blamed, at any age short of eight years" (age: BeforeEight) {
+  lots = cohort(wearing, "a", "h", 1.0, age + 365, Turn { age, times: 20.0 })
+    + cohort(wearing, "b", "h", 1.0, age + 365)
+  expect verdicts_of(lots) == [:poor, :not_flagged]
+}
+
 test "with ample evidence, a batch is blamed from just above 1.25 times its peers' rate" {
   (failures, verdict) = each<(Int, Verdict)>((124_000, :not_flagged), (128_000, :poor))
   (own, peers) =
