@@ -261,3 +261,29 @@ test "a batch that goes bad after six years is blamed, beside peers of its age" 
 
     """)
 }
+
+test "a new batch at many times its peers' rate is blamed two weeks in" with scenarios {
+  input = header
+    + batch_rows("A", 60, "2026-12-18", List.filled_by(28, n => n / 2), retired_at: 13)
+    + batch_rows("B", 60, "2026-01-01", List.filled_by(13, n => 3 + 7 * n), retired_at: 200)
+  expect_output(input, """
+    As of 2026-12-31: 2 batches, 1 poor, 0 unassessable.
+
+    batch  verdict      drives  running  drive-days  failures  per year  compared  observed  expected  ratio
+    A      POOR             60        0         658        28  1554.26%      100%        28       1.4  20.18
+    B      not flagged      60        0      10,045        13    47.27%       17%         4      80.7   0.05
+
+    hall       drives  running  drive-days  failures  per year  next quarter  spares
+    east          120        0      10,703        41   139.92%           0.0       0
+    all halls     120        0      10,703        41   139.92%           0.0       0
+
+    age    drive-days  failures  per year
+    0-1d          120         2   608.75%
+    1-7d          675        13   703.44%
+    7-30d       1,601        17   387.84%
+    1-3m        3,137         9   104.79%
+    3-6m        4,324         0     0.00%
+    6-9m          846         0     0.00%
+
+    """)
+}
