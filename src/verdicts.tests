@@ -207,6 +207,19 @@ test "a batch that goes bad is blamed, at any age short of eight years" (age: Be
   expect verdicts_of(lots) == [:poor, :not_flagged]
 }
 
+type New = Int where 1 <= it <= 120
+
+test "a batch at ten times a steady rate is blamed however new it is, running or retired" (
+  days: New,
+  is_retired: Bool,
+) {
+  steady = Curve { dead_per_1000: 0, early_wear: 0, late_wear: 0 }
+  served = cohort(steady, "a", "h", 500.0, days)
+  peers = cohort(steady, "b", "h", 50.0, 200)
+  expect verdicts_of(peers + if is_retired { retired(served) } else { served })
+    == [:poor, :not_flagged]
+}
+
 test "with ample evidence, a batch is blamed from just above 1.25 times its peers' rate" {
   (failures, verdict) = each<(Int, Verdict)>((124_000, :not_flagged), (128_000, :poor))
   (own, peers) =
