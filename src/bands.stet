@@ -6,17 +6,41 @@ pub const max_days = 3_652_425
 // An age, or a length of service. It has 32 bits so that a vector holds many.
 pub type Days = i32 where 0 <= it <= max_days
 
-// A band holds the ages from `start` up to `end`, but not `end` itself. The first is short, since
-// new drives fail at a rate of their own.
+// A band holds the ages from `start` up to `end`, but not `end` itself, and is named for the period
+// that it ends with. They're shortest where rates change fastest: in new drives and in worn ones.
 pub table Band | start: Days | end: Days | label: Str {
-  new          | 0           | 91        | "0-3m"
-  year_1       | 91          | 365       | "3m-1y"
-  year_2       | 365         | 730       | "1-2y"
-  year_3       | 730         | 1096      | "2-3y"
-  year_4       | 1096        | 1461      | "3-4y"
-  year_5       | 1461        | 1826      | "4-5y"
-  year_6       | 1826        | 2191      | "5-6y"
-  older        | 2191        | max_days  | "6y+"
+  day_1        | 0           | 1         | "0-1d"
+  week_1       | 1           | 7         | "1-7d"
+  month_1      | 7           | 30        | "7-30d"
+  quarter_1    | 30          | 91        | "1-3m"
+  quarter_2    | 91          | 183       | "3-6m"
+  quarter_3    | 183         | 274       | "6-9m"
+  quarter_4    | 274         | 365       | "9-12m"
+  half_3       | 365         | 548       | "1-1.5y"
+  half_4       | 548         | 730       | "1.5-2y"
+  half_5       | 730         | 913       | "2-2.5y"
+  half_6       | 913         | 1096      | "2.5-3y"
+  quarter_13   | 1096        | 1187      | "3-3.25y"
+  quarter_14   | 1187        | 1278      | "3.25-3.5y"
+  quarter_15   | 1278        | 1370      | "3.5-3.75y"
+  quarter_16   | 1370        | 1461      | "3.75-4y"
+  quarter_17   | 1461        | 1552      | "4-4.25y"
+  quarter_18   | 1552        | 1644      | "4.25-4.5y"
+  quarter_19   | 1644        | 1735      | "4.5-4.75y"
+  quarter_20   | 1735        | 1826      | "4.75-5y"
+  quarter_21   | 1826        | 1918      | "5-5.25y"
+  quarter_22   | 1918        | 2009      | "5.25-5.5y"
+  quarter_23   | 2009        | 2100      | "5.5-5.75y"
+  quarter_24   | 2100        | 2191      | "5.75-6y"
+  quarter_25   | 2191        | 2283      | "6-6.25y"
+  quarter_26   | 2283        | 2374      | "6.25-6.5y"
+  quarter_27   | 2374        | 2465      | "6.5-6.75y"
+  quarter_28   | 2465        | 2557      | "6.75-7y"
+  quarter_29   | 2557        | 2648      | "7-7.25y"
+  quarter_30   | 2648        | 2739      | "7.25-7.5y"
+  quarter_31   | 2739        | 2831      | "7.5-7.75y"
+  quarter_32   | 2831        | 2922      | "7.75-8y"
+  older        | 2922        | max_days  | "8y+"
 }
 
 pub const count = Band.all.size
@@ -32,4 +56,4 @@ claim every age: Int {
   if 0 <= age < max_days { Band.all.any(band => band.holds(age)) }
 }
 
-expect Band.new.holds(90) and not Band.new.holds(91) and Band.year_1.holds(91)
+expect Band.quarter_1.holds(90) and not Band.quarter_1.holds(91) and Band.quarter_2.holds(91)

@@ -3,12 +3,15 @@
 import ./fleet { Totals }
 import ./group { Tally }
 
-fn plain_band(age: Int) -> Int {
-  [91, 365, 730, 1096, 1461, 1826, 2191].count(edge => age >= edge)
-}
+pub const edges: List<Offset> = [
+  1, 7, 30, 91, 183, 274, 365, 548, 730, 913, 1096, 1187, 1278, 1370, 1461, 1552, 1644, 1735, 1826,
+  1918, 2009, 2100, 2191, 2283, 2374, 2465, 2557, 2648, 2739, 2831, 2922,
+]
+
+fn plain_band(age: Int) -> Int { edges.count(edge => age >= edge) }
 
 pub type Name = a | b | c
-pub type Offset = Int where 0 <= it <= 2400
+pub type Offset = Int where 0 <= it <= 3200
 
 pub data Drive {
   batch: Name,

@@ -1,4 +1,4 @@
-import ./day_by_day { Drive, Offset, flattened, plain_totals }
+import ./day_by_day { Drive, Offset, edges, flattened, plain_totals }
 
 fn fast_totals(drives: [Drive], as_of: DayNumber) -> Map<(Text, Text, Int), Tally> {
   var fleet = Fleet(as_of)
@@ -18,15 +18,15 @@ test "totals match the plain version" (drives: List<Drive>, as_of: Offset) {
 }
 
 test "totals match the plain version on each side of each band's edge" {
-  age: Offset = each(91, 365, 730, 1096, 1461, 1826, 2191) + each(-1, 0, 1)
+  age: Offset = each(edges) + each(-1, 0, 1)
   drive = Drive { batch: :b, hall: :b, installed: 0, removed_at: none, failed_at: none }
   drives = [
     Drive { ..drive, failed_at: age },
     Drive { ..drive, hall: :a, removed_at: age },
     Drive { ..drive, batch: :a, removed_at: age, failed_at: age + 1 },
-    Drive { ..drive, batch: :c, installed: 2400 - age },
+    Drive { ..drive, batch: :c, installed: 3200 - age },
   ]
-  expect fast_totals(drives, 2400) == plain_totals(drives, 2400)
+  expect fast_totals(drives, 3200) == plain_totals(drives, 3200)
 }
 
 test "drives that are left out, or that failed after removal, are counted" {

@@ -11,9 +11,13 @@ type ByBand = [F64; bands.count]
 
 const zeros: ByBand = [0.0; bands.count]
 
+// It keeps eight sums, so that each addition needn't wait for the last.
 inline fn dot(a: ByBand, b: ByBand) -> F64 {
-  var terms = zeros
-  for band in 0..bands.count { terms[band] = a[band] * b[band] }
+  var terms = [0.0; 8]
+  for first in 0..bands.count by 8 {
+    for k in 0..8 { terms[k] += a[first + k] * b[first + k] }
+  }
+
   ((terms[0] + terms[4]) + (terms[2] + terms[6])) + ((terms[1] + terms[5]) + (terms[3] + terms[7]))
 }
 

@@ -12,7 +12,7 @@ fn expect_plain_forecast(lots: [Lot]) {
 }
 
 type Name = a | b | c
-type Served = Int where 1 <= it <= 2400
+type Served = Int where 1 <= it <= 3200
 type Few = Int where 0 <= it <= 60
 
 test "any fleet gets the plain forecast" (lots: List<(Name, Name, Served, Few, Few, Few)>) {

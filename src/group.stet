@@ -94,8 +94,8 @@ pub fn Group.days_ahead(self, band: Band) -> Int {
 
   // Moving the band earlier is the same as making every drive older. Every drive has lived through
   // the part that this moves below age 0.
-  below_zero = max(quarter_days - band.start, 0)
-  (start, end) = (band.start - quarter_days + below_zero, band.end - quarter_days)
+  (start, end) = (max(band.start - quarter_days, 0), max(band.end - quarter_days, 0))
+  below_zero = (band.end - band.start) - (end - start)
   by_then = sums.days_between(@running, start, end) + @running.size * below_zero
   by_then - sums.days_between(@running, band.start, band.end)
 }

@@ -15,7 +15,7 @@ fn expect_plain_sums(services: [Service]) {
   }
 }
 
-type Short = i32 where 1 <= it <= 2400
+type Short = i32 where 1 <= it <= 3200
 
 test "the lanes match the plain sums" (rows: List<(Short, Status)>) {
   expect_plain_sums(rows.first_items(max_drives).map(((days, status)) => Service { days, status }))
@@ -23,7 +23,7 @@ test "the lanes match the plain sums" (rows: List<(Short, Status)>) {
 
 test "the lanes match the plain sums at every length" {
   status = each(Status.all)
-  for days in 1..2400 { expect_plain_sums([Service { days: i32(days), status }]) }
+  for days in 1..3200 { expect_plain_sums([Service { days: i32(days), status }]) }
 }
 
 test "a full set of drives doesn't overflow a lane, or carry into the failures" {

@@ -18,10 +18,19 @@ fn with_tool(scene: fn()) {
 test "totals come from a file or from standard input" with scenarios {
   stdout = """
     batch,hall,age,drive_days,failures
-    "A, rev 2",east,0-3m,31,0
-    B,east,0-3m,62,0
-    B,west,0-3m,91,0
-    B,west,3m-1y,1,1
+    "A, rev 2",east,0-1d,1,0
+    "A, rev 2",east,1-7d,6,0
+    "A, rev 2",east,7-30d,23,0
+    "A, rev 2",east,1-3m,1,0
+    B,east,0-1d,2,0
+    B,east,1-7d,12,0
+    B,east,7-30d,46,0
+    B,east,1-3m,2,0
+    B,west,0-1d,1,0
+    B,west,1-7d,6,0
+    B,west,7-30d,23,0
+    B,west,1-3m,61,0
+    B,west,3-6m,1,1
 
     """
   with_tool(() => {
@@ -69,13 +78,18 @@ test "the report names the poor batch, and not the one with no peers" with scena
     alone  unassessable     100       10      36,500        90    90.06%        0%         -         -      -
 
     hall       drives  running  drive-days  failures  per year  next quarter  spares
-    east          200      164      73,000        36    18.01%           8.7      15
-    lab           100       10      36,500        90    90.06%           2.8       6
-    all halls     300      174     109,500       126    42.03%          11.6      18
+    east          200      164      73,000        36    18.01%          24.5      37
+    lab           100       10      36,500        90    90.06%           8.0      13
+    all halls     300      174     109,500       126    42.03%          32.4      45
 
     age    drive-days  failures  per year
-    0-3m       27,300         0     0.00%
-    3m-1y      82,200       126    55.99%
+    0-1d          300         0     0.00%
+    1-7d        1,800         0     0.00%
+    7-30d       6,900         0     0.00%
+    1-3m       18,300         0     0.00%
+    3-6m       27,600         0     0.00%
+    6-9m       27,300         0     0.00%
+    9-12m      27,300       126   168.58%
 
     """
   with_tool(() => {
@@ -286,4 +300,117 @@ test "a new batch at many times its peers' rate is blamed two weeks in" with sce
     6-9m          846         0     0.00%
 
     """)
+}
+
+test "failures after eight years are never enough for blame" with scenarios {
+  input = header
+    + batch_rows("A", 30, "2017-01-01", List.filled_by(20, n => 2930 + 20 * n), retired_at: 3400)
+    + batch_rows("B", 30, "2017-01-01", [3100], retired_at: 3400)
+  expect_output(input, """
+    As of 2026-12-31: 2 batches, 0 poor, 0 unassessable.
+
+    batch  verdict      drives  running  drive-days  failures  per year  compared  observed  expected  ratio
+    A      not flagged      30        0      96,430        20     7.58%      100%        20       0.6  32.09
+    B      not flagged      30        0     101,730         1     0.36%      100%         1      32.1   0.03
+
+    hall       drives  running  drive-days  failures  per year  next quarter  spares
+    east           60        0     198,160        21     3.87%           0.0       0
+    all halls      60        0     198,160        21     3.87%           0.0       0
+
+    age        drive-days  failures  per year
+    0-1d               60         0     0.00%
+    1-7d              360         0     0.00%
+    7-30d           1,380         0     0.00%
+    1-3m            3,660         0     0.00%
+    3-6m            5,520         0     0.00%
+    6-9m            5,460         0     0.00%
+    9-12m           5,460         0     0.00%
+    1-1.5y         10,980         0     0.00%
+    1.5-2y         10,920         0     0.00%
+    2-2.5y         10,980         0     0.00%
+    2.5-3y         10,980         0     0.00%
+    3-3.25y         5,460         0     0.00%
+    3.25-3.5y       5,460         0     0.00%
+    3.5-3.75y       5,520         0     0.00%
+    3.75-4y         5,460         0     0.00%
+    4-4.25y         5,460         0     0.00%
+    4.25-4.5y       5,520         0     0.00%
+    4.5-4.75y       5,460         0     0.00%
+    4.75-5y         5,460         0     0.00%
+    5-5.25y         5,520         0     0.00%
+    5.25-5.5y       5,460         0     0.00%
+    5.5-5.75y       5,460         0     0.00%
+    5.75-6y         5,460         0     0.00%
+    6-6.25y         5,520         0     0.00%
+    6.25-6.5y       5,460         0     0.00%
+    6.5-6.75y       5,460         0     0.00%
+    6.75-7y         5,520         0     0.00%
+    7-7.25y         5,460         0     0.00%
+    7.25-7.5y       5,460         0     0.00%
+    7.5-7.75y       5,520         0     0.00%
+    7.75-8y         5,460         0     0.00%
+    8y+            22,840        21    33.58%
+
+    """)
+}
+
+test "totals split the first 91 days into four bands" with scenarios {
+  input = header + batch_rows("A", 9, "2026-01-01", [0, 1, 6, 7, 29, 30, 90, 91], retired_at: 0)
+  expect_output(
+    input,
+    """
+      batch,hall,age,drive_days,failures
+      A,east,0-1d,9,1
+      A,east,1-7d,37,2
+      A,east,7-30d,93,2
+      A,east,1-3m,123,2
+      A,east,3-6m,1,1
+
+      """,
+    "--totals",
+  )
+}
+
+test "totals have a row for each of the 32 bands" with scenarios {
+  input = header + batch_rows("A", 5, "2018-01-01", [2190, 2191, 2921, 2922])
+  expect_output(
+    input,
+    """
+      batch,hall,age,drive_days,failures
+      A,east,0-1d,5,0
+      A,east,1-7d,30,0
+      A,east,7-30d,115,0
+      A,east,1-3m,305,0
+      A,east,3-6m,460,0
+      A,east,6-9m,455,0
+      A,east,9-12m,455,0
+      A,east,1-1.5y,915,0
+      A,east,1.5-2y,910,0
+      A,east,2-2.5y,915,0
+      A,east,2.5-3y,915,0
+      A,east,3-3.25y,455,0
+      A,east,3.25-3.5y,455,0
+      A,east,3.5-3.75y,460,0
+      A,east,3.75-4y,455,0
+      A,east,4-4.25y,455,0
+      A,east,4.25-4.5y,460,0
+      A,east,4.5-4.75y,455,0
+      A,east,4.75-5y,455,0
+      A,east,5-5.25y,460,0
+      A,east,5.25-5.5y,455,0
+      A,east,5.5-5.75y,455,0
+      A,east,5.75-6y,455,1
+      A,east,6-6.25y,277,1
+      A,east,6.25-6.5y,273,0
+      A,east,6.5-6.75y,273,0
+      A,east,6.75-7y,276,0
+      A,east,7-7.25y,273,0
+      A,east,7.25-7.5y,273,0
+      A,east,7.5-7.75y,276,0
+      A,east,7.75-8y,273,1
+      A,east,8y+,366,1
+
+      """,
+    "--totals",
+  )
 }

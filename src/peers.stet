@@ -13,7 +13,10 @@ fn counted(cell: Cell, band: Int, view: View) -> Tally? {
   match (view, Band.all[band]) {
     // A batch that's new, or was soon retired, has had its drives that were dead on arrival, but
     // not the calm days after.
-    (:benefit_of_doubt, :new) => Tally { ..served, days: Size(cell.drives * Band.new.end) }
+    (:benefit_of_doubt, :day_1 | :week_1 | :month_1 | :quarter_1) => Tally {
+      ..served,
+      days: Size(cell.drives * (Band.all[band].end - Band.all[band].start)),
+    }
 
     // This band has no end, so a batch may be years older than its peers in it.
     (:benefit_of_doubt, :older) => none
@@ -79,8 +82,8 @@ spec fn pairings_in(batches: [Batch], at: Int, cell: Cell, band: Int, view: View
     return []
   }
 
-  own_days = if view is :benefit_of_doubt and band == Int(Band.new) {
-    91 * cell.drives
+  own_days = if view is :benefit_of_doubt and band < 4 {
+    (Band.all[band].end - Band.all[band].start) * cell.drives
   } else {
     cell.by_band[band].days
   }

@@ -122,15 +122,15 @@ fn any_export(rows: Int) -> Text {
 test "the fast reader handles any good export itself, as the plain one does" (rows: u8) {
   text = any_export(rows)
   stretch = sim.one_of([200, 3000, piece_bytes])
-  expect read_fast(input_of(text), 2800, stretch) == read_in_order(text, 2800).census()
+  expect read_fast(input_of(text), 3200, stretch) == read_in_order(text, 3200).census()
 }
 
 test "both readers agree on an export with a byte changed" (rows: u8) {
   var input = any_export(rows).into_bytes()
   input[Sim.below(input.size)] = sim.one_of<u8>(['"', ',', '\n', '\r', ' ', '1', '-', 0, 0xff])
   stretch = sim.one_of([200, 3000, piece_bytes])
-  expect outcome(() => read_census(input_of(input), 2800, stretch))
-    == outcome(() => read_in_order(input, 2800).census())
+  expect outcome(() => read_census(input_of(input), 3200, stretch))
+    == outcome(() => read_in_order(input, 3200).census())
 }
 
 test "an export with any stretch wiped is refused, and never read without those rows" (rows: u8) {
@@ -139,7 +139,7 @@ test "an export with any stretch wiped is refused, and never read without those 
   end = min(start + 1 + Sim.below(sim.one_of([1, 500])), input.size)
   input[start..end].fill(sim.one_of<u8>([0, 0xff]))
   stretch = sim.one_of([200, 3000, piece_bytes])
-  expect read_census(input_of(input), 2800, stretch) fails BadRecord { .. }
+  expect read_census(input_of(input), 3200, stretch) fails BadRecord { .. }
 }
 
 fn row_of(serial: Int, drive: Drive) -> Text {
@@ -211,7 +211,7 @@ test "a file with thousands of names, and a cell that fills its sums, gets the p
   })
 
   text = header + rows.join("")
-  expect read_fast(input_of(text), 2800, 20_000) == read_in_order(text, 2800).census()
+  expect read_fast(input_of(text), 3200, 20_000) == read_in_order(text, 3200).census()
 }
 
 fn disk_with(contents: Str) -> FakeDisk {

@@ -5,7 +5,7 @@ import ./service { Dates }
 import ./verdicts { Verdict }
 
 type Name = a | b | c
-type Age = Int where 0 <= it <= 2400
+type Age = Int where 0 <= it <= 3200
 type Copies = Int where 1 <= it <= 200
 
 data Drives {
@@ -91,9 +91,9 @@ test "a fleet that's summed in several runs has exact counts in all three tables
     expect row_in(report, batch)[2..6] == counts_of(lots[3 * at..3 * at + 3])
   }
 
-  new_days = lots.sum(lot => lot.drives * min(lot.days, 91))
-  new_failures = lots.sum(lot => if lot.days <= 91 { lot.failures } else { 0 })
-  expect row_in(report, "0-3m")[..2] == [new_days.with_commas(), new_failures.with_commas()]
+  new_days = lots.sum(lot => lot.drives * (lot.days.clamp(30, 91) - 30))
+  new_failures = lots.sum(lot => if 30 < lot.days <= 91 { lot.failures } else { 0 })
+  expect row_in(report, "1-3m")[..2] == [new_days.with_commas(), new_failures.with_commas()]
 }
 
 test "a batch with peers for only some of its service shows what was compared" {

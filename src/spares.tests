@@ -14,7 +14,13 @@ const lot = Lot { batch: "a", hall: "cool", days: 500, drives: 10_000 }
 
 test "next quarter's days are split between the bands that a drive passes through" {
   totals = totals_of([
-    Lot { ..lot, days: each(1, 90, 91, 300, 2190, 5000), drives: 3, failures: 1, retired: 1 },
+    Lot {
+      ..lot,
+      days: each(1, 6, 29, 90, 91, 300, 2190, 2921, 5000),
+      drives: 3,
+      failures: 1,
+      retired: 1,
+    },
   ])
   cell = totals.batches[0].cells[0]
   age = cell.total().days / 3
@@ -26,7 +32,7 @@ test "next quarter's days are split between the bands that a drive passes throug
 
 test "running drives are forecast at their age's rate" {
   // 1,000 failures in 1,350,000 days of the second year, and 9,000 drives with 91 days to go. The
-  // first year had none, and adds 15,000 days: three failures' worth, at the fleet's rate.
+  // band before had none, and adds 15,000 days: three failures' worth, at the fleet's rate.
   expect forecast([Lot { ..lot, failures: 1000 }])[0].is_near(600.0, 0.1)
 }
 
@@ -38,8 +44,8 @@ test "drives that are about to reach a worse age need more spares" {
 }
 
 test "an age that no drive has reached takes the rate of the one before" {
-  // 1,000 failures in 3,650,000 days of the second year.
-  expect forecast([Lot { ..lot, days: 730, failures: 1000 }])[0].is_near(224.4, 3.0)
+  // 1,000 failures in 1,820,000 days of the last band, and 21,900 more that the one before adds.
+  expect forecast([Lot { ..lot, days: 730, failures: 1000 }])[0].is_near(444.6, 3.0)
 }
 
 test "a hot hall needs more spares, and an empty one needs none" {
@@ -83,13 +89,13 @@ test "a short record calls for more spares" {
 }
 
 test "a poor young batch in another hall doesn't change this hall's forecast" {
-  // Each of 99,000 drives has 65 days ahead at 1,000 failures in 48,300,000 days, and then 26 at
-  // 1,000 in 33,500,000.
-  young = Lot { ..lot, days: 300, drives: 100_000, failures: 1000 }
-  older = Lot { ..young, days: 700, retired: 99_000 }
+  // Each of 99,000 drives has 65 days ahead at 1,000 failures in 30,100,000 days, and then 26 at
+  // 1,000 in 18,200,000.
+  young = Lot { ..lot, days: 483, drives: 100_000, failures: 1000 }
+  older = Lot { ..young, days: 730, retired: 99_000 }
   poor = Lot { ..young, batch: "b", hall: "hot", failures: 20_000 }
-  expect forecast([young, older])[0].is_near(210.1, 2.0)
-  expect forecast([young, older, poor])[0].is_near(210.1, 2.0)
+  expect forecast([young, older])[0].is_near(355.2, 2.0)
+  expect forecast([young, older, poor])[0].is_near(355.2, 2.0)
 }
 
 test "no forecast is above one failure a day for each running drive" {

@@ -112,7 +112,7 @@ pub fn assess(totals: Totals) -> List<Assessment> {
   claim every at, one in result { is_due(one, totals.batches, at) }
 
   // It's never blamed for a small excess, for failures where it has no peers, or only for those
-  // after six years.
+  // after eight years.
   claim every at, one in result {
     if one.verdict is :poor {
       one.fit.ratio > fair_ratio and compared(totals.batches, at, :failures, Int(Band.older)) > 0

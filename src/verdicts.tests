@@ -127,7 +127,7 @@ fn first_verdict(days: Int, peer_days: Int, ratio: F64 = 1.0) -> Verdict {
 }
 
 test "a batch isn't blamed for being years older than its peers in the last band" {
-  expect first_verdict(each(3650, 4400), 2555) == :not_flagged
+  expect first_verdict(each(3650, 4400), each(2555, 3000)) == :not_flagged
 }
 
 test "a new batch isn't blamed for the usual share of drives that are dead on arrival" {
@@ -160,6 +160,8 @@ type Name = a | b | c
 table Age      | days: Int {
   day          | 1
   week         | 7
+  second_week  | 8
+  second_month | 31
   quarter      | 91
   months       | 120
   year         | 365
@@ -168,6 +170,7 @@ table Age      | days: Int {
   sixth_year   | 1900
   six_years    | 2191
   seventh_year | 2300
+  eight_years  | 2922
   nine_years   | 3300
 }
 

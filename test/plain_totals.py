@@ -4,8 +4,12 @@ import csv
 import datetime
 import sys
 
-LABELS = ["0-3m", "3m-1y", "1-2y", "2-3y", "3-4y", "4-5y", "5-6y", "6y+"]
-BIRTHDAYS = [91, 365, 730, 1096, 1461, 1826, 2191]
+LABELS = "0-1d 1-7d 7-30d 1-3m 3-6m 6-9m 9-12m 1-1.5y 1.5-2y 2-2.5y 2.5-3y".split()
+LABELS += [f"{quarter / 4:g}-{(quarter + 1) / 4:g}y" for quarter in range(12, 32)] + ["8y+"]
+BIRTHDAYS = {
+    1, 7, 30, 91, 183, 274, 365, 548, 730, 913, 1096, 1187, 1278, 1370, 1461, 1552, 1644, 1735,
+    1826, 1918, 2009, 2100, 2191, 2283, 2374, 2465, 2557, 2648, 2739, 2831, 2922,
+}
 
 path, as_of = sys.argv[1:]
 

@@ -11,8 +11,8 @@ proof fn no_field_carries(a: LaneSums, b: LaneSums, both: LaneSums) {
   claim is_sound(both)
 
   // The first two bands' days stay below the counts that share their lanes.
-  prove figure_in(a, :days(:new)) + figure_in(b, :days(:new)) < 1 << count_shift
-  prove figure_in(a, :days(:year_1)) + figure_in(b, :days(:year_1)) < 1 << count_shift
+  prove figure_in(a, :days(:day_1)) + figure_in(b, :days(:day_1)) < 1 << count_shift
+  prove figure_in(a, :days(:week_1)) + figure_in(b, :days(:week_1)) < 1 << count_shift
   prove figure_in(both, :drives) == figure_in(a, :drives) + figure_in(b, :drives)
   prove figure_in(both, :running) == figure_in(a, :running) + figure_in(b, :running)
   prove every band: Band {
