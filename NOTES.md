@@ -14,11 +14,6 @@ SPEC.md is a brief, so these were decided here. The owner may want another answe
   **Where that's false, a sound batch can be blamed.** If all drives go from 1% to 8% a year at 5.3
   years, a six-year-old batch is POOR at 1.45 beside one that's just short of that age. More bands
   would ease all of this, but would change `--totals`.
-- **Should drives that are dead on arrival count toward next quarter?** They do, as if they had
-  failed at a steady rate, so the forecast is too high just after a delivery. If 2% are dead on
-  arrival and a tenth of the fleet is ten days old, it's seven times too high, and at 0.3% it's 1.6
-  times. It's too low if the rate climbs steeply within a band. A band for the first few days should
-  mend the former, but would change `--totals`.
 - **Is a drive that's found dead after its removal a failure?** No. It left service healthy, so
   it's a retirement. If failures are logged days after the swap, they'll be missed, so the report
   says how many such drives there were.
@@ -55,7 +50,8 @@ SPEC.md is a brief, so these were decided here. The owner may want another answe
 - Poor batches are listed first and unassessable ones last, each by falling ratio and then by name.
   Halls, and the rows of `--totals`, go by name.
 - A year is 365.25 days. `compared` is rounded down, and `ratio` is `-` if no peer has failed.
-- A fleet with no failure on record gets no estimate of spares.
+- A fleet with no failure on record gets no estimate of spares. If drives have only failed on their
+  first day, the forecast takes that as one failure in all of the fleet's service.
 - An age that no drive has reached is forecast at the rate of the band before it, and is taken to
   be as sure. A hall or batch with few failures is forecast at close to the fleet's rate.
 - `--totals` writes names as they came, for programs to read. The report replaces control characters.

@@ -3,7 +3,7 @@
 // fit.
 import parallel
 import cpu/simd512
-import ./bands
+import ./bands { Band }
 import ./fleet { Batch, Totals }
 import ./spares { Demand, Estimate, Forecast, fitting_rounds, prior_failures }
 
@@ -59,6 +59,7 @@ fn Part.of(batches: [Batch], hall_count: Size) -> Part {
     for cell in batches[at].cells {
       var rest = [0; bands.count]
       for band, tally in cell.by_band {
+        if band == Int(Band.day_1) { continue }
         rest[band] = tally.days
         failures += tally.failures
         part.failures[cell.hall][band] += F64(tally.failures)
@@ -194,7 +195,7 @@ fn forecast_of(totals: Totals) -> Forecast? {
   var parts = parallel.map(runs, run => Part.of(run, hall_count))
   failures = pooled(parts, hall_count, (part, hall) => part.failures[hall])
   failure_count = failures.sum(row => row.sum())
-  if failure_count == 0.0 { return none }
+  if failure_count == 0.0 { return spares.forecast_of(totals) }
 
   var days = pooled(parts, hall_count, (part, hall) => part.weighted_days[hall])
   fleet_rate = failure_count / days.sum(row => row.sum())

@@ -108,6 +108,26 @@ test "the forecast is near the steady rate, for a delivery of any age and any sh
   expect 0.85 < next_quarter(lots) / (3.0 * 91.0) < 1.2
 }
 
+test "drives that were dead on arrival change no outlook, in any batch or hall" (
+  rows: List<(Name, Name, Served, Few, Few)>,
+) {
+  lots = rows.map(((batch, hall, days, drives, _)) => {
+    Lot { batch: batch.name, hall: hall.name, days: days + 1, drives: drives + 1, failures: 1 }
+  })
+
+  dead = rows.map(((batch, hall, _, _, drives)) => {
+    Lot { batch: batch.name, hall: hall.name, days: 1, drives, failures: drives }
+  })
+
+  expect outlooks(totals_of(lots + dead)) == outlooks(totals_of(lots))
+}
+
+test "if drives have only failed on arrival, that counts as one failure" {
+  // 980 drives have 91 days to go, after 1,000 or 9,820 days of service.
+  (days, failures) = each((1, 89.2), (10, 9.1))
+  expect next_quarter(delivery("a", 1000, days, dead: 20, failures: 0)) == failures
+}
+
 // Every drive has this chance of failing each day, whatever its batch, hall and age.
 const daily_chance = 0.001
 

@@ -2,8 +2,9 @@
 // its age band's rate, times a factor for its hall, times a factor for its batch. This is the
 // plain fit, and forecast.stet has the fast one.
 import arrays
-import ./bands
-import ./fleet { Totals }
+import ./bands { Band }
+import ./fleet { Cell, Totals }
+import ./group { Tally }
 
 // How sure a stock of spares is to last the quarter.
 const coverage = 0.95
@@ -11,6 +12,15 @@ const coverage = 0.95
 // Each estimate starts with this many failures' worth of belief in a broader one, so that one
 // unlucky drive in a new hall or batch doesn't set the rate for thousands.
 pub const prior_failures = 3
+
+// Returns the service that the rates are fitted to. Every running drive is past its first day, and
+// those that were dead on arrival say nothing of how the rest will last.
+fn after_arrival(take by_band: [Tally; bands.count]) -> [Tally; bands.count] {
+  by_band[Int(Band.day_1)] = Tally {}
+  by_band
+}
+
+fn past_failures(cell: Cell) -> Int { after_arrival(cell.by_band).sum(tally => tally.failures) }
 
 data Record { observed: Int = 0, expected: F64 = 0.0 }
 
@@ -33,10 +43,10 @@ pub const fitting_rounds = 30
 // `fleet_rate` and `by_age` are in failures per drive-day. The other two are factors.
 data Model { fleet_rate: F64, by_age: [F64; bands.count], by_hall: List<F64>, by_batch: List<F64> }
 
-// The failures that these days of service would bring, before the hall's and batch's factors.
-fn Model.failures_by_age(self, days_in: fn(Int) -> Int) -> F64 {
+// The failures that a cell's service would bring, before the hall's and batch's factors.
+fn Model.failures_by_age(self, cell: Cell) -> F64 {
   var failures = 0.0
-  for band, rate in @by_age { failures += rate * F64(days_in(band)) }
+  for band, tally in after_arrival(cell.by_band) { failures += @by_age[band] * F64(tally.days) }
   failures
 }
 
@@ -46,7 +56,7 @@ fn Model.fit_ages(edit self, totals: Totals) {
   var failures = [0; bands.count], days = [0.0; bands.count]
   for at, batch in totals.batches {
     for cell in batch.cells {
-      for band, tally in cell.by_band {
+      for band, tally in after_arrival(cell.by_band) {
         failures[band] += tally.failures
         days[band] += @by_batch[at] * @by_hall[cell.hall] * F64(tally.days)
       }
@@ -67,8 +77,8 @@ fn Model.fit_halls(edit self, totals: Totals) {
   for at, batch in totals.batches {
     for cell in batch.cells {
       edit record = records[cell.hall]
-      record.observed += cell.total().failures
-      record.expected += @by_batch[at] * @failures_by_age(band => cell.by_band[band].days)
+      record.observed += past_failures(cell)
+      record.expected += @by_batch[at] * @failures_by_age(cell)
     }
   }
 
@@ -80,8 +90,8 @@ fn Model.fit_batches(edit self, totals: Totals) {
   for at, batch in totals.batches {
     for cell in batch.cells {
       edit record = records[at]
-      record.observed += cell.total().failures
-      record.expected += @by_hall[cell.hall] * @failures_by_age(band => cell.by_band[band].days)
+      record.observed += past_failures(cell)
+      record.expected += @by_hall[cell.hall] * @failures_by_age(cell)
     }
   }
 
@@ -90,11 +100,17 @@ fn Model.fit_batches(edit self, totals: Totals) {
 
 // Returns none if there's no failure to estimate from.
 fn Model.fit(totals: Totals) -> Model? {
-  by_band = totals.by_band()
-  failures = by_band.sum(tally => tally.failures)
-  if failures == 0 { return none }
+  served = totals.by_band()
+  if served.all(tally => tally.failures == 0) { return none }
 
-  fleet_rate = F64(failures) / F64(by_band.sum(tally => tally.days))
+  // If drives have only failed on arrival there's nothing to fit, and they count as one failure.
+  failures = after_arrival(served).sum(tally => tally.failures)
+  fleet_rate = if failures == 0 {
+    1.0 / F64(served.sum(tally => tally.days))
+  } else {
+    F64(failures) / F64(after_arrival(served).sum(tally => tally.days))
+  }
+
   var model = Model {
     fleet_rate,
     by_age: [fleet_rate; bands.count],
@@ -102,6 +118,7 @@ fn Model.fit(totals: Totals) -> Model? {
     by_batch: List.filled(totals.batches.size, 1.0),
   }
 
+  if failures == 0 { return model }
   for _ in 0..fitting_rounds {
     model.fit_ages(totals)
     model.fit_halls(totals)
@@ -139,20 +156,20 @@ pub fn forecast_of(totals: Totals) -> Forecast? {
   model = try Model.fit(totals)
   var forecast = Forecast {
     halls: List.filled(totals.halls.size, Demand {}),
-    usual: arrays.map(totals.by_band(), tally => F64(tally.days) * model.fleet_rate),
+    usual: arrays.map(after_arrival(totals.by_band()), tally => F64(tally.days) * model.fleet_rate),
   }
 
   for at, batch in totals.batches {
-    past = F64(batch.cells.sum(cell => cell.total().failures))
+    past = F64(batch.cells.sum(cell => past_failures(cell)))
     var of_batch = 0.0
     for cell in batch.cells {
       edit demand = forecast.halls[cell.hall]
       var of_cell = 0.0
-      for band, rate in model.by_age {
+      for band, tally in after_arrival(cell.by_band) {
         // Extreme factors can multiply to more than a failure on every day, which can't happen.
-        daily = min(model.by_batch[at] * model.by_hall[cell.hall] * rate, 1.0)
+        daily = min(model.by_batch[at] * model.by_hall[cell.hall] * model.by_age[band], 1.0)
         ahead = daily * F64(cell.days_ahead[band])
-        demand.past[band] += F64(cell.by_band[band].failures)
+        demand.past[band] += F64(tally.failures)
         demand.ahead[band] += ahead
         of_cell += ahead
       }
@@ -179,7 +196,8 @@ fn Forecast.estimate_for(
   fleet: [F64; bands.count],
 ) -> Estimate {
   mean = halls.sum(hall => hall.ahead.sum())
-  if mean == 0.0 { return Estimate { mean, evidence: fleet.sum() } }
+  on_record = max(fleet.sum(), 1.0)
+  if mean == 0.0 { return Estimate { mean, evidence: on_record } }
 
   hall_variance = halls.sum(hall => variance(hall.ahead.sum(), hall.past.sum()))
 
@@ -193,7 +211,7 @@ fn Forecast.estimate_for(
     resting *= borrowed
   }
 
-  least = mean * mean / fleet.sum()
+  least = mean * mean / on_record
   more = [batch_variance, hall_variance, age_variance].sum(one => max(one - least, 0.0))
   Estimate { mean, evidence: mean * mean / (least + more) }
 }

@@ -99,8 +99,8 @@ test "a poor young batch in another hall doesn't change this hall's forecast" {
 }
 
 test "no forecast is above one failure a day for each running drive" {
-  // The first batch dies on arrival. The second is sound, until its 92nd day.
-  deadly = Lot { ..lot, days: 1, drives: 1000, failures: 999 }
+  // The first batch dies at once. The second is sound, until its 92nd day.
+  deadly = Lot { ..lot, days: each(1, 2), drives: 1000, failures: 999 }
   late = Lot { ..lot, batch: "b", days: 92, drives: 1000, failures: 1000 }
   expect forecast([deadly, late])[0] <= 91.0
 }
