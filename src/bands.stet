@@ -45,6 +45,9 @@ pub table Band | start: Days | end: Days | label: Str {
 
 pub const count = Band.all.size
 
+// The first bands, in which a batch gets the benefit of the doubt about its drives' ages.
+pub const early_count = 4
+
 pub fn Band.holds(self, age: Int) -> Bool { @start <= age < @end }
 
 // No day falls in two bands, and none falls between them.

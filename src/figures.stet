@@ -5,7 +5,13 @@ import ./service { Service, Status }
 import ./sums { overlap }
 
 // The figures that are kept for a batch in a hall. Each is a sum over its drives.
-pub type Figure = drives | running | days(Band) | failures(Band) | days_ahead(Band)
+pub type Figure =
+  | drives
+  | running
+  | days(Band)
+  | failures(Band)
+  | days_ahead(Band)
+  | grace_days(Band)
 
 // What a drive that has served this many days adds to the figure.
 pub spec fn Figure.of(self, days: Int, status: Status) -> Int {
@@ -16,6 +22,13 @@ pub spec fn Figure.of(self, days: Int, status: Status) -> Int {
     :failures(band) => Int(status is :failed and band.start <= days - 1 < band.end)
     :days_ahead(band) => if status is :running {
       overlap(days + quarter_days, band.start, band.end) - overlap(days, band.start, band.end)
+    } else {
+      0
+    }
+
+    // A drive whose last day is in one of the first four bands is given the rest of that band.
+    :grace_days(band) => if Int(band) < 4 and band.start <= days - 1 < band.end {
+      band.end - days
     } else {
       0
     }

@@ -61,6 +61,7 @@ pub data Cell {
   running: Int,
   by_band: [Tally; bands.count],
   days_ahead: [Int; bands.count],
+  grace_days: [Int; bands.early_count],
 }
 
 pub spec fn Cell.figure(self, figure: Figure) -> Int {
@@ -70,6 +71,7 @@ pub spec fn Cell.figure(self, figure: Figure) -> Int {
     :days(band) => @by_band[Int(band)].days
     :failures(band) => @by_band[Int(band)].failures
     :days_ahead(band) => @days_ahead[Int(band)]
+    :grace_days(band) => if Int(band) < bands.early_count { @grace_days[Int(band)] } else { 0 }
   }
 }
 
@@ -156,7 +158,17 @@ fn cell_of(hall: Size, drives: Group) -> Cell {
     days_ahead[at] = drives.days_ahead(band)
   }
 
-  Cell { hall, drives: drives.size(), running: drives.running.size, by_band, days_ahead }
+  var grace_days = [0; bands.early_count]
+  for at in 0..bands.early_count { grace_days[at] = drives.grace_days(Band.all[at]) }
+
+  Cell {
+    hall,
+    drives: drives.size(),
+    running: drives.running.size,
+    by_band,
+    days_ahead,
+    grace_days,
+  }
 }
 
 fn Fleet.halls(self) -> List<Text> {

@@ -100,6 +100,25 @@ pub fn Group.days_ahead(self, band: Band) -> Int {
   by_then - sums.days_between(@running, band.start, band.end)
 }
 
+// Returns the days that are left in this band, for each drive whose last day is in it.
+fn days_left(lengths: [Days], band: Band) -> Int {
+  claim result == lengths.sum(length => if band.start <= length - 1 < band.end {
+    band.end - length
+  } else {
+    0
+  })
+
+  reached = sums.endings_between(lengths, band.start, bands.max_days)
+  reached * (band.end - band.start) - sums.days_between(lengths, band.start, band.end)
+}
+
+pub fn Group.grace_days(self, band: Band) -> Int {
+  require Int(band) < bands.early_count
+  claim result == @figure(:grace_days(band))
+
+  days_left(@running, band) + days_left(@retired, band) + days_left(@failed, band)
+}
+
 // A drive's days in all the bands add up to its service: none is lost, and none is counted twice.
 claim every length: Days {
   Band.all.sum(band => overlap(length, band.start, band.end)) == length

@@ -1,4 +1,4 @@
-// The vector sums of the fast reader. A vector has two lanes for each age band, so one clamp adds a
+// The vector sums of the fast reader. A row has two lanes for each age band, so one clamp adds a
 // drive to all of its cell's totals.
 part proofs/lane_sums
 
@@ -11,14 +11,18 @@ import ./sums { overlap }
 const lane_count = 2 * bands.count
 
 // The first half has each band's drive-days. The second has its days in the next quarter, and in
-// the bits above those, its failures. The first two bands are short, so the top bits of their
-// drive-days are free to count the drives, and those that are running.
+// the bits above those, its failures. The first bands are short, so the bits above their drive-days
+// are free too. The early bands keep their days of grace there, and the next two count the drives,
+// and those that are running.
 pub type LaneSums = [u32; lane_count]
 
 pub const empty: LaneSums = [0; lane_count]
 
-const failure_shift = 16
-const count_shift = 20
+// Where a lane's upper field starts.
+const upper_shift = 16
+
+const drives_lane = bands.early_count
+const running_lane = drives_lane + 1
 
 // This many drives fit in one LaneSums, however long they've served.
 pub const max_drives = 512
@@ -34,7 +38,7 @@ const long_ago = 1 << 22
 // Each lane counts the days of a period that fall in its band. The period is given relative to the
 // end of the drive's service. The count is shifted, and joined with `mark`.
 type Offset = i32 where -long_ago <= it <= quarter_days
-type Shift = u32 where it <= failure_shift
+type Shift = u32 where it <= upper_shift
 
 data Periods {
   from: [Offset; lane_count] = [-long_ago; lane_count],
@@ -49,8 +53,8 @@ fn periods_of(from: Offset, to: Offset, shift: Shift, is_running: Bool = false) 
     (periods.from[lane], periods.to[lane], periods.shift[lane]) = (from, to, shift)
   }
 
-  periods.mark[0] = 1 << count_shift
-  periods.mark[1] = if is_running { 1 << count_shift } else { 0 }
+  periods.mark[drives_lane] = 1 << upper_shift
+  periods.mark[running_lane] = if is_running { 1 << upper_shift } else { 0 }
   periods
 }
 
@@ -58,18 +62,19 @@ fn periods_of(from: Offset, to: Offset, shift: Shift, is_running: Bool = false) 
 const periods_by_status: [Periods; 4] = [
   periods_of(0, quarter_days, 0, is_running: true),
   periods_of(0, 0, 0),
-  periods_of(-1, 0, failure_shift),
+  periods_of(-1, 0, upper_shift),
   periods_of(0, 0, 0),
 ]
 
-fn by_lane(edge: fn(Band) -> bands.Days) -> [bands.Days; lane_count] {
+fn by_lane(edge: fn(Int, Band) -> bands.Days) -> [bands.Days; lane_count] {
   var edges: [bands.Days; lane_count] = [0; lane_count]
-  for lane in 0..lane_count { edges[lane] = edge(Band.all[lane % bands.count]) }
+  for lane in 0..lane_count { edges[lane] = edge(lane, Band.all[lane % bands.count]) }
   edges
 }
 
-const starts = by_lane(band => band.start)
-const ends = by_lane(band => band.end)
+const starts = by_lane((_, band) => band.start)
+const ends = by_lane((_, band) => band.end)
+const grace_ends = by_lane((lane, band) => if lane < bands.early_count { band.end } else { 0 })
 
 // What a packed drive adds to a figure.
 pub spec fn part_of(figure: Figure, drive: Packed) -> Int {
@@ -86,15 +91,20 @@ claim every drive: Service, figure: Figure {
 pub spec fn figure_in(sums: LaneSums, figure: Figure) -> Int {
   opaque
   match figure {
-    :drives => Int(sums[0]) / (1 << count_shift)
-    :running => Int(sums[1]) / (1 << count_shift)
-    :days(band) => if Int(band) < 2 {
-      Int(sums[Int(band)]) % (1 << count_shift)
+    :drives => Int(sums[drives_lane]) / (1 << upper_shift)
+    :running => Int(sums[running_lane]) / (1 << upper_shift)
+    :days(band) => if Int(band) <= running_lane {
+      Int(sums[Int(band)]) % (1 << upper_shift)
     } else {
       Int(sums[Int(band)])
     }
-    :failures(band) => Int(sums[bands.count + Int(band)]) / (1 << failure_shift)
-    :days_ahead(band) => Int(sums[bands.count + Int(band)]) % (1 << failure_shift)
+    :failures(band) => Int(sums[bands.count + Int(band)]) / (1 << upper_shift)
+    :days_ahead(band) => Int(sums[bands.count + Int(band)]) % (1 << upper_shift)
+    :grace_days(band) => if Int(band) < bands.early_count {
+      Int(sums[Int(band)]) / (1 << upper_shift)
+    } else {
+      0
+    }
   }
 }
 
@@ -106,6 +116,7 @@ pub spec fn is_sound(sums: LaneSums) -> Bool {
     figure_in(sums, :days(band)) <= count * (band.end - band.start)
       and figure_in(sums, :failures(band)) <= count
       and figure_in(sums, :days_ahead(band)) <= count * quarter_days
+      and figure_in(sums, :grace_days(band)) <= count * (band.end - band.start)
   }
 }
 
@@ -131,7 +142,10 @@ inline fn lanes_of(drive: Packed) -> LaneSums {
   for lane in 0..lane_count {
     from = max(length + periods.from[lane], starts[lane])
     to = min(length + periods.to[lane], ends[lane])
-    added[lane] = (u32(max(to - from, 0)) << Int(periods.shift[lane])) | periods.mark[lane]
+    grace = if from < to { max(grace_ends[lane] - to, 0) } else { 0 }
+    added[lane] = (u32(max(to - from, 0)) << Int(periods.shift[lane]))
+      | periods.mark[lane]
+      | (u32(grace) << upper_shift)
   }
 
   added
@@ -156,13 +170,13 @@ pub inline fn add(edit sums: LaneSums, drive: Packed) {
 pub inline fn drives(sums: LaneSums) -> Int {
   claim result == figure_in(sums, :drives)
 
-  Int(sums[0] >> count_shift)
+  Int(sums[drives_lane] >> upper_shift)
 }
 
 pub fn running(sums: LaneSums) -> Int {
   claim result == figure_in(sums, :running)
 
-  Int(sums[1] >> count_shift)
+  Int(sums[running_lane] >> upper_shift)
 }
 
 pub fn tally(sums: LaneSums, band: Int) -> Tally {
@@ -170,13 +184,20 @@ pub fn tally(sums: LaneSums, band: Int) -> Tally {
   claim result.days == figure_in(sums, :days(Band.all[band]))
   claim result.failures == figure_in(sums, :failures(Band.all[band]))
 
-  days = if band < 2 { sums[band] % (1 << count_shift) } else { sums[band] }
-  Tally { days: Int(days), failures: Int(sums[bands.count + band] >> failure_shift) }
+  days = if band <= running_lane { sums[band] % (1 << upper_shift) } else { sums[band] }
+  Tally { days: Int(days), failures: Int(sums[bands.count + band] >> upper_shift) }
 }
 
 pub fn days_ahead(sums: LaneSums, band: Int) -> Int {
   require 0 <= band < bands.count
   claim result == figure_in(sums, :days_ahead(Band.all[band]))
 
-  Int(sums[bands.count + band] % (1 << failure_shift))
+  Int(sums[bands.count + band] % (1 << upper_shift))
+}
+
+pub fn grace_days(sums: LaneSums, band: Int) -> Int {
+  require 0 <= band < bands.early_count
+  claim result == figure_in(sums, :grace_days(Band.all[band]))
+
+  Int(sums[band] >> upper_shift)
 }

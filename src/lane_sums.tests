@@ -12,6 +12,7 @@ fn expect_plain_sums(services: [Service]) {
   for at, band in Band.all {
     expect tally(sums, at) == plain.tally(band)
     expect days_ahead(sums, at) == plain.days_ahead(band)
+    if at < bands.early_count { expect grace_days(sums, at) == plain.grace_days(band) }
   }
 }
 
@@ -27,6 +28,6 @@ test "the lanes match the plain sums at every length" {
 }
 
 test "a full set of drives doesn't overflow a lane, or carry into the failures" {
-  days: bands.Days = each(1, 100, bands.max_days - quarter_days, bands.max_days)
+  days: bands.Days = each(1, 2, 8, 31, 100, bands.max_days - quarter_days, bands.max_days)
   expect_plain_sums(List.filled(max_drives, Service { days, status: each(Status.all) }))
 }

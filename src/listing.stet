@@ -13,6 +13,8 @@ fn add_to_cell(edit cell: Cell, sums: LaneSums) {
     cell.by_band[band].add(lane_sums.tally(sums, band))
     cell.days_ahead[band] += lane_sums.days_ahead(sums, band)
   }
+
+  for band in 0..bands.early_count { cell.grace_days[band] += lane_sums.grace_days(sums, band) }
 }
 
 const empty_cell = Cell {
@@ -21,6 +23,7 @@ const empty_cell = Cell {
   running: 0,
   by_band: [Tally {}; bands.count],
   days_ahead: [0; bands.count],
+  grace_days: [0; bands.early_count],
 }
 
 // Returns a cell for each hall of one batch, whose positions are sorted by hall. `places` has each

@@ -414,3 +414,29 @@ test "totals have a row for each of the 32 bands" with scenarios {
     "--totals",
   )
 }
+
+test "a sound batch isn't blamed for being retired on the first day of a band" with scenarios {
+  input = header
+    + batch_rows("A", 40, "2026-12-01", [7; 20], retired_at: 7)
+    + batch_rows("B", 40, "2026-01-01", [7; 20], retired_at: 200)
+  expect_output(input, """
+    As of 2026-12-31: 2 batches, 0 poor, 0 unassessable.
+
+    batch  verdict      drives  running  drive-days  failures  per year  compared  observed  expected  ratio
+    A      not flagged      40        0         320        20  2282.81%      100%        20       1.7  12.00
+    B      not flagged      40        0       4,180        20   174.76%       18%        20     240.0   0.08
+
+    hall       drives  running  drive-days  failures  per year  next quarter  spares
+    east           80        0       4,500        40   324.67%           0.0       0
+    all halls      80        0       4,500        40   324.67%           0.0       0
+
+    age    drive-days  failures  per year
+    0-1d           80         0     0.00%
+    1-7d          480         0     0.00%
+    7-30d         520        40  2809.62%
+    1-3m        1,220         0     0.00%
+    3-6m        1,840         0     0.00%
+    6-9m          360         0     0.00%
+
+    """)
+}

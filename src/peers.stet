@@ -13,9 +13,9 @@ fn counted(cell: Cell, band: Int, view: View) -> Tally? {
   match (view, Band.all[band]) {
     // A batch that's new, or was soon retired, has had its drives that were dead on arrival, but
     // not the calm days after.
-    (:benefit_of_doubt, :day_1 | :week_1 | :month_1 | :quarter_1) => Tally {
+    (:benefit_of_doubt, _) if band < bands.early_count => Tally {
       ..served,
-      days: Size(cell.drives * (Band.all[band].end - Band.all[band].start)),
+      days: served.days + cell.grace_days[band],
     }
 
     // This band has no end, so a batch may be years older than its peers in it.
@@ -82,15 +82,10 @@ spec fn pairings_in(batches: [Batch], at: Int, cell: Cell, band: Int, view: View
     return []
   }
 
-  own_days = if view is :benefit_of_doubt and band < 4 {
-    (Band.all[band].end - Band.all[band].start) * cell.drives
-  } else {
-    cell.by_band[band].days
-  }
-
+  grace = if view is :benefit_of_doubt { cell.figure(:grace_days(Band.all[band])) } else { 0 }
   [
     Pairing {
-      own_days,
+      own_days: cell.by_band[band].days + grace,
       own_failures: cell.by_band[band].failures,
       peer_days: of_peers(batches, at, cell.hall, band, :days),
       peer_failures: of_peers(batches, at, cell.hall, band, :failures),

@@ -223,6 +223,35 @@ test "a batch at ten times a steady rate is blamed however new it is, running or
     == [:poor, :not_flagged]
 }
 
+type Ending = running | retired | failed
+
+test "the benefit of the doubt takes each new drive to the end of its band, and no peer" (
+  drives: List<(New, Ending)>,
+) {
+  own = drives.map(((days, ending)) => {
+    Lot {
+      ..lot,
+      days,
+      drives: 1,
+      failures: Int(ending is :failed),
+      retired: Int(ending is :retired),
+    }
+  })
+
+  totals = totals_of(
+    own + [
+      Lot { ..lot, days: 3000, drives: 1 },
+      Lot { ..lot, batch: "b", days: 3000, drives: 1 },
+      Lot { ..lot, batch: "b", days: 10, drives: 1 },
+    ]
+  )
+  matchups = matchups_of(totals.batches, 0, pools.pool(totals.batches, 1, 2), :benefit_of_doubt)
+  given = own.sum(one => [1, 7, 30, 91].first_where(end => end >= one.days) else one.days)
+  expect matchups.sum(one => one.own.days) == given + 2922
+  expect matchups.sum(one => one.own.failures) == own.sum(one => one.failures)
+  expect matchups.sum(one => one.peers.days) == 10 + 2922
+}
+
 test "with ample evidence, a batch is blamed from just above 1.25 times its peers' rate" {
   (failures, verdict) = each<(Int, Verdict)>((124_000, :not_flagged), (128_000, :poor))
   (own, peers) =

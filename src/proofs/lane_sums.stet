@@ -10,9 +10,12 @@ proof fn no_field_carries(a: LaneSums, b: LaneSums, both: LaneSums) {
 
   claim is_sound(both)
 
-  // The first two bands' days stay below the counts that share their lanes.
-  prove figure_in(a, :days(:day_1)) + figure_in(b, :days(:day_1)) < 1 << count_shift
-  prove figure_in(a, :days(:week_1)) + figure_in(b, :days(:week_1)) < 1 << count_shift
+  // The first bands' days stay below the fields that share their lanes.
+  prove every band: Band {
+    Int(band) > running_lane
+      or figure_in(a, :days(band)) + figure_in(b, :days(band)) < 1 << upper_shift
+  }
+
   prove figure_in(both, :drives) == figure_in(a, :drives) + figure_in(b, :drives)
   prove figure_in(both, :running) == figure_in(a, :running) + figure_in(b, :running)
   prove every band: Band {
@@ -20,7 +23,7 @@ proof fn no_field_carries(a: LaneSums, b: LaneSums, both: LaneSums) {
   }
 
   prove every band: Band {
-    figure_in(a, :days_ahead(band)) + figure_in(b, :days_ahead(band)) < 1 << failure_shift
+    figure_in(a, :days_ahead(band)) + figure_in(b, :days_ahead(band)) < 1 << upper_shift
   }
 
   prove every band: Band {
