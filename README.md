@@ -90,8 +90,8 @@ the header and the totals, and the words of its refusals are only tested.
 - Given the ids of its names, a core hands each drive on once, to its own batch's shard, or counts
   it as installed later. An inbox neither loses nor repeats one.
 - A shard adds each drive that it's given to the figures of its own batch and hall, and to no
-  others, for any number of drives. No lane overflows, and no field carries into the next. The
-  totals list those figures under the right names.
+  others, for any number of drives. No lane overflows. The totals list those figures under the
+  right names.
 - Among the hashes that it's given, the search for repeats misses none, in any piece.
 
 These parts of it are only tested, against the plain reader and against counting a day at a time:

@@ -6,9 +6,14 @@ pub const max_days = 3_652_425
 // An age, or a length of service. It has 32 bits so that a vector holds many.
 pub type Days = i32 where 0 <= it <= max_days
 
+// No drive reaches this age, even next quarter.
+pub const no_end = 1 << 23
+
+pub type Edge = i32 where 0 <= it <= no_end
+
 // A band holds the ages from `start` up to `end`, but not `end` itself, and is named for the period
 // that it ends with. They're shortest where rates change fastest: in new drives and in worn ones.
-pub table Band | start: Days | end: Days | label: Str {
+pub table Band | start: Days | end: Edge | label: Str {
   day_1        | 0           | 1         | "0-1d"
   week_1       | 1           | 7         | "1-7d"
   month_1      | 7           | 30        | "7-30d"
@@ -40,7 +45,7 @@ pub table Band | start: Days | end: Days | label: Str {
   quarter_30   | 2648        | 2739      | "7.25-7.5y"
   quarter_31   | 2739        | 2831      | "7.5-7.75y"
   quarter_32   | 2831        | 2922      | "7.75-8y"
-  older        | 2922        | max_days  | "8y+"
+  older        | 2922        | no_end    | "8y+"
 }
 
 pub const count = Band.all.size

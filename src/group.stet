@@ -108,7 +108,7 @@ fn days_left(lengths: [Days], band: Band) -> Int {
     0
   })
 
-  reached = sums.endings_between(lengths, band.start, bands.max_days)
+  reached = sums.endings_between(lengths, band.start, bands.no_end)
   reached * (band.end - band.start) - sums.days_between(lengths, band.start, band.end)
 }
 

@@ -1,80 +1,48 @@
-// The vector sums of the fast reader. A row has two lanes for each age band, so one clamp adds a
-// drive to all of its cell's totals.
-part proofs/lane_sums
-
+// The vector sums of the fast reader. A vector has a 16-bit lane for each age band, so one clamp
+// adds a drive to all the bands.
 import ./bands { Band }
 import ./figures { Figure }
 import ./group { Tally, quarter_days }
 import ./service { Service, Status }
 import ./sums { overlap }
 
-const lane_count = 2 * bands.count
+// The lanes follow a drive up to its first day in the last band.
+const max_length = Band.older.start + 1
 
-// The first half has each band's drive-days. The second has its days in the next quarter, and in
-// the bits above those, its failures. The first bands are short, so the bits above their drive-days
-// are free too. The early bands keep their days of grace there, and the next two count the drives,
-// and those that are running.
-pub type LaneSums = [u32; lane_count]
+// `later_days` has the rest of the last band's drive-days.
+pub type LaneSums {
+  days: [u16; bands.count] = [0; bands.count],
+  days_ahead: [u16; bands.count] = [0; bands.count],
+  failures: [u8; bands.count] = [0; bands.count],
+  grace_days: [u32; bands.early_count] = [0; bands.early_count],
+  later_days: u64 = 0,
+  drives: u32 = 0,
+  running: u32 = 0,
+}
 
-pub const empty: LaneSums = [0; lane_count]
-
-// Where a lane's upper field starts.
-const upper_shift = 16
-
-const drives_lane = bands.early_count
-const running_lane = drives_lane + 1
+pub const empty = LaneSums {}
 
 // This many drives fit in one LaneSums, however long they've served.
-pub const max_drives = 512
+pub const max_drives = 255
 
 // A service in 24 bits: its days, and then two bits for its status. It's never 0.
 pub type Packed = u32 where it < 1 << 24
 
 pub fn pack(drive: Service) -> Packed { (u32(drive.days) << 2) | u32(Int(drive.status)) }
 
-// No packed service is this long.
-const long_ago = 1 << 22
+type Age = i16 where 0 <= it <= max_length + quarter_days
 
-// Each lane counts the days of a period that fall in its band. The period is given relative to the
-// end of the drive's service. The count is shifted, and joined with `mark`.
-type Offset = i32 where -long_ago <= it <= quarter_days
-type Shift = u32 where it <= upper_shift
-
-data Periods {
-  from: [Offset; lane_count] = [-long_ago; lane_count],
-  to: [Offset; lane_count] = [0; lane_count],
-  shift: [Shift; lane_count] = [0; lane_count],
-  mark: [u32; lane_count] = [0; lane_count],
-}
-
-fn periods_of(from: Offset, to: Offset, shift: Shift, is_running: Bool = false) -> Periods {
-  var periods = Periods {}
-  for lane in bands.count..lane_count {
-    (periods.from[lane], periods.to[lane], periods.shift[lane]) = (from, to, shift)
+fn by_lane(edge: fn(Band) -> bands.Edge) -> [Age; bands.count] {
+  var edges: [Age; bands.count] = [0; bands.count]
+  for lane, band in Band.all {
+    edges[lane] = i16(min(edge(band), max_length + quarter_days))
   }
 
-  periods.mark[drives_lane] = 1 << upper_shift
-  periods.mark[running_lane] = if is_running { 1 << upper_shift } else { 0 }
-  periods
-}
-
-// By status. The second half counts a running drive's next quarter, and a failed drive's last day.
-const periods_by_status: [Periods; 4] = [
-  periods_of(0, quarter_days, 0, is_running: true),
-  periods_of(0, 0, 0),
-  periods_of(-1, 0, upper_shift),
-  periods_of(0, 0, 0),
-]
-
-fn by_lane(edge: fn(Int, Band) -> bands.Days) -> [bands.Days; lane_count] {
-  var edges: [bands.Days; lane_count] = [0; lane_count]
-  for lane in 0..lane_count { edges[lane] = edge(lane, Band.all[lane % bands.count]) }
   edges
 }
 
-const starts = by_lane((_, band) => band.start)
-const ends = by_lane((_, band) => band.end)
-const grace_ends = by_lane((lane, band) => if lane < bands.early_count { band.end } else { 0 })
+const starts = by_lane(band => band.start)
+const ends = by_lane(band => band.end)
 
 // What a packed drive adds to a figure.
 pub spec fn part_of(figure: Figure, drive: Packed) -> Int {
@@ -91,24 +59,16 @@ claim every drive: Service, figure: Figure {
 pub spec fn figure_in(sums: LaneSums, figure: Figure) -> Int {
   opaque
   match figure {
-    :drives => Int(sums[drives_lane]) / (1 << upper_shift)
-    :running => Int(sums[running_lane]) / (1 << upper_shift)
-    :days(band) => if Int(band) <= running_lane {
-      Int(sums[Int(band)]) % (1 << upper_shift)
-    } else {
-      Int(sums[Int(band)])
-    }
-    :failures(band) => Int(sums[bands.count + Int(band)]) / (1 << upper_shift)
-    :days_ahead(band) => Int(sums[bands.count + Int(band)]) % (1 << upper_shift)
-    :grace_days(band) => if Int(band) < bands.early_count {
-      Int(sums[Int(band)]) / (1 << upper_shift)
-    } else {
-      0
-    }
+    :drives => sums.drives
+    :running => sums.running
+    :days(band) => sums.days[Int(band)] + if band is :older { sums.later_days } else { 0 }
+    :failures(band) => sums.failures[Int(band)]
+    :days_ahead(band) => sums.days_ahead[Int(band)]
+    :grace_days(band) => if Int(band) < bands.early_count { sums.grace_days[Int(band)] } else { 0 }
   }
 }
 
-// No field has more than its drives could have added, so none is close to the one above it.
+// No lane has more than its drives could have added.
 pub spec fn is_sound(sums: LaneSums) -> Bool {
   opaque
   count = figure_in(sums, :drives)
@@ -136,16 +96,29 @@ inline fn lanes_of(drive: Packed) -> LaneSums {
   claim every figure: Figure { figure_in(result, figure) == part_of(figure, drive) }
   claim is_sound(result)
 
-  length = i32(drive >> 2)
-  periods = periods_by_status[Int(drive & 3)]
-  var added = [u32(0); lane_count]
-  for lane in 0..lane_count {
-    from = max(length + periods.from[lane], starts[lane])
-    to = min(length + periods.to[lane], ends[lane])
-    grace = if from < to { max(grace_ends[lane] - to, 0) } else { 0 }
-    added[lane] = (u32(max(to - from, 0)) << Int(periods.shift[lane]))
-      | periods.mark[lane]
-      | (u32(grace) << upper_shift)
+  days = i32(drive >> 2)
+  length: Age = i16(min(days, max_length))
+  is_running = (drive & 3) == u32(Int(Status.running))
+  has_failed = (drive & 3) == u32(Int(Status.failed))
+  by_then: Age = length + quarter_days * i16(is_running)
+  failed_at: Age = length * i16(has_failed)
+
+  var added = LaneSums { later_days: u64(days - length), drives: 1, running: u32(is_running) }
+  for lane in 0..bands.count {
+    (start, end) = (starts[lane], ends[lane])
+    reached = min(max(length, start), end)
+    added.days[lane] = u16(reached - start)
+    added.days_ahead[lane] = u16(min(max(by_then, start), end) - reached)
+  }
+
+  for lane in 0..bands.count {
+    added.failures[lane] = u8((starts[lane] < failed_at) & (failed_at <= ends[lane]))
+  }
+
+  if length < ends[bands.early_count - 1] {
+    for lane in 0..bands.early_count {
+      if starts[lane] < length <= ends[lane] { added.grace_days[lane] = u32(ends[lane] - length) }
+    }
   }
 
   added
@@ -154,7 +127,7 @@ inline fn lanes_of(drive: Packed) -> LaneSums {
 pub inline fn add(edit sums: LaneSums, drive: Packed) {
   proved require is_sound(sums) and drives(sums) < max_drives
 
-  // No lane overflows, and no field carries into the one above it.
+  // No lane overflows.
   claim never panics
   claim is_sound(sums)
   claim every figure: Figure {
@@ -162,21 +135,33 @@ pub inline fn add(edit sums: LaneSums, drive: Packed) {
   }
 
   added = lanes_of(drive)
-  spec before = sums
-  for lane in 0..lane_count { sums[lane] += added[lane] }
-  proof no_field_carries(before, added, sums)
+
+  // The claims show that these never wrap. Guards would take as long as the sums.
+  for lane in 0..bands.count { sums.days[lane] +%= added.days[lane] }
+  for lane in 0..bands.count { sums.days_ahead[lane] +%= added.days_ahead[lane] }
+  for lane in 0..bands.count { sums.failures[lane] +%= added.failures[lane] }
+  for lane in 0..bands.early_count { sums.grace_days[lane] += added.grace_days[lane] }
+  sums.later_days += added.later_days
+  sums.drives += added.drives
+  sums.running += added.running
+}
+
+pub inline fn prefetch(sums: LaneSums) {
+  sums.days.prefetch(0)
+  sums.days_ahead.prefetch(0)
+  sums.failures.prefetch(0)
 }
 
 pub inline fn drives(sums: LaneSums) -> Int {
   claim result == figure_in(sums, :drives)
 
-  Int(sums[drives_lane] >> upper_shift)
+  sums.drives
 }
 
 pub fn running(sums: LaneSums) -> Int {
   claim result == figure_in(sums, :running)
 
-  Int(sums[running_lane] >> upper_shift)
+  sums.running
 }
 
 pub fn tally(sums: LaneSums, band: Int) -> Tally {
@@ -184,20 +169,25 @@ pub fn tally(sums: LaneSums, band: Int) -> Tally {
   claim result.days == figure_in(sums, :days(Band.all[band]))
   claim result.failures == figure_in(sums, :failures(Band.all[band]))
 
-  days = if band <= running_lane { sums[band] % (1 << upper_shift) } else { sums[band] }
-  Tally { days: Int(days), failures: Int(sums[bands.count + band] >> upper_shift) }
+  later_days = if band == Int(Band.older) { Int(sums.later_days) } else { 0 }
+  Tally { days: Int(sums.days[band]) + later_days, failures: Int(sums.failures[band]) }
 }
 
 pub fn days_ahead(sums: LaneSums, band: Int) -> Int {
   require 0 <= band < bands.count
   claim result == figure_in(sums, :days_ahead(Band.all[band]))
 
-  Int(sums[bands.count + band] % (1 << upper_shift))
+  sums.days_ahead[band]
 }
 
 pub fn grace_days(sums: LaneSums, band: Int) -> Int {
   require 0 <= band < bands.early_count
   claim result == figure_in(sums, :grace_days(Band.all[band]))
 
-  Int(sums[band] >> upper_shift)
+  sums.grace_days[band]
+}
+
+pub proof fn empty_has_nothing() {
+  claim is_sound(empty)
+  claim every figure: Figure { figure_in(empty, figure) == 0 }
 }

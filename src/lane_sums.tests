@@ -27,7 +27,7 @@ test "the lanes match the plain sums at every length" {
   for days in 1..3200 { expect_plain_sums([Service { days: i32(days), status }]) }
 }
 
-test "a full set of drives doesn't overflow a lane, or carry into the failures" {
+test "a full set of drives doesn't overflow a lane" {
   days: bands.Days = each(1, 2, 8, 31, 100, bands.max_days - quarter_days, bands.max_days)
   expect_plain_sums(List.filled(max_drives, Service { days, status: each(Status.all) }))
 }

@@ -204,7 +204,7 @@ simd fn Shard.add_entries(edit self, entries: [Entry]) {
   if @keys.size < entries.size {
     prefetch_all(@slots, 16)
     prefetch_all(@keys, 8)
-    prefetch_all(@sums, 1)
+    for sums in @sums { lane_sums.prefetch(sums) }
   }
 
   whole = entries.size - entries.size % lanes

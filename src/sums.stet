@@ -1,6 +1,6 @@
 // The plain reader's vector sums. They take each drive's length of service, so a drive of length n
 // was in service at the ages 0 to n - 1.
-import ./bands { Days }
+import ./bands { Days, Edge }
 
 // This many lengths add up within a 32-bit lane, so the sums only widen once in each block.
 const block_size = 512
@@ -9,7 +9,7 @@ const block_size = 512
 pub spec fn overlap(length: Int, start: Int, end: Int) -> Int { max(min(length, end) - start, 0) }
 
 // Returns the drive-days that were served at ages from `start` up to `end`.
-pub simd fn days_between(lengths: [Days], start: Days, end: Days) -> Int {
+pub simd fn days_between(lengths: [Days], start: Days, end: Edge) -> Int {
   require start <= end
   claim result == lengths.sum(length => overlap(length, start, end))
 
@@ -32,7 +32,7 @@ pub simd fn days_between(lengths: [Days], start: Days, end: Days) -> Int {
 }
 
 // Returns how many drives had their last day at an age from `start` up to `end`.
-pub simd fn endings_between(lengths: [Days], start: Days, end: Days) -> Int {
+pub simd fn endings_between(lengths: [Days], start: Days, end: Edge) -> Int {
   claim result == lengths.count(length => start <= length - 1 < end)
 
   var total = 0
