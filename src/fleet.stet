@@ -54,17 +54,18 @@ pub fn Fleet.add(edit self, batch: Str, hall: Str, dates: Dates) {
   @by_batch_and_hall.get_or_insert(batch, Map()).get_or_insert(hall, Group.new()).add(drive)
 }
 
-// The totals of one batch in one hall. `hall` is a position in the list of halls.
-pub data Cell {
+// The totals of one batch in one hall, as a reader adds them up. `hall` is a position in the list
+// of halls.
+pub data Sheet {
   hall: Size,
-  drives: Int,
-  running: Int,
-  by_band: [Tally; bands.count],
-  days_ahead: [Int; bands.count],
-  grace_days: [Int; bands.early_count],
+  drives: Int = 0,
+  running: Int = 0,
+  by_band: [Tally; bands.count] = [Tally {}; bands.count],
+  days_ahead: [Int; bands.count] = [0; bands.count],
+  grace_days: [Int; bands.early_count] = [0; bands.early_count],
 }
 
-pub spec fn Cell.figure(self, figure: Figure) -> Int {
+pub spec fn Sheet.figure(self, figure: Figure) -> Int {
   match figure {
     :drives => @drives
     :running => @running
@@ -72,6 +73,67 @@ pub spec fn Cell.figure(self, figure: Figure) -> Int {
     :failures(band) => @by_band[Int(band)].failures
     :days_ahead(band) => @days_ahead[Int(band)]
     :grace_days(band) => if Int(band) < bands.early_count { @grace_days[Int(band)] } else { 0 }
+  }
+}
+
+pub data Ahead { band: Size, days: Int }
+
+// The same totals, as they're kept. Most of a sheet is zeros, so `by_band` stops at the oldest band
+// that has any service, and `days_ahead` has just the bands that will have some.
+pub data Cell {
+  hall: Size,
+  drives: Int,
+  running: Int,
+  by_band: List<Tally>,
+  days_ahead: List<Ahead>,
+  grace_days: [Int; bands.early_count],
+} where by_band.size <= bands.count
+
+pub spec fn Cell.tally(self, band: Int) -> Tally { @by_band.get(band) else Tally {} }
+
+pub spec fn Cell.figure(self, figure: Figure) -> Int {
+  opaque
+  match figure {
+    :drives => @drives
+    :running => @running
+    :days(band) => @tally(Int(band)).days
+    :failures(band) => @tally(Int(band)).failures
+    :days_ahead(band) => @days_ahead.sum(one => if one.band == Int(band) { one.days } else { 0 })
+    :grace_days(band) => if Int(band) < bands.early_count { @grace_days[Int(band)] } else { 0 }
+  }
+}
+
+fn without_zeros(days_ahead: [Int; bands.count]) -> List<Ahead> {
+  claim every band in 0..bands.count {
+    result.sum(one => if one.band == band { one.days } else { 0 }) == days_ahead[band]
+  }
+
+  var kept = List<Ahead>()
+  for band, days in days_ahead {
+    invariant every other in 0..bands.count {
+      kept.sum(one => if one.band == other { one.days } else { 0 })
+        == if other < band { days_ahead[other] } else { 0 }
+    }
+
+    if days != 0 { kept.push(Ahead { band, days }) }
+  }
+
+  kept
+}
+
+pub fn Cell.of(sheet: Sheet) -> Cell {
+  claim result.hall == sheet.hall
+  claim every band, tally in sheet.by_band { result.tally(band) == tally }
+  claim every figure: Figure { result.figure(figure) == sheet.figure(figure) }
+
+  oldest = sheet.by_band.find_last_where(tally => tally != Tally {}) else -1
+  Cell {
+    hall: sheet.hall,
+    drives: sheet.drives,
+    running: sheet.running,
+    by_band: copy sheet.by_band[..oldest + 1],
+    days_ahead: without_zeros(sheet.days_ahead),
+    grace_days: sheet.grace_days,
   }
 }
 
@@ -148,27 +210,18 @@ pub fn Totals.by_band(self) -> [Tally; bands.count] {
 }
 
 fn cell_of(hall: Size, drives: Group) -> Cell {
-  claim every at, band in Band.all { result.by_band[at] == drives.tally(band) }
+  claim every at, band in Band.all { result.tally(at) == drives.tally(band) }
   claim result.hall == hall
   claim every figure: Figure { result.figure(figure) == drives.figure(figure) }
 
-  var by_band = [Tally {}; bands.count], days_ahead = [0; bands.count]
+  var sheet = Sheet { hall, drives: drives.size(), running: drives.running.size }
   for at, band in Band.all {
-    by_band[at] = drives.tally(band)
-    days_ahead[at] = drives.days_ahead(band)
+    sheet.by_band[at] = drives.tally(band)
+    sheet.days_ahead[at] = drives.days_ahead(band)
   }
 
-  var grace_days = [0; bands.early_count]
-  for at in 0..bands.early_count { grace_days[at] = drives.grace_days(Band.all[at]) }
-
-  Cell {
-    hall,
-    drives: drives.size(),
-    running: drives.running.size,
-    by_band,
-    days_ahead,
-    grace_days,
-  }
+  for at in 0..bands.early_count { sheet.grace_days[at] = drives.grace_days(Band.all[at]) }
+  Cell.of(sheet)
 }
 
 fn Fleet.halls(self) -> List<Text> {

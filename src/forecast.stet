@@ -4,7 +4,7 @@
 import parallel
 import cpu/simd512
 import ./bands { Band }
-import ./fleet { Batch, Totals }
+import ./fleet { Ahead, Batch, Totals }
 import ./spares { Demand, Estimate, Forecast, fitting_rounds, prior_failures }
 
 type ByBand = [F64; bands.count]
@@ -162,11 +162,15 @@ fn Part.forecast(self, batches: [Batch], rates: [ByBand], scale: F64) -> Forecas
     var of_batch = 0.0
     for cell in batches[member.at].cells {
       edit demand = forecast.halls[cell.hall]
-      var ahead = scaled(rates[cell.hall], member.factor * scale)
-      for band, days in cell.days_ahead { ahead[band] = min(ahead[band], 1.0) * F64(days) }
-      add(edit demand.ahead, ahead)
-      demand.batch_variance += spares.variance(ahead.sum(), member.failures)
-      of_batch += ahead.sum()
+      var of_cell = 0.0
+      for Ahead { band, days } in cell.days_ahead {
+        ahead = min(rates[cell.hall][band] * member.factor * scale, 1.0) * F64(days)
+        demand.ahead[band] += ahead
+        of_cell += ahead
+      }
+
+      demand.batch_variance += spares.variance(of_cell, member.failures)
+      of_batch += of_cell
     }
 
     forecast.batch_variance += spares.variance(of_batch, member.failures)

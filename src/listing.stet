@@ -1,29 +1,20 @@
 // Turns the shards' sums into totals that are listed by name.
 part of shards
 
-fn add_to_cell(edit cell: Cell, sums: LaneSums) {
-  claim cell.hall == old cell.hall
+fn add_to_sheet(edit sheet: Sheet, sums: LaneSums) {
+  claim sheet.hall == old sheet.hall
   claim every figure: Figure {
-    cell.figure(figure) == (old cell).figure(figure) + figure_in(sums, figure)
+    sheet.figure(figure) == (old sheet).figure(figure) + figure_in(sums, figure)
   }
 
-  cell.drives += lane_sums.drives(sums)
-  cell.running += lane_sums.running(sums)
+  sheet.drives += lane_sums.drives(sums)
+  sheet.running += lane_sums.running(sums)
   for band in 0..bands.count {
-    cell.by_band[band].add(lane_sums.tally(sums, band))
-    cell.days_ahead[band] += lane_sums.days_ahead(sums, band)
+    sheet.by_band[band].add(lane_sums.tally(sums, band))
+    sheet.days_ahead[band] += lane_sums.days_ahead(sums, band)
   }
 
-  for band in 0..bands.early_count { cell.grace_days[band] += lane_sums.grace_days(sums, band) }
-}
-
-const empty_cell = Cell {
-  hall: 0,
-  drives: 0,
-  running: 0,
-  by_band: [Tally {}; bands.count],
-  days_ahead: [0; bands.count],
-  grace_days: [0; bands.early_count],
+  for band in 0..bands.early_count { sheet.grace_days[band] += lane_sums.grace_days(sums, band) }
 }
 
 // Returns a cell for each hall of one batch, whose positions are sorted by hall. `places` has each
@@ -36,22 +27,24 @@ fn Shard.cells(self, positions: [Int], places: [Size]) -> List<Cell> {
 
   var cells = List<Cell>()
   cells.reserve_exact(min(positions.size, places.size))
+  var sheet = Sheet { hall: places[hall_of(@keys[positions[0]])] }
   for done, at in positions {
     invariant every halls: List<Text>, name: Text, figure: Figure {
       hall_figure(cells, halls, name, figure)
+          + (if halls.get(sheet.hall) == name { sheet.figure(figure) } else { 0 })
         == positions[..done].sum(one => @hall_part(one, places, halls, name, figure))
     }
 
     hall = places[hall_of(@keys[at])]
-    if cells.last()?.hall != hall { cells.push(Cell { ..empty_cell, hall }) }
-    prove every halls: List<Text>, name: Text, figure: Figure {
-      hall_figure(cells, halls, name, figure)
-        == positions[..done].sum(one => @hall_part(one, places, halls, name, figure))
+    if sheet.hall != hall {
+      cells.push(Cell.of(sheet))
+      sheet = Sheet { hall }
     }
 
-    add_to_cell(edit cells[cells.size - 1], @sums[at])
+    add_to_sheet(edit sheet, @sums[at])
   }
 
+  cells.push(Cell.of(sheet))
   cells
 }
 

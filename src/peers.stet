@@ -7,7 +7,7 @@ type View = as_served | benefit_of_doubt
 
 // Returns the cell's service in a band, as it's held against its batch, or none if it isn't.
 fn counted(cell: Cell, band: Int, view: View) -> Tally? {
-  require 0 <= band < bands.count
+  require 0 <= band < cell.by_band.size
 
   served = cell.by_band[band]
   match (view, Band.all[band]) {
@@ -35,7 +35,7 @@ spec fn of_peers(batches: [Batch], at: Int, hall: Int, band: Int, count: Count) 
 // Whether another batch has served in this cell's hall, at an age that this one did there.
 spec fn is_compared(batches: [Batch], at: Int, cell: Cell, band: Int) -> Bool {
   0 <= band < bands.count
-    and cell.by_band[band].days > 0
+    and cell.tally(band).days > 0
     and of_peers(batches, at, cell.hall, band, :days) > 0
 }
 
@@ -56,7 +56,7 @@ spec fn compared(batches: [Batch], at: Int, count: Count, band_count: Int) -> In
 
 spec fn compared_in(batches: [Batch], at: Int, cell: Cell, count: Count, band_count: Int) -> Int {
   range_list(0, band_count).sum(band => if is_compared(batches, at, cell, band) {
-    count_in(cell.by_band[band], count)
+    count_in(cell.tally(band), count)
   } else {
     0
   })
@@ -85,8 +85,8 @@ spec fn pairings_in(batches: [Batch], at: Int, cell: Cell, band: Int, view: View
   grace = if view is :benefit_of_doubt { cell.figure(:grace_days(Band.all[band])) } else { 0 }
   [
     Pairing {
-      own_days: cell.by_band[band].days + grace,
-      own_failures: cell.by_band[band].failures,
+      own_days: cell.tally(band).days + grace,
+      own_failures: cell.tally(band).failures,
       peer_days: of_peers(batches, at, cell.hall, band, :days),
       peer_failures: of_peers(batches, at, cell.hall, band, :failures),
     },
@@ -115,7 +115,7 @@ proof fn rest_is_peers(batches: [Batch], at: Int, cell_at: Int, band: Int, count
 
   spec cell = batches[at].cells[cell_at]
   claim batches_total(batches, cell.hall, band, count)
-    == count_in(cell.by_band[band], count) + of_peers(batches, at, cell.hall, band, count)
+    == count_in(cell.tally(band), count) + of_peers(batches, at, cell.hall, band, count)
 }
 
 fn matchups_of(batches: [Batch], at: Size, pooled: [ByBand], view: View) -> List<Matchup> {

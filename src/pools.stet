@@ -17,7 +17,7 @@ pub spec fn count_in(tally: Tally, count: Count) -> Int {
 pub spec fn cells_total(cells: [Cell], hall: Int, band: Int, count: Count) -> Int {
   require 0 <= band < bands.count
 
-  cells.sum(cell => if cell.hall == hall { count_in(cell.by_band[band], count) } else { 0 })
+  cells.sum(cell => if cell.hall == hall { count_in(cell.tally(band), count) } else { 0 })
 }
 
 pub spec fn batches_total(batches: [Batch], hall: Int, band: Int, count: Count) -> Int {
@@ -42,7 +42,7 @@ fn add_cell(edit pooled: [ByBand], cell: Cell) {
       every count: Count {
         count_in(pooled[hall][band], count)
           == count_in((old pooled)[hall][band], count)
-            + if cell.hall == hall { count_in(cell.by_band[band], count) } else { 0 }
+            + if cell.hall == hall { count_in(cell.tally(band), count) } else { 0 }
       }
     }
   }

@@ -8,8 +8,7 @@ import cpu/simd
 import cpu/simd512
 import ./bands
 import ./figures { Figure }
-import ./fleet { Batch, Cell, Totals, batch_figure, hall_figure }
-import ./group { Tally }
+import ./fleet { Batch, Cell, Sheet, Totals, batch_figure, hall_figure }
 import ./lane_sums { LaneSums, Packed, figure_in, part_of }
 
 pub const count = 64

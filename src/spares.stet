@@ -3,7 +3,7 @@
 // plain fit, and forecast.stet has the fast one.
 import arrays
 import ./bands { Band }
-import ./fleet { Cell, Totals }
+import ./fleet { Ahead, Cell, Totals }
 import ./group { Tally }
 
 // How sure a stock of spares is to last the quarter.
@@ -15,8 +15,9 @@ pub const prior_failures = 3
 
 // Returns the service that the rates are fitted to. Every running drive is past its first day, and
 // those that were dead on arrival say nothing of how the rest will last.
-fn after_arrival(take by_band: [Tally; bands.count]) -> [Tally; bands.count] {
-  by_band[Int(Band.day_1)] = Tally {}
+fn after_arrival(served: [Tally]) -> [Tally; bands.count] {
+  var by_band = [Tally {}; bands.count]
+  for band in Int(Band.day_1) + 1..served.size { by_band[band] = served[band] }
   by_band
 }
 
@@ -164,12 +165,13 @@ pub fn forecast_of(totals: Totals) -> Forecast? {
     var of_batch = 0.0
     for cell in batch.cells {
       edit demand = forecast.halls[cell.hall]
+      for band, tally in after_arrival(cell.by_band) { demand.past[band] += F64(tally.failures) }
+
       var of_cell = 0.0
-      for band, tally in after_arrival(cell.by_band) {
+      for Ahead { band, days } in cell.days_ahead {
         // Extreme factors can multiply to more than a failure on every day, which can't happen.
         daily = min(model.by_batch[at] * model.by_hall[cell.hall] * model.by_age[band], 1.0)
-        ahead = daily * F64(cell.days_ahead[band])
-        demand.past[band] += F64(tally.failures)
+        ahead = daily * F64(days)
         demand.ahead[band] += ahead
         of_cell += ahead
       }
