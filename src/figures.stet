@@ -49,3 +49,13 @@ claim every drive: Service {
   Band.all.sum(band => Figure.failures(band).of(drive.days, drive.status))
     == Int(drive.status is :failed and drive.days > 0)
 }
+
+// With its days of grace, a drive has all of each early band that it reached. So where in the band
+// it stopped, and why, can't count against its batch.
+claim every drive: Service, band: Band {
+  if band.end <= 91 {
+    Figure.days(band).of(drive.days, drive.status)
+        + Figure.grace_days(band).of(drive.days, drive.status)
+      == if drive.days > band.start { band.end - band.start } else { 0 }
+  }
+}

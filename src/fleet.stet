@@ -221,6 +221,23 @@ fn cell_of(hall: Size, drives: Group) -> Cell {
   }
 
   for at in 0..bands.early_count { sheet.grace_days[at] = drives.grace_days(Band.all[at]) }
+  prove every band: Band { sheet.figure(:days(band)) == drives.figure(:days(band)) }
+  prove every band: Band {
+    sheet.figure(:failures(band)) == drives.figure(:failures(band))
+  }
+
+  prove every band: Band {
+    sheet.figure(:days_ahead(band)) == drives.figure(:days_ahead(band))
+  }
+
+  prove every band: Band {
+    Int(band) < bands.early_count or drives.figure(:grace_days(band)) == 0
+  }
+
+  prove every band: Band {
+    sheet.figure(:grace_days(band)) == drives.figure(:grace_days(band))
+  }
+
   Cell.of(sheet)
 }
 

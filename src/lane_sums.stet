@@ -72,12 +72,15 @@ pub spec fn figure_in(sums: LaneSums, figure: Figure) -> Int {
 pub spec fn is_sound(sums: LaneSums) -> Bool {
   opaque
   count = figure_in(sums, :drives)
-  count <= max_drives and figure_in(sums, :running) <= count and every band: Band {
-    figure_in(sums, :days(band)) <= count * (band.end - band.start)
-      and figure_in(sums, :failures(band)) <= count
-      and figure_in(sums, :days_ahead(band)) <= count * quarter_days
-      and figure_in(sums, :grace_days(band)) <= count * (band.end - band.start)
-  }
+  count <= max_drives
+    and figure_in(sums, :running) <= count
+    and sums.days[Int(Band.older)] <= count
+    and every band: Band {
+      figure_in(sums, :days(band)) <= count * (band.end - band.start)
+        and figure_in(sums, :failures(band)) <= count
+        and figure_in(sums, :days_ahead(band)) <= count * quarter_days
+        and figure_in(sums, :grace_days(band)) <= count * (band.end - band.start)
+    }
 }
 
 // Returns the sums of just this drive.
@@ -136,7 +139,9 @@ pub inline fn add(edit sums: LaneSums, drive: Packed) {
 
   added = lanes_of(drive)
 
-  // The claims show that these never wrap. Guards would take as long as the sums.
+  // The lemma shows that these never wrap. Guards would take as long as the sums.
+  proof has_room(sums, added)
+  spec before = sums
   for lane in 0..bands.count { sums.days[lane] +%= added.days[lane] }
   for lane in 0..bands.count { sums.days_ahead[lane] +%= added.days_ahead[lane] }
   for lane in 0..bands.count { sums.failures[lane] +%= added.failures[lane] }
@@ -144,6 +149,9 @@ pub inline fn add(edit sums: LaneSums, drive: Packed) {
   sums.later_days += added.later_days
   sums.drives += added.drives
   sums.running += added.running
+  prove every figure: Figure {
+    figure_in(sums, figure) == figure_in(before, figure) + figure_in(added, figure)
+  }
 }
 
 pub inline fn prefetch(sums: LaneSums) {
@@ -190,4 +198,18 @@ pub fn grace_days(sums: LaneSums, band: Int) -> Int {
 pub proof fn empty_has_nothing() {
   claim is_sound(empty)
   claim every figure: Figure { figure_in(empty, figure) == 0 }
+}
+
+proof fn has_room(a: LaneSums, b: LaneSums) {
+  require is_sound(a), is_sound(b), figure_in(a, :drives) + figure_in(b, :drives) <= max_drives
+  claim every lane in 0..bands.count {
+    a.days[lane] + b.days[lane] < 1 << 16
+      and a.days_ahead[lane] + b.days_ahead[lane] < 1 << 16
+      and a.failures[lane] + b.failures[lane] < 1 << 8
+  } by {
+    spec band = Band.all[lane]
+    prove figure_in(a, :failures(band)) + figure_in(b, :failures(band)) < 1 << 8
+    prove figure_in(a, :days_ahead(band)) + figure_in(b, :days_ahead(band)) < 1 << 16
+    prove band is :older or figure_in(a, :days(band)) + figure_in(b, :days(band)) < 1 << 16
+  }
 }

@@ -118,6 +118,23 @@ proof fn rest_is_peers(batches: [Batch], at: Int, cell_at: Int, band: Int, count
     == count_in(cell.tally(band), count) + of_peers(batches, at, cell.hall, band, count)
 }
 
+// The bands that a cell leaves out add nothing to its comparison.
+proof fn nothing_past_oldest(batches: [Batch], at: Int, cell: Cell, view: View, band_count: Int) {
+  require 0 <= band_count <= bands.count
+
+  spec kept = min(cell.by_band.size, band_count)
+  claim cell_pairings(batches, at, cell, view, band_count)
+    == cell_pairings(batches, at, cell, view, kept)
+  claim every count: Count {
+    compared_in(batches, at, cell, count, band_count) == compared_in(batches, at, cell, count, kept)
+  }
+
+  if band_count > kept {
+    nothing_past_oldest(batches, at, cell, view, band_count - 1)
+    prove pairings_in(batches, at, cell, band_count - 1, view).is_empty()
+  }
+}
+
 fn matchups_of(batches: [Batch], at: Size, pooled: [ByBand], view: View) -> List<Matchup> {
   require at < batches.size
   proved require is_pool_of(pooled, batches)
@@ -182,6 +199,9 @@ fn matchups_of(batches: [Batch], at: Size, pooled: [ByBand], view: View) -> List
         matchups.push(Matchup { own, peers })
       }
     }
+
+    proof nothing_past_oldest(batches, at, cell, view, bands.count)
+    proof nothing_past_oldest(batches, at, cell, view, band_count)
   }
 
   matchups
