@@ -206,10 +206,5 @@ proof fn has_room(a: LaneSums, b: LaneSums) {
     a.days[lane] + b.days[lane] < 1 << 16
       and a.days_ahead[lane] + b.days_ahead[lane] < 1 << 16
       and a.failures[lane] + b.failures[lane] < 1 << 8
-  } by {
-    spec band = Band.all[lane]
-    prove figure_in(a, :failures(band)) + figure_in(b, :failures(band)) < 1 << 8
-    prove figure_in(a, :days_ahead(band)) + figure_in(b, :days_ahead(band)) < 1 << 16
-    prove band is :older or figure_in(a, :days(band)) + figure_in(b, :days(band)) < 1 << 16
   }
 }
