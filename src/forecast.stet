@@ -125,12 +125,16 @@ fn pooled(parts: [Part], hall_count: Size, row_of: fn(Part, Size) -> ByBand) -> 
 }
 
 fn fit_ages(failures: [ByBand], days: [ByBand], by_hall: [F64], fleet_rate: F64) -> ByBand {
+  var failed = zeros, served = zeros
+  for hall, factor in by_hall {
+    add(edit failed, failures[hall])
+    add(edit served, scaled(days[hall], factor))
+  }
+
   prior_days = F64(prior_failures) / fleet_rate
   var by_age = zeros, rate = fleet_rate
   for band in 0..bands.count {
-    var served = 0.0
-    for hall, factor in by_hall { served += factor * days[hall][band] }
-    rate = (failures.sum(row => row[band]) + rate * prior_days) / (served + prior_days)
+    rate = (failed[band] + rate * prior_days) / (served[band] + prior_days)
     by_age[band] = rate
   }
 
