@@ -83,10 +83,12 @@ test "fleets with no bad batch seldom raise an alarm, even with one at the margi
   expect alarms <= 5
 }
 
-// Every drive of every batch has the same chance of failing at each age. Some are dead on arrival,
-// and the rest wear out: by some percent a year up to six years, and at another pace after that.
-data Curve { dead_per_1000: Dead, early_wear: Wear, late_wear: LateWear }
+// Every drive of every batch has the same chance of failing at each age. Some die within their
+// first days, and the rest wear out: by some percent a year up to six years, and at another pace
+// after that.
+data Curve { dead_per_1000: Dead, early_wear: Wear, late_wear: LateWear, dead_within: Within = 1 }
 type Dead = Int where 0 <= it <= 50
+type Within = Int where 1 <= it <= 91
 type Wear = Int where 0 <= it <= 50
 type LateWear = Int where 0 <= it <= 200
 
@@ -103,9 +105,13 @@ fn cohort(
   days: Int,
   turn: Turn = Turn {},
 ) -> List<Lot> {
-  var lots = List<Lot>(), running = 3000, due = 3.0 * heat * F64(curve.dead_per_1000)
+  var lots = List<Lot>(), running = 3000, due = 0.0
   var chance = heat * 0.01 / 365.0
   for age in 0..days {
+    if age < curve.dead_within {
+      due += 3.0 * heat * F64(curve.dead_per_1000) / F64(curve.dead_within)
+    }
+
     if age == turn.age { chance *= turn.times }
     due += chance * F64(running)
     failures = due.floor().to_int_clamped(0, running)
