@@ -1,41 +1,19 @@
 # Notes
 
 ## Open questions
-SPEC.md is a brief, so these were decided here. The owner may want another answer.
-- **Which drives are "similar"?** Those of other batches, in the same hall and the same age band.
-  The spec names only age and location, so model, workload and calendar date are ignored. So if a
-  hall used to run hot, a batch that was there then is blamed beside one that came later. The
-  alternative is to match by calendar period too, which would leave many more batches without peers.
-- **How far can the bands be trusted to even out age?** Not at either end of life, where a sound
-  batch could be blamed for its age alone. So a batch has to be poor with the benefit of that doubt
-  too (README.md). The price is that a batch that only goes bad after six years is never blamed, and
-  one that's under 91 days old needs more failures. Up to six years, rule 5 takes it that the rate
-  of failure grows by at most half in a year, and never falls steeply after the first 91 days.
-  **Where that's false, a sound batch can be blamed.** If all drives go from 1% to 8% a year at 5.3
-  years, a six-year-old batch is POOR at 1.45 beside one that's just short of that age. More bands
-  would ease all of this, but would change `--totals`.
-- **Is a drive that's found dead after its removal a failure?** No. It left service healthy, so
-  it's a retirement. If failures are logged days after the swap, they'll be missed, so the report
-  says how many such drives there were.
-- **How poor is "unusually poor"?** Over 1.25 times the rate of similar drives, beyond what chance
-  explains. The margin is there because drives in one band still differ a little in age.
-- **Should one very poor batch be left out of the others' peers?** It isn't, so it can hide a milder
-  one. Of three batches that fail at 10, 3 and 1 times the usual rate, only the first is blamed.
-  Judging again without it would find the second, but would void the bound on false alarms.
-- **Is one peer drive enough to compare with?** Yes. A batch is unassessable only if it has no peer
-  at all, so with very few it's "not flagged", however often it fails. The alternative is a minimum.
-- **Are names that only look alike the same?** No. If they differ in case, or by an invisible mark,
-  they're two batches, and are compared with each other. Two such serials are two drives.
-- **Is "next quarter" a calendar quarter?** No, it's the 91 days after the report's date.
-- **Do drives move between halls?** It's assumed that they don't. A serial has one row.
+- **Should the spares cover new drives that are dead on arrival?** They don't, even for the spares
+  themselves, since the forecast leaves out every drive's first day. If 2% arrive dead, about 2% more
+  will be used.
 
 ## Rules that must always hold
 1. Drive-days and failure counts are exactly what counting one day at a time would give.
 2. Each day of a drive's service falls in one age band, and never in two.
 3. A healthy retirement never counts as a failure.
 4. A batch with no comparable drives elsewhere is marked unassessable, and is never blamed.
-5. A batch isn't blamed for being old or new, for being retired early, or for being in a hot hall.
+5. Within the limits that README.md gives, a sound batch isn't blamed for being old or new, for being
+   retired early, or for being in a hot hall.
 6. A damaged or repeated row stops the run. It's never skipped, or counted twice.
+7. With steady rates, the spares last about 95% of quarters, in small fleets too.
 
 ## Other rules
 - A failure on the day of removal counts as a failure.
