@@ -17,9 +17,15 @@ awk 'NR > 1 { sub(/,$/, ",\"one\ntwo\"") } { printf "%s\r\n", $0 }' export.csv >
 grep -q ' POOR ' report.txt
 test -z "$(awk '$2 == "POOR" && $1 !~ /50$/' report.txt)"
 
-# Output that can't be written is noticed.
+# Output that can't be written is noticed, however much there is. Both of long.csv's pass 64 MB.
 if test -c /dev/full; then
-  status=0
-  "$PROGRAM" export.csv --as-of 2026-12-31 --totals > /dev/full 2> error.txt || status=$?
-  test $status = 3
+  awk 'BEGIN {
+    print "serial,batch,hall,installed,removed,failed"
+    for (n = 0; n < 200000; n++) printf "%d,%0400d,east,2026-12-31,,\n", n, n
+  }' > long.csv
+  for arguments in "export.csv --totals" "long.csv --totals" long.csv; do
+    status=0
+    "$PROGRAM" $arguments --as-of 2026-12-31 > /dev/full 2> error.txt || status=$?
+    test $status = 3
+  done
 fi
