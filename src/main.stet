@@ -17,6 +17,8 @@ data Options {
 
 Options is cli.Cli { file as "FILE", as_of as "--as-of DATE" }
 
+type LostOutput {}
+
 fn stop(exit_code: u8, message: Str) -> u8 {
   io.report(exit_code, "fleet-rates: {system.unquoted_line(message)}")
 }
@@ -33,8 +35,11 @@ fn main() -> u8 {
 
   io.with_stdout(add => {
     if options.totals {
-      // `add` can't be called beside a parallel loop. This has the same buffer, and the same check.
-      totals_csv.write(census.totals, bytes => Stdout.write(bytes))
+      // `add` can't be called beside a parallel loop. This has the same buffer.
+      totals_csv.write(census.totals, bytes => {
+        Stdout.write(bytes)
+        if Stdout.flush() is :failed(reason) and reason is not :busy { fail LostOutput {} }
+      }) catch LostOutput(_) {}  // `with_stdout` goes on to fail with the reason.
     } else {
       for part in report.parts_of(census) { add(part) }
     }
