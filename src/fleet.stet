@@ -76,7 +76,7 @@ pub spec fn Sheet.figure(self, figure: Figure) -> Int {
   }
 }
 
-pub data Ahead { band: Size, days: Int }
+pub data Ahead { band: Size, days: Int } where band < bands.count
 
 // The same totals, as they're kept. Most of a sheet is zeros, so `by_band` stops at the oldest band
 // that has any service, and `days_ahead` has just the bands that will have some.

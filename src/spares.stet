@@ -1,7 +1,6 @@
 // Estimates next quarter's failures, and the spares that will cover them. A drive's daily rate is
 // its age band's rate, times a factor for its hall, times a factor for its batch. This is the
 // plain fit, and forecast.stet has the fast one.
-import arrays
 import ./bands { Band }
 import ./fleet { Ahead, Cell, Totals }
 import ./group { Tally }
@@ -155,9 +154,9 @@ pub fn variance(expected: F64, past: F64) -> F64 {
 // it.
 pub fn forecast_of(totals: Totals) -> Forecast? {
   model = try Model.fit(totals)
-  var forecast = Forecast {
-    halls: List.filled(totals.halls.size, Demand {}),
-    usual: arrays.map(after_arrival(totals.by_band()), tally => F64(tally.days) * model.fleet_rate),
+  var forecast = Forecast { halls: List.filled(totals.halls.size, Demand {}) }
+  for band, tally in after_arrival(totals.by_band()) {
+    forecast.usual[band] = F64(tally.days) * model.fleet_rate
   }
 
   for at, batch in totals.batches {
