@@ -1,9 +1,7 @@
 # Notes
 
 ## Open questions
-- **Should the spares cover new drives that are dead on arrival?** They don't, even for the spares
-  themselves, since the forecast leaves out every drive's first day. If 2% arrive dead, about 2% more
-  will be used.
+None.
 
 ## Rules that must always hold
 1. Drive-days and failure counts are exactly what counting one day at a time would give.
@@ -14,6 +12,11 @@
    retired early, or for being in a hot hall.
 6. A damaged or repeated row stops the run. It's never skipped, or counted twice.
 7. With steady rates, the spares last about 95% of quarters, in small fleets too.
+8. Split a period at any day, and the two parts' drive-days and failures add up exactly to the
+   whole's, for every batch, hall and band.
+9. Service outside the period never changes a verdict on it, or its spares.
+
+Rules 1 to 7 hold for a period (`--since`) just as they do for all of history.
 
 ## Other rules
 - A failure on the day of removal counts as a failure.
@@ -23,13 +26,20 @@
   leave zeros in place of rows.
 - A file is refused if its size or time changes during the run, even if it only grew. A writer that
   has paused or died goes unnoticed, as does a file that ends after any whole row.
-- A row is checked even if its drive was installed after `--as-of`. A batch that has only such
-  drives isn't listed.
+- A row is checked even if its drive was installed after `--as-of`, or its service ended before
+  `--since`. A batch or hall that has only such drives isn't listed, and that batch takes no share of
+  the 1-in-20 allowance.
+- The report's notes count the drives installed later, then those whose service ended earlier, and
+  then those counted as retired. The last covers only drives that served in the period.
 - Poor batches are listed first and unassessable ones last, each by falling ratio and then by name.
-  Halls, and the rows of `--totals`, go by name.
-- A year is 365.25 days. `compared` is rounded down, and `ratio` is `-` if no peer has failed.
-- A fleet with no failure on record gets no estimate of spares. If drives have only failed on their
-  first day, the forecast takes that as one failure in all of the fleet's service.
-- An age that no drive has reached is forecast at the rate of the band before it, and is taken to
-  be as sure. A hall or batch with few failures is forecast at close to the fleet's rate.
+  `earlier` and `was` play no part in that. Halls, and the rows of `--totals`, go by name.
+- A year is 365.25 days. `compared` is rounded down, and `ratio` is `-` if no peer has failed. So is
+  `change`, if the hall had no earlier failure in the bands that are compared.
+- If the rule about bands entered before the period leaves a batch nothing to compare, it's "not
+  flagged", and not "unassessable". That rule doesn't touch `ratio` or `change`.
+- A fleet with no failure on record, or none in the period, gets no estimate of spares. If drives
+  have only failed on their first day, the forecast takes that as one failure in all the service
+  that the report covers.
+- An age at which the report has no service is forecast at the rate of the band before it, and is
+  taken to be as sure. A hall or batch with few failures is forecast at close to the fleet's rate.
 - `--totals` writes names as they came, for programs to read. The report replaces control characters.

@@ -80,6 +80,8 @@ pipe that closes early, as with `| head`, ends it quietly with 141.
   so a drive can't move between halls.
 - The spares don't allow for a jump in the rate at an age that no drive has reached. In a small
   fleet, many failures in the days just after arrival can still raise a new delivery's forecast.
+- The spares don't cover drives that are dead on arrival, even among the spares themselves. If 2%
+  arrive dead, about 2% more will be used.
 
 ## What's proved, and what's tested
 The program has a fast reader, which reads every good file, and a plain one that takes over if a
