@@ -21,15 +21,18 @@ pub data Drive {
   failed_at: Offset?,
 }
 
-pub fn plain_totals(drives: [Drive], as_of: Int) -> Map<(Text, Text, Int), Tally> {
+pub fn plain_totals(drives: [Drive], as_of: Int, since: Int = 0) -> Map<(Text, Text, Int), Tally> {
   var totals = Map<(Text, Text, Int), Tally>()
   for drive in drives {
     for day in drive.installed..=as_of {
       age = day - drive.installed
-      key: (Text, Text, Int) = (drive.batch.name, drive.hall.name, plain_band(age))
-      edit tally = totals.get_or_insert(key, Tally {})
-      tally.days += 1
-      if drive.failed_at == age { tally.failures += 1 }
+      if day >= since {
+        key: (Text, Text, Int) = (drive.batch.name, drive.hall.name, plain_band(age))
+        edit tally = totals.get_or_insert(key, Tally {})
+        tally.days += 1
+        if drive.failed_at == age { tally.failures += 1 }
+      }
+
       if drive.failed_at == age or drive.removed_at == age { break }
     }
   }

@@ -1,7 +1,8 @@
 // What the totals mean. Both readers' claims are in these terms, and no code runs here.
+import time { DayNumber }
 import ./bands { Band }
 import ./group { quarter_days }
-import ./service { Service, Status }
+import ./service { Dates, Service, Status }
 import ./sums { overlap }
 
 // The figures that are kept for a batch in a hall. Each is a sum over its drives.
@@ -13,12 +14,13 @@ pub type Figure =
   | days_ahead(Band)
   | grace_days(Band)
 
-// What a drive that has served this many days adds to the figure.
-pub spec fn Figure.of(self, days: Int, status: Status) -> Int {
+// What a drive that has served this many days adds to the figure, if the first `earlier` of them
+// were before the period, and the rest were in it.
+pub spec fn Figure.after(self, earlier: Int, days: Int, status: Status) -> Int {
   match self {
     :drives => 1
     :running => Int(status is :running)
-    :days(band) => overlap(days, band.start, band.end)
+    :days(band) => overlap(days, band.start, band.end) - overlap(earlier, band.start, band.end)
     :failures(band) => Int(status is :failed and band.start <= days - 1 < band.end)
     :days_ahead(band) => if status is :running {
       overlap(days + quarter_days, band.start, band.end) - overlap(days, band.start, band.end)
@@ -35,13 +37,25 @@ pub spec fn Figure.of(self, days: Int, status: Status) -> Int {
   }
 }
 
-// A drive's days in a band are what counting them one at a time would give.
-pub proof fn days_are_counted(days: Int, status: Status, band: Band) {
-  require days >= 0
-  claim Figure.days(band).of(days, status)
-    == range_list(0, days).count(age => band.start <= age < band.end)
+// The same, if all of them count.
+pub spec fn Figure.of(self, days: Int, status: Status) -> Int { @after(0, days, status) }
 
-  if days > 0 { days_are_counted(days - 1, status, band) }
+// What a drive with these dates adds to the figure, from the day `since` through `as_of`.
+pub spec fn Figure.in_period(self, dates: Dates, as_of: DayNumber, since: DayNumber?) -> Int {
+  require dates.are_in_order()
+
+  drive = dates.service(as_of) else return 0
+  earlier = dates.days_before(since)
+  if earlier < drive.days { @after(earlier, drive.days, drive.status) } else { 0 }
+}
+
+// A drive's days in a band are what counting them one at a time would give.
+pub proof fn days_are_counted(days: Int, status: Status, earlier: Int, band: Band) {
+  require 0 <= earlier <= days
+  claim Figure.days(band).after(earlier, days, status)
+    == range_list(earlier, days).count(age => band.start <= age < band.end)
+
+  if days > earlier { days_are_counted(days - 1, status, earlier, band) }
 }
 
 // A drive that failed counts as one failure over all the bands, and any other as none.

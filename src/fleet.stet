@@ -5,10 +5,12 @@ import ./figures { Figure }
 import ./group { Group, Tally }
 import ./service { Dates }
 
-// The fleet as it stood at the end of the day `as_of`.
+// The fleet's service from the day `since`, or else from the start, through the day `as_of`.
 pub type Fleet {
   pub readonly as_of: DayNumber,
+  pub readonly since: DayNumber?,
   pub readonly installed_later: Int = 0,       // These drives are left out.
+  pub readonly ended_earlier: Int = 0,         // So are these.
   pub readonly failed_after_removal: Int = 0,  // These count as retired.
   by_batch_and_hall: Map<Text, Map<Text, Group>> = Map(),
 }
@@ -18,11 +20,11 @@ pub spec fn Fleet.figure(self, batch: Str, hall: Str, figure: Figure) -> Int {
   if by_hall.get(hall) is some(drives) { drives.figure(figure) } else { 0 }
 }
 
-pub fn Fleet.new(as_of: DayNumber) -> Fleet {
-  claim result.as_of == as_of
+pub fn Fleet.new(as_of: DayNumber, since: DayNumber? = none) -> Fleet {
+  claim result.as_of == as_of and result.since == since
   claim every batch: Text, hall: Text, figure: Figure { result.figure(batch, hall, figure) == 0 }
 
-  Fleet { as_of }
+  Fleet { as_of, since }
 }
 
 pub fn Fleet.add(edit self, batch: Str, hall: Str, dates: Dates) {
@@ -32,14 +34,14 @@ pub fn Fleet.add(edit self, batch: Str, hall: Str, dates: Dates) {
   claim every a_batch: Text, a_hall: Text, figure: Figure {
     @figure(a_batch, a_hall, figure)
       == (old self).figure(a_batch, a_hall, figure)
-        + if a_batch == batch and a_hall == hall and dates.service(@as_of) is some(served) {
-          figure.of(served.days, served.status)
+        + if a_batch == batch and a_hall == hall {
+          figure.in_period(dates, @as_of, @since)
         } else {
           0
         }
   }
 
-  claim @as_of == old @as_of
+  claim @as_of == old @as_of and @since == old @since
   claim @installed_later == old @installed_later + Int(@as_of < dates.installed)
 
   drive = dates.service(@as_of) else {
@@ -47,11 +49,20 @@ pub fn Fleet.add(edit self, batch: Str, hall: Str, dates: Dates) {
     return
   }
 
+  earlier = dates.days_before(@since)
+  if drive.days <= earlier {
+    @ended_earlier += 1
+    return
+  }
+
   if drive.status is :retired and dates.failed is some(day) and day <= @as_of {
     @failed_after_removal += 1
   }
 
-  @by_batch_and_hall.get_or_insert(batch, Map()).get_or_insert(hall, Group.new()).add(drive)
+  @by_batch_and_hall
+    .get_or_insert(batch, Map())
+    .get_or_insert(hall, Group.new())
+    .add(drive, earlier)
 }
 
 // The totals of one batch in one hall, as a reader adds them up. `hall` is a position in the list
@@ -308,18 +319,24 @@ pub fn Fleet.totals(self) -> Totals {
   Totals { halls, batches }
 }
 
-// All that's known of the fleet at the end of the day `as_of`. The counts are as in Fleet.
+// All that's known of the fleet at the end of the day `as_of`. The days and counts are as in Fleet.
+// `totals` covers the period, and `earlier` has all the service before it.
 pub data Census {
   as_of: DayNumber,
+  since: DayNumber? = none,
   installed_later: Int,
+  ended_earlier: Int = 0,
   failed_after_removal: Int,
   totals: Totals,
+  earlier: Totals = Totals { halls: [], batches: [] },
 }
 
 pub fn Fleet.census(self) -> Census {
   Census {
     as_of: @as_of,
+    since: @since,
     installed_later: @installed_later,
+    ended_earlier: @ended_earlier,
     failed_after_removal: @failed_after_removal,
     totals: @totals(),
   }

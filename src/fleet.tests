@@ -1,7 +1,11 @@
 import ./day_by_day { Drive, Offset, edges, flattened, plain_totals }
 
-fn fast_totals(drives: [Drive], as_of: DayNumber) -> Map<(Text, Text, Int), Tally> {
-  var fleet = Fleet(as_of)
+fn fast_totals(
+  drives: [Drive],
+  as_of: DayNumber,
+  since: DayNumber? = none,
+) -> Map<(Text, Text, Int), Tally> {
+  var fleet = Fleet(as_of, since)
   for drive in drives {
     fleet.add(drive.batch.name, drive.hall.name, Dates {
       installed: drive.installed,
@@ -38,4 +42,32 @@ test "drives that are left out, or that failed after removal, are counted" {
   expect (fleet.installed_later, fleet.failed_after_removal) == (1, 1)
   expect fleet.totals().batches.map(batch => batch.cells[0].total())
     == [Tally { days: 18, failures: 1 }]
+}
+
+test "a period's totals match the plain version" (drives: List<Drive>, a: Offset, b: Offset) {
+  (since, as_of) = (min(a, b), max(a, b))
+  expect fast_totals(drives, as_of, since) == plain_totals(drives, as_of, since)
+}
+
+test "a period's totals match the plain version when it starts beside each band's edge" {
+  since: Offset = each(edges) + each(-1, 0, 1)
+  drive = Drive { batch: :a, hall: :a, installed: 0, removed_at: none, failed_at: none }
+  drives = [
+    drive,
+    Drive { ..drive, batch: :b, failed_at: since },
+    Drive { ..drive, batch: :c, failed_at: max(since - 1, 0) },
+    Drive { ..drive, hall: :b, removed_at: since, failed_at: since + 1 },
+  ]
+  expect fast_totals(drives, since + 2, since) == plain_totals(drives, since + 2, since)
+}
+
+test "a drive whose service ended before the period is only counted as left out" {
+  var fleet = Fleet(100, since: 50)
+  fleet.add("gone", "closed", Dates { installed: 0, removed: 49, failed: 50 })
+  fleet.add("a", "h", Dates { installed: 0, removed: 60, failed: 49 })
+  fleet.add("a", "h", Dates { installed: 0, removed: 50, failed: 51 })
+  expect (fleet.ended_earlier, fleet.failed_after_removal) == (2, 1)
+  expect fleet.totals().halls == ["h"]
+  expect fleet.totals().batches.map(batch => (batch.cells[0].drives, batch.cells[0].total()))
+    == [(1, Tally { days: 1 })]
 }

@@ -12,11 +12,20 @@ pub fn Tally.add(edit self, other: Tally) {
   @failures += other.failures
 }
 
-// Each list has lengths of service, packed for the vector sums.
+// A drive that had already served `earlier` of its days when the period began.
+data Veteran { drive: Service, earlier: Days } where earlier < drive.days
+
+// The first three lists have whole lengths of service, packed for the vector sums. A drive that was
+// installed before the period is also among the veterans.
 pub type Group {
   pub readonly running: List<Days> = [],
   pub readonly retired: List<Days> = [],
   pub readonly failed: List<Days> = [],
+  veterans: List<Veteran> = [],
+}
+
+spec fn Veteran.left_out(self, figure: Figure) -> Int {
+  figure.of(@drive.days, @drive.status) - figure.after(@earlier, @drive.days, @drive.status)
 }
 
 pub spec fn Group.figure(self, figure: Figure) -> Int {
@@ -24,6 +33,7 @@ pub spec fn Group.figure(self, figure: Figure) -> Int {
   @running.sum(days => figure.of(days, :running))
     + @retired.sum(days => figure.of(days, :retired))
     + @failed.sum(days => figure.of(days, :failed))
+    - @veterans.sum(one => one.left_out(figure))
 }
 
 pub fn Group.new() -> Group {
@@ -42,16 +52,23 @@ spec fn Group.lengths(self) -> [Days] { @running + @retired + @failed }
 
 spec fn Group.days_in(self, band: Band) -> Int {
   @lengths().sum(length => overlap(length, band.start, band.end))
+    - @veterans.sum(one => overlap(one.earlier, band.start, band.end))
 }
 
 spec fn Group.failures_in(self, band: Band) -> Int {
   @failed.count(length => band.start <= length - 1 < band.end)
 }
 
-pub fn Group.add(edit self, drive: Service) {
+// The drive's first `earlier` days were before the period.
+pub fn Group.add(edit self, drive: Service, earlier: Days = 0) {
+  require earlier == 0 or earlier < drive.days
+
   // A drive adds its own days, and adds a failure only if it failed, in the band of its last day.
   claim every band: Band {
-    @days_in(band) == (old self).days_in(band) + overlap(drive.days, band.start, band.end)
+    @days_in(band)
+      == (old self).days_in(band)
+        + overlap(drive.days, band.start, band.end)
+        - overlap(earlier, band.start, band.end)
   }
 
   claim every band: Band {
@@ -60,7 +77,7 @@ pub fn Group.add(edit self, drive: Service) {
   }
 
   claim every figure: Figure {
-    @figure(figure) == (old self).figure(figure) + figure.of(drive.days, drive.status)
+    @figure(figure) == (old self).figure(figure) + figure.after(earlier, drive.days, drive.status)
   }
 
   match drive.status {
@@ -68,6 +85,8 @@ pub fn Group.add(edit self, drive: Service) {
     :retired => @retired.push(drive.days)
     :failed => @failed.push(drive.days)
   }
+
+  if earlier > 0 { @veterans.push(Veteran { drive, earlier }) }
 }
 
 pub fn Group.tally(self, band: Band) -> Tally {
@@ -78,7 +97,8 @@ pub fn Group.tally(self, band: Band) -> Tally {
   Tally {
     days: sums.days_between(@running, band.start, band.end)
       + sums.days_between(@retired, band.start, band.end)
-      + sums.days_between(@failed, band.start, band.end),
+      + sums.days_between(@failed, band.start, band.end)
+      - @veterans.sum(one => Int(one.earlier.clamp(band.start, band.end) - band.start)),
     failures: sums.endings_between(@failed, band.start, band.end),
   }
 }

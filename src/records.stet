@@ -4,7 +4,7 @@ import csv
 import time { Date, DayNumber }
 import unicode
 import ./figures { Figure }
-import ./fleet { Fleet }
+import ./fleet { Census, Fleet }
 import ./service { Dates }
 
 pub type Problem =
@@ -117,6 +117,7 @@ spec fn row_part(
   row: [List<u8>],
   columns: Columns,
   as_of: Int,
+  since: DayNumber?,
   batch: Str,
   hall: Str,
   figure: Figure,
@@ -131,7 +132,10 @@ spec fn row_part(
 
   (removed, failed) = (day_of(text_at(row, columns.removed)), day_of(text_at(row, columns.failed)))
   last_day = min(as_of, min(removed else as_of, failed else as_of))
-  figure.of(
+  first_day = max(installed, since else installed)
+  if last_day < first_day { return 0 }
+  figure.after(
+    first_day - installed,
     last_day - installed + 1,
     if failed == last_day { :failed } else if removed == last_day { :retired } else { :running },
   )
@@ -157,14 +161,14 @@ fn day_in(cell: Str, column: Str) -> DayNumber? {
 // Adds a row's drive to the fleet, and returns its serial.
 fn add_row(edit drives: Fleet, columns: Columns, row: [Text]) -> Str {
   spec cells = row.map(cell => cell.bytes)
-  claim drives.as_of == old drives.as_of
+  claim drives.as_of == old drives.as_of and drives.since == old drives.since
   claim succeeds == is_whole(cells, columns)
   claim if succeeds { result == text_at(cells, columns.serial) }
   claim every batch: Text, hall: Text, figure: Figure {
     if succeeds {
       drives.figure(batch, hall, figure)
         == (old drives).figure(batch, hall, figure)
-          + row_part(cells, columns, drives.as_of, batch, hall, figure)
+          + row_part(cells, columns, drives.as_of, drives.since, batch, hall, figure)
     }
   }
 
@@ -184,7 +188,7 @@ fn add_row(edit drives: Fleet, columns: Columns, row: [Text]) -> Str {
   serial
 }
 
-fn add_rows(take rows: csv.Reader, columns: Columns, as_of: DayNumber) -> Fleet {
+fn add_rows(take rows: csv.Reader, columns: Columns, as_of: DayNumber, since: DayNumber?) -> Fleet {
   proved require not rows.is_exact() and rows.separator_byte() == ','
   spec table = csv.table_of((old rows).remaining(), ',')
 
@@ -192,7 +196,7 @@ fn add_rows(take rows: csv.Reader, columns: Columns, as_of: DayNumber) -> Fleet 
   claim every batch: Text, hall: Text, figure: Figure {
     if succeeds {
       result.figure(batch, hall, figure)
-        == table.sum(row => row_part(row, columns, as_of, batch, hall, figure))
+        == table.sum(row => row_part(row, columns, as_of, since, batch, hall, figure))
     }
   }
 
@@ -209,14 +213,15 @@ fn add_rows(take rows: csv.Reader, columns: Columns, as_of: DayNumber) -> Fleet 
     }
   }
 
-  var drives = Fleet(as_of), line_of_serial = Map<Text, Int>()
+  var drives = Fleet(as_of, since), line_of_serial = Map<Text, Int>()
   spec var done = 0
   while rows.next() {
-    invariant not rows.is_exact() and rows.separator_byte() == ',' and drives.as_of == as_of
+    invariant not rows.is_exact() and rows.separator_byte() == ','
+    invariant drives.as_of == as_of and drives.since == since
     invariant 0 <= done <= table.size and csv.table_of(rows.remaining(), ',') == table[done..]
     invariant every batch: Text, hall: Text, figure: Figure {
       drives.figure(batch, hall, figure)
-        == table[..done].sum(row => row_part(row, columns, as_of, batch, hall, figure))
+        == table[..done].sum(row => row_part(row, columns, as_of, since, batch, hall, figure))
     }
 
     invariant every at in 0..done {
@@ -246,13 +251,13 @@ fn add_rows(take rows: csv.Reader, columns: Columns, as_of: DayNumber) -> Fleet 
   drives
 }
 
-fn read_rows(text: Str, as_of: DayNumber) -> Fleet {
+fn read_rows(text: Str, as_of: DayNumber, since: DayNumber?) -> Fleet {
   var rows = csv.reader(text, ',')
   columns = read_header(edit rows)
 
   // A row that's too long is refused before its cells can fill memory.
   rows.max_cells = columns.width
-  add_rows(rows, columns, as_of)
+  add_rows(rows, columns, as_of, since)
 }
 
 pub fn as_text(input: [u8]) -> Str {
@@ -269,9 +274,16 @@ pub fn as_text(input: [u8]) -> Str {
 }
 
 // Fails at the first bad row, since a skipped row could hide a failure.
-pub fn read_in_order(input: [u8], as_of: DayNumber) -> Fleet {
-  read_rows(as_text(input), as_of) catch csv.ParseError(e) {
+pub fn read_in_order(input: [u8], as_of: DayNumber, since: DayNumber? = none) -> Fleet {
+  read_rows(as_text(input), as_of, since) catch csv.ParseError(e) {
     kind: csv.ErrorKind = if e.kind is :too_many_cells { :wrong_cell_count } else { e.kind }
     fail BadRecord { line: e.line, problem: :bad_csv(kind) }
   }
+}
+
+// What came before a period is read just as it would be for a report on the day before.
+pub fn census_of(input: [u8], as_of: DayNumber, since: DayNumber?) -> Census {
+  var census = read_in_order(input, as_of, since).census()
+  if service.day_before(since) is some(day) { census.earlier = read_in_order(input, day).totals() }
+  census
 }

@@ -111,3 +111,9 @@ test "a no-break space doesn't make a second batch, or hide a repeated serial" {
   expect refusal(first + "s1\u{a0},A,H,1970-01-01,,\n") == "line 3: the same serial is on line 2"
   expect refusal(first + "s2,\u{a0},H,1970-01-01,,\n") == "line 3: batch is empty"
 }
+
+test "what came before a period is the census of the day before, if the calendar has one" {
+  text = header + "s1,A,H,0000-01-01,,1970-01-10\ns2,B,H,1970-01-11,,\n"
+  expect census_of(text, 30, 10).earlier == read_in_order(text, 9).totals()
+  expect census_of(text, 30, -719_528) == Census { ..census_of(text, 30, none), since: -719_528 }
+}

@@ -48,3 +48,12 @@ pub fn Dates.service(self, as_of: DayNumber) -> Service? {
   if @failed is some(day) and day <= last_day { (last_day, status) = (day, :failed) }
   Service { days: i32(last_day - @installed + 1), status }
 }
+
+// Returns the drive's age on the day `since`, or 0 if it was installed later. If it served no more
+// days than this, its service ended before that day. With no `since`, all of history counts.
+pub fn Dates.days_before(self, since: DayNumber?) -> Days {
+  i32(max((since else @installed) - @installed, 0))
+}
+
+// Returns the last day before a period, or none if the period goes back as far as the calendar.
+pub fn day_before(since: DayNumber?) -> DayNumber? { DayNumber.of((try since) - 1) }
