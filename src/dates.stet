@@ -168,12 +168,13 @@ spec fn BlockDates.has(self, row: Int, dates: Dates) -> Bool {
 }
 
 // Writes each drive's packed service, or 0 if it was installed after `as_of`. Returns how many of
-// the first `size` drives retired, and then failed by that day.
+// the first `size` drives retired on the day `since` or later, and then failed by `as_of`.
 pub simd fn BlockDates.serve(
   self,
   as_of: DayNumber,
   size: Size,
   edit services: [Packed; block_rows],
+  since: DayNumber? = none,
 ) -> Int {
   require 0 < size <= block_rows
 
@@ -215,7 +216,9 @@ pub simd fn BlockDates.serve(
   }
 
   for k in 0..block_rows { services[k] = packed[k] }
-  late_failures = rows_where(k => (@removed[k] < @failed[k]) & (@failed[k] <= today))
+  first_day = if since is some(day) { i32(day) } else { i32.min_value() }
+  late_failures =
+    rows_where(k => (first_day <= @removed[k]) & (@removed[k] < @failed[k]) & (@failed[k] <= today))
   (late_failures <<% (block_rows - size)).count_ones()
 }
 

@@ -28,8 +28,9 @@ pub spec fn Figure.after(self, earlier: Int, days: Int, status: Status) -> Int {
       0
     }
 
-    // A drive whose last day is in one of the first four bands is given the rest of that band.
-    :grace_days(band) => if Int(band) < 4 and band.start <= days - 1 < band.end {
+    // A drive whose last day is in one of the first four bands is given the rest of that band,
+    // unless it entered the band before the period.
+    :grace_days(band) => if Int(band) < 4 and earlier <= band.start <= days - 1 < band.end {
       band.end - days
     } else {
       0

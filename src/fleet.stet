@@ -183,6 +183,22 @@ pub spec fn Totals.figure(self, batch: Str, hall: Str, figure: Figure) -> Int {
   batch_figure(@batches, @halls, batch, hall, figure)
 }
 
+pub fn Totals.find_batch(self, name: Str) -> Size? {
+  at = @batches.partition_point(batch => batch.name < name)
+  if at < @batches.size and @batches[at].name == name { at } else { none }
+}
+
+// A batch that isn't listed has no cells.
+pub fn Totals.cells_of(self, batch: Str) -> [Cell] {
+  if @find_batch(batch) is some(at) { @batches[at].cells } else { [] }
+}
+
+// Finds a hall's cell among those of one of the batches.
+pub fn Totals.cell_in(self, cells: [Cell], hall: Str) -> read Cell? {
+  cell = try cells.get(cells.partition_point(one => @halls[one.hall] < hall))
+  if @halls[cell.hall] == hall { cell } else { none }
+}
+
 // The cores take runs of this many batches. Work on a run keeps sums for every hall, so a fleet
 // with few cells to a hall gets few runs. They don't depend on the machine, and so nor do sums of
 // floats.

@@ -12,6 +12,11 @@ pub fn Tally.add(edit self, other: Tally) {
   @failures += other.failures
 }
 
+pub fn Tally.subtract(edit self, part: Tally) {
+  @days -= part.days
+  @failures -= part.failures
+}
+
 // A drive that had already served `earlier` of its days when the period began.
 data Veteran { drive: Service, earlier: Days } where earlier < drive.days
 
@@ -136,7 +141,14 @@ pub fn Group.grace_days(self, band: Band) -> Int {
   require Int(band) < bands.early_count
   claim result == @figure(:grace_days(band))
 
-  days_left(@running, band) + days_left(@retired, band) + days_left(@failed, band)
+  days_left(@running, band)
+    + days_left(@retired, band)
+    + days_left(@failed, band)
+    - @veterans.sum(one => if band.start < one.earlier {
+      Int(max(band.end - one.drive.days, 0))
+    } else {
+      0
+    })
 }
 
 // A drive's days in all the bands add up to its service: none is lost, and none is counted twice.

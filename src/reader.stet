@@ -5,12 +5,15 @@ import time { DayNumber }
 import ./backlog { Backlog, Drives, Inbox, Inboxes }
 import ./cells { Block, Scanner, block_rows }
 import ./dates { BlockDates }
-import ./fleet { Census }
+import ./fleet { Census, Totals }
 import ./input { InDoubt, Input }
+import ./layers { Layer }
 import ./names { Registry, Spellings }
+import ./periods
 import ./pieces { Pieces }
 import ./records { BadRecord, Columns }
 import ./serials { Fingerprints, Match }
+import ./service { day_before }
 import ./shards { BatchId, HallId, Shard, Shards }
 
 // A piece of this size stays in a core's own cache while it's read.
@@ -41,11 +44,20 @@ data Share {
   fingerprints: List<Fingerprints> = [],
 }
 
+// Each drive's whole service is summed in the first layer. A period adds one for what came before,
+// and one for the drives that stayed in an early band.
+fn layer_count(since: DayNumber?) -> Size {
+  if day_before(since) is none { 1 } else { 3 }
+}
+
 // One core's state. The ids are listed by its own numbers for the names, which start at 1. The
-// current piece has the first `rows` of `hashes`, and of the rows in `drives`.
+// current piece has the first `rows` of `hashes`, and of the rows in `drives`. `layers` has those
+// after the first.
 data Worker {
   columns: Columns,
   as_of: DayNumber,
+  since: DayNumber?,
+  layers: List<Layer>,
   batches: Spellings = Spellings.new(),
   halls: Spellings = Spellings.new(),
   batch_ids: List<BatchId> = [0],
@@ -69,11 +81,24 @@ fn Worker.read_block(edit self, block: Block) {
   dates.read_column(block.column(@columns.installed), edit @block_dates.installed)
   dates.read_column(block.column(@columns.removed), edit @block_dates.removed)
   dates.read_column(block.column(@columns.failed), edit @block_dates.failed)
-  @share.failed_after_removal += @block_dates.serve(@as_of, block.size, edit drives.services)
+  @share.failed_after_removal += @block_dates.serve(
+    @as_of,
+    block.size,
+    edit drives.services,
+    @since,
+  )
 
   @batches.number(block.column(@columns.batch), edit drives.batches)
   @halls.number(block.column(@columns.hall), edit drives.halls)
   @rows += block.size
+
+  if day_before(@since) is some(day) {
+    var earlier = copy drives, stayers = copy drives
+    _ = @block_dates.serve(day, block.size, edit earlier.services)
+    periods.keep_stayers(edit stayers.services, earlier.services)
+    @layers[0].push(earlier)
+    @layers[1].push(stayers)
+  }
 }
 
 fn Worker.finish_piece(edit self, number: Size) {
@@ -81,11 +106,19 @@ fn Worker.finish_piece(edit self, number: Size) {
   @batches.register(edit @batch_ids, added => Batches.ids_of(added), id => BatchId.of(id))
   @halls.register(edit @hall_ids, added => Halls.ids_of(added), id => HallId.of(id))
   @backlog.add(@drives[..@rows.ceil_div(block_rows)], @batch_ids, @hall_ids)
+  for edit layer in @layers { layer.finish_piece(@batch_ids, @hall_ids) }
   @rows = 0
 }
 
-fn read_share(input: Input, pieces: Pieces, as_of: DayNumber, first_shard: Size) -> Share {
-  var worker = Worker { columns: pieces.columns, as_of }
+fn read_share(
+  input: Input,
+  pieces: Pieces,
+  as_of: DayNumber,
+  since: DayNumber?,
+  first_shard: Size,
+) -> Share {
+  layers = List.filled_by(layer_count(since) - 1, n => Layer.new(n + 1))
+  var worker = Worker { columns: pieces.columns, as_of, since, layers }
   var buffer = List<u8>(), scanner = Scanner.new()
   loop {
     number = Queue.take_number()
@@ -96,6 +129,7 @@ fn read_share(input: Input, pieces: Pieces, as_of: DayNumber, first_shard: Size)
   }
 
   worker.share.installed_later = worker.backlog.finish(first_shard)
+  for edit layer in worker.layers { layer.finish(first_shard) }
   take worker.share
 }
 
@@ -140,15 +174,15 @@ fn has_repeated_serial(
 // What all the cores have read. The names are listed by their ids.
 data Reading { whole: Share, sums: List<Shard>, batches: List<Text>, halls: List<Text> }
 
-fn read_pieces(input: Input, pieces: Pieces, as_of: DayNumber) -> Reading {
-  var sums = List.filled_by(shards.count, _ => Shard.new())
-  var inboxes = List.filled_by(shards.count, _ => Inbox.new())
+fn read_pieces(input: Input, pieces: Pieces, as_of: DayNumber, since: DayNumber?) -> Reading {
+  var sums = List.filled_by(layer_count(since) * shards.count, _ => Shard.new())
+  var inboxes = List.filled_by(sums.size, _ => Inbox.new())
   workers = min(cores.count(), pieces.count)
   first_shards = List.filled_by(workers, worker => worker * shards.count / workers)
   var whole = Share {}
   with Queue = Counter {}, Batches = Registry.new(), Halls = Registry.new() {
     with Shards = edit sums, Inboxes = edit inboxes {
-      shares = cores.map(first_shards, first => read_share(input, pieces, as_of, first))
+      shares = cores.map(first_shards, first => read_share(input, pieces, as_of, since, first))
       for share in take shares {
         whole.installed_later += share.installed_later
         whole.failed_after_removal += share.failed_after_removal
@@ -160,41 +194,57 @@ fn read_pieces(input: Input, pieces: Pieces, as_of: DayNumber) -> Reading {
   }
 }
 
-fn read_fast(input: Input, as_of: DayNumber, stretch: Stretch) -> Census {
+// Lists the last layer's totals, and frees its shards.
+fn pop_layer(edit sums: List<Shard>, batches: [Text], halls: [Text]) -> Totals {
+  shards.totals(sums.split_off(sums.size - shards.count), batches, halls)
+}
+
+fn read_fast(input: Input, as_of: DayNumber, stretch: Stretch, since: DayNumber? = none) -> Census {
   claim if succeeds { has_repeated_serial returned false }
 
   var pieces = Pieces.of(input, stretch)
-  reading = read_pieces(input, pieces, as_of) catch _ {
+  reading = read_pieces(input, pieces, as_of, since) catch _ {
     // A piece may have begun at a line break inside a cell.
     pieces.count_quotes(input)
-    read_pieces(input, pieces, as_of)
+    read_pieces(input, pieces, as_of, since)
   }
 
   Reading { whole, sums, batches, halls } = take reading
   Share { installed_later, failed_after_removal, fingerprints } = take whole
   if has_repeated_serial(input, pieces, fingerprints) { fail InDoubt {} }
   input.check_unchanged()
-  Census {
-    as_of,
-    installed_later,
-    failed_after_removal,
-    totals: shards.totals(sums, batches, halls),
+  if day_before(since) is none {
+    totals = shards.totals(sums, batches, halls)
+    return Census { as_of, since, installed_later, failed_after_removal, totals }
   }
+
+  var layers = sums
+  stayers = pop_layer(edit layers, batches, halls)
+  earlier = pop_layer(edit layers, batches, halls)
+  totals = periods.totals(pop_layer(edit layers, batches, halls), earlier, stayers)
+  ended_earlier = periods.ended_count(earlier)
+  Census { as_of, since, installed_later, ended_earlier, failed_after_removal, totals, earlier }
 }
 
 // Fails at the first bad row, since a skipped row could hide a failure.
-pub fn read_census(take input: Input, as_of: DayNumber, stretch: Stretch = piece_bytes) -> Census {
+pub fn read_census(
+  take input: Input,
+  as_of: DayNumber,
+  stretch: Stretch = piece_bytes,
+  since: DayNumber? = none,
+) -> Census {
+  require (since else as_of) <= as_of
   tested claim if old input is :bytes(bytes) {
-    if records.read_in_order(bytes, as_of) returns plain { succeeds and result == plain.census() }
+    if records.census_of(bytes, as_of, since) returns plain { succeeds and result == plain }
   }
 
   tested claim if old input is :bytes(bytes) {
-    if records.read_in_order(bytes, as_of) fails refusal {
+    if records.census_of(bytes, as_of, since) fails refusal {
       fails BadRecord(record) and record == refusal
     }
   }
 
-  read_fast(input, as_of, stretch) catch _ {
-    records.read_in_order(input.read_all(), as_of).census()
+  read_fast(input, as_of, stretch, since) catch _ {
+    records.census_of(input.read_all(), as_of, since)
   }
 }

@@ -4,8 +4,9 @@ import system { FakeDisk }
 import tasks
 import time { Date }
 import ./columns { each_column }
-import ./day_by_day { Drive, Offset, flattened, plain_totals }
-import ./records { BadRecord, read_in_order }
+import ./day_by_day { Drive, Offset, edges, flattened, plain_totals }
+import ./group { Tally }
+import ./records { BadRecord, census_of, read_in_order }
 
 const header = "serial,batch,hall,installed,removed,failed\n"
 
@@ -160,6 +161,69 @@ test "the fast reader's totals are those of counting a day at a time" (
   expect census.installed_later == drives.count(drive => drive.installed > as_of)
 }
 
+fn file_of(drives: [Drive]) -> Text {
+  header + List.filled_by(drives.size, n => row_of(n, drives[n])).join("")
+}
+
+fn period_of(drives: [Drive], since: DayNumber, as_of: DayNumber) -> Census {
+  read_fast(input_of(file_of(drives)), as_of, sim.one_of([40, piece_bytes]), since)
+}
+
+fn expect_plain_period(drives: [Drive], since: DayNumber, as_of: DayNumber) {
+  census = period_of(drives, since, as_of)
+  expect flattened(census.totals) == plain_totals(drives, as_of, since)
+  expect flattened(census.earlier) == plain_totals(drives, since - 1)
+  expect census == census_of(file_of(drives), as_of, since)
+}
+
+test "the fast reader's period is that of the plain one, and of counting a day at a time" (
+  drives: List<Drive>,
+  a: Offset,
+  b: Offset,
+) {
+  expect_plain_period(drives, min(a, b), max(a, b))
+}
+
+test "a period may start beside any band's edge, and beside any drive's last day" {
+  since: Offset = each(edges) + each(-1, 0, 1)
+  var drives = List<Drive>()
+  for last in [max(since - 1, 0), since, since + 1] {
+    drive = Drive { batch: :a, hall: :a, installed: 0, removed_at: last, failed_at: none }
+    drives.push(Drive { ..drive, hall: if last < since { :a } else { :b } })
+    drives.push(Drive { ..drive, batch: :b, hall: :c, failed_at: last })
+    drives.push(Drive { ..drive, batch: :c, hall: :c, failed_at: last + 1 })
+    drives.push(Drive { ..drive, hall: :c, installed: last, removed_at: none })
+  }
+
+  expect_plain_period(drives, since, since + 1)
+}
+
+test "a period may start on the calendar's first day, or its last" {
+  text = header + "s1,A,H,0000-01-01,,\ns2,B,J,0000-01-01,,0000-01-01\ns3,C,H,9999-12-31,,\n"
+  since = each<DayNumber>(-719_528, -719_527, 2_932_896)
+  expect read_fast(input_of(text), 2_932_896, 40, since) == census_of(text, 2_932_896, since)
+}
+
+test "the two parts of a period add up to the whole, wherever it's split" (
+  drives: List<Drive>,
+  days: [Offset; 3],
+) {
+  sorted = days.sorted()
+  (since, split, as_of) = (sorted[0], sorted[1], sorted[2] + 1)
+  var both = flattened(period_of(drives, since, split).totals)
+  for key, tally in flattened(period_of(drives, split + 1, as_of).totals) {
+    both.get_or_insert(key, Tally {}).add(tally)
+  }
+
+  expect both == flattened(period_of(drives, since, as_of).totals)
+}
+
+test "a row is checked however long before the period its drive was gone" {
+  rows = "s1,A,H,1960-01-01,1960-02-01,\n"
+    + each("s1,B,J,1950-01-01,1950-02-01,", "s2,A,H,1960-01-02,1960-01-01,")
+  expect read_census(input_of(header + rows), 30, since: 20) fails BadRecord { line: 3, .. }
+}
+
 test "how its cells are spaced or quoted doesn't change what either reader makes of a file" (
   drives: List<Drive>,
   as_of: Offset,
@@ -212,6 +276,7 @@ test "a file with thousands of names, and a cell that fills its sums, gets the p
 
   text = header + rows.join("")
   expect read_fast(input_of(text), 3200, 20_000) == read_in_order(text, 3200).census()
+  expect read_fast(input_of(text), 3200, 20_000, 2620) == census_of(text, 3200, 2620)
 }
 
 fn disk_with(contents: Str) -> FakeDisk {
@@ -225,6 +290,13 @@ test "the cores may take the pieces in any order" {
     input = Input.open("fleet.csv")
     expect input is :file(_, _)
     expect simulate(only: [], () => read_fast(input, 30, 40)) == read_in_order(awkward, 30).census()
+  }
+}
+
+test "the cores may take the pieces in any order for a period too" {
+  with Fs, Disk, FileInfo, FileControl = disk_with(awkward) {
+    input = Input.open("fleet.csv")
+    expect simulate(only: [], () => read_fast(input, 30, 40, 4)) == census_of(awkward, 30, 4)
   }
 }
 
