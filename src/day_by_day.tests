@@ -40,12 +40,26 @@ pub fn plain_totals(drives: [Drive], as_of: Int, since: Int = 0) -> Map<(Text, T
   totals
 }
 
+// The part of a period's totals that's in the first four bands, from drives that entered the band
+// before the period.
+pub fn plain_carried(drives: [Drive], as_of: Int, since: Int) -> Map<(Text, Text, Int), Tally> {
+  var carried = Map<(Text, Text, Int), Tally>()
+  for drive in drives {
+    earlier = plain_totals([drive], since - 1)
+    for key, tally in plain_totals([drive], as_of, since) {
+      if key.2 < 4 and earlier.has(key) { carried.get_or_insert(key, Tally {}).add(tally) }
+    }
+  }
+
+  carried
+}
+
 // Puts the program's totals in the same form.
-pub fn flattened(totals: Totals) -> Map<(Text, Text, Int), Tally> {
+pub fn flattened(totals: Totals, is_carried: Bool = false) -> Map<(Text, Text, Int), Tally> {
   var flat = Map<(Text, Text, Int), Tally>()
   for batch in totals.batches {
     for cell in batch.cells {
-      for band, tally in cell.by_band {
+      for band, tally in if is_carried { cell.carried } else { cell.by_band } {
         if tally != Tally {} { flat[(batch.name, totals.halls[cell.hall], band)] = tally }
       }
     }

@@ -13,6 +13,12 @@ pub type Figure =
   | failures(Band)
   | days_ahead(Band)
   | grace_days(Band)
+  | carried_days(Band)
+  | carried_failures(Band)
+
+// Service is carried into a period if it's in one of the first four bands, and the drive entered
+// that band before the period.
+spec fn is_carried(band: Band, earlier: Int) -> Bool { Int(band) < 4 and band.start < earlier }
 
 // What a drive that has served this many days adds to the figure, if the first `earlier` of them
 // were before the period, and the rest were in it.
@@ -35,6 +41,15 @@ pub spec fn Figure.after(self, earlier: Int, days: Int, status: Status) -> Int {
     } else {
       0
     }
+
+    :carried_days(band) => if is_carried(band, earlier) {
+      overlap(days, band.start, band.end) - overlap(earlier, band.start, band.end)
+    } else {
+      0
+    }
+
+    :carried_failures(band) =>
+      Int(is_carried(band, earlier) and status is :failed and band.holds(days - 1))
   }
 }
 

@@ -74,6 +74,7 @@ pub data Sheet {
   by_band: [Tally; bands.count] = [Tally {}; bands.count],
   days_ahead: [Int; bands.count] = [0; bands.count],
   grace_days: [Int; bands.early_count] = [0; bands.early_count],
+  carried: [Tally; bands.early_count] = [Tally {}; bands.early_count],
 }
 
 pub spec fn Sheet.figure(self, figure: Figure) -> Int {
@@ -84,13 +85,17 @@ pub spec fn Sheet.figure(self, figure: Figure) -> Int {
     :failures(band) => @by_band[Int(band)].failures
     :days_ahead(band) => @days_ahead[Int(band)]
     :grace_days(band) => if Int(band) < bands.early_count { @grace_days[Int(band)] } else { 0 }
+    :carried_days(band) => @carried.get(Int(band))?.days else 0
+    :carried_failures(band) => @carried.get(Int(band))?.failures else 0
   }
 }
 
 pub data Ahead { band: Size, days: Int } where band < bands.count
 
-// The same totals, as they're kept. Most of a sheet is zeros, so `by_band` stops at the oldest band
-// that has any service, and `days_ahead` has just the bands that will have some.
+// The same totals, as they're kept. Most of a sheet is zeros, so `by_band` and `carried` stop at
+// the oldest band that has any service, and `days_ahead` has just the bands that will have some.
+// `carried` is the part of `by_band` that's from drives that entered an early band before the
+// period.
 pub data Cell {
   hall: Size,
   drives: Int,
@@ -98,9 +103,12 @@ pub data Cell {
   by_band: List<Tally>,
   days_ahead: List<Ahead>,
   grace_days: [Int; bands.early_count],
-} where by_band.size <= bands.count
+  carried: List<Tally>,
+} where by_band.size <= bands.count, carried.size <= bands.early_count
 
-pub spec fn Cell.tally(self, band: Int) -> Tally { @by_band.get(band) else Tally {} }
+pub inline fn Cell.tally(self, band: Int) -> Tally { @by_band.get(band) else Tally {} }
+
+pub inline fn Cell.carried_in(self, band: Int) -> Tally { @carried.get(band) else Tally {} }
 
 pub spec fn Cell.figure(self, figure: Figure) -> Int {
   opaque
@@ -111,7 +119,14 @@ pub spec fn Cell.figure(self, figure: Figure) -> Int {
     :failures(band) => @tally(Int(band)).failures
     :days_ahead(band) => @days_ahead.sum(one => if one.band == Int(band) { one.days } else { 0 })
     :grace_days(band) => if Int(band) < bands.early_count { @grace_days[Int(band)] } else { 0 }
+    :carried_days(band) => @carried_in(Int(band)).days
+    :carried_failures(band) => @carried_in(Int(band)).failures
   }
+}
+
+// Leaves out the bands after the oldest that has any service.
+pub inline fn trimmed(by_band: [Tally]) -> [Tally] {
+  by_band[..(by_band.find_last_where(tally => tally != Tally {}) else -1) + 1]
 }
 
 fn without_zeros(days_ahead: [Int; bands.count]) -> List<Ahead> {
@@ -137,14 +152,14 @@ pub fn Cell.of(sheet: Sheet) -> Cell {
   claim every band, tally in sheet.by_band { result.tally(band) == tally }
   claim every figure: Figure { result.figure(figure) == sheet.figure(figure) }
 
-  oldest = sheet.by_band.find_last_where(tally => tally != Tally {}) else -1
   Cell {
     hall: sheet.hall,
     drives: sheet.drives,
     running: sheet.running,
-    by_band: copy sheet.by_band[..oldest + 1],
+    by_band: copy trimmed(sheet.by_band),
     days_ahead: without_zeros(sheet.days_ahead),
     grace_days: sheet.grace_days,
+    carried: copy trimmed(sheet.carried),
   }
 }
 
@@ -247,7 +262,11 @@ fn cell_of(hall: Size, drives: Group) -> Cell {
     sheet.days_ahead[at] = drives.days_ahead(band)
   }
 
-  for at in 0..bands.early_count { sheet.grace_days[at] = drives.grace_days(Band.all[at]) }
+  for at in 0..bands.early_count {
+    sheet.grace_days[at] = drives.grace_days(Band.all[at])
+    sheet.carried[at] = drives.carried(Band.all[at])
+  }
+
   prove every band: Band { sheet.figure(:days(band)) == drives.figure(:days(band)) }
   prove every band: Band {
     sheet.figure(:failures(band)) == drives.figure(:failures(band))

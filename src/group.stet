@@ -151,6 +151,19 @@ pub fn Group.grace_days(self, band: Band) -> Int {
     })
 }
 
+// Returns the period's service in this band by drives that entered it before the period.
+pub fn Group.carried(self, band: Band) -> Tally {
+  require Int(band) < bands.early_count
+  claim result.days == @figure(:carried_days(band))
+  claim result.failures == @figure(:carried_failures(band))
+
+  inside = @veterans.filter(one => band.start < one.earlier < band.end)
+  Tally {
+    days: inside.sum(one => Int(min(one.drive.days, band.end) - one.earlier)),
+    failures: inside.count(one => one.drive.status is :failed and one.drive.days <= band.end),
+  }
+}
+
 // A drive's days in all the bands add up to its service: none is lost, and none is counted twice.
 claim every length: Days {
   Band.all.sum(band => overlap(length, band.start, band.end)) == length

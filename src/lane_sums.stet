@@ -65,6 +65,7 @@ pub spec fn figure_in(sums: LaneSums, figure: Figure) -> Int {
     :failures(band) => sums.failures[Int(band)]
     :days_ahead(band) => sums.days_ahead[Int(band)]
     :grace_days(band) => if Int(band) < bands.early_count { sums.grace_days[Int(band)] } else { 0 }
+    :carried_days(_) | :carried_failures(_) => 0
   }
 }
 

@@ -24,14 +24,25 @@ pub simd fn keep_stayers(edit services: [Packed; block_rows], earlier: [Packed; 
 // `past` is the same batch in the same hall, as it stood on the day before the period, and
 // `stayers` has those of its drives that stayed in an early band.
 fn take_away(edit cell: Cell, past: Cell, stayers: read Cell?) {
-  if stayers is some(stayed) {
-    for band, days in stayed.grace_days { cell.grace_days[band] -= days }
+  // Days of grace are those that drives have left in their band. So those that were carried into
+  // the period are what was left on the day before it, less what's still left to the drives that
+  // stayed.
+  var carried = [Tally {}; bands.early_count]
+  for band in 0..bands.early_count {
+    still_left = if stayers is some(stayed) { stayed.grace_days[band] } else { 0 }
+    failures = if stayers is some(stayed) { stayed.tally(band).failures } else { 0 }
+    carried[band] = Tally {
+      days: past.grace_days[band] - still_left,
+      failures: failures - past.tally(band).failures,
+    }
+
+    cell.grace_days[band] -= still_left
   }
 
+  cell.carried = copy fleet.trimmed(carried)
   cell.drives -= past.drives - past.running
   for band, tally in past.by_band { cell.by_band[band].subtract(tally) }
-  oldest = cell.by_band.find_last_where(tally => tally != Tally {}) else -1
-  cell.by_band.truncate(oldest + 1)
+  cell.by_band.truncate(fleet.trimmed(cell.by_band).size)
 }
 
 // Returns what's left of one batch's cells. Each one's hall is still a position in `halls`.

@@ -4,7 +4,7 @@ import system { FakeDisk }
 import tasks
 import time { Date }
 import ./columns { each_column }
-import ./day_by_day { Drive, Offset, edges, flattened, plain_totals }
+import ./day_by_day { Drive, Name, Offset, edges, flattened, plain_carried, plain_totals }
 import ./group { Tally }
 import ./records { BadRecord, census_of, read_in_order }
 
@@ -172,6 +172,7 @@ fn period_of(drives: [Drive], since: DayNumber, as_of: DayNumber) -> Census {
 fn expect_plain_period(drives: [Drive], since: DayNumber, as_of: DayNumber) {
   census = period_of(drives, since, as_of)
   expect flattened(census.totals) == plain_totals(drives, as_of, since)
+  expect flattened(census.totals, is_carried: true) == plain_carried(drives, as_of, since)
   expect flattened(census.earlier) == plain_totals(drives, since - 1)
   expect census == census_of(file_of(drives), as_of, since)
 }
@@ -182,6 +183,20 @@ test "the fast reader's period is that of the plain one, and of counting a day a
   b: Offset,
 ) {
   expect_plain_period(drives, min(a, b), max(a, b))
+}
+
+type Young = Int where 0 <= it <= 100
+
+test "a period may cut through drives' first months anywhere" (
+  rows: List<(Name, Young, Young?, Young?)>,
+  since: Young,
+  days: Young,
+) {
+  drives = rows.map(((batch, installed, removed_at, failed_at)) => {
+    Drive { batch, hall: :a, installed, removed_at, failed_at }
+  })
+
+  expect_plain_period(drives, since, since + days)
 }
 
 test "a period may start beside any band's edge, and beside any drive's last day" {
