@@ -104,7 +104,7 @@ pub data Cell {
   days_ahead: List<Ahead>,
   grace_days: [Int; bands.early_count],
   carried: List<Tally>,
-} where by_band.size <= bands.count, carried.size <= bands.early_count
+} where by_band.size <= bands.count, carried.size <= min(by_band.size, bands.early_count)
 
 pub inline fn Cell.tally(self, band: Int) -> Tally { @by_band.get(band) else Tally {} }
 

@@ -1,15 +1,11 @@
 // Sets a batch's service in each hall and band beside that of the other batches there.
 part of verdicts
 
-// The bands don't even out age at either end of life, so a batch is only blamed if it's also poor
-// when it's given the benefit of that doubt.
-type View = as_served | benefit_of_doubt
-
 // Returns the cell's service in a band, as it's held against its batch, or none if it isn't.
 fn counted(cell: Cell, band: Int, view: View) -> Tally? {
   require 0 <= band < cell.by_band.size
 
-  served = cell.by_band[band]
+  served = pools.in_view(cell, band, view)
   match (view, Band.all[band]) {
     // A batch that's new, or was soon retired, has had its drives that were dead on arrival, but
     // not the calm days after.
@@ -25,38 +21,45 @@ fn counted(cell: Cell, band: Int, view: View) -> Tally? {
 }
 
 // What all the batches but the one at `at` have in one hall and band.
-spec fn of_peers(batches: [Batch], at: Int, hall: Int, band: Int, count: Count) -> Int {
+spec fn of_peers(batches: [Batch], at: Int, hall: Int, band: Int, count: Count, view: View) -> Int {
   opaque
   if not (0 <= at < batches.size and 0 <= band < bands.count) { return 0 }
-  batches_total(batches[..at], hall, band, count)
-    + batches_total(batches[at + 1..], hall, band, count)
+  batches_total(batches[..at], hall, band, count, view)
+    + batches_total(batches[at + 1..], hall, band, count, view)
 }
 
 // Whether another batch has served in this cell's hall, at an age that this one did there.
-spec fn is_compared(batches: [Batch], at: Int, cell: Cell, band: Int) -> Bool {
+spec fn is_compared(batches: [Batch], at: Int, cell: Cell, band: Int, view: View) -> Bool {
   0 <= band < bands.count
-    and cell.tally(band).days > 0
-    and of_peers(batches, at, cell.hall, band, :days) > 0
+    and cell_total(cell, band, :days, view) > 0
+    and of_peers(batches, at, cell.hall, band, :days, view) > 0
 }
 
 spec fn has_peers(batches: [Batch], at: Int) -> Bool {
   require 0 <= at < batches.size
 
   any cell in batches[at].cells {
-    any band in 0..bands.count { is_compared(batches, at, cell, band) }
+    any band in 0..bands.count { is_compared(batches, at, cell, band, :as_served) }
   }
 }
 
 // A batch's own days or failures, wherever it has peers, in the first `band_count` bands.
-spec fn compared(batches: [Batch], at: Int, count: Count, band_count: Int) -> Int {
+spec fn compared(batches: [Batch], at: Int, count: Count, view: View, band_count: Int) -> Int {
   require 0 <= at < batches.size
 
-  batches[at].cells.sum(cell => compared_in(batches, at, cell, count, band_count))
+  batches[at].cells.sum(cell => compared_in(batches, at, cell, count, view, band_count))
 }
 
-spec fn compared_in(batches: [Batch], at: Int, cell: Cell, count: Count, band_count: Int) -> Int {
-  range_list(0, band_count).sum(band => if is_compared(batches, at, cell, band) {
-    count_in(cell.tally(band), count)
+spec fn compared_in(
+  batches: [Batch],
+  at: Int,
+  cell: Cell,
+  count: Count,
+  view: View,
+  band_count: Int,
+) -> Int {
+  range_list(0, band_count).sum(band => if is_compared(batches, at, cell, band, view) {
+    cell_total(cell, band, count, view)
   } else {
     0
   })
@@ -77,7 +80,7 @@ spec fn pairing_of(one: Matchup) -> Pairing {
 // Sets a cell's service in one band beside that of the other batches, if both have any.
 spec fn pairings_in(batches: [Batch], at: Int, cell: Cell, band: Int, view: View) -> [Pairing] {
   opaque
-  if not is_compared(batches, at, cell, band)
+  if not is_compared(batches, at, cell, band, view)
       or (view is :benefit_of_doubt and band == Int(Band.older)) {
     return []
   }
@@ -85,10 +88,10 @@ spec fn pairings_in(batches: [Batch], at: Int, cell: Cell, band: Int, view: View
   grace = if view is :benefit_of_doubt { cell.figure(:grace_days(Band.all[band])) } else { 0 }
   [
     Pairing {
-      own_days: cell.tally(band).days + grace,
-      own_failures: cell.tally(band).failures,
-      peer_days: of_peers(batches, at, cell.hall, band, :days),
-      peer_failures: of_peers(batches, at, cell.hall, band, :failures),
+      own_days: cell_total(cell, band, :days, view) + grace,
+      own_failures: cell_total(cell, band, :failures, view),
+      peer_days: of_peers(batches, at, cell.hall, band, :days, view),
+      peer_failures: of_peers(batches, at, cell.hall, band, :failures, view),
     },
   ]
 }
@@ -110,12 +113,19 @@ spec fn are_matchups(matchups: [Matchup], batches: [Batch], at: Int, view: View)
 }
 
 // What's left of a hall's service, once a cell's is taken away, belongs to other batches.
-proof fn rest_is_peers(batches: [Batch], at: Int, cell_at: Int, band: Int, count: Count) {
+proof fn rest_is_peers(
+  batches: [Batch],
+  at: Int,
+  cell_at: Int,
+  band: Int,
+  count: Count,
+  view: View,
+) {
   require 0 <= at < batches.size, 0 <= cell_at < batches[at].cells.size, 0 <= band < bands.count
 
   spec cell = batches[at].cells[cell_at]
-  claim batches_total(batches, cell.hall, band, count)
-    == count_in(cell.tally(band), count) + of_peers(batches, at, cell.hall, band, count)
+  claim batches_total(batches, cell.hall, band, count, view)
+    == cell_total(cell, band, count, view) + of_peers(batches, at, cell.hall, band, count, view)
 }
 
 // The bands that a cell leaves out add nothing to its comparison.
@@ -126,7 +136,8 @@ proof fn nothing_past_oldest(batches: [Batch], at: Int, cell: Cell, view: View, 
   claim cell_pairings(batches, at, cell, view, band_count)
     == cell_pairings(batches, at, cell, view, kept)
   claim every count: Count {
-    compared_in(batches, at, cell, count, band_count) == compared_in(batches, at, cell, count, kept)
+    compared_in(batches, at, cell, count, view, band_count)
+      == compared_in(batches, at, cell, count, view, kept)
   }
 
   if band_count > kept {
@@ -137,12 +148,12 @@ proof fn nothing_past_oldest(batches: [Batch], at: Int, cell: Cell, view: View, 
 
 fn matchups_of(batches: [Batch], at: Size, pooled: [ByBand], view: View) -> List<Matchup> {
   require at < batches.size
-  proved require is_pool_of(pooled, batches)
+  proved require is_pool_of(pooled, batches, view)
   spec band_count = if view is :as_served { bands.count } else { bands.count - 1 }
   claim are_matchups(result, batches, at, view)
-  claim result.sum(one => one.own.failures) == compared(batches, at, :failures, band_count)
+  claim result.sum(one => one.own.failures) == compared(batches, at, :failures, view, band_count)
   claim if view is :as_served {
-    result.sum(one => one.own.days) == compared(batches, at, :days, bands.count)
+    result.sum(one => one.own.days) == compared(batches, at, :days, view, bands.count)
   }
 
   claim if view is :as_served { (result.size > 0) == has_peers(batches, at) }
@@ -154,42 +165,43 @@ fn matchups_of(batches: [Batch], at: Size, pooled: [ByBand], view: View) -> List
     invariant matchups.map(one => pairing_of(one))
       == cells[..done].flat_map(one => cell_pairings(batches, at, one, view, bands.count))
     invariant matchups.sum(one => one.own.failures)
-      == cells[..done].sum(one => compared_in(batches, at, one, :failures, band_count))
+      == cells[..done].sum(one => compared_in(batches, at, one, :failures, view, band_count))
     invariant if view is :as_served {
       matchups.sum(one => one.own.days)
-        == cells[..done].sum(one => compared_in(batches, at, one, :days, bands.count))
+        == cells[..done].sum(one => compared_in(batches, at, one, :days, view, bands.count))
     }
 
     invariant if view is :as_served {
       (matchups.size > 0) == any one in cells[..done] {
-        any band in 0..bands.count { is_compared(batches, at, one, band) }
+        any band in 0..bands.count { is_compared(batches, at, one, band, :as_served) }
       }
     }
 
     in_hall = pooled[cell.hall]
     spec earlier = matchups
-    for band, served in cell.by_band {
+    for band in 0..cell.by_band.size {
       invariant matchups.map(one => pairing_of(one))
         == earlier.map(one => pairing_of(one)) + cell_pairings(batches, at, cell, view, band)
       invariant matchups.sum(one => one.own.failures)
         == earlier.sum(one => one.own.failures)
-          + compared_in(batches, at, cell, :failures, min(band, band_count))
+          + compared_in(batches, at, cell, :failures, view, min(band, band_count))
       invariant if view is :as_served {
         matchups.sum(one => one.own.days)
-          == earlier.sum(one => one.own.days) + compared_in(batches, at, cell, :days, band)
+          == earlier.sum(one => one.own.days) + compared_in(batches, at, cell, :days, view, band)
       }
 
       invariant if view is :as_served {
         (matchups.size > 0)
-          == (earlier.size > 0 or any b in 0..band { is_compared(batches, at, cell, b) })
+          == (earlier.size > 0
+            or any b in 0..band { is_compared(batches, at, cell, b, :as_served) })
       }
 
-      proof rest_is_peers(batches, at, done, band, :days)
-      proof rest_is_peers(batches, at, done, band, :failures)
-      all = in_hall[band]
+      proof rest_is_peers(batches, at, done, band, :days, view)
+      proof rest_is_peers(batches, at, done, band, :failures, view)
+      (all, served) = (in_hall[band], pools.in_view(cell, band, view))
       peers = Tally { days: all.days - served.days, failures: all.failures - served.failures }
-      prove peers.days == of_peers(batches, at, cell.hall, band, :days)
-          and peers.failures == of_peers(batches, at, cell.hall, band, :failures) by {
+      prove peers.days == of_peers(batches, at, cell.hall, band, :days, view)
+          and peers.failures == of_peers(batches, at, cell.hall, band, :failures, view) by {
         prove count_in(all, :days) == all.days and count_in(all, :failures) == all.failures
       }
 

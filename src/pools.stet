@@ -13,50 +13,71 @@ pub spec fn count_in(tally: Tally, count: Count) -> Int {
   if count is :days { tally.days } else { tally.failures }
 }
 
+// The bands don't even out age at either end of life, so a batch is only blamed if it's also poor
+// when it's given the benefit of that doubt.
+pub type View = as_served | benefit_of_doubt
+
+// A period can miss a band's stormy start, so the benefit of the doubt leaves out what was carried
+// into it, whether that's a batch's or a peer's.
+pub spec fn cell_total(cell: Cell, band: Int, count: Count, view: View) -> Int {
+  count_in(cell.tally(band), count)
+    - if view is :as_served { 0 } else { count_in(cell.carried_in(band), count) }
+}
+
+pub inline fn in_view(cell: Cell, band: Int, view: View) -> Tally {
+  claim every count: Count {
+    count_in(result, count) == cell_total(cell, band, count, view)
+  }
+
+  var tally = cell.by_band[band]
+  if view is :benefit_of_doubt { tally.subtract(cell.carried_in(band)) }
+  tally
+}
+
 // What these cells have in one hall and band.
-pub spec fn cells_total(cells: [Cell], hall: Int, band: Int, count: Count) -> Int {
+pub spec fn cells_total(cells: [Cell], hall: Int, band: Int, count: Count, view: View) -> Int {
   require 0 <= band < bands.count
 
-  cells.sum(cell => if cell.hall == hall { count_in(cell.tally(band), count) } else { 0 })
+  cells.sum(cell => if cell.hall == hall { cell_total(cell, band, count, view) } else { 0 })
 }
 
-pub spec fn batches_total(batches: [Batch], hall: Int, band: Int, count: Count) -> Int {
+pub spec fn batches_total(batches: [Batch], hall: Int, band: Int, count: Count, view: View) -> Int {
   require 0 <= band < bands.count
 
-  batches.sum(batch => cells_total(batch.cells, hall, band, count))
+  batches.sum(batch => cells_total(batch.cells, hall, band, count, view))
 }
 
-pub spec fn is_pool_of(pooled: [ByBand], batches: [Batch]) -> Bool {
+pub spec fn is_pool_of(pooled: [ByBand], batches: [Batch], view: View) -> Bool {
   every hall in 0..pooled.size {
     every band in 0..bands.count {
       every count: Count {
-        count_in(pooled[hall][band], count) == batches_total(batches, hall, band, count)
+        count_in(pooled[hall][band], count) == batches_total(batches, hall, band, count, view)
       }
     }
   }
 }
 
-fn add_cell(edit pooled: [ByBand], cell: Cell) {
+fn add_cell(edit pooled: [ByBand], cell: Cell, view: View) {
   claim every hall in 0..pooled.size {
     every band in 0..bands.count {
       every count: Count {
         count_in(pooled[hall][band], count)
           == count_in((old pooled)[hall][band], count)
-            + if cell.hall == hall { count_in(cell.tally(band), count) } else { 0 }
+            + if cell.hall == hall { cell_total(cell, band, count, view) } else { 0 }
       }
     }
   }
 
-  for band, tally in cell.by_band { pooled[cell.hall][band].add(tally) }
+  for band in 0..cell.by_band.size { pooled[cell.hall][band].add(in_view(cell, band, view)) }
 }
 
 // Adds up these batches, for each hall.
-fn pool_run(batches: [Batch], hall_count: Size) -> List<ByBand> {
-  claim result.size == hall_count and is_pool_of(result, batches)
+fn pool_run(batches: [Batch], hall_count: Size, view: View) -> List<ByBand> {
+  claim result.size == hall_count and is_pool_of(result, batches, view)
 
   var pooled = List<ByBand>.filled(hall_count, [Tally {}; bands.count])
   for i, batch in batches {
-    invariant is_pool_of(pooled, batches[..i])
+    invariant is_pool_of(pooled, batches[..i], view)
 
     fleet.prefetch_cells(batches, i + 2)
     for j, cell in batch.cells {
@@ -64,13 +85,13 @@ fn pool_run(batches: [Batch], hall_count: Size) -> List<ByBand> {
         every band in 0..bands.count {
           every count: Count {
             count_in(pooled[hall][band], count)
-              == batches_total(batches[..i], hall, band, count)
-                + cells_total(batch.cells[..j], hall, band, count)
+              == batches_total(batches[..i], hall, band, count, view)
+                + cells_total(batch.cells[..j], hall, band, count, view)
           }
         }
       }
 
-      add_cell(edit pooled, cell)
+      add_cell(edit pooled, cell, view)
     }
   }
 
@@ -94,16 +115,21 @@ fn add_pool(edit pooled: [ByBand], part: [ByBand]) {
 }
 
 // Does the same on all cores, by halving the batches until they make one run.
-pub fn pool(batches: [Batch], hall_count: Size, run_size: Size) -> List<ByBand> {
+pub fn pool(
+  batches: [Batch],
+  hall_count: Size,
+  run_size: Size,
+  view: View = :as_served,
+) -> List<ByBand> {
   require run_size > 0
   decreases batches.size
-  claim result.size == hall_count and is_pool_of(result, batches)
+  claim result.size == hall_count and is_pool_of(result, batches, view)
 
-  if batches.size <= run_size { return pool_run(batches, hall_count) }
+  if batches.size <= run_size { return pool_run(batches, hall_count, view) }
   middle = batches.size / 2
   (first, second) = parallel.both_complete(
-    () => pool(batches[..middle], hall_count, run_size),
-    () => pool(batches[middle..], hall_count, run_size),
+    () => pool(batches[..middle], hall_count, run_size, view),
+    () => pool(batches[middle..], hall_count, run_size, view),
   )
 
   var pooled = first

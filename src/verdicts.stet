@@ -6,7 +6,7 @@ import ./bands { Band }
 import ./fleet { Batch, Cell, Totals }
 import ./group { Tally }
 import ./odds { Fit, Matchup }
-import ./pools { ByBand, Count, batches_total, count_in, is_pool_of }
+import ./pools { ByBand, Count, View, batches_total, cell_total, count_in, is_pool_of }
 
 // Drives in one band still differ a little in age, so a batch may be this much worse than its
 // peers.
@@ -72,21 +72,28 @@ spec fn is_due(assessment: Assessment, batches: [Batch], at: Int) -> Bool {
     }
 }
 
-fn assess_batch(batches: [Batch], at: Size, pooled: [ByBand]) -> Assessment {
+fn assess_batch(
+  batches: [Batch],
+  at: Size,
+  pooled: [ByBand],
+  pooled_in_doubt: [ByBand],
+) -> Assessment {
   require at < batches.size
-  proved require is_pool_of(pooled, batches)
+  proved require is_pool_of(pooled, batches, :as_served)
+  proved require is_pool_of(pooled_in_doubt, batches, :benefit_of_doubt)
   claim (result.verdict is :unassessable) == not has_peers(batches, at)
-  claim result.compared_days == compared(batches, at, :days, bands.count)
-  claim result.fit.observed == compared(batches, at, :failures, bands.count)
+  claim result.compared_days == compared(batches, at, :days, :as_served, bands.count)
+  claim result.fit.observed == compared(batches, at, :failures, :as_served, bands.count)
   claim is_due(result, batches, at)
   claim if result.verdict is :poor {
-    result.fit.ratio > fair_ratio and compared(batches, at, :failures, Int(Band.older)) > 0
+    result.fit.ratio > fair_ratio
+      and compared(batches, at, :failures, :benefit_of_doubt, Int(Band.older)) > 0
   }
 
   fleet.prefetch_cells(batches, at + 1)
   assessment = judge(matchups_of(batches, at, pooled, :as_served), batches.size)
   if assessment.verdict is not :poor { return assessment }
-  in_doubt = judge(matchups_of(batches, at, pooled, :benefit_of_doubt), batches.size)
+  in_doubt = judge(matchups_of(batches, at, pooled_in_doubt, :benefit_of_doubt), batches.size)
   if in_doubt.verdict is :poor {
     assessment
   } else {
@@ -103,8 +110,8 @@ pub fn assess(totals: Totals) -> List<Assessment> {
 
   // The days and failures that are compared are the batch's own.
   claim every at, one in result {
-    one.compared_days == compared(totals.batches, at, :days, bands.count)
-      and one.fit.observed == compared(totals.batches, at, :failures, bands.count)
+    one.compared_days == compared(totals.batches, at, :days, :as_served, bands.count)
+      and one.fit.observed == compared(totals.batches, at, :failures, :as_served, bands.count)
   }
 
   // It's fitted against the other batches in the same halls and bands, and is blamed exactly if it
@@ -115,10 +122,17 @@ pub fn assess(totals: Totals) -> List<Assessment> {
   // after eight years.
   claim every at, one in result {
     if one.verdict is :poor {
-      one.fit.ratio > fair_ratio and compared(totals.batches, at, :failures, Int(Band.older)) > 0
+      one.fit.ratio > fair_ratio
+        and compared(totals.batches, at, :failures, :benefit_of_doubt, Int(Band.older)) > 0
     }
   }
 
-  pooled = pools.pool(totals.batches, totals.halls.size, totals.run_size())
-  parallel.filled_by(totals.batches.size, at => assess_batch(totals.batches, at, pooled))
+  batches = totals.batches
+  pooled = pools.pool(batches, totals.halls.size, totals.run_size())
+  if batches.all(batch => batch.cells.all(cell => cell.carried.is_empty())) {
+    return parallel.filled_by(batches.size, at => assess_batch(batches, at, pooled, pooled))
+  }
+
+  in_doubt = pools.pool(batches, totals.halls.size, totals.run_size(), :benefit_of_doubt)
+  parallel.filled_by(batches.size, at => assess_batch(batches, at, pooled, in_doubt))
 }

@@ -1,7 +1,10 @@
 import random
+import time
 import ./fleets { Lot, totals_of }
 
-fn verdicts_of(lots: [Lot]) -> List<Verdict> { assess(totals_of(lots)).map(one => one.verdict) }
+fn verdicts_of(lots: [Lot], since: time.DayNumber? = none) -> List<Verdict> {
+  assess(totals_of(lots, since)).map(one => one.verdict)
+}
 
 const lot = Lot { batch: "a", hall: "cool", days: 300, drives: 1000 }
 
@@ -115,7 +118,7 @@ fn cohort(
     if age == turn.age { chance *= turn.times }
     due += chance * F64(running)
     failures = due.floor().to_int_clamped(0, running)
-    lots.push(Lot { batch, hall, days: age + 1, drives: failures, failures })
+    lots.push(Lot { batch, hall, days: age + 1, drives: failures, failures, ago: days - age - 1 })
     (running, due) = (running - failures, due - F64(failures))
     wear = if age < 2191 { curve.early_wear } else { curve.late_wear }
     chance *= (1.0 + F64(wear) / 100.0).pow(1.0 / 365.0)
@@ -263,4 +266,96 @@ test "with ample evidence, a batch is blamed from just above 1.25 times its peer
   (own, peers) =
     (Tally { days: 1_000_000_000, failures }, Tally { days: 1_000_000_000, failures: 100_000 })
   expect judge([Matchup { own, peers }], 2).verdict == verdict
+}
+
+// Drives that were installed `days` ago. A third of them died on reaching the age `stormy`.
+fn stormy_start(batch: Str, days: Int, stormy: Int) -> List<Lot> {
+  [
+    Lot { ..lot, batch, days: stormy + 1, drives: 300, failures: 300, ago: days - stormy - 1 },
+    Lot { ..lot, batch, days, drives: 600 },
+  ]
+}
+
+test "a batch isn't blamed for a band's stormy start, if its peers had theirs before the period" {
+  stormy = each(1, 7, 30)
+  lots = stormy_start("a", 100, stormy) + stormy_start("b", 101 + stormy, stormy)
+  expect verdicts_of(lots, since: -99) == [:not_flagged, :not_flagged]
+  expect assess(totals_of(lots, since: -99))[0].fit.ratio > 100.0
+
+  // Peers that entered the band on the period's first day do count.
+  calm = Lot { ..lot, batch: "b", days: 100 + stormy }
+  expect verdicts_of(stormy_start("a", 100, stormy) + [calm], since: -99) == [:poor, :not_flagged]
+}
+
+test "failures in an early band that was entered before the period aren't enough for blame" {
+  (age, verdict) = each<(Int, Verdict)>(
+    (30, :poor),
+    (31, :not_flagged),
+    (90, :not_flagged),
+    (91, :poor),
+    (92, :poor),
+  )
+  failing = Lot { ..lot, days: age + 1, failures: 100, retired: 900, ago: 99 }
+  peers = Lot { ..lot, batch: "b", days: 100 }
+  expect verdicts_of([failing, peers], since: -99) == [verdict, :not_flagged]
+}
+
+test "in a period, the benefit of the doubt keeps just the early bands that were entered in it" (
+  drives: List<(Bool, New, New)>,
+) {
+  // The period is the last 100 days. Each batch has a drive that serves through all the early
+  // bands.
+  lots = drives.map(((is_own, days, ago)) => {
+    Lot { ..lot, batch: if is_own { "a" } else { "b" }, days, drives: 1, failures: 1, ago }
+  }) + [Lot { ..lot, days: 100, drives: 1 }, Lot { ..lot, batch: "b", days: 100, drives: 1 }]
+
+  var own = Tally {}, peers = Tally {}
+  for one in lots {
+    for (start, end) in [(0, 1), (1, 7), (7, 30), (30, 91)] {
+      if one.days <= start or one.days + one.ago - start > 100 { continue }
+      failures = if one.days <= end { one.failures } else { 0 }
+      if one.batch == "a" {
+        own.add(Tally { days: end - start, failures })
+      } else {
+        peers.add(Tally { days: min(one.days, end) - start, failures })
+      }
+    }
+  }
+
+  batches = totals_of(lots, since: -99).batches
+  early =
+    matchups_of(batches, 0, pools.pool(batches, 1, 2, :benefit_of_doubt), :benefit_of_doubt)[..4]
+  expect (early.sum(one => one.own.days), early.sum(one => one.own.failures))
+    == (own.days, own.failures)
+  expect (early.sum(one => one.peers.days), early.sum(one => one.peers.failures))
+    == (peers.days, peers.failures)
+}
+
+type PeriodDays = Int where 1 <= it <= 400
+
+test "batches that are alike aren't blamed in any period either" (
+  curve: Curve,
+  cohorts: Cohorts,
+  days: PeriodDays,
+) {
+  lots = cohorts.flat_map(((batch, hall, age, is_retired)) => {
+    served = cohort(curve, batch.name, hall.name, F64(1 + 2 * Int(hall)), age.days)
+    if is_retired { retired(served) } else { served }
+  })
+
+  expect not verdicts_of(lots, since: 1 - days).has(:poor)
+}
+
+test "a batch that went bad six months ago is blamed for that period, though not for its life" {
+  lots = cohort(wearing, "a", "h", 1.0, 1500, Turn { age: 1317, times: 4.0 })
+    + cohort(wearing, "b", "h", 1.0, 1500)
+  expect verdicts_of(lots) == [:not_flagged, :not_flagged]
+  expect verdicts_of(lots, since: -182) == [:poor, :not_flagged]
+}
+
+test "batches that were gone before the period take no share of the allowance" {
+  names = List.filled_by(50, n => "c{n}")
+  gone = names.map(batch => Lot { ..lot, batch, drives: 1, retired: 1, ago: 300 })
+  lots = gone + [Lot { ..lot, failures: 10 }, Lot { ..lot, batch: "b" }]
+  expect verdicts_of(lots, since: -299) == [:poor, :not_flagged]
 }
