@@ -12,10 +12,13 @@ import ./totals_csv
 data Options {
   file: cli.FileOrDash,  // CSV with the columns serial, batch, hall, installed, removed and failed
   as_of: Date,           // the last day that the records cover, as YYYY-MM-DD
+  since: Date?,          // report on the period from this day on, and show what has changed
   totals: Bool,          // print only the exact totals by batch, hall and age, as CSV
-}
+} where (since else as_of) <= as_of, "--since is later than --as-of"
 
-Options is cli.Cli { file as "FILE", as_of as "--as-of DATE" }
+Options is cli.Cli {
+  file as "FILE", as_of as "--as-of DATE", since as "--since DATE"
+}
 
 type LostOutput {}
 
@@ -26,7 +29,8 @@ fn stop(exit_code: u8, message: Str) -> u8 {
 fn main() -> u8 {
   options = cli.read<Options>("fleet-rates") catch e { return cli.report(e) }
   input = Input.open(options.file.path()) catch e { return stop(2, "{e}") }
-  census = reader.read_census(input, options.as_of.day_number()) catch e {
+  (since, as_of) = (options.since?.day_number(), options.as_of.day_number())
+  census = reader.read_census(input, as_of, since: since) catch e {
     return match e {
       BadRecord(record) => stop(1, record.message())
       io.Error(reason) => stop(2, "{reason}")

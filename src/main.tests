@@ -440,3 +440,85 @@ test "a sound batch isn't blamed for being retired on the first day of a band" w
 
     """)
 }
+
+const half_year = "--since 2026-07-01"
+
+const around_july = """
+  serial,batch,hall,installed,removed,failed
+  s1,A,east,2026-06-28,,
+  s2,A,east,2026-06-28,,2026-07-01
+  s3,A,east,2026-06-28,,2026-06-30
+  s4,A,west,2026-01-01,2026-06-30,
+  s5,B,east,2025-07-05,2026-07-10,2026-07-12
+  s6,B,west,2018-07-02,,2027-01-01
+  s7,C,east,2026-07-01,,2026-07-01
+  s8,D,north,2020-01-01,2026-07-02,2026-06-30
+  s9,E,east,2027-01-01,,
+
+  """
+
+test "a period's totals have just its own days and failures, at the drives' real ages"
+    with scenarios {
+  expect_output(
+    around_july,
+    """
+      batch,hall,age,drive_days,failures
+      A,east,1-7d,5,1
+      A,east,7-30d,23,0
+      A,east,1-3m,61,0
+      A,east,3-6m,92,0
+      A,east,6-9m,4,0
+      B,east,9-12m,4,0
+      B,east,1-1.5y,6,0
+      B,west,7.75-8y,1,0
+      B,west,8y+,183,0
+      C,east,0-1d,1,1
+
+      """,
+    "{half_year} --totals",
+  )
+}
+
+test "a period's report names its days, and says what it left out" with scenarios {
+  with_tool(() => {
+    stdout = run_command("- --as-of 2026-12-31 {half_year}", input: around_july).stdout
+    expect stdout.starts_with("From 2026-07-01 to 2026-12-31: 3 batches, 0 poor")
+    expect stdout.ends_with("""
+
+      Left out: 1 drive installed later.
+      Left out: 3 drives whose service ended earlier.
+      Counted as retired: 1 drive with a failure dated after removal.
+
+      """)
+    expect run_command("fleet.csv --as-of 2026-11-30 --since 2026-04-02").stdout.ends_with("""
+
+      Left out: 2 drives installed later.
+      Left out: 2 drives whose service ended earlier.
+
+      """)
+  })
+}
+
+test "a --since that's late or isn't a date exits with 2, and is named" with scenarios {
+  since = each("2027-01-01", "2026-02-30", "soon", "")
+  with_tool(() => {
+    result = run_command("fleet.csv --as-of 2026-12-31 --since {since}")
+    expect result.exit_code == 2 and result.stdout == ""
+    expect result.stderr.lines()[0].contains("--since")
+  })
+}
+
+test "a repeated serial is refused, even if both drives were gone before the period"
+    with scenarios {
+  input = header + """
+    s1,A,east,2026-01-01,,
+    s2,A,east,2019-01-01,2020-01-01,
+    s2,B,west,2018-01-01,2018-06-01,
+    """
+  with_tool(() => {
+    expect run_command("- --as-of 2026-12-31 {half_year}", input: input) == CommandResult {
+      exit_code: 1,
+      stderr: "fleet-rates: line 4: the same serial is on line 3\n",
+    }
+  })
+}

@@ -145,11 +145,15 @@ fn age_table(by_band: [Tally; bands.count]) -> Parts {
   })
 }
 
-fn headline(as_of: Date, assessments: [Assessment]) -> Text {
+fn headline(census: Census, assessments: [Assessment]) -> Text {
+  as_of = Date.from_day_number(census.as_of)
   batches = assessments.size.with_noun("batch", "batches")
   poor = assessments.count(one => one.verdict is :poor)
   unassessable = assessments.count(one => one.verdict is :unassessable)
-  "As of {as_of}: {batches}, {poor} poor, {unassessable} unassessable.\n"
+  since =
+    census.since else return "As of {as_of}: {batches}, {poor} poor, {unassessable} unassessable.\n"
+
+  "From {Date.from_day_number(since)} to {as_of}: {batches}, {poor} poor, {unassessable} unassessable.\n"
 }
 
 fn notes(census: Census, has_forecast: Bool) -> Text {
@@ -158,13 +162,22 @@ fn notes(census: Census, has_forecast: Bool) -> Text {
     lines += "Left out: {census.installed_later.with_noun("drive", "drives")} installed later.\n"
   }
 
+  if census.ended_earlier > 0 {
+    count = census.ended_earlier.with_noun("drive", "drives")
+    lines += "Left out: {count} whose service ended earlier.\n"
+  }
+
   if census.failed_after_removal > 0 {
     count = census.failed_after_removal.with_noun("drive", "drives")
     lines += "Counted as retired: {count} with a failure dated after removal.\n"
   }
 
   if not has_forecast {
-    lines += "Spares can't be estimated until a drive has failed.\n"
+    lines += if census.since is none {
+      "Spares can't be estimated until a drive has failed.\n"
+    } else {
+      "Spares can't be estimated without a failure in the period.\n"
+    }
   }
 
   lines
@@ -180,7 +193,7 @@ pub fn parts_of(census: Census) -> Parts {
   totals = census.totals
   overview = Overview.of(totals)
   assessments = verdicts.assess(totals)
-  var parts: Parts = [headline(Date.from_day_number(census.as_of), assessments).into_bytes()]
+  var parts: Parts = [headline(census, assessments).into_bytes()]
   if not totals.batches.is_empty() {
     add_section(edit parts, batch_table(totals.batches, overview.by_batch, assessments))
     add_section(edit parts, hall_table(totals, overview.by_hall))
