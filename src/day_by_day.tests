@@ -1,5 +1,6 @@
 // The plain version walks through the calendar a day at a time. It has its own copy of the bands,
 // and calls nothing of the program's.
+import time { Date }
 import ./fleet { Totals }
 import ./group { Tally }
 
@@ -19,6 +20,19 @@ pub data Drive {
   installed: Offset,
   removed_at: Offset?,
   failed_at: Offset?,
+}
+
+fn row_of(serial: Int, drive: Drive) -> Text {
+  dates = [some(0), drive.removed_at, drive.failed_at].map(age => {
+    if age is some(days) { "{Date.from_day_number(drive.installed + days)}" } else { "" }
+  })
+
+  "{serial},{drive.batch.name},{drive.hall.name},{dates.join(",")}\n"
+}
+
+pub fn file_of(drives: [Drive]) -> Text {
+  "serial,batch,hall,installed,removed,failed\n"
+    + List.filled_by(drives.size, n => row_of(n, drives[n])).join("")
 }
 
 pub fn plain_totals(drives: [Drive], as_of: Int, since: Int = 0) -> Map<(Text, Text, Int), Tally> {

@@ -4,7 +4,7 @@ import system { FakeDisk }
 import tasks
 import time { Date }
 import ./columns { each_column }
-import ./day_by_day { Drive, Name, Offset, edges, flattened, plain_carried, plain_totals }
+import ./day_by_day { Drive, Name, Offset, edges, file_of, flattened, plain_carried, plain_totals }
 import ./group { Tally }
 import ./records { BadRecord, census_of, read_in_order }
 
@@ -143,26 +143,14 @@ test "an export with any stretch wiped is refused, and never read without those 
   expect read_census(input_of(input), 3200, stretch) fails BadRecord { .. }
 }
 
-fn row_of(serial: Int, drive: Drive) -> Text {
-  dates = [some(0), drive.removed_at, drive.failed_at].map(age => {
-    if age is some(days) { "{Date.from_day_number(drive.installed + days)}" } else { "" }
-  })
-
-  "{serial},{drive.batch.name},{drive.hall.name},{dates.join(",")}\n"
-}
-
 test "the fast reader's totals are those of counting a day at a time" (
   drives: List<Drive>,
   as_of: Offset,
 ) {
-  text = header + List.filled_by(drives.size, n => row_of(n, drives[n])).join("")
+  text = file_of(drives)
   census = read_fast(input_of(text), as_of, sim.one_of([40, piece_bytes]))
   expect flattened(census.totals) == plain_totals(drives, as_of)
   expect census.installed_later == drives.count(drive => drive.installed > as_of)
-}
-
-fn file_of(drives: [Drive]) -> Text {
-  header + List.filled_by(drives.size, n => row_of(n, drives[n])).join("")
 }
 
 fn period_of(drives: [Drive], since: DayNumber, as_of: DayNumber) -> Census {
@@ -243,7 +231,7 @@ test "how its cells are spaced or quoted doesn't change what either reader makes
   drives: List<Drive>,
   as_of: Offset,
 ) {
-  bare = header + List.filled_by(drives.size, n => row_of(n, drives[n])).join("")
+  bare = file_of(drives)
   spaced = bare.trim().lines().map(line => line.split(',').map(any_spelling).join(",")).join("\n")
   expect read_in_order(spaced, as_of).census() == read_in_order(bare, as_of).census()
   expect read_fast(input_of(spaced), as_of, 200) == read_in_order(bare, as_of).census()

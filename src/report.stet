@@ -2,9 +2,11 @@
 import parallel
 import time { Date }
 import ./bands { Band }
+import ./changes
 import ./fleet { Batch, Cell, Census, Totals }
 import ./forecast
 import ./group { Tally }
+import ./odds { Fit }
 import ./tables { Cells }
 import ./verdicts { Assessment }
 
@@ -79,6 +81,10 @@ fn add_summary(edit cells: Cells, summary: Summary) {
   add_tally(edit cells, summary.tally)
 }
 
+fn ratio_text(fit: Fit) -> Text {
+  if fit.expected == 0.0 { "-" } else { fit.ratio.to_fixed(2) }
+}
+
 fn add_comparison(edit cells: Cells, assessment: Assessment, all_days: Int) {
   if assessment.verdict is :unassessable {
     for text in ["0%", "-", "-", "-"] { cells.add(text) }
@@ -90,10 +96,18 @@ fn add_comparison(edit cells: Cells, assessment: Assessment, all_days: Int) {
   cells.add(if percent == 0 { "<1%" } else { "{percent}%" })
   cells.add_count(fit.observed)
   cells.add(fit.expected.to_fixed(1))
-  cells.add(if fit.expected == 0.0 { "-" } else { fit.ratio.to_fixed(2) })
+  cells.add(ratio_text(fit))
 }
 
 const comparison_headings: List<Text> = ["compared", "observed", "expected", "ratio"]
+
+// What the earlier report made of each batch. It's none if there's no period.
+type History = List<Assessment?>?
+
+fn add_earlier(edit cells: Cells, earlier: Assessment?) {
+  cells.add(if earlier is some(one) { ratio_text(one.fit) } else { "-" })
+  cells.add(earlier?.verdict.label else "-")
+}
 
 // Poor batches come first and unassessable ones last. Within a verdict, the worst ratio is first.
 fn batch_order(assessments: [Assessment]) -> List<Size> {
@@ -105,15 +119,22 @@ fn batch_order(assessments: [Assessment]) -> List<Size> {
   order
 }
 
-fn batch_table(batches: [Batch], summaries: [Summary], assessments: [Assessment]) -> Parts {
+fn batch_table(
+  batches: [Batch],
+  summaries: [Summary],
+  assessments: [Assessment],
+  history: History,
+) -> Parts {
   order = batch_order(assessments)
-  headings: List<Text> = ["batch", "verdict"] + summary_headings + comparison_headings
+  var headings: List<Text> = ["batch", "verdict"] + summary_headings + comparison_headings
+  if history is not none { headings += ["earlier", "was"] }
   tables.format(headings, 2, order.size, (row, edit cells) => {
     at = order[row]
     cells.add_name(batches[at].name)
     cells.add(assessments[at].verdict.label)
     add_summary(edit cells, summaries[at])
     add_comparison(edit cells, assessments[at], summaries[at].tally.days)
+    if history is some(earlier) { add_earlier(edit cells, earlier[at]) }
   })
 }
 
@@ -145,15 +166,21 @@ fn age_table(by_band: [Tally; bands.count]) -> Parts {
   })
 }
 
-fn headline(census: Census, assessments: [Assessment]) -> Text {
+fn headline(census: Census, assessments: [Assessment], history: History) -> Text {
   as_of = Date.from_day_number(census.as_of)
   batches = assessments.size.with_noun("batch", "batches")
   poor = assessments.count(one => one.verdict is :poor)
   unassessable = assessments.count(one => one.verdict is :unassessable)
-  since =
-    census.since else return "As of {as_of}: {batches}, {poor} poor, {unassessable} unassessable.\n"
+  (some(since), some(earlier)) = (census.since, history)
+    else return "As of {as_of}: {batches}, {poor} poor, {unassessable} unassessable.\n"
 
-  "From {Date.from_day_number(since)} to {as_of}: {batches}, {poor} poor, {unassessable} unassessable.\n"
+  var newly = 0
+  for at, one in assessments {
+    newly += Int(one.verdict is :poor and earlier[at]?.verdict != :poor)
+  }
+
+  "From {Date.from_day_number(since)} to {as_of}: "
+    + "{batches}, {poor} poor ({newly} newly), {unassessable} unassessable.\n"
 }
 
 fn notes(census: Census, has_forecast: Bool) -> Text {
@@ -193,9 +220,10 @@ pub fn parts_of(census: Census) -> Parts {
   totals = census.totals
   overview = Overview.of(totals)
   assessments = verdicts.assess(totals)
-  var parts: Parts = [headline(census, assessments).into_bytes()]
+  history = census.since.map(_ => changes.earlier_assessments(totals, census.earlier))
+  var parts: Parts = [headline(census, assessments, history).into_bytes()]
   if not totals.batches.is_empty() {
-    add_section(edit parts, batch_table(totals.batches, overview.by_batch, assessments))
+    add_section(edit parts, batch_table(totals.batches, overview.by_batch, assessments, history))
     add_section(edit parts, hall_table(totals, overview.by_hall))
     add_section(edit parts, age_table(overview.by_band))
   }

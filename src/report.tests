@@ -1,6 +1,8 @@
+import ./day_by_day { Drive, Offset, file_of }
 import ./fleet { Fleet }
 import ./fleets { Lot, totals_of }
 import ./odds { Fit }
+import ./records
 import ./service { Dates }
 import ./verdicts { Verdict }
 
@@ -105,4 +107,56 @@ test "a batch with peers for only some of its service shows what was compared" {
     report_of([beside, Lot { ..alone, drives: 30_000 }, Lot { ..peers, failures: 0 }]),
     "a",
   ).last_items(4) == ["<1%", "4", "0.0", "-"]
+}
+
+fn report_on(drives: [Drive], as_of: Int, since: Offset? = none) -> Text {
+  parts_of(records.census_of(file_of(drives), as_of, since)).flatten().utf8_lossy()
+}
+
+// Returns the rows of the first, second or third table, by their first cells. It's empty if the
+// report has no tables.
+fn table_in(report: Str, number: Int) -> Map<Text, List<Text>> {
+  sections = report.replace("not flagged", "not_flagged").split_text("\n\n").map(one => copy one)
+  if sections.size < 4 { return Map() }
+  rows = sections[number].lines()[1..].map(line => line.words().map(word => copy word))
+  Map.of(rows, row => (copy row[0], copy row[1..]))
+}
+
+type Month = Int where 0 <= it <= 14
+type Few = Int where 1 <= it <= 12
+
+// Some drives of one batch and hall, with the month of their installation and their age in months
+// when they fail. A few of these are enough to make a batch poor.
+type Alike = (day_by_day.Name, Bool, Month, Month?, Few)
+type Delivered = List<Alike> where it.size <= 10
+
+fn drives_of(lots: [Alike]) -> List<Drive> {
+  lots.flat_map(((batch, is_east, installed, failed_at, copies)) => List.filled(copies, Drive {
+    batch,
+    hall: if is_east { :a } else { :b },
+    installed: 30 * installed,
+    removed_at: none,
+    failed_at: failed_at.map(months => 29 * months),
+  }))
+}
+
+test "earlier and was are as the report of the day before prints them" (
+  lots: Delivered,
+  month: Month,
+) {
+  (drives, since) = (drives_of(lots), 30 * month)
+  (report, before) = (report_on(drives, 500, since), table_in(report_on(drives, since - 1), 1))
+  var newly = 0
+  for batch, row in table_in(report, 1) {
+    was: List<Text> = if before.get(batch) is some(old_row) {
+      [old_row[9], old_row[0]]
+    } else {
+      ["-", "-"]
+    }
+
+    expect row[10..] == was
+    newly += Int(row[0] == "POOR" and was[1] != "POOR")
+  }
+
+  expect report.contains(" poor ({newly} newly), ")
 }
