@@ -203,6 +203,11 @@ pub fn Totals.find_batch(self, name: Str) -> Size? {
   if at < @batches.size and @batches[at].name == name { at } else { none }
 }
 
+pub fn Totals.find_hall(self, name: Str) -> Size? {
+  at = @halls.partition_point(hall => hall < name)
+  if at < @halls.size and @halls[at] == name { at } else { none }
+}
+
 // A batch that isn't listed has no cells.
 pub fn Totals.cells_of(self, batch: Str) -> [Cell] {
   if @find_batch(batch) is some(at) { @batches[at].cells } else { [] }

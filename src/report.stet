@@ -2,7 +2,7 @@
 import parallel
 import time { Date }
 import ./bands { Band }
-import ./changes
+import ./changes { Change }
 import ./fleet { Batch, Cell, Census, Totals }
 import ./forecast
 import ./group { Tally }
@@ -85,21 +85,20 @@ fn ratio_text(fit: Fit) -> Text {
   if fit.expected == 0.0 { "-" } else { fit.ratio.to_fixed(2) }
 }
 
-fn add_comparison(edit cells: Cells, assessment: Assessment, all_days: Int) {
-  if assessment.verdict is :unassessable {
+fn add_comparison(edit cells: Cells, compared_days: Int, fit: Fit, all_days: Int) {
+  if compared_days == 0 {
     for text in ["0%", "-", "-", "-"] { cells.add(text) }
     return
   }
 
-  fit = assessment.fit
-  percent = 100 * assessment.compared_days / all_days
+  percent = 100 * compared_days / all_days
   cells.add(if percent == 0 { "<1%" } else { "{percent}%" })
   cells.add_count(fit.observed)
   cells.add(fit.expected.to_fixed(1))
   cells.add(ratio_text(fit))
 }
 
-const comparison_headings: List<Text> = ["compared", "observed", "expected", "ratio"]
+const comparison_headings: List<Text> = ["compared", "observed", "expected"]
 
 // What the earlier report made of each batch. It's none if there's no period.
 type History = List<Assessment?>?
@@ -126,33 +125,45 @@ fn batch_table(
   history: History,
 ) -> Parts {
   order = batch_order(assessments)
-  var headings: List<Text> = ["batch", "verdict"] + summary_headings + comparison_headings
+  var headings: List<Text> =
+    ["batch", "verdict"] + summary_headings + comparison_headings + ["ratio"]
   if history is not none { headings += ["earlier", "was"] }
   tables.format(headings, 2, order.size, (row, edit cells) => {
     at = order[row]
     cells.add_name(batches[at].name)
     cells.add(assessments[at].verdict.label)
     add_summary(edit cells, summaries[at])
-    add_comparison(edit cells, assessments[at], summaries[at].tally.days)
+    add_comparison(
+      edit cells,
+      assessments[at].compared_days,
+      assessments[at].fit,
+      summaries[at].tally.days,
+    )
     if history is some(earlier) { add_earlier(edit cells, earlier[at]) }
   })
 }
 
-fn hall_table(totals: Totals, summaries: [Summary]) -> Parts {
+fn hall_table(totals: Totals, summaries: [Summary], hall_changes: List<Change>?) -> Parts {
   var whole = Summary {}
   for summary in summaries { whole.add(summary) }
 
   outlooks = forecast.outlooks(totals) else []
-  headings: List<Text> = ["hall"] + summary_headings + ["next quarter", "spares"]
+  var headings: List<Text> = ["hall"] + summary_headings + ["next quarter", "spares"]
+  if hall_changes is not none { headings += comparison_headings + ["change"] }
   tables.format(headings, 1, summaries.size + 1, (row, edit cells) => {
     cells.add_name(if row < summaries.size { totals.halls[row] } else { "all halls" })
-    add_summary(edit cells, summaries.get(row) else whole)
+    summary = summaries.get(row) else whole
+    add_summary(edit cells, summary)
     if outlooks.get(row) is some(outlook) {
       cells.add(outlook.failures)
       cells.add_count(outlook.spares)
     } else {
       cells.add("-")
       cells.add("-")
+    }
+
+    if hall_changes is some(all) {
+      add_comparison(edit cells, all[row].compared_days, all[row].fit, summary.tally.days)
     }
   })
 }
@@ -224,7 +235,8 @@ pub fn parts_of(census: Census) -> Parts {
   var parts: Parts = [headline(census, assessments, history).into_bytes()]
   if not totals.batches.is_empty() {
     add_section(edit parts, batch_table(totals.batches, overview.by_batch, assessments, history))
-    add_section(edit parts, hall_table(totals, overview.by_hall))
+    hall_changes = census.since.map(_ => changes.of_halls(totals, census.earlier))
+    add_section(edit parts, hall_table(totals, overview.by_hall, hall_changes))
     add_section(edit parts, age_table(overview.by_band))
   }
 
