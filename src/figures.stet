@@ -49,7 +49,7 @@ pub spec fn Figure.after(self, earlier: Int, days: Int, status: Status) -> Int {
     }
 
     :carried_failures(band) =>
-      Int(is_carried(band, earlier) and status is :failed and band.holds(days - 1))
+      Int(is_carried(band, earlier) and status is :failed and band.start <= days - 1 < band.end)
   }
 }
 

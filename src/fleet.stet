@@ -282,11 +282,16 @@ fn cell_of(hall: Size, drives: Group) -> Cell {
   }
 
   prove every band: Band {
-    Int(band) < bands.early_count or drives.figure(:grace_days(band)) == 0
+    sheet.figure(:grace_days(band)) == drives.figure(:grace_days(band))
+  } by {
+    if Int(band) >= bands.early_count { group.only_early_bands(drives, band) }
   }
 
   prove every band: Band {
-    sheet.figure(:grace_days(band)) == drives.figure(:grace_days(band))
+    sheet.figure(:carried_days(band)) == drives.figure(:carried_days(band))
+      and sheet.figure(:carried_failures(band)) == drives.figure(:carried_failures(band))
+  } by {
+    if Int(band) >= bands.early_count { group.only_early_bands(drives, band) }
   }
 
   Cell.of(sheet)

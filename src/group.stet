@@ -151,17 +151,31 @@ pub fn Group.grace_days(self, band: Band) -> Int {
     })
 }
 
+fn Veteran.carried(self, band: Band) -> Tally {
+  if not band.start < @earlier < band.end { return Tally {} }
+  Tally {
+    days: Int(min(@drive.days, band.end) - @earlier),
+    failures: Int(@drive.status is :failed and @drive.days <= band.end),
+  }
+}
+
 // Returns the period's service in this band by drives that entered it before the period.
 pub fn Group.carried(self, band: Band) -> Tally {
   require Int(band) < bands.early_count
   claim result.days == @figure(:carried_days(band))
   claim result.failures == @figure(:carried_failures(band))
 
-  inside = @veterans.filter(one => band.start < one.earlier < band.end)
   Tally {
-    days: inside.sum(one => Int(min(one.drive.days, band.end) - one.earlier)),
-    failures: inside.count(one => one.drive.status is :failed and one.drive.days <= band.end),
+    days: @veterans.sum(one => one.carried(band).days),
+    failures: @veterans.sum(one => one.carried(band).failures),
   }
+}
+
+pub proof fn only_early_bands(drives: Group, band: Band) {
+  require Int(band) >= bands.early_count
+  claim drives.figure(:grace_days(band)) == 0
+  claim drives.figure(:carried_days(band)) == 0
+  claim drives.figure(:carried_failures(band)) == 0
 }
 
 // A drive's days in all the bands add up to its service: none is lost, and none is counted twice.

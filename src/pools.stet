@@ -1,7 +1,7 @@
 // Adds up what all the batches have served, by hall and band.
 import parallel
 import ./bands
-import ./fleet { Batch, Cell }
+import ./fleet { Batch, Cell, Totals }
 import ./group { Tally }
 
 pub type ByBand = [Tally; bands.count]
@@ -135,4 +135,50 @@ pub fn pool(
   var pooled = first
   add_pool(edit pooled, second)
   pooled
+}
+
+// The pools for both views. If nothing was carried into a period, they're the same, and one is
+// kept.
+pub data Pools { as_served: List<ByBand>, without_carried: List<ByBand>? }
+
+pub fn Pools.in_doubt(self) -> [ByBand] {
+  if @without_carried is some(pooled) { pooled } else { @as_served }
+}
+
+pub fn Pools.of(totals: Totals) -> Pools {
+  claim is_pool_of(result.as_served, totals.batches, :as_served)
+  claim is_pool_of(result.in_doubt(), totals.batches, :benefit_of_doubt)
+
+  (batches, hall_count, run_size) = (totals.batches, totals.halls.size, totals.run_size())
+  has_carried = batches.any(batch => batch.cells.any(cell => not cell.carried.is_empty()))
+  if not has_carried {
+    proof views_agree(batches)
+  }
+
+  Pools {
+    as_served: pool(batches, hall_count, run_size),
+    without_carried: if has_carried {
+      pool(batches, hall_count, run_size, :benefit_of_doubt)
+    } else {
+      none
+    },
+  }
+}
+
+proof fn views_agree(batches: [Batch]) {
+  require every batch in batches {
+    every cell in batch.cells { cell.carried.is_empty() }
+  }
+
+  claim every hall: Int, band: Int, count: Count {
+    if 0 <= band < bands.count {
+      batches_total(batches, hall, band, count, :benefit_of_doubt)
+        == batches_total(batches, hall, band, count, :as_served)
+    }
+  } by {
+    prove every batch in batches {
+      cells_total(batch.cells, hall, band, count, :benefit_of_doubt)
+        == cells_total(batch.cells, hall, band, count, :as_served)
+    }
+  }
 }

@@ -6,7 +6,7 @@ import ./bands { Band }
 import ./fleet { Batch, Cell, Totals }
 import ./group { Tally }
 import ./odds { Fit, Matchup }
-import ./pools { ByBand, Count, View, batches_total, cell_total, count_in, is_pool_of }
+import ./pools { ByBand, Count, Pools, View, batches_total, cell_total, count_in, is_pool_of }
 
 // Drives in one band still differ a little in age, so a batch may be this much worse than its
 // peers.
@@ -72,15 +72,10 @@ spec fn is_due(assessment: Assessment, batches: [Batch], at: Int) -> Bool {
     }
 }
 
-fn assess_batch(
-  batches: [Batch],
-  at: Size,
-  pooled: [ByBand],
-  pooled_in_doubt: [ByBand],
-) -> Assessment {
+fn assess_batch(batches: [Batch], at: Size, pooled: Pools) -> Assessment {
   require at < batches.size
-  proved require is_pool_of(pooled, batches, :as_served)
-  proved require is_pool_of(pooled_in_doubt, batches, :benefit_of_doubt)
+  proved require is_pool_of(pooled.as_served, batches, :as_served)
+  proved require is_pool_of(pooled.in_doubt(), batches, :benefit_of_doubt)
   claim (result.verdict is :unassessable) == not has_peers(batches, at)
   claim result.compared_days == compared(batches, at, :days, :as_served, bands.count)
   claim result.fit.observed == compared(batches, at, :failures, :as_served, bands.count)
@@ -91,9 +86,9 @@ fn assess_batch(
   }
 
   fleet.prefetch_cells(batches, at + 1)
-  assessment = judge(matchups_of(batches, at, pooled, :as_served), batches.size)
+  assessment = judge(matchups_of(batches, at, pooled.as_served, :as_served), batches.size)
   if assessment.verdict is not :poor { return assessment }
-  in_doubt = judge(matchups_of(batches, at, pooled_in_doubt, :benefit_of_doubt), batches.size)
+  in_doubt = judge(matchups_of(batches, at, pooled.in_doubt(), :benefit_of_doubt), batches.size)
   if in_doubt.verdict is :poor {
     assessment
   } else {
@@ -127,12 +122,6 @@ pub fn assess(totals: Totals) -> List<Assessment> {
     }
   }
 
-  batches = totals.batches
-  pooled = pools.pool(batches, totals.halls.size, totals.run_size())
-  if batches.all(batch => batch.cells.all(cell => cell.carried.is_empty())) {
-    return parallel.filled_by(batches.size, at => assess_batch(batches, at, pooled, pooled))
-  }
-
-  in_doubt = pools.pool(batches, totals.halls.size, totals.run_size(), :benefit_of_doubt)
-  parallel.filled_by(batches.size, at => assess_batch(batches, at, pooled, in_doubt))
+  pooled = Pools.of(totals)
+  parallel.filled_by(totals.batches.size, at => assess_batch(totals.batches, at, pooled))
 }
