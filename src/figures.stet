@@ -74,6 +74,35 @@ pub proof fn days_are_counted(days: Int, status: Status, earlier: Int, band: Ban
   if days > earlier { days_are_counted(days - 1, status, earlier, band) }
 }
 
+// Split a period at any day, and the two parts' days and failures add up to the whole's.
+pub proof fn parts_add_up(
+  dates: Dates,
+  since: DayNumber?,
+  split: DayNumber,
+  as_of: DayNumber,
+  band: Band,
+) {
+  require dates.are_in_order(), (since else split) <= split < as_of
+  claim every figure in [Figure.days(band), Figure.failures(band)] {
+    figure.in_period(dates, split, since) + figure.in_period(dates, as_of, split + 1)
+      == figure.in_period(dates, as_of, since)
+  }
+}
+
+// A drive that didn't serve in a period adds nothing to it.
+pub proof fn outside_adds_nothing(
+  dates: Dates,
+  since: DayNumber,
+  as_of: DayNumber,
+  figure: Figure,
+) {
+  require dates.are_in_order()
+  require dates.installed > as_of
+    or (dates.removed else since) < since
+    or (dates.failed else since) < since
+  claim figure.in_period(dates, as_of, since) == 0
+}
+
 // A drive that failed counts as one failure over all the bands, and any other as none.
 claim every drive: Service {
   Band.all.sum(band => Figure.failures(band).of(drive.days, drive.status))

@@ -199,11 +199,19 @@ pub spec fn Totals.figure(self, batch: Str, hall: Str, figure: Figure) -> Int {
 }
 
 pub fn Totals.find_batch(self, name: Str) -> Size? {
+  claim if result is some(at) {
+    at < @batches.size and @batches[at].name == name
+  } else {
+    every batch in @batches { batch.name != name }
+  }
+
   at = @batches.partition_point(batch => batch.name < name)
   if at < @batches.size and @batches[at].name == name { at } else { none }
 }
 
 pub fn Totals.find_hall(self, name: Str) -> Size? {
+  claim if result is some(at) { @halls.get(at) == name } else { not @halls.has(name) }
+
   at = @halls.partition_point(hall => hall < name)
   if at < @halls.size and @halls[at] == name { at } else { none }
 }

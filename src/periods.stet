@@ -1,49 +1,133 @@
 // The fast reader only sums drives from their installation on. It gets a period's totals by taking
 // those of the day before from those of the last day.
+import time { DayNumber }
 import ./bands { Band }
 import ./cells { block_rows }
-import ./fleet { Batch, Cell, Totals }
+import ./figures { Figure }
+import ./fleet { Batch, Cell, Sheet, Totals }
 import ./group { Tally }
 import ./lane_sums { Packed }
+import ./service { Dates }
 
-// Keeps just the drives that stayed in an early band: those whose last day is in a band of the
-// first four that they entered before the period. `earlier` has their services as of the day before
-// it.
-pub simd fn keep_stayers(edit services: [Packed; block_rows], earlier: [Packed; block_rows]) {
-  for k in 0..block_rows {
-    (days, earlier_days) = (i32(services[k] >> 2), i32(earlier[k] >> 2))
-    var has_stayed = false
-    for at in 0..bands.early_count {
-      has_stayed |= (Band.all[at].start < earlier_days) & (days <= Band.all[at].end)
-    }
-
-    services[k] = if has_stayed { services[k] } else { 0 }
+// A stayer is a drive whose last day is in one of the first four bands, and that entered that band
+// before the period. It served `days` in all, and `earlier_days` of them were before the period.
+spec fn is_stayer(days: Int, earlier_days: Int) -> Bool {
+  any band: Band {
+    Int(band) < 4 and band.start < earlier_days and days <= band.end
   }
+}
+
+// A period's figure, from those of the last day, of the day before the period, and of the stayers.
+spec fn difference(
+  figure: Figure,
+  whole: fn(Figure) -> Int,
+  past: fn(Figure) -> Int,
+  stayers: fn(Figure) -> Int,
+) -> Int {
+  match figure {
+    :drives => whole(:drives) - (past(:drives) - past(:running))
+    :running | :days_ahead(_) => whole(figure)
+    :days(_) | :failures(_) => whole(figure) - past(figure)
+    :grace_days(_) => whole(figure) - stayers(figure)
+
+    // Days of grace are those that a drive has left in its band. It carries into the period what it
+    // had left on the day before, less what it still has left.
+    :carried_days(band) => past(:grace_days(band)) - stayers(:grace_days(band))
+    :carried_failures(band) => if Int(band) < 4 {
+      stayers(:failures(band)) - past(:failures(band))
+    } else {
+      0
+    }
+  }
+}
+
+// For any drive, that's just what the plain reader counts for the period.
+pub proof fn difference_is_period(
+  dates: Dates,
+  day_before: DayNumber,
+  as_of: DayNumber,
+  figure: Figure,
+) {
+  require dates.are_in_order(), day_before < as_of
+
+  spec stays = is_stayer(dates.service(as_of)?.days else 0, dates.service(day_before)?.days else 0)
+  claim figure.in_period(dates, as_of, day_before + 1) == difference(
+    figure,
+    one => one.in_period(dates, as_of, none),
+    one => one.in_period(dates, day_before, none),
+    one => if stays { one.in_period(dates, as_of, none) } else { 0 },
+  )
+}
+
+// `earlier` has the same drives' services as of the day before the period.
+pub simd fn keep_stayers(edit services: [Packed; block_rows], earlier: [Packed; block_rows]) {
+  claim every row, drive in old services {
+    services[row] == if is_stayer(Int(drive) / 4, Int(earlier[row]) / 4) { drive } else { 0 }
+  }
+
+  for k in 0..block_rows {
+    services[k] = if has_stayed(i32(services[k] >> 2), i32(earlier[k] >> 2)) {
+      services[k]
+    } else {
+      0
+    }
+  }
+}
+
+inline fn has_stayed(days: i32, earlier_days: i32) -> Bool {
+  claim result == is_stayer(days, earlier_days)
+
+  is_within(:day_1, days, earlier_days)
+    | is_within(:week_1, days, earlier_days)
+    | is_within(:month_1, days, earlier_days)
+    | is_within(:quarter_1, days, earlier_days)
+}
+
+inline fn is_within(band: Band, days: i32, earlier_days: i32) -> Bool {
+  (band.start < earlier_days) & (days <= band.end)
+}
+
+fn subtract(edit by_band: List<Tally>, part: [Tally]) {
+  claim every band in 0..bands.count {
+    (by_band.get(band)?.days else 0)
+        == ((old by_band).get(band)?.days else 0) - (part.get(band)?.days else 0)
+      and (by_band.get(band)?.failures else 0)
+        == ((old by_band).get(band)?.failures else 0) - (part.get(band)?.failures else 0)
+  }
+
+  for band, tally in part { by_band[band].subtract(tally) }
+  by_band.truncate(fleet.trimmed(by_band).size)
 }
 
 // `past` is the same batch in the same hall, as it stood on the day before the period, and
-// `stayers` has those of its drives that stayed in an early band.
-fn take_away(edit cell: Cell, past: Cell, stayers: read Cell?) {
-  // Days of grace are those that drives have left in their band. So those that were carried into
-  // the period are what was left on the day before it, less what's still left to the drives that
-  // stayed.
-  var carried = [Tally {}; bands.early_count]
-  for band in 0..bands.early_count {
-    still_left = if stayers is some(stayed) { stayed.grace_days[band] } else { 0 }
-    failures = if stayers is some(stayed) { stayed.tally(band).failures } else { 0 }
-    carried[band] = Tally {
-      days: past.grace_days[band] - still_left,
-      failures: failures - past.tally(band).failures,
-    }
-
-    cell.grace_days[band] -= still_left
+// `stayers` has those of its drives that are stayers.
+fn take_away(edit cell: Cell, past: Cell, stayers: Cell) {
+  claim cell.hall == old cell.hall
+  claim every figure: Figure {
+    cell.figure(figure) == difference(
+      figure,
+      one => (old cell).figure(one),
+      one => past.figure(one),
+      one => stayers.figure(one),
+    )
   }
 
-  cell.carried = copy fleet.trimmed(carried)
+  var carried = [Tally {}; bands.early_count], grace_days = cell.grace_days
+  for band in 0..bands.early_count {
+    grace_days[band] -= stayers.grace_days[band]
+    carried[band] = Tally {
+      days: past.grace_days[band] - stayers.grace_days[band],
+      failures: stayers.tally(band).failures - past.tally(band).failures,
+    }
+  }
+
   cell.drives -= past.drives - past.running
-  for band, tally in past.by_band { cell.by_band[band].subtract(tally) }
-  cell.by_band.truncate(fleet.trimmed(cell.by_band).size)
+  cell.grace_days = grace_days
+  subtract(edit cell.by_band, past.by_band)
+  cell.carried = copy fleet.trimmed(carried)
 }
+
+const no_drives = Cell.of(Sheet { hall: 0 })
 
 // Returns what's left of one batch's cells. Each one's hall is still a position in `halls`.
 fn cells_in_period(
@@ -57,7 +141,7 @@ fn cells_in_period(
   for edit cell in cells {
     hall = halls[cell.hall]
     if earlier.cell_in(past_cells, hall) is some(past) {
-      take_away(edit cell, past, stayers.cell_in(stayer_cells, hall))
+      take_away(edit cell, past, stayers.cell_in(stayer_cells, hall) else no_drives)
     }
   }
 
