@@ -116,7 +116,11 @@ fn report_on(drives: [Drive], as_of: Int, since: Offset? = none) -> Text {
 // Returns the rows of the first, second or third table, by their first cells. It's empty if the
 // report has no tables.
 fn table_in(report: Str, number: Int) -> Map<Text, List<Text>> {
-  sections = report.replace("not flagged", "not_flagged").split_text("\n\n").map(one => copy one)
+  sections = report
+    .replace("not flagged", "not_flagged")
+    .replace("all halls", "all_halls")
+    .split_text("\n\n")
+    .map(one => copy one)
   if sections.size < 4 { return Map() }
   rows = sections[number].lines()[1..].map(line => line.words().map(word => copy word))
   Map.of(rows, row => (copy row[0], copy row[1..]))
@@ -159,4 +163,28 @@ test "earlier and was are as the report of the day before prints them" (
   }
 
   expect report.contains(" poor ({newly} newly), ")
+}
+
+test "service outside a period changes nothing but the columns that look back" (
+  lots: Delivered,
+  others: Delivered,
+  month: Month,
+) {
+  (drives, since) = (drives_of(lots), 30 * month + 1)
+
+  // Some of the others are gone before the period, and the rest come after it.
+  outside = drives_of(others).map(drive => if drive.installed < since {
+    Drive { ..drive, removed_at: since - 1 - drive.installed }
+  } else {
+    Drive { ..drive, installed: drive.installed + 501 }
+  })
+
+  // Nor does it matter what becomes of a drive afterward.
+  doomed =
+    drives.map(drive => Drive { ..drive, failed_at: drive.failed_at else (501 - drive.installed) })
+  (report, changed) = (report_on(drives, 500, since), report_on(outside + doomed, 500, since))
+  for (number, columns) in [(1, 10), (2, 7), (3, 3)] {
+    expect table_in(report, number).map((name, row) => (copy name, copy row[..columns]))
+      == table_in(changed, number).map((name, row) => (copy name, copy row[..columns]))
+  }
 }
