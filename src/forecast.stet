@@ -5,6 +5,7 @@ import parallel
 import cpu/simd512
 import ./bands { Band }
 import ./fleet { Ahead, Batch, Totals }
+import ./gaps
 import ./spares { Demand, Estimate, Forecast, fitting_rounds, prior_failures }
 
 type ByBand = [F64; bands.count]
@@ -240,7 +241,11 @@ fn outlooks_at(estimates: [Estimate], factors: [F64]) -> List<List<Outlook>> {
     // The fleet's is by far the longest job, so the rows are done last to first.
     estimate = estimates[rows - 1 - job / factors.size]
     mean = estimate.mean * factors[job % factors.size]
-    Outlook { failures: mean.to_fixed(1), spares: spares.to_stock(mean, estimate.evidence) }
+    stock = spares.to_stock(
+      mean * (1.0 + estimate.extra / estimate.evidence),
+      estimate.evidence + estimate.extra,
+    )
+    Outlook { failures: mean.to_fixed(1), spares: stock }
   })
 
   List.filled_by(factors.size, at => {
@@ -248,16 +253,20 @@ fn outlooks_at(estimates: [Estimate], factors: [F64]) -> List<List<Outlook>> {
   })
 }
 
-fn plain_outlooks(totals: Totals) -> List<Outlook>? {
+fn estimates_of(forecast: Forecast, totals: Totals, has_period: Bool) -> List<Estimate> {
+  forecast.estimates(if has_period { gaps.of(totals) } else { none })
+}
+
+fn plain_outlooks(totals: Totals, has_period: Bool = false) -> List<Outlook>? {
   forecast = try spares.forecast_of(totals)
-  outlooks_at(forecast.estimates(), [1.0]).pop()
+  outlooks_at(estimates_of(forecast, totals, has_period), [1.0]).pop()
 }
 
 // Returns the outlook for each hall and then for the whole fleet, or none if no drive has failed.
-pub fn outlooks(totals: Totals) -> List<Outlook>? {
-  tested claim result == plain_outlooks(totals)
+pub fn outlooks(totals: Totals, has_period: Bool = false) -> List<Outlook>? {
+  tested claim result == plain_outlooks(totals, has_period)
 
   forecast = try forecast_of(totals)
-  var bounds = outlooks_at(forecast.estimates(), [1.0 - margin, 1.0 + margin])
-  if bounds[0] == bounds[1] { bounds.pop() } else { plain_outlooks(totals) }
+  var bounds = outlooks_at(estimates_of(forecast, totals, has_period), [1.0 - margin, 1.0 + margin])
+  if bounds[0] == bounds[1] { bounds.pop() } else { plain_outlooks(totals, has_period) }
 }

@@ -1,9 +1,10 @@
 import random
+import time { DayNumber }
 import ./fleets { Lot, totals_of }
 
-fn expect_plain_forecast(lots: [Lot]) {
-  totals = totals_of(lots)
-  expect outlooks(totals) == plain_outlooks(totals)
+fn expect_plain_forecast(lots: [Lot], since: DayNumber? = none) {
+  totals = totals_of(lots, since)
+  expect outlooks(totals, since is not none) == plain_outlooks(totals, since is not none)
   fast = forecast_of(totals)?.estimates() else []
   for row, plain in spares.forecast_of(totals)?.estimates() else [] {
     expect (fast[row].mean - plain.mean).abs() <= plain.mean * margin / 1000.0
@@ -141,7 +142,7 @@ fn drawn(lot: Lot, edit rng: random.Rng) -> List<Lot> {
   List.filled_by(lot.drives, _ => {
     days = days_to_failure(edit rng)
     if days <= lot.days {
-      Lot { ..lot, days, drives: 1, failures: 1, retired: 0 }
+      Lot { ..lot, days, drives: 1, failures: 1, retired: 0, ago: lot.days - days }
     } else {
       Lot { ..lot, drives: 1, retired: min(lot.retired, 1) }
     }
@@ -177,17 +178,19 @@ fn fleet_after(change: Change) -> List<Lot> {
 // What came of 200 quarters. The hall is the last one.
 data Quarters { short_in_hall: Int = 0, short_in_fleet: Int = 0, stocked: Int = 0, used: Int = 0 }
 
-fn quarters_of(plan: [Lot]) -> Quarters {
+fn quarters_of(plan: [Lot], since: DayNumber? = none) -> Quarters {
   var rng = random.new(1), quarters = Quarters {}
   for _ in 0..200 {
     lots = plan.flat_map(lot => drawn(lot, edit rng))
-    totals = totals_of(lots)
+    totals = totals_of(lots, since)
     by_hall = totals.halls.map(hall => {
       running = lots.count(lot => lot.hall == hall and lot.failures + lot.retired == 0)
       failures_next_quarter(running, edit rng)
     })
 
-    found = outlooks(totals) else panic("some drives have failed")
+    // A short period may have had no failure, and then there are no spares to judge.
+    if since is not none and totals.by_band().all(tally => tally.failures == 0) { continue }
+    found = outlooks(totals, since is not none) else panic("some drives have failed")
     quarters.short_in_hall += Int(by_hall[by_hall.size - 1] > found[by_hall.size - 1].spares)
     quarters.short_in_fleet += Int(by_hall.sum() > found[by_hall.size].spares)
     quarters.stocked += found[by_hall.size].spares
@@ -211,4 +214,32 @@ test "spares last about 19 quarters in 20, however little is on record for the r
 test "a small fleet's spares run out now and then, and no more, at any age" {
   (drives, days) = each((40, 200), (100, 365), (400, 91), (400, 730), (150, 1200), (600, 1461))
   expect 2 <= quarters_of([Lot { batch: "a", hall: "h", days, drives }]).short_in_fleet <= 18
+}
+
+test "spares from one period's record last about 19 quarters in 20 too" {
+  set_time_limit(120s)
+  quarters = quarters_of(fleet_after(each(Change.all)), since: each<DayNumber>(-6, -20, -90, -364))
+  expect quarters.short_in_hall <= 18 and quarters.short_in_fleet <= 18
+}
+
+test "a small fleet's spares from one period run out now and then, and no more" {
+  (drives, days, since) = each<(Int, Int, DayNumber)>(
+    (100, 365, -182),
+    (400, 730, -29),
+    (400, 100, -29),
+    (300, 1461, -90),
+  )
+  expect 2 <= quarters_of([Lot { batch: "a", hall: "h", days, drives }], since).short_in_fleet <= 18
+}
+
+test "any period gets the plain forecast" (
+  lots: List<(Name, Name, Served, Few, Few, Few)>,
+  days: Few,
+) {
+  expect_plain_forecast(
+    lots.map(((batch, hall, served, drives, failures, ago)) => {
+      Lot { batch: batch.name, hall: hall.name, days: served, drives, failures, ago }
+    }),
+    since: -days,
+  )
 }

@@ -143,13 +143,20 @@ fn batch_table(
   })
 }
 
-fn hall_table(totals: Totals, summaries: [Summary], hall_changes: List<Change>?) -> Parts {
+fn hall_table(census: Census, summaries: [Summary]) -> Parts {
+  (totals, has_period) = (census.totals, census.since is not none)
   var whole = Summary {}
   for summary in summaries { whole.add(summary) }
 
-  outlooks = forecast.outlooks(totals) else []
+  outlooks = forecast.outlooks(totals, has_period) else []
+  hall_changes: List<Change> = if has_period {
+    changes.of_halls(totals, census.earlier)
+  } else {
+    []
+  }
+
   var headings: List<Text> = ["hall"] + summary_headings + ["next quarter", "spares"]
-  if hall_changes is not none { headings += comparison_headings + ["change"] }
+  if has_period { headings += comparison_headings + ["change"] }
   tables.format(headings, 1, summaries.size + 1, (row, edit cells) => {
     cells.add_name(if row < summaries.size { totals.halls[row] } else { "all halls" })
     summary = summaries.get(row) else whole
@@ -162,8 +169,8 @@ fn hall_table(totals: Totals, summaries: [Summary], hall_changes: List<Change>?)
       cells.add("-")
     }
 
-    if hall_changes is some(all) {
-      add_comparison(edit cells, all[row].compared_days, all[row].fit, summary.tally.days)
+    if hall_changes.get(row) is some(change) {
+      add_comparison(edit cells, change.compared_days, change.fit, summary.tally.days)
     }
   })
 }
@@ -235,8 +242,7 @@ pub fn parts_of(census: Census) -> Parts {
   var parts: Parts = [headline(census, assessments, history).into_bytes()]
   if not totals.batches.is_empty() {
     add_section(edit parts, batch_table(totals.batches, overview.by_batch, assessments, history))
-    hall_changes = census.since.map(_ => changes.of_halls(totals, census.earlier))
-    add_section(edit parts, hall_table(totals, overview.by_hall, hall_changes))
+    add_section(edit parts, hall_table(census, overview.by_hall))
     add_section(edit parts, age_table(overview.by_band))
   }
 

@@ -3,6 +3,7 @@
 // plain fit, and forecast.stet has the fast one.
 import ./bands { Band }
 import ./fleet { Ahead, Cell, Totals }
+import ./gaps { Gaps }
 import ./group { Tally }
 
 // How sure a stock of spares is to last the quarter.
@@ -14,13 +15,13 @@ pub const prior_failures = 3
 
 // Returns the service that the rates are fitted to. Every running drive is past its first day, and
 // those that were dead on arrival say nothing of how the rest will last.
-fn after_arrival(served: [Tally]) -> [Tally; bands.count] {
+pub fn after_arrival(served: [Tally]) -> [Tally; bands.count] {
   var by_band = [Tally {}; bands.count]
   for band in Int(Band.day_1) + 1..served.size { by_band[band] = served[band] }
   by_band
 }
 
-fn past_failures(cell: Cell) -> Int { after_arrival(cell.by_band).sum(tally => tally.failures) }
+pub fn past_failures(cell: Cell) -> Int { after_arrival(cell.by_band).sum(tally => tally.failures) }
 
 data Record { observed: Int = 0, expected: F64 = 0.0 }
 
@@ -186,7 +187,8 @@ pub fn forecast_of(totals: Totals) -> Forecast? {
 }
 
 // Next quarter's mean number of failures, which is as sure as if it rested on `evidence` past ones.
-pub data Estimate { mean: F64, evidence: F64 }
+// For a period, the spares allow for `extra` more of those, which is at most one.
+pub data Estimate { mean: F64, evidence: F64, extra: F64 = 0.0 }
 
 // `fleet` has the failures on record in each band. The mean is never surer than all of those make
 // it, and is less sure as far as it rests on batches, halls or bands that have had few.
@@ -195,6 +197,7 @@ fn Forecast.estimate_for(
   halls: [Demand],
   batch_variance: F64,
   fleet: [F64; bands.count],
+  gaps: Gaps?,
 ) -> Estimate {
   mean = halls.sum(hall => hall.ahead.sum())
   on_record = max(fleet.sum(), 1.0)
@@ -204,26 +207,33 @@ fn Forecast.estimate_for(
 
   // A band with a short record borrows much of its rate from the one before it, and that share of
   // its forecast rests on the lender's record.
-  var age_variance = 0.0, resting = 0.0
+  var age_variance = 0.0, resting = 0.0, gap_variance = 0.0
   for band, past in reverse fleet {
     borrowed = F64(prior_failures) / (max(past, @usual[band]) + F64(prior_failures))
-    resting += halls.sum(hall => hall.ahead[band])
+    ahead = halls.sum(hall => hall.ahead[band])
+    if gaps is some(by_band) { gap_variance += ahead * ahead * by_band[band] }
+    resting += ahead
     age_variance += variance(resting, past) * (1.0 - borrowed * borrowed)
     resting *= borrowed
   }
 
   least = mean * mean / on_record
-  more = [batch_variance, hall_variance, age_variance].sum(one => max(one - least, 0.0))
-  Estimate { mean, evidence: mean * mean / (least + more) }
+  more =
+    [batch_variance, hall_variance, age_variance, gap_variance].sum(one => max(one - least, 0.0))
+  evidence = mean * mean / (least + more)
+
+  // A short period forecasts many failures from a few, which may have been few by luck.
+  extra = if gaps is none { 0.0 } else { max(1.0 - evidence / mean, 0.0) }
+  Estimate { mean, evidence, extra }
 }
 
 // Returns an estimate for each hall, and then one for the whole fleet.
-pub fn Forecast.estimates(self) -> List<Estimate> {
+pub fn Forecast.estimates(self, gaps: Gaps? = none) -> List<Estimate> {
   var fleet = [0.0; bands.count]
   for band in 0..bands.count { fleet[band] = @halls.sum(hall => hall.past[band]) }
 
-  var all = @halls.map(hall => @estimate_for([hall], hall.batch_variance, fleet))
-  all.push(@estimate_for(@halls, @batch_variance, fleet))
+  var all = @halls.map(hall => @estimate_for([hall], hall.batch_variance, fleet, gaps))
+  all.push(@estimate_for(@halls, @batch_variance, fleet, gaps))
   all
 }
 
