@@ -17,6 +17,15 @@ awk 'NR > 1 { sub(/,$/, ",\"one\ntwo\"") } { printf "%s\r\n", $0 }' export.csv >
 grep -q ' POOR ' report.txt
 test -z "$(awk '$2 == "POOR" && $1 !~ /50$/' report.txt)"
 
+# A quarter's totals match too, and its report is the same on one core and through a pipe.
+quarter="--as-of 2026-12-31 --since 2026-10-01"
+python3 "$here/plain_totals.py" export.csv 2026-12-31 2026-10-01 > plain.csv
+"$PROGRAM" export.csv $quarter --totals | cmp plain.csv -
+"$PROGRAM" export.csv $quarter > quarter.txt
+STET_CORES=1 "$PROGRAM" export.csv $quarter | cmp quarter.txt -
+cat notes.csv | "$PROGRAM" - $quarter | cmp quarter.txt -
+test -z "$(awk '$2 == "POOR" && $1 !~ /50$/' quarter.txt)"
+
 # Output that can't be written is noticed, however much there is. Both of long.csv's pass 64 MB.
 if test -c /dev/full; then
   awk 'BEGIN {

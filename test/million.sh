@@ -23,6 +23,21 @@ grep -h '^all halls' earlier.txt report.txt | tr -d , | awk '
   NR == 2 { actual = $6 - before }
   END { print "forecast", forecast, "actual", actual; exit !(forecast > 0.95 * actual && forecast < 1.05 * actual) }'
 
+# A period's totals match too. The bad batch is still the only one that's blamed, and isn't newly so.
+python3 "$here/plain_totals.py" fleet.csv 2026-12-31 2026-01-01 > plain.csv
+"$PROGRAM" fleet.csv --as-of 2026-12-31 --since 2026-01-01 --totals | cmp plain.csv -
+"$PROGRAM" fleet.csv --as-of 2026-12-31 --since 2026-01-01 > year.txt
+test "$(awk '$2 == "POOR" { print $1, $NF }' year.txt)" = "B004 POOR"
+grep -q '1 poor (0 newly)' year.txt
+
+# A forecast from just one quarter comes within 5% too.
+"$PROGRAM" fleet.csv --as-of 2026-10-01 --since 2026-07-03 > earlier.txt
+"$PROGRAM" fleet.csv --as-of 2026-12-31 --since 2026-10-02 > quarter.txt
+grep -h '^all halls' earlier.txt quarter.txt | tr -d , | awk '
+  NR == 1 { forecast = $8 }
+  NR == 2 { actual = $6 }
+  END { print "forecast", forecast, "actual", actual; exit !(forecast > 0.95 * actual && forecast < 1.05 * actual) }'
+
 # A repeat at the far end of the file is found.
 sed -n 2p fleet.csv > first.csv
 cat first.csv >> fleet.csv

@@ -1,4 +1,4 @@
-"""The plain version of --totals, which shares nothing with the program: plain_totals.py FILE AS_OF"""
+"""The plain version of --totals, which shares nothing with the program: plain_totals.py FILE AS_OF [SINCE]"""
 import collections
 import csv
 import datetime
@@ -11,9 +11,12 @@ BIRTHDAYS = {
     1826, 1918, 2009, 2100, 2191, 2283, 2374, 2465, 2557, 2648, 2739, 2831, 2922,
 }
 
-path, as_of = sys.argv[1:]
+path, as_of = sys.argv[1:3]
+since = sys.argv[3] if len(sys.argv) > 3 else ""
 
-# For each batch and hall, how many drives had their last day at each age, and how many failed then.
+# For each batch and hall, how many drives had their first and last days of the period at each age, and
+# how many failed then.
+first_ages = collections.defaultdict(collections.Counter)
 last_ages = collections.defaultdict(collections.Counter)
 failures = collections.defaultdict(collections.Counter)
 with open(path, newline="") as file:
@@ -21,18 +24,25 @@ with open(path, newline="") as file:
         if row["installed"] > as_of:
             continue
         last_day = min(day for day in (row["removed"], row["failed"], as_of) if day)
-        age = (datetime.date.fromisoformat(last_day) - datetime.date.fromisoformat(row["installed"])).days
+        if last_day < since:
+            continue
+        installed = datetime.date.fromisoformat(row["installed"])
+        first_day = datetime.date.fromisoformat(max(row["installed"], since))
+        first_ages[row["batch"], row["hall"]][(first_day - installed).days] += 1
+        age = (datetime.date.fromisoformat(last_day) - installed).days
         last_ages[row["batch"], row["hall"]][age] += 1
         failures[row["batch"], row["hall"]][age] += row["failed"] == last_day
 
 print("batch,hall,age,drive_days,failures")
 for key, leaving in sorted(last_ages.items()):
-    in_service = sum(leaving.values())
+    in_service = 0
     days, failed, band = collections.Counter(), collections.Counter(), 0
     for age in range(max(leaving) + 1):
         band += age in BIRTHDAYS
+        in_service += first_ages[key][age]
         days[band] += in_service
         failed[band] += failures[key][age]
         in_service -= leaving[age]
     for band in days:
-        print(*key, LABELS[band], days[band], failed[band], sep=",")
+        if days[band]:
+            print(*key, LABELS[band], days[band], failed[band], sep=",")
