@@ -42,8 +42,8 @@ Rules 1 to 7 hold for a period (`--since`) just as they do for all of history.
   that the report covers.
 - An age at which the report has no service is forecast at the rate of the band before it, and is
   taken to be as sure. A hall or batch with few failures is forecast at close to the fleet's rate.
-- If any drive in a period began before it, the spares are raised in two cases, to keep rule 7. They
-  allow for up to one more failure than is on record, where next quarter should bring more failures
-  than its rate rests on. And they allow for a rate that's less sure, where drives are moving into a
-  band whose record is from other batches that they barely overlap in age. `next quarter` is as fitted.
+- If any drive in a period began before it, the spares are raised in two cases, to keep rule 7, and
+  `next quarter` is left as fitted. Where next quarter should bring more failures than its rate rests
+  on, they allow for up to one more on record. Where drives are moving into a band with a lower rate,
+  and few drives served on both sides of its start, they allow for those drives keeping their rate.
 - `--totals` writes names as they came, for programs to read. The report replaces control characters.

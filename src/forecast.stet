@@ -5,7 +5,7 @@ import parallel
 import cpu/simd512
 import ./bands { Band }
 import ./fleet { Ahead, Batch, Totals }
-import ./gaps
+import ./gaps { Gaps }
 import ./spares { Demand, Estimate, Forecast, fitting_rounds, prior_failures }
 
 type ByBand = [F64; bands.count]
@@ -160,7 +160,7 @@ fn scaled(take row: ByBand, factor: F64) -> ByBand {
   row
 }
 
-fn Part.forecast(self, batches: [Batch], rates: [ByBand], scale: F64) -> Forecast {
+fn Part.forecast(self, batches: [Batch], rates: [ByBand], scale: F64, age_gaps: Gaps?) -> Forecast {
   var forecast = Forecast { halls: @failures.map(past => Demand { past }) }
   for place, member in @members {
     if @members.get(place + 2) is some(later) { fleet.prefetch_cells(batches, later.at) }
@@ -172,6 +172,9 @@ fn Part.forecast(self, batches: [Batch], rates: [ByBand], scale: F64) -> Forecas
         ahead = min(rates[cell.hall][band] * member.factor * scale, 1.0) * F64(days)
         demand.ahead[band] += ahead
         of_cell += ahead
+        if age_gaps is some(all) {
+          demand.shortfall += ahead * gaps.shortfall(all, cell, band, rates[cell.hall])
+        }
       }
 
       demand.batch_variance += spares.variance(of_cell, member.failures)
@@ -184,14 +187,15 @@ fn Part.forecast(self, batches: [Batch], rates: [ByBand], scale: F64) -> Forecas
   forecast
 }
 
-fn joined(parts: [Forecast], hall_count: Size, usual: ByBand) -> Forecast {
-  var whole = Forecast { halls: List.filled(hall_count, Demand {}), usual }
+fn joined(parts: [Forecast], hall_count: Size, usual: ByBand, is_cut: Bool) -> Forecast {
+  var whole = Forecast { halls: List.filled(hall_count, Demand {}), usual, is_cut }
   for part in parts {
     whole.batch_variance += part.batch_variance
     for hall, edit demand in whole.halls {
       add(edit demand.past, part.halls[hall].past)
       add(edit demand.ahead, part.halls[hall].ahead)
       demand.batch_variance += part.halls[hall].batch_variance
+      demand.shortfall += part.halls[hall].shortfall
     }
   }
 
@@ -199,12 +203,12 @@ fn joined(parts: [Forecast], hall_count: Size, usual: ByBand) -> Forecast {
 }
 
 // Returns `spares.forecast_of(totals)`, apart from rounding.
-fn forecast_of(totals: Totals) -> Forecast? {
+fn forecast_of(totals: Totals, age_gaps: Gaps? = none) -> Forecast? {
   (runs, hall_count) = (totals.runs(), totals.halls.size)
   var parts = parallel.map(runs, run => Part.of(run, hall_count))
   failures = pooled(parts, hall_count, (part, hall) => part.failures[hall])
   failure_count = failures.sum(row => row.sum())
-  if failure_count == 0.0 { return spares.forecast_of(totals) }
+  if failure_count == 0.0 { return spares.forecast_of(totals, age_gaps) }
 
   var days = pooled(parts, hall_count, (part, hall) => part.weighted_days[hall])
   fleet_rate = failure_count / days.sum(row => row.sum())
@@ -222,9 +226,10 @@ fn forecast_of(totals: Totals) -> Forecast? {
   }
 
   joined(
-    parallel.filled_by(parts.size, at => parts[at].forecast(runs[at], rates, scale)),
+    parallel.filled_by(parts.size, at => parts[at].forecast(runs[at], rates, scale, age_gaps)),
     hall_count,
     usual,
+    age_gaps is not none,
   )
 }
 
@@ -241,11 +246,7 @@ fn outlooks_at(estimates: [Estimate], factors: [F64]) -> List<List<Outlook>> {
     // The fleet's is by far the longest job, so the rows are done last to first.
     estimate = estimates[rows - 1 - job / factors.size]
     mean = estimate.mean * factors[job % factors.size]
-    stock = spares.to_stock(
-      mean * (1.0 + estimate.extra / estimate.evidence),
-      estimate.evidence + estimate.extra,
-    )
-    Outlook { failures: mean.to_fixed(1), spares: stock }
+    Outlook { failures: mean.to_fixed(1), spares: Estimate { ..estimate, mean }.spares() }
   })
 
   List.filled_by(factors.size, at => {
@@ -253,20 +254,18 @@ fn outlooks_at(estimates: [Estimate], factors: [F64]) -> List<List<Outlook>> {
   })
 }
 
-fn estimates_of(forecast: Forecast, totals: Totals, has_period: Bool) -> List<Estimate> {
-  forecast.estimates(if has_period { gaps.of(totals) } else { none })
-}
-
 fn plain_outlooks(totals: Totals, has_period: Bool = false) -> List<Outlook>? {
-  forecast = try spares.forecast_of(totals)
-  outlooks_at(estimates_of(forecast, totals, has_period), [1.0]).pop()
+  age_gaps = if has_period { gaps.of(totals) } else { none }
+  forecast = try spares.forecast_of(totals, age_gaps)
+  outlooks_at(forecast.estimates(), [1.0]).pop()
 }
 
 // Returns the outlook for each hall and then for the whole fleet, or none if no drive has failed.
 pub fn outlooks(totals: Totals, has_period: Bool = false) -> List<Outlook>? {
   tested claim result == plain_outlooks(totals, has_period)
 
-  forecast = try forecast_of(totals)
-  var bounds = outlooks_at(estimates_of(forecast, totals, has_period), [1.0 - margin, 1.0 + margin])
+  age_gaps = if has_period { gaps.of(totals) } else { none }
+  forecast = try forecast_of(totals, age_gaps)
+  var bounds = outlooks_at(forecast.estimates(), [1.0 - margin, 1.0 + margin])
   if bounds[0] == bounds[1] { bounds.pop() } else { plain_outlooks(totals, has_period) }
 }

@@ -130,19 +130,23 @@ fn Model.fit(totals: Totals) -> Model? {
 }
 
 // One hall's failures in each band: those on record, and those that are expected next quarter.
-// `batch_variance` is how unsure the batches' factors leave the sum of the latter.
+// `batch_variance` is how unsure the batches' factors leave the sum of the latter, and `shortfall`
+// is how much too low a period's gaps may leave it.
 pub data Demand {
   past: [F64; bands.count] = [0.0; bands.count],
   ahead: [F64; bands.count] = [0.0; bands.count],
   batch_variance: F64 = 0.0,
+  shortfall: F64 = 0.0,
 }
 
 // A batch's error is the same in all its halls, so the fleet's variance isn't the sum of theirs.
-// `usual` has the failures that each band would have had at the fleet's rate.
+// `usual` has the failures that each band would have had at the fleet's rate. `is_cut` says that a
+// period left out the start of some drives' service.
 pub data Forecast {
   halls: List<Demand>,
   batch_variance: F64 = 0.0,
   usual: [F64; bands.count] = [0.0; bands.count],
+  is_cut: Bool = false,
 }
 
 // The variance of some expected failures, if they're in proportion to a rate that was estimated
@@ -153,9 +157,13 @@ pub fn variance(expected: F64, past: F64) -> F64 {
 
 // Returns none if no drive has ever failed. A drive that fails is taken to be replaced by one like
 // it.
-pub fn forecast_of(totals: Totals) -> Forecast? {
+pub fn forecast_of(totals: Totals, age_gaps: Gaps? = none) -> Forecast? {
   model = try Model.fit(totals)
-  var forecast = Forecast { halls: List.filled(totals.halls.size, Demand {}) }
+  var forecast = Forecast {
+    halls: List.filled(totals.halls.size, Demand {}),
+    is_cut: age_gaps is not none,
+  }
+
   for band, tally in after_arrival(totals.by_band()) {
     forecast.usual[band] = F64(tally.days) * model.fleet_rate
   }
@@ -174,6 +182,9 @@ pub fn forecast_of(totals: Totals) -> Forecast? {
         ahead = daily * F64(days)
         demand.ahead[band] += ahead
         of_cell += ahead
+        if age_gaps is some(all) {
+          demand.shortfall += ahead * gaps.shortfall(all, cell, band, model.by_age)
+        }
       }
 
       demand.batch_variance += variance(of_cell, past)
@@ -187,8 +198,9 @@ pub fn forecast_of(totals: Totals) -> Forecast? {
 }
 
 // Next quarter's mean number of failures, which is as sure as if it rested on `evidence` past ones.
-// For a period, the spares allow for `extra` more of those, which is at most one.
-pub data Estimate { mean: F64, evidence: F64, extra: F64 = 0.0 }
+// For a period, the spares allow for `extra` more of those, which is at most one, and for a mean
+// that's `shortfall` higher.
+pub data Estimate { mean: F64, evidence: F64, extra: F64 = 0.0, shortfall: F64 = 0.0 }
 
 // `fleet` has the failures on record in each band. The mean is never surer than all of those make
 // it, and is less sure as far as it rests on batches, halls or bands that have had few.
@@ -197,7 +209,6 @@ fn Forecast.estimate_for(
   halls: [Demand],
   batch_variance: F64,
   fleet: [F64; bands.count],
-  gaps: Gaps?,
 ) -> Estimate {
   mean = halls.sum(hall => hall.ahead.sum())
   on_record = max(fleet.sum(), 1.0)
@@ -207,34 +218,35 @@ fn Forecast.estimate_for(
 
   // A band with a short record borrows much of its rate from the one before it, and that share of
   // its forecast rests on the lender's record.
-  var age_variance = 0.0, resting = 0.0, gap_variance = 0.0
+  var age_variance = 0.0, resting = 0.0
   for band, past in reverse fleet {
     borrowed = F64(prior_failures) / (max(past, @usual[band]) + F64(prior_failures))
-    ahead = halls.sum(hall => hall.ahead[band])
-    if gaps is some(by_band) { gap_variance += ahead * ahead * by_band[band] }
-    resting += ahead
+    resting += halls.sum(hall => hall.ahead[band])
     age_variance += variance(resting, past) * (1.0 - borrowed * borrowed)
     resting *= borrowed
   }
 
   least = mean * mean / on_record
-  more =
-    [batch_variance, hall_variance, age_variance, gap_variance].sum(one => max(one - least, 0.0))
+  more = [batch_variance, hall_variance, age_variance].sum(one => max(one - least, 0.0))
   evidence = mean * mean / (least + more)
 
   // A short period forecasts many failures from a few, which may have been few by luck.
-  extra = if gaps is none { 0.0 } else { max(1.0 - evidence / mean, 0.0) }
-  Estimate { mean, evidence, extra }
+  extra = if @is_cut { max(1.0 - evidence / mean, 0.0) } else { 0.0 }
+  Estimate { mean, evidence, extra, shortfall: halls.sum(hall => hall.shortfall) }
 }
 
 // Returns an estimate for each hall, and then one for the whole fleet.
-pub fn Forecast.estimates(self, gaps: Gaps? = none) -> List<Estimate> {
+pub fn Forecast.estimates(self) -> List<Estimate> {
   var fleet = [0.0; bands.count]
   for band in 0..bands.count { fleet[band] = @halls.sum(hall => hall.past[band]) }
 
-  var all = @halls.map(hall => @estimate_for([hall], hall.batch_variance, fleet, gaps))
-  all.push(@estimate_for(@halls, @batch_variance, fleet, gaps))
+  var all = @halls.map(hall => @estimate_for([hall], hall.batch_variance, fleet))
+  all.push(@estimate_for(@halls, @batch_variance, fleet))
   all
+}
+
+pub fn Estimate.spares(self) -> Int {
+  to_stock((@mean + @shortfall) * (1.0 + @extra / @evidence), @evidence + @extra)
 }
 
 // Returns the fewest spares that cover a quarter with this mean number of failures. The mean is
