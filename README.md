@@ -7,6 +7,7 @@ before it names a poor batch, and estimates next quarter's spares.
     python3 examples/make_fleet.py 1000000 8 3 > tmp/fleet.csv    # a made-up fleet
     tmp/fleet-rates tmp/fleet.csv --as-of 2026-12-31
     tmp/fleet-rates tmp/fleet.csv --as-of 2026-12-31 --totals     # CSV by batch, hall and age
+    tmp/fleet-rates tmp/fleet.csv --as-of 2026-12-31 --since 2026-10-01    # just the last quarter
 
 Here is part of that report. B002 fails often because it's old and in a hot hall. B008 is alone in
 its hall, so nothing can be said of it.
@@ -28,6 +29,10 @@ on how busy the machine is, and about a quarter longer with only AVX2. With a ba
 million drives, it takes 1.6 s and 980 MB, and with a hall for each, 14 s and 2.1 GB. Input from a
 pipe is held in memory. A file with a bad record is read again on one core to find it, which takes
 about 0.4 s and 120 MB for a million drives.
+
+With `--since`, the file is still read once. For the last quarter or year, those ten million drives
+take about 0.6 s and up to 210 MB, which is 1.7 times as long as without it. A million batches take
+3.4 s and 1.5 GB, and a million halls 17 s and 2.5 GB.
 
 ## Input
 The file is CSV with one row for each drive, or `-` for standard input. It has each of these columns
@@ -67,11 +72,50 @@ pipe that closes early, as with `| head`, ends it quietly with 141.
   nor shrinks. It's larger if the running drives are of a batch, hall or age whose rate rests on few
   failures. The last row is for one shared stock.
 
+## A quarterly review
+`--since DATE` reports on the *period* from that day through `--as-of`. Both days count, and they may
+be the same. Only the period's drive-days and failures are in the tables and in `--totals`, though
+ages still run from installation, and every row is still checked. Here is part of a review:
+
+    $ tmp/fleet-rates tmp/fleet.csv --as-of 2026-12-31 --since 2026-10-01
+    From 2026-10-01 to 2026-12-31: 8 batches, 0 poor (0 newly), 3 unassessable.
+
+    batch  verdict        drives  running  drive-days  failures  per year  compared  observed  expected  ratio  earlier           was
+    B004   not flagged    89,444   83,626   7,960,860     2,385    10.94%        3%        83      41.1   2.02     2.52          POOR
+    B003   unassessable   84,596   79,370   7,541,560     1,267     6.14%        0%         -         -      -     0.79   not flagged
+
+    hall        drives  running  drive-days  failures  per year  next quarter  spares  compared  observed  expected  change
+    hall-01    205,641  199,791  18,651,948     1,619     3.17%        1782.8   1,957       98%     1,571    1463.0    1.07
+    all halls  761,222  736,827  68,931,606     9,770     5.18%       10183.3  10,980       98%     9,588    8793.6    1.09
+
+    Left out: 238,778 drives whose service ended earlier.
+
+- **drives** are those that served on any day of the period. A batch, hall or band with none has no
+  row.
+- *Peers* have to be in the same hall and band during the period. A period can miss a band's stormy
+  start, so the benefit of the doubt also leaves out a drive's service in any of the first four bands
+  that it entered before the period, whether it's the batch's or a peer's.
+- **earlier** and **was** are the batch's ratio and verdict in the report without `--since`, as of the
+  day before the period. It's *newly* poor if it's POOR and wasn't then.
+- **change** is worked out like a ratio, with all of the hall's own earlier service in each band in
+  place of peers. So 3.00 means three times its old rate, age for age. The last row is one fit over
+  every hall's bands. A hall gets no verdict.
+- **next quarter** and **spares** rest on the period's service alone, and need a failure in it.
+
+**A short period has fewer peers.** B004 hasn't got better. Only 3% of its quarter had drives of the
+same age beside it, which is too few for blame, and from `--since 2026-07-01` it's POOR. So read
+`compared` before taking comfort, and lengthen the period if it's low.
+
+**A poor batch raises its hall's `change`.** These halls are no hotter than they were. They show 1.07
+and more because B004 has reached ages at which their record is from sound batches.
+
 ## Limits
 - A steep change of rate inside one band can still mislead, and failures after eight years are never
-  enough for blame.
-- Similar drives are those of other batches in the same hall and band, whatever the calendar date.
-  So a hall whose heat has changed can mislead.
+  enough for blame. In a period of a few weeks, a batch and its peers may be at opposite ends of a
+  band, so a rise of more than a quarter across the band is steep enough.
+- Similar drives are those of other batches in the same hall and band, on any date that the report
+  covers. So a hall whose heat has changed in that time can mislead. Its `change` points to that, and
+  a period that starts afterward avoids it.
 - A poor batch remains a peer, and can hide a milder one. One peer drive is enough to compare with,
   so a batch with very few is "not flagged" and not "unassessable".
 - Names that differ in case or by an invisible mark are different.
@@ -80,6 +124,11 @@ pipe that closes early, as with `| head`, ends it quietly with 141.
   so a drive can't move between halls.
 - The spares don't allow for a jump in the rate at an age that no drive has reached. In a small
   fleet, many failures in the days just after arrival can still raise a new delivery's forecast.
+- A period's forecast is rougher where batches barely overlap in age, since a hot hall or poor batch
+  then looks like a bad age. The spares allow for most of that, but for the example's lab, at six
+  times the usual rate, half a year's record has left them 6% short. With only a few failures in a
+  period they can be far too many. In simulated steady fleets they ran out in up to 9% of quarters
+  after a week's period, and in up to 8% after a longer one.
 - The spares don't cover drives that are dead on arrival, even among the spares themselves. If 2%
   arrive dead, about 2% more will be used.
 
@@ -87,17 +136,20 @@ pipe that closes early, as with `| head`, ends it quietly with 141.
 The program has a fast reader, which reads every good file, and a plain one that takes over if a
 file may be damaged. The *figures* of a batch in a hall are its drives, its running drives, and each
 band's drive-days, failures, days in the next quarter and days added by the benefit of the doubt.
+For a period, they also include the days and failures in early bands that were entered before it.
 Each proof is for every input, and is about the calls that return.
 
 **Both readers.** No day falls in two age bands. A drive's days in the bands add up to its service,
 and are what counting them one at a time gives. A drive that failed counts once, in the band of its
 last day. Given a header's cells, they're accepted exactly when each of the six names is there once.
+Split a period at any day, and a drive's days and failures in the two parts add up to the whole's, in
+every band. A drive that didn't serve in a period adds nothing to its figures.
 
 **The plain reader** is proved from the rows after the header to the totals. If it accepts them,
 every row has all its cells, its names and real dates in order, no serial repeats, and each batch
-and hall has exactly the figures of its own rows. A drive counts as failed exactly when it failed in
+and hall has exactly the figures of its own rows, for any period. A drive counts as failed exactly when it failed in
 service, so a healthy retirement never does. That it accepts a good file, the few lines that pass on
-the header and the totals, and the words of its refusals are only tested.
+the header and the totals or read the earlier ones, and the words of its refusals are only tested.
 
 **The fast reader** is proved a stage at a time:
 - Each byte after the header is in exactly one piece, provided that the file doesn't change. A
@@ -112,13 +164,19 @@ the header and the totals, and the words of its refusals are only tested.
   others, for any number of drives. No lane overflows. The totals list those figures under the
   right names.
 - Among the hashes that it's given, the search for repeats misses none, in any piece.
+- For a period, it sums whole lives three ways: to the last day, to the day before the period, and for
+  just the drives that stayed in an early band. Given those three for a batch in a hall, it subtracts
+  them by a rule that gives each drive exactly the plain reader's figures for the period.
 
 These parts of it are only tested, against the plain reader and against counting a day at a time:
 - Finding the rows and cells in a piece, and noticing that a piece was cut inside quotes.
 - Turning a name's spellings into its id, and looking again at the serials whose hashes match.
 - The code in src/reader.stet that joins the stages and the cores, and so that the two readers give
   the same answer. That's tested with the cores in different orders, and on a disk that fails.
-- That it doesn't give up on a good file, and the count of drives that failed after removal.
+- For a period, sending each drive to the three sums, pairing them up by batch and hall, and dropping
+  the batches and halls with no service.
+- That it doesn't give up on a good file, and the counts of drives that failed after removal or whose
+  service ended earlier.
 
 That a zero byte is refused is only tested, in both readers.
 
@@ -126,6 +184,7 @@ That a zero byte is refused is only tested, in both readers.
 - A batch is unassessable, and so not blamed, exactly when it has no peers.
 - Its observed failures and compared days are its own, in just the halls and bands where it has
   peers. Each is set beside the days and failures of all the other batches in that hall and band.
+  The benefit of the doubt takes the early bands that were entered before a period from both sides.
 - It's blamed exactly when the fit gives a ratio above 1.25 and a small enough chance, both as it
   served and with the benefit of the doubt. That takes a failure of a drive under eight years old,
   at an age and in a hall where it has peers.
@@ -135,7 +194,8 @@ blamed for its age or its hall. Those tests have sound batches of many ages, in 
 to fivefold. Some drives die in their first days, some are retired at any age, and the rates grow by
 up to half in a year, and by up to three times a year after the sixth. In others the rate jumps at
 an age that the peers stopped well short of. It's also only tested that a batch that's far worse is
-blamed, whether it's days old or goes bad in its eighth year.
+blamed, whether it's days old or goes bad in its eighth year. Sound batches are tried in periods of
+up to 400 days too.
 
 **Checked on every run:** no batch or hall is listed twice, and a batch has one set of totals for
 each hall, so it's never its own peer. Every such hall is listed.
@@ -143,8 +203,10 @@ each hall, so it's never its own peer. Every such hall is listed.
 **Also only tested,** each beside a plain version: the fast fit, the forecast and printing, which
 includes the report's sums by batch, hall and age. The first two rest on how floats round. The
 spares are also counted against simulated quarters, in small fleets and in those with a new batch,
-hall or age.
+hall or age, with and without a period. `earlier`, `was`, the count of newly poor batches and a hall's
+`change` are only tested, as is that service outside a period leaves the rest of its tables unchanged.
 
 test/million.sh runs a million drives against another plain version, in Python, and checks that only
 the bad batch is blamed and that a forecast comes within 5% of what followed. test/export.sh checks
-an asset export's totals and verdicts, and slow/ten_million.sh does so at full size.
+an asset export's totals and verdicts, and slow/ten_million.sh does so at full size. Each does
+so for a period too, though an export's period is only checked for false blame.

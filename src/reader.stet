@@ -51,8 +51,8 @@ fn layer_count(since: DayNumber?) -> Size {
 }
 
 // One core's state. The ids are listed by its own numbers for the names, which start at 1. The
-// current piece has the first `rows` of `hashes`, and of the rows in `drives`. `layers` has those
-// after the first.
+// current piece has the first `rows` of `hashes`, and of the rows in `drives`. Those and `backlog`
+// feed the first layer, and `layers` has the other two if there's a period.
 data Worker {
   columns: Columns,
   as_of: DayNumber,
