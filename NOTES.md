@@ -1,7 +1,10 @@
 # Notes
 
 ## Open questions
-None.
+- **May a period's forecast take the age curve from earlier service?** It doesn't, as rule 9 says.
+  But a period alone can't tell a hot hall from a bad age where batches barely overlap in age, so
+  its spares are padded to keep rule 7, and can still be a few percent short there (README.md's
+  limits).
 
 ## Rules that must always hold
 1. Drive-days and failure counts are exactly what counting one day at a time would give.

@@ -95,8 +95,8 @@ ages still run from installation, and every row is still checked. Here is part o
 - *Peers* have to be in the same hall and band during the period. A period can miss a band's stormy
   start, so the benefit of the doubt also leaves out a drive's service in any of the first four bands
   that it entered before the period, whether it's the batch's or a peer's.
-- **earlier** and **was** are the batch's ratio and verdict in the report without `--since`, as of the
-  day before the period. It's *newly* poor if it's POOR and wasn't then.
+- **earlier** and **was** are the batch's ratio and verdict in the report without `--since`, as of
+  the day before the period. It's *newly* poor if it's POOR and wasn't then.
 - **change** is worked out like a ratio, with all of the hall's own earlier service in each band in
   place of peers. So 3.00 means three times its old rate, age for age. The last row is one fit over
   every hall's bands. A hall gets no verdict.
@@ -147,9 +147,10 @@ every band. A drive that didn't serve in a period adds nothing to its figures.
 
 **The plain reader** is proved from the rows after the header to the totals. If it accepts them,
 every row has all its cells, its names and real dates in order, no serial repeats, and each batch
-and hall has exactly the figures of its own rows, for any period. A drive counts as failed exactly when it failed in
-service, so a healthy retirement never does. That it accepts a good file, the few lines that pass on
-the header and the totals or read the earlier ones, and the words of its refusals are only tested.
+and hall has exactly the figures of its own rows, for any period. A drive counts as failed exactly
+when it failed in service, so a healthy retirement never does. That it accepts a good file, the few
+lines that pass on the header and the totals or read the earlier ones, and the words of its refusals
+are only tested.
 
 **The fast reader** is proved a stage at a time:
 - Each byte after the header is in exactly one piece, provided that the file doesn't change. A
@@ -164,9 +165,9 @@ the header and the totals or read the earlier ones, and the words of its refusal
   others, for any number of drives. No lane overflows. The totals list those figures under the
   right names.
 - Among the hashes that it's given, the search for repeats misses none, in any piece.
-- For a period, it sums whole lives three ways: to the last day, to the day before the period, and for
-  just the drives that stayed in an early band. Given those three for a batch in a hall, it subtracts
-  them by a rule that gives each drive exactly the plain reader's figures for the period.
+- For a period, it sums whole lives three ways: to the last day, to the day before the period, and
+  for just the drives that stayed in an early band. Given those three for a batch in a hall, it
+  subtracts them by a rule that gives each drive exactly the plain reader's figures for the period.
 
 These parts of it are only tested, against the plain reader and against counting a day at a time:
 - Finding the rows and cells in a piece, and noticing that a piece was cut inside quotes.
@@ -203,8 +204,9 @@ each hall, so it's never its own peer. Every such hall is listed.
 **Also only tested,** each beside a plain version: the fast fit, the forecast and printing, which
 includes the report's sums by batch, hall and age. The first two rest on how floats round. The
 spares are also counted against simulated quarters, in small fleets and in those with a new batch,
-hall or age, with and without a period. `earlier`, `was`, the count of newly poor batches and a hall's
-`change` are only tested, as is that service outside a period leaves the rest of its tables unchanged.
+hall or age, with and without a period. `earlier`, `was`, the count of newly poor batches and a
+hall's `change` are only tested, as is that service outside a period leaves the rest of its tables
+unchanged.
 
 test/million.sh runs a million drives against another plain version, in Python, and checks that only
 the bad batch is blamed and that a forecast comes within 5% of what followed. test/export.sh checks
