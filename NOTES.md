@@ -1,15 +1,15 @@
 # Notes
 
 ## Open questions
-- **May a period's forecast take the age curve from earlier service?** It doesn't, as rule 9 says.
-  But a period alone can't tell a hot hall from a bad age where batches barely overlap in age, so
-  its spares are padded to keep rule 7, and can still be a few percent short there (README.md's
-  limits).
+- **Should a failure that's logged late count if it's dated after `--as-of`?** It does, if the drive
+  was removed by then. Otherwise a period that's split between the removal and the logging would
+  have that failure in neither part, against rule 8.
 
 ## Rules that must always hold
 1. Drive-days and failure counts are exactly what counting one day at a time would give.
 2. Each day of a drive's service falls in one age band, and never in two.
-3. A healthy retirement never counts as a failure.
+3. A healthy retirement never counts as a failure. That's a drive with no failure date, or with one
+   more than `--log-lag` days after its removal.
 4. A batch with no comparable drives elsewhere is marked unassessable, and is never blamed.
 5. Within the limits that README.md gives, a sound batch isn't blamed for being old or new, for being
    retired early, or for being in a hot hall.
@@ -17,12 +17,15 @@
 7. With steady rates, the spares last about 95% of quarters, in small fleets too.
 8. Split a period at any day, and the two parts' drive-days and failures add up exactly to the
    whole's, for every batch, hall and band.
-9. Service outside the period never changes a verdict on it, or its spares.
+9. Service outside the period never changes a verdict on it, or its spares. That goes for the
+   forecast's age curve too.
+10. `--log-lag` never changes a count of drives, running drives or drive-days.
 
 Rules 1 to 7 hold for a period (`--since`) just as they do for all of history.
 
 ## Other rules
-- A failure on the day of removal counts as a failure.
+- A failure on the day of removal counts as a failure. One that's dated 1 to `--log-lag` days later
+  is *logged late*, and counts everywhere as a failure on the day of removal.
 - `--as-of` has no default, since today's date would add healthy days to a stale export.
 - Spaces around a cell are dropped, including no-break ones and the rest of Unicode's.
 - The file has to be UTF-8 with no zero byte, even in a column that isn't used, since a crash can
@@ -32,8 +35,9 @@ Rules 1 to 7 hold for a period (`--since`) just as they do for all of history.
 - A row is checked even if its drive was installed after `--as-of`, or its service ended before
   `--since`. A batch or hall that has only such drives isn't listed, and that batch takes no share of
   the 1-in-20 allowance.
-- The report's notes count the drives installed later, then those whose service ended earlier, and
-  then those counted as retired. The last covers only drives that served in the period.
+- The report's notes count the drives installed later, then those whose service ended earlier, then
+  those logged late, and then those counted as retired. The last two cover only drives that served in
+  the period, and the last only failures dated by `--as-of`.
 - Poor batches are listed first and unassessable ones last, each by falling ratio and then by name.
   `earlier` and `was` play no part in that. Halls, and the rows of `--totals`, go by name.
 - A year is 365.25 days. `compared` is rounded down, and `ratio` is `-` if no peer has failed. So is

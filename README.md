@@ -124,11 +124,12 @@ and more because B004 has reached ages at which their record is from sound batch
   so a drive can't move between halls.
 - The spares don't allow for a jump in the rate at an age that no drive has reached. In a small
   fleet, many failures in the days just after arrival can still raise a new delivery's forecast.
-- A period's forecast is rougher where batches barely overlap in age, since a hot hall or poor batch
-  then looks like a bad age. The spares allow for most of that, but for the example's lab, at six
-  times the usual rate, half a year's record has left them 6% short. With only a few failures in a
-  period they can be far too many. In simulated steady fleets they ran out in up to 9% of quarters
-  after a week's period, and in up to 8% after a longer one.
+- A period's forecast takes even its age curve from the period alone. So it's rougher where batches
+  barely overlap in age, since a hot hall or poor batch then looks like a bad age. The spares allow
+  for most of that, but for the example's lab, at six times the usual rate, half a year's record has
+  left them 6% short. With only a few failures in a period they can be far too many. In simulated
+  steady fleets they ran out in up to 9% of quarters after a week's period, and in up to 8% after a
+  longer one.
 - The spares don't cover drives that are dead on arrival, even among the spares themselves. If 2%
   arrive dead, about 2% more will be used.
 
