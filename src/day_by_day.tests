@@ -22,6 +22,22 @@ pub data Drive {
   failed_at: Offset?,
 }
 
+// These days are few, so that drawn dates often meet each other, the lag and a period's ends.
+pub type Soon = Int where 0 <= it <= 12
+
+// A drive that's removed young, and whose failure, if it has one, is dated `delay` days later.
+pub data Swap { batch: Name, installed: Soon, removed_at: Soon, delay: Soon? }
+
+pub fn drives_of(swaps: [Swap]) -> List<Drive> {
+  swaps.map(one => Drive {
+    batch: one.batch,
+    hall: :a,
+    installed: one.installed,
+    removed_at: one.removed_at,
+    failed_at: one.delay.map(days => one.removed_at + days),
+  })
+}
+
 fn row_of(serial: Int, drive: Drive) -> Text {
   dates = [some(0), drive.removed_at, drive.failed_at].map(age => {
     if age is some(days) { "{Date.from_day_number(drive.installed + days)}" } else { "" }
@@ -35,7 +51,12 @@ pub fn file_of(drives: [Drive]) -> Text {
     + List.filled_by(drives.size, n => row_of(n, drives[n])).join("")
 }
 
-pub fn plain_totals(drives: [Drive], as_of: Int, since: Int = 0) -> Map<(Text, Text, Int), Tally> {
+pub fn plain_totals(
+  drives: [Drive],
+  as_of: Int,
+  since: Int = 0,
+  lag: Int = 0,
+) -> Map<(Text, Text, Int), Tally> {
   var totals = Map<(Text, Text, Int), Tally>()
   for drive in drives {
     for day in drive.installed..=as_of {
@@ -44,7 +65,10 @@ pub fn plain_totals(drives: [Drive], as_of: Int, since: Int = 0) -> Map<(Text, T
         key: (Text, Text, Int) = (drive.batch.name, drive.hall.name, plain_band(age))
         edit tally = totals.get_or_insert(key, Tally {})
         tally.days += 1
-        if drive.failed_at == age { tally.failures += 1 }
+
+        // On the day that it's removed, a drive also answers for what the next days' logs say.
+        last_logged = if drive.removed_at == age { age + lag } else { age }
+        if drive.failed_at is some(logged) and age <= logged <= last_logged { tally.failures += 1 }
       }
 
       if drive.failed_at == age or drive.removed_at == age { break }

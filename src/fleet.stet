@@ -3,14 +3,16 @@ import time { DayNumber }
 import ./bands { Band }
 import ./figures { Figure }
 import ./group { Group, Tally }
-import ./service { Dates }
+import ./service { Dates, LogLag }
 
 // The fleet's service from the day `since`, or else from the start, through the day `as_of`.
 pub type Fleet {
   pub readonly as_of: DayNumber,
   pub readonly since: DayNumber?,
+  pub readonly lag: LogLag,
   pub readonly installed_later: Int = 0,       // These drives are left out.
   pub readonly ended_earlier: Int = 0,         // So are these.
+  pub readonly logged_late: Int = 0,           // These count as failed.
   pub readonly failed_after_removal: Int = 0,  // These count as retired.
   by_batch_and_hall: Map<Text, Map<Text, Group>> = Map(),
 }
@@ -20,11 +22,11 @@ pub spec fn Fleet.figure(self, batch: Str, hall: Str, figure: Figure) -> Int {
   if by_hall.get(hall) is some(drives) { drives.figure(figure) } else { 0 }
 }
 
-pub fn Fleet.new(as_of: DayNumber, since: DayNumber? = none) -> Fleet {
-  claim result.as_of == as_of and result.since == since
+pub fn Fleet.new(as_of: DayNumber, since: DayNumber? = none, lag: LogLag = 0) -> Fleet {
+  claim result.as_of == as_of and result.since == since and result.lag == lag
   claim every batch: Text, hall: Text, figure: Figure { result.figure(batch, hall, figure) == 0 }
 
-  Fleet { as_of, since }
+  Fleet { as_of, since, lag }
 }
 
 pub fn Fleet.add(edit self, batch: Str, hall: Str, dates: Dates) {
@@ -35,16 +37,16 @@ pub fn Fleet.add(edit self, batch: Str, hall: Str, dates: Dates) {
     @figure(a_batch, a_hall, figure)
       == (old self).figure(a_batch, a_hall, figure)
         + if a_batch == batch and a_hall == hall {
-          figure.in_period(dates, @as_of, @since)
+          figure.in_period(dates.backdated(@lag), @as_of, @since)
         } else {
           0
         }
   }
 
-  claim @as_of == old @as_of and @since == old @since
+  claim @as_of == old @as_of and @since == old @since and @lag == old @lag
   claim @installed_later == old @installed_later + Int(@as_of < dates.installed)
 
-  drive = dates.service(@as_of) else {
+  drive = dates.backdated(@lag).service(@as_of) else {
     @installed_later += 1
     return
   }
@@ -55,6 +57,7 @@ pub fn Fleet.add(edit self, batch: Str, hall: Str, dates: Dates) {
     return
   }
 
+  if drive.status is :failed and dates.is_logged_late(@lag) { @logged_late += 1 }
   if drive.status is :retired and dates.failed is some(day) and day <= @as_of {
     @failed_after_removal += 1
   }
@@ -379,6 +382,7 @@ pub data Census {
   since: DayNumber? = none,
   installed_later: Int,
   ended_earlier: Int = 0,
+  logged_late: Int = 0,
   failed_after_removal: Int,
   totals: Totals,
   earlier: Totals = Totals { halls: [], batches: [] },
@@ -390,6 +394,7 @@ pub fn Fleet.census(self) -> Census {
     since: @since,
     installed_later: @installed_later,
     ended_earlier: @ended_earlier,
+    logged_late: @logged_late,
     failed_after_removal: @failed_after_removal,
     totals: @totals(),
   }

@@ -1,11 +1,12 @@
-import ./day_by_day { Drive, Offset, edges, flattened, plain_totals }
+import ./day_by_day { Drive, Offset, Soon, Swap, edges, flattened, plain_totals }
 
 fn fast_totals(
   drives: [Drive],
   as_of: DayNumber,
   since: DayNumber? = none,
+  lag: LogLag = 0,
 ) -> Map<(Text, Text, Int), Tally> {
-  var fleet = Fleet(as_of, since)
+  var fleet = Fleet(as_of, since, lag)
   for drive in drives {
     fleet.add(drive.batch.name, drive.hall.name, Dates {
       installed: drive.installed,
@@ -70,4 +71,25 @@ test "a drive whose service ended before the period is only counted as left out"
   expect fleet.totals().halls == ["h"]
   expect fleet.totals().batches.map(batch => (batch.cells[0].drives, batch.cells[0].total()))
     == [(1, Tally { days: 1 })]
+}
+
+test "totals with a lag match the plain version" (
+  swaps: List<Swap>,
+  since: Soon,
+  days: Soon,
+  lag: Soon,
+) {
+  (drives, as_of) = (day_by_day.drives_of(swaps), since + days)
+  expect fast_totals(drives, as_of, since, lag) == plain_totals(drives, as_of, since, lag)
+}
+
+test "a drive is counted as logged late only if it was removed in the period" {
+  var fleet = Fleet(100, since: 50, lag: 3)
+  for removed in [49, 50, 100, 101] {
+    fleet.add("a", "h", Dates { installed: 0, removed, failed: removed + 3 })
+    fleet.add("b", "h", Dates { installed: 0, removed, failed: removed + 4 })
+  }
+
+  expect (fleet.ended_earlier, fleet.logged_late, fleet.failed_after_removal) == (2, 2, 1)
+  expect fleet.totals().batches.map(batch => batch.cells[0].total().failures) == [2, 0]
 }

@@ -5,7 +5,7 @@ import time { Date, DayNumber }
 import unicode
 import ./figures { Figure }
 import ./fleet { Census, Fleet }
-import ./service { Dates }
+import ./service { Dates, LogLag }
 
 pub type Problem =
   | not_utf8
@@ -118,6 +118,7 @@ spec fn row_part(
   columns: Columns,
   as_of: Int,
   since: DayNumber?,
+  lag: Int,
   batch: Str,
   hall: Str,
   figure: Figure,
@@ -134,10 +135,12 @@ spec fn row_part(
   last_day = min(as_of, min(removed else as_of, failed else as_of))
   first_day = max(installed, since else installed)
   if last_day < first_day { return 0 }
+  has_failed = failed == last_day
+    or (removed == last_day and failed is some(logged) and last_day < logged <= last_day + lag)
   figure.after(
     first_day - installed,
     last_day - installed + 1,
-    if failed == last_day { :failed } else if removed == last_day { :retired } else { :running },
+    if has_failed { :failed } else if removed == last_day { :retired } else { :running },
   )
 }
 
@@ -162,13 +165,14 @@ fn day_in(cell: Str, column: Str) -> DayNumber? {
 fn add_row(edit drives: Fleet, columns: Columns, row: [Text]) -> Str {
   spec cells = row.map(cell => cell.bytes)
   claim drives.as_of == old drives.as_of and drives.since == old drives.since
+  claim drives.lag == old drives.lag
   claim succeeds == is_whole(cells, columns)
   claim if succeeds { result == text_at(cells, columns.serial) }
   claim every batch: Text, hall: Text, figure: Figure {
     if succeeds {
       drives.figure(batch, hall, figure)
         == (old drives).figure(batch, hall, figure)
-          + row_part(cells, columns, drives.as_of, drives.since, batch, hall, figure)
+          + row_part(cells, columns, drives.as_of, drives.since, drives.lag, batch, hall, figure)
     }
   }
 
@@ -188,7 +192,13 @@ fn add_row(edit drives: Fleet, columns: Columns, row: [Text]) -> Str {
   serial
 }
 
-fn add_rows(take rows: csv.Reader, columns: Columns, as_of: DayNumber, since: DayNumber?) -> Fleet {
+fn add_rows(
+  take rows: csv.Reader,
+  columns: Columns,
+  as_of: DayNumber,
+  since: DayNumber?,
+  lag: LogLag,
+) -> Fleet {
   proved require not rows.is_exact() and rows.separator_byte() == ','
   spec table = csv.table_of((old rows).remaining(), ',')
 
@@ -196,7 +206,7 @@ fn add_rows(take rows: csv.Reader, columns: Columns, as_of: DayNumber, since: Da
   claim every batch: Text, hall: Text, figure: Figure {
     if succeeds {
       result.figure(batch, hall, figure)
-        == table.sum(row => row_part(row, columns, as_of, since, batch, hall, figure))
+        == table.sum(row => row_part(row, columns, as_of, since, lag, batch, hall, figure))
     }
   }
 
@@ -213,15 +223,15 @@ fn add_rows(take rows: csv.Reader, columns: Columns, as_of: DayNumber, since: Da
     }
   }
 
-  var drives = Fleet(as_of, since), line_of_serial = Map<Text, Int>()
+  var drives = Fleet(as_of, since, lag), line_of_serial = Map<Text, Int>()
   spec var done = 0
   while rows.next() {
     invariant not rows.is_exact() and rows.separator_byte() == ','
-    invariant drives.as_of == as_of and drives.since == since
+    invariant drives.as_of == as_of and drives.since == since and drives.lag == lag
     invariant 0 <= done <= table.size and csv.table_of(rows.remaining(), ',') == table[done..]
     invariant every batch: Text, hall: Text, figure: Figure {
       drives.figure(batch, hall, figure)
-        == table[..done].sum(row => row_part(row, columns, as_of, since, batch, hall, figure))
+        == table[..done].sum(row => row_part(row, columns, as_of, since, lag, batch, hall, figure))
     }
 
     invariant every at in 0..done {
@@ -251,13 +261,13 @@ fn add_rows(take rows: csv.Reader, columns: Columns, as_of: DayNumber, since: Da
   drives
 }
 
-fn read_rows(text: Str, as_of: DayNumber, since: DayNumber?) -> Fleet {
+fn read_rows(text: Str, as_of: DayNumber, since: DayNumber?, lag: LogLag) -> Fleet {
   var rows = csv.reader(text, ',')
   columns = read_header(edit rows)
 
   // A row that's too long is refused before its cells can fill memory.
   rows.max_cells = columns.width
-  add_rows(rows, columns, as_of, since)
+  add_rows(rows, columns, as_of, since, lag)
 }
 
 pub fn as_text(input: [u8]) -> Str {
@@ -274,16 +284,24 @@ pub fn as_text(input: [u8]) -> Str {
 }
 
 // Fails at the first bad row, since a skipped row could hide a failure.
-pub fn read_in_order(input: [u8], as_of: DayNumber, since: DayNumber? = none) -> Fleet {
-  read_rows(as_text(input), as_of, since) catch csv.ParseError(e) {
+pub fn read_in_order(
+  input: [u8],
+  as_of: DayNumber,
+  since: DayNumber? = none,
+  lag: LogLag = 0,
+) -> Fleet {
+  read_rows(as_text(input), as_of, since, lag) catch csv.ParseError(e) {
     kind: csv.ErrorKind = if e.kind is :too_many_cells { :wrong_cell_count } else { e.kind }
     fail BadRecord { line: e.line, problem: :bad_csv(kind) }
   }
 }
 
 // What came before a period is read just as it would be for a report on the day before.
-pub fn census_of(input: [u8], as_of: DayNumber, since: DayNumber?) -> Census {
-  var census = read_in_order(input, as_of, since).census()
-  if service.day_before(since) is some(day) { census.earlier = read_in_order(input, day).totals() }
+pub fn census_of(input: [u8], as_of: DayNumber, since: DayNumber?, lag: LogLag = 0) -> Census {
+  var census = read_in_order(input, as_of, since, lag).census()
+  if service.day_before(since) is some(day) {
+    census.earlier = read_in_order(input, day, lag: lag).totals()
+  }
+
   census
 }

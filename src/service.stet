@@ -8,6 +8,19 @@ pub fn Dates.are_in_order(self) -> Bool {
   @installed <= (@removed else @installed) and @installed <= (@failed else @installed)
 }
 
+// How many days after a drive's removal its failure may still be logged.
+pub type LogLag = Int where 0 <= it <= 90
+
+pub fn Dates.is_logged_late(self, lag: LogLag) -> Bool {
+  @removed is some(removed) and @failed is some(failed) and 1 <= failed - removed <= lag
+}
+
+// Moves a failure that was logged late to the day of removal. The days that a report covers play no
+// part, or a period that's split between the two dates would have the failure in neither half.
+pub fn Dates.backdated(self, lag: LogLag) -> Dates {
+  if @is_logged_late(lag) { Dates { ..self, failed: @removed } } else { self }
+}
+
 pub type Status = running | retired | failed
 
 // `days` counts both the first day and the last, so a drive that's dead on arrival served one day.

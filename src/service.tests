@@ -23,6 +23,21 @@ test "what happens after the report's date is left out" {
     == Service { days: 100, status: :running }
 }
 
+test "a failure that's logged within the lag moves to the day of removal" {
+  removed = Dates { installed: 10, removed: 19 }
+  expect Dates { ..removed, failed: each(20, 22) }.backdated(3) == Dates { ..removed, failed: 19 }
+}
+
+test "a lag leaves any other dates alone" {
+  dates = Dates {
+    installed: 10,
+    removed: each<DayNumber?>(none, 19),
+    failed: each<DayNumber?>(none, 18, 19, 23),
+  }
+
+  expect dates.backdated(3) == dates and not dates.is_logged_late(3)
+}
+
 test "the whole calendar fits" {
   first = time.Date { year: 0, month: 1, day: 1 }.day_number()
   last = time.Date { year: 9999, month: 12, day: 31 }.day_number()
