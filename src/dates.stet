@@ -8,7 +8,7 @@ import cpu/simd512
 import ./cells { Column, Offset, Offsets, block_rows, rows_where }
 import ./input { InDoubt }
 import ./lane_sums { Packed }
-import ./service { Dates, Status }
+import ./service { Dates, LogLag, Status }
 
 // An empty cell is read as the day after the calendar ends.
 const no_day = 2_932_897
@@ -167,6 +167,32 @@ spec fn BlockDates.has(self, row: Int, dates: Dates) -> Bool {
     and @failed[row] == (dates.failed else no_day)
 }
 
+// Moves each failure that was logged late to the day of removal. Returns how many of the first
+// `size` drives had one, and were removed from the day `since` through `as_of`.
+pub simd fn BlockDates.backdate(
+  edit self,
+  lag: LogLag,
+  size: Size,
+  as_of: DayNumber,
+  since: DayNumber?,
+) -> Int {
+  require 0 < size <= block_rows
+
+  simd512.enable()
+  var failed: Days = [0; block_rows]
+  for k in 0..block_rows {
+    // Near the calendar's end, an empty cell would otherwise be within the lag.
+    deadline = min(@removed[k], no_day - 1 - i32(lag)) + i32(lag)
+    failed[k] = if @failed[k] <= deadline { min(@failed[k], @removed[k]) } else { @failed[k] }
+  }
+
+  (first_day, today) = (first_day_of(since), i32(as_of))
+  logged_late =
+    rows_where(k => (failed[k] != @failed[k]) & (first_day <= failed[k]) & (failed[k] <= today))
+  @failed = failed
+  count_among(logged_late, size)
+}
+
 // Writes each drive's packed service, or 0 if it was installed after `as_of`. Returns how many of
 // the first `size` drives retired on the day `since` or later, and then failed by `as_of`.
 pub simd fn BlockDates.serve(
@@ -216,10 +242,17 @@ pub simd fn BlockDates.serve(
   }
 
   for k in 0..block_rows { services[k] = packed[k] }
-  first_day = if since is some(day) { i32(day) } else { i32.min_value() }
-  late_failures =
+  first_day = first_day_of(since)
+  failed_after_removal =
     rows_where(k => (first_day <= @removed[k]) & (@removed[k] < @failed[k]) & (@failed[k] <= today))
-  (late_failures <<% (block_rows - size)).count_ones()
+  count_among(failed_after_removal, size)
 }
+
+inline fn first_day_of(since: DayNumber?) -> i32 {
+  if since is some(day) { i32(day) } else { i32.min_value() }
+}
+
+// Returns how many of the first `size` rows have their bits set.
+inline fn count_among(rows: u64, size: Size) -> Int { (rows <<% (block_rows - size)).count_ones() }
 
 inline fn code(status: Status) -> u32 { u32(Int(status)) }

@@ -80,11 +80,16 @@ pub fn plain_totals(
 
 // The part of a period's totals that's in the first four bands, from drives that entered the band
 // before the period.
-pub fn plain_carried(drives: [Drive], as_of: Int, since: Int) -> Map<(Text, Text, Int), Tally> {
+pub fn plain_carried(
+  drives: [Drive],
+  as_of: Int,
+  since: Int,
+  lag: Int,
+) -> Map<(Text, Text, Int), Tally> {
   var carried = Map<(Text, Text, Int), Tally>()
   for drive in drives {
     earlier = plain_totals([drive], since - 1)
-    for key, tally in plain_totals([drive], as_of, since) {
+    for key, tally in plain_totals([drive], as_of, since, lag) {
       if key.2 < 4 and earlier.has(key) { carried.get_or_insert(key, Tally {}).add(tally) }
     }
   }

@@ -13,7 +13,7 @@ import ./periods
 import ./pieces { Pieces }
 import ./records { BadRecord, Columns }
 import ./serials { Fingerprints, Match }
-import ./service { day_before }
+import ./service { LogLag, day_before }
 import ./shards { BatchId, HallId, Shard, Shards }
 
 // A piece of this size stays in a core's own cache while it's read.
@@ -40,6 +40,7 @@ locked port Halls = Registry
 // What one core has found, apart from what it adds to the shards.
 data Share {
   installed_later: Int = 0,
+  logged_late: Int = 0,
   failed_after_removal: Int = 0,
   fingerprints: List<Fingerprints> = [],
 }
@@ -57,6 +58,7 @@ data Worker {
   columns: Columns,
   as_of: DayNumber,
   since: DayNumber?,
+  lag: LogLag,
   layers: List<Layer>,
   batches: Spellings = Spellings.new(),
   halls: Spellings = Spellings.new(),
@@ -81,6 +83,10 @@ fn Worker.read_block(edit self, block: Block) {
   dates.read_column(block.column(@columns.installed), edit @block_dates.installed)
   dates.read_column(block.column(@columns.removed), edit @block_dates.removed)
   dates.read_column(block.column(@columns.failed), edit @block_dates.failed)
+  if @lag > 0 {
+    @share.logged_late += @block_dates.backdate(@lag, block.size, @as_of, @since)
+  }
+
   @share.failed_after_removal += @block_dates.serve(
     @as_of,
     block.size,
@@ -115,10 +121,11 @@ fn read_share(
   pieces: Pieces,
   as_of: DayNumber,
   since: DayNumber?,
+  lag: LogLag,
   first_shard: Size,
 ) -> Share {
   layers = List.filled_by(layer_count(since) - 1, n => Layer.new(n + 1))
-  var worker = Worker { columns: pieces.columns, as_of, since, layers }
+  var worker = Worker { columns: pieces.columns, as_of, since, lag, layers }
   var buffer = List<u8>(), scanner = Scanner.new()
   loop {
     number = Queue.take_number()
@@ -174,7 +181,13 @@ fn has_repeated_serial(
 // What all the cores have read. The names are listed by their ids.
 data Reading { whole: Share, sums: List<Shard>, batches: List<Text>, halls: List<Text> }
 
-fn read_pieces(input: Input, pieces: Pieces, as_of: DayNumber, since: DayNumber?) -> Reading {
+fn read_pieces(
+  input: Input,
+  pieces: Pieces,
+  as_of: DayNumber,
+  since: DayNumber?,
+  lag: LogLag,
+) -> Reading {
   var sums = List.filled_by(layer_count(since) * shards.count, _ => Shard.new())
   var inboxes = List.filled_by(sums.size, _ => Inbox.new())
   workers = min(cores.count(), pieces.count)
@@ -182,9 +195,10 @@ fn read_pieces(input: Input, pieces: Pieces, as_of: DayNumber, since: DayNumber?
   var whole = Share {}
   with Queue = Counter {}, Batches = Registry.new(), Halls = Registry.new() {
     with Shards = edit sums, Inboxes = edit inboxes {
-      shares = cores.map(first_shards, first => read_share(input, pieces, as_of, since, first))
+      shares = cores.map(first_shards, first => read_share(input, pieces, as_of, since, lag, first))
       for share in take shares {
         whole.installed_later += share.installed_later
+        whole.logged_late += share.logged_late
         whole.failed_after_removal += share.failed_after_removal
         whole.fingerprints.append(share.fingerprints)
       }
@@ -199,23 +213,29 @@ fn pop_layer(edit sums: List<Shard>, batches: [Text], halls: [Text]) -> Totals {
   shards.totals(sums.split_off(sums.size - shards.count), batches, halls)
 }
 
-fn read_fast(input: Input, as_of: DayNumber, stretch: Stretch, since: DayNumber? = none) -> Census {
+fn read_fast(
+  input: Input,
+  as_of: DayNumber,
+  stretch: Stretch,
+  since: DayNumber? = none,
+  lag: LogLag = 0,
+) -> Census {
   claim if succeeds { has_repeated_serial returned false }
 
   var pieces = Pieces.of(input, stretch)
-  reading = read_pieces(input, pieces, as_of, since) catch _ {
+  reading = read_pieces(input, pieces, as_of, since, lag) catch _ {
     // A piece may have begun at a line break inside a cell.
     pieces.count_quotes(input)
-    read_pieces(input, pieces, as_of, since)
+    read_pieces(input, pieces, as_of, since, lag)
   }
 
   Reading { whole, sums, batches, halls } = take reading
-  Share { installed_later, failed_after_removal, fingerprints } = take whole
+  Share { installed_later, logged_late, failed_after_removal, fingerprints } = take whole
   if has_repeated_serial(input, pieces, fingerprints) { fail InDoubt {} }
   input.check_unchanged()
   if day_before(since) is none {
     totals = shards.totals(sums, batches, halls)
-    return Census { as_of, since, installed_later, failed_after_removal, totals }
+    return Census { as_of, since, installed_later, logged_late, failed_after_removal, totals }
   }
 
   var layers = sums
@@ -223,7 +243,16 @@ fn read_fast(input: Input, as_of: DayNumber, stretch: Stretch, since: DayNumber?
   earlier = pop_layer(edit layers, batches, halls)
   totals = periods.totals(pop_layer(edit layers, batches, halls), earlier, stayers)
   ended_earlier = periods.ended_count(earlier)
-  Census { as_of, since, installed_later, ended_earlier, failed_after_removal, totals, earlier }
+  Census {
+    as_of,
+    since,
+    installed_later,
+    ended_earlier,
+    logged_late,
+    failed_after_removal,
+    totals,
+    earlier,
+  }
 }
 
 // Fails at the first bad row, since a skipped row could hide a failure.
@@ -232,19 +261,20 @@ pub fn read_census(
   as_of: DayNumber,
   stretch: Stretch = piece_bytes,
   since: DayNumber? = none,
+  lag: LogLag = 0,
 ) -> Census {
   require (since else as_of) <= as_of
   tested claim if old input is :bytes(bytes) {
-    if records.census_of(bytes, as_of, since) returns plain { succeeds and result == plain }
+    if records.census_of(bytes, as_of, since, lag) returns plain { succeeds and result == plain }
   }
 
   tested claim if old input is :bytes(bytes) {
-    if records.census_of(bytes, as_of, since) fails refusal {
+    if records.census_of(bytes, as_of, since, lag) fails refusal {
       fails BadRecord(record) and record == refusal
     }
   }
 
-  read_fast(input, as_of, stretch, since) catch _ {
-    records.census_of(input.read_all(), as_of, since)
+  read_fast(input, as_of, stretch, since, lag) catch _ {
+    records.census_of(input.read_all(), as_of, since, lag)
   }
 }

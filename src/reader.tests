@@ -4,7 +4,10 @@ import system { FakeDisk }
 import tasks
 import time { Date }
 import ./columns { each_column }
-import ./day_by_day { Drive, Name, Offset, edges, file_of, flattened, plain_carried, plain_totals }
+import ./day_by_day {
+  Drive, Name, Offset, Soon, Swap, drives_of, edges, file_of, flattened, plain_carried,
+  plain_totals,
+}
 import ./group { Tally }
 import ./records { BadRecord, census_of, read_in_order }
 
@@ -153,16 +156,16 @@ test "the fast reader's totals are those of counting a day at a time" (
   expect census.installed_later == drives.count(drive => drive.installed > as_of)
 }
 
-fn period_of(drives: [Drive], since: DayNumber, as_of: DayNumber) -> Census {
-  read_fast(input_of(file_of(drives)), as_of, sim.one_of([40, piece_bytes]), since)
+fn period_of(drives: [Drive], since: DayNumber, as_of: DayNumber, lag: LogLag = 0) -> Census {
+  read_fast(input_of(file_of(drives)), as_of, sim.one_of([40, piece_bytes]), since, lag)
 }
 
-fn expect_plain_period(drives: [Drive], since: DayNumber, as_of: DayNumber) {
-  census = period_of(drives, since, as_of)
-  expect flattened(census.totals) == plain_totals(drives, as_of, since)
-  expect flattened(census.totals, is_carried: true) == plain_carried(drives, as_of, since)
-  expect flattened(census.earlier) == plain_totals(drives, since - 1)
-  expect census == census_of(file_of(drives), as_of, since)
+fn expect_plain_period(drives: [Drive], since: DayNumber, as_of: DayNumber, lag: LogLag = 0) {
+  census = period_of(drives, since, as_of, lag)
+  expect flattened(census.totals) == plain_totals(drives, as_of, since, lag)
+  expect flattened(census.totals, is_carried: true) == plain_carried(drives, as_of, since, lag)
+  expect flattened(census.earlier) == plain_totals(drives, since - 1, lag: lag)
+  expect census == census_of(file_of(drives), as_of, since, lag)
 }
 
 test "the fast reader's period is that of the plain one, and of counting a day at a time" (
@@ -219,6 +222,47 @@ test "the two parts of a period add up to the whole, wherever it's split" (
   }
 
   expect both == flattened(period_of(drives, since, as_of).totals)
+}
+
+test "with a lag, the fast reader agrees with the plain one, and with counting a day at a time" (
+  swaps: List<Swap>,
+  since: Soon,
+  days: Soon,
+  lag: Soon,
+) {
+  (drives, as_of) = (drives_of(swaps), since + days)
+  expect_plain_period(drives, since, as_of, lag)
+  text = file_of(drives)
+  expect read_fast(input_of(text), as_of, 40, lag: lag) == census_of(text, as_of, none, lag)
+}
+
+test "a period that's split before a failure is logged has it in the part with the removal" {
+  drives = [Drive { batch: :a, hall: :a, installed: 0, removed_at: 6, failed_at: 9 }]
+  split = each(4..=10)
+  (first, second) = (period_of(drives, 2, split, 3), period_of(drives, split + 1, 20, 3))
+  expect (first.logged_late, second.logged_late) == if split < 6 { (0, 1) } else { (1, 0) }
+
+  var both = flattened(first.totals)
+  for key, tally in flattened(second.totals) { both.get_or_insert(key, Tally {}).add(tally) }
+  expect both == flattened(period_of(drives, 2, 20, 3).totals)
+  expect both.values() == [Tally { days: 5, failures: 1 }]
+}
+
+test "an empty cell isn't a failure logged late, even at the calendar's end" {
+  text = header
+    + "s1,A,H,9999-01-01,9999-12-31,\ns2,A,H,9999-01-01,9999-10-03,\ns3,A,H,9999-01-01,,\n"
+    + "s4,B,H,9999-01-01,9999-12-30,9999-12-31\n"
+  lag = each<LogLag>(1, 90)
+  census = read_fast(input_of(text), 2_932_896, 40, lag: lag)
+  expect census.totals.batches.map(batch => batch.cells[0].total().failures) == [0, 1]
+  expect census == census_of(text, 2_932_896, none, lag)
+}
+
+test "each drive that's logged late is counted once, however full the last block is" {
+  drive = Drive { batch: :a, hall: :a, installed: 0, removed_at: 6, failed_at: 7 }
+  count = each(1, block_rows - 1, block_rows, block_rows + 1)
+  text = file_of(List.filled(count, drive))
+  expect read_fast(input_of(text), 30, piece_bytes, lag: 1).logged_late == count
 }
 
 test "a row is checked however long before the period its drive was gone" {
@@ -300,6 +344,14 @@ test "the cores may take the pieces in any order for a period too" {
   with Fs, Disk, FileInfo, FileControl = disk_with(awkward) {
     input = Input.open("fleet.csv")
     expect simulate(only: [], () => read_fast(input, 30, 40, 4)) == census_of(awkward, 30, 4)
+  }
+}
+
+test "the cores may take the pieces in any order with a lag too" {
+  with Fs, Disk, FileInfo, FileControl = disk_with(awkward) {
+    input = Input.open("fleet.csv")
+    census = simulate(only: [], () => read_fast(input, 30, 40, 4, 1))
+    expect census == census_of(awkward, 30, 4, 1) and census.logged_late == 1
   }
 }
 
