@@ -6,6 +6,7 @@ import ./input { Input }
 import ./reader
 import ./records { BadRecord }
 import ./report
+import ./service { LogLag }
 import ./totals_csv
 
 // Compares batches of drives by failures per year of service, adjusting for age and hall.
@@ -13,11 +14,13 @@ data Options {
   file: cli.FileOrDash,  // CSV with the columns serial, batch, hall, installed, removed and failed
   as_of: Date,           // the last day that the records cover, as YYYY-MM-DD
   since: Date?,          // report on the period from this day on, and show what has changed
-  totals: Bool,          // print only the exact totals by batch, hall and age, as CSV
+  // count a failure logged up to DAYS after removal as one on the day of removal
+  log_lag: LogLag = 0,
+  totals: Bool,  // print only the exact totals by batch, hall and age, as CSV
 } where (since else as_of) <= as_of, "--since is later than --as-of"
 
 Options is cli.Cli {
-  file as "FILE", as_of as "--as-of DATE", since as "--since DATE"
+  file as "FILE", as_of as "--as-of DATE", since as "--since DATE", log_lag as "--log-lag DAYS"
 }
 
 type LostOutput {}
@@ -30,7 +33,7 @@ fn main() -> u8 {
   options = cli.read<Options>("fleet-rates") catch e { return cli.report(e) }
   input = Input.open(options.file.path()) catch e { return stop(2, "{e}") }
   (since, as_of) = (options.since?.day_number(), options.as_of.day_number())
-  census = reader.read_census(input, as_of, since: since) catch e {
+  census = reader.read_census(input, as_of, since: since, lag: options.log_lag) catch e {
     return match e {
       BadRecord(record) => stop(1, record.message())
       io.Error(reason) => stop(2, "{reason}")

@@ -212,6 +212,11 @@ fn notes(census: Census, has_forecast: Bool) -> Text {
     lines += "Left out: {count} whose service ended earlier.\n"
   }
 
+  if census.logged_late > 0 {
+    count = census.logged_late.with_noun("drive", "drives")
+    lines += "Counted as failed: {count} with a failure logged late.\n"
+  }
+
   if census.failed_after_removal > 0 {
     count = census.failed_after_removal.with_noun("drive", "drives")
     lines += "Counted as retired: {count} with a failure dated after removal.\n"

@@ -1,9 +1,10 @@
+import sim
 import ./day_by_day { Drive, Offset, file_of }
 import ./fleet { Fleet }
 import ./fleets { Lot, totals_of }
 import ./odds { Fit }
 import ./records
-import ./service { Dates }
+import ./service { Dates, LogLag }
 import ./verdicts { Verdict }
 
 type Name = a | b | c
@@ -109,8 +110,8 @@ test "a batch with peers for only some of its service shows what was compared" {
   ).last_items(4) == ["<1%", "4", "0.0", "-"]
 }
 
-fn report_on(drives: [Drive], as_of: Int, since: Offset? = none) -> Text {
-  parts_of(records.census_of(file_of(drives), as_of, since)).flatten().utf8_lossy()
+fn report_on(drives: [Drive], as_of: Int, since: Offset? = none, lag: LogLag = 0) -> Text {
+  parts_of(records.census_of(file_of(drives), as_of, since, lag)).flatten().utf8_lossy()
 }
 
 // Returns the rows of the first, second or third table, by their first cells. It's empty if the
@@ -187,4 +188,21 @@ test "service outside a period changes nothing but the columns that look back" (
     expect table_in(report, number).map((name, row) => (copy name, copy row[..columns]))
       == table_in(changed, number).map((name, row) => (copy name, copy row[..columns]))
   }
+}
+
+test "given the lag, late logging changes nothing in the tables" (
+  lots: Delivered,
+  month: Month?,
+  lag: LogLag,
+) {
+  prompt = drives_of(lots)
+  late = prompt.map(drive => Drive {
+    ..drive,
+    removed_at: drive.failed_at,
+    failed_at: drive.failed_at.map(age => age + Sim.below(lag + 1)),
+  })
+
+  since: Offset? = month.map(months => 30 * months)
+  (report, changed) = (report_on(prompt, 500, since), report_on(late, 500, since, lag))
+  for number in 1..=3 { expect table_in(report, number) == table_in(changed, number) }
 }
