@@ -178,6 +178,19 @@ pub simd fn BlockDates.backdate(
 ) -> Int {
   require 0 < size <= block_rows
 
+  // Each drive gets just the dates that the plain reader gives it.
+  claim every row in 0..block_rows {
+    every dates: Dates {
+      if (old self).has(row, dates) { @has(row, dates.backdated(lag)) }
+    }
+  }
+
+  // So that `serve` has the same doubts, every row keeps its first and last days.
+  claim every row in 0..block_rows {
+    @installed[row] == (old self).installed[row]
+      and min(@removed[row], @failed[row]) == min((old self).removed[row], (old self).failed[row])
+  }
+
   simd512.enable()
   var failed: Days = [0; block_rows]
   for k in 0..block_rows {

@@ -2,7 +2,7 @@
 import time { DayNumber }
 import ./bands { Band }
 import ./group { quarter_days }
-import ./service { Dates, Service, Status }
+import ./service { Dates, LogLag, Service, Status }
 import ./sums { overlap }
 
 // The figures that are kept for a batch in a hall. Each is a sum over its drives.
@@ -101,6 +101,33 @@ pub proof fn outside_adds_nothing(
     or (dates.removed else since) < since
     or (dates.failed else since) < since
   claim figure.in_period(dates, as_of, since) == 0
+}
+
+// A lag changes no count of drives or of days, and never takes a failure away.
+pub proof fn lag_only_adds_failures(
+  dates: Dates,
+  lag: LogLag,
+  since: DayNumber?,
+  as_of: DayNumber,
+  figure: Figure,
+) {
+  require dates.are_in_order()
+
+  spec with_lag = figure.in_period(dates.backdated(lag), as_of, since)
+  spec without = figure.in_period(dates, as_of, since)
+  claim if figure is :failures(_) | :carried_failures(_) {
+    with_lag >= without
+  } else {
+    with_lag == without
+  }
+}
+
+// A drive with no failure date, or with one beyond the lag, never counts as failed.
+pub proof fn healthy_never_fails(dates: Dates, lag: LogLag, as_of: DayNumber) {
+  require dates.are_in_order()
+  require dates.failed is none
+    or (dates.removed is some(removed) and dates.failed is some(failed) and failed > removed + lag)
+  claim dates.backdated(lag).service(as_of)?.status != :failed
 }
 
 // A drive that failed counts as one failure over all the bands, and any other as none.

@@ -18,6 +18,9 @@ pub fn Dates.is_logged_late(self, lag: LogLag) -> Bool {
 // Moves a failure that was logged late to the day of removal. The days that a report covers play no
 // part, or a period that's split between the two dates would have the failure in neither half.
 pub fn Dates.backdated(self, lag: LogLag) -> Dates {
+  claim result.are_in_order() == @are_in_order()
+  claim if lag == 0 { result == self }
+
   if @is_logged_late(lag) { Dates { ..self, failed: @removed } } else { self }
 }
 
