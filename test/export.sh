@@ -26,6 +26,16 @@ STET_CORES=1 "$PROGRAM" export.csv $quarter | cmp quarter.txt -
 cat notes.csv | "$PROGRAM" - $quarter | cmp quarter.txt -
 test -z "$(awk '$2 == "POOR" && $1 !~ /50$/' quarter.txt)"
 
+# With failures logged up to four days late, that lag gives both reports back, apart from its note.
+python3 "$here/log_late.py" export.csv > late.csv
+grep . report.txt > prompt.txt
+"$PROGRAM" late.csv --as-of 2026-12-31 --log-lag 4 | grep . | grep -v '^Counted as failed' | cmp prompt.txt -
+"$PROGRAM" late.csv $quarter --log-lag 4 | grep -v '^Counted as failed' | cmp quarter.txt -
+
+# A shorter lag counts only some of them.
+python3 "$here/plain_totals.py" late.csv 2026-12-31 "" 2 > plain.csv
+"$PROGRAM" late.csv --as-of 2026-12-31 --log-lag 2 --totals | cmp plain.csv -
+
 # Output that can't be written is noticed, however much there is. Both of long.csv's pass 64 MB.
 if test -c /dev/full; then
   awk 'BEGIN {

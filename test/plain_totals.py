@@ -1,4 +1,4 @@
-"""The plain version of --totals, which shares nothing with the program: plain_totals.py FILE AS_OF [SINCE]"""
+"""The plain version of --totals, which shares nothing with the program: plain_totals.py FILE AS_OF [SINCE [LAG]]"""
 import collections
 import csv
 import datetime
@@ -13,6 +13,7 @@ BIRTHDAYS = {
 
 path, as_of = sys.argv[1:3]
 since = sys.argv[3] if len(sys.argv) > 3 else ""
+lag = int(sys.argv[4]) if len(sys.argv) > 4 else 0
 
 # For each batch and hall, how many drives had their first and last days of the period at each age, and
 # how many failed then.
@@ -32,6 +33,9 @@ with open(path, newline="") as file:
         age = (datetime.date.fromisoformat(last_day) - installed).days
         last_ages[row["batch"], row["hall"]][age] += 1
         failures[row["batch"], row["hall"]][age] += row["failed"] == last_day
+        if row["removed"] == last_day and row["failed"]:
+            delay = datetime.date.fromisoformat(row["failed"]) - datetime.date.fromisoformat(last_day)
+            failures[row["batch"], row["hall"]][age] += 1 <= delay.days <= lag
 
 print("batch,hall,age,drive_days,failures")
 for key, leaving in sorted(last_ages.items()):
