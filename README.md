@@ -8,6 +8,7 @@ before it names a poor batch, and estimates next quarter's spares.
     tmp/fleet-rates tmp/fleet.csv --as-of 2026-12-31
     tmp/fleet-rates tmp/fleet.csv --as-of 2026-12-31 --totals     # CSV by batch, hall and age
     tmp/fleet-rates tmp/fleet.csv --as-of 2026-12-31 --since 2026-10-01    # just the last quarter
+    tmp/fleet-rates tmp/fleet.csv --as-of 2026-12-31 --log-lag 3  # failures are logged late
 
 Here is part of that report. B002 fails often because it's old and in a hot hall. B008 is alone in
 its hall, so nothing can be said of it.
@@ -45,7 +46,7 @@ once, in any order, and others are ignored.
 
 SN1 is running, SN2 failed, and SN3 retired healthy. A drive serves from the day it's installed
 through the day it fails or is removed. `--as-of` is the last day that the records cover, and
-whatever happened later is ignored.
+whatever happened later is ignored, except for the late logging of a failure under `--log-lag`.
 
 The exit code is 0 for a report, even one with a poor batch, 1 for a bad record, 2 for a bad command
 line or a file that can't be read or that changes while it's read, and 3 if output was lost. A
@@ -109,6 +110,28 @@ same age beside it, which is too few for blame, and from `--since 2026-07-01` it
 **A poor batch raises its hall's `change`.** These halls are no hotter than they were. They show 1.07
 and more because B004 has reached ages at which their record is from sound batches.
 
+## Failures that are logged after the swap
+A dead drive is often pulled first, and its failure is logged a day or two afterward. That looks like
+a healthy retirement, which can hide a poor batch and get a sound one beside it blamed. If many
+drives are `Counted as retired`, give `--log-lag DAYS`, for how long the logging may take. DAYS is a
+whole number from 0 to 90, and 0 is the same as no option.
+
+A drive is *logged late* if its failure is dated 1 to DAYS days after its removal. It counts as having
+failed on the day of removal, in that day's age band, wherever any other failure counts. That
+includes `earlier`, `was` and `change`. The counts of drives, running drives and drive-days never
+change, and the ten million drives above take no more time or memory. The report's notes say how many
+failures were within the lag and how many were beyond it, among the drives that it covers:
+
+    Counted as failed: 40 drives with a failure logged late.
+    Counted as retired: 1 drive with a failure dated after removal.
+
+The day of removal decides which report has the failure. So a drive that was removed by `--as-of`
+counts even if it was logged afterward, and no failure is lost between one quarter and the next.
+
+**Let the logging catch up.** A dead drive that isn't logged yet looks healthy, so set `--as-of` at
+least DAYS before the day of the export. Otherwise the rates and spares come out low, most of all in a
+short period: if logging takes two days, the last week lacks two sevenths of its failures.
+
 ## Limits
 - A steep change of rate inside one band can still mislead, and failures after eight years are never
   enough for blame. In a period of a few weeks, a batch and its peers may be at opposite ends of a
@@ -119,7 +142,9 @@ and more because B004 has reached ages at which their record is from sound batch
 - A poor batch remains a peer, and can hide a milder one. One peer drive is enough to compare with,
   so a batch with very few is "not flagged" and not "unassessable".
 - Names that differ in case or by an invisible mark are different.
-- A failure that's dated after removal is a retirement. The report says how many there were.
+- A failure that's dated more than `--log-lag` days after removal is a retirement. The report says how
+  many there were. Within the lag, a drive that retired healthy and then died on the shelf can't be
+  told from one that was logged late, so keep the lag no longer than the logging takes.
 - The margin is always 1.25, and next quarter is the 91 days after `--as-of`. A serial has one row,
   so a drive can't move between halls.
 - The spares don't allow for a jump in the rate at an age that no drive has reached. In a small
@@ -144,22 +169,25 @@ Each proof is for every input, and is about the calls that return.
 and are what counting them one at a time gives. A drive that failed counts once, in the band of its
 last day. Given a header's cells, they're accepted exactly when each of the six names is there once.
 Split a period at any day, and a drive's days and failures in the two parts add up to the whole's, in
-every band. A drive that didn't serve in a period adds nothing to its figures.
+every band. A drive that didn't serve in a period adds nothing to its figures. All of that holds
+with any `--log-lag`. A lag changes none of a drive's figures but its failures, and takes none of those
+away, and a lag of 0 leaves its dates as they are. A drive with no failure date, or with one beyond
+the lag, never counts as failed.
 
 **The plain reader** is proved from the rows after the header to the totals. If it accepts them,
 every row has all its cells, its names and real dates in order, no serial repeats, and each batch
-and hall has exactly the figures of its own rows, for any period. A drive counts as failed exactly
-when it failed in service, so a healthy retirement never does. That it accepts a good file, the few
-lines that pass on the header and the totals or read the earlier ones, and the words of its refusals
-are only tested.
+and hall has exactly the figures of its own rows, for any period and lag. A drive counts as failed
+exactly when it failed in service or was logged late, so a healthy retirement never does. That it
+accepts a good file, the few lines that pass on the header, the lag and the totals or read the earlier
+ones, the counts in the two `Counted as` notes, and the words of its refusals are only tested.
 
 **The fast reader** is proved a stage at a time:
 - Each byte after the header is in exactly one piece, provided that the file doesn't change. A
   change is noticed by the file's size and time, which is only tested.
 - Given where its cells are, each date is read as the calendar has it, or else raises a doubt. A core
   never gives two different names one number, and a serial has one hash however it's written.
-- Given its dates, each drive gets exactly the plain reader's service, so a healthy retirement is
-  never a failure here either. Dates that are out of order raise a doubt.
+- Given its dates, each drive gets exactly the plain reader's service, with any lag, so a healthy
+  retirement is never a failure here either. Dates that are out of order raise a doubt.
 - Given the ids of its names, a core hands each drive on once, to its own batch's shard, or counts
   it as installed later. An inbox neither loses nor repeats one.
 - A shard adds each drive that it's given to the figures of its own batch and hall, and to no
@@ -177,8 +205,8 @@ These parts of it are only tested, against the plain reader and against counting
   the same answer. That's tested with the cores in different orders, and on a disk that fails.
 - For a period, sending each drive to the three sums, pairing them up by batch and hall, and dropping
   the batches and halls with no service.
-- That it doesn't give up on a good file, and the counts of drives that failed after removal or whose
-  service ended earlier.
+- That it doesn't give up on a good file, and the counts of drives that were logged late, that failed
+  after removal or whose service ended earlier.
 
 That a zero byte is refused is only tested, in both readers.
 
@@ -207,9 +235,10 @@ includes the report's sums by batch, hall and age. The first two rest on how flo
 spares are also counted against simulated quarters, in small fleets and in those with a new batch,
 hall or age, with and without a period. `earlier`, `was`, the count of newly poor batches and a
 hall's `change` are only tested, as is that service outside a period leaves the rest of its tables
-unchanged.
+unchanged, and that failures logged within the lag give the same tables as prompt ones.
 
 test/million.sh runs a million drives against another plain version, in Python, and checks that only
 the bad batch is blamed and that a forecast comes within 5% of what followed. test/export.sh checks
 an asset export's totals and verdicts, and slow/ten_million.sh does so at full size. Each does
-so for a period too, though an export's period is only checked for false blame.
+so for a period too, though an export's period is only checked for false blame. The export is also
+run with its failures logged late.
