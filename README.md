@@ -159,83 +159,89 @@ short period: if logging takes two days, the last week lacks two sevenths of its
   arrive dead, about 2% more will be used.
 
 ## What's proved, and what's tested
-The program has a fast reader, which reads every good file, and a plain one that takes over if a
-file may be damaged. The *figures* of a batch in a hall are its drives, its running drives, and each
-band's drive-days, failures, days in the next quarter and days added by the benefit of the doubt.
-For a period, they also include the days and failures in early bands that were entered before it.
-Each proof is for every input, and is about the calls that return.
+The program has two readers. The fast one reads every good file, and the plain one takes over if a
+file may be damaged. The fast one is proved only a stage at a time, so **it's tested, and not proved
+from end to end, that an ordinary run's totals are exact.**
 
-**Both readers.** No day falls in two age bands. A drive's days in the bands add up to its service,
-and are what counting them one at a time gives. A drive that failed counts once, in the band of its
-last day. Given a header's cells, they're accepted exactly when each of the six names is there once.
-Split a period at any day, and a drive's days and failures in the two parts add up to the whole's, in
-every band. A drive that didn't serve in a period adds nothing to its figures. All of that holds
-with any `--log-lag`. A lag changes none of a drive's figures but its failures, and takes none of those
-away, and a lag of 0 leaves its dates as they are. A drive with no failure date, or with one beyond
-the lag, never counts as failed.
+Each proof is for every input, but doesn't rule out a crash or a hang. The proofs take the bands'
+edges, the 1.25 margin, the 1-in-20 allowance and the quarter's 91 days from the code, so those numbers
+are only tested. It's also only tested that the readers get the options as you gave them, that the
+counts in the report's notes are right, and that a zero byte is refused.
 
-**The plain reader** is proved from the rows after the header to the totals. If it accepts them,
-every row has all its cells, its names and real dates in order, no serial repeats, and each batch
-and hall has exactly the figures of its own rows, for any period and lag. A drive counts as failed
-exactly when it failed in service or was logged late, so a healthy retirement never does. That it
-accepts a good file, the few lines that pass on the header, the lag and the totals or read the earlier
-ones, the counts in the two `Counted as` notes, and the words of its refusals are only tested.
+**The rules for counting a drive** are proved, with any `--log-lag`:
+- No day falls in two age bands. A drive's days in the bands add up to its service, and are what
+  counting them one at a time gives.
+- A drive that failed counts once, in the band of its last day. One with no failure date, or with one
+  more than the lag after its removal, never counts as failed.
+- Split a period at any day, and a drive's days and failures in the two parts add up to the whole's,
+  in every band. A drive that didn't serve in a period adds nothing to it.
+- A lag can only add failures, and changes no count of drives or days. A lag of 0 changes nothing.
 
-**The fast reader** is proved a stage at a time:
-- Each byte after the header is in exactly one piece, provided that the file doesn't change. A
-  change is noticed by the file's size and time, which is only tested.
-- Given where its cells are, each date is read as the calendar has it, or else raises a doubt. A core
-  never gives two different names one number, and a serial has one hash however it's written.
-- Given its dates, each drive gets exactly the plain reader's service, with any lag, so a healthy
-  retirement is never a failure here either. Dates that are out of order raise a doubt.
-- Given the ids of its names, a core hands each drive on once, to its own batch's shard, or counts
-  it as installed later. An inbox neither loses nor repeats one.
-- A shard adds each drive that it's given to the figures of its own batch and hall, and to no
-  others, for any number of drives. No lane overflows. The totals list those figures under the
-  right names.
-- Among the hashes that it's given, the search for repeats misses none, in any piece.
-- For a period, it sums whole lives three ways: to the last day, to the day before the period, and
-  for just the drives that stayed in an early band. Given those three for a batch in a hall, it
-  subtracts them by a rule that gives each drive exactly the plain reader's figures for the period.
+**The plain reader** is proved from the rows after the header to the totals, for any period and lag.
+If it accepts the rows:
+- Every row has all its cells, a serial, a batch, a hall and real dates in order. No serial repeats.
+- Each batch in each hall has exactly the totals of its own rows. Those are its drives, running drives,
+  drive-days and failures, and the counts behind the forecast and the benefit of the doubt.
+- A drive counts as failed exactly when it failed in service or was logged late.
+
+Both readers accept a header's cells exactly when each of the six names is there once. That the plain
+one accepts a good file is only tested. So are the words of its refusals, and the few lines that join
+its steps and read the service before a period.
+
+**The fast reader** cuts the file into pieces, which the cores share. These stages are proved, each
+on the assumption that the stage before it was right:
+- Given where the header ends, each later byte is in exactly one piece, if the file doesn't change.
+- Each date is read as the calendar has it. One that isn't real, or is out of order, stops this reader.
+- A core never takes one name for another. Quotes or spaces around a serial don't change its hash, and
+  the search for repeats misses no hash that's there twice.
+- Each drive gets exactly the plain reader's service, with any lag, so a healthy retirement is never
+  a failure here either.
+- A core hands each drive on to be summed exactly once, or counts it as installed later.
+- Each drive that's summed is added to its own batch and hall, and to no other, under the right names.
+  The vector sums never overflow.
+- A period is worked out by subtracting the earlier service from the whole. That rule gives each drive
+  exactly the plain reader's totals for the period.
 
 These parts of it are only tested, against the plain reader and against counting a day at a time:
-- Finding the rows and cells in a piece, and noticing that a piece was cut inside quotes.
-- Turning a name's spellings into its id, and looking again at the serials whose hashes match.
-- The code in src/reader.stet that joins the stages and the cores, and so that the two readers give
-  the same answer. That's tested with the cores in different orders, and on a disk that fails.
-- For a period, sending each drive to the three sums, pairing them up by batch and hall, and dropping
-  the batches and halls with no service.
-- That it doesn't give up on a good file, and the counts of drives that were logged late, that failed
-  after removal or whose service ended earlier.
+- Finding the end of the header, the rows and the cells, and noticing a piece that's cut inside quotes.
+- Matching up the spellings of one name, and checking whether serials with the same hash are the same.
+- Joining the stages and the cores, in src/reader.stet, and so that the two readers give the same
+  answer. That's tested with the cores in different orders, and on a disk that fails.
+- For a period, gathering the sums to subtract, pairing them up by batch and hall, and dropping the
+  batches and halls with no service.
+- That it doesn't give up on a good file, and that it notices a file that changes during the run.
 
-That a zero byte is refused is only tested, in both readers.
-
-**Verdicts,** given the totals:
+**Verdicts** are proved, given the totals:
 - A batch is unassessable, and so not blamed, exactly when it has no peers.
 - Its observed failures and compared days are its own, in just the halls and bands where it has
   peers. Each is set beside the days and failures of all the other batches in that hall and band.
-  The benefit of the doubt takes the early bands that were entered before a period from both sides.
-- It's blamed exactly when the fit gives a ratio above 1.25 and a small enough chance, both as it
-  served and with the benefit of the doubt. That takes a failure of a drive under eight years old,
-  at an age and in a hall where it has peers.
+  The benefit of the doubt leaves out the early bands that were entered before a period, on both sides.
+- It's blamed exactly when its ratio is above the margin by more than chance explains, both as it
+  served and with the benefit of the doubt. That takes a failure of a drive under eight years old, at
+  an age and in a hall where it has peers.
 
-The fit and its chance are only tested, so it's only tested that this keeps a batch from being
-blamed for its age or its hall. Those tests have sound batches of many ages, in halls that differ up
+Working out that ratio and that chance is only tested, so it's only tested that a batch isn't blamed
+for its age or its hall. Those tests have sound batches of many ages, in halls that differ up
 to fivefold. Some drives die in their first days, some are retired at any age, and the rates grow by
 up to half in a year, and by up to three times a year after the sixth. In others the rate jumps at
 an age that the peers stopped well short of. It's also only tested that a batch that's far worse is
 blamed, whether it's days old or goes bad in its eighth year. Sound batches are tried in periods of
-up to 400 days too.
+up to 400 days too, and the fast code for the ratio is compared with a plain version.
 
-**Checked on every run:** no batch or hall is listed twice, and a batch has one set of totals for
-each hall, so it's never its own peer. Every such hall is listed.
+**Checked on every run:** no batch or hall is listed twice, and no hall that has totals is left off the
+list. A batch has just one set of totals in each hall, so it's never its own peer.
 
-**Also only tested,** each beside a plain version: the fast fit, the forecast and printing, which
-includes the report's sums by batch, hall and age. The first two rest on how floats round. The
-spares are also counted against simulated quarters, in small fleets and in those with a new batch,
-hall or age, with and without a period. `earlier`, `was`, the count of newly poor batches and a
-hall's `change` are only tested, as is that service outside a period leaves the rest of its tables
-unchanged, and that failures logged within the lag give the same tables as prompt ones.
+**The forecast and the spares are only tested.** The fast forecast is compared with a plain version of
+the same model. The spares are counted against simulated quarters, in small fleets and in those with a
+new batch, hall or age, with and without a period. But every drive in those simulations fails at the
+same rate. Where rates differ by batch, hall or age, the spares can run out far more often than 1
+quarter in 20, as REVIEWS.md shows.
+
+**Also only tested:**
+- Printing, which includes the report's sums by batch, hall and age.
+- `earlier`, `was`, the count of newly poor batches and a hall's `change`.
+- That service outside a period changes nothing else in its tables.
+- That failures logged within the lag give the same tables as prompt ones.
 
 test/million.sh runs a million drives against another plain version, in Python, and checks that only
 the bad batch is blamed and that a forecast comes within 5% of what followed. test/export.sh checks
