@@ -1,9 +1,7 @@
 # Notes
 
 ## Open questions
-- **Should a failure that's logged late count if it's dated after `--as-of`?** It does, if the drive
-  was removed by then. Otherwise a period that's split between the removal and the logging would
-  have that failure in neither part, against rule 8.
+None.
 
 ## Rules that must always hold
 1. Drive-days and failure counts are exactly what counting one day at a time would give.
@@ -25,7 +23,8 @@ Rules 1 to 7 hold for a period (`--since`) just as they do for all of history.
 
 ## Other rules
 - A failure on the day of removal counts as a failure. One that's dated 1 to `--log-lag` days later
-  is *logged late*, and counts everywhere as a failure on the day of removal.
+  is *logged late*, and counts everywhere as a failure on the day of removal, even if it's dated
+  after `--as-of`.
 - `--as-of` has no default, since today's date would add healthy days to a stale export.
 - Spaces around a cell are dropped, including no-break ones and the rest of Unicode's.
 - The file has to be UTF-8 with no zero byte, even in a column that isn't used, since a crash can

@@ -148,10 +148,10 @@ test "a file that's rewritten at any point gives one version's totals, or none" 
   })
 }
 
-fn expect_output(input: Str, stdout: Str, options: Str = "") {
+fn expect_output(input: Str, stdout: Str, options: Str = "", as_of: Str = "2026-12-31") {
   with_tool(() => {
     write_file("fleet.csv", input)
-    expect run_command("fleet.csv --as-of 2026-12-31 {options}") == CommandResult { stdout }
+    expect run_command("fleet.csv --as-of {as_of} {options}") == CommandResult { stdout }
   })
 }
 
@@ -918,4 +918,63 @@ test "--help lists --log-lag" with scenarios {
   with_tool(() => {
     expect run_command("--help").stdout.contains("--log-lag DAYS")
   })
+}
+
+const swapped_at_quarter_end = """
+  serial,batch,hall,installed,removed,failed
+  a,A,h,2026-01-01,2026-09-30,2026-10-03
+  b,A,h,2026-01-01,2026-09-29,2026-10-03
+  c,A,h,2026-01-01,2026-09-29,2026-10-01
+  d,A,h,2026-01-01,2026-09-30,
+
+  """
+
+test "a report has the failures of drives removed by --as-of, and logged after it" with scenarios {
+  stdout = """
+    As of 2026-09-30: 1 batch, 0 poor, 1 unassessable.
+
+    batch  verdict       drives  running  drive-days  failures  per year  compared  observed  expected  ratio
+    A      unassessable       4        0       1,090         2    67.02%        0%         -         -      -
+
+    hall       drives  running  drive-days  failures  per year  next quarter  spares
+    h               4        0       1,090         2    67.02%           0.0       0
+    all halls       4        0       1,090         2    67.02%           0.0       0
+
+    age    drive-days  failures  per year
+    0-1d            4         0     0.00%
+    1-7d           24         0     0.00%
+    7-30d          92         0     0.00%
+    1-3m          244         0     0.00%
+    3-6m          368         0     0.00%
+    6-9m          358         2   204.05%
+
+    Counted as failed: 2 drives with a failure logged late.
+
+    """
+  expect_output(swapped_at_quarter_end, stdout, "--log-lag 3", as_of: "2026-09-30")
+}
+
+test "a failure that's logged in the next period counts only in that of the removal"
+    with scenarios {
+  input = swapped_at_quarter_end + "e,A,h,2026-01-01,2026-10-01,2026-10-02\n"
+  totals = "batch,hall,age,drive_days,failures\nA,h,3-6m,10,0\nA,h,6-9m,448,2\n"
+  expect_output(input, totals, "--since 2026-07-01 --log-lag 3 --totals", as_of: "2026-09-30")
+  stdout = """
+    From 2026-10-01 to 2026-12-31: 1 batch, 0 poor (0 newly), 1 unassessable.
+
+    batch  verdict       drives  running  drive-days  failures   per year  compared  observed  expected  ratio  earlier           was
+    A      unassessable       1        0           1         1  36525.00%        0%         -         -      -        -  unassessable
+
+    hall       drives  running  drive-days  failures   per year  next quarter  spares  compared  observed  expected  change
+    h               1        0           1         1  36525.00%           0.0       0      100%         1       0.0  224.00
+    all halls       1        0           1         1  36525.00%           0.0       0      100%         1       0.0  224.00
+
+    age   drive-days  failures   per year
+    6-9m           1         1  36525.00%
+
+    Left out: 4 drives whose service ended earlier.
+    Counted as failed: 1 drive with a failure logged late.
+
+    """
+  expect_output(input, stdout, "--since 2026-10-01 --log-lag 3")
 }
