@@ -1,0 +1,21 @@
+#!/bin/sh
+# Runs the built program's forecast on large fleets whose rates are known.
+set -e
+here=$(dirname "$0")
+
+fleet() { python3 "$here/cohorts.py" "$@" > fleet.csv; }
+
+# Takes a hall, the least and most for `next quarter`, the same for `spares`, and any options.
+# A run takes a few hundredths of a second.
+expect_order() {
+  hall=$1 limits="$2 $3 $4 $5"
+  shift 5
+  timeout 5 "$PROGRAM" fleet.csv --as-of 2026-12-31 "$@" > report.txt
+  grep "^$hall " report.txt | tr -d , | awk -v limits="$limits" '
+    { print; split(limits, at); ok = at[1] <= $7 && $7 <= at[2] && at[3] <= $8 && $8 <= at[4] }
+    END { exit !ok }'
+}
+
+# A million new drives, beside one that failed on its second day.
+fleet A,east,1000000,0,0:0 A,east,1,5,1:1000000
+expect_order east 1000000 1000000 1000000 1000000
