@@ -206,3 +206,34 @@ test "given the lag, late logging changes nothing in the tables" (
   (report, changed) = (report_on(prompt, 500, since), report_on(late, 500, since, lag))
   for number in 1..=3 { expect table_in(report, number) == table_in(changed, number) }
 }
+
+type Young = Int where 0 <= it <= 100
+
+// Some drives of one batch and hall, with their age and the age at which they failed. Such short
+// lives make for extreme rates.
+type ShortLived = List<(day_by_day.Name, day_by_day.Name, Young, Young?, Few)> where it.size <= 10
+
+fn number_in(cell: Str) -> F64 { cell.replace(",", "").to_float() else panic("it's a number") }
+
+test "no row's forecast or spares are above its running drives, and the halls' forecasts add up" (
+  lots: ShortLived,
+  period: Young?,
+) {
+  drives = lots.flat_map(((batch, hall, age, failed_at, copies)) => {
+    List.filled(copies, Drive { batch, hall, installed: 100 - age, removed_at: none, failed_at })
+  })
+
+  since: Offset? = period.map(days => 100 - days)
+  halls = table_in(report_on(drives, 100, since), 2)
+  whole = halls.get("all_halls") else return
+  if whole[5] == "-" { return }
+
+  var sum = 0.0
+  for hall, row in halls {
+    expect number_in(row[5]) <= number_in(row[1]) and number_in(row[6]) <= number_in(row[1])
+    if hall != "all_halls" { sum += number_in(row[5]) }
+  }
+
+  // Each figure is rounded to a tenth.
+  expect (sum - number_in(whole[5])).abs() <= 0.05 * F64(halls.size)
+}
