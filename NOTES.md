@@ -18,8 +18,9 @@ None.
 9. Service outside the period never changes a verdict on it, or its spares. That goes for the
    forecast's age curve too.
 10. `--log-lag` never changes a count of drives, running drives or drive-days.
+11. No row's `next quarter` or `spares` is more than its `running`.
 
-Rules 1 to 7 hold for a period (`--since`) just as they do for all of history.
+Rules 1 to 7 and 11 hold for a period (`--since`) just as they do for all of history.
 
 ## Other rules
 - A failure on the day of removal counts as a failure. One that's dated 1 to `--log-lag` days later

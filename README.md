@@ -68,7 +68,8 @@ pipe that closes early, as with `| head`, ends it quietly with 141.
 - **not flagged** may only mean that there's too little evidence, or that age could explain a high
   ratio. **unassessable** means no peers.
 - **next quarter** is the failures expected among running drives in the next 91 days, from their
-  ages, halls and batches. Every drive's first day is left out of those rates.
+  ages, halls and batches. It's never more than `running`, and nor is `spares`. The last row adds up
+  the halls' figures after that. Every drive's first day is left out of those rates.
 - **spares** covers them about 95% of the time, if the rates are steady and the fleet neither grows
   nor shrinks. It's larger if the running drives are of a batch, hall or age whose rate rests on few
   failures. The last row is for one shared stock.

@@ -167,6 +167,7 @@ fn Part.forecast(self, batches: [Batch], rates: [ByBand], scale: F64, age_gaps: 
     var of_batch = 0.0
     for cell in batches[member.at].cells {
       edit demand = forecast.halls[cell.hall]
+      demand.running += cell.running
       var of_cell = 0.0
       for Ahead { band, days } in cell.days_ahead {
         ahead = min(rates[cell.hall][band] * member.factor * scale, 1.0) * F64(days)
@@ -177,6 +178,7 @@ fn Part.forecast(self, batches: [Batch], rates: [ByBand], scale: F64, age_gaps: 
         }
       }
 
+      of_cell = min(of_cell, F64(cell.running))
       demand.batch_variance += spares.variance(of_cell, member.failures)
       of_batch += of_cell
     }
@@ -192,6 +194,7 @@ fn joined(parts: [Forecast], hall_count: Size, usual: ByBand, is_cut: Bool) -> F
   for part in parts {
     whole.batch_variance += part.batch_variance
     for hall, edit demand in whole.halls {
+      demand.running += part.halls[hall].running
       add(edit demand.past, part.halls[hall].past)
       add(edit demand.ahead, part.halls[hall].ahead)
       demand.batch_variance += part.halls[hall].batch_variance
@@ -245,7 +248,7 @@ fn outlooks_at(estimates: [Estimate], factors: [F64]) -> List<List<Outlook>> {
   all = parallel.filled_by(rows * factors.size, job => {
     // The fleet's is by far the longest job, so the rows are done last to first.
     estimate = estimates[rows - 1 - job / factors.size]
-    mean = estimate.mean * factors[job % factors.size]
+    mean = min(estimate.mean * factors[job % factors.size], F64(estimate.running))
     Outlook { failures: mean.to_fixed(1), spares: Estimate { ..estimate, mean }.spares() }
   })
 

@@ -79,7 +79,7 @@ test "the report names the poor batch, and not the one with no peers" with scena
 
     hall       drives  running  drive-days  failures  per year  next quarter  spares
     east          200      164      73,000        36    18.01%          24.5      37
-    lab           100       10      36,500        90    90.06%           8.0      13
+    lab           100       10      36,500        90    90.06%           8.0      10
     all halls     300      174     109,500       126    42.03%          32.5      45
 
     age    drive-days  failures  per year

@@ -133,11 +133,15 @@ fn Model.fit(totals: Totals) -> Model? {
 // `batch_variance` is how unsure the batches' factors leave the sum of the latter, and `shortfall`
 // is how much too low a period's gaps may leave it.
 pub data Demand {
+  running: Size = 0,
   past: [F64; bands.count] = [0.0; bands.count],
   ahead: [F64; bands.count] = [0.0; bands.count],
   batch_variance: F64 = 0.0,
   shortfall: F64 = 0.0,
 }
+
+// No more drives can fail than are running.
+fn Demand.mean(self) -> F64 { min(@ahead.sum(), F64(@running)) }
 
 // A batch's error is the same in all its halls, so the fleet's variance isn't the sum of theirs.
 // `usual` has the failures that each band would have had at the fleet's rate. `is_cut` says that a
@@ -173,6 +177,7 @@ pub fn forecast_of(totals: Totals, age_gaps: Gaps? = none) -> Forecast? {
     var of_batch = 0.0
     for cell in batch.cells {
       edit demand = forecast.halls[cell.hall]
+      demand.running += cell.running
       for band, tally in after_arrival(cell.by_band) { demand.past[band] += F64(tally.failures) }
 
       var of_cell = 0.0
@@ -187,6 +192,7 @@ pub fn forecast_of(totals: Totals, age_gaps: Gaps? = none) -> Forecast? {
         }
       }
 
+      of_cell = min(of_cell, F64(cell.running))
       demand.batch_variance += variance(of_cell, past)
       of_batch += of_cell
     }
@@ -200,7 +206,13 @@ pub fn forecast_of(totals: Totals, age_gaps: Gaps? = none) -> Forecast? {
 // Next quarter's mean number of failures, which is as sure as if it rested on `evidence` past ones.
 // For a period, the spares allow for `extra` more of those, which is at most one, and for a mean
 // that's `shortfall` higher.
-pub data Estimate { mean: F64, evidence: F64, extra: F64 = 0.0, shortfall: F64 = 0.0 }
+pub data Estimate {
+  running: Size,
+  mean: F64,
+  evidence: F64,
+  extra: F64 = 0.0,
+  shortfall: F64 = 0.0,
+} where mean <= F64(running)
 
 // `fleet` has the failures on record in each band. The mean is never surer than all of those make
 // it, and is less sure as far as it rests on batches, halls or bands that have had few.
@@ -210,18 +222,24 @@ fn Forecast.estimate_for(
   batch_variance: F64,
   fleet: [F64; bands.count],
 ) -> Estimate {
-  mean = halls.sum(hall => hall.ahead.sum())
+  (running, mean) = (halls.sum(hall => hall.running), halls.sum(hall => hall.mean()))
   on_record = max(fleet.sum(), 1.0)
-  if mean == 0.0 { return Estimate { mean, evidence: on_record } }
+  if mean == 0.0 { return Estimate { running, mean, evidence: on_record } }
 
-  hall_variance = halls.sum(hall => variance(hall.ahead.sum(), hall.past.sum()))
+  hall_variance = halls.sum(hall => variance(hall.mean(), hall.past.sum()))
+  var ahead = [0.0; bands.count]
+  for hall in halls {
+    if hall.mean() == 0.0 { continue }
+    share = hall.mean() / hall.ahead.sum()
+    for band, failures in hall.ahead { ahead[band] += failures * share }
+  }
 
   // A band with a short record borrows much of its rate from the one before it, and that share of
   // its forecast rests on the lender's record.
   var age_variance = 0.0, resting = 0.0
   for band, past in reverse fleet {
     borrowed = F64(prior_failures) / (max(past, @usual[band]) + F64(prior_failures))
-    resting += halls.sum(hall => hall.ahead[band])
+    resting += ahead[band]
     age_variance += variance(resting, past) * (1.0 - borrowed * borrowed)
     resting *= borrowed
   }
@@ -232,7 +250,7 @@ fn Forecast.estimate_for(
 
   // A short period forecasts many failures from a few, which may have been few by luck.
   extra = if @is_cut { max(1.0 - evidence / mean, 0.0) } else { 0.0 }
-  Estimate { mean, evidence, extra, shortfall: halls.sum(hall => hall.shortfall) }
+  Estimate { running, mean, evidence, extra, shortfall: halls.sum(hall => hall.shortfall) }
 }
 
 // Returns an estimate for each hall, and then one for the whole fleet.
@@ -245,24 +263,34 @@ pub fn Forecast.estimates(self) -> List<Estimate> {
   all
 }
 
-pub fn Estimate.spares(self) -> Int {
-  to_stock((@mean + @shortfall) * (1.0 + @extra / @evidence), @evidence + @extra)
+pub fn Estimate.spares(self) -> Size {
+  claim result <= @running
+
+  to_stock((@mean + @shortfall) * (1.0 + @extra / @evidence), @evidence + @extra, @running)
 }
 
-// Returns the fewest spares that cover a quarter with this mean number of failures. The mean is
-// only as sure as the count of past failures that it rests on, which is `evidence`, so the number
-// of failures is negative binomial. With much evidence, that comes close to Poisson.
-pub fn to_stock(mean: F64, evidence: F64) -> Int {
+// Returns the fewest spares that cover a quarter with this mean number of failures, or else one for
+// each running drive. The mean is only as sure as the count of past failures that it rests on,
+// which is `evidence`, so the number of failures is negative binomial. With much evidence, that
+// comes close to Poisson.
+pub fn to_stock(mean: F64, evidence: F64, running: Size) -> Size {
   require mean >= 0.0, evidence > 0.0
+  claim result <= running
 
-  if mean == 0.0 { return 0 }
-
-  // The chance of no failures can be too small for a float, so the chances are kept as logarithms.
-  var spares = 0, covered = 0.0, log_chance = -evidence * (mean / evidence).log1p()
-  loop {
-    covered += log_chance.exp()
-    if covered >= coverage { return spares }
-    log_chance += ((F64(spares) + evidence) / F64(spares + 1) * mean / (mean + evidence)).ln()
-    spares += 1
+  // The chance of no failures can be too small for a float, so the chances are in a unit that
+  // grows with them.
+  var log_unit = -evidence * (mean / evidence).log1p(), chance = 1.0, covered = 0.0
+  var needed = coverage / log_unit.exp()
+  share = mean / (mean + evidence)
+  for spares in 0..running {
+    covered += chance
+    if covered >= needed { return spares }
+    chance *= (F64(spares) + evidence) / F64(spares + 1) * share
+    if chance > 1e100 {
+      log_unit += chance.ln()
+      (chance, covered, needed) = (1.0, covered / chance, coverage / log_unit.exp())
+    }
   }
+
+  running
 }

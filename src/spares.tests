@@ -73,13 +73,13 @@ test "one drive that's dead on arrival doesn't set a new hall's rate" {
 test "there's no estimate without a failure" { expect forecast_of(totals_of([lot])) is none }
 
 test "with a long record, spares are the Poisson distribution's 95th percentile" {
-  expect [0.0, 0.05, 0.06, 1.0, 10.0, 100.0, 1000.0, 1e6].map(mean => to_stock(mean, F64(1 << 40)))
+  expect [0.0, 0.05, 0.06, 1.0, 10.0, 100.0, 1000.0, 1e6].map(mean => to_stock(mean, 1e12, 1 << 40))
     == [0, 0, 1, 3, 15, 117, 1052, 1_001_645]
 }
 
 test "a short record calls for more spares" {
   // With one past failure, the count is geometric: (10 / 11)^32 is the first power below 0.05.
-  expect to_stock(10.0, 1.0) == 31
+  expect to_stock(10.0, 1.0, 100) == 31
 
   // A hall that has had no failures draws a little on the fleet's.
   (failures, in_new_hall) = each((1, 1.0), (500, 3.0))
@@ -98,9 +98,9 @@ test "a poor young batch in another hall doesn't change this hall's forecast" {
   expect forecast([young, older, poor])[0].is_near(355.2, 2.0)
 }
 
-test "no forecast is above one failure a day for each running drive" {
+test "no forecast is above one failure for each running drive" {
   // The first batch dies at once. The second is sound, until its 92nd day.
   deadly = Lot { ..lot, days: each(1, 2), drives: 1000, failures: 999 }
   late = Lot { ..lot, batch: "b", days: 92, drives: 1000, failures: 1000 }
-  expect forecast([deadly, late])[0] <= 91.0
+  expect forecast([deadly, late])[0] <= 1.0
 }
