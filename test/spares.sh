@@ -19,3 +19,10 @@ expect_order() {
 # A million new drives, beside one that failed on its second day.
 fleet A,east,1000000,0,0:0 A,east,1,5,1:1000000
 expect_order east 1000000 1000000 1000000 1000000
+
+# 2% of a delivery failed on the day after installation. In the second fleet, so did the old drives.
+duds=0:1,1:738,2:1
+fleet A,east,900000,729,0:1 B,east,100000,9,$duds
+expect_order east 2200 2700 2439 3500
+fleet A,east,900000,729,$duds B,east,100000,2,$duds
+expect_order east 2200 2700 2394 3500 --since 2026-10-01
