@@ -1,5 +1,6 @@
 import random
 import time { DayNumber }
+import ./cohorts { Cohort, Outcome }
 import ./fleets { Lot, totals_of }
 
 fn expect_plain_forecast(lots: [Lot], since: DayNumber? = none) {
@@ -242,4 +243,36 @@ test "any period gets the plain forecast" (
     }),
     since: -days,
   )
+}
+
+type FirstWeek = Int where 0 <= it <= 6
+type Percent = Int where 0 <= it <= 1000
+
+test "duds that fail at any age in their first week don't move the forecast off the steady rate" (
+  age: Recent,
+  dud_age: FirstWeek,
+  old_duds: Percent,
+  new_duds: Percent,
+  period: Recent?,
+) {
+  // The ones that are yet to fail aren't forecast.
+  if age < dud_age { return }
+
+  Outcome { totals, followed } = cohorts.evenly(
+    [("a", 300_000, 700, old_duds), ("b", 100_000, age, new_duds)].map(
+      ((batch, drives, days, duds)) => {
+        Cohort {
+          batch,
+          hall: "h",
+          drives,
+          age: days,
+          rates: [(0, 4), (dud_age, 4 + duds), (dud_age + 1, 4)],
+        }
+      }
+    ),
+    period.map(days => days + 6),
+  )
+  [outlook, _] = (outlooks(totals, period is not none) else []) else panic("there's one hall")
+  expect 0.95 < (outlook.failures.to_float() else panic("it's a number")) / F64(followed[0]) < 1.05
+  expect followed[0] < outlook.spares and F64(outlook.spares) < 1.4 * F64(followed[0])
 }
