@@ -1,7 +1,9 @@
 # Notes
 
 ## Open questions
-None.
+- **Should the spares cover the rest of a new delivery's first week at that week's own rate?** They
+  don't: those days are forecast at the rate of `7-30d`. The totals can't show whether a two-day-old
+  delivery's duds have already failed, and the ticket's order for one leaves no room for more.
 
 ## Rules that must always hold
 1. Drive-days and failure counts are exactly what counting one day at a time would give.

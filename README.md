@@ -69,7 +69,7 @@ pipe that closes early, as with `| head`, ends it quietly with 141.
   ratio. **unassessable** means no peers.
 - **next quarter** is the failures expected among running drives in the next 91 days, from their
   ages, halls and batches. It's never more than `running`, and nor is `spares`. The last row adds up
-  the halls' figures after that. Every drive's first day is left out of those rates.
+  the halls' figures after that. Every drive's first week is left out of those rates.
 - **spares** covers them about 95% of the time, if the rates are steady and the fleet neither grows
   nor shrinks. It's larger if the running drives are of a batch, hall or age whose rate rests on few
   failures. The last row is for one shared stock.
@@ -148,8 +148,9 @@ short period: if logging takes two days, the last week lacks two sevenths of its
   told from one that was logged late, so keep the lag no longer than the logging takes.
 - The margin is always 1.25, and next quarter is the 91 days after `--as-of`. A serial has one row,
   so a drive can't move between halls.
-- The spares don't allow for a jump in the rate at an age that no drive has reached. In a small
-  fleet, many failures in the days just after arrival can still raise a new delivery's forecast.
+- The spares don't allow for a jump in the rate at an age that no drive has reached.
+- Failures in a drive's first week don't count toward the forecast, unless the report has no failure
+  at a later age. Then those after the first day do, and a delivery's duds can make it far too high.
 - A period's forecast takes even its age curve from the period alone. So it's rougher where batches
   barely overlap in age, since a hot hall or poor batch then looks like a bad age. The spares allow
   for most of that, but for the example's lab, at six times the usual rate, half a year's record has

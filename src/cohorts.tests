@@ -51,8 +51,10 @@ fn outcome_of(cohorts: [Cohort], failures: [List<Int>], period: Int?) -> Outcome
   var sheets = Map<Text, List<Sheet>>(), followed = List.filled(halls.size, 0)
   for at, cohort in cohorts {
     hall = halls.find(cohort.hall) else panic("it's listed")
-    edit of_batch =
-      sheets.get_or_insert_by(cohort.batch, () => List.filled_by(halls.size, n => Sheet { hall: n }))
+    edit of_batch = sheets.get_or_insert_by(
+      cohort.batch,
+      () => List.filled_by(halls.size, n => Sheet { hall: n }),
+    )
     cohort.add_to(edit of_batch[hall], failures[at], period)
     followed[hall] += failures[at].last_items(quarter_days).sum()
   }

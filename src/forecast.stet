@@ -3,7 +3,7 @@
 // fit.
 import parallel
 import cpu/simd512
-import ./bands { Band }
+import ./bands
 import ./fleet { Ahead, Batch, Totals }
 import ./gaps { Gaps }
 import ./spares { Demand, Estimate, Forecast, fitting_rounds, prior_failures }
@@ -41,7 +41,7 @@ data Part {
   weighted_expected: F64 = 0.0,
 }
 
-fn Part.of(batches: [Batch], hall_count: Size) -> Part {
+fn Part.of(batches: [Batch], hall_count: Size, first_band: Size) -> Part {
   var part = Part {
     failures: List.filled(hall_count, zeros),
     weighted_days: List.filled(hall_count, zeros),
@@ -60,7 +60,7 @@ fn Part.of(batches: [Batch], hall_count: Size) -> Part {
     for cell in batches[at].cells {
       var rest = [0; bands.count]
       for band, tally in cell.by_band {
-        if band == Int(Band.day_1) { continue }
+        if band < first_band { continue }
         rest[band] = tally.days
         failures += tally.failures
         part.failures[cell.hall][band] += F64(tally.failures)
@@ -125,7 +125,13 @@ fn pooled(parts: [Part], hall_count: Size, row_of: fn(Part, Size) -> ByBand) -> 
   sums
 }
 
-fn fit_ages(failures: [ByBand], days: [ByBand], by_hall: [F64], fleet_rate: F64) -> ByBand {
+fn fit_ages(
+  failures: [ByBand],
+  days: [ByBand],
+  by_hall: [F64],
+  fleet_rate: F64,
+  first_band: Size,
+) -> ByBand {
   var failed = zeros, served = zeros
   for hall, factor in by_hall {
     add(edit failed, failures[hall])
@@ -139,6 +145,7 @@ fn fit_ages(failures: [ByBand], days: [ByBand], by_hall: [F64], fleet_rate: F64)
     by_age[band] = rate
   }
 
+  for band in 0..first_band { by_age[band] = by_age[first_band] }
   by_age
 }
 
@@ -160,7 +167,14 @@ fn scaled(take row: ByBand, factor: F64) -> ByBand {
   row
 }
 
-fn Part.forecast(self, batches: [Batch], rates: [ByBand], scale: F64, age_gaps: Gaps?) -> Forecast {
+fn Part.forecast(
+  self,
+  batches: [Batch],
+  rates: [ByBand],
+  scale: F64,
+  age_gaps: Gaps?,
+  first_band: Size,
+) -> Forecast {
   var forecast = Forecast { halls: @failures.map(past => Demand { past }) }
   for place, member in @members {
     if @members.get(place + 2) is some(later) { fleet.prefetch_cells(batches, later.at) }
@@ -174,7 +188,7 @@ fn Part.forecast(self, batches: [Batch], rates: [ByBand], scale: F64, age_gaps: 
         demand.ahead[band] += ahead
         of_cell += ahead
         if age_gaps is some(all) {
-          demand.shortfall += ahead * gaps.shortfall(all, cell, band, rates[cell.hall])
+          demand.shortfall += ahead * gaps.shortfall(all, cell, band, rates[cell.hall], first_band)
         }
       }
 
@@ -208,7 +222,8 @@ fn joined(parts: [Forecast], hall_count: Size, usual: ByBand, is_cut: Bool) -> F
 // Returns `spares.forecast_of(totals)`, apart from rounding.
 fn forecast_of(totals: Totals, age_gaps: Gaps? = none) -> Forecast? {
   (runs, hall_count) = (totals.runs(), totals.halls.size)
-  var parts = parallel.map(runs, run => Part.of(run, hall_count))
+  first_band = spares.first_band_of(totals)
+  var parts = parallel.map(runs, run => Part.of(run, hall_count, first_band))
   failures = pooled(parts, hall_count, (part, hall) => part.failures[hall])
   failure_count = failures.sum(row => row.sum())
   if failure_count == 0.0 { return spares.forecast_of(totals, age_gaps) }
@@ -220,7 +235,7 @@ fn forecast_of(totals: Totals, age_gaps: Gaps? = none) -> Forecast? {
 
   var by_hall = List.filled(hall_count, 1.0), rates = List<ByBand>(), scale = 1.0
   for _ in 0..fitting_rounds {
-    by_age = fit_ages(failures, days, by_hall, fleet_rate)
+    by_age = fit_ages(failures, days, by_hall, fleet_rate, first_band)
     by_hall = fit_halls(failures, days, by_age)
     rates = by_hall.map(factor => scaled(by_age, factor))
     parts.parallel_each((_, edit part) => part.fit_batches(rates))
@@ -229,7 +244,10 @@ fn forecast_of(totals: Totals, age_gaps: Gaps? = none) -> Forecast? {
   }
 
   joined(
-    parallel.filled_by(parts.size, at => parts[at].forecast(runs[at], rates, scale, age_gaps)),
+    parallel.filled_by(
+      parts.size,
+      at => parts[at].forecast(runs[at], rates, scale, age_gaps, first_band),
+    ),
     hall_count,
     usual,
     age_gaps is not none,

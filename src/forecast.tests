@@ -165,7 +165,7 @@ type Change = nothing | refresh | new_batch | new_hall | new_age | everything
 
 fn fleet_after(change: Change) -> List<Lot> {
   settled = Lot { batch: "a", hall: "h", days: 900, drives: 600 }
-  new = Lot { ..settled, days: 10 }
+  new = Lot { ..settled, days: 16 }
   match change {
     :nothing => [settled, Lot { ..settled, batch: "b", hall: "j", days: 550 }]
     :refresh => [Lot { ..settled, retired: 600 }, Lot { ..new, batch: "b" }]
@@ -275,4 +275,13 @@ test "duds that fail at any age in their first week don't move the forecast off 
   [outlook, _] = (outlooks(totals, period is not none) else []) else panic("there's one hall")
   expect 0.95 < (outlook.failures.to_float() else panic("it's a number")) / F64(followed[0]) < 1.05
   expect followed[0] < outlook.spares and F64(outlook.spares) < 1.4 * F64(followed[0])
+}
+
+test "the first week's failures count only while no drive has failed later" {
+  // 1,000 of 10,000 drives fail on their second day, and the rest have served 100 days, or just 7.
+  early = Lot { batch: "a", hall: "h", days: 2, drives: 1000, failures: 1000 }
+  rest = Lot { ..early, days: 100, drives: 9000, failures: 0 }
+  late = Lot { ..early, days: 8, drives: 1, failures: 1 }
+  expect fleet_outlook([early, rest, late]) == fleet_outlook([rest, late])
+  expect next_quarter([early, Lot { ..rest, days: 7 }]) == 9000.0
 }

@@ -2,7 +2,7 @@
 // a batch's rate from its age's, which matters when drives move into a band that older ones served.
 import ./bands
 import ./fleet { Cell, Totals }
-import ./spares { after_arrival, fitting_rounds, prior_failures }
+import ./spares { counted, fitting_rounds, prior_failures }
 
 // `weakness` goes from 0, if a band is well linked to younger ages, to 1 if it isn't at all.
 // `young_share` is how much of their service the drives that served in it had at those ages.
@@ -15,8 +15,8 @@ pub type Gaps = [Gap; bands.count]
 // have some on both sides of its start.
 data Border { served: F64 = 0.0, served_young: F64 = 0.0, spanning: F64 = 0.0 }
 
-fn add_cell(edit borders: [Border; bands.count], cell: Cell) {
-  by_band = after_arrival(cell.by_band)[..cell.by_band.size]
+fn add_cell(edit borders: [Border; bands.count], cell: Cell, first_band: Size) {
+  by_band = counted(cell.by_band, first_band)[..cell.by_band.size]
   all_days = F64(by_band.sum(tally => tally.days))
   if all_days == 0.0 { return }
 
@@ -44,12 +44,13 @@ pub fn of(totals: Totals) -> Gaps? {
     return none
   }
 
+  first_band = spares.first_band_of(totals)
   var borders = [Border {}; bands.count], failures = 0
   for at, batch in totals.batches {
     fleet.prefetch_cells(totals.batches, at + 2)
     for cell in batch.cells {
-      add_cell(edit borders, cell)
-      failures += spares.past_failures(cell)
+      add_cell(edit borders, cell, first_band)
+      failures += spares.past_failures(cell, first_band)
     }
   }
 
@@ -62,11 +63,17 @@ pub fn of(totals: Totals) -> Gaps? {
 // Returns the share by which a cell's forecast in a band may be too low. If the band's rate is
 // below the last one's, that may only be because its drives were better, or their hall cooler. So
 // as far as the link is weak, the cell's drives are taken to keep their rate. `rates` is by band.
-pub fn shortfall(gaps: Gaps, cell: Cell, band: Int, rates: [F64; bands.count]) -> F64 {
+pub fn shortfall(
+  gaps: Gaps,
+  cell: Cell,
+  band: Int,
+  rates: [F64; bands.count],
+  first_band: Size,
+) -> F64 {
   require band > 0  // Every running drive is past its first day.
 
   if rates[band - 1] <= rates[band] { return 0.0 }
-  by_band = after_arrival(cell.by_band)
+  by_band = counted(cell.by_band, first_band)
   all_days = by_band.sum(tally => tally.days)
   younger = if all_days == 0 {
     1.0

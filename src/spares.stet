@@ -13,15 +13,26 @@ const coverage = 0.95
 // unlucky drive in a new hall or batch doesn't set the rate for thousands.
 pub const prior_failures = 3
 
-// Returns the service that the rates are fitted to. Every running drive is past its first day, and
-// those that were dead on arrival say nothing of how the rest will last.
-pub fn after_arrival(served: [Tally]) -> [Tally; bands.count] {
+// Returns the youngest band that the rates are fitted to. Duds that die in their first week say
+// nothing of how the rest will last, so that week only counts if no drive has failed later. The
+// first day never does, since every running drive is past it.
+pub fn first_band_of(totals: Totals) -> Size {
+  later = Int(Band.month_1)
+  has_failed_later =
+    totals.batches.any(batch => batch.cells.any(cell => past_failures(cell, later) > 0))
+  if has_failed_later { later } else { Int(Band.week_1) }
+}
+
+// Returns the service that the rates are fitted to.
+pub fn counted(served: [Tally], first_band: Size) -> [Tally; bands.count] {
   var by_band = [Tally {}; bands.count]
-  for band in Int(Band.day_1) + 1..served.size { by_band[band] = served[band] }
+  for band in first_band..served.size { by_band[band] = served[band] }
   by_band
 }
 
-pub fn past_failures(cell: Cell) -> Int { after_arrival(cell.by_band).sum(tally => tally.failures) }
+pub fn past_failures(cell: Cell, first_band: Size) -> Int {
+  counted(cell.by_band, first_band).sum(tally => tally.failures)
+}
 
 data Record { observed: Int = 0, expected: F64 = 0.0 }
 
@@ -42,22 +53,31 @@ fn factors(records: [Record]) -> List<F64> {
 pub const fitting_rounds = 30
 
 // `fleet_rate` and `by_age` are in failures per drive-day. The other two are factors.
-data Model { fleet_rate: F64, by_age: [F64; bands.count], by_hall: List<F64>, by_batch: List<F64> }
+data Model {
+  first_band: Size,
+  fleet_rate: F64,
+  by_age: [F64; bands.count],
+  by_hall: List<F64>,
+  by_batch: List<F64>,
+}
 
 // The failures that a cell's service would bring, before the hall's and batch's factors.
 fn Model.failures_by_age(self, cell: Cell) -> F64 {
   var failures = 0.0
-  for band, tally in after_arrival(cell.by_band) { failures += @by_age[band] * F64(tally.days) }
+  for band, tally in counted(cell.by_band, @first_band) {
+    failures += @by_age[band] * F64(tally.days)
+  }
+
   failures
 }
 
 // Each band starts from the one before it, which also gives a rate to ages that no drive has
-// reached.
+// reached. The ages before the first band take its rate.
 fn Model.fit_ages(edit self, totals: Totals) {
   var failures = [0; bands.count], days = [0.0; bands.count]
   for at, batch in totals.batches {
     for cell in batch.cells {
-      for band, tally in after_arrival(cell.by_band) {
+      for band, tally in counted(cell.by_band, @first_band) {
         failures[band] += tally.failures
         days[band] += @by_batch[at] * @by_hall[cell.hall] * F64(tally.days)
       }
@@ -71,6 +91,8 @@ fn Model.fit_ages(edit self, totals: Totals) {
     rate = (F64(failures[band]) + rate * prior_days) / (days[band] + prior_days)
     @by_age[band] = rate
   }
+
+  for band in 0..@first_band { @by_age[band] = @by_age[@first_band] }
 }
 
 fn Model.fit_halls(edit self, totals: Totals) {
@@ -78,7 +100,7 @@ fn Model.fit_halls(edit self, totals: Totals) {
   for at, batch in totals.batches {
     for cell in batch.cells {
       edit record = records[cell.hall]
-      record.observed += past_failures(cell)
+      record.observed += past_failures(cell, @first_band)
       record.expected += @by_batch[at] * @failures_by_age(cell)
     }
   }
@@ -91,7 +113,7 @@ fn Model.fit_batches(edit self, totals: Totals) {
   for at, batch in totals.batches {
     for cell in batch.cells {
       edit record = records[at]
-      record.observed += past_failures(cell)
+      record.observed += past_failures(cell, @first_band)
       record.expected += @by_hall[cell.hall] * @failures_by_age(cell)
     }
   }
@@ -104,15 +126,18 @@ fn Model.fit(totals: Totals) -> Model? {
   served = totals.by_band()
   if served.all(tally => tally.failures == 0) { return none }
 
+  first_band = first_band_of(totals)
+
   // If drives have only failed on arrival there's nothing to fit, and they count as one failure.
-  failures = after_arrival(served).sum(tally => tally.failures)
+  failures = counted(served, first_band).sum(tally => tally.failures)
   fleet_rate = if failures == 0 {
     1.0 / F64(served.sum(tally => tally.days))
   } else {
-    F64(failures) / F64(after_arrival(served).sum(tally => tally.days))
+    F64(failures) / F64(counted(served, first_band).sum(tally => tally.days))
   }
 
   var model = Model {
+    first_band,
     fleet_rate,
     by_age: [fleet_rate; bands.count],
     by_hall: List.filled(totals.halls.size, 1.0),
@@ -168,17 +193,19 @@ pub fn forecast_of(totals: Totals, age_gaps: Gaps? = none) -> Forecast? {
     is_cut: age_gaps is not none,
   }
 
-  for band, tally in after_arrival(totals.by_band()) {
+  for band, tally in counted(totals.by_band(), model.first_band) {
     forecast.usual[band] = F64(tally.days) * model.fleet_rate
   }
 
   for at, batch in totals.batches {
-    past = F64(batch.cells.sum(cell => past_failures(cell)))
+    past = F64(batch.cells.sum(cell => past_failures(cell, model.first_band)))
     var of_batch = 0.0
     for cell in batch.cells {
       edit demand = forecast.halls[cell.hall]
       demand.running += cell.running
-      for band, tally in after_arrival(cell.by_band) { demand.past[band] += F64(tally.failures) }
+      for band, tally in counted(cell.by_band, model.first_band) {
+        demand.past[band] += F64(tally.failures)
+      }
 
       var of_cell = 0.0
       for Ahead { band, days } in cell.days_ahead {
@@ -188,7 +215,8 @@ pub fn forecast_of(totals: Totals, age_gaps: Gaps? = none) -> Forecast? {
         demand.ahead[band] += ahead
         of_cell += ahead
         if age_gaps is some(all) {
-          demand.shortfall += ahead * gaps.shortfall(all, cell, band, model.by_age)
+          demand.shortfall += ahead
+            * gaps.shortfall(all, cell, band, model.by_age, model.first_band)
         }
       }
 
