@@ -26,3 +26,7 @@ fleet A,east,900000,729,0:1 B,east,100000,9,$duds
 expect_order east 2200 2700 2439 3500
 fleet A,east,900000,729,$duds B,east,100000,2,$duds
 expect_order east 2200 2700 2394 3500 --since 2026-10-01
+
+# A hall at five times the usual rate, with two weeks on record.
+fleet A,main,30000,400,0:2 A,hot,5000,14,0:10
+expect_order hot 0 250 140 250
