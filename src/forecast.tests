@@ -163,9 +163,9 @@ fn failures_next_quarter(running: Int, edit rng: random.Rng) -> Int {
 
 type Change = nothing | refresh | new_batch | new_hall | new_age | everything
 
-fn fleet_after(change: Change) -> List<Lot> {
+fn fleet_after(change: Change, new_days: Int = 16) -> List<Lot> {
   settled = Lot { batch: "a", hall: "h", days: 900, drives: 600 }
-  new = Lot { ..settled, days: 16 }
+  new = Lot { ..settled, days: new_days }
   match change {
     :nothing => [settled, Lot { ..settled, batch: "b", hall: "j", days: 550 }]
     :refresh => [Lot { ..settled, retired: 600 }, Lot { ..new, batch: "b" }]
@@ -221,6 +221,13 @@ test "spares from one period's record last about 19 quarters in 20 too" {
   set_time_limit(120s)
   quarters = quarters_of(fleet_after(each(Change.all)), since: each<DayNumber>(-6, -20, -90, -364))
   expect quarters.short_in_hall <= 18 and quarters.short_in_fleet <= 18
+}
+
+test "with only three days on record for the new drives, they last about 9 quarters in 10" {
+  set_time_limit(120s)
+  fleet = fleet_after(each<Change>(:refresh, :new_batch, :new_hall, :everything), new_days: 10)
+  quarters = quarters_of(fleet, since: each<DayNumber?>(none, -6, -20, -90, -364))
+  expect quarters.short_in_hall <= 28 and quarters.short_in_fleet <= 28
 }
 
 test "a small fleet's spares from one period run out now and then, and no more" {

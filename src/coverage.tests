@@ -1,0 +1,49 @@
+// Counts how often the spares run out in fleets whose rates are steady, but differ by batch, hall
+// and age.
+import random
+import ./cohorts { Cohort, Outcome }
+import ./forecast
+
+const quarters = 300
+
+// In each hall and in the whole fleet, the spares may run out in a tenth of the quarters, and
+// average up to `most_stocked` times the failures.
+fn expect_covered(fleet: [Cohort], most_stocked: F64, period: Int? = none) {
+  rows = cohorts.evenly(fleet).followed.size
+  var short = List.filled(rows, 0), stocked = List.filled(rows, 0), used = List.filled(rows, 0)
+  var rng = random.new(1)
+  for _ in 0..quarters {
+    Outcome { totals, followed } = cohorts.drawn(fleet, period, edit rng)
+    outlooks = forecast.outlooks(totals, period is not none) else panic("some drives have failed")
+    for row, outlook in outlooks {
+      short[row] += Int(followed[row] > outlook.spares)
+      stocked[row] += outlook.spares
+      used[row] += followed[row]
+    }
+  }
+
+  for row in 0..rows {
+    expect short[row] <= quarters / 10
+    expect F64(stocked[row]) / F64(used[row]) <= most_stocked
+  }
+}
+
+fn steady(batch: Str, hall: Str, drives: Int, age: Int, percent: Int) -> Cohort {
+  Cohort { batch, hall, drives, age, rates: [(0, percent)] }
+}
+
+test "the spares last in a new hall or batch at any rate, once about ten drives have failed" {
+  (batch, hall) = each(("a", "new"), ("b", "main"), ("b", "new"))
+  (drives, age, percent) = each((5000, 14, 10), (1500, 14, 40), (5000, 30, 4), (500, 60, 16))
+  expect_covered(
+    [steady("a", "main", 30_000, 400, 2), steady(batch, hall, drives, age, percent)],
+    2.3,
+  )
+}
+
+test "and in an old one, from a period in which about ten did" {
+  (batch, hall) = each(("a", "hot"), ("b", "main"))
+  (period, percent) = each((30, 10), (7, 40), (60, 5))
+  fleet = [steady("a", "main", 30_000, 700, 2), steady(batch, hall, 1500, 700, percent)]
+  expect_covered(fleet, 2.0, period)
+}
