@@ -50,9 +50,10 @@ Rules 1 to 7 and 11 hold for a period (`--since`) just as they do for all of his
   have only failed on their first day, the forecast takes that as one failure in all the service
   that the report covers.
 - An age at which the report has no service is forecast at the rate of the band before it, and is
-  taken to be as sure. A hall or batch with few failures is forecast at close to the fleet's rate.
-- If any drive in a period began before it, the spares are raised in two cases, to keep rule 7, and
-  `next quarter` is left as fitted. Where next quarter should bring more failures than its rate rests
-  on, they allow for up to one more on record. Where drives are moving into a band with a lower rate,
+  taken to be as sure. A hall or batch with few failures is forecast at close to the fleet's rate,
+  unless all but one of them already show a higher one.
+- Where next quarter should bring more failures than its rate rests on, the spares allow for up to one
+  more on record, to keep rule 7.
+- If any drive in a period began before it, the spares can be raised further. Where drives are moving into a band with a lower rate,
   and few drives served on both sides of its start, they allow for those drives keeping their rate.
 - `--totals` writes names as they came, for programs to read. The report replaces control characters.

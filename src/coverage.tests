@@ -43,7 +43,7 @@ test "the spares last in a new hall or batch at any rate, once about ten drives 
 
 test "and in an old one, from a period in which about ten did" {
   (batch, hall) = each(("a", "hot"), ("b", "main"))
-  (period, percent) = each((30, 10), (7, 40), (60, 5))
-  fleet = [steady("a", "main", 30_000, 700, 2), steady(batch, hall, 1500, 700, percent)]
+  (period, drives, percent) = each((30, 1500, 10), (7, 3000, 40), (60, 1500, 5))
+  fleet = [steady("a", "main", 30_000, 700, 2), steady(batch, hall, drives, 700, percent)]
   expect_covered(fleet, 2.0, period)
 }

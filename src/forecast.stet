@@ -26,6 +26,15 @@ inline fn add(edit sum: ByBand, row: ByBand) {
   for band in 0..bands.count { sum[band] += row[band] }
 }
 
+inline fn factor_for(failures: F64, expected: F64) -> F64 {
+  prior = F64(prior_failures)
+  if failures - 1.0 > expected {
+    (failures + prior) / (expected + prior * expected / (failures - 1.0))
+  } else {
+    (failures + prior) / (expected + prior)
+  }
+}
+
 // A batch's factor isn't yet scaled to average 1. Its rows end at `end`.
 data Member { at: Size, end: Size, failures: F64, factor: F64 = 1.0 }
 
@@ -100,7 +109,7 @@ simd fn Part.fit_batches(edit self, rates: [ByBand]) {
     }
 
     expected = dot(by_band, [1.0; bands.count])
-    factor = (member.failures + F64(prior_failures)) / (expected + F64(prior_failures))
+    factor = factor_for(member.failures, expected)
     for row, hall in halls {
       edit sums = @weighted_days[Int(hall)]
       served = days[row]
@@ -153,7 +162,7 @@ fn fit_halls(failures: [ByBand], days: [ByBand], by_age: ByBand) -> List<F64> {
   var factors = List<F64>(), all_expected = 0.0, weighted_expected = 0.0
   for hall, served in days {
     expected = dot(by_age, served)
-    factor = (failures[hall].sum() + F64(prior_failures)) / (expected + F64(prior_failures))
+    factor = factor_for(failures[hall].sum(), expected)
     factors.push(factor)
     all_expected += expected
     weighted_expected += factor * expected
@@ -203,8 +212,8 @@ fn Part.forecast(
   forecast
 }
 
-fn joined(parts: [Forecast], hall_count: Size, usual: ByBand, is_cut: Bool) -> Forecast {
-  var whole = Forecast { halls: List.filled(hall_count, Demand {}), usual, is_cut }
+fn joined(parts: [Forecast], hall_count: Size, usual: ByBand) -> Forecast {
+  var whole = Forecast { halls: List.filled(hall_count, Demand {}), usual }
   for part in parts {
     whole.batch_variance += part.batch_variance
     for hall, edit demand in whole.halls {
@@ -250,7 +259,6 @@ fn forecast_of(totals: Totals, age_gaps: Gaps? = none) -> Forecast? {
     ),
     hall_count,
     usual,
-    age_gaps is not none,
   )
 }
 

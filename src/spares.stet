@@ -36,12 +36,18 @@ pub fn past_failures(cell: Cell, first_band: Size) -> Int {
 
 data Record { observed: Int = 0, expected: F64 = 0.0 }
 
+// The factor starts from 1, or from what all but one of the failures show if that's more. So one
+// drive can't move it far, and a rate that's plainly high isn't held down.
+fn Record.factor(self) -> F64 {
+  shown = F64(@observed - 1)
+  per_failure = if shown > @expected { @expected / shown } else { 1.0 }
+  F64(@observed + prior_failures) / (@expected + F64(prior_failures) * per_failure)
+}
+
 // Turns each hall's or batch's record into a factor. They're scaled to average 1 over the fleet's
 // service, so that one with a short record stays close to the typical drive.
 fn factors(records: [Record]) -> List<F64> {
-  raw = records.map(
-    record => F64(record.observed + prior_failures) / (record.expected + F64(prior_failures))
-  )
+  raw = records.map(record => record.factor())
   var weighted = 0.0
   for at, record in records { weighted += raw[at] * record.expected }
   average = weighted / records.sum(record => record.expected)
@@ -169,13 +175,11 @@ pub data Demand {
 fn Demand.mean(self) -> F64 { min(@ahead.sum(), F64(@running)) }
 
 // A batch's error is the same in all its halls, so the fleet's variance isn't the sum of theirs.
-// `usual` has the failures that each band would have had at the fleet's rate. `is_cut` says that a
-// period left out the start of some drives' service.
+// `usual` has the failures that each band would have had at the fleet's rate.
 pub data Forecast {
   halls: List<Demand>,
   batch_variance: F64 = 0.0,
   usual: [F64; bands.count] = [0.0; bands.count],
-  is_cut: Bool = false,
 }
 
 // The variance of some expected failures, if they're in proportion to a rate that was estimated
@@ -188,10 +192,7 @@ pub fn variance(expected: F64, past: F64) -> F64 {
 // it.
 pub fn forecast_of(totals: Totals, age_gaps: Gaps? = none) -> Forecast? {
   model = try Model.fit(totals)
-  var forecast = Forecast {
-    halls: List.filled(totals.halls.size, Demand {}),
-    is_cut: age_gaps is not none,
-  }
+  var forecast = Forecast { halls: List.filled(totals.halls.size, Demand {}) }
 
   for band, tally in counted(totals.by_band(), model.first_band) {
     forecast.usual[band] = F64(tally.days) * model.fleet_rate
@@ -232,8 +233,8 @@ pub fn forecast_of(totals: Totals, age_gaps: Gaps? = none) -> Forecast? {
 }
 
 // Next quarter's mean number of failures, which is as sure as if it rested on `evidence` past ones.
-// For a period, the spares allow for `extra` more of those, which is at most one, and for a mean
-// that's `shortfall` higher.
+// The spares allow for `extra` more of those, which is at most one, and for a mean that's
+// `shortfall` higher.
 pub data Estimate {
   running: Size,
   mean: F64,
@@ -276,8 +277,8 @@ fn Forecast.estimate_for(
   more = [batch_variance, hall_variance, age_variance].sum(one => max(one - least, 0.0))
   evidence = mean * mean / (least + more)
 
-  // A short period forecasts many failures from a few, which may have been few by luck.
-  extra = if @is_cut { max(1.0 - evidence / mean, 0.0) } else { 0.0 }
+  // A short record forecasts many failures from a few, which may have been few by luck.
+  extra = max(1.0 - evidence / mean, 0.0)
   Estimate { running, mean, evidence, extra, shortfall: halls.sum(hall => hall.shortfall) }
 }
 
