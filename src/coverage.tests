@@ -47,3 +47,13 @@ test "and in an old one, from a period in which about ten did" {
   fleet = [steady("a", "main", 30_000, 700, 2), steady(batch, hall, drives, 700, percent)]
   expect_covered(fleet, 2.0, period)
 }
+
+// The rates of examples/make_fleet.py, rounded.
+const wear: List<(Int, Int)> = [(0, 1), (1096, 2), (1461, 3), (1826, 4), (2191, 6)]
+
+test "the spares last in a small fleet of all ages that wears out, with few failures in each band" {
+  (drives, period) = each<(Int, Int?)>((60, 92), (30, 183), (120, 31), (20, none))
+  fleet =
+    List.filled_by(50, n => Cohort { batch: "a", hall: "h", drives, age: 26 + 52 * n, rates: wear })
+  expect_covered(fleet, 2.2, period)
+}
