@@ -155,7 +155,7 @@ fn fit_ages(
   }
 
   for band in 0..first_band { by_age[band] = by_age[first_band] }
-  by_age
+  scaled(by_age, failed.sum() / dot(by_age, served))
 }
 
 fn fit_halls(failures: [ByBand], days: [ByBand], by_age: ByBand) -> List<F64> {

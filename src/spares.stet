@@ -99,6 +99,11 @@ fn Model.fit_ages(edit self, totals: Totals) {
   }
 
   for band in 0..@first_band { @by_age[band] = @by_age[@first_band] }
+
+  // Rates that rise with age lag behind their record, so they're scaled to account for it all.
+  var expected = 0.0
+  for band, served in days { expected += @by_age[band] * served }
+  for edit of_band in @by_age { of_band *= F64(failures.sum()) / expected }
 }
 
 fn Model.fit_halls(edit self, totals: Totals) {

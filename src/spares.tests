@@ -32,8 +32,9 @@ test "next quarter's days are split between the bands that a drive passes throug
 
 test "running drives are forecast at their age's rate" {
   // 1,000 failures in 1,350,000 days of the second year, and 9,000 drives with 91 days to go. The
-  // band before had none, and adds 15,000 days: three failures' worth, at the fleet's rate.
-  expect forecast([Lot { ..lot, failures: 1000 }])[0].is_near(600.0, 0.1)
+  // band before had none, and adds 15,000 days: three failures' worth, at the fleet's rate. That
+  // gives 600, with only 992 failures on record explained, so it's scaled up by 0.8%.
+  expect forecast([Lot { ..lot, failures: 1000 }])[0].is_near(604.8, 0.1)
 }
 
 test "drives that are about to reach a worse age need more spares" {
@@ -45,7 +46,8 @@ test "drives that are about to reach a worse age need more spares" {
 
 test "an age that no drive has reached takes the rate of the one before" {
   // 1,000 failures in 1,820,000 days of the last band, and 21,900 more that the one before adds.
-  expect forecast([Lot { ..lot, days: 730, failures: 1000 }])[0].is_near(444.6, 3.0)
+  // That gives 444.6, and is scaled up by 0.9%.
+  expect forecast([Lot { ..lot, days: 730, failures: 1000 }])[0].is_near(448.6, 3.0)
 }
 
 test "a hot hall needs more spares, and an empty one needs none" {
