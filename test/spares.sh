@@ -30,3 +30,7 @@ expect_order east 2200 2700 2394 3500 --since 2026-10-01
 # A hall at five times the usual rate, with two weeks on record.
 fleet A,main,30000,400,0:2 A,hot,5000,14,0:10
 expect_order hot 0 250 140 250
+
+# A poor batch has long served in east, and has just come to west.
+fleet A,west,50000,1000,0:2 A,east,1000,1000,0:2 B,east,100000,1000,0:6 B,west,50000,10,0:6
+expect_order west 930 1030 1030 1200
