@@ -57,3 +57,19 @@ test "the spares last in a small fleet of all ages that wears out, with few fail
     List.filled_by(50, n => Cohort { batch: "a", hall: "h", drives, age: 26 + 52 * n, rates: wear })
   expect_covered(fleet, 2.2, period)
 }
+
+// Each batch has served mostly in one hall. Only `shared` drives, and the delivery, show whether
+// it's the batch or the hall that's worse.
+test "the spares last in a hall that has just received a batch, however little the halls overlap" {
+  (in_west, in_east, of_b) = each((1, 1, 3), (1, 3, 1), (2, 1, 2))
+  (shared, age) = each((1000, 10), (1000, 0), (300, 20))
+  expect_covered(
+    [
+      steady("a", "west", 25_000, 1000, 2 * in_west),
+      steady("a", "east", shared, 1000, 2 * in_east),
+      steady("b", "east", 50_000, 1000, 2 * in_east * of_b),
+      steady("b", "west", 25_000, age, 2 * in_west * of_b),
+    ],
+    1.4,
+  )
+}
