@@ -171,6 +171,14 @@ fn fit_halls(failures: [ByBand], days: [ByBand], by_age: ByBand) -> List<F64> {
   factors.map(factor => factor * all_expected / weighted_expected)
 }
 
+fn have_settled(failures: [ByBand], before: [F64], after: [F64]) -> Bool {
+  for hall, row in failures {
+    if (after[hall] / before[hall] - 1.0).abs() * row.sum() >= spares.settled_move { return false }
+  }
+
+  true
+}
+
 fn scaled(take row: ByBand, factor: F64) -> ByBand {
   for edit item in row { item *= factor }
   row
@@ -204,6 +212,11 @@ fn Part.forecast(
       of_cell = min(of_cell, F64(cell.running))
       demand.batch_variance += spares.variance(of_cell, member.failures)
       of_batch += of_cell
+
+      failures = F64(spares.past_failures(cell, first_band))
+      weight = member.failures + F64(prior_failures)
+      demand.linked += failures * (weight - failures) / weight
+      demand.imported += of_cell * (member.failures - failures) / weight
     }
 
     forecast.batch_variance += spares.variance(of_batch, member.failures)
@@ -222,6 +235,8 @@ fn joined(parts: [Forecast], hall_count: Size, usual: ByBand) -> Forecast {
       add(edit demand.ahead, part.halls[hall].ahead)
       demand.batch_variance += part.halls[hall].batch_variance
       demand.shortfall += part.halls[hall].shortfall
+      demand.linked += part.halls[hall].linked
+      demand.imported += part.halls[hall].imported
     }
   }
 
@@ -243,13 +258,14 @@ fn forecast_of(totals: Totals, age_gaps: Gaps? = none) -> Forecast? {
   for row in days { add(edit usual, scaled(row, fleet_rate)) }
 
   var by_hall = List.filled(hall_count, 1.0), rates = List<ByBand>(), scale = 1.0
-  for _ in 0..fitting_rounds {
+  for round in 1..=spares.most_rounds(totals) {
     by_age = fit_ages(failures, days, by_hall, fleet_rate, first_band)
-    by_hall = fit_halls(failures, days, by_age)
+    before = replace(edit by_hall, fit_halls(failures, days, by_age))
     rates = by_hall.map(factor => scaled(by_age, factor))
     parts.parallel_each((_, edit part) => part.fit_batches(rates))
     scale = parts.sum(part => part.expected) / parts.sum(part => part.weighted_expected)
     days = pooled(parts, hall_count, (part, hall) => scaled(part.weighted_days[hall], scale))
+    if round >= fitting_rounds and have_settled(failures, before, by_hall) { break }
   }
 
   joined(

@@ -31,7 +31,9 @@ pub fn counted(served: [Tally], first_band: Size) -> [Tally; bands.count] {
 }
 
 pub fn past_failures(cell: Cell, first_band: Size) -> Int {
-  counted(cell.by_band, first_band).sum(tally => tally.failures)
+  var failures = 0
+  for band in first_band..cell.by_band.size { failures += cell.by_band[band].failures }
+  failures
 }
 
 data Record { observed: Int = 0, expected: F64 = 0.0 }
@@ -55,8 +57,19 @@ fn factors(records: [Record]) -> List<F64> {
 }
 
 // Old batches and hot halls overlap, so each part of the model is fitted in turn with the others
-// held still, this many times over.
+// held still, at least this many times over.
 pub const fitting_rounds = 30
+
+// Where halls share few drives of any batch, each round moves their factors only a little of the
+// way. So the fit goes on while a round still changes some hall's failures by this many.
+pub const settled_move = 0.1
+
+// A fleet gets as many more rounds as fit in some hundredths of a second. In the fast fit, a hall
+// costs as much as about 50 cells.
+pub fn most_rounds(totals: Totals) -> Int {
+  cost = totals.batches.sum(batch => batch.cells.size) + 50 * totals.halls.size
+  (10_000_000 / cost).clamp(fitting_rounds, 1000)
+}
 
 // `fleet_rate` and `by_age` are in failures per drive-day. The other two are factors.
 data Model {
@@ -106,7 +119,8 @@ fn Model.fit_ages(edit self, totals: Totals) {
   for edit of_band in @by_age { of_band *= F64(failures.sum()) / expected }
 }
 
-fn Model.fit_halls(edit self, totals: Totals) {
+// Returns whether the halls' factors have settled.
+fn Model.fit_halls(edit self, totals: Totals) -> Bool {
   var records = List.filled(totals.halls.size, Record {})
   for at, batch in totals.batches {
     for cell in batch.cells {
@@ -116,7 +130,14 @@ fn Model.fit_halls(edit self, totals: Totals) {
     }
   }
 
-  @by_hall = factors(records)
+  before = replace(edit @by_hall, factors(records))
+  var has_settled = true
+  for hall, record in records {
+    moved = (@by_hall[hall] / before[hall] - 1.0) * F64(record.observed)
+    if moved.abs() >= settled_move { has_settled = false }
+  }
+
+  has_settled
 }
 
 fn Model.fit_batches(edit self, totals: Totals) {
@@ -156,10 +177,11 @@ fn Model.fit(totals: Totals) -> Model? {
   }
 
   if failures == 0 { return model }
-  for _ in 0..fitting_rounds {
+  for round in 1..=most_rounds(totals) {
     model.fit_ages(totals)
-    model.fit_halls(totals)
+    has_settled = model.fit_halls(totals)
     model.fit_batches(totals)
+    if has_settled and round >= fitting_rounds { break }
   }
 
   model
@@ -167,13 +189,17 @@ fn Model.fit(totals: Totals) -> Model? {
 
 // One hall's failures in each band: those on record, and those that are expected next quarter.
 // `batch_variance` is how unsure the batches' factors leave the sum of the latter, and `shortfall`
-// is how much too low a period's gaps may leave it.
+// is how much too low a period's gaps may leave it. `linked` is the failures that set the hall
+// beside others, through batches that have served in both, and `imported` is the part of the
+// forecast that rests on those batches' record elsewhere.
 pub data Demand {
   running: Size = 0,
   past: [F64; bands.count] = [0.0; bands.count],
   ahead: [F64; bands.count] = [0.0; bands.count],
   batch_variance: F64 = 0.0,
   shortfall: F64 = 0.0,
+  linked: F64 = 0.0,
+  imported: F64 = 0.0,
 }
 
 // No more drives can fail than are running.
@@ -229,6 +255,11 @@ pub fn forecast_of(totals: Totals, age_gaps: Gaps? = none) -> Forecast? {
       of_cell = min(of_cell, F64(cell.running))
       demand.batch_variance += variance(of_cell, past)
       of_batch += of_cell
+
+      failures = F64(past_failures(cell, model.first_band))
+      weight = past + F64(prior_failures)
+      demand.linked += failures * (weight - failures) / weight
+      demand.imported += of_cell * (past - failures) / weight
     }
 
     forecast.batch_variance += variance(of_batch, past)
@@ -260,7 +291,10 @@ fn Forecast.estimate_for(
   on_record = max(fleet.sum(), 1.0)
   if mean == 0.0 { return Estimate { running, mean, evidence: on_record } }
 
-  hall_variance = halls.sum(hall => variance(hall.mean(), hall.past.sum()))
+  hall_variance = halls.sum(hall => {
+    max(variance(hall.mean(), hall.past.sum()), variance(hall.imported, hall.linked))
+  })
+
   var ahead = [0.0; bands.count]
   for hall in halls {
     if hall.mean() == 0.0 { continue }
