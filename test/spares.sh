@@ -34,3 +34,11 @@ expect_order hot 0 250 140 250
 # A poor batch has long served in east, and has just come to west.
 fleet A,west,50000,1000,0:2 A,east,1000,1000,0:2 B,east,100000,1000,0:6 B,west,50000,10,0:6
 expect_order west 930 1030 1030 1200
+
+# B has failed at four times its old rate since it turned six. A hasn't.
+worn=0:2,2191:8
+fleet A,east,50000,2700,0:2 B,east,50000,2500,$worn
+expect_order east 930 1140 1080 1350
+fleet A,west,5000,2500,0:2 B,west,45000,2500,$worn A,east,45000,2500,0:2 B,east,5000,2500,$worn
+expect_order west 0 1350 800 1350
+expect_order east 0 400 277 400
