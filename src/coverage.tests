@@ -73,3 +73,45 @@ test "the spares last in a hall that has just received a batch, however little t
     1.4,
   )
 }
+
+const halls: List<Text> = ["h0", "h1", "h2", "h3", "h4", "h5", "h6", "h7"]
+
+// Batch b's rate changes at an age that it has passed. The other is older, younger or as old.
+test "the spares last where a batch ages differently from its peers, in any number of halls" {
+  (age, rates) = each<(Int, List<(Int, Int)>)>(
+    (2500, [(0, 2), (2191, 8)]),
+    (2230, [(0, 2), (2191, 8)]),
+    (900, [(0, 2), (548, 6)]),
+    (900, [(0, 8), (365, 2)]),
+  )
+  (peers_age, hall_count) = each((age + 200, 1), (age - 60, 1), (age + 200, 8))
+  fleet = halls[..hall_count].flat_map(hall => {
+    drives = 24_000 / hall_count
+    [steady("a", hall, drives, peers_age, 2), Cohort { batch: "b", hall, drives, age, rates }]
+  })
+
+  expect_covered(fleet, if hall_count == 1 { 1.3 } else { 1.7 })
+}
+
+test "and where that's so of one hall, one batch in one hall, or many small batches" {
+  worn = Cohort { batch: "b", hall: "west", drives: 20_000, age: 2500, rates: [(0, 2), (2191, 8)] }
+  sound = steady("a", "east", 20_000, 2700, 2)
+  names = List.filled_by(20, n => "n{n}")
+  fleet: List<Cohort> = match each(0..5) {
+    0 => [sound, worn]
+    1 => [sound, Cohort { ..worn, batch: "a" }]
+    2 => [
+      sound,
+      Cohort { ..sound, hall: "west" },
+      Cohort { ..sound, batch: "b" },
+      steady("b", "west", 20_000, 200, 8),
+    ]
+
+    // The batch is about to reach the age at which it wore out in the other hall.
+    3 => [sound, Cohort { ..worn, hall: "east" }, Cohort { ..worn, age: 2185 }]
+    else => [Cohort { ..sound, hall: "west" }]
+      + names.map(batch => Cohort { ..worn, batch, drives: 1000 })
+  }
+
+  expect_covered(fleet, 1.4)
+}
