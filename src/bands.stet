@@ -50,6 +50,8 @@ pub table Band | start: Days | end: Edge | label: Str {
 
 pub const count = Band.all.size
 
+pub type ByBand = [F64; count]
+
 // The first bands, in which a batch gets the benefit of the doubt about its drives' ages.
 pub const early_count = 4
 

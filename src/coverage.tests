@@ -14,7 +14,7 @@ fn expect_covered(fleet: [Cohort], most_stocked: F64, period: Int? = none) {
   var rng = random.new(1)
   for _ in 0..quarters {
     Outcome { totals, followed } = cohorts.drawn(fleet, period, edit rng)
-    outlooks = forecast.outlooks(totals, period is not none) else panic("some drives have failed")
+    outlooks = forecast.outlooks(totals) else panic("some drives have failed")
     for row, outlook in outlooks {
       short[row] += Int(followed[row] > outlook.spares)
       stocked[row] += outlook.spares

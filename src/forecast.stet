@@ -3,12 +3,10 @@
 // fit.
 import parallel
 import cpu/simd512
-import ./bands
+import ./ages { AgeCurve }
+import ./bands { ByBand }
 import ./fleet { Ahead, Batch, Totals }
-import ./gaps { Gaps }
 import ./spares { Demand, Estimate, Forecast, fitting_rounds, prior_failures }
-
-type ByBand = [F64; bands.count]
 
 const zeros: ByBand = [0.0; bands.count]
 
@@ -187,9 +185,9 @@ fn scaled(take row: ByBand, factor: F64) -> ByBand {
 fn Part.forecast(
   self,
   batches: [Batch],
-  rates: [ByBand],
+  curve: AgeCurve,
+  by_hall: [F64],
   scale: F64,
-  age_gaps: Gaps?,
   first_band: Size,
 ) -> Forecast {
   var forecast = Forecast { halls: @failures.map(past => Demand { past }) }
@@ -200,13 +198,11 @@ fn Part.forecast(
       edit demand = forecast.halls[cell.hall]
       demand.running += cell.running
       var of_cell = 0.0
+      rates = curve.rates_of(cell)
       for Ahead { band, days } in cell.days_ahead {
-        ahead = min(rates[cell.hall][band] * member.factor * scale, 1.0) * F64(days)
+        ahead = min(rates[band] * by_hall[cell.hall] * member.factor * scale, 1.0) * F64(days)
         demand.ahead[band] += ahead
         of_cell += ahead
-        if age_gaps is some(all) {
-          demand.shortfall += ahead * gaps.shortfall(all, cell, band, rates[cell.hall], first_band)
-        }
       }
 
       of_cell = min(of_cell, F64(cell.running))
@@ -234,7 +230,6 @@ fn joined(parts: [Forecast], hall_count: Size, usual: ByBand) -> Forecast {
       add(edit demand.past, part.halls[hall].past)
       add(edit demand.ahead, part.halls[hall].ahead)
       demand.batch_variance += part.halls[hall].batch_variance
-      demand.shortfall += part.halls[hall].shortfall
       demand.linked += part.halls[hall].linked
       demand.imported += part.halls[hall].imported
     }
@@ -244,20 +239,20 @@ fn joined(parts: [Forecast], hall_count: Size, usual: ByBand) -> Forecast {
 }
 
 // Returns `spares.forecast_of(totals)`, apart from rounding.
-fn forecast_of(totals: Totals, age_gaps: Gaps? = none) -> Forecast? {
+fn forecast_of(totals: Totals) -> Forecast? {
   (runs, hall_count) = (totals.runs(), totals.halls.size)
   first_band = spares.first_band_of(totals)
   var parts = parallel.map(runs, run => Part.of(run, hall_count, first_band))
   failures = pooled(parts, hall_count, (part, hall) => part.failures[hall])
   failure_count = failures.sum(row => row.sum())
-  if failure_count == 0.0 { return spares.forecast_of(totals, age_gaps) }
+  if failure_count == 0.0 { return spares.forecast_of(totals) }
 
   var days = pooled(parts, hall_count, (part, hall) => part.weighted_days[hall])
   fleet_rate = failure_count / days.sum(row => row.sum())
   var usual = zeros
   for row in days { add(edit usual, scaled(row, fleet_rate)) }
 
-  var by_hall = List.filled(hall_count, 1.0), rates = List<ByBand>(), scale = 1.0
+  var by_hall = List.filled(hall_count, 1.0), by_age = zeros, scale = 1.0
   for round in 1..=spares.most_rounds(totals) {
     by_age = fit_ages(failures, days, by_hall, fleet_rate, first_band)
     before = replace(edit by_hall, fit_halls(failures, days, by_age))
@@ -268,10 +263,13 @@ fn forecast_of(totals: Totals, age_gaps: Gaps? = none) -> Forecast? {
     if round >= fitting_rounds and have_settled(failures, before, by_hall) { break }
   }
 
+  var weighted_days = zeros
+  for hall, factor in by_hall { add(edit weighted_days, scaled(days[hall], factor)) }
+  curve = AgeCurve(totals, first_band, by_age, weighted_days)
   joined(
     parallel.filled_by(
       parts.size,
-      at => parts[at].forecast(runs[at], rates, scale, age_gaps, first_band),
+      at => parts[at].forecast(runs[at], curve, by_hall, scale, first_band),
     ),
     hall_count,
     usual,
@@ -299,18 +297,16 @@ fn outlooks_at(estimates: [Estimate], factors: [F64]) -> List<List<Outlook>> {
   })
 }
 
-fn plain_outlooks(totals: Totals, has_period: Bool = false) -> List<Outlook>? {
-  age_gaps = if has_period { gaps.of(totals) } else { none }
-  forecast = try spares.forecast_of(totals, age_gaps)
+fn plain_outlooks(totals: Totals) -> List<Outlook>? {
+  forecast = try spares.forecast_of(totals)
   outlooks_at(forecast.estimates(), [1.0]).pop()
 }
 
 // Returns the outlook for each hall and then for the whole fleet, or none if no drive has failed.
-pub fn outlooks(totals: Totals, has_period: Bool = false) -> List<Outlook>? {
-  tested claim result == plain_outlooks(totals, has_period)
+pub fn outlooks(totals: Totals) -> List<Outlook>? {
+  tested claim result == plain_outlooks(totals)
 
-  age_gaps = if has_period { gaps.of(totals) } else { none }
-  forecast = try forecast_of(totals, age_gaps)
+  forecast = try forecast_of(totals)
   var bounds = outlooks_at(forecast.estimates(), [1.0 - margin, 1.0 + margin])
-  if bounds[0] == bounds[1] { bounds.pop() } else { plain_outlooks(totals, has_period) }
+  if bounds[0] == bounds[1] { bounds.pop() } else { plain_outlooks(totals) }
 }

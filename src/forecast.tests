@@ -5,7 +5,7 @@ import ./fleets { Lot, totals_of }
 
 fn expect_plain_forecast(lots: [Lot], since: DayNumber? = none) {
   totals = totals_of(lots, since)
-  expect outlooks(totals, since is not none) == plain_outlooks(totals, since is not none)
+  expect outlooks(totals) == plain_outlooks(totals)
   fast = forecast_of(totals)?.estimates() else []
   for row, plain in spares.forecast_of(totals)?.estimates() else [] {
     expect (fast[row].mean - plain.mean).abs() <= plain.mean * margin / 1000.0
@@ -191,7 +191,7 @@ fn quarters_of(plan: [Lot], since: DayNumber? = none) -> Quarters {
 
     // A short period may have had no failure, and then there are no spares to judge.
     if since is not none and totals.by_band().all(tally => tally.failures == 0) { continue }
-    found = outlooks(totals, since is not none) else panic("some drives have failed")
+    found = outlooks(totals) else panic("some drives have failed")
     quarters.short_in_hall += Int(by_hall[by_hall.size - 1] > found[by_hall.size - 1].spares)
     quarters.short_in_fleet += Int(by_hall.sum() > found[by_hall.size].spares)
     quarters.stocked += found[by_hall.size].spares
@@ -279,7 +279,7 @@ test "duds that fail at any age in their first week don't move the forecast off 
     ),
     period.map(days => days + 6),
   )
-  [outlook, _] = (outlooks(totals, period is not none) else []) else panic("there's one hall")
+  [outlook, _] = (outlooks(totals) else []) else panic("there's one hall")
   expect 0.95 < (outlook.failures.to_float() else panic("it's a number")) / F64(followed[0]) < 1.05
   expect followed[0] < outlook.spares and F64(outlook.spares) < 1.4 * F64(followed[0])
 }

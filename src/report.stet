@@ -148,7 +148,7 @@ fn hall_table(census: Census, summaries: [Summary]) -> Parts {
   var whole = Summary {}
   for summary in summaries { whole.add(summary) }
 
-  outlooks = forecast.outlooks(totals, has_period) else []
+  outlooks = forecast.outlooks(totals) else []
   hall_changes: List<Change> = if has_period {
     changes.of_halls(totals, census.earlier)
   } else {

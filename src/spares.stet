@@ -1,9 +1,9 @@
 // Estimates next quarter's failures, and the spares that will cover them. A drive's daily rate is
 // its age band's rate, times a factor for its hall, times a factor for its batch. This is the
 // plain fit, and forecast.stet has the fast one.
-import ./bands { Band }
+import ./ages { AgeCurve }
+import ./bands { Band, ByBand }
 import ./fleet { Ahead, Cell, Totals }
-import ./gaps { Gaps }
 import ./group { Tally }
 
 // How sure a stock of spares is to last the quarter.
@@ -24,7 +24,7 @@ pub fn first_band_of(totals: Totals) -> Size {
 }
 
 // Returns the service that the rates are fitted to.
-pub fn counted(served: [Tally], first_band: Size) -> [Tally; bands.count] {
+fn counted(served: [Tally], first_band: Size) -> [Tally; bands.count] {
   var by_band = [Tally {}; bands.count]
   for band in first_band..served.size { by_band[band] = served[band] }
   by_band
@@ -75,7 +75,7 @@ pub fn most_rounds(totals: Totals) -> Int {
 data Model {
   first_band: Size,
   fleet_rate: F64,
-  by_age: [F64; bands.count],
+  by_age: ByBand,
   by_hall: List<F64>,
   by_batch: List<F64>,
 }
@@ -90,18 +90,25 @@ fn Model.failures_by_age(self, cell: Cell) -> F64 {
   failures
 }
 
-// Each band starts from the one before it, which also gives a rate to ages that no drive has
-// reached. The ages before the first band take its rate.
-fn Model.fit_ages(edit self, totals: Totals) {
-  var failures = [0; bands.count], days = [0.0; bands.count]
+// Each band's service, with each day counted by its hall's and batch's factors.
+fn Model.weighted_days(self, totals: Totals) -> ByBand {
+  var days = [0.0; bands.count]
   for at, batch in totals.batches {
     for cell in batch.cells {
       for band, tally in counted(cell.by_band, @first_band) {
-        failures[band] += tally.failures
         days[band] += @by_batch[at] * @by_hall[cell.hall] * F64(tally.days)
       }
     }
   }
+
+  days
+}
+
+// Each band starts from the one before it, which also gives a rate to ages that no drive has
+// reached. The ages before the first band take its rate.
+fn Model.fit_ages(edit self, totals: Totals) {
+  failures = counted(totals.by_band(), @first_band).map(tally => tally.failures)
+  days = @weighted_days(totals)
 
   // This weight is fixed, or a band with no failures would outweigh the next one's own record.
   prior_days = F64(prior_failures) / @fleet_rate
@@ -188,16 +195,14 @@ fn Model.fit(totals: Totals) -> Model? {
 }
 
 // One hall's failures in each band: those on record, and those that are expected next quarter.
-// `batch_variance` is how unsure the batches' factors leave the sum of the latter, and `shortfall`
-// is how much too low a period's gaps may leave it. `linked` is the failures that set the hall
-// beside others, through batches that have served in both, and `imported` is the part of the
-// forecast that rests on those batches' record elsewhere.
+// `batch_variance` is how unsure the batches' factors leave the sum of the latter. `linked` is the
+// failures that set the hall beside others, through batches that have served in both, and
+// `imported` is the part of the forecast that rests on those batches' record elsewhere.
 pub data Demand {
   running: Size = 0,
-  past: [F64; bands.count] = [0.0; bands.count],
-  ahead: [F64; bands.count] = [0.0; bands.count],
+  past: ByBand = [0.0; bands.count],
+  ahead: ByBand = [0.0; bands.count],
   batch_variance: F64 = 0.0,
-  shortfall: F64 = 0.0,
   linked: F64 = 0.0,
   imported: F64 = 0.0,
 }
@@ -210,7 +215,7 @@ fn Demand.mean(self) -> F64 { min(@ahead.sum(), F64(@running)) }
 pub data Forecast {
   halls: List<Demand>,
   batch_variance: F64 = 0.0,
-  usual: [F64; bands.count] = [0.0; bands.count],
+  usual: ByBand = [0.0; bands.count],
 }
 
 // The variance of some expected failures, if they're in proportion to a rate that was estimated
@@ -221,8 +226,9 @@ pub fn variance(expected: F64, past: F64) -> F64 {
 
 // Returns none if no drive has ever failed. A drive that fails is taken to be replaced by one like
 // it.
-pub fn forecast_of(totals: Totals, age_gaps: Gaps? = none) -> Forecast? {
+pub fn forecast_of(totals: Totals) -> Forecast? {
   model = try Model.fit(totals)
+  curve = AgeCurve(totals, model.first_band, model.by_age, model.weighted_days(totals))
   var forecast = Forecast { halls: List.filled(totals.halls.size, Demand {}) }
 
   for band, tally in counted(totals.by_band(), model.first_band) {
@@ -240,16 +246,13 @@ pub fn forecast_of(totals: Totals, age_gaps: Gaps? = none) -> Forecast? {
       }
 
       var of_cell = 0.0
+      rates = curve.rates_of(cell)
       for Ahead { band, days } in cell.days_ahead {
         // Extreme factors can multiply to more than a failure on every day, which can't happen.
-        daily = min(model.by_batch[at] * model.by_hall[cell.hall] * model.by_age[band], 1.0)
+        daily = min(model.by_batch[at] * model.by_hall[cell.hall] * rates[band], 1.0)
         ahead = daily * F64(days)
         demand.ahead[band] += ahead
         of_cell += ahead
-        if age_gaps is some(all) {
-          demand.shortfall += ahead
-            * gaps.shortfall(all, cell, band, model.by_age, model.first_band)
-        }
       }
 
       of_cell = min(of_cell, F64(cell.running))
@@ -269,24 +272,13 @@ pub fn forecast_of(totals: Totals, age_gaps: Gaps? = none) -> Forecast? {
 }
 
 // Next quarter's mean number of failures, which is as sure as if it rested on `evidence` past ones.
-// The spares allow for `extra` more of those, which is at most one, and for a mean that's
-// `shortfall` higher.
-pub data Estimate {
-  running: Size,
-  mean: F64,
-  evidence: F64,
-  extra: F64 = 0.0,
-  shortfall: F64 = 0.0,
-} where mean <= F64(running)
+// The spares allow for `extra` more of those, which is at most one.
+pub data Estimate { running: Size, mean: F64, evidence: F64, extra: F64 = 0.0 }
+  where mean <= F64(running)
 
 // `fleet` has the failures on record in each band. The mean is never surer than all of those make
 // it, and is less sure as far as it rests on batches, halls or bands that have had few.
-fn Forecast.estimate_for(
-  self,
-  halls: [Demand],
-  batch_variance: F64,
-  fleet: [F64; bands.count],
-) -> Estimate {
+fn Forecast.estimate_for(self, halls: [Demand], batch_variance: F64, fleet: ByBand) -> Estimate {
   (running, mean) = (halls.sum(hall => hall.running), halls.sum(hall => hall.mean()))
   on_record = max(fleet.sum(), 1.0)
   if mean == 0.0 { return Estimate { running, mean, evidence: on_record } }
@@ -318,7 +310,7 @@ fn Forecast.estimate_for(
 
   // A short record forecasts many failures from a few, which may have been few by luck.
   extra = max(1.0 - evidence / mean, 0.0)
-  Estimate { running, mean, evidence, extra, shortfall: halls.sum(hall => hall.shortfall) }
+  Estimate { running, mean, evidence, extra }
 }
 
 // Returns an estimate for each hall, and then one for the whole fleet.
@@ -334,7 +326,7 @@ pub fn Forecast.estimates(self) -> List<Estimate> {
 pub fn Estimate.spares(self) -> Size {
   claim result <= @running
 
-  to_stock((@mean + @shortfall) * (1.0 + @extra / @evidence), @evidence + @extra, @running)
+  to_stock(@mean * (1.0 + @extra / @evidence), @evidence + @extra, @running)
 }
 
 // Returns the fewest spares that cover a quarter with this mean number of failures, or else one for
