@@ -2,20 +2,27 @@
 // record, so the fitted rates can rise or fall between two bands where no drive's own rate does.
 // Each step is therefore checked against the cells that served on both sides of it.
 import parallel
-import ./bands { ByBand }
+import ./bands { Band, ByBand }
 import ./fleet { Batch, Cell, Totals }
 import ./spares { prior_failures }
 
 // A band's record, and its link to the band before. `above` and `below` are each cell's failures on
 // the two sides, weighted by its share of days on the other, so their ratio is the step within
-// cells (Mantel and Haenszel's estimate).
+// cells (Mantel and Haenszel's estimate). `overlap` is the days that this rests on, and `trusted`
+// is the part that's from cells large enough to count.
 data Border {
   days: F64 = 0.0,
   failures: F64 = 0.0,
   overlap: F64 = 0.0,
+  trusted: F64 = 0.0,
   above: F64 = 0.0,
   below: F64 = 0.0,
 }
+
+// A drive that fails has served the band before, and doesn't serve the next. That alone looks like
+// a rise, so its own days are left out of its weight. That's rough in a cell of a few drives, and
+// so a cell counts half with this much overlap, as about 50 drives give.
+const half_trusted_days = 2000.0
 
 type Borders = [Border; bands.count]
 
@@ -24,7 +31,10 @@ fn borders_in(batches: [Batch], first_band: Size) -> Borders {
   for at, batch in batches {
     fleet.prefetch_cells(batches, at + 2)
     for cell in batch.cells {
+      if cell.by_band.size <= first_band { continue }
+      served = cell.by_band[first_band..]
       var before = 0.0, failed_before = 0.0
+      per_drive = F64(served.sum(tally => tally.days)) / spares.drives_on_record(cell, first_band)
       for band in first_band..cell.by_band.size {
         (days, failures) = (F64(cell.by_band[band].days), F64(cell.by_band[band].failures))
         edit border = borders[band]
@@ -32,9 +42,13 @@ fn borders_in(batches: [Batch], first_band: Size) -> Borders {
         border.failures += failures
         if days > 0.0 and before > 0.0 {
           share = days / (days + before)
-          border.overlap += before * share
-          border.above += failures * (1.0 - share)
-          border.below += failed_before * share
+          overlap = before * share
+          trust = spares.trust(overlap, half_trusted_days)
+          border.overlap += overlap
+          border.trusted += overlap * trust
+          own_days = min(per_drive, F64(Band.all[band - 1].end - Band.all[band - 1].start))
+          border.above += failures * (1.0 - share) * trust * max(1.0 - own_days / before, 0.0)
+          border.below += failed_before * share * trust
         }
 
         (before, failed_before) = (days, failures)
@@ -52,6 +66,7 @@ fn borders_of(totals: Totals, first_band: Size) -> Borders {
       border.days += part[band].days
       border.failures += part[band].failures
       border.overlap += part[band].overlap
+      border.trusted += part[band].trusted
       border.above += part[band].above
       border.below += part[band].below
     }
@@ -65,9 +80,25 @@ fn Border.linkage(self, before: Border) -> F64 {
   if @overlap == 0.0 { 0.0 } else { @overlap * (@days + before.days) / (@days * before.days) }
 }
 
-// Returns `above / below`, or close to `usual` if they're few.
-fn step_of(above: F64, below: F64, usual: F64) -> F64 {
-  (above + F64(prior_failures) * usual.sqrt()) / (below + F64(prior_failures) / usual.sqrt())
+// Returns the factor by which the mix of cells has moved the fitted `step` into this band. `share`
+// is the band's part of the two bands' weighted days. The fitted step is smoothed, and that's kept,
+// since it's set beside what the same sums would give if every cell failed at the pooled rates.
+fn Border.distortion(self, before: Border, step: F64, share: F64) -> F64 {
+  if @trusted == 0.0 { return 1.0 }
+  (prior_above, prior_below) =
+    (F64(prior_failures) * step.sqrt(), F64(prior_failures) / step.sqrt())
+  weight = @linkage(before) * @trusted / @overlap
+  pooled = (@failures * (1.0 - share) * weight + prior_above)
+    / (before.failures * share * weight + prior_below)
+  within_cells = (@above + prior_above) / (@below + prior_below)
+  (pooled / within_cells).pow(@trusted / @overlap)
+}
+
+// A lower rate may only mean that the band's drives were better, or their hall cooler, as when a
+// period sees each batch at ages of its own. Returns the share of a fall that isn't believed, which
+// is all of it if no cell links the bands. `rate` is the band's own.
+fn Border.doubt(self, before: Border, rate: F64) -> F64 {
+  (1.0 - @linkage(before)).powi(2) * F64(prior_failures) / (@overlap * rate + F64(prior_failures))
 }
 
 // `fitted` is in failures per drive-day, and `steps` has each band's ratio to the one before.
@@ -84,26 +115,14 @@ pub fn AgeCurve.new(
   var steps = [1.0; bands.count]
   for band in 1..bands.count {
     (border, before) = (borders[band], borders[band - 1])
-    (step, linkage) = (fitted[band] / fitted[band - 1], border.linkage(before))
-
-    // A lower rate may only mean that the band's drives were better, or their hall cooler, as when
-    // a period sees each batch at ages of its own. So a fall needs a link to be believed.
-    usual = if border.days > 0.0 {
-      max(step, step + (1.0 - step) * (1.0 - linkage).powi(2))
-    } else {
-      step
+    var step = fitted[band] / fitted[band - 1]
+    if border.days > 0.0 {
+      share = weighted_days[band] / (weighted_days[band] + weighted_days[band - 1])
+      step /= border.distortion(before, step, share)
+      if step < 1.0 { step += (1.0 - step) * border.doubt(before, fitted[band]) }
     }
 
-    if linkage == 0.0 {
-      steps[band] = usual
-      continue
-    }
-
-    // The fitted step is smoothed, and that's kept. Only what the mix of cells did to it is undone.
-    share = weighted_days[band] / (weighted_days[band] + weighted_days[band - 1])
-    pooled =
-      step_of(border.failures * (1.0 - share) * linkage, before.failures * share * linkage, step)
-    steps[band] = step * step_of(border.above, border.below, usual) / pooled
+    steps[band] = step
   }
 
   AgeCurve { fitted, steps }

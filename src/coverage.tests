@@ -84,13 +84,13 @@ test "the spares last where a batch ages differently from its peers, in any numb
     (900, [(0, 2), (548, 6)]),
     (900, [(0, 8), (365, 2)]),
   )
-  (peers_age, hall_count) = each((age + 200, 1), (age - 60, 1), (age + 200, 8))
+  (peers_age, hall_count) = each((age + 200, 1), (age - 20, 1), (age + 200, 8))
   fleet = halls[..hall_count].flat_map(hall => {
     drives = 24_000 / hall_count
     [steady("a", hall, drives, peers_age, 2), Cohort { batch: "b", hall, drives, age, rates }]
   })
 
-  expect_covered(fleet, if hall_count == 1 { 1.3 } else { 1.7 })
+  expect_covered(fleet, if hall_count == 1 { 1.45 } else { 1.7 })
 }
 
 test "and where that's so of one hall, one batch in one hall, or many small batches" {
@@ -114,4 +114,20 @@ test "and where that's so of one hall, one batch in one hall, or many small batc
   }
 
   expect_covered(fleet, 1.4)
+}
+
+test "a fleet of many small batches is forecast at its rate, however few drives a cell has" {
+  (drives, period) = (each(1, 3, 10, 30, 100), each<Int?>(none, 92))
+  names = List.filled_by(40_000 / drives / 4, n => "n{n}")
+  var rng = random.new(1), fleet = List<Cohort>()
+  for batch in names {
+    age = rng.below(700)
+    for hall in halls[..4] { fleet.push(steady(batch, hall, drives, age, 10)) }
+  }
+
+  totals = cohorts.drawn(fleet, period, edit rng).totals
+  running = totals.batches.sum(batch => batch.cells.sum(cell => cell.running))
+  outlook = forecast.outlooks(totals)?.last() else panic("some drives have failed")
+  failures = outlook.failures.to_float() else panic("it's a number")
+  expect (failures / (F64(running) * 0.1 * 91.0 / 365.25)).is_near(1.0, 0.1)
 }

@@ -5,7 +5,8 @@ import parallel
 import cpu/simd512
 import ./ages { AgeCurve }
 import ./bands { ByBand }
-import ./fleet { Ahead, Batch, Totals }
+import ./curves { Basis }
+import ./fleet { Batch, Totals }
 import ./spares { Demand, Estimate, Forecast, fitting_rounds, prior_failures }
 
 const zeros: ByBand = [0.0; bands.count]
@@ -182,30 +183,17 @@ fn scaled(take row: ByBand, factor: F64) -> ByBand {
   row
 }
 
-fn Part.forecast(
-  self,
-  batches: [Batch],
-  curve: AgeCurve,
-  by_hall: [F64],
-  scale: F64,
-  first_band: Size,
-) -> Forecast {
+fn Part.forecast(self, batches: [Batch], basis: Basis, scale: F64, first_band: Size) -> Forecast {
   var forecast = Forecast { halls: @failures.map(past => Demand { past }) }
   for place, member in @members {
     if @members.get(place + 2) is some(later) { fleet.prefetch_cells(batches, later.at) }
     var of_batch = 0.0
-    for cell in batches[member.at].cells {
+    curve_variance = basis.forecast(batches[member.at], member.factor * scale, (cell, prospect) => {
       edit demand = forecast.halls[cell.hall]
       demand.running += cell.running
-      var of_cell = 0.0
-      rates = curve.rates_of(cell)
-      for Ahead { band, days } in cell.days_ahead {
-        ahead = min(rates[band] * by_hall[cell.hall] * member.factor * scale, 1.0) * F64(days)
-        demand.ahead[band] += ahead
-        of_cell += ahead
-      }
-
-      of_cell = min(of_cell, F64(cell.running))
+      add(edit demand.ahead, prospect.ahead)
+      of_cell = min(prospect.ahead.sum(), F64(cell.running))
+      demand.curve_variance += prospect.variance
       demand.batch_variance += spares.variance(of_cell, member.failures)
       of_batch += of_cell
 
@@ -213,8 +201,9 @@ fn Part.forecast(
       weight = member.failures + F64(prior_failures)
       demand.linked += failures * (weight - failures) / weight
       demand.imported += of_cell * (member.failures - failures) / weight
-    }
+    })
 
+    forecast.curve_variance += curve_variance
     forecast.batch_variance += spares.variance(of_batch, member.failures)
   }
 
@@ -225,11 +214,13 @@ fn joined(parts: [Forecast], hall_count: Size, usual: ByBand) -> Forecast {
   var whole = Forecast { halls: List.filled(hall_count, Demand {}), usual }
   for part in parts {
     whole.batch_variance += part.batch_variance
+    whole.curve_variance += part.curve_variance
     for hall, edit demand in whole.halls {
       demand.running += part.halls[hall].running
       add(edit demand.past, part.halls[hall].past)
       add(edit demand.ahead, part.halls[hall].ahead)
       demand.batch_variance += part.halls[hall].batch_variance
+      demand.curve_variance += part.halls[hall].curve_variance
       demand.linked += part.halls[hall].linked
       demand.imported += part.halls[hall].imported
     }
@@ -265,12 +256,9 @@ fn forecast_of(totals: Totals) -> Forecast? {
 
   var weighted_days = zeros
   for hall, factor in by_hall { add(edit weighted_days, scaled(days[hall], factor)) }
-  curve = AgeCurve(totals, first_band, by_age, weighted_days)
+  basis = Basis(totals, first_band, AgeCurve(totals, first_band, by_age, weighted_days), by_hall)
   joined(
-    parallel.filled_by(
-      parts.size,
-      at => parts[at].forecast(runs[at], curve, by_hall, scale, first_band),
-    ),
+    parallel.filled_by(parts.size, at => parts[at].forecast(runs[at], basis, scale, first_band)),
     hall_count,
     usual,
   )

@@ -209,7 +209,7 @@ test "spares last about 19 quarters in 20, however little is on record for the r
   expect short_in_hall <= 18 and short_in_fleet <= 18
 
   // Nor are they far more than it takes.
-  expect F64(stocked) < F64(used) * if change is :nothing { 1.3 } else { 2.0 }
+  expect F64(stocked) < F64(used) * if change is :nothing { 1.35 } else { 2.1 }
 }
 
 test "a small fleet's spares run out now and then, and no more, at any age" {

@@ -78,9 +78,9 @@ test "the report names the poor batch, and not the one with no peers" with scena
     alone  unassessable     100       10      36,500        90    90.06%        0%         -         -      -
 
     hall       drives  running  drive-days  failures  per year  next quarter  spares
-    east          200      164      73,000        36    18.01%          26.3      39
-    lab           100       10      36,500        90    90.06%           8.7      10
-    all halls     300      174     109,500       126    42.03%          35.0      49
+    east          200      164      73,000        36    18.01%          26.3      40
+    lab           100       10      36,500        90    90.06%           9.5      10
+    all halls     300      174     109,500       126    42.03%          35.8      49
 
     age    drive-days  failures  per year
     0-1d          300         0     0.00%

@@ -1,9 +1,11 @@
 // Estimates next quarter's failures, and the spares that will cover them. A drive's daily rate is
 // its age band's rate, times a factor for its hall, times a factor for its batch. This is the
-// plain fit, and forecast.stet has the fast one.
+// plain fit of those, and forecast.stet has the fast one. Both go on to ages.stet and curves.stet,
+// which follow a batch or a cell whose record departs from the fit.
 import ./ages { AgeCurve }
 import ./bands { Band, ByBand }
-import ./fleet { Ahead, Cell, Totals }
+import ./curves { Basis }
+import ./fleet { Cell, Totals }
 import ./group { Tally }
 
 // How sure a stock of spares is to last the quarter.
@@ -13,14 +15,21 @@ const coverage = 0.95
 // unlucky drive in a new hall or batch doesn't set the rate for thousands.
 pub const prior_failures = 3
 
+// Rises from 0 to 1 with a cell's size, and is a half at `half`.
+pub inline fn trust(size: F64, half: F64) -> F64 { size * size / (size * size + half * half) }
+
 // Returns the youngest band that the rates are fitted to. Duds that die in their first week say
 // nothing of how the rest will last, so that week only counts if no drive has failed later. The
-// first day never does, since every running drive is past it.
+// first day never does, since every running drive is past it. So if drives have only failed on that
+// day, no band counts.
 pub fn first_band_of(totals: Totals) -> Size {
-  later = Int(Band.month_1)
-  has_failed_later =
-    totals.batches.any(batch => batch.cells.any(cell => past_failures(cell, later) > 0))
-  if has_failed_later { later } else { Int(Band.week_1) }
+  for band in [Int(Band.month_1), Int(Band.week_1)] {
+    if totals.batches.any(batch => batch.cells.any(cell => past_failures(cell, band) > 0)) {
+      return band
+    }
+  }
+
+  bands.count
 }
 
 // Returns the service that the rates are fitted to.
@@ -34,6 +43,12 @@ pub fn past_failures(cell: Cell, first_band: Size) -> Int {
   var failures = 0
   for band in first_band..cell.by_band.size { failures += cell.by_band[band].failures }
   failures
+}
+
+// Returns about how many drives a cell's record is from. Its duds are left out, as are retired
+// drives.
+pub fn drives_on_record(cell: Cell, first_band: Size) -> F64 {
+  F64(cell.running + past_failures(cell, first_band))
 }
 
 data Record { observed: Int = 0, expected: F64 = 0.0 }
@@ -195,14 +210,16 @@ fn Model.fit(totals: Totals) -> Model? {
 }
 
 // One hall's failures in each band: those on record, and those that are expected next quarter.
-// `batch_variance` is how unsure the batches' factors leave the sum of the latter. `linked` is the
-// failures that set the hall beside others, through batches that have served in both, and
-// `imported` is the part of the forecast that rests on those batches' record elsewhere.
+// `batch_variance` is how unsure the batches' factors leave the sum of the latter, and
+// `curve_variance` is the same for their curves. `linked` is the failures that set the hall beside
+// others, through batches that have served in both, and `imported` is the part of the forecast that
+// rests on those batches' record elsewhere.
 pub data Demand {
   running: Size = 0,
   past: ByBand = [0.0; bands.count],
   ahead: ByBand = [0.0; bands.count],
   batch_variance: F64 = 0.0,
+  curve_variance: F64 = 0.0,
   linked: F64 = 0.0,
   imported: F64 = 0.0,
 }
@@ -215,6 +232,7 @@ fn Demand.mean(self) -> F64 { min(@ahead.sum(), F64(@running)) }
 pub data Forecast {
   halls: List<Demand>,
   batch_variance: F64 = 0.0,
+  curve_variance: F64 = 0.0,
   usual: ByBand = [0.0; bands.count],
 }
 
@@ -228,9 +246,9 @@ pub fn variance(expected: F64, past: F64) -> F64 {
 // it.
 pub fn forecast_of(totals: Totals) -> Forecast? {
   model = try Model.fit(totals)
-  curve = AgeCurve(totals, model.first_band, model.by_age, model.weighted_days(totals))
+  by_age = AgeCurve(totals, model.first_band, model.by_age, model.weighted_days(totals))
+  basis = Basis(totals, model.first_band, by_age, model.by_hall)
   var forecast = Forecast { halls: List.filled(totals.halls.size, Demand {}) }
-
   for band, tally in counted(totals.by_band(), model.first_band) {
     forecast.usual[band] = F64(tally.days) * model.fleet_rate
   }
@@ -238,24 +256,16 @@ pub fn forecast_of(totals: Totals) -> Forecast? {
   for at, batch in totals.batches {
     past = F64(batch.cells.sum(cell => past_failures(cell, model.first_band)))
     var of_batch = 0.0
-    for cell in batch.cells {
+    curve_variance = basis.forecast(batch, model.by_batch[at], (cell, prospect) => {
       edit demand = forecast.halls[cell.hall]
       demand.running += cell.running
       for band, tally in counted(cell.by_band, model.first_band) {
         demand.past[band] += F64(tally.failures)
       }
 
-      var of_cell = 0.0
-      rates = curve.rates_of(cell)
-      for Ahead { band, days } in cell.days_ahead {
-        // Extreme factors can multiply to more than a failure on every day, which can't happen.
-        daily = min(model.by_batch[at] * model.by_hall[cell.hall] * rates[band], 1.0)
-        ahead = daily * F64(days)
-        demand.ahead[band] += ahead
-        of_cell += ahead
-      }
-
-      of_cell = min(of_cell, F64(cell.running))
+      for band, failures in prospect.ahead { demand.ahead[band] += failures }
+      of_cell = min(prospect.ahead.sum(), F64(cell.running))
+      demand.curve_variance += prospect.variance
       demand.batch_variance += variance(of_cell, past)
       of_batch += of_cell
 
@@ -263,8 +273,9 @@ pub fn forecast_of(totals: Totals) -> Forecast? {
       weight = past + F64(prior_failures)
       demand.linked += failures * (weight - failures) / weight
       demand.imported += of_cell * (past - failures) / weight
-    }
+    })
 
+    forecast.curve_variance += curve_variance
     forecast.batch_variance += variance(of_batch, past)
   }
 
@@ -278,7 +289,13 @@ pub data Estimate { running: Size, mean: F64, evidence: F64, extra: F64 = 0.0 }
 
 // `fleet` has the failures on record in each band. The mean is never surer than all of those make
 // it, and is less sure as far as it rests on batches, halls or bands that have had few.
-fn Forecast.estimate_for(self, halls: [Demand], batch_variance: F64, fleet: ByBand) -> Estimate {
+fn Forecast.estimate_for(
+  self,
+  halls: [Demand],
+  batch_variance: F64,
+  curve_variance: F64,
+  fleet: ByBand,
+) -> Estimate {
   (running, mean) = (halls.sum(hall => hall.running), halls.sum(hall => hall.mean()))
   on_record = max(fleet.sum(), 1.0)
   if mean == 0.0 { return Estimate { running, mean, evidence: on_record } }
@@ -305,7 +322,8 @@ fn Forecast.estimate_for(self, halls: [Demand], batch_variance: F64, fleet: ByBa
   }
 
   least = mean * mean / on_record
-  more = [batch_variance, hall_variance, age_variance].sum(one => max(one - least, 0.0))
+  more =
+    [batch_variance, curve_variance, hall_variance, age_variance].sum(one => max(one - least, 0.0))
   evidence = mean * mean / (least + more)
 
   // A short record forecasts many failures from a few, which may have been few by luck.
@@ -318,8 +336,9 @@ pub fn Forecast.estimates(self) -> List<Estimate> {
   var fleet = [0.0; bands.count]
   for band in 0..bands.count { fleet[band] = @halls.sum(hall => hall.past[band]) }
 
-  var all = @halls.map(hall => @estimate_for([hall], hall.batch_variance, fleet))
-  all.push(@estimate_for(@halls, @batch_variance, fleet))
+  var all =
+    @halls.map(hall => @estimate_for([hall], hall.batch_variance, hall.curve_variance, fleet))
+  all.push(@estimate_for(@halls, @batch_variance, @curve_variance, fleet))
   all
 }
 

@@ -1,0 +1,169 @@
+// One factor can't describe a batch that wears out early, or that only one hall is hard on. So each
+// batch, and then each of its cells, gets a curve of its own, as a ratio to the rates that it would
+// otherwise have. Each band's ratio starts from the one before, and follows the band's own record.
+import ./ages { AgeCurve }
+import ./bands { ByBand }
+import ./fleet { Ahead, Batch, Cell, Totals }
+import ./group { Tally }
+import ./spares
+
+// In a batch's curve, a band starts with this many failures' worth of belief in the ratio of the
+// one before.
+const batch_belief = 15.0
+
+// A hall's cells share this much, so that many small ones are followed as closely as a large one.
+const hall_belief = 30.0
+
+// A large cell adds this share of next quarter's failures, so that a day or two in a new band
+// doesn't set its ratio.
+const belief_in_quarters = 0.1
+
+// The drives that are running have a good record just by having lasted, so one drive's share of a
+// cell's service is left out of it. That's rough in a cell of a few drives, and so its curve counts
+// half with this many of them to a band.
+const half_trusted_drives = 10.0
+
+// A cell with no record of its own may be a tenth off the rate that it's given.
+const untried_variance = 0.01
+
+// `expected` has the failures that each band's record was set against.
+data Curve {
+  belief: F64,
+  trust: F64 = 1.0,
+  expected: ByBand = [0.0; bands.count],
+  ratio: ByBand = [1.0; bands.count],
+}
+
+// `resting` has the failures ahead in each band before `end`, at a ratio of 1. Returns the variance
+// that the curve's record adds to their sum, and takes out of `resting` what rests on that record.
+fn Curve.variance(self, edit resting: ByBand, end: Size) -> F64 {
+  var variance = 0.0, passed_down = 0.0
+  for band in reverse 0..end {
+    passed_down += resting[band]
+    per_failure = passed_down / (@expected[band] + @belief)
+    variance += (@trust * per_failure).powi(2) * @expected[band] * @ratio[band]
+    resting[band] -= @trust * per_failure * @expected[band]
+    passed_down = per_failure * @belief
+  }
+
+  variance
+}
+
+// The fit that the curves start from. `running` has each hall's drives.
+pub type Basis { first_band: Size, ages: AgeCurve, by_hall: List<F64>, running: List<Int> }
+
+pub fn Basis.new(
+  totals: Totals,
+  first_band: Size,
+  take ages: AgeCurve,
+  take by_hall: List<F64>,
+) -> Basis {
+  var running = List.filled(totals.halls.size, 0)
+  for batch in totals.batches {
+    for cell in batch.cells { running[cell.hall] += cell.running }
+  }
+
+  Basis { first_band, ages, by_hall, running }
+}
+
+inline fn Basis.record(self, cell: Cell, band: Size) -> Tally {
+  if band < @first_band { Tally {} } else { cell.tally(band) }
+}
+
+// One cell's part in its batch's curve, in the latest band.
+data Track { rate: F64 = 0.0, expected: F64 = 0.0, ratio: F64 = 1.0 }
+
+// Each cell's own ratio is allowed for, or the batch's would move as its halls' shares do.
+fn Basis.batch_curve(self, cells: [Cell], factor: F64, end: Size) -> Curve {
+  var curve = Curve { belief: batch_belief }
+  var ratio = 1.0
+  var tracks = List.filled(cells.size, Track {})
+  for band in 0..end {
+    var failures = 0, expected = 0.0
+    for at, edit track in tracks {
+      record = @record(cells[at], band)
+      track.rate = @ages.rate_in(cells[at], band, track.rate)
+      track.expected = track.rate * factor * @by_hall[cells[at].hall] * F64(record.days)
+      failures += record.failures
+      expected += track.expected * track.ratio
+    }
+
+    ratio = (F64(failures) + batch_belief * ratio) / (expected + batch_belief)
+    (curve.expected[band], curve.ratio[band]) = (expected, ratio)
+    for at, edit track in tracks {
+      track.ratio = (F64(@record(cells[at], band).failures) + batch_belief * track.ratio)
+        / (track.expected * ratio + batch_belief)
+    }
+  }
+
+  curve
+}
+
+// `rates` has the cell's daily rates, with its batch's curve, and `ahead` the failures that they
+// bring next quarter.
+fn Basis.cell_curve(self, cell: Cell, rates: ByBand, ahead: F64, end: Size) -> Curve {
+  others = 1.0 - 1.0 / spares.drives_on_record(cell, @first_band)
+  share = F64(cell.running) / F64(@running[cell.hall])
+  var ratio = 1.0
+  var curve = Curve {
+    belief: hall_belief * share + belief_in_quarters * ahead,
+    trust: spares.trust(F64(cell.running) / F64(cell.days_ahead.size), half_trusted_drives),
+  }
+
+  for band in 0..end {
+    record = @record(cell, band)
+    expected = rates[band] * F64(record.days) * others
+    ratio = (F64(record.failures) + curve.belief * ratio) / (expected + curve.belief)
+    (curve.expected[band], curve.ratio[band]) = (expected, ratio)
+  }
+
+  curve
+}
+
+// Returns the band after the oldest that the cell's running drives will reach next quarter.
+fn end_of(cell: Cell) -> Size { (cell.days_ahead.last()?.band else -1) + 1 }
+
+// A cell's failures next quarter in each band, and the variance that the curves add to their sum.
+pub data Prospect { ahead: ByBand = [0.0; bands.count], variance: F64 = 0.0 }
+
+// Passes each of the batch's cells to `add`, with its prospect. `factor` is the batch's. Returns
+// the variance for them all, which isn't the sum of theirs, since they share the batch's curve.
+pub fn Basis.forecast(self, batch: Batch, factor: F64, add: fn(Cell, Prospect)) -> F64 {
+  var batch_end = 0
+  for cell in batch.cells { batch_end = max(batch_end, end_of(cell)) }
+  shared = @batch_curve(batch.cells, factor, batch_end)
+
+  var variance = 0.0, all_resting = [0.0; bands.count]
+  for cell in batch.cells {
+    if cell.running == 0 {
+      add(cell, Prospect {})
+      continue
+    }
+
+    end = end_of(cell)
+    var rates = @ages.rates_of(cell), resting = [0.0; bands.count], prospect = Prospect {}
+    for band, edit rate in rates { rate *= factor * @by_hall[cell.hall] * shared.ratio[band] }
+    for Ahead { band, days } in cell.days_ahead { resting[band] = rates[band] * F64(days) }
+    own = @cell_curve(cell, rates, resting.sum(), end)
+    for band, edit ahead in prospect.ahead {
+      ahead = resting[band] * (1.0 + own.trust * (own.ratio[band] - 1.0))
+    }
+
+    // No more can fail than are running, so an excess adds no doubt.
+    within = F64(cell.running) / max(prospect.ahead.sum(), F64(cell.running))
+    for edit failures in resting { failures *= within }
+    prospect.variance = own.variance(edit resting, end)
+    prospect.variance += untried_variance * resting.sum().powi(2)
+    variance += prospect.variance
+
+    for band in 0..end {
+      resting[band] /= shared.ratio[band]
+      all_resting[band] += resting[band]
+    }
+
+    prospect.variance += shared.variance(edit resting, end)
+    add(cell, prospect)
+  }
+
+  variance + shared.variance(edit all_resting, batch_end)
+}
