@@ -4,7 +4,10 @@ import ./cohorts { Cohort, Outcome }
 import ./fleets { Lot, totals_of }
 
 fn expect_plain_forecast(lots: [Lot], since: DayNumber? = none) {
-  totals = totals_of(lots, since)
+  expect_plain_on(totals_of(lots, since))
+}
+
+fn expect_plain_on(totals: Totals) {
   expect outlooks(totals) == plain_outlooks(totals)
   fast = forecast_of(totals)?.estimates() else []
   for row, plain in spares.forecast_of(totals)?.estimates() else [] {
@@ -36,6 +39,19 @@ test "a fleet of several parts gets the plain forecast" {
 
   expect totals_of(lots).runs().size > 1
   expect_plain_forecast(lots)
+}
+
+test "a fit that takes hundreds of rounds to settle gets the plain forecast" {
+  (shared, period) = (each(1, 100, 1000), each<Int?>(none, 92))
+  sound = Cohort { batch: "a", hall: "west", drives: 50_000, age: 1000, rates: [(0, 2)] }
+  poor = Cohort { ..sound, batch: "b", hall: "east", rates: [(0, 6)] }
+  fleet = [
+    sound,
+    poor,
+    Cohort { ..sound, hall: "east", drives: shared },
+    Cohort { ..poor, hall: "west", age: 8 },
+  ]
+  expect_plain_on(cohorts.evenly(fleet, period).totals)
 }
 
 test "a cell may have more days than fit in 32 bits" {
