@@ -14,7 +14,9 @@
 5. Within the limits that README.md gives, a sound batch isn't blamed for being old or new, for being
    retired early, or for being in a hot hall.
 6. A damaged or repeated row stops the run. It's never skipped, or counted twice.
-7. With steady rates, the spares last about 95% of quarters, in small fleets too.
+7. With steady rates, even ones that differ by batch, hall and age, the spares last about 95% of
+   quarters, in small fleets too. That's for the drives running on `--as-of`. README.md gives each
+   kind of fleet where they're known not to, and how often they ran out.
 8. Split a period at any day, and the two parts' drive-days and failures add up exactly to the
    whole's, for every batch, hall and band.
 9. Service outside the period never changes a verdict on it, or its spares. That goes for the
@@ -52,8 +54,8 @@ Rules 1 to 7 and 11 hold for a period (`--since`) just as they do for all of his
 - An age at which the report has no service is forecast at the rate of the band before it, and is
   taken to be as sure. A hall or batch with few failures is forecast at close to the fleet's rate,
   unless all but one of them already show a higher one.
+- The more failures a batch has had at its present age, the less its earlier life counts.
 - Where next quarter should bring more failures than its rate rests on, the spares allow for up to one
   more on record, to keep rule 7.
-- If any drive in a period began before it, the spares can be raised further. Where drives are moving into a band with a lower rate,
-  and few drives served on both sides of its start, they allow for those drives keeping their rate.
+- The last row's `next quarter` adds up the halls' before they're rounded.
 - `--totals` writes names as they came, for programs to read. The report replaces control characters.

@@ -21,8 +21,8 @@ its hall, so nothing can be said of it.
     B008   unassessable  125,478  118,341   53,829,617     7,137     4.84%        0%         -         -      -
 
     hall          drives  running     drive-days  failures  per year  next quarter  spares
-    hall-01      258,604  199,791    406,943,255    21,887     1.96%        1826.5   1,903
-    all halls  1,000,000  736,827  1,461,631,530   125,586     3.14%       10378.9  10,575
+    hall-01      258,604  199,791    406,943,255    21,887     1.96%        1765.0   1,878
+    all halls  1,000,000  736,827  1,461,631,530   125,586     3.14%       10277.3  10,584
 
 On four cores with AVX-512, that takes about 0.02 s and 14 MB. An asset export of ten million drives
 in 20,000 batches (670 MB, from examples/make_export.py) takes 0.33 to 0.40 s and 117 MB, depending
@@ -68,11 +68,14 @@ pipe that closes early, as with `| head`, ends it quietly with 141.
 - **not flagged** may only mean that there's too little evidence, or that age could explain a high
   ratio. **unassessable** means no peers.
 - **next quarter** is the failures expected among running drives in the next 91 days, from their
-  ages, halls and batches. It's never more than `running`, and nor is `spares`. The last row adds up
-  the halls' figures after that. Every drive's first week is left out of those rates.
-- **spares** covers them about 95% of the time, if the rates are steady and the fleet neither grows
-  nor shrinks. It's larger if the running drives are of a batch, hall or age whose rate rests on few
-  failures. The last row is for one shared stock.
+  ages, halls and batches. Where a batch's record at its present age departs from that, in one hall
+  or in all, the forecast follows the record. Every drive's first week is left out of those rates.
+- **spares** covers the drives that are running on `--as-of` about 95% of the time, if the rates are
+  steady. It doesn't cover their replacements' early failures, and "Where the spares run out" has the
+  other exceptions. It's larger if the running drives are of a batch, hall or age whose rate rests on
+  few failures. The last row is for one shared stock.
+- Neither figure is ever more than its row's `running`. `next quarter` in the last row adds up the
+  halls' figures after that.
 
 ## A quarterly review
 `--since DATE` reports on the *period* from that day through `--as-of`. Both days count, and they may
@@ -87,8 +90,8 @@ ages still run from installation, and every row is still checked. Here is part o
     B003   unassessable   84,596   79,370   7,541,560     1,267     6.14%        0%         -         -      -     0.79   not flagged
 
     hall        drives  running  drive-days  failures  per year  next quarter  spares  compared  observed  expected  change
-    hall-01    205,641  199,791  18,651,948     1,619     3.17%        1782.8   1,957       98%     1,571    1463.0    1.07
-    all halls  761,222  736,827  68,931,606     9,770     5.18%       10183.3  10,980       98%     9,588    8793.6    1.09
+    hall-01    205,641  199,791  18,651,948     1,619     3.17%        1764.0   1,906       98%     1,571    1463.0    1.07
+    all halls  761,222  736,827  68,931,606     9,770     5.18%       10441.2  10,836       98%     9,588    8793.6    1.09
 
     Left out: 238,778 drives whose service ended earlier.
 
@@ -148,17 +151,39 @@ short period: if logging takes two days, the last week lacks two sevenths of its
   told from one that was logged late, so keep the lag no longer than the logging takes.
 - The margin is always 1.25, and next quarter is the 91 days after `--as-of`. A serial has one row,
   so a drive can't move between halls.
-- The spares don't allow for a jump in the rate at an age that no drive has reached.
 - Failures in a drive's first week don't count toward the forecast, unless the report has no failure
   at a later age. Then those after the first day do, and a delivery's duds can make it far too high.
-- A period's forecast takes even its age curve from the period alone. So it's rougher where batches
-  barely overlap in age, since a hot hall or poor batch then looks like a bad age. The spares allow
-  for most of that, but for the example's lab, at six times the usual rate, half a year's record has
-  left them 6% short. With only a few failures in a period they can be far too many. In simulated
-  steady fleets they ran out in up to 9% of quarters after a week's period, and in up to 8% after a
-  longer one.
-- The spares don't cover drives that are dead on arrival, even among the spares themselves. If 2%
-  arrive dead, about 2% more will be used.
+- A period's forecast takes even its age curve from the period alone. Where no drives show that the
+  rate falls from one band to the next, it's taken not to. So a delivery that's still in its stormy
+  first months can get far too many spares, as can a period with only a few failures.
+- Where batches have only a handful of drives in each hall, the forecast can be up to 6% high.
+
+### Where the spares run out
+These are the kinds of fleet with steady rates in which the spares are known to run out in more than
+1 quarter in 20. Each share is from 100 to 1,000 simulated quarters, and rates are yearly.
+
+| Kind of fleet | What was simulated | Ran out |
+|-|-|-|
+| Kept at one size, so replacements fail early | A million slots, at 8% in a drive's first month and then 2% | 83% |
+| A delivery whose first week is still ahead | A tenth of the fleet came on `--as-of`, and 2% of it fails a day later | 100% |
+| | It came a day before, and fails at 20% for a week and then at 1% | 19% |
+| A hot hall or poor batch with few failures after its first week | Five times the usual rate, with about 11, 7 or 4 on record | 8%, 13%, 25% |
+| | The same, with no drive past its first week | 100% |
+| | Two or three times the usual rate, with 4 to 7 on record | 12% |
+| | Five times, with 3 in a week's period | 33% |
+| A period with under ten failures in all | One rate, with half the drives ten days old | 9% |
+| A poor batch that's new to a hall, when little shows whether it or its old hall was to blame | Three times the rate, beside 100 other drives in its old hall, or none | 12%, 93% |
+| Wear at an age that no drive has reached | The rate is about to jump fourfold | 100% |
+| | It grows by half each year, with 300 failures a quarter | 18% |
+| A rate that has risen within the present band | Fourfold, two months ago, in `1.5-2y` | 100% |
+| | By a point each year, in `8y+` | 100% |
+| A hall that wears drives out early | A second batch is about to reach the age at which the first went up fourfold | 100% |
+| | Sixty batches of all ages go up fourfold there at four years | 8% |
+| A small lot that fails only in its hall | 2,000 drives at four times the rate, for 200 days | 8% |
+| Many tiny batches that wear out before the older ones did | 1,000 batches of 50, at four times the rate | 59% |
+
+Drives that are dead on arrival aren't covered either, even among the spares themselves. If 2% arrive
+dead, about 2% more will be used.
 
 ## What's proved, and what's tested
 The program has two readers. The fast one reads every good file, and the plain one takes over if a
@@ -233,11 +258,15 @@ up to 400 days too, and the fast code for the ratio is compared with a plain ver
 **Checked on every run:** no batch or hall is listed twice, and no hall that has totals is left off the
 list. A batch has just one set of totals in each hall, so it's never its own peer.
 
-**The forecast and the spares are only tested.** The fast forecast is compared with a plain version of
-the same model. The spares are counted against simulated quarters, in small fleets and in those with a
-new batch, hall or age, with and without a period. But every drive in those simulations fails at the
-same rate. Where rates differ by batch, hall or age, the spares can run out far more often than 1
-quarter in 20, as REVIEWS.md shows.
+**The forecast and the spares are only tested,** apart from their limit. It's proved that the search
+for spares never gives more than the count of running drives that it's handed, and `next quarter` is
+checked against that count on every run. That it's the row's `running` is only tested.
+
+The fast fit by age, hall and batch is compared with a plain version. The curves that both go on to,
+and the sizing of the spares, have only one version. The spares are counted against simulated
+quarters, with and without a period: in small fleets, in those with a new batch, hall or age, and in
+those whose rates differ by batch, hall and age, or whose batches age in their own ways. Most of
+those tests fail if the spares run out in more than 1 quarter in 10.
 
 **Also only tested:**
 - Printing, which includes the report's sums by batch, hall and age.
@@ -249,4 +278,4 @@ test/million.sh runs a million drives against another plain version, in Python, 
 the bad batch is blamed and that a forecast comes within 5% of what followed. test/export.sh checks
 an asset export's totals and verdicts, and slow/ten_million.sh does so at full size. Each does
 so for a period too, though an export's period is only checked for false blame. The export is also
-run with its failures logged late.
+run with its failures logged late. test/spares.sh checks the orders for large fleets with known rates.
