@@ -1,4 +1,3 @@
-import arrays
 import ./cohorts { Cohort }
 import ./fleets { Lot, totals_of }
 import ./forecast
@@ -24,9 +23,11 @@ test "a cell's rate follows the steps that cells have taken, and not those of th
     Cohort { batch: "a", hall: "h", drives: 100_000, age: 547, rates: [(0, 2), (365, 4)] },
     Cohort { batch: "b", hall: "h", drives: 100_000, age: 366, rates: [(0, 20), (365, 40)] },
   ]).totals
-  served = totals.by_band()
-  days = arrays.map(served, tally => F64(tally.days))
-  mixed = arrays.map(served, tally => F64(tally.failures + 1) / F64(tally.days + 1))
+  var days = [0.0; bands.count], mixed = [0.0; bands.count]
+  for at, tally in totals.by_band() {
+    (days[at], mixed[at]) = (F64(tally.days), F64(tally.failures + 1) / F64(tally.days + 1))
+  }
+
   band = Int(bands.Band.half_3)
   rates = AgeCurve(totals, 2, mixed, days).rates_of(totals.batches[0].cells[0])
   expect mixed[band] < mixed[band - 1] / 2.0
