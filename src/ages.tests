@@ -17,7 +17,7 @@ test "a band's link to the one before is weaker, the fewer days span its start" 
 }
 
 test "a cell's rate follows the steps that cells have taken, and not those of their mix" {
-  // One batch doubles its rate at 365 days. The other is as old only in a few of its drives, and is
+  // One batch doubles its rate at 365 days. The other has only just reached that age, and is
   // ten times as bad, so the two together fail less after that age than before.
   totals = cohorts.evenly([
     Cohort { batch: "a", hall: "h", drives: 100_000, age: 547, rates: [(0, 2), (365, 4)] },
