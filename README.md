@@ -27,13 +27,13 @@ its hall, so nothing can be said of it.
 On four cores with AVX-512, that takes about 0.02 s and 14 MB. An asset export of ten million drives
 in 20,000 batches (670 MB, from examples/make_export.py) takes 0.33 to 0.40 s and 117 MB, depending
 on how busy the machine is, and about a quarter longer with only AVX2. With a batch for each of a
-million drives, it takes 1.6 s and 980 MB, and with a hall for each, 14 s and 2.1 GB. Input from a
+million drives, it takes 1.6 s and 980 MB, and with a hall for each, 14 s and 1.9 GB. Input from a
 pipe is held in memory. A file with a bad record is read again on one core to find it, which takes
 about 0.4 s and 120 MB for a million drives.
 
 With `--since`, the file is still read once. For the last quarter or year, those ten million drives
 take about 0.6 s and up to 210 MB, which is 1.7 times as long as without it. A million batches take
-3.4 s and 1.5 GB, and a million halls 17 s and 2.5 GB.
+3.4 s and 1.5 GB, and a million halls 17 s and 2.2 GB.
 
 ## Input
 The file is CSV with one row for each drive, or `-` for standard input. It has each of these columns
