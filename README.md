@@ -153,6 +153,8 @@ short period: if logging takes two days, the last week lacks two sevenths of its
   so a drive can't move between halls.
 - Failures in a drive's first week don't count toward the forecast, unless the report has no failure
   at a later age. Then those after the first day do, and a delivery's duds can make it far too high.
+- The rest of a new delivery's first week is forecast at the rate of `7-30d`, since the totals can't
+  show whether its duds have already failed. So the spares don't cover duds that are yet to fail.
 - A period's forecast takes even its age curve from the period alone. Where no drives show that the
   rate falls from one band to the next, it's taken not to. So a delivery that's still in its stormy
   first months can get far too many spares, as can a period with only a few failures.
