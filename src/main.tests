@@ -48,8 +48,6 @@ test "a bad record exits with 1, and a bad command line with 2" with scenarios {
         stderr: "fleet-rates: line 7: the same serial is on line 3\n",
       }
 
-    expect run_command("x --as-of 2026-12-31")
-      == CommandResult { exit_code: 2, stderr: "fleet-rates: \"x\": no such file or folder\n" }
     expect run_command("fleet.csv").exit_code == 2
     expect run_command("fleet.csv --as-of 2026-02-30").exit_code == 2
   })
@@ -1085,4 +1083,137 @@ test "nor is a forecast from failures that were logged late" with scenarios {
 
     """
   expect_output(input, stdout, "--log-lag 2")
+}
+
+test "an export may have a byte-order mark, CR LF, quotes, spaces and its columns in any order"
+    with scenarios {
+  input = [
+    "\u{feff}failed,hall,note,batch,serial,removed,installed",
+    `2026-12-27, east ,"reseated,`,
+    `then pulled","A, rev ""2""",s1,2026-12-29,2026-12-20`,
+    "",
+    ",east\u{a0},,\"A, rev \"\"2\"\" \",s2,\"\",2026-12-30",
+    ",East,,B,S2,,2026-12-31",
+    ",east,,B,s3,2026-12-02,2026-12-01",
+  ].join("\r\n")
+  name = `"A, rev ""2"""`
+  stdout = """
+    batch,hall,age,drive_days,failures
+    {name},east,0-1d,2,0
+    {name},east,1-7d,7,0
+    {name},east,7-30d,1,1
+    B,East,0-1d,1,0
+    B,east,0-1d,1,0
+    B,east,1-7d,1,0
+
+    """
+  with_tool(() => {
+    expect run_command("- --as-of 2026-12-31 --totals", input: input) == CommandResult { stdout }
+  })
+}
+
+test "a period with no service has only notes, even if a failure was logged in it" with scenarios {
+  input = fleet_of([(1, "A,east,2025-01-01,2026-09-30,2026-10-02"), (1, "B,west,2027-01-01,,")])
+  stdout = """
+    From 2026-10-01 to 2026-12-31: 0 batches, 0 poor (0 newly), 0 unassessable.
+
+    Left out: 1 drive installed later.
+    Left out: 1 drive whose service ended earlier.
+    Spares can't be estimated without a failure in the period.
+
+    """
+  expect_output(input, stdout, "--since 2026-10-01 --log-lag 5")
+}
+
+test "with no failures, batches go by name, and a hall called all halls has its own row"
+    with scenarios {
+  input = fleet_of([
+    (2, "b,east,2026-12-01,,"),
+    (3, "B,east,2026-12-20,,"),
+    (1, "a,east,2026-11-01,2026-11-05,"),
+    (1, "A,all halls,2026-12-31,,"),
+  ])
+  stdout = """
+    As of 2026-12-31: 4 batches, 0 poor, 1 unassessable.
+
+    batch  verdict       drives  running  drive-days  failures  per year  compared  observed  expected  ratio
+    B      not flagged        3        3          36         0     0.00%      100%         0       0.0      -
+    a      not flagged        1        0           5         0     0.00%      100%         0       0.0      -
+    b      not flagged        2        2          62         0     0.00%       96%         0       0.0      -
+    A      unassessable       1        1           1         0     0.00%        0%         -         -      -
+
+    hall       drives  running  drive-days  failures  per year  next quarter  spares
+    all halls       1        1           1         0     0.00%             -       -
+    east            6        5         103         0     0.00%             -       -
+    all halls       7        6         104         0     0.00%             -       -
+
+    age    drive-days  failures  per year
+    0-1d            7         0     0.00%
+    1-7d           34         0     0.00%
+    7-30d          61         0     0.00%
+    1-3m            2         0     0.00%
+
+    Spares can't be estimated until a drive has failed.
+
+    """
+  expect_output(input, stdout)
+}
+
+test "a period with no service before it has nothing to look back on, so a poor batch is newly so"
+    with scenarios {
+  input = fleet_of([
+    (12, "A,east,2026-08-01,,2026-11-15"),
+    (8, "A,east,2026-08-01,2026-12-31,"),
+    (40, "B,east,2026-08-01,2026-12-31,"),
+  ])
+  stdout = """
+    From 2026-01-01 to 2026-12-31: 2 batches, 1 poor (1 newly), 0 unassessable.
+
+    batch  verdict      drives  running  drive-days  failures  per year  compared  observed  expected  ratio  earlier  was
+    A      POOR             20        0       2,508        12   174.76%      100%        12       0.0      -        -    -
+    B      not flagged      40        0       6,120         0     0.00%      100%         0      43.3   0.00        -    -
+
+    hall       drives  running  drive-days  failures  per year  next quarter  spares  compared  observed  expected  change
+    east           60        0       8,628        12    50.80%           0.0       0        0%         -         -       -
+    all halls      60        0       8,628        12    50.80%           0.0       0        0%         -         -       -
+
+    age    drive-days  failures  per year
+    0-1d           60         0     0.00%
+    1-7d          360         0     0.00%
+    7-30d       1,380         0     0.00%
+    1-3m        3,660         0     0.00%
+    3-6m        3,168        12   138.35%
+
+    """
+  expect_output(input, stdout, "--since 2026-01-01")
+}
+
+fn expect_refusal(input: Str, message: Str, options: Str = "") {
+  with_tool(() => {
+    write_file("fleet.csv", input)
+    expect run_command("fleet.csv --as-of 2026-12-31 {options}")
+      == CommandResult { exit_code: 1, stderr: "fleet-rates: {message}\n" }
+  })
+}
+
+test "the first bad row is the one that's named, even if its drive was installed later"
+    with scenarios {
+  input = fleet_of([
+    (1, "A,east,2026-01-01,,"),
+    (1, "A,east,2027-03-01,2027-02-28,"),
+    (1, "A,east,2026-02-30,,"),
+  ])
+  expect_refusal(input, "line 3: the drive failed or was removed before it was installed")
+}
+
+test "a column that's missing is named" with scenarios {
+  input = "serial,batch,hall,installed,failed\ns1,A,east,2026-01-01,\n"
+  expect_refusal(input, "line 1: the header has no column called removed")
+}
+
+test "a file that's missing exits with 2, and is named" with scenarios {
+  stderr = "fleet-rates: \"missing.csv\": no such file or folder\n"
+  with_tool(() => {
+    expect run_command("missing.csv --as-of 2026-12-31") == CommandResult { exit_code: 2, stderr }
+  })
 }
