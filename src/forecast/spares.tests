@@ -1,4 +1,4 @@
-import ./fleets { Lot, totals_of }
+import ../fleets { Lot, totals_of }
 
 fn estimates_of(lots: [Lot]) -> List<Estimate> {
   (forecast_of(totals_of(lots)) else panic("the lots have failures")).estimates()

@@ -2,8 +2,8 @@
 // record, so the fitted rates can rise or fall between two bands where no drive's own rate does.
 // Each step is therefore checked against the cells that served on both sides of it.
 import parallel
-import ./bands { Band, ByBand }
-import ./fleet { Batch, Cell, Totals }
+import ../bands { Band, ByBand }
+import ../fleet { Batch, Cell, Totals }
 import ./spares { prior_failures }
 
 // A band's record, and its link to the band before. `above` and `below` are each cell's failures on

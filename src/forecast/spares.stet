@@ -3,10 +3,10 @@
 // plain fit of those, and forecast.stet has the fast one. Both go on to ages.stet and curves.stet,
 // which follow a batch or a cell whose record departs from the fit.
 import ./ages { AgeCurve }
-import ./bands { Band, ByBand }
+import ../bands { Band, ByBand }
 import ./curves { Basis }
-import ./fleet { Cell, Totals }
-import ./group { Tally }
+import ../fleet { Cell, Totals }
+import ../group { Tally }
 
 // How sure a stock of spares is to last the quarter.
 const coverage = 0.95

@@ -1,6 +1,6 @@
-import ./cohorts { Cohort }
-import ./fleets { Lot, totals_of }
-import ./forecast
+import ../cohorts { Cohort }
+import ../fleets { Lot, totals_of }
+import ../forecast
 
 // In the last year, these drives have come almost to the end of the band `1-1.5y`.
 const young = Lot { batch: "a", hall: "h", days: 545, drives: 1000, failures: 200 }

@@ -2,9 +2,9 @@
 // batch, and then each of its cells, gets a curve of its own, as a ratio to the rates that it would
 // otherwise have. Each band's ratio starts from the one before, and follows the band's own record.
 import ./ages { AgeCurve }
-import ./bands { ByBand }
-import ./fleet { Ahead, Batch, Cell, Totals }
-import ./group { Tally }
+import ../bands { ByBand }
+import ../fleet { Ahead, Batch, Cell, Totals }
+import ../group { Tally }
 import ./spares
 
 // In a batch's curve, a band starts with this many failures' worth of belief in the ratio of the
