@@ -3,6 +3,7 @@
 import parallel
 import ./fleet { Totals }
 import ./forecast/fast_fit
+import ./forecast/plain_fit
 import ./forecast/spares { Estimate }
 
 // Next quarter's failures to one decimal place, and the spares that cover them.
@@ -27,7 +28,7 @@ fn outlooks_at(estimates: [Estimate], factors: [F64]) -> List<List<Outlook>> {
 }
 
 fn plain_outlooks(totals: Totals) -> List<Outlook>? {
-  forecast = try spares.forecast_of(totals)
+  forecast = try plain_fit.forecast_of(totals)
   outlooks_at(forecast.estimates(), [1.0]).pop()
 }
 

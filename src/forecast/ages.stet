@@ -4,7 +4,7 @@
 import parallel
 import ../bands { Band, ByBand }
 import ../fleet { Batch, Cell, Totals }
-import ./spares { prior_failures }
+import ./evidence { prior_failures }
 
 // A band's record, and its link to the band before. `above` and `below` are each cell's failures on
 // the two sides, weighted by its share of days on the other, so their ratio is the step within
@@ -34,7 +34,7 @@ fn borders_in(batches: [Batch], first_band: Size) -> Borders {
       if cell.by_band.size <= first_band { continue }
       served = cell.by_band[first_band..]
       var before = 0.0, failed_before = 0.0
-      per_drive = F64(served.sum(tally => tally.days)) / spares.drives_on_record(cell, first_band)
+      per_drive = F64(served.sum(tally => tally.days)) / evidence.drives_on_record(cell, first_band)
       for band in first_band..cell.by_band.size {
         (days, failures) = (F64(cell.by_band[band].days), F64(cell.by_band[band].failures))
         edit border = borders[band]
@@ -43,7 +43,7 @@ fn borders_in(batches: [Batch], first_band: Size) -> Borders {
         if days > 0.0 and before > 0.0 {
           share = days / (days + before)
           overlap = before * share
-          trust = spares.trust(overlap, half_trusted_days)
+          trust = evidence.trust(overlap, half_trusted_days)
           border.overlap += overlap
           border.trusted += overlap * trust
           own_days = min(per_drive, F64(Band.all[band - 1].end - Band.all[band - 1].start))

@@ -1,11 +1,11 @@
 // One factor can't describe a batch that wears out early, or that only one hall is hard on. So each
 // batch, and then each of its cells, gets a curve of its own, as a ratio to the rates that it would
 // otherwise have. Each band's ratio starts from the one before, and follows the band's own record.
-import ./ages { AgeCurve }
 import ../bands { ByBand }
 import ../fleet { Ahead, Batch, Cell, Totals }
 import ../group { Tally }
-import ./spares
+import ./ages { AgeCurve }
+import ./evidence
 
 // In a batch's curve, a band starts with this many failures' worth of belief in the ratio of the
 // one before.
@@ -102,12 +102,12 @@ fn Basis.batch_curve(self, cells: [Cell], factor: F64, end: Size) -> Curve {
 // `rates` has the cell's daily rates, with its batch's curve, and `ahead` the failures that they
 // bring next quarter.
 fn Basis.cell_curve(self, cell: Cell, rates: ByBand, ahead: F64, end: Size) -> Curve {
-  others = 1.0 - 1.0 / spares.drives_on_record(cell, @first_band)
+  others = 1.0 - 1.0 / evidence.drives_on_record(cell, @first_band)
   share = F64(cell.running) / F64(@running[cell.hall])
   var ratio = 1.0
   var curve = Curve {
     belief: hall_belief * share + belief_in_quarters * ahead,
-    trust: spares.trust(F64(cell.running) / F64(cell.days_ahead.size), half_trusted_drives),
+    trust: evidence.trust(F64(cell.running) / F64(cell.days_ahead.size), half_trusted_drives),
   }
 
   for band in 0..end {

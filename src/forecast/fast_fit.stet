@@ -1,12 +1,15 @@
-// Fits the model of spares.stet on all cores, with one pass over the cells in each round. That adds
-// its floats in another order, so the two fits can differ in their last bits.
+// The fast twin of plain_fit.stet. It works on all cores, with one pass over the cells in each
+// round. That adds its floats in another order, so the two can differ in their last bits.
 import parallel
 import cpu/simd512
 import ../bands { ByBand }
 import ../fleet { Batch, Totals }
 import ./ages { AgeCurve }
 import ./curves { Basis }
-import ./spares { Demand, Forecast, fitting_rounds, prior_failures }
+import ./demand { Demand, Forecast }
+import ./evidence { first_band_of, past_failures, prior_failures, variance }
+import ./plain_fit
+import ./rounds { fitting_rounds, most_rounds, settled_move }
 
 const zeros: ByBand = [0.0; bands.count]
 
@@ -171,7 +174,7 @@ fn fit_halls(failures: [ByBand], days: [ByBand], by_age: ByBand) -> List<F64> {
 
 fn have_settled(failures: [ByBand], before: [F64], after: [F64]) -> Bool {
   for hall, row in failures {
-    if (after[hall] / before[hall] - 1.0).abs() * row.sum() >= spares.settled_move { return false }
+    if (after[hall] / before[hall] - 1.0).abs() * row.sum() >= settled_move { return false }
   }
 
   true
@@ -193,17 +196,17 @@ fn Part.forecast(self, batches: [Batch], basis: Basis, scale: F64, first_band: S
       add(edit demand.ahead, prospect.ahead)
       of_cell = min(prospect.ahead.sum(), F64(cell.running))
       demand.curve_variance += prospect.variance
-      demand.batch_variance += spares.variance(of_cell, member.failures)
+      demand.batch_variance += variance(of_cell, member.failures)
       of_batch += of_cell
 
-      failures = F64(spares.past_failures(cell, first_band))
+      failures = F64(past_failures(cell, first_band))
       weight = member.failures + F64(prior_failures)
       demand.linked += failures * (weight - failures) / weight
       demand.imported += of_cell * (member.failures - failures) / weight
     })
 
     forecast.curve_variance += curve_variance
-    forecast.batch_variance += spares.variance(of_batch, member.failures)
+    forecast.batch_variance += variance(of_batch, member.failures)
   }
 
   forecast
@@ -228,14 +231,14 @@ fn joined(parts: [Forecast], hall_count: Size, usual: ByBand) -> Forecast {
   whole
 }
 
-// Returns `spares.forecast_of(totals)`, apart from rounding.
+// Returns `plain_fit.forecast_of(totals)`, apart from rounding.
 pub fn forecast_of(totals: Totals) -> Forecast? {
   (runs, hall_count) = (totals.runs(), totals.halls.size)
-  first_band = spares.first_band_of(totals)
+  first_band = first_band_of(totals)
   var parts = parallel.map(runs, run => Part.of(run, hall_count, first_band))
   failures = pooled(parts, hall_count, (part, hall) => part.failures[hall])
   failure_count = failures.sum(row => row.sum())
-  if failure_count == 0.0 { return spares.forecast_of(totals) }
+  if failure_count == 0.0 { return plain_fit.forecast_of(totals) }
 
   var days = pooled(parts, hall_count, (part, hall) => part.weighted_days[hall])
   fleet_rate = failure_count / days.sum(row => row.sum())
@@ -243,7 +246,7 @@ pub fn forecast_of(totals: Totals) -> Forecast? {
   for row in days { add(edit usual, scaled(row, fleet_rate)) }
 
   var by_hall = List.filled(hall_count, 1.0), by_age = zeros, scale = 1.0
-  for round in 1..=spares.most_rounds(totals) {
+  for round in 1..=most_rounds(totals) {
     by_age = fit_ages(failures, days, by_hall, fleet_rate, first_band)
     before = replace(edit by_hall, fit_halls(failures, days, by_age))
     rates = by_hall.map(factor => scaled(by_age, factor))
