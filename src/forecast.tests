@@ -9,8 +9,8 @@ fn expect_plain_forecast(lots: [Lot], since: DayNumber? = none) {
 
 fn expect_plain_on(totals: Totals) {
   expect outlooks(totals) == plain_outlooks(totals)
-  fast = fast_fit.forecast_of(totals)?.estimates() else []
-  for row, plain in plain_fit.forecast_of(totals)?.estimates() else [] {
+  fast = estimates_by(fast_fit.forecast_of, totals) else []
+  for row, plain in estimates_by(plain_fit.forecast_of, totals) else [] {
     expect (fast[row].mean - plain.mean).abs() <= plain.mean * margin / 1000.0
     expect (fast[row].evidence - plain.evidence).abs() <= plain.evidence * margin / 1000.0
   }

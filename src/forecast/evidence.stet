@@ -11,16 +11,16 @@ pub inline fn trust(size: F64, half: F64) -> F64 { size * size / (size * size + 
 
 // Returns the youngest band that the rates are fitted to. Duds that die in their first week say
 // nothing of how the rest will last, so that week only counts if no drive has failed later. The
-// first day never does, since every running drive is past it. So if drives have only failed on that
-// day, no band counts.
-pub fn first_band_of(totals: Totals) -> Size {
+// first day never does, since every running drive is past it. Returns none if no drive has failed
+// after that day, and so there's nothing to fit.
+pub fn first_band_of(totals: Totals) -> Size? {
   for band in [Int(Band.month_1), Int(Band.week_1)] {
     if totals.batches.any(batch => batch.cells.any(cell => past_failures(cell, band) > 0)) {
       return band
     }
   }
 
-  bands.count
+  none
 }
 
 pub fn past_failures(cell: Cell, first_band: Size) -> Int {

@@ -7,8 +7,7 @@ import ../fleet { Batch, Totals }
 import ./ages { AgeCurve }
 import ./curves { Basis }
 import ./demand { Demand, Forecast }
-import ./evidence { first_band_of, past_failures, prior_failures, variance }
-import ./plain_fit
+import ./evidence { past_failures, prior_failures, variance }
 import ./rounds { fitting_rounds, most_rounds, settled_move }
 
 const zeros: ByBand = [0.0; bands.count]
@@ -231,17 +230,13 @@ fn joined(parts: [Forecast], hall_count: Size, usual: ByBand) -> Forecast {
   whole
 }
 
-// Returns `plain_fit.forecast_of(totals)`, apart from rounding.
-pub fn forecast_of(totals: Totals) -> Forecast? {
+// Returns what `plain_fit.forecast_of` does, apart from rounding.
+pub fn forecast_of(totals: Totals, first_band: Size) -> Forecast {
   (runs, hall_count) = (totals.runs(), totals.halls.size)
-  first_band = first_band_of(totals)
   var parts = parallel.map(runs, run => Part.of(run, hall_count, first_band))
   failures = pooled(parts, hall_count, (part, hall) => part.failures[hall])
-  failure_count = failures.sum(row => row.sum())
-  if failure_count == 0.0 { return plain_fit.forecast_of(totals) }
-
   var days = pooled(parts, hall_count, (part, hall) => part.weighted_days[hall])
-  fleet_rate = failure_count / days.sum(row => row.sum())
+  fleet_rate = failures.sum(row => row.sum()) / days.sum(row => row.sum())
   var usual = zeros
   for row in days { add(edit usual, scaled(row, fleet_rate)) }
 

@@ -6,7 +6,7 @@ import ../group { Tally }
 import ./ages { AgeCurve }
 import ./curves { Basis }
 import ./demand { Demand, Forecast }
-import ./evidence { first_band_of, past_failures, prior_failures, variance }
+import ./evidence { past_failures, prior_failures, variance }
 import ./rounds { fitting_rounds, most_rounds, settled_move }
 
 // Returns the service that the rates are fitted to.
@@ -125,21 +125,9 @@ fn Model.fit_batches(edit self, totals: Totals) {
   @by_batch = factors(records)
 }
 
-// Returns none if there's no failure to estimate from.
-fn Model.fit(totals: Totals) -> Model? {
-  served = totals.by_band()
-  if served.all(tally => tally.failures == 0) { return none }
-
-  first_band = first_band_of(totals)
-
-  // If drives have only failed on arrival there's nothing to fit, and they count as one failure.
-  failures = counted(served, first_band).sum(tally => tally.failures)
-  fleet_rate = if failures == 0 {
-    1.0 / F64(served.sum(tally => tally.days))
-  } else {
-    F64(failures) / F64(counted(served, first_band).sum(tally => tally.days))
-  }
-
+fn Model.fit(totals: Totals, first_band: Size) -> Model {
+  served = counted(totals.by_band(), first_band)
+  fleet_rate = F64(served.sum(tally => tally.failures)) / F64(served.sum(tally => tally.days))
   var model = Model {
     first_band,
     fleet_rate,
@@ -148,7 +136,6 @@ fn Model.fit(totals: Totals) -> Model? {
     by_batch: List.filled(totals.batches.size, 1.0),
   }
 
-  if failures == 0 { return model }
   for round in 1..=most_rounds(totals) {
     model.fit_ages(totals)
     has_settled = model.fit_halls(totals)
@@ -159,24 +146,24 @@ fn Model.fit(totals: Totals) -> Model? {
   model
 }
 
-// Returns none if no drive has ever failed. A drive that fails is taken to be replaced by one like
-// it.
-pub fn forecast_of(totals: Totals) -> Forecast? {
-  model = try Model.fit(totals)
-  by_age = AgeCurve(totals, model.first_band, model.by_age, model.weighted_days(totals))
-  basis = Basis(totals, model.first_band, by_age, model.by_hall)
+// Some drive has to have failed in `first_band` or later. A drive that fails next quarter is taken
+// to be replaced by one like it.
+pub fn forecast_of(totals: Totals, first_band: Size) -> Forecast {
+  model = Model.fit(totals, first_band)
+  by_age = AgeCurve(totals, first_band, model.by_age, model.weighted_days(totals))
+  basis = Basis(totals, first_band, by_age, model.by_hall)
   var forecast = Forecast { halls: List.filled(totals.halls.size, Demand {}) }
-  for band, tally in counted(totals.by_band(), model.first_band) {
+  for band, tally in counted(totals.by_band(), first_band) {
     forecast.usual[band] = F64(tally.days) * model.fleet_rate
   }
 
   for at, batch in totals.batches {
-    past = F64(batch.cells.sum(cell => past_failures(cell, model.first_band)))
+    past = F64(batch.cells.sum(cell => past_failures(cell, first_band)))
     var of_batch = 0.0
     curve_variance = basis.forecast(batch, model.by_batch[at], (cell, prospect) => {
       edit demand = forecast.halls[cell.hall]
       demand.running += cell.running
-      for band, tally in counted(cell.by_band, model.first_band) {
+      for band, tally in counted(cell.by_band, first_band) {
         demand.past[band] += F64(tally.failures)
       }
 
@@ -186,7 +173,7 @@ pub fn forecast_of(totals: Totals) -> Forecast? {
       demand.batch_variance += variance(of_cell, past)
       of_batch += of_cell
 
-      failures = F64(past_failures(cell, model.first_band))
+      failures = F64(past_failures(cell, first_band))
       weight = past + F64(prior_failures)
       demand.linked += failures * (weight - failures) / weight
       demand.imported += of_cell * (past - failures) / weight
