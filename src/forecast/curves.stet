@@ -34,19 +34,21 @@ data Curve {
   ratio: ByBand = [1.0; bands.count],
 }
 
-// `resting` has the failures ahead in each band before `end`, at a ratio of 1. Returns the variance
-// that the curve's record adds to their sum, and takes out of `resting` what rests on that record.
-fn Curve.variance(self, edit resting: ByBand, end: Size) -> F64 {
-  var variance = 0.0, passed_down = 0.0
+// How far a forecast rests on a curve's record. `variance` is what that record's luck adds to its
+// sum, and `inherited` has the failures that still rest on the rates that the curve started from.
+data Reliance { variance: F64, inherited: ByBand }
+
+// `ahead` has the failures in each band before `end`, at a ratio of 1.
+inline fn Curve.reliance(self, ahead: ByBand, end: Size) -> Reliance {
+  var variance = 0.0, inherited = ahead, passed_down = 0.0
   for band in reverse 0..end {
-    passed_down += resting[band]
-    per_failure = passed_down / (@expected[band] + @belief)
+    per_failure = (passed_down + ahead[band]) / (@expected[band] + @belief)
     variance += (@trust * per_failure).powi(2) * @expected[band] * @ratio[band]
-    resting[band] -= @trust * per_failure * @expected[band]
+    inherited[band] -= @trust * per_failure * @expected[band]
     passed_down = per_failure * @belief
   }
 
-  variance
+  Reliance { variance, inherited }
 }
 
 // The fit that the curves start from. `running` has each hall's drives.
@@ -123,7 +125,33 @@ fn Basis.cell_curve(self, cell: Cell, rates: ByBand, ahead: F64, end: Size) -> C
 // Returns the band after the oldest that the cell's running drives will reach next quarter.
 fn end_of(cell: Cell) -> Size { (cell.days_ahead.last()?.band else -1) + 1 }
 
-// A cell's failures next quarter in each band, and the variance that the curves add to their sum.
+// `ahead` has a cell's failures next quarter in each band. `own_variance` leaves out the batch's
+// curve, and `on_batch` has the failures that rest on that curve, at a ratio of 1.
+data Projection { ahead: ByBand, own_variance: F64, on_batch: ByBand }
+
+// `factor` and `shared` are the batch's factor and curve. The cell has to have running drives.
+inline fn Basis.project(self, cell: Cell, factor: F64, shared: Curve, end: Size) -> Projection {
+  var rates = @ages.rates_of(cell), like_batch = [0.0; bands.count]
+  for band, edit rate in rates { rate *= factor * @by_hall[cell.hall] * shared.ratio[band] }
+  for Ahead { band, days } in cell.days_ahead { like_batch[band] = rates[band] * F64(days) }
+
+  own = @cell_curve(cell, rates, like_batch.sum(), end)
+  var ahead = like_batch
+  for band, edit failures in ahead { failures *= 1.0 + own.trust * (own.ratio[band] - 1.0) }
+
+  // No more can fail than are running, so an excess adds no doubt.
+  within = F64(cell.running) / max(ahead.sum(), F64(cell.running))
+  var possible = copy like_batch
+  for edit failures in possible { failures *= within }
+
+  Reliance { variance, inherited } = own.reliance(possible, end)
+  var on_batch = inherited
+  for band in 0..end { on_batch[band] /= shared.ratio[band] }
+  own_variance = variance + untried_variance * inherited.sum().powi(2)
+  Projection { ahead, own_variance, on_batch }
+}
+
+// A cell's failures next quarter in each band, and the variance that both curves add to their sum.
 pub data Prospect { ahead: ByBand = [0.0; bands.count], variance: F64 = 0.0 }
 
 // Passes each of the batch's cells to `add`, with its prospect. `factor` is the batch's. Returns
@@ -133,7 +161,7 @@ pub fn Basis.forecast(self, batch: Batch, factor: F64, add: fn(Cell, Prospect)) 
   for cell in batch.cells { batch_end = max(batch_end, end_of(cell)) }
   shared = @batch_curve(batch.cells, factor, batch_end)
 
-  var variance = 0.0, all_resting = [0.0; bands.count]
+  var all_own_variance = 0.0, all_on_batch = [0.0; bands.count]
   for cell in batch.cells {
     if cell.running == 0 {
       add(cell, Prospect {})
@@ -141,29 +169,11 @@ pub fn Basis.forecast(self, batch: Batch, factor: F64, add: fn(Cell, Prospect)) 
     }
 
     end = end_of(cell)
-    var rates = @ages.rates_of(cell), resting = [0.0; bands.count], prospect = Prospect {}
-    for band, edit rate in rates { rate *= factor * @by_hall[cell.hall] * shared.ratio[band] }
-    for Ahead { band, days } in cell.days_ahead { resting[band] = rates[band] * F64(days) }
-    own = @cell_curve(cell, rates, resting.sum(), end)
-    for band, edit ahead in prospect.ahead {
-      ahead = resting[band] * (1.0 + own.trust * (own.ratio[band] - 1.0))
-    }
-
-    // No more can fail than are running, so an excess adds no doubt.
-    within = F64(cell.running) / max(prospect.ahead.sum(), F64(cell.running))
-    for edit failures in resting { failures *= within }
-    prospect.variance = own.variance(edit resting, end)
-    prospect.variance += untried_variance * resting.sum().powi(2)
-    variance += prospect.variance
-
-    for band in 0..end {
-      resting[band] /= shared.ratio[band]
-      all_resting[band] += resting[band]
-    }
-
-    prospect.variance += shared.variance(edit resting, end)
-    add(cell, prospect)
+    Projection { ahead, own_variance, on_batch } = @project(cell, factor, shared, end)
+    add(cell, Prospect { ahead, variance: own_variance + shared.reliance(on_batch, end).variance })
+    all_own_variance += own_variance
+    for band in 0..end { all_on_batch[band] += on_batch[band] }
   }
 
-  variance + shared.variance(edit all_resting, batch_end)
+  all_own_variance + shared.reliance(all_on_batch, batch_end).variance
 }

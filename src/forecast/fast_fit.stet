@@ -198,10 +198,11 @@ fn Part.forecast(self, batches: [Batch], basis: Basis, scale: F64, first_band: S
       demand.batch_variance += variance(of_cell, member.failures)
       of_batch += of_cell
 
-      failures = F64(past_failures(cell, first_band))
+      // `plain_fit.forecast_of` gives the reasons for these two formulas.
+      here = F64(past_failures(cell, first_band))
       weight = member.failures + F64(prior_failures)
-      demand.linked += failures * (weight - failures) / weight
-      demand.imported += of_cell * (member.failures - failures) / weight
+      demand.linked += here * (weight - here) / weight
+      demand.imported += of_cell * (member.failures - here) / weight
     })
 
     forecast.curve_variance += curve_variance

@@ -173,10 +173,16 @@ pub fn forecast_of(totals: Totals, first_band: Size) -> Forecast {
       demand.batch_variance += variance(of_cell, past)
       of_batch += of_cell
 
-      failures = F64(past_failures(cell, first_band))
+      // The batch's factor rests on `weight` failures, of which this hall had `here`.
+      here = F64(past_failures(cell, first_band))
       weight = past + F64(prior_failures)
-      demand.linked += failures * (weight - failures) / weight
-      demand.imported += of_cell * (past - failures) / weight
+
+      // The batch sets this hall beside others by the ratio of its failures here to the rest. A
+      // ratio of two counts, a and b, is as sure as one count of a * b / (a + b).
+      demand.linked += here * (weight - here) / weight
+
+      // The forecast is imported as far as the factor rests on failures in other halls.
+      demand.imported += of_cell * (past - here) / weight
     })
 
     forecast.curve_variance += curve_variance

@@ -8,6 +8,11 @@ const coverage = 0.95
 pub data Estimate { running: Size, mean: F64, evidence: F64, extra: F64 = 0.0 }
   where mean <= F64(running)
 
+// A short record forecasts many failures from a few, which may have been few by luck.
+pub fn Estimate.allowing_for_luck(running: Size, mean: F64, evidence: F64) -> Estimate {
+  Estimate { running, mean, evidence, extra: max(1.0 - evidence / mean, 0.0) }
+}
+
 pub fn Estimate.spares(self) -> Size {
   claim result <= @running
 
