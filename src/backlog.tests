@@ -2,6 +2,7 @@ import cores
 import random
 import ./fleet { Fleet }
 import ./lane_sums
+import ./scope { Scope }
 import ./service { Dates }
 import ./shards { Shard }
 
@@ -52,7 +53,7 @@ test "cores that add drives at the same time get the plain totals" {
   }
 
   (batch_names, hall_names) = (names(batches), names(halls))
-  var plain = Fleet(0)
+  var plain = Fleet(Scope { as_of: 0 })
   for drive in shares.flatten() {
     plain.add(batch_names[Int(drive.batch)], hall_names[Int(drive.hall)], drive.dates)
   }

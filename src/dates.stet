@@ -8,7 +8,8 @@ import cpu/simd512
 import ./cells { Column, Offset, Offsets, block_rows, rows_where }
 import ./input { InDoubt }
 import ./lane_sums { Packed }
-import ./service { Dates, LogLag, Status }
+import ./scope { Scope }
+import ./service { Dates, Status }
 
 // An empty cell is read as the day after the calendar ends.
 const no_day = 2_932_897
@@ -168,20 +169,14 @@ spec fn BlockDates.has(self, row: Int, dates: Dates) -> Bool {
 }
 
 // Moves each failure that was logged late to the day of removal. Returns how many of the first
-// `size` drives had one, and were removed from the day `since` through `as_of`.
-pub simd fn BlockDates.backdate(
-  edit self,
-  lag: LogLag,
-  size: Size,
-  as_of: DayNumber,
-  since: DayNumber?,
-) -> Int {
+// `size` drives had one, and were removed within the scope.
+pub simd fn BlockDates.backdate(edit self, scope: Scope, size: Size) -> Int {
   require 0 < size <= block_rows
 
   // Each drive gets just the dates that the plain reader gives it.
   claim every row in 0..block_rows {
     every dates: Dates {
-      if (old self).has(row, dates) { @has(row, dates.backdated(lag)) }
+      if (old self).has(row, dates) { @has(row, dates.backdated(scope.lag)) }
     }
   }
 
@@ -192,28 +187,28 @@ pub simd fn BlockDates.backdate(
   }
 
   simd512.enable()
+  lag = i32(scope.lag)
   var failed: Days = [0; block_rows]
   for k in 0..block_rows {
     // Near the calendar's end, an empty cell would otherwise be within the lag.
-    deadline = min(@removed[k], no_day - 1 - i32(lag)) + i32(lag)
+    deadline = min(@removed[k], no_day - 1 - lag) + lag
     failed[k] = if @failed[k] <= deadline { min(@failed[k], @removed[k]) } else { @failed[k] }
   }
 
-  (first_day, today) = (first_day_of(since), i32(as_of))
+  (first_day, today) = (first_day_of(scope), i32(scope.as_of))
   logged_late =
     rows_where(k => (failed[k] != @failed[k]) & (first_day <= failed[k]) & (failed[k] <= today))
   @failed = failed
   count_among(logged_late, size)
 }
 
-// Writes each drive's packed service, or 0 if it was installed after `as_of`. Returns how many of
-// the first `size` drives retired on the day `since` or later, and then failed by `as_of`.
+// Writes each drive's packed service, or 0 if it was installed after the scope. Returns how many of
+// the first `size` drives retired and then failed, both within the scope.
 pub simd fn BlockDates.serve(
   self,
-  as_of: DayNumber,
+  scope: Scope,
   size: Size,
   edit services: [Packed; block_rows],
-  since: DayNumber? = none,
 ) -> Int {
   require 0 < size <= block_rows
 
@@ -221,7 +216,7 @@ pub simd fn BlockDates.serve(
   claim every row in 0..block_rows {
     every dates: Dates {
       if succeeds and @has(row, dates) {
-        dates.are_in_order() and match dates.service(as_of) {
+        dates.are_in_order() and match dates.service(scope.as_of) {
           some(drive) => services[row] == lane_sums.pack(drive)
           none => services[row] == 0
         }
@@ -231,7 +226,9 @@ pub simd fn BlockDates.serve(
 
   // A drive only counts as failed if it has failed, and wasn't removed before that day.
   claim every row in 0..block_rows {
-    if succeeds and services[row] & 3 == code(:failed) { @failed[row] <= min(@removed[row], as_of) }
+    if succeeds and services[row] & 3 == code(:failed) {
+      @failed[row] <= min(@removed[row], scope.as_of)
+    }
   }
 
   // It gives up exactly if a drive has no date of installation, or an earlier end.
@@ -240,7 +237,7 @@ pub simd fn BlockDates.serve(
   }
 
   simd512.enable()
-  today = i32(as_of)
+  today = i32(scope.as_of)
   if rows_where(k => min(min(@removed[k], @failed[k]), no_day - 1) < @installed[k]) != 0 {
     fail InDoubt {}
   }
@@ -255,14 +252,14 @@ pub simd fn BlockDates.serve(
   }
 
   for k in 0..block_rows { services[k] = packed[k] }
-  first_day = first_day_of(since)
+  first_day = first_day_of(scope)
   failed_after_removal =
     rows_where(k => (first_day <= @removed[k]) & (@removed[k] < @failed[k]) & (@failed[k] <= today))
   count_among(failed_after_removal, size)
 }
 
-inline fn first_day_of(since: DayNumber?) -> i32 {
-  if since is some(day) { i32(day) } else { i32.min_value() }
+inline fn first_day_of(scope: Scope) -> i32 {
+  if scope.since is some(day) { i32(day) } else { i32.min_value() }
 }
 
 // Returns how many of the first `size` rows have their bits set.

@@ -77,13 +77,13 @@ test "a block's services are the plain ones, for dates in every order" {
         var services: [Packed; block_rows] = [9; block_rows]
         dates = Dates { installed: installed else 0, removed, failed }
         if installed is none or not dates.are_in_order() {
-          expect block.serve(as_of, 3, edit services) fails InDoubt {}
+          expect block.serve(Scope { as_of }, 3, edit services) fails InDoubt {}
           continue
         }
 
         drive = dates.service(as_of)
         is_late = drive?.status == :retired and (failed else no_day) <= as_of
-        expect block.serve(as_of, 3, edit services) == 3 * Int(is_late)
+        expect block.serve(Scope { as_of }, 3, edit services) == 3 * Int(is_late)
         expect services[2] == (drive.map(one => lane_sums.pack(one)) else 0)
       }
     }

@@ -1,15 +1,13 @@
 // The whole fleet, grouped by batch and hall.
-import time { DayNumber }
 import ./bands { Band }
 import ./figures { Figure }
 import ./group { Group, Tally }
-import ./service { Dates, LogLag }
+import ./scope { Scope }
+import ./service { Dates }
 
-// The fleet's service from the day `since`, or else from the start, through the day `as_of`.
+// The drives that served within a scope.
 pub type Fleet {
-  pub readonly as_of: DayNumber,
-  pub readonly since: DayNumber?,
-  pub readonly lag: LogLag,
+  pub readonly scope: Scope,
   pub readonly installed_later: Int = 0,       // These drives are left out.
   pub readonly ended_earlier: Int = 0,         // So are these.
   pub readonly logged_late: Int = 0,           // These count as failed.
@@ -22,11 +20,11 @@ pub spec fn Fleet.figure(self, batch: Str, hall: Str, figure: Figure) -> Int {
   if by_hall.get(hall) is some(drives) { drives.figure(figure) } else { 0 }
 }
 
-pub fn Fleet.new(as_of: DayNumber, since: DayNumber? = none, lag: LogLag = 0) -> Fleet {
-  claim result.as_of == as_of and result.since == since and result.lag == lag
+pub fn Fleet.new(scope: Scope) -> Fleet {
+  claim result.scope == scope
   claim every batch: Text, hall: Text, figure: Figure { result.figure(batch, hall, figure) == 0 }
 
-  Fleet { as_of, since, lag }
+  Fleet { scope }
 }
 
 pub fn Fleet.add(edit self, batch: Str, hall: Str, dates: Dates) {
@@ -37,28 +35,28 @@ pub fn Fleet.add(edit self, batch: Str, hall: Str, dates: Dates) {
     @figure(a_batch, a_hall, figure)
       == (old self).figure(a_batch, a_hall, figure)
         + if a_batch == batch and a_hall == hall {
-          figure.in_period(dates.backdated(@lag), @as_of, @since)
+          figure.in_period(dates.backdated(@scope.lag), @scope.as_of, @scope.since)
         } else {
           0
         }
   }
 
-  claim @as_of == old @as_of and @since == old @since and @lag == old @lag
-  claim @installed_later == old @installed_later + Int(@as_of < dates.installed)
+  claim @scope == old @scope
+  claim @installed_later == old @installed_later + Int(@scope.as_of < dates.installed)
 
-  drive = dates.backdated(@lag).service(@as_of) else {
+  drive = dates.backdated(@scope.lag).service(@scope.as_of) else {
     @installed_later += 1
     return
   }
 
-  earlier = dates.days_before(@since)
+  earlier = dates.days_before(@scope.since)
   if drive.days <= earlier {
     @ended_earlier += 1
     return
   }
 
-  if drive.status is :failed and dates.is_logged_late(@lag) { @logged_late += 1 }
-  if drive.status is :retired and dates.failed is some(day) and day <= @as_of {
+  if drive.status is :failed and dates.is_logged_late(@scope.lag) { @logged_late += 1 }
+  if drive.status is :retired and dates.failed is some(day) and day <= @scope.as_of {
     @failed_after_removal += 1
   }
 
@@ -375,11 +373,10 @@ pub fn Fleet.totals(self) -> Totals {
   Totals { halls, batches }
 }
 
-// All that's known of the fleet at the end of the day `as_of`. The days and counts are as in Fleet.
+// All that's known of the fleet within a scope. The counts are as in Fleet.
 // `totals` covers the period, and `earlier` has all the service before it.
 pub data Census {
-  as_of: DayNumber,
-  since: DayNumber? = none,
+  scope: Scope,
   installed_later: Int,
   ended_earlier: Int = 0,
   logged_late: Int = 0,
@@ -390,8 +387,7 @@ pub data Census {
 
 pub fn Fleet.census(self) -> Census {
   Census {
-    as_of: @as_of,
-    since: @since,
+    scope: @scope,
     installed_later: @installed_later,
     ended_earlier: @ended_earlier,
     logged_late: @logged_late,

@@ -1,4 +1,6 @@
+import time { DayNumber }
 import ./day_by_day { Drive, Offset, Soon, Swap, edges, flattened, plain_totals }
+import ./service { LogLag }
 
 fn fast_totals(
   drives: [Drive],
@@ -6,7 +8,7 @@ fn fast_totals(
   since: DayNumber? = none,
   lag: LogLag = 0,
 ) -> Map<(Text, Text, Int), Tally> {
-  var fleet = Fleet(as_of, since, lag)
+  var fleet = Fleet(Scope { as_of, since, lag })
   for drive in drives {
     fleet.add(drive.batch.name, drive.hall.name, Dates {
       installed: drive.installed,
@@ -35,7 +37,7 @@ test "totals match the plain version on each side of each band's edge" {
 }
 
 test "drives that are left out, or that failed after removal, are counted" {
-  var fleet = Fleet(100)
+  var fleet = Fleet(Scope { as_of: 100 })
   fleet.add("later", "h", Dates { installed: 101 })
   fleet.add("a", "h", Dates { installed: 0, removed: 5, failed: 6 })
   fleet.add("a", "h", Dates { installed: 0, removed: 5, failed: 101 })
@@ -63,7 +65,7 @@ test "a period's totals match the plain version when it starts beside each band'
 }
 
 test "a drive whose service ended before the period is only counted as left out" {
-  var fleet = Fleet(100, since: 50)
+  var fleet = Fleet(Scope { as_of: 100, since: 50 })
   fleet.add("gone", "closed", Dates { installed: 0, removed: 49, failed: 50 })
   fleet.add("a", "h", Dates { installed: 0, removed: 60, failed: 49 })
   fleet.add("a", "h", Dates { installed: 0, removed: 50, failed: 51 })
@@ -84,7 +86,7 @@ test "totals with a lag match the plain version" (
 }
 
 test "a drive is counted as logged late only if it was removed in the period" {
-  var fleet = Fleet(100, since: 50, lag: 3)
+  var fleet = Fleet(Scope { as_of: 100, since: 50, lag: 3 })
   for removed in [49, 50, 100, 101] {
     fleet.add("a", "h", Dates { installed: 0, removed, failed: removed + 3 })
     fleet.add("b", "h", Dates { installed: 0, removed, failed: removed + 4 })

@@ -1,6 +1,7 @@
 // Builds fleets for the tests of other modules.
 import time { DayNumber }
 import ./fleet { Fleet, Totals }
+import ./scope { Scope }
 import ./service { Dates }
 
 // Drives that were installed together, and have served `days` days. `failures` of them failed on
@@ -16,7 +17,7 @@ pub data Lot {
 }
 
 pub fn totals_of(lots: [Lot], since: DayNumber? = none) -> Totals {
-  var drives = Fleet(0, since)
+  var drives = Fleet(Scope { as_of: 0, since })
   for lot in lots {
     for n in 0..lot.drives {
       drives.add(lot.batch, lot.hall, Dates {

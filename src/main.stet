@@ -6,6 +6,7 @@ import ./input { Input }
 import ./reader
 import ./records { BadRecord }
 import ./report
+import ./scope { Scope }
 import ./service { LogLag }
 import ./totals_csv
 
@@ -32,8 +33,13 @@ fn stop(exit_code: u8, message: Str) -> u8 {
 fn main() -> u8 {
   options = cli.read<Options>("fleet-rates") catch e { return cli.report(e) }
   input = Input.open(options.file.path()) catch e { return stop(2, "{e}") }
-  (since, as_of) = (options.since?.day_number(), options.as_of.day_number())
-  census = reader.read_census(input, as_of, since: since, lag: options.log_lag) catch e {
+  scope = Scope {
+    as_of: options.as_of.day_number(),
+    since: options.since?.day_number(),
+    lag: options.log_lag,
+  }
+
+  census = reader.read_census(input, scope) catch e {
     return match e {
       BadRecord(record) => stop(1, record.message())
       io.Error(reason) => stop(2, "{reason}")

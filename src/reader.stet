@@ -1,7 +1,6 @@
 // Reads the drive records on all cores. It gives the answers of the plain reader in records.stet,
 // and leaves any input that may be damaged to that one.
 import cores
-import time { DayNumber }
 import ./backlog { Backlog, Drives, Inbox, Inboxes }
 import ./cells { Block, Scanner, block_rows }
 import ./dates { BlockDates }
@@ -12,8 +11,8 @@ import ./names { Registry, Spellings }
 import ./periods
 import ./pieces { Pieces }
 import ./records { BadRecord, Columns }
+import ./scope { Scope }
 import ./serials { Fingerprints, Match }
-import ./service { LogLag, day_before }
 import ./shards { BatchId, HallId, Shard, Shards }
 
 // A piece of this size stays in a core's own cache while it's read.
@@ -47,8 +46,8 @@ data Share {
 
 // Each drive's whole service is summed in the first layer. A period adds one for what came before,
 // and one for the drives that stayed in an early band.
-fn layer_count(since: DayNumber?) -> Size {
-  if day_before(since) is none { 1 } else { 3 }
+fn layer_count(scope: Scope) -> Size {
+  if scope.earlier() is none { 1 } else { 3 }
 }
 
 // One core's state. The ids are listed by its own numbers for the names, which start at 1. The
@@ -56,9 +55,7 @@ fn layer_count(since: DayNumber?) -> Size {
 // feed the first layer, and `layers` has the other two if there's a period.
 data Worker {
   columns: Columns,
-  as_of: DayNumber,
-  since: DayNumber?,
-  lag: LogLag,
+  scope: Scope,
   layers: List<Layer>,
   batches: Spellings = Spellings.new(),
   halls: Spellings = Spellings.new(),
@@ -83,24 +80,19 @@ fn Worker.read_block(edit self, block: Block) {
   dates.read_column(block.column(@columns.installed), edit @block_dates.installed)
   dates.read_column(block.column(@columns.removed), edit @block_dates.removed)
   dates.read_column(block.column(@columns.failed), edit @block_dates.failed)
-  if @lag > 0 {
-    @share.logged_late += @block_dates.backdate(@lag, block.size, @as_of, @since)
+  if @scope.lag > 0 {
+    @share.logged_late += @block_dates.backdate(@scope, block.size)
   }
 
-  @share.failed_after_removal += @block_dates.serve(
-    @as_of,
-    block.size,
-    edit drives.services,
-    @since,
-  )
+  @share.failed_after_removal += @block_dates.serve(@scope, block.size, edit drives.services)
 
   @batches.number(block.column(@columns.batch), edit drives.batches)
   @halls.number(block.column(@columns.hall), edit drives.halls)
   @rows += block.size
 
-  if day_before(@since) is some(day) {
+  if @scope.earlier() is some(before) {
     var earlier = copy drives, stayers = copy drives
-    _ = @block_dates.serve(day, block.size, edit earlier.services)
+    _ = @block_dates.serve(before, block.size, edit earlier.services)
     periods.keep_stayers(edit stayers.services, earlier.services)
     @layers[0].push(earlier)
     @layers[1].push(stayers)
@@ -116,16 +108,9 @@ fn Worker.finish_piece(edit self, number: Size) {
   @rows = 0
 }
 
-fn read_share(
-  input: Input,
-  pieces: Pieces,
-  as_of: DayNumber,
-  since: DayNumber?,
-  lag: LogLag,
-  first_shard: Size,
-) -> Share {
-  layers = List.filled_by(layer_count(since) - 1, n => Layer.new(n + 1))
-  var worker = Worker { columns: pieces.columns, as_of, since, lag, layers }
+fn read_share(input: Input, pieces: Pieces, scope: Scope, first_shard: Size) -> Share {
+  layers = List.filled_by(layer_count(scope) - 1, n => Layer.new(n + 1))
+  var worker = Worker { columns: pieces.columns, scope, layers }
   var buffer = List<u8>(), scanner = Scanner.new()
   loop {
     number = Queue.take_number()
@@ -181,21 +166,15 @@ fn has_repeated_serial(
 // What all the cores have read. The names are listed by their ids.
 data Reading { whole: Share, sums: List<Shard>, batches: List<Text>, halls: List<Text> }
 
-fn read_pieces(
-  input: Input,
-  pieces: Pieces,
-  as_of: DayNumber,
-  since: DayNumber?,
-  lag: LogLag,
-) -> Reading {
-  var sums = List.filled_by(layer_count(since) * shards.count, _ => Shard.new())
+fn read_pieces(input: Input, pieces: Pieces, scope: Scope) -> Reading {
+  var sums = List.filled_by(layer_count(scope) * shards.count, _ => Shard.new())
   var inboxes = List.filled_by(sums.size, _ => Inbox.new())
   workers = min(cores.count(), pieces.count)
   first_shards = List.filled_by(workers, worker => worker * shards.count / workers)
   var whole = Share {}
   with Queue = Counter {}, Batches = Registry.new(), Halls = Registry.new() {
     with Shards = edit sums, Inboxes = edit inboxes {
-      shares = cores.map(first_shards, first => read_share(input, pieces, as_of, since, lag, first))
+      shares = cores.map(first_shards, first => read_share(input, pieces, scope, first))
       for share in take shares {
         whole.installed_later += share.installed_later
         whole.logged_late += share.logged_late
@@ -213,29 +192,23 @@ fn pop_layer(edit sums: List<Shard>, batches: [Text], halls: [Text]) -> Totals {
   shards.totals(sums.split_off(sums.size - shards.count), batches, halls)
 }
 
-fn read_fast(
-  input: Input,
-  as_of: DayNumber,
-  stretch: Stretch,
-  since: DayNumber? = none,
-  lag: LogLag = 0,
-) -> Census {
+fn read_fast(input: Input, scope: Scope, stretch: Stretch) -> Census {
   claim if succeeds { has_repeated_serial returned false }
 
   var pieces = Pieces.of(input, stretch)
-  reading = read_pieces(input, pieces, as_of, since, lag) catch _ {
+  reading = read_pieces(input, pieces, scope) catch _ {
     // A piece may have begun at a line break inside a cell.
     pieces.count_quotes(input)
-    read_pieces(input, pieces, as_of, since, lag)
+    read_pieces(input, pieces, scope)
   }
 
   Reading { whole, sums, batches, halls } = take reading
   Share { installed_later, logged_late, failed_after_removal, fingerprints } = take whole
   if has_repeated_serial(input, pieces, fingerprints) { fail InDoubt {} }
   input.check_unchanged()
-  if day_before(since) is none {
+  if scope.earlier() is none {
     totals = shards.totals(sums, batches, halls)
-    return Census { as_of, since, installed_later, logged_late, failed_after_removal, totals }
+    return Census { scope, installed_later, logged_late, failed_after_removal, totals }
   }
 
   var layers = sums
@@ -244,8 +217,7 @@ fn read_fast(
   totals = periods.totals(pop_layer(edit layers, batches, halls), earlier, stayers)
   ended_earlier = periods.ended_count(earlier)
   Census {
-    as_of,
-    since,
+    scope,
     installed_later,
     ended_earlier,
     logged_late,
@@ -256,25 +228,17 @@ fn read_fast(
 }
 
 // Fails at the first bad row, since a skipped row could hide a failure.
-pub fn read_census(
-  take input: Input,
-  as_of: DayNumber,
-  stretch: Stretch = piece_bytes,
-  since: DayNumber? = none,
-  lag: LogLag = 0,
-) -> Census {
-  require (since else as_of) <= as_of
+pub fn read_census(take input: Input, scope: Scope, stretch: Stretch = piece_bytes) -> Census {
+  require (scope.since else scope.as_of) <= scope.as_of
   tested claim if old input is :bytes(bytes) {
-    if records.census_of(bytes, as_of, since, lag) returns plain { succeeds and result == plain }
+    if records.census_of(bytes, scope) returns plain { succeeds and result == plain }
   }
 
   tested claim if old input is :bytes(bytes) {
-    if records.census_of(bytes, as_of, since, lag) fails refusal {
+    if records.census_of(bytes, scope) fails refusal {
       fails BadRecord(record) and record == refusal
     }
   }
 
-  read_fast(input, as_of, stretch, since, lag) catch _ {
-    records.census_of(input.read_all(), as_of, since, lag)
-  }
+  read_fast(input, scope, stretch) catch _ { records.census_of(input.read_all(), scope) }
 }

@@ -2,7 +2,7 @@ import io
 import sim
 import system { FakeDisk }
 import tasks
-import time { Date }
+import time { Date, DayNumber }
 import ./columns { each_column }
 import ./day_by_day {
   Drive, Name, Offset, Soon, Swap, drives_of, edges, file_of, flattened, plain_carried,
@@ -10,8 +10,12 @@ import ./day_by_day {
 }
 import ./group { Tally }
 import ./records { BadRecord, census_of, read_in_order }
+import ./service { LogLag }
 
 const header = "serial,batch,hall,installed,removed,failed\n"
+
+const to_day_30 = Scope { as_of: 30 }
+const to_day_3200 = Scope { as_of: 3200 }
 
 fn input_of(bytes: [u8]) -> Input { :bytes(copy bytes) }
 
@@ -23,13 +27,13 @@ const awkward = header
   + "s5,A,H,1970-01-04,,1970-01-04"
 
 test "the fast reader handles a good file itself, wherever it's split" {
-  expect read_fast(input_of(awkward), 30, each(1..awkward.size + 1))
-    == read_in_order(awkward, 30).census()
+  expect read_fast(input_of(awkward), to_day_30, each(1..awkward.size + 1))
+    == read_in_order(awkward, to_day_30).census()
 }
 
 test "a serial that's repeated in another piece is refused" {
   input = input_of(awkward + "\ns1,C,J,1970-01-01,,")
-  expect read_census(input, 30, each(1, 50, 1000)) fails BadRecord {
+  expect read_census(input, to_day_30, each(1, 50, 1000)) fails BadRecord {
     line: 9,
     problem: :repeated_serial(2),
   }
@@ -37,7 +41,7 @@ test "a serial that's repeated in another piece is refused" {
 
 test "a byte-order mark at the start of a piece stays in its cell" {
   input = "batch,serial,hall,installed,removed,failed\n\u{feff}A,s1,H,1970-01-01,,\n"
-  expect read_census(input_of(input), 30, 1).totals.batches[0].name == "\u{feff}A"
+  expect read_census(input_of(input), to_day_30, 1).totals.batches[0].name == "\u{feff}A"
 }
 
 fn outcome(reading: fn() -> Census fails BadRecord | io.Error) -> (Census?, BadRecord?) {
@@ -51,8 +55,8 @@ test "both readers agree on a file with any one byte changed, or cut short" {
   for at in 0..awkward.size {
     var input = copy awkward.bytes
     if new_byte is some(byte) { input[at] = byte } else { input.truncate(at) }
-    expect outcome(() => read_census(input_of(input), 30, stretch))
-      == outcome(() => read_in_order(input, 30).census())
+    expect outcome(() => read_census(input_of(input), to_day_30, stretch))
+      == outcome(() => read_in_order(input, to_day_30).census())
   }
 }
 
@@ -66,10 +70,10 @@ test "different serials with one fingerprint are told apart, and don't hide a re
 
   stretch = each(1, 1000)
   input = header + look_alikes.map(serial => "{serial},A,H,1970-01-01,,\n").join("")
-  expect read_fast(input_of(input), 30, stretch) == read_in_order(input, 30).census()
+  expect read_fast(input_of(input), to_day_30, stretch) == read_in_order(input, to_day_30).census()
   expect read_fast(
     input_of(input + "\" {look_alikes[1]}\",A,H,1970-01-01,,"),
-    30,
+    to_day_30,
     stretch,
   ) fails InDoubt {}
 }
@@ -126,15 +130,16 @@ fn any_export(rows: Int) -> Text {
 test "the fast reader handles any good export itself, as the plain one does" (rows: u8) {
   text = any_export(rows)
   stretch = sim.one_of([200, 3000, piece_bytes])
-  expect read_fast(input_of(text), 3200, stretch) == read_in_order(text, 3200).census()
+  expect read_fast(input_of(text), to_day_3200, stretch)
+    == read_in_order(text, to_day_3200).census()
 }
 
 test "both readers agree on an export with a byte changed" (rows: u8) {
   var input = any_export(rows).into_bytes()
   input[Sim.below(input.size)] = sim.one_of<u8>(['"', ',', '\n', '\r', ' ', '1', '-', 0, 0xff])
   stretch = sim.one_of([200, 3000, piece_bytes])
-  expect outcome(() => read_census(input_of(input), 3200, stretch))
-    == outcome(() => read_in_order(input, 3200).census())
+  expect outcome(() => read_census(input_of(input), to_day_3200, stretch))
+    == outcome(() => read_in_order(input, to_day_3200).census())
 }
 
 test "an export with any stretch wiped is refused, and never read without those rows" (rows: u8) {
@@ -143,7 +148,7 @@ test "an export with any stretch wiped is refused, and never read without those 
   end = min(start + 1 + Sim.below(sim.one_of([1, 500])), input.size)
   input[start..end].fill(sim.one_of<u8>([0, 0xff]))
   stretch = sim.one_of([200, 3000, piece_bytes])
-  expect read_census(input_of(input), 3200, stretch) fails BadRecord { .. }
+  expect read_census(input_of(input), to_day_3200, stretch) fails BadRecord { .. }
 }
 
 test "the fast reader's totals are those of counting a day at a time" (
@@ -151,13 +156,13 @@ test "the fast reader's totals are those of counting a day at a time" (
   as_of: Offset,
 ) {
   text = file_of(drives)
-  census = read_fast(input_of(text), as_of, sim.one_of([40, piece_bytes]))
+  census = read_fast(input_of(text), Scope { as_of }, sim.one_of([40, piece_bytes]))
   expect flattened(census.totals) == plain_totals(drives, as_of)
   expect census.installed_later == drives.count(drive => drive.installed > as_of)
 }
 
 fn period_of(drives: [Drive], since: DayNumber, as_of: DayNumber, lag: LogLag = 0) -> Census {
-  read_fast(input_of(file_of(drives)), as_of, sim.one_of([40, piece_bytes]), since, lag)
+  read_fast(input_of(file_of(drives)), Scope { as_of, since, lag }, sim.one_of([40, piece_bytes]))
 }
 
 fn expect_plain_period(drives: [Drive], since: DayNumber, as_of: DayNumber, lag: LogLag = 0) {
@@ -165,7 +170,7 @@ fn expect_plain_period(drives: [Drive], since: DayNumber, as_of: DayNumber, lag:
   expect flattened(census.totals) == plain_totals(drives, as_of, since, lag)
   expect flattened(census.totals, is_carried: true) == plain_carried(drives, as_of, since, lag)
   expect flattened(census.earlier) == plain_totals(drives, since - 1, lag: lag)
-  expect census == census_of(file_of(drives), as_of, since, lag)
+  expect census == census_of(file_of(drives), Scope { as_of, since, lag })
 }
 
 test "the fast reader's period is that of the plain one, and of counting a day at a time" (
@@ -207,7 +212,8 @@ test "a period may start beside any band's edge, and beside any drive's last day
 test "a period may start on the calendar's first day, or its last" {
   text = header + "s1,A,H,0000-01-01,,\ns2,B,J,0000-01-01,,0000-01-01\ns3,C,H,9999-12-31,,\n"
   since = each<DayNumber>(-719_528, -719_527, 2_932_896)
-  expect read_fast(input_of(text), 2_932_896, 40, since) == census_of(text, 2_932_896, since)
+  scope = Scope { as_of: 2_932_896, since }
+  expect read_fast(input_of(text), scope, 40) == census_of(text, scope)
 }
 
 test "the two parts of a period add up to the whole, wherever it's split" (
@@ -233,7 +239,8 @@ test "with a lag, the fast reader agrees with the plain one, and with counting a
   (drives, as_of) = (drives_of(swaps), since + days)
   expect_plain_period(drives, since, as_of, lag)
   text = file_of(drives)
-  expect read_fast(input_of(text), as_of, 40, lag: lag) == census_of(text, as_of, none, lag)
+  scope = Scope { as_of, lag }
+  expect read_fast(input_of(text), scope, 40) == census_of(text, scope)
 }
 
 test "a period that's split before a failure is logged has it in the part with the removal" {
@@ -253,22 +260,26 @@ test "an empty cell isn't a failure logged late, even at the calendar's end" {
     + "s1,A,H,9999-01-01,9999-12-31,\ns2,A,H,9999-01-01,9999-10-03,\ns3,A,H,9999-01-01,,\n"
     + "s4,B,H,9999-01-01,9999-12-30,9999-12-31\n"
   lag = each<LogLag>(1, 90)
-  census = read_fast(input_of(text), 2_932_896, 40, lag: lag)
+  scope = Scope { as_of: 2_932_896, lag }
+  census = read_fast(input_of(text), scope, 40)
   expect census.totals.batches.map(batch => batch.cells[0].total().failures) == [0, 1]
-  expect census == census_of(text, 2_932_896, none, lag)
+  expect census == census_of(text, scope)
 }
 
 test "each drive that's logged late is counted once, however full the last block is" {
   drive = Drive { batch: :a, hall: :a, installed: 0, removed_at: 6, failed_at: 7 }
   count = each(1, block_rows - 1, block_rows, block_rows + 1)
   text = file_of(List.filled(count, drive))
-  expect read_fast(input_of(text), 30, piece_bytes, lag: 1).logged_late == count
+  expect read_fast(input_of(text), Scope { as_of: 30, lag: 1 }, piece_bytes).logged_late == count
 }
 
 test "a row is checked however long before the period its drive was gone" {
   rows = "s1,A,H,1960-01-01,1960-02-01,\n"
     + each("s1,B,J,1950-01-01,1950-02-01,", "s2,A,H,1960-01-02,1960-01-01,")
-  expect read_census(input_of(header + rows), 30, since: 20) fails BadRecord { line: 3, .. }
+  expect read_census(input_of(header + rows), Scope { as_of: 30, since: 20 }) fails BadRecord {
+    line: 3,
+    ..,
+  }
 }
 
 test "how its cells are spaced or quoted doesn't change what either reader makes of a file" (
@@ -277,8 +288,9 @@ test "how its cells are spaced or quoted doesn't change what either reader makes
 ) {
   bare = file_of(drives)
   spaced = bare.trim().lines().map(line => line.split(',').map(any_spelling).join(",")).join("\n")
-  expect read_in_order(spaced, as_of).census() == read_in_order(bare, as_of).census()
-  expect read_fast(input_of(spaced), as_of, 200) == read_in_order(bare, as_of).census()
+  scope = Scope { as_of }
+  expect read_in_order(spaced, scope).census() == read_in_order(bare, scope).census()
+  expect read_fast(input_of(spaced), scope, 200) == read_in_order(bare, scope).census()
 }
 
 fn rows_with(serials: [Text]) -> Text {
@@ -294,24 +306,25 @@ test "a repeat is refused in any two rows, however they're written or split" (
   var serials = look_alikes + List.filled_by(size, n => "{prefix}{n}")
   serials.insert(Int(b) % (serials.size + 1), copy serials[Int(a) % serials.size])
   text = header + rows_with(serials.map(any_spelling))
-  expect read_census(input_of(text), 30, sim.one_of([30, 2000, piece_bytes])) fails BadRecord {
-    problem: :repeated_serial(_),
-    ..,
-  }
+  expect read_census(input_of(text), to_day_30, sim.one_of([
+    30,
+    2000,
+    piece_bytes,
+  ])) fails BadRecord { problem: :repeated_serial(_), .. }
 }
 
 test "a false match that's looked at first doesn't hide a repeat" {
   // Matches come in the order of their fingerprints, so some of these come after the false one.
   repeated = "s{each(0..8)}"
   text = header + rows_with(look_alikes + [repeated, repeated])
-  expect read_fast(input_of(text), 30, each(1, 1000)) fails InDoubt {}
+  expect read_fast(input_of(text), to_day_30, each(1, 1000)) fails InDoubt {}
 }
 
 test "a note that looks like rows isn't read as drives, wherever the file is split" {
   fake_rows = "\nf1,A,H,1970-01-01,,1970-01-02,\n".repeat(each(1, 2))
   text = "serial,batch,hall,installed,removed,failed,note\n"
     + "s1,A,H,1970-01-01,,,\"{fake_rows}\"\ns2,A,H,1970-01-01,,,\"{fake_rows}f2,A,H,1970-01-01,,,\"\n"
-  cell = read_fast(input_of(text), 30, each(1..80)).totals.batches[0].cells[0]
+  cell = read_fast(input_of(text), to_day_30, each(1..80)).totals.batches[0].cells[0]
   expect (cell.drives, cell.total().failures) == (2, 0)
 }
 
@@ -322,8 +335,9 @@ test "a file with thousands of names, and a cell that fills its sums, gets the p
   })
 
   text = header + rows.join("")
-  expect read_fast(input_of(text), 3200, 20_000) == read_in_order(text, 3200).census()
-  expect read_fast(input_of(text), 3200, 20_000, 2620) == census_of(text, 3200, 2620)
+  expect read_fast(input_of(text), to_day_3200, 20_000) == read_in_order(text, to_day_3200).census()
+  scope = Scope { as_of: 3200, since: 2620 }
+  expect read_fast(input_of(text), scope, 20_000) == census_of(text, scope)
 }
 
 fn disk_with(contents: Str) -> FakeDisk {
@@ -336,22 +350,25 @@ test "the cores may take the pieces in any order" {
   with Fs, Disk, FileInfo, FileControl = disk_with(awkward) {
     input = Input.open("fleet.csv")
     expect input is :file(_, _)
-    expect simulate(only: [], () => read_fast(input, 30, 40)) == read_in_order(awkward, 30).census()
+    expect simulate(only: [], () => read_fast(input, to_day_30, 40))
+      == read_in_order(awkward, to_day_30).census()
   }
 }
 
 test "the cores may take the pieces in any order for a period too" {
   with Fs, Disk, FileInfo, FileControl = disk_with(awkward) {
     input = Input.open("fleet.csv")
-    expect simulate(only: [], () => read_fast(input, 30, 40, 4)) == census_of(awkward, 30, 4)
+    scope = Scope { as_of: 30, since: 4 }
+    expect simulate(only: [], () => read_fast(input, scope, 40)) == census_of(awkward, scope)
   }
 }
 
 test "the cores may take the pieces in any order with a lag too" {
   with Fs, Disk, FileInfo, FileControl = disk_with(awkward) {
     input = Input.open("fleet.csv")
-    census = simulate(only: [], () => read_fast(input, 30, 40, 4, 1))
-    expect census == census_of(awkward, 30, 4, 1) and census.logged_late == 1
+    scope = Scope { as_of: 30, since: 4, lag: 1 }
+    census = simulate(only: [], () => read_fast(input, scope, 40))
+    expect census == census_of(awkward, scope) and census.logged_late == 1
   }
 }
 
@@ -359,12 +376,12 @@ test "a disk that fails gives an error, and never wrong totals or a missed repea
   text = awkward + each("", "\ns1,C,J,1970-01-01,,")
   with Fs, Disk, FileInfo, FileControl = disk_with(text) {
     found = simulate(
-      () => outcome(() => read_census(Input.open("fleet.csv"), 30, 40))
+      () => outcome(() => read_census(Input.open("fleet.csv"), to_day_30, 40))
     ) catch io.Error(_) {
       return
     }
 
-    expect found == outcome(() => read_in_order(text, 30).census())
+    expect found == outcome(() => read_in_order(text, to_day_30).census())
   }
 }
 
@@ -373,8 +390,8 @@ test "a file that's cut short once it's open isn't made up from what's in the bu
     input = Input.open("fleet.csv")
     size = each(header.size, 100, awkward.size - 1)
     io.open_to_write("fleet.csv").resize(size)
-    expect read_fast(input, 30, 40) fails InDoubt {}
-    expect read_census(input, 30, 40) fails io.Error { reason: :changed, .. }
+    expect read_fast(input, to_day_30, 40) fails InDoubt {}
+    expect read_census(input, to_day_30, 40) fails io.Error { reason: :changed, .. }
   }
 }
 
@@ -391,6 +408,6 @@ test "a file that's rewritten once it's open isn't read up to its old size" {
   with Fs, Disk, FileInfo, FileControl = disk_with(old_rows) {
     input = Input.open("fleet.csv")
     rewrite(header + "s2,B,H,1970-01-01,,1970-01-10\n")
-    expect read_census(input, 30) fails io.Error { reason: :changed, .. }
+    expect read_census(input, to_day_30) fails io.Error { reason: :changed, .. }
   }
 }

@@ -5,7 +5,8 @@ import time { Date, DayNumber }
 import unicode
 import ./figures { Figure }
 import ./fleet { Census, Fleet }
-import ./service { Dates, LogLag }
+import ./scope { Scope }
+import ./service { Dates }
 
 pub type Problem =
   | not_utf8
@@ -116,14 +117,13 @@ spec fn is_whole(row: [List<u8>], columns: Columns) -> Bool {
 spec fn row_part(
   row: [List<u8>],
   columns: Columns,
-  as_of: Int,
-  since: DayNumber?,
-  lag: Int,
+  scope: Scope,
   batch: Str,
   hall: Str,
   figure: Figure,
 ) -> Int {
   opaque
+  Scope { as_of, since, lag } = scope
   installed = day_of(text_at(row, columns.installed)) else return 0
   if installed > as_of
       or text_at(row, columns.batch) != batch
@@ -164,15 +164,14 @@ fn day_in(cell: Str, column: Str) -> DayNumber? {
 // Adds a row's drive to the fleet, and returns its serial.
 fn add_row(edit drives: Fleet, columns: Columns, row: [Text]) -> Str {
   spec cells = row.map(cell => cell.bytes)
-  claim drives.as_of == old drives.as_of and drives.since == old drives.since
-  claim drives.lag == old drives.lag
+  claim drives.scope == old drives.scope
   claim succeeds == is_whole(cells, columns)
   claim if succeeds { result == text_at(cells, columns.serial) }
   claim every batch: Text, hall: Text, figure: Figure {
     if succeeds {
       drives.figure(batch, hall, figure)
         == (old drives).figure(batch, hall, figure)
-          + row_part(cells, columns, drives.as_of, drives.since, drives.lag, batch, hall, figure)
+          + row_part(cells, columns, drives.scope, batch, hall, figure)
     }
   }
 
@@ -192,13 +191,7 @@ fn add_row(edit drives: Fleet, columns: Columns, row: [Text]) -> Str {
   serial
 }
 
-fn add_rows(
-  take rows: csv.Reader,
-  columns: Columns,
-  as_of: DayNumber,
-  since: DayNumber?,
-  lag: LogLag,
-) -> Fleet {
+fn add_rows(take rows: csv.Reader, columns: Columns, scope: Scope) -> Fleet {
   proved require not rows.is_exact() and rows.separator_byte() == ','
   spec table = csv.table_of((old rows).remaining(), ',')
 
@@ -206,7 +199,7 @@ fn add_rows(
   claim every batch: Text, hall: Text, figure: Figure {
     if succeeds {
       result.figure(batch, hall, figure)
-        == table.sum(row => row_part(row, columns, as_of, since, lag, batch, hall, figure))
+        == table.sum(row => row_part(row, columns, scope, batch, hall, figure))
     }
   }
 
@@ -223,15 +216,15 @@ fn add_rows(
     }
   }
 
-  var drives = Fleet(as_of, since, lag), line_of_serial = Map<Text, Int>()
+  var drives = Fleet(scope), line_of_serial = Map<Text, Int>()
   spec var done = 0
   while rows.next() {
     invariant not rows.is_exact() and rows.separator_byte() == ','
-    invariant drives.as_of == as_of and drives.since == since and drives.lag == lag
+    invariant drives.scope == scope
     invariant 0 <= done <= table.size and csv.table_of(rows.remaining(), ',') == table[done..]
     invariant every batch: Text, hall: Text, figure: Figure {
       drives.figure(batch, hall, figure)
-        == table[..done].sum(row => row_part(row, columns, as_of, since, lag, batch, hall, figure))
+        == table[..done].sum(row => row_part(row, columns, scope, batch, hall, figure))
     }
 
     invariant every at in 0..done {
@@ -261,13 +254,13 @@ fn add_rows(
   drives
 }
 
-fn read_rows(text: Str, as_of: DayNumber, since: DayNumber?, lag: LogLag) -> Fleet {
+fn read_rows(text: Str, scope: Scope) -> Fleet {
   var rows = csv.reader(text, ',')
   columns = read_header(edit rows)
 
   // A row that's too long is refused before its cells can fill memory.
   rows.max_cells = columns.width
-  add_rows(rows, columns, as_of, since, lag)
+  add_rows(rows, columns, scope)
 }
 
 pub fn as_text(input: [u8]) -> Str {
@@ -284,24 +277,17 @@ pub fn as_text(input: [u8]) -> Str {
 }
 
 // Fails at the first bad row, since a skipped row could hide a failure.
-pub fn read_in_order(
-  input: [u8],
-  as_of: DayNumber,
-  since: DayNumber? = none,
-  lag: LogLag = 0,
-) -> Fleet {
-  read_rows(as_text(input), as_of, since, lag) catch csv.ParseError(e) {
+pub fn read_in_order(input: [u8], scope: Scope) -> Fleet {
+  read_rows(as_text(input), scope) catch csv.ParseError(e) {
     kind: csv.ErrorKind = if e.kind is :too_many_cells { :wrong_cell_count } else { e.kind }
     fail BadRecord { line: e.line, problem: :bad_csv(kind) }
   }
 }
 
 // What came before a period is read just as it would be for a report on the day before.
-pub fn census_of(input: [u8], as_of: DayNumber, since: DayNumber?, lag: LogLag = 0) -> Census {
-  var census = read_in_order(input, as_of, since, lag).census()
-  if service.day_before(since) is some(day) {
-    census.earlier = read_in_order(input, day, lag: lag).totals()
-  }
+pub fn census_of(input: [u8], scope: Scope) -> Census {
+  var census = read_in_order(input, scope).census()
+  if scope.earlier() is some(earlier) { census.earlier = read_in_order(input, earlier).totals() }
 
   census
 }

@@ -5,7 +5,9 @@ import ./reader
 const header = "serial,batch,hall,installed,removed,failed\n"
 
 // Day 30 is 1970-01-31. The fast reader has the first try, as it does in the program.
-fn totals_of(input: [u8]) -> fleet.Totals { reader.read_census(:bytes(copy input), 30).totals }
+fn totals_of(input: [u8]) -> fleet.Totals {
+  reader.read_census(:bytes(copy input), Scope { as_of: 30 }).totals
+}
 
 fn refusal(input: [u8]) -> Text {
   _ = totals_of(input) catch BadRecord(e) { return e.message() }
@@ -114,6 +116,8 @@ test "a no-break space doesn't make a second batch, or hide a repeated serial" {
 
 test "what came before a period is the census of the day before, if the calendar has one" {
   text = header + "s1,A,H,0000-01-01,,1970-01-10\ns2,B,H,1970-01-11,,\n"
-  expect census_of(text, 30, 10).earlier == read_in_order(text, 9).totals()
-  expect census_of(text, 30, -719_528) == Census { ..census_of(text, 30, none), since: -719_528 }
+  expect census_of(text, Scope { as_of: 30, since: 10 }).earlier
+    == read_in_order(text, Scope { as_of: 9 }).totals()
+  scope = Scope { as_of: 30, since: -719_528 }
+  expect census_of(text, scope) == Census { ..census_of(text, Scope { as_of: 30 }), scope }
 }

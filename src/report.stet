@@ -144,7 +144,7 @@ fn batch_table(
 }
 
 fn hall_table(census: Census, summaries: [Summary]) -> Parts {
-  (totals, has_period) = (census.totals, census.since is not none)
+  (totals, has_period) = (census.totals, census.scope.since is not none)
   var whole = Summary {}
   for summary in summaries { whole.add(summary) }
 
@@ -185,11 +185,11 @@ fn age_table(by_band: [Tally; bands.count]) -> Parts {
 }
 
 fn headline(census: Census, assessments: [Assessment], history: History) -> Text {
-  as_of = Date.from_day_number(census.as_of)
+  as_of = Date.from_day_number(census.scope.as_of)
   batches = assessments.size.with_noun("batch", "batches")
   poor = assessments.count(one => one.verdict is :poor)
   unassessable = assessments.count(one => one.verdict is :unassessable)
-  (some(since), some(earlier)) = (census.since, history)
+  (some(since), some(earlier)) = (census.scope.since, history)
     else return "As of {as_of}: {batches}, {poor} poor, {unassessable} unassessable.\n"
 
   var newly = 0
@@ -223,7 +223,7 @@ fn notes(census: Census, has_forecast: Bool) -> Text {
   }
 
   if not has_forecast {
-    lines += if census.since is none {
+    lines += if census.scope.since is none {
       "Spares can't be estimated until a drive has failed.\n"
     } else {
       "Spares can't be estimated without a failure in the period.\n"
@@ -243,7 +243,7 @@ pub fn parts_of(census: Census) -> Parts {
   totals = census.totals
   overview = Overview.of(totals)
   assessments = verdicts.assess(totals)
-  history = census.since.map(_ => changes.earlier_assessments(totals, census.earlier))
+  history = census.scope.since.map(_ => changes.earlier_assessments(totals, census.earlier))
   var parts: Parts = [headline(census, assessments, history).into_bytes()]
   if not totals.batches.is_empty() {
     add_section(edit parts, batch_table(totals.batches, overview.by_batch, assessments, history))

@@ -4,6 +4,7 @@ import ./fleet { Fleet }
 import ./fleets { Lot, totals_of }
 import ./odds { Fit }
 import ./records
+import ./scope { Scope }
 import ./service { Dates, LogLag }
 import ./verdicts { Verdict }
 
@@ -21,7 +22,7 @@ data Drives {
 }
 
 test "any fleet gets a report whose figures are all finite" (lots: List<Drives>) {
-  var drives = Fleet(0)
+  var drives = Fleet(Scope { as_of: 0 })
   for lot in lots {
     dates = Dates {
       installed: -lot.age,
@@ -58,7 +59,13 @@ fn row_in(report: Str, name: Str) -> List<Text> {
 }
 
 fn report_of(lots: [Lot]) -> Text {
-  census = Census { as_of: 0, installed_later: 0, failed_after_removal: 0, totals: totals_of(lots) }
+  census = Census {
+    scope: Scope { as_of: 0 },
+    installed_later: 0,
+    failed_after_removal: 0,
+    totals: totals_of(lots),
+  }
+
   parts_of(census).flatten().utf8_lossy()
 }
 
@@ -111,7 +118,7 @@ test "a batch with peers for only some of its service shows what was compared" {
 }
 
 fn report_on(drives: [Drive], as_of: Int, since: Offset? = none, lag: LogLag = 0) -> Text {
-  parts_of(records.census_of(file_of(drives), as_of, since, lag)).flatten().utf8_lossy()
+  parts_of(records.census_of(file_of(drives), Scope { as_of, since, lag })).flatten().utf8_lossy()
 }
 
 // Returns the rows of the first, second or third table, by their first cells. It's empty if the

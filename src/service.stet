@@ -70,6 +70,3 @@ pub fn Dates.service(self, as_of: DayNumber) -> Service? {
 pub fn Dates.days_before(self, since: DayNumber?) -> Days {
   i32(max((since else @installed) - @installed, 0))
 }
-
-// Returns the last day before a period, or none if the period goes back as far as the calendar.
-pub fn day_before(since: DayNumber?) -> DayNumber? { DayNumber.of((try since) - 1) }
