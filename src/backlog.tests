@@ -58,6 +58,6 @@ test "cores that add drives at the same time get the plain totals" {
     plain.add(batch_names[Int(drive.batch)], hall_names[Int(drive.hall)], drive.dates)
   }
 
-  expect later.sum() == plain.installed_later
+  expect later.sum() == plain.counts.installed_later
   expect shards.totals(all, batch_names, hall_names) == plain.totals()
 }

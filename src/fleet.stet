@@ -8,10 +8,7 @@ import ./service { Dates }
 // The drives that served within a scope.
 pub type Fleet {
   pub readonly scope: Scope,
-  pub readonly installed_later: Int = 0,       // These drives are left out.
-  pub readonly ended_earlier: Int = 0,         // So are these.
-  pub readonly logged_late: Int = 0,           // These count as failed.
-  pub readonly failed_after_removal: Int = 0,  // These count as retired.
+  pub readonly counts: NoteCounts = NoteCounts {},
   by_batch_and_hall: Map<Text, Map<Text, Group>> = Map(),
 }
 
@@ -42,22 +39,22 @@ pub fn Fleet.add(edit self, batch: Str, hall: Str, dates: Dates) {
   }
 
   claim @scope == old @scope
-  claim @installed_later == old @installed_later + Int(@scope.as_of < dates.installed)
+  claim @counts.installed_later == old @counts.installed_later + Int(@scope.as_of < dates.installed)
 
   drive = dates.backdated(@scope.lag).service(@scope.as_of) else {
-    @installed_later += 1
+    @counts.installed_later += 1
     return
   }
 
   earlier = dates.days_before(@scope.since)
   if drive.days <= earlier {
-    @ended_earlier += 1
+    @counts.ended_earlier += 1
     return
   }
 
-  if drive.status is :failed and dates.is_logged_late(@scope.lag) { @logged_late += 1 }
+  if drive.status is :failed and dates.is_logged_late(@scope.lag) { @counts.logged_late += 1 }
   if drive.status is :retired and dates.failed is some(day) and day <= @scope.as_of {
-    @failed_after_removal += 1
+    @counts.failed_after_removal += 1
   }
 
   @by_batch_and_hall
@@ -373,25 +370,28 @@ pub fn Fleet.totals(self) -> Totals {
   Totals { halls, batches }
 }
 
-// All that's known of the fleet within a scope. The counts are as in Fleet.
-// `totals` covers the period, and `earlier` has all the service before it.
+// The drives that the report's notes count.
+pub data NoteCounts {
+  installed_later: Int = 0,       // These drives are left out.
+  ended_earlier: Int = 0,         // So are these.
+  logged_late: Int = 0,           // These count as failed.
+  failed_after_removal: Int = 0,  // These count as retired.
+}
+
+pub fn NoteCounts.add(edit self, other: NoteCounts) {
+  @installed_later += other.installed_later
+  @ended_earlier += other.ended_earlier
+  @logged_late += other.logged_late
+  @failed_after_removal += other.failed_after_removal
+}
+
+// All that's known of the fleet within a scope. `totals` covers the period, and `earlier` has all
+// the service before it.
 pub data Census {
   scope: Scope,
-  installed_later: Int,
-  ended_earlier: Int = 0,
-  logged_late: Int = 0,
-  failed_after_removal: Int,
+  counts: NoteCounts = NoteCounts {},
   totals: Totals,
   earlier: Totals = Totals { halls: [], batches: [] },
 }
 
-pub fn Fleet.census(self) -> Census {
-  Census {
-    scope: @scope,
-    installed_later: @installed_later,
-    ended_earlier: @ended_earlier,
-    logged_late: @logged_late,
-    failed_after_removal: @failed_after_removal,
-    totals: @totals(),
-  }
-}
+pub fn Fleet.census(self) -> Census { Census { scope: @scope, counts: @counts, totals: @totals() } }

@@ -42,7 +42,7 @@ test "drives that are left out, or that failed after removal, are counted" {
   fleet.add("a", "h", Dates { installed: 0, removed: 5, failed: 6 })
   fleet.add("a", "h", Dates { installed: 0, removed: 5, failed: 101 })
   fleet.add("a", "h", Dates { installed: 0, removed: 5, failed: 5 })
-  expect (fleet.installed_later, fleet.failed_after_removal) == (1, 1)
+  expect (fleet.counts.installed_later, fleet.counts.failed_after_removal) == (1, 1)
   expect fleet.totals().batches.map(batch => batch.cells[0].total())
     == [Tally { days: 18, failures: 1 }]
 }
@@ -69,7 +69,7 @@ test "a drive whose service ended before the period is only counted as left out"
   fleet.add("gone", "closed", Dates { installed: 0, removed: 49, failed: 50 })
   fleet.add("a", "h", Dates { installed: 0, removed: 60, failed: 49 })
   fleet.add("a", "h", Dates { installed: 0, removed: 50, failed: 51 })
-  expect (fleet.ended_earlier, fleet.failed_after_removal) == (2, 1)
+  expect (fleet.counts.ended_earlier, fleet.counts.failed_after_removal) == (2, 1)
   expect fleet.totals().halls == ["h"]
   expect fleet.totals().batches.map(batch => (batch.cells[0].drives, batch.cells[0].total()))
     == [(1, Tally { days: 1 })]
@@ -92,6 +92,7 @@ test "a drive is counted as logged late only if it was removed in the period" {
     fleet.add("b", "h", Dates { installed: 0, removed, failed: removed + 4 })
   }
 
-  expect (fleet.ended_earlier, fleet.logged_late, fleet.failed_after_removal) == (2, 2, 1)
+  expect (fleet.counts.ended_earlier, fleet.counts.logged_late, fleet.counts.failed_after_removal)
+    == (2, 2, 1)
   expect fleet.totals().batches.map(batch => batch.cells[0].total().failures) == [2, 0]
 }

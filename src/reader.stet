@@ -4,7 +4,7 @@ import cores
 import ./backlog { Backlog, Drives, Inbox, Inboxes }
 import ./cells { Block, Scanner, block_rows }
 import ./dates { BlockDates }
-import ./fleet { Census, Totals }
+import ./fleet { Census, NoteCounts, Totals }
 import ./input { InDoubt, Input }
 import ./layers { Layer }
 import ./names { Registry, Spellings }
@@ -37,12 +37,7 @@ locked port Batches = Registry
 locked port Halls = Registry
 
 // What one core has found, apart from what it adds to the shards.
-data Share {
-  installed_later: Int = 0,
-  logged_late: Int = 0,
-  failed_after_removal: Int = 0,
-  fingerprints: List<Fingerprints> = [],
-}
+data Share { counts: NoteCounts = NoteCounts {}, fingerprints: List<Fingerprints> = [] }
 
 // Each drive's whole service is summed in the first layer. A period adds one for what came before,
 // and one for the drives that stayed in an early band.
@@ -81,10 +76,10 @@ fn Worker.read_block(edit self, block: Block) {
   dates.read_column(block.column(@columns.removed), edit @block_dates.removed)
   dates.read_column(block.column(@columns.failed), edit @block_dates.failed)
   if @scope.lag > 0 {
-    @share.logged_late += @block_dates.backdate(@scope, block.size)
+    @share.counts.logged_late += @block_dates.backdate(@scope, block.size)
   }
 
-  @share.failed_after_removal += @block_dates.serve(@scope, block.size, edit drives.services)
+  @share.counts.failed_after_removal += @block_dates.serve(@scope, block.size, edit drives.services)
 
   @batches.number(block.column(@columns.batch), edit drives.batches)
   @halls.number(block.column(@columns.hall), edit drives.halls)
@@ -120,7 +115,7 @@ fn read_share(input: Input, pieces: Pieces, scope: Scope, first_shard: Size) -> 
     worker.finish_piece(number)
   }
 
-  worker.share.installed_later = worker.backlog.finish(first_shard)
+  worker.share.counts.installed_later = worker.backlog.finish(first_shard)
   for edit layer in worker.layers { layer.finish(first_shard) }
   take worker.share
 }
@@ -176,9 +171,7 @@ fn read_pieces(input: Input, pieces: Pieces, scope: Scope) -> Reading {
     with Shards = edit sums, Inboxes = edit inboxes {
       shares = cores.map(first_shards, first => read_share(input, pieces, scope, first))
       for share in take shares {
-        whole.installed_later += share.installed_later
-        whole.logged_late += share.logged_late
-        whole.failed_after_removal += share.failed_after_removal
+        whole.counts.add(share.counts)
         whole.fingerprints.append(share.fingerprints)
       }
     }
@@ -203,28 +196,20 @@ fn read_fast(input: Input, scope: Scope, stretch: Stretch) -> Census {
   }
 
   Reading { whole, sums, batches, halls } = take reading
-  Share { installed_later, logged_late, failed_after_removal, fingerprints } = take whole
+  Share { counts, fingerprints } = take whole
   if has_repeated_serial(input, pieces, fingerprints) { fail InDoubt {} }
   input.check_unchanged()
-  if scope.earlier() is none {
-    totals = shards.totals(sums, batches, halls)
-    return Census { scope, installed_later, logged_late, failed_after_removal, totals }
+  var layers = sums
+  (totals, earlier) = if scope.earlier() is none {
+    (pop_layer(edit layers, batches, halls), Totals { halls: [], batches: [] })
+  } else {
+    stayers = pop_layer(edit layers, batches, halls)
+    past = pop_layer(edit layers, batches, halls)
+    (periods.totals(pop_layer(edit layers, batches, halls), past, stayers), past)
   }
 
-  var layers = sums
-  stayers = pop_layer(edit layers, batches, halls)
-  earlier = pop_layer(edit layers, batches, halls)
-  totals = periods.totals(pop_layer(edit layers, batches, halls), earlier, stayers)
   ended_earlier = periods.ended_count(earlier)
-  Census {
-    scope,
-    installed_later,
-    ended_earlier,
-    logged_late,
-    failed_after_removal,
-    totals,
-    earlier,
-  }
+  Census { scope, counts: NoteCounts { ..counts, ended_earlier }, totals, earlier }
 }
 
 // Fails at the first bad row, since a skipped row could hide a failure.

@@ -158,7 +158,7 @@ test "the fast reader's totals are those of counting a day at a time" (
   text = file_of(drives)
   census = read_fast(input_of(text), Scope { as_of }, sim.one_of([40, piece_bytes]))
   expect flattened(census.totals) == plain_totals(drives, as_of)
-  expect census.installed_later == drives.count(drive => drive.installed > as_of)
+  expect census.counts.installed_later == drives.count(drive => drive.installed > as_of)
 }
 
 fn period_of(drives: [Drive], since: DayNumber, as_of: DayNumber, lag: LogLag = 0) -> Census {
@@ -247,7 +247,8 @@ test "a period that's split before a failure is logged has it in the part with t
   drives = [Drive { batch: :a, hall: :a, installed: 0, removed_at: 6, failed_at: 9 }]
   split = each(4..=10)
   (first, second) = (period_of(drives, 2, split, 3), period_of(drives, split + 1, 20, 3))
-  expect (first.logged_late, second.logged_late) == if split < 6 { (0, 1) } else { (1, 0) }
+  expect (first.counts.logged_late, second.counts.logged_late)
+    == if split < 6 { (0, 1) } else { (1, 0) }
 
   var both = flattened(first.totals)
   for key, tally in flattened(second.totals) { both.get_or_insert(key, Tally {}).add(tally) }
@@ -270,7 +271,8 @@ test "each drive that's logged late is counted once, however full the last block
   drive = Drive { batch: :a, hall: :a, installed: 0, removed_at: 6, failed_at: 7 }
   count = each(1, block_rows - 1, block_rows, block_rows + 1)
   text = file_of(List.filled(count, drive))
-  expect read_fast(input_of(text), Scope { as_of: 30, lag: 1 }, piece_bytes).logged_late == count
+  expect read_fast(input_of(text), Scope { as_of: 30, lag: 1 }, piece_bytes).counts.logged_late
+    == count
 }
 
 test "a row is checked however long before the period its drive was gone" {
@@ -368,7 +370,7 @@ test "the cores may take the pieces in any order with a lag too" {
     input = Input.open("fleet.csv")
     scope = Scope { as_of: 30, since: 4, lag: 1 }
     census = simulate(only: [], () => read_fast(input, scope, 40))
-    expect census == census_of(awkward, scope) and census.logged_late == 1
+    expect census == census_of(awkward, scope) and census.counts.logged_late == 1
   }
 }
 

@@ -202,23 +202,24 @@ fn headline(census: Census, assessments: [Assessment], history: History) -> Text
 }
 
 fn notes(census: Census, has_forecast: Bool) -> Text {
+  counts = census.counts
   var lines = ""
-  if census.installed_later > 0 {
-    lines += "Left out: {census.installed_later.with_noun("drive", "drives")} installed later.\n"
+  if counts.installed_later > 0 {
+    lines += "Left out: {counts.installed_later.with_noun("drive", "drives")} installed later.\n"
   }
 
-  if census.ended_earlier > 0 {
-    count = census.ended_earlier.with_noun("drive", "drives")
+  if counts.ended_earlier > 0 {
+    count = counts.ended_earlier.with_noun("drive", "drives")
     lines += "Left out: {count} whose service ended earlier.\n"
   }
 
-  if census.logged_late > 0 {
-    count = census.logged_late.with_noun("drive", "drives")
+  if counts.logged_late > 0 {
+    count = counts.logged_late.with_noun("drive", "drives")
     lines += "Counted as failed: {count} with a failure logged late.\n"
   }
 
-  if census.failed_after_removal > 0 {
-    count = census.failed_after_removal.with_noun("drive", "drives")
+  if counts.failed_after_removal > 0 {
+    count = counts.failed_after_removal.with_noun("drive", "drives")
     lines += "Counted as retired: {count} with a failure dated after removal.\n"
   }
 

@@ -59,13 +59,7 @@ fn row_in(report: Str, name: Str) -> List<Text> {
 }
 
 fn report_of(lots: [Lot]) -> Text {
-  census = Census {
-    scope: Scope { as_of: 0 },
-    installed_later: 0,
-    failed_after_removal: 0,
-    totals: totals_of(lots),
-  }
-
+  census = Census { scope: Scope { as_of: 0 }, totals: totals_of(lots) }
   parts_of(census).flatten().utf8_lossy()
 }
 
