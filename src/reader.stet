@@ -1,12 +1,12 @@
 // Reads the drive records on all cores. It gives the answers of the plain reader in records.stet,
 // and leaves any input that may be damaged to that one.
 import cores
-import ./backlog { Backlog, Drives, Inbox, Inboxes }
+import ./backlog { Drives, Inbox, Inboxes }
 import ./cells { Block, Scanner, block_rows }
 import ./dates { BlockDates }
 import ./fleet { Census, NoteCounts, Totals }
 import ./input { InDoubt, Input }
-import ./layers { Layer }
+import ./layers { Feed, Layer }
 import ./names { Registry, Spellings }
 import ./periods
 import ./pieces { Pieces }
@@ -39,39 +39,31 @@ locked port Halls = Registry
 // What one core has found, apart from what it adds to the shards.
 data Share { counts: NoteCounts = NoteCounts {}, fingerprints: List<Fingerprints> = [] }
 
-// Each drive's whole service is summed in the first layer. A period adds one for what came before,
-// and one for the drives that stayed in an early band.
-fn layer_count(scope: Scope) -> Size {
-  if scope.earlier() is none { 1 } else { 3 }
-}
-
 // One core's state. The ids are listed by its own numbers for the names, which start at 1. The
-// current piece has the first `rows` of `hashes`, and of the rows in `drives`. Those and `backlog`
-// feed the first layer, and `layers` has the other two if there's a period.
+// current piece has the first `rows` of `hashes`, and `drives` has its latest block.
 data Worker {
   columns: Columns,
   scope: Scope,
-  layers: List<Layer>,
+  feeds: List<Feed>,
   batches: Spellings = Spellings.new(),
   halls: Spellings = Spellings.new(),
   batch_ids: List<BatchId> = [0],
   hall_ids: List<HallId> = [0],
-  backlog: Backlog = Backlog.new(),
   share: Share = Share {},
   rows: Size = 0,
   hashes: List<u64> = [],
-  drives: List<Drives> = [],
+  drives: Drives = Drives {},
   block_dates: BlockDates = BlockDates {},
 }
+
+fn Worker.feed(self, layer: Layer) -> edit Feed { @feeds[Int(layer)] }
 
 // Only a piece's last block may be short.
 fn Worker.read_block(edit self, block: Block) {
   @hashes.grow_to(@rows + block_rows, 0)
   serials.hash_column(block.column(@columns.serial), edit @hashes[@rows..@rows + block_rows])
 
-  if @drives.size * block_rows == @rows { @drives.push(Drives {}) }
-  edit drives = @drives[@rows / block_rows]
-  drives.size = block.size
+  @drives.size = block.size
   dates.read_column(block.column(@columns.installed), edit @block_dates.installed)
   dates.read_column(block.column(@columns.removed), edit @block_dates.removed)
   dates.read_column(block.column(@columns.failed), edit @block_dates.failed)
@@ -79,18 +71,23 @@ fn Worker.read_block(edit self, block: Block) {
     @share.counts.logged_late += @block_dates.backdate(@scope, block.size)
   }
 
-  @share.counts.failed_after_removal += @block_dates.serve(@scope, block.size, edit drives.services)
+  @share.counts.failed_after_removal += @block_dates.serve(
+    @scope,
+    block.size,
+    edit @drives.services,
+  )
 
-  @batches.number(block.column(@columns.batch), edit drives.batches)
-  @halls.number(block.column(@columns.hall), edit drives.halls)
+  @batches.number(block.column(@columns.batch), edit @drives.batches)
+  @halls.number(block.column(@columns.hall), edit @drives.halls)
   @rows += block.size
+  @feed(:whole).push(@drives)
 
   if @scope.earlier() is some(before) {
-    var earlier = copy drives, stayers = copy drives
+    var earlier = copy @drives, stayers = copy @drives
     _ = @block_dates.serve(before, block.size, edit earlier.services)
     periods.keep_stayers(edit stayers.services, earlier.services)
-    @layers[0].push(earlier)
-    @layers[1].push(stayers)
+    @feed(:earlier).push(earlier)
+    @feed(:stayers).push(stayers)
   }
 }
 
@@ -98,14 +95,13 @@ fn Worker.finish_piece(edit self, number: Size) {
   @share.fingerprints.push(Fingerprints.of(number, @hashes[..@rows]))
   @batches.register(edit @batch_ids, added => Batches.ids_of(added), id => BatchId.of(id))
   @halls.register(edit @hall_ids, added => Halls.ids_of(added), id => HallId.of(id))
-  @backlog.add(@drives[..@rows.ceil_div(block_rows)], @batch_ids, @hall_ids)
-  for edit layer in @layers { layer.finish_piece(@batch_ids, @hall_ids) }
+  for edit feed in @feeds { feed.finish_piece(@batch_ids, @hall_ids) }
   @rows = 0
 }
 
 fn read_share(input: Input, pieces: Pieces, scope: Scope, first_shard: Size) -> Share {
-  layers = List.filled_by(layer_count(scope) - 1, n => Layer.new(n + 1))
-  var worker = Worker { columns: pieces.columns, scope, layers }
+  feeds = layers.needed_for(scope).map(layer => Feed(layer))
+  var worker = Worker { columns: pieces.columns, scope, feeds }
   var buffer = List<u8>(), scanner = Scanner.new()
   loop {
     number = Queue.take_number()
@@ -115,8 +111,11 @@ fn read_share(input: Input, pieces: Pieces, scope: Scope, first_shard: Size) -> 
     worker.finish_piece(number)
   }
 
-  worker.share.counts.installed_later = worker.backlog.finish(first_shard)
-  for edit layer in worker.layers { layer.finish(first_shard) }
+  for edit feed in worker.feeds {
+    left_out = feed.finish(first_shard)
+    if feed.layer is :whole { worker.share.counts.installed_later = left_out }
+  }
+
   take worker.share
 }
 
@@ -159,30 +158,43 @@ fn has_repeated_serial(
 }
 
 // What all the cores have read. The names are listed by their ids.
-data Reading { whole: Share, sums: List<Shard>, batches: List<Text>, halls: List<Text> }
+data Reading { found: Share, sums: List<Shard>, batches: List<Text>, halls: List<Text> }
 
 fn read_pieces(input: Input, pieces: Pieces, scope: Scope) -> Reading {
-  var sums = List.filled_by(layer_count(scope) * shards.count, _ => Shard.new())
+  var sums = List.filled_by(layers.needed_for(scope).size * shards.count, _ => Shard.new())
   var inboxes = List.filled_by(sums.size, _ => Inbox.new())
   workers = min(cores.count(), pieces.count)
   first_shards = List.filled_by(workers, worker => worker * shards.count / workers)
-  var whole = Share {}
+  var found = Share {}
   with Queue = Counter {}, Batches = Registry.new(), Halls = Registry.new() {
     with Shards = edit sums, Inboxes = edit inboxes {
       shares = cores.map(first_shards, first => read_share(input, pieces, scope, first))
       for share in take shares {
-        whole.counts.add(share.counts)
-        whole.fingerprints.append(share.fingerprints)
+        found.counts.add(share.counts)
+        found.fingerprints.append(share.fingerprints)
       }
     }
 
-    Reading { whole, sums, batches: Batches.names(), halls: Halls.names() }
+    Reading { found, sums, batches: Batches.names(), halls: Halls.names() }
   }
 }
 
-// Lists the last layer's totals, and frees its shards.
-fn pop_layer(edit sums: List<Shard>, batches: [Text], halls: [Text]) -> Totals {
-  shards.totals(sums.split_off(sums.size - shards.count), batches, halls)
+// Returns the totals within the scope, and those of the service before it.
+fn totals_of(
+  take sums: List<Shard>,
+  batches: [Text],
+  halls: [Text],
+  scope: Scope,
+) -> (Totals, Totals) {
+  if scope.earlier() is none {
+    return (Layer.whole.take_totals(edit sums, batches, halls), Totals { halls: [], batches: [] })
+  }
+
+  // Any order would do, but listing the smallest first takes the least memory.
+  stayers = Layer.stayers.take_totals(edit sums, batches, halls)
+  earlier = Layer.earlier.take_totals(edit sums, batches, halls)
+  whole = Layer.whole.take_totals(edit sums, batches, halls)
+  (periods.totals(whole, earlier, stayers), earlier)
 }
 
 fn read_fast(input: Input, scope: Scope, stretch: Stretch) -> Census {
@@ -195,19 +207,12 @@ fn read_fast(input: Input, scope: Scope, stretch: Stretch) -> Census {
     read_pieces(input, pieces, scope)
   }
 
-  Reading { whole, sums, batches, halls } = take reading
-  Share { counts, fingerprints } = take whole
+  Reading { found, sums, batches, halls } = take reading
+  Share { counts, fingerprints } = take found
   if has_repeated_serial(input, pieces, fingerprints) { fail InDoubt {} }
   input.check_unchanged()
-  var layers = sums
-  (totals, earlier) = if scope.earlier() is none {
-    (pop_layer(edit layers, batches, halls), Totals { halls: [], batches: [] })
-  } else {
-    stayers = pop_layer(edit layers, batches, halls)
-    past = pop_layer(edit layers, batches, halls)
-    (periods.totals(pop_layer(edit layers, batches, halls), past, stayers), past)
-  }
 
+  (totals, earlier) = totals_of(sums, batches, halls, scope)
   ended_earlier = periods.ended_count(earlier)
   Census { scope, counts: NoteCounts { ..counts, ended_earlier }, totals, earlier }
 }
