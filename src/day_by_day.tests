@@ -1,6 +1,7 @@
 // The plain version walks through the calendar a day at a time. It has its own copy of the bands,
 // and calls nothing of the program's.
 import time { Date }
+import ./files { header }
 import ./fleet { Totals }
 import ./group { Tally }
 
@@ -47,8 +48,7 @@ fn row_of(serial: Int, drive: Drive) -> Text {
 }
 
 pub fn file_of(drives: [Drive]) -> Text {
-  "serial,batch,hall,installed,removed,failed\n"
-    + List.filled_by(drives.size, n => row_of(n, drives[n])).join("")
+  header + List.filled_by(drives.size, n => row_of(n, drives[n])).join("")
 }
 
 pub fn plain_totals(

@@ -1,6 +1,7 @@
 import sim
 import tasks
 import server/scenarios { CommandResult, run_command, write_file }
+import ./files { fleet_of, header }
 
 const small_fleet = """
   serial,batch,hall,installed,removed,failed
@@ -53,20 +54,15 @@ test "a bad record exits with 1, and a bad command line with 2" with scenarios {
   })
 }
 
-// Each batch has 100 drives that served for a year, of which some failed on the last day.
-fn year_of(batch: Str, hall: Str, failures: Int) -> Text {
-  rows = List.filled_by(100, n => {
-    "{batch}{n},{batch},{hall},2026-01-01,,{if n < failures { "2026-12-31" } else { "" }}\n"
-  })
-
-  rows.join("")
-}
-
-const header = "serial,batch,hall,installed,removed,failed\n"
-
 test "the report names the poor batch, and not the one with no peers" with scenarios {
-  input =
-    header + year_of("alone", "lab", 90) + year_of("fine", "east", 4) + year_of("poor", "east", 32)
+  input = fleet_of([
+    (90, "alone,lab,2026-01-01,,2026-12-31"),
+    (10, "alone,lab,2026-01-01,,"),
+    (4, "fine,east,2026-01-01,,2026-12-31"),
+    (96, "fine,east,2026-01-01,,"),
+    (32, "poor,east,2026-01-01,,2026-12-31"),
+    (68, "poor,east,2026-01-01,,"),
+  ])
   stdout = """
     As of 2026-12-31: 3 batches, 1 poor, 1 unassessable.
 
@@ -153,38 +149,19 @@ fn expect_output(input: Str, stdout: Str, options: Str = "", as_of: Str = "2026-
   })
 }
 
-// Returns the rows of drives that were installed together. One fails at each of the ages in
-// `failed_at`, and the rest are retired at `retired_at`, or else are running.
-fn batch_rows(
-  batch: Str,
-  drives: Int,
-  installed: Str,
-  failed_at: [Int],
-  retired_at: Int? = none,
-) -> Text {
-  first_day = (Date.parse(installed) else panic("it's a date")).day_number()
-  rows = List.filled_by(drives, n => {
-    ends = [if n < failed_at.size { none } else { retired_at }, failed_at.get(n)].map(age => {
-      if age is some(days) { "{Date.from_day_number(first_day + days)}" } else { "" }
-    })
-
-    "{batch}{n},{batch},east,{installed},{ends.join(",")}\n"
-  })
-
-  rows.join("")
-}
-
 test "a sound batch isn't blamed for wearing out at an age that its peers never reached"
     with scenarios {
-  input = header
-    + batch_rows(
-      "A",
-      60,
-      "2020-01-01",
-      [400, 1000] + List.filled_by(40, n => 2010 + 4 * n),
-      retired_at: 2190,
-    )
-    + batch_rows("B", 60, "2021-01-01", [400, 1000], retired_at: 1935)
+  worn_out = List.filled_by(40, n => (1, "A,east,2020-01-01,,+{2010 + 4 * n}"))
+  input = fleet_of(
+    worn_out + [
+      (1, "A,east,2020-01-01,,+400"),
+      (1, "A,east,2020-01-01,,+1000"),
+      (18, "A,east,2020-01-01,+2190,"),
+      (1, "B,east,2021-01-01,,+400"),
+      (1, "B,east,2021-01-01,,+1000"),
+      (58, "B,east,2021-01-01,+1935,"),
+    ]
+  )
   expect_output(input, """
     As of 2026-12-31: 2 batches, 0 poor, 0 unassessable.
 
@@ -225,9 +202,14 @@ test "a sound batch isn't blamed for wearing out at an age that its peers never 
 }
 
 test "a batch that goes bad after six years is blamed, beside peers of its age" with scenarios {
-  input = header
-    + batch_rows("A", 30, "2019-01-01", List.filled_by(20, n => 2300 + 20 * n), retired_at: 2739)
-    + batch_rows("B", 30, "2019-01-01", [2500], retired_at: 2739)
+  failed = List.filled_by(20, n => (1, "A,east,2019-01-01,,+{2300 + 20 * n}"))
+  input = fleet_of(
+    failed + [
+      (10, "A,east,2019-01-01,+2739,"),
+      (1, "B,east,2019-01-01,,+2500"),
+      (29, "B,east,2019-01-01,+2739,"),
+    ]
+  )
   expect_output(input, """
     As of 2026-12-31: 2 batches, 1 poor, 0 unassessable.
 
@@ -275,9 +257,11 @@ test "a batch that goes bad after six years is blamed, beside peers of its age" 
 }
 
 test "a new batch at many times its peers' rate is blamed two weeks in" with scenarios {
-  input = header
-    + batch_rows("A", 60, "2026-12-18", List.filled_by(28, n => n / 2), retired_at: 13)
-    + batch_rows("B", 60, "2026-01-01", List.filled_by(13, n => 3 + 7 * n), retired_at: 200)
+  input = fleet_of(
+    List.filled_by(14, age => (2, "A,east,2026-12-18,,+{age}"))
+      + List.filled_by(13, n => (1, "B,east,2026-01-01,,+{3 + 7 * n}"))
+      + [(32, "A,east,2026-12-18,+13,"), (47, "B,east,2026-01-01,+200,")]
+  )
   expect_output(input, """
     As of 2026-12-31: 2 batches, 1 poor, 0 unassessable.
 
@@ -301,9 +285,14 @@ test "a new batch at many times its peers' rate is blamed two weeks in" with sce
 }
 
 test "failures after eight years are never enough for blame" with scenarios {
-  input = header
-    + batch_rows("A", 30, "2017-01-01", List.filled_by(20, n => 2930 + 20 * n), retired_at: 3400)
-    + batch_rows("B", 30, "2017-01-01", [3100], retired_at: 3400)
+  failed = List.filled_by(20, n => (1, "A,east,2017-01-01,,+{2930 + 20 * n}"))
+  input = fleet_of(
+    failed + [
+      (10, "A,east,2017-01-01,+3400,"),
+      (1, "B,east,2017-01-01,,+3100"),
+      (29, "B,east,2017-01-01,+3400,"),
+    ]
+  )
   expect_output(input, """
     As of 2026-12-31: 2 batches, 0 poor, 0 unassessable.
 
@@ -353,7 +342,8 @@ test "failures after eight years are never enough for blame" with scenarios {
 }
 
 test "totals split the first 91 days into four bands" with scenarios {
-  input = header + batch_rows("A", 9, "2026-01-01", [0, 1, 6, 7, 29, 30, 90, 91], retired_at: 0)
+  failed = [0, 1, 6, 7, 29, 30, 90, 91].map(age => (1, "A,east,2026-01-01,,+{age}"))
+  input = fleet_of(failed + [(1, "A,east,2026-01-01,+0,")])
   expect_output(
     input,
     """
@@ -370,7 +360,8 @@ test "totals split the first 91 days into four bands" with scenarios {
 }
 
 test "totals have a row for each of the 32 bands" with scenarios {
-  input = header + batch_rows("A", 5, "2018-01-01", [2190, 2191, 2921, 2922])
+  failed = [2190, 2191, 2921, 2922].map(age => (1, "A,east,2018-01-01,,+{age}"))
+  input = fleet_of(failed + [(1, "A,east,2018-01-01,,")])
   expect_output(
     input,
     """
@@ -414,9 +405,12 @@ test "totals have a row for each of the 32 bands" with scenarios {
 }
 
 test "a sound batch isn't blamed for being retired on the first day of a band" with scenarios {
-  input = header
-    + batch_rows("A", 40, "2026-12-01", [7; 20], retired_at: 7)
-    + batch_rows("B", 40, "2026-01-01", [7; 20], retired_at: 200)
+  input = fleet_of([
+    (20, "A,east,2026-12-01,,+7"),
+    (20, "A,east,2026-12-01,+7,"),
+    (20, "B,east,2026-01-01,,+7"),
+    (20, "B,east,2026-01-01,+200,"),
+  ])
   expect_output(input, """
     As of 2026-12-31: 2 batches, 0 poor, 0 unassessable.
 
@@ -519,12 +513,6 @@ test "a repeated serial is refused, even if both drives were gone before the per
       stderr: "fleet-rates: line 4: the same serial is on line 3\n",
     }
   })
-}
-
-// Each row is written without its serial, after the number of drives that share it.
-fn fleet_of(lots: [(Int, Str)]) -> Text {
-  rows = lots.flat_map(((copies, row)) => List.filled(copies, row))
-  header + List.filled_by(rows.size, n => "s{n + 1},{rows[n]}\n").join("")
 }
 
 test "a batch that has gone bad is newly poor, though its whole life isn't" with scenarios {

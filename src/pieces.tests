@@ -1,4 +1,4 @@
-const header = "serial,batch,hall,installed,removed,failed"
+import ./files { header }
 
 fn rows_of(text: Str, stretch: Size, counts_quotes: Bool) -> Text {
   input = Input.bytes(copy text.bytes)
@@ -16,11 +16,11 @@ fn rows_of(text: Str, stretch: Size, counts_quotes: Bool) -> Text {
 
 test "each row is in one piece, wherever the stretches end" {
   rows = "\n1,\"2\"\r\n\n3,{"4".repeat(2000)}\n5,6" + each("", "\n")
-  expect rows_of(header + rows, each(1, 2, 7, 600, 5000), each(false, true)) == rows
+  expect rows_of(header.trim() + rows, each(1, 2, 7, 600, 5000), each(false, true)) == rows
 }
 
 test "once quotes are counted, a line break in a cell doesn't end a piece" {
-  input = Input.bytes(copy "{header}\n\"b\n\nc\"\nd".bytes)
+  input = Input.bytes(copy "{header}\"b\n\nc\"\nd".bytes)
   var pieces = Pieces.of(input, 2), buffer = List<u8>()
   pieces.count_quotes(input)
   (number, rows) = each((0, "\"b\n\nc\""), (1, ""))
@@ -30,11 +30,11 @@ test "once quotes are counted, a line break in a cell doesn't end a piece" {
 
 test "the header may follow a byte-order mark and blank lines, and be long" {
   long = "x\n".repeat(1000)
-  pieces = Pieces.of(:bytes(copy "\u{feff}\r\n\n{header},\"{long}\"".bytes), 9)
+  pieces = Pieces.of(:bytes(copy "\u{feff}\r\n\n{header.trim()},\"{long}\"".bytes), 9)
   expect pieces.columns.serial == 0 and pieces.columns.width == 7 and pieces.count == 0
 }
 
 test "a stray CR or an open quote at the end raises a doubt" {
-  expect rows_of("{header}\nb\r", each(1, 2, 9), each(false, true)) fails InDoubt {}
-  expect rows_of("{header}\n\"b\n", each(1, 2, 9), true) fails InDoubt {}
+  expect rows_of("{header}b\r", each(1, 2, 9), each(false, true)) fails InDoubt {}
+  expect rows_of("{header}\"b\n", each(1, 2, 9), true) fails InDoubt {}
 }

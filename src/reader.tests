@@ -8,11 +8,10 @@ import ./day_by_day {
   Drive, Name, Offset, Soon, Swap, drives_of, edges, file_of, flattened, plain_carried,
   plain_totals,
 }
+import ./files { header }
 import ./group { Tally }
 import ./records { BadRecord, census_of, read_in_order }
 import ./service { LogLag }
-
-const header = "serial,batch,hall,installed,removed,failed\n"
 
 const to_day_30 = Scope { as_of: 30 }
 const to_day_3200 = Scope { as_of: 3200 }

@@ -1,8 +1,7 @@
 import sim
+import ./files { header }
 import ./group { Tally }
 import ./reader
-
-const header = "serial,batch,hall,installed,removed,failed\n"
 
 // Day 30 is 1970-01-31. The fast reader has the first try, as it does in the program.
 fn totals_of(input: [u8]) -> fleet.Totals {
