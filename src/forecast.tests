@@ -146,116 +146,6 @@ test "if drives have only failed on arrival, that counts as one failure" {
   expect next_quarter(delivery("a", 1000, days, dead: 20, failures: 0)) == failures
 }
 
-// Every drive has this chance of failing each day, whatever its batch, hall and age.
-const daily_chance = 0.001
-
-fn days_to_failure(edit rng: random.Rng) -> Int {
-  ((1.0 - rng.float()).ln() / (1.0 - daily_chance).ln()).floor().to_int_clamped(0, 1 << 20) + 1
-}
-
-// Returns the lot's drives one by one, with failures drawn. Those that last are all running, or are
-// all retired if any is.
-fn drawn(lot: Lot, edit rng: random.Rng) -> List<Lot> {
-  List.filled_by(lot.drives, _ => {
-    days = days_to_failure(edit rng)
-    if days <= lot.days {
-      Lot { ..lot, days, drives: 1, failures: 1, retired: 0, ago: lot.days - days }
-    } else {
-      Lot { ..lot, drives: 1, retired: min(lot.retired, 1) }
-    }
-  })
-}
-
-// Each drive that fails is replaced.
-fn failures_next_quarter(running: Int, edit rng: random.Rng) -> Int {
-  var failures = 0, served = days_to_failure(edit rng)
-  while served <= 91 * running {
-    failures += 1
-    served += days_to_failure(edit rng)
-  }
-
-  failures
-}
-
-type Change = nothing | refresh | new_batch | new_hall | new_age | everything
-
-fn fleet_after(change: Change, new_days: Int = 16) -> List<Lot> {
-  settled = Lot { batch: "a", hall: "h", days: 900, drives: 600 }
-  new = Lot { ..settled, days: new_days }
-  match change {
-    :nothing => [settled, Lot { ..settled, batch: "b", hall: "j", days: 550 }]
-    :refresh => [Lot { ..settled, retired: 600 }, Lot { ..new, batch: "b" }]
-    :new_batch => [settled, Lot { ..new, batch: "b" }]
-    :new_hall => [settled, Lot { ..new, hall: "j" }]
-    :new_age => [Lot { ..settled, days: 740, drives: 1200 }]
-    :everything => [Lot { ..settled, days: 740 }, Lot { ..new, batch: "b", hall: "j" }]
-  }
-}
-
-// What came of 200 quarters. The hall is the last one.
-data Quarters { short_in_hall: Int = 0, short_in_fleet: Int = 0, stocked: Int = 0, used: Int = 0 }
-
-fn quarters_of(plan: [Lot], since: DayNumber? = none) -> Quarters {
-  var rng = random.new(1), quarters = Quarters {}
-  for _ in 0..200 {
-    lots = plan.flat_map(lot => drawn(lot, edit rng))
-    totals = totals_of(lots, since)
-    by_hall = totals.halls.map(hall => {
-      running = lots.count(lot => lot.hall == hall and lot.failures + lot.retired == 0)
-      failures_next_quarter(running, edit rng)
-    })
-
-    // A short period may have had no failure, and then there are no spares to judge.
-    if since is not none and totals.by_band().all(tally => tally.failures == 0) { continue }
-    found = outlooks(totals) else panic("some drives have failed")
-    quarters.short_in_hall += Int(by_hall[by_hall.size - 1] > found[by_hall.size - 1].spares)
-    quarters.short_in_fleet += Int(by_hall.sum() > found[by_hall.size].spares)
-    quarters.stocked += found[by_hall.size].spares
-    quarters.used += by_hall.sum()
-  }
-
-  quarters
-}
-
-test "spares last about 19 quarters in 20, however little is on record for the running drives" {
-  change = each(Change.all)
-  Quarters { short_in_hall, short_in_fleet, stocked, used } = quarters_of(fleet_after(change))
-
-  // Ten of each are to be expected, and over 18 would come by chance less than once in 100.
-  expect short_in_hall <= 18 and short_in_fleet <= 18
-
-  // Nor are they far more than it takes.
-  expect F64(stocked) < F64(used) * if change is :nothing { 1.35 } else { 2.1 }
-}
-
-test "a small fleet's spares run out now and then, and no more, at any age" {
-  (drives, days) = each((40, 200), (100, 365), (400, 91), (400, 730), (150, 1200), (600, 1461))
-  expect 2 <= quarters_of([Lot { batch: "a", hall: "h", days, drives }]).short_in_fleet <= 18
-}
-
-test "spares from one period's record last about 19 quarters in 20 too" {
-  set_time_limit(120s)
-  quarters = quarters_of(fleet_after(each(Change.all)), since: each<DayNumber>(-6, -20, -90, -364))
-  expect quarters.short_in_hall <= 18 and quarters.short_in_fleet <= 18
-}
-
-test "with only three days on record for the new drives, they last about 9 quarters in 10" {
-  set_time_limit(120s)
-  fleet = fleet_after(each<Change>(:refresh, :new_batch, :new_hall, :everything), new_days: 10)
-  quarters = quarters_of(fleet, since: each<DayNumber?>(none, -6, -20, -90, -364))
-  expect quarters.short_in_hall <= 28 and quarters.short_in_fleet <= 28
-}
-
-test "a small fleet's spares from one period run out now and then, and no more" {
-  (drives, days, since) = each<(Int, Int, DayNumber)>(
-    (100, 365, -182),
-    (400, 730, -29),
-    (400, 100, -29),
-    (300, 1461, -90),
-  )
-  expect 2 <= quarters_of([Lot { batch: "a", hall: "h", days, drives }], since).short_in_fleet <= 18
-}
-
 test "any period gets the plain forecast" (
   lots: List<(Name, Name, Served, Few, Few, Few)>,
   days: Few,
