@@ -220,7 +220,11 @@ test "spares last about 19 quarters in 20, however little is on record for the r
   expect hall.short <= most_short and shared.short <= most_short
 
   // Nor are they far more than it takes.
-  expect shared.per_failure() < if event is :nothing { 1.35 } else { 2.1 }
+  expect shared.per_failure() < match event {
+    :nothing => 1.35
+    :refresh => 2.1
+    else => 2.0
+  }
 }
 
 test "spares from one period's record last about 19 quarters in 20" {
@@ -235,7 +239,15 @@ test "spares last at least about 9 quarters in 10, with only three days on recor
   event = each<Event>(:refresh, :new_batch, :new_hall, :everything)
   since = each<DayNumber?>(none, -6, -20, -90, -364)
   (hall, shared) = stocks_at_one_rate(fleet_after(event, new_days: 10), since)
-  expect hall.short <= 28 and shared.short <= 28
+
+  // Only some of the periods with a handful of failures fall below 19 quarters in 20.
+  (most_in_hall, most_in_shared) = match (event, since) {
+    (:refresh | :everything, some(-20)) => (28, 28)
+    (:new_hall, some(-20)) | (:everything, some(-6)) => (28, most_short)
+    else => (most_short, most_short)
+  }
+
+  expect hall.short <= most_in_hall and shared.short <= most_in_shared
 }
 
 test "a small fleet's spares run out now and then, and no more, at any age" {
