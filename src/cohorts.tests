@@ -1,4 +1,6 @@
-// Builds the totals of large fleets whose rates are known, and the quarter that followed.
+// Builds the totals of large fleets whose rates are known, and the quarter that followed. It adds
+// no drive on its own, so it's quick enough to draw hundreds, but it has only what the forecast
+// needs.
 import random
 import ./bands { Band }
 import ./fleet { Batch, Cell, Sheet, Totals }
@@ -7,6 +9,10 @@ import ./group { quarter_days }
 // Drives that were installed `age` days ago. Each of `rates` is an age, and the percentage that
 // fail in a year from that age on.
 pub data Cohort { batch: Str, hall: Str, drives: Int, age: Int, rates: List<(Int, Int)> }
+
+pub fn steady(batch: Str, hall: Str, drives: Int, age: Int, percent: Int) -> Cohort {
+  Cohort { batch, hall, drives, age, rates: [(0, percent)] }
+}
 
 // `followed` has next quarter's failures in each hall, and then in all of them.
 pub data Outcome { totals: Totals, followed: List<Int> }

@@ -16,6 +16,31 @@ pub data Lot {
   ago: Int = 0,
 }
 
+pub const usual_size = 3000
+
+// Returns drives that were installed together, given how many failed at each age through day 0. The
+// rest are running.
+pub fn delivery(
+  batch: Str,
+  failures: [Int],
+  drives: Int = usual_size,
+  hall: Str = "h",
+) -> List<Lot> {
+  days = failures.size
+  failed = List.filled_by(days, age => {
+    Lot {
+      batch,
+      hall,
+      days: age + 1,
+      drives: failures[age],
+      failures: failures[age],
+      ago: days - age - 1,
+    }
+  })
+
+  failed + [Lot { batch, hall, days, drives: drives - failures.sum() }]
+}
+
 pub fn totals_of(lots: [Lot], since: DayNumber? = none) -> Totals {
   var drives = Fleet(Scope { as_of: 0, since })
   for lot in lots {

@@ -1,7 +1,7 @@
 import random
 import time { DayNumber }
-import ./cohorts { Cohort, Outcome }
-import ./fleets { Lot, totals_of }
+import ./cohorts { Cohort, Outcome, steady }
+import ./fleets { Lot, delivery, totals_of }
 
 fn expect_plain_forecast(lots: [Lot], since: DayNumber? = none) {
   expect_plain_on(totals_of(lots, since))
@@ -43,8 +43,8 @@ test "a fleet of several parts gets the plain forecast" {
 
 test "a fit that takes hundreds of rounds to settle gets the plain forecast" {
   (shared, period) = (each(1, 100, 1000), each<Int?>(none, 92))
-  sound = Cohort { batch: "a", hall: "west", drives: 50_000, age: 1000, rates: [(0, 2)] }
-  poor = Cohort { ..sound, batch: "b", hall: "east", rates: [(0, 6)] }
+  sound = steady("a", "west", 50_000, 1000, 2)
+  poor = steady("b", "east", 50_000, 1000, 6)
   fleet = [
     sound,
     poor,
@@ -86,31 +86,13 @@ test "an age that no drive has reached is as sure as the one that it takes its r
   expect 240 < fleet_outlook([lot, Lot { ..lot, days: 500, drives: 500 }]).spares < 280
 }
 
-// Drives that were installed `days` ago. Some were dead on arrival, and then `failures` more failed
-// every `gap` days.
-fn delivery(
-  batch: Str,
-  drives: Int,
-  days: Int,
-  dead: Int,
-  failures: Int,
-  gap: Int = 1,
-) -> List<Lot> {
-  var lots: List<Lot> = [Lot { batch, hall: "h", days: 1, drives: dead, failures: dead }]
-  for age in gap..days by gap {
-    lots.push(Lot { batch, hall: "h", days: age + 1, drives: failures, failures })
-  }
-
-  lots + [Lot { batch, hall: "h", days, drives: drives - lots.sum(lot => lot.drives) }]
-}
-
 fn next_quarter(lots: [Lot]) -> F64 {
   fleet_outlook(lots).failures.to_float() else panic("it's a number")
 }
 
 test "a recent delivery isn't forecast to go on dying as it did on arrival" {
-  lots = delivery("A", 90_000, 730, dead: 1800, failures: 2)
-    + delivery("B", 10_000, 10, dead: 200, failures: 0)
+  lots = delivery("A", [1800] + List.filled(729, 2), drives: 90_000)
+    + delivery("B", [200] + List.filled(9, 0), drives: 10_000)
   expect 170.0 <= next_quarter(lots) <= 240.0
 }
 
@@ -121,8 +103,8 @@ test "the forecast is near the steady rate, for a delivery of any age and any sh
   dead_per_1000: Few,
 ) {
   // After their first day, one drive in about 10,000 fails each day.
-  lots = delivery("a", 20_000, 400, dead: 20 * dead_per_1000, failures: 2)
-    + delivery("b", 10_000, days, dead: 10 * dead_per_1000, failures: 1)
+  lots = delivery("a", [20 * dead_per_1000] + List.filled(399, 2), drives: 20_000)
+    + delivery("b", [10 * dead_per_1000] + List.filled(days - 1, 1), drives: 10_000)
   expect 0.85 < next_quarter(lots) / (3.0 * 91.0) < 1.2
 }
 
@@ -143,7 +125,7 @@ test "drives that were dead on arrival change no outlook, in any batch or hall" 
 test "if drives have only failed on arrival, that counts as one failure" {
   // 980 drives have 91 days to go, after 1,000 or 9,820 days of service.
   (days, failures) = each((1, 89.2), (10, 9.1))
-  expect next_quarter(delivery("a", 1000, days, dead: 20, failures: 0)) == failures
+  expect next_quarter(delivery("a", [20] + List.filled(days - 1, 0), drives: 1000)) == failures
 }
 
 test "any period gets the plain forecast" (

@@ -1,6 +1,6 @@
 import random
 import time
-import ./fleets { Lot, totals_of }
+import ./fleets { Lot, delivery, totals_of, usual_size }
 
 fn verdicts_of(lots: [Lot], since: time.DayNumber? = none) -> List<Verdict> {
   assess(totals_of(lots, since)).map(one => one.verdict)
@@ -98,41 +98,35 @@ type LateWear = Int where 0 <= it <= 200
 // From this age on, drives fail `times` as often as the curve says.
 data Turn { age: Int = 0, times: F64 = 1.0 }
 
-// Returns 3,000 drives that were installed `days` ago, and that fail just as the curve says. `heat`
-// multiplies each chance.
-fn cohort(
-  curve: Curve,
-  batch: Str,
-  hall: Str,
-  heat: F64,
-  days: Int,
-  turn: Turn = Turn {},
-) -> List<Lot> {
-  var lots = List<Lot>(), running = 3000, due = 0.0
+// Returns how many of a usual delivery fail on each of their first `days`, if they do just as the
+// curve says. `heat` multiplies each chance.
+fn Curve.failures(self, days: Int, heat: F64 = 1.0, turn: Turn = Turn {}) -> List<Int> {
+  var by_age = List<Int>(), running = usual_size, due = 0.0
   var chance = heat * 0.01 / 365.0
   for age in 0..days {
-    if age < curve.dead_within {
-      due += 3.0 * heat * F64(curve.dead_per_1000) / F64(curve.dead_within)
+    if age < @dead_within {
+      due += F64(usual_size) / 1000.0 * heat * F64(@dead_per_1000) / F64(@dead_within)
     }
 
     if age == turn.age { chance *= turn.times }
     due += chance * F64(running)
     failures = due.floor().to_int_clamped(0, running)
-    lots.push(Lot { batch, hall, days: age + 1, drives: failures, failures, ago: days - age - 1 })
+    by_age.push(failures)
     (running, due) = (running - failures, due - F64(failures))
-    wear = if age < 2191 { curve.early_wear } else { curve.late_wear }
+    wear = if age < 2191 { @early_wear } else { @late_wear }
     chance *= (1.0 + F64(wear) / 100.0).pow(1.0 / 365.0)
   }
 
-  lots.push(Lot { batch, hall, days, drives: running })
-  lots
+  by_age
 }
 
 const wearing = Curve { dead_per_1000: 20, early_wear: 30, late_wear: 60 }
 
 // The second batch is sound. The first fails `ratio` times as often as that one does at each age.
 fn first_verdict(days: Int, peer_days: Int, ratio: F64 = 1.0) -> Verdict {
-  verdicts_of(cohort(wearing, "a", "h", ratio, days) + cohort(wearing, "b", "h", 1.0, peer_days))[0]
+  verdicts_of(
+    delivery("a", wearing.failures(days, heat: ratio)) + delivery("b", wearing.failures(peer_days))
+  )[0]
 }
 
 test "a batch isn't blamed for being years older than its peers in the last band" {
@@ -149,8 +143,8 @@ fn retired(lots: [Lot]) -> List<Lot> {
 }
 
 test "a batch isn't blamed for being retired healthy soon after it arrived" {
-  pilot = retired(cohort(wearing, "a", "h", 1.0, each(1, 10, 30)))
-  expect verdicts_of(pilot + cohort(wearing, "b", "h", 1.0, 700)) == [:not_flagged, :not_flagged]
+  pilot = retired(delivery("a", wearing.failures(each(1, 10, 30))))
+  expect verdicts_of(pilot + delivery("b", wearing.failures(700))) == [:not_flagged, :not_flagged]
 }
 
 test "a batch that's truly worse is still blamed, whether it's old or new" {
@@ -159,8 +153,8 @@ test "a batch that's truly worse is still blamed, whether it's old or new" {
 }
 
 test "a batch that's truly worse is still blamed after it's been retired" {
-  recalled = retired(cohort(wearing, "a", "h", 3.0, each(1, 10, 700)))
-  expect verdicts_of(recalled + cohort(wearing, "b", "h", 1.0, 700)) == [:poor, :not_flagged]
+  recalled = retired(delivery("a", wearing.failures(each(1, 10, 700), heat: 3.0)))
+  expect verdicts_of(recalled + delivery("b", wearing.failures(700))) == [:poor, :not_flagged]
 }
 
 type Name = a | b | c
@@ -183,18 +177,20 @@ table Age      | days: Int {
   nine_years   | 3300
 }
 
-type Cohorts = List<(Name, Name, Age, Bool)> where it.size <= 5
+type Deliveries = List<(Name, Name, Age, Bool)> where it.size <= 5
+
+fn all_alike(curve: Curve, deliveries: Deliveries) -> List<Lot> {
+  deliveries.flat_map(((batch, hall, age, is_retired)) => {
+    served = delivery(batch.name, curve.failures(age.days, F64(1 + 2 * Int(hall))), hall: hall.name)
+    if is_retired { retired(served) } else { served }
+  })
+}
 
 test "batches that are alike aren't blamed, whatever their ages, halls and retirements" (
   curve: Curve,
-  cohorts: Cohorts,
+  deliveries: Deliveries,
 ) {
-  lots = cohorts.flat_map(((batch, hall, age, is_retired)) => {
-    served = cohort(curve, batch.name, hall.name, F64(1 + 2 * Int(hall)), age.days)
-    if is_retired { retired(served) } else { served }
-  })
-
-  expect not verdicts_of(lots).has(:poor)
+  expect not verdicts_of(all_alike(curve, deliveries)).has(:poor)
 }
 
 type Onset = Int where 200 <= it <= 3400
@@ -206,16 +202,16 @@ test "a batch isn't blamed for sudden wear, at any age that its peers stopped we
 ) {
   turn = Turn { age, times: F64(times) }
   short_by = if age < 1096 { 183 } else { 92 }
-  lots = cohort(wearing, "a", "h", 1.0, age + 200, turn)
-    + cohort(wearing, "b", "h", 1.0, age - short_by, turn)
+  lots = delivery("a", wearing.failures(age + 200, turn: turn))
+    + delivery("b", wearing.failures(age - short_by, turn: turn))
   expect verdicts_of(lots) == [:not_flagged, :not_flagged]
 }
 
 type BeforeEight = Int where 0 <= it <= 2800
 
 test "a batch that goes bad is blamed, at any age short of eight years" (age: BeforeEight) {
-  lots = cohort(wearing, "a", "h", 1.0, age + 365, Turn { age, times: 20.0 })
-    + cohort(wearing, "b", "h", 1.0, age + 365)
+  lots = delivery("a", wearing.failures(age + 365, turn: Turn { age, times: 20.0 }))
+    + delivery("b", wearing.failures(age + 365))
   expect verdicts_of(lots) == [:poor, :not_flagged]
 }
 
@@ -226,8 +222,8 @@ test "a batch at ten times a steady rate is blamed however new it is, running or
   is_retired: Bool,
 ) {
   steady = Curve { dead_per_1000: 0, early_wear: 0, late_wear: 0 }
-  served = cohort(steady, "a", "h", 500.0, days)
-  peers = cohort(steady, "b", "h", 50.0, 200)
+  served = delivery("a", steady.failures(days, heat: 500.0))
+  peers = delivery("b", steady.failures(200, heat: 50.0))
   expect verdicts_of(peers + if is_retired { retired(served) } else { served })
     == [:poor, :not_flagged]
 }
@@ -335,20 +331,15 @@ type PeriodDays = Int where 1 <= it <= 400
 
 test "batches that are alike aren't blamed in any period either" (
   curve: Curve,
-  cohorts: Cohorts,
+  deliveries: Deliveries,
   days: PeriodDays,
 ) {
-  lots = cohorts.flat_map(((batch, hall, age, is_retired)) => {
-    served = cohort(curve, batch.name, hall.name, F64(1 + 2 * Int(hall)), age.days)
-    if is_retired { retired(served) } else { served }
-  })
-
-  expect not verdicts_of(lots, since: 1 - days).has(:poor)
+  expect not verdicts_of(all_alike(curve, deliveries), since: 1 - days).has(:poor)
 }
 
 test "a batch that went bad six months ago is blamed for that period, though not for its life" {
-  lots = cohort(wearing, "a", "h", 1.0, 1500, Turn { age: 1317, times: 4.0 })
-    + cohort(wearing, "b", "h", 1.0, 1500)
+  lots = delivery("a", wearing.failures(1500, turn: Turn { age: 1317, times: 4.0 }))
+    + delivery("b", wearing.failures(1500))
   expect verdicts_of(lots) == [:not_flagged, :not_flagged]
   expect verdicts_of(lots, since: -182) == [:poor, :not_flagged]
 }

@@ -1,5 +1,5 @@
 import ../cohorts { Cohort }
-import ../fleets { Lot, totals_of }
+import ../fleets { Lot, delivery, totals_of }
 import ../forecast
 
 // In the last year, these drives have come almost to the end of the band `1-1.5y`.
@@ -34,21 +34,13 @@ test "a cell's rate follows the steps that cells have taken, and not those of th
   expect (rates[band] / rates[band - 1]).is_near(2.0, 0.05)
 }
 
-// 3,000 drives that are `days` old and running, and `daily` more that failed on each of the last 91
-// days.
-fn steady(batch: Str, hall: Str, days: Int, daily: Int) -> List<Lot> {
-  List.filled_by(91, ago => Lot {
-    batch,
-    hall,
-    days: days - ago,
-    drives: daily,
-    failures: daily,
-    ago,
-  }) + [Lot { batch, hall, days, drives: 3000 }]
-}
-
 test "a hot hall's spares last when its drives move into a band that only a cool hall's served" {
-  lots = steady("a", "hot", each(500, 545), 4) + steady("b", "cool", each(650, 720), 1)
+  // Each hall has 3,000 drives running, and has lost `daily` more on each of the last 91 days.
+  halls = [("a", "hot", each(500, 545), 4), ("b", "cool", each(650, 720), 1)]
+  lots = halls.flat_map(((batch, hall, days, daily)) => {
+    delivery(batch, List.filled(days - 91, 0) + List.filled(91, daily), 3000 + 91 * daily, hall)
+  })
+
   [cool, hot, _] =
     (forecast.outlooks(totals_of(lots, since: -90)) else []) else panic("there are two halls")
   expect 4 * 91 < hot.spares < 5 * 91

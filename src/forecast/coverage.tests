@@ -1,7 +1,7 @@
 // Counts how often the spares run out in simulated fleets whose rates are steady.
 import random
 import time { DayNumber }
-import ../cohorts { Cohort, Outcome }
+import ../cohorts { Cohort, Outcome, steady }
 import ../fleets { Lot, totals_of }
 import ../forecast
 
@@ -39,10 +39,6 @@ fn expect_covered(fleet: [Cohort], most_stocked: F64, period: Int? = none) {
     expect stock.quarters == 300 and stock.short <= 30
     expect stock.per_failure() <= most_stocked
   }
-}
-
-fn steady(batch: Str, hall: Str, drives: Int, age: Int, percent: Int) -> Cohort {
-  Cohort { batch, hall, drives, age, rates: [(0, percent)] }
 }
 
 test "the spares last in a new hall or batch at any rate, once about ten drives have failed" {
