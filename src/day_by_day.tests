@@ -3,6 +3,7 @@
 import time { Date }
 import ./files { header }
 import ./fleet { Totals }
+import ./fleets { Name }
 import ./group { Tally }
 
 pub const edges: List<Offset> = [
@@ -12,7 +13,6 @@ pub const edges: List<Offset> = [
 
 fn plain_band(age: Int) -> Int { edges.count(edge => age >= edge) }
 
-pub type Name = a | b | c
 pub type Offset = Int where 0 <= it <= 3200
 
 pub data Drive {

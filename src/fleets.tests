@@ -4,6 +4,9 @@ import ./fleet { Fleet, Totals }
 import ./scope { Scope }
 import ./service { Dates }
 
+// With so few names, drawn drives often share a batch or a hall.
+pub type Name = a | b | c
+
 // Drives that were installed together, and have served `days` days. `failures` of them failed on
 // the last of those days, and `retired` were removed healthy. That was `ago` days before day 0.
 pub data Lot {

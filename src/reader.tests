@@ -5,10 +5,10 @@ import tasks
 import time { Date, DayNumber }
 import ./columns { each_column }
 import ./day_by_day {
-  Drive, Name, Offset, Soon, Swap, drives_of, edges, file_of, flattened, plain_carried,
-  plain_totals,
+  Drive, Offset, Soon, Swap, drives_of, edges, file_of, flattened, plain_carried, plain_totals,
 }
 import ./files { header }
+import ./fleets { Name }
 import ./group { Tally }
 import ./records { BadRecord, census_of, read_in_order }
 import ./service { LogLag }

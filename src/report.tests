@@ -1,14 +1,13 @@
 import sim
 import ./day_by_day { Drive, Offset, file_of }
 import ./fleet { Fleet }
-import ./fleets { Lot, totals_of }
+import ./fleets { Lot, Name, totals_of }
 import ./odds { Fit }
 import ./records
 import ./scope { Scope }
 import ./service { Dates, LogLag }
 import ./verdicts { Verdict }
 
-type Name = a | b | c
 type Age = Int where 0 <= it <= 3200
 type Copies = Int where 1 <= it <= 200
 
@@ -133,7 +132,7 @@ type Few = Int where 1 <= it <= 12
 
 // Some drives of one batch and hall, with the month of their installation and their age in months
 // when they fail. A few of these are enough to make a batch poor.
-type Alike = (day_by_day.Name, Bool, Month, Month?, Few)
+type Alike = (Name, Bool, Month, Month?, Few)
 type Delivered = List<Alike> where it.size <= 10
 
 fn drives_of(lots: [Alike]) -> List<Drive> {
@@ -212,7 +211,7 @@ type Young = Int where 0 <= it <= 100
 
 // Some drives of one batch and hall, with their age and the age at which they failed. Such short
 // lives make for extreme rates.
-type ShortLived = List<(day_by_day.Name, day_by_day.Name, Young, Young?, Few)> where it.size <= 10
+type ShortLived = List<(Name, Name, Young, Young?, Few)> where it.size <= 10
 
 fn number_in(cell: Str) -> F64 { cell.replace(",", "").to_float() else panic("it's a number") }
 

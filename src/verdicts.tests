@@ -1,6 +1,6 @@
 import random
 import time
-import ./fleets { Lot, delivery, totals_of, usual_size }
+import ./fleets { Lot, Name, delivery, totals_of, usual_size }
 
 fn verdicts_of(lots: [Lot], since: time.DayNumber? = none) -> List<Verdict> {
   assess(totals_of(lots, since)).map(one => one.verdict)
@@ -156,8 +156,6 @@ test "a batch that's truly worse is still blamed after it's been retired" {
   recalled = retired(delivery("a", wearing.failures(each(1, 10, 700), heat: 3.0)))
   expect verdicts_of(recalled + delivery("b", wearing.failures(700))) == [:poor, :not_flagged]
 }
-
-type Name = a | b | c
 
 // Most of these are close to the edge of a band, where the ages within it differ most.
 table Age      | days: Int {

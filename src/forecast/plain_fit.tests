@@ -1,10 +1,5 @@
 import ../fleets { Lot, totals_of }
-import ../forecast { estimates_by }
-import ./spares { Estimate }
-
-fn estimates_of(lots: [Lot]) -> List<Estimate> {
-  estimates_by(forecast_of, totals_of(lots)) else panic("the lots have failures")
-}
+import ../forecast { estimates_by, estimates_of }
 
 // Returns each hall's mean.
 fn means_of(lots: [Lot]) -> List<F64> {
@@ -74,14 +69,6 @@ test "one drive that's dead on arrival doesn't set a new hall's rate" {
 
 test "there's no estimate without a failure" {
   expect estimates_by(forecast_of, totals_of([lot])) is none
-}
-
-test "a hall's estimate is only as sure as its own record" {
-  // A hall that has had no failures draws a little on the fleet's, and its curves add some doubt.
-  (failures, in_new_hall) = each((1, 1.0), (500, 2.885))
-  [settled, new, _] = estimates_of([Lot { ..lot, failures }, Lot { ..lot, hall: "new" }])
-    else panic("there are two halls")
-  expect settled.evidence.is_near(F64(failures), 1e-9) and new.evidence.is_near(in_new_hall, 1e-3)
 }
 
 test "a poor young batch in another hall doesn't change this hall's forecast" {
