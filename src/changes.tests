@@ -1,10 +1,10 @@
-import ./day_by_day { Drive, Offset, file_of, plain_totals }
+import ./day_by_day { Drive, Offset, file_of, counted_totals }
 import ./fleets { Lot, totals_of }
 import ./group { Tally }
 import ./records
 import ./scope { Scope }
 
-// Adds up the plain totals of one hall and band, over all batches.
+// Adds up the model's totals of one hall and band, over all batches.
 fn in_hall(totals: Map<(Text, Text, Int), Tally>, hall: Str, band: Int) -> Tally {
   var sum = Tally {}
   for key, tally in totals {
@@ -19,7 +19,7 @@ test "a hall is set beside its own earlier days and failures, band by band" (
   since: Offset,
 ) {
   census = records.census_of(file_of(drives), Scope { as_of: 3200, since })
-  (now, before) = (plain_totals(drives, 3200, since), plain_totals(drives, since - 1))
+  (now, before) = (counted_totals(drives, 3200, since), counted_totals(drives, since - 1))
   found = of_halls(census.totals, census.earlier)
   var all = List<Matchup>()
   for at, hall in census.totals.halls {

@@ -1,5 +1,5 @@
-// The plain version walks through the calendar a day at a time. It has its own copy of the bands,
-// and calls nothing of the program's.
+// A slow model of both readers, which walks through the calendar a day at a time. It has its own
+// copy of the bands, and calls nothing of the program's.
 import time { Date }
 import ./files { header }
 import ./fleet { Totals }
@@ -11,7 +11,7 @@ pub const edges: List<Offset> = [
   1918, 2009, 2100, 2191, 2283, 2374, 2465, 2557, 2648, 2739, 2831, 2922,
 ]
 
-fn plain_band(age: Int) -> Int { edges.count(edge => age >= edge) }
+fn band_of(age: Int) -> Int { edges.count(edge => age >= edge) }
 
 pub type Offset = Int where 0 <= it <= 3200
 
@@ -51,7 +51,7 @@ pub fn file_of(drives: [Drive]) -> Text {
   header + List.filled_by(drives.size, n => row_of(n, drives[n])).join("")
 }
 
-pub fn plain_totals(
+pub fn counted_totals(
   drives: [Drive],
   as_of: Int,
   since: Int = 0,
@@ -62,7 +62,7 @@ pub fn plain_totals(
     for day in drive.installed..=as_of {
       age = day - drive.installed
       if day >= since {
-        key: (Text, Text, Int) = (drive.batch.name, drive.hall.name, plain_band(age))
+        key: (Text, Text, Int) = (drive.batch.name, drive.hall.name, band_of(age))
         edit tally = totals.get_or_insert(key, Tally {})
         tally.days += 1
 
@@ -80,7 +80,7 @@ pub fn plain_totals(
 
 // The part of a period's totals that's in the first four bands, from drives that entered the band
 // before the period.
-pub fn plain_carried(
+pub fn counted_carried(
   drives: [Drive],
   as_of: Int,
   since: Int,
@@ -88,8 +88,8 @@ pub fn plain_carried(
 ) -> Map<(Text, Text, Int), Tally> {
   var carried = Map<(Text, Text, Int), Tally>()
   for drive in drives {
-    earlier = plain_totals([drive], since - 1)
-    for key, tally in plain_totals([drive], as_of, since, lag) {
+    earlier = counted_totals([drive], since - 1)
+    for key, tally in counted_totals([drive], as_of, since, lag) {
       if key.2 < 4 and earlier.has(key) { carried.get_or_insert(key, Tally {}).add(tally) }
     }
   }

@@ -1,8 +1,8 @@
 import time { DayNumber }
-import ./day_by_day { Drive, Offset, Soon, Swap, edges, flattened, plain_totals }
+import ./day_by_day { Drive, Offset, Soon, Swap, edges, flattened, counted_totals }
 import ./service { LogLag }
 
-fn fast_totals(
+fn plain_totals(
   drives: [Drive],
   as_of: DayNumber,
   since: DayNumber? = none,
@@ -20,11 +20,11 @@ fn fast_totals(
   flattened(fleet.totals())
 }
 
-test "totals match the plain version" (drives: List<Drive>, as_of: Offset) {
-  expect fast_totals(drives, as_of) == plain_totals(drives, as_of)
+test "totals match counting a day at a time" (drives: List<Drive>, as_of: Offset) {
+  expect plain_totals(drives, as_of) == counted_totals(drives, as_of)
 }
 
-test "totals match the plain version on each side of each band's edge" {
+test "totals match counting a day at a time on each side of each band's edge" {
   age: Offset = each(edges) + each(-1, 0, 1)
   drive = Drive { batch: :b, hall: :b, installed: 0, removed_at: none, failed_at: none }
   drives = [
@@ -33,7 +33,7 @@ test "totals match the plain version on each side of each band's edge" {
     Drive { ..drive, batch: :a, removed_at: age, failed_at: age + 1 },
     Drive { ..drive, batch: :c, installed: 3200 - age },
   ]
-  expect fast_totals(drives, 3200) == plain_totals(drives, 3200)
+  expect plain_totals(drives, 3200) == counted_totals(drives, 3200)
 }
 
 test "drives that are left out, or that failed after removal, are counted" {
@@ -47,12 +47,16 @@ test "drives that are left out, or that failed after removal, are counted" {
     == [Tally { days: 18, failures: 1 }]
 }
 
-test "a period's totals match the plain version" (drives: List<Drive>, a: Offset, b: Offset) {
+test "a period's totals match counting a day at a time" (
+  drives: List<Drive>,
+  a: Offset,
+  b: Offset,
+) {
   (since, as_of) = (min(a, b), max(a, b))
-  expect fast_totals(drives, as_of, since) == plain_totals(drives, as_of, since)
+  expect plain_totals(drives, as_of, since) == counted_totals(drives, as_of, since)
 }
 
-test "a period's totals match the plain version when it starts beside each band's edge" {
+test "a period's totals match counting a day at a time when it starts beside each band's edge" {
   since: Offset = each(edges) + each(-1, 0, 1)
   drive = Drive { batch: :a, hall: :a, installed: 0, removed_at: none, failed_at: none }
   drives = [
@@ -61,7 +65,7 @@ test "a period's totals match the plain version when it starts beside each band'
     Drive { ..drive, batch: :c, failed_at: max(since - 1, 0) },
     Drive { ..drive, hall: :b, removed_at: since, failed_at: since + 1 },
   ]
-  expect fast_totals(drives, since + 2, since) == plain_totals(drives, since + 2, since)
+  expect plain_totals(drives, since + 2, since) == counted_totals(drives, since + 2, since)
 }
 
 test "a drive whose service ended before the period is only counted as left out" {
@@ -75,14 +79,14 @@ test "a drive whose service ended before the period is only counted as left out"
     == [(1, Tally { days: 1 })]
 }
 
-test "totals with a lag match the plain version" (
+test "totals with a lag match counting a day at a time" (
   swaps: List<Swap>,
   since: Soon,
   days: Soon,
   lag: Soon,
 ) {
   (drives, as_of) = (day_by_day.drives_of(swaps), since + days)
-  expect fast_totals(drives, as_of, since, lag) == plain_totals(drives, as_of, since, lag)
+  expect plain_totals(drives, as_of, since, lag) == counted_totals(drives, as_of, since, lag)
 }
 
 test "a drive is counted as logged late only if it was removed in the period" {

@@ -13,7 +13,7 @@ test "expected failures are the batch's days at its peers' rates" {
   expect tripled.expected.is_near(12.0, 1e-9) and tripled.ratio.is_near(3.0, 1e-9)
 }
 
-test "either side may have no failures" {
+test "a batch or its peers may have no failures" {
   expect fit([matchup((0, 1000), (20, 2000))]) == Fit { observed: 0, expected: 10.0, ratio: 0.0 }
   expect fit([matchup((0, 1), (0, 1))]) == Fit { observed: 0, expected: 0.0, ratio: 0.0 }
 

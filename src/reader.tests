@@ -5,7 +5,7 @@ import tasks
 import time { Date, DayNumber }
 import ./columns { each_column }
 import ./day_by_day {
-  Drive, Offset, Soon, Swap, drives_of, edges, file_of, flattened, plain_carried, plain_totals,
+  Drive, Offset, Soon, Swap, drives_of, edges, file_of, flattened, counted_carried, counted_totals,
 }
 import ./files { header }
 import ./fleets { Name }
@@ -156,7 +156,7 @@ test "the fast reader's totals are those of counting a day at a time" (
 ) {
   text = file_of(drives)
   census = read_fast(input_of(text), Scope { as_of }, sim.one_of([40, piece_bytes]))
-  expect flattened(census.totals) == plain_totals(drives, as_of)
+  expect flattened(census.totals) == counted_totals(drives, as_of)
   expect census.counts.installed_later == drives.count(drive => drive.installed > as_of)
 }
 
@@ -166,9 +166,9 @@ fn period_of(drives: [Drive], since: DayNumber, as_of: DayNumber, lag: LogLag = 
 
 fn expect_plain_period(drives: [Drive], since: DayNumber, as_of: DayNumber, lag: LogLag = 0) {
   census = period_of(drives, since, as_of, lag)
-  expect flattened(census.totals) == plain_totals(drives, as_of, since, lag)
-  expect flattened(census.totals, is_carried: true) == plain_carried(drives, as_of, since, lag)
-  expect flattened(census.earlier) == plain_totals(drives, since - 1, lag: lag)
+  expect flattened(census.totals) == counted_totals(drives, as_of, since, lag)
+  expect flattened(census.totals, is_carried: true) == counted_carried(drives, as_of, since, lag)
+  expect flattened(census.earlier) == counted_totals(drives, since - 1, lag: lag)
   expect census == census_of(file_of(drives), Scope { as_of, since, lag })
 }
 
@@ -356,7 +356,7 @@ test "the cores may take the pieces in any order" {
   }
 }
 
-test "the cores may take the pieces in any order for a period too" {
+test "the cores may take the pieces in any order for a period" {
   with Fs, Disk, FileInfo, FileControl = disk_with(awkward) {
     input = Input.open("fleet.csv")
     scope = Scope { as_of: 30, since: 4 }
@@ -364,7 +364,7 @@ test "the cores may take the pieces in any order for a period too" {
   }
 }
 
-test "the cores may take the pieces in any order with a lag too" {
+test "the cores may take the pieces in any order with a lag" {
   with Fs, Disk, FileInfo, FileControl = disk_with(awkward) {
     input = Input.open("fleet.csv")
     scope = Scope { as_of: 30, since: 4, lag: 1 }

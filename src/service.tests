@@ -28,7 +28,7 @@ test "a failure that's logged within the lag moves to the day of removal" {
   expect Dates { ..removed, failed: each(20, 22) }.backdated(3) == Dates { ..removed, failed: 19 }
 }
 
-test "a lag leaves any other dates alone" {
+test "a lag leaves a drive's dates alone unless its failure was logged late" {
   dates = Dates {
     installed: 10,
     removed: each<DayNumber?>(none, 19),
@@ -38,7 +38,7 @@ test "a lag leaves any other dates alone" {
   expect dates.backdated(3) == dates and not dates.is_logged_late(3)
 }
 
-test "the whole calendar fits" {
+test "a drive may serve for the whole calendar" {
   first = time.Date { year: 0, month: 1, day: 1 }.day_number()
   last = time.Date { year: 9999, month: 12, day: 31 }.day_number()
   expect Dates { installed: first }.service(last)?.days == bands.max_days

@@ -327,7 +327,7 @@ test "in a period, the benefit of the doubt keeps just the early bands that were
 
 type PeriodDays = Int where 1 <= it <= 400
 
-test "batches that are alike aren't blamed in any period either" (
+test "batches that are alike aren't blamed in any period" (
   curve: Curve,
   deliveries: Deliveries,
   days: PeriodDays,

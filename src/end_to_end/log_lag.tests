@@ -92,7 +92,8 @@ test "a batch whose failures are logged late is blamed, given the lag" with scen
   expect_output(input, stdout, "--log-lag 2")
 }
 
-test "with no lag, or one of 0, those drives are counted as retired" with scenarios {
+test "with no lag, or one of 0, drives whose failures were logged late are counted as retired"
+    with scenarios {
   input = logged_two_days_late()
   stdout = """
     As of 2026-12-31: 2 batches, 0 poor, 0 unassessable.

@@ -62,7 +62,7 @@ test "no hall's forecast is above its running drives, and the last row adds them
   expect_output(input, stdout)
 }
 
-test "nor is a period's forecast above the running drives" with scenarios {
+test "a period's forecast isn't above the running drives" with scenarios {
   input = fleet_of([(1, "A,h,2025-11-26,,"), (1, "A,h,2025-11-26,,2026-12-31")])
   stdout = """
     From 2026-12-31 to 2026-12-31: 1 batch, 0 poor (0 newly), 1 unassessable.
@@ -81,7 +81,8 @@ test "nor is a period's forecast above the running drives" with scenarios {
   expect_output(input, stdout, "--since 2026-12-31")
 }
 
-test "nor is a forecast from failures that were logged late" with scenarios {
+test "a forecast from failures that were logged late isn't above the running drives"
+    with scenarios {
   input = fleet_of([
     (5, "A,h,2026-12-11,2026-12-19,2026-12-21"),
     (5, "A,h,2026-12-11,2026-12-20,2026-12-22"),

@@ -50,7 +50,7 @@ test "the spares last in a new hall or batch at any rate, once about ten drives 
   )
 }
 
-test "and in an old one, from a period in which about ten did" {
+test "the spares last in an old hall or batch at any rate, from a period with about ten failures" {
   (batch, hall) = each(("a", "hot"), ("b", "main"))
   (period, drives, percent) = each((30, 1500, 10), (7, 3000, 40), (60, 1500, 5))
   fleet = [steady("a", "main", 30_000, 700, 2), steady(batch, hall, drives, 700, percent)]
@@ -102,7 +102,7 @@ test "the spares last where a batch ages differently from its peers, in any numb
   expect_covered(fleet, if hall_count == 1 { 1.45 } else { 1.7 })
 }
 
-test "and where that's so of one hall, one batch in one hall, or many small batches" {
+test "the spares last where one hall, one batch in one hall or many small batches age differently" {
   worn = Cohort { batch: "b", hall: "west", drives: 20_000, age: 2500, rates: [(0, 2), (2191, 8)] }
   sound = steady("a", "east", 20_000, 2700, 2)
   names = List.filled_by(20, n => "n{n}")
