@@ -147,7 +147,6 @@ fn without_zeros(days_ahead: [Int; bands.count]) -> List<Ahead> {
 
 pub fn Cell.of(sheet: Sheet) -> Cell {
   claim result.hall == sheet.hall
-  claim every band, tally in sheet.by_band { result.tally(band) == tally }
   claim every figure: Figure { result.figure(figure) == sheet.figure(figure) }
 
   Cell {
@@ -263,7 +262,6 @@ pub fn Totals.by_band(self) -> [Tally; bands.count] {
 }
 
 fn cell_of(hall: Size, drives: Group) -> Cell {
-  claim every at, band in Band.all { result.tally(at) == drives.tally(band) }
   claim result.hall == hall
   claim every figure: Figure { result.figure(figure) == drives.figure(figure) }
 

@@ -53,34 +53,11 @@ pub fn Group.size(self) -> Int {
   @running.size + @retired.size + @failed.size
 }
 
-spec fn Group.lengths(self) -> [Days] { @running + @retired + @failed }
-
-spec fn Group.days_in(self, band: Band) -> Int {
-  @lengths().sum(length => overlap(length, band.start, band.end))
-    - @veterans.sum(one => overlap(one.earlier, band.start, band.end))
-}
-
-spec fn Group.failures_in(self, band: Band) -> Int {
-  @failed.count(length => band.start <= length - 1 < band.end)
-}
-
 // The drive's first `earlier` days were before the period.
 pub fn Group.add(edit self, drive: Service, earlier: Days = 0) {
   require earlier == 0 or earlier < drive.days
 
-  // A drive adds its own days, and adds a failure only if it failed, in the band of its last day.
-  claim every band: Band {
-    @days_in(band)
-      == (old self).days_in(band)
-        + overlap(drive.days, band.start, band.end)
-        - overlap(earlier, band.start, band.end)
-  }
-
-  claim every band: Band {
-    @failures_in(band)
-      == (old self).failures_in(band) + Int(drive.status is :failed and band.holds(drive.days - 1))
-  }
-
+  // A drive adds just its own part to each figure.
   claim every figure: Figure {
     @figure(figure) == (old self).figure(figure) + figure.after(earlier, drive.days, drive.status)
   }
@@ -95,8 +72,6 @@ pub fn Group.add(edit self, drive: Service, earlier: Days = 0) {
 }
 
 pub fn Group.tally(self, band: Band) -> Tally {
-  claim result.days == @days_in(band)
-  claim result.failures == @failures_in(band)
   claim result.days == @figure(:days(band)) and result.failures == @figure(:failures(band))
 
   Tally {
@@ -112,9 +87,6 @@ pub const quarter_days = 91
 
 // Returns the days that the running drives will serve in this band next quarter, if none leaves.
 pub fn Group.days_ahead(self, band: Band) -> Int {
-  claim result
-    == @running.sum(length => overlap(length + quarter_days, band.start, band.end))
-      - @running.sum(length => overlap(length, band.start, band.end))
   claim result == @figure(:days_ahead(band))
 
   // Moving the band earlier is the same as making every drive older. Every drive has lived through

@@ -4,7 +4,6 @@ import ./bands { Band }
 import ./figures { Figure }
 import ./group { Tally, quarter_days }
 import ./service { Service, Status }
-import ./sums { overlap }
 
 // The lanes follow a drive up to its first day in the last band.
 const max_length = Band.older.start + 1
@@ -86,17 +85,6 @@ pub spec fn is_sound(sums: LaneSums) -> Bool {
 
 // Returns the sums of just this drive.
 inline fn lanes_of(drive: Packed) -> LaneSums {
-  // A drive has its own days, and has a failure only if it failed, in the band of its last day.
-  claim every served: Service {
-    if drive == pack(served) {
-      every at, band in Band.all {
-        tally(result, at).days == overlap(served.days, band.start, band.end)
-          and tally(result, at).failures
-            == Int(served.status is :failed and band.holds(served.days - 1))
-      }
-    }
-  }
-
   claim every figure: Figure { figure_in(result, figure) == part_of(figure, drive) }
   claim is_sound(result)
 
