@@ -6,6 +6,9 @@ pub const max_days = 3_652_425
 // An age, or a length of service. It has 32 bits so that a vector holds many.
 pub type Days = i32 where 0 <= it <= max_days
 
+// Next quarter is this many days, starting with the one after `--as-of`.
+pub const quarter_days = 91
+
 // No drive reaches this age, even next quarter.
 pub const no_end = 1 << 23
 

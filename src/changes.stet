@@ -1,9 +1,9 @@
 // Sets a period beside the service that came before it.
 import parallel
 import ./bands
-import ./fleet { Totals }
 import ./odds { Fit, Matchup }
 import ./pools { ByBand }
+import ./totals { Totals }
 import ./verdicts { Assessment }
 
 // Returns what the earlier report made of each of the period's batches, if it listed that one.

@@ -1,8 +1,8 @@
-import ./day_by_day { Drive, Offset, file_of, counted_totals }
+import ./day_by_day { Drive, Offset, counted_totals, file_of }
 import ./fleets { Lot, totals_of }
-import ./group { Tally }
 import ./records
 import ./scope { Scope }
+import ./totals { Tally }
 
 // Adds up the model's totals of one hall and band, over all batches.
 fn in_hall(totals: Map<(Text, Text, Int), Tally>, hall: Str, band: Int) -> Tally {

@@ -2,9 +2,8 @@
 // no drive on its own, so it's quick enough to draw hundreds, but it has only what the forecast
 // needs.
 import random
-import ./bands { Band }
-import ./fleet { Batch, Cell, Sheet, Totals }
-import ./group { quarter_days }
+import ./bands { Band, quarter_days }
+import ./totals { Batch, Cell, Sheet, Totals }
 
 // Drives that were installed `age` days ago. Each of `rates` is an age, and the percentage that
 // fail in a year from that age on.

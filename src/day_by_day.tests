@@ -2,9 +2,8 @@
 // copy of the bands, and calls nothing of the program's.
 import time { Date }
 import ./files { header }
-import ./fleet { Totals }
 import ./fleets { Name }
-import ./group { Tally }
+import ./totals { Tally, Totals }
 
 pub const edges: List<Offset> = [
   1, 7, 30, 91, 183, 274, 365, 548, 730, 913, 1096, 1187, 1278, 1370, 1461, 1552, 1644, 1735, 1826,

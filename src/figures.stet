@@ -1,7 +1,6 @@
 // What the totals mean. Both readers' claims are in these terms, and no code runs here.
 import time { DayNumber }
-import ./bands { Band }
-import ./group { quarter_days }
+import ./bands { Band, quarter_days }
 import ./service { Dates, LogLag, Service, Status }
 import ./sums { overlap }
 

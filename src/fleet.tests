@@ -1,6 +1,7 @@
 import time { DayNumber }
 import ./day_by_day { Drive, Offset, Soon, Swap, edges, flattened, counted_totals }
 import ./service { LogLag }
+import ./totals { Tally }
 
 fn plain_totals(
   drives: [Drive],

@@ -1,8 +1,9 @@
 // Builds fleets for the tests of other modules.
 import time { DayNumber }
-import ./fleet { Fleet, Totals }
+import ./fleet { Fleet }
 import ./scope { Scope }
 import ./service { Dates }
+import ./totals { Totals }
 
 // With so few names, drawn drives often share a batch or a hall.
 pub type Name = a | b | c

@@ -1,12 +1,12 @@
 // Next quarter's failures and spares, as the report shows them. They come from the fast fit, but a
 // figure that's about to round the other way is left to the plain one.
 import parallel
-import ./fleet { Ahead, Totals }
 import ./forecast/demand { Demand, Forecast }
 import ./forecast/evidence
 import ./forecast/fast_fit
 import ./forecast/plain_fit
 import ./forecast/spares { Estimate }
+import ./totals { Ahead, Totals }
 
 // Drives that have only failed on arrival count as one failure in all the service, and every drive
 // gets that rate. Returns none if no drive has failed at all.

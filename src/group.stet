@@ -1,21 +1,9 @@
 // The drives of one batch in one hall, and their totals by age band.
-import ./bands { Band, Days }
+import ./bands { Band, Days, quarter_days }
 import ./figures { Figure }
 import ./service { Service }
 import ./sums { overlap }
-
-// Drive-days of service, and the failures that happened on those days.
-pub data Tally { days: Size = 0, failures: Size = 0 }
-
-pub fn Tally.add(edit self, other: Tally) {
-  @days += other.days
-  @failures += other.failures
-}
-
-pub fn Tally.subtract(edit self, part: Tally) {
-  @days -= part.days
-  @failures -= part.failures
-}
+import ./totals { Tally }
 
 // A drive that had already served `earlier` of its days when the period began.
 data Veteran { drive: Service, earlier: Days } where earlier < drive.days
@@ -82,8 +70,6 @@ pub fn Group.tally(self, band: Band) -> Tally {
     failures: sums.endings_between(@failed, band.start, band.end),
   }
 }
-
-pub const quarter_days = 91
 
 // Returns the days that the running drives will serve in this band next quarter, if none leaves.
 pub fn Group.days_ahead(self, band: Band) -> Int {

@@ -1,9 +1,9 @@
 // The vector sums of the fast reader. A vector has a 16-bit lane for each age band, so one clamp
 // adds a drive to all the bands.
-import ./bands { Band }
+import ./bands { Band, quarter_days }
 import ./figures { Figure }
-import ./group { Tally, quarter_days }
 import ./service { Service, Status }
+import ./totals { Tally }
 
 // The lanes follow a drive up to its first day in the last band.
 const max_length = Band.older.start + 1

@@ -1,9 +1,9 @@
 // The fast reader sums the same drives in up to three ways. Each of those layers has shards and
 // inboxes of its own, which follow the last layer's in the same two lists.
 import ./backlog { Backlog, Drives, Inboxes }
-import ./fleet { Totals }
 import ./scope { Scope }
 import ./shards { BatchId, Entry, HallId, Shard, Shards }
+import ./totals { Totals }
 
 pub type Layer =
   | whole    // Each drive's service from its installation on.

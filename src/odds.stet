@@ -1,7 +1,7 @@
 // The statistics of one batch against its peers. In the model, each hall and age band has a failure
 // rate of its own, and the batch fails at some ratio of that rate, which is the same in all of
 // them.
-import ./group { Tally }
+import ./totals { Tally }
 
 // One hall and age band, in which both the batch and other batches have served.
 pub data Matchup { own: Tally, peers: Tally } where own.days > 0, peers.days > 0

@@ -4,10 +4,9 @@ import time { DayNumber }
 import ./bands { Band }
 import ./cells { block_rows }
 import ./figures { Figure }
-import ./fleet { Batch, Cell, Sheet, Totals }
-import ./group { Tally }
 import ./lane_sums { Packed }
 import ./service { Dates }
+import ./totals { Batch, Cell, Sheet, Tally, Totals, trimmed }
 
 // A stayer is a drive whose last day is in one of the first four bands, and that entered that band
 // before the period. It served `days` in all, and `earlier_days` of them were before the period.
@@ -96,7 +95,7 @@ fn subtract(edit by_band: List<Tally>, part: [Tally]) {
   }
 
   for band, tally in part { by_band[band].subtract(tally) }
-  by_band.truncate(fleet.trimmed(by_band).size)
+  by_band.truncate(trimmed(by_band).size)
 }
 
 // `past` is the same batch in the same hall, as it stood on the day before the period, and
@@ -124,7 +123,7 @@ fn take_away(edit cell: Cell, past: Cell, stayers: Cell) {
   cell.drives -= past.drives - past.running
   cell.grace_days = grace_days
   subtract(edit cell.by_band, past.by_band)
-  cell.carried = copy fleet.trimmed(carried)
+  cell.carried = copy trimmed(carried)
 }
 
 const no_drives = Cell.of(Sheet { hall: 0 })

@@ -1,8 +1,7 @@
 // Adds up what all the batches have served, by hall and band.
 import parallel
 import ./bands
-import ./fleet { Batch, Cell, Totals }
-import ./group { Tally }
+import ./totals { Batch, Cell, Tally, Totals, prefetch_cells }
 
 pub type ByBand = [Tally; bands.count]
 
@@ -79,7 +78,7 @@ fn pool_run(batches: [Batch], hall_count: Size, view: View) -> List<ByBand> {
   for i, batch in batches {
     invariant is_pool_of(pooled, batches[..i], view)
 
-    fleet.prefetch_cells(batches, i + 2)
+    prefetch_cells(batches, i + 2)
     for j, cell in batch.cells {
       invariant every hall in 0..pooled.size {
         every band in 0..bands.count {

@@ -4,7 +4,6 @@ import cores
 import ./backlog { Drives, Inbox, Inboxes }
 import ./cells { Block, Scanner, block_rows }
 import ./dates { BlockDates }
-import ./fleet { Census, NoteCounts, Totals }
 import ./input { InDoubt, Input }
 import ./layers { Feed, Layer }
 import ./names { Registry, Spellings }
@@ -14,6 +13,7 @@ import ./records { BadRecord, Columns }
 import ./scope { Scope }
 import ./serials { Fingerprints, Match }
 import ./shards { BatchId, HallId, Shard, Shards }
+import ./totals { Census, NoteCounts, Totals }
 
 // A piece of this size stays in a core's own cache while it's read.
 const piece_bytes = 1 << 18

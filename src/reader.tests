@@ -5,13 +5,13 @@ import tasks
 import time { Date, DayNumber }
 import ./columns { each_column }
 import ./day_by_day {
-  Drive, Offset, Soon, Swap, drives_of, edges, file_of, flattened, counted_carried, counted_totals,
+  Drive, Offset, Soon, Swap, counted_carried, counted_totals, drives_of, edges, file_of, flattened,
 }
 import ./files { header }
 import ./fleets { Name }
-import ./group { Tally }
 import ./records { BadRecord, census_of, read_in_order }
 import ./service { LogLag }
+import ./totals { Tally }
 
 const to_day_30 = Scope { as_of: 30 }
 const to_day_3200 = Scope { as_of: 3200 }

@@ -4,9 +4,10 @@ import csv
 import time { Date, DayNumber }
 import unicode
 import ./figures { Figure }
-import ./fleet { Census, Fleet }
+import ./fleet { Fleet }
 import ./scope { Scope }
 import ./service { Dates }
+import ./totals { Census }
 
 pub type Problem =
   | not_utf8

@@ -1,10 +1,10 @@
 import sim
 import ./files { header }
-import ./group { Tally }
 import ./reader
+import ./totals { Tally, Totals }
 
 // Day 30 is 1970-01-31. The fast reader has the first try, as it does in the program.
-fn totals_of(input: [u8]) -> fleet.Totals {
+fn totals_of(input: [u8]) -> Totals {
   reader.read_census(:bytes(copy input), Scope { as_of: 30 }).totals
 }
 

@@ -3,11 +3,10 @@ import parallel
 import time { Date }
 import ./bands { Band }
 import ./changes { Change }
-import ./fleet { Batch, Cell, Census, Totals }
 import ./forecast
-import ./group { Tally }
 import ./odds { Fit }
 import ./tables { Cells }
+import ./totals { Batch, Cell, Census, Tally, Totals, prefetch_cells }
 import ./verdicts { Assessment }
 
 const days_per_year = 365.25
@@ -38,7 +37,7 @@ data Overview {
 fn Overview.of_run(batches: [Batch], hall_count: Size) -> Overview {
   var overview = Overview { by_hall: List.filled(hall_count, Summary {}) }
   for at, batch in batches {
-    fleet.prefetch_cells(batches, at + 2)
+    prefetch_cells(batches, at + 2)
     var of_batch = Summary {}
     for cell in batch.cells {
       summary = Summary.of(cell)

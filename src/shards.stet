@@ -8,8 +8,8 @@ import cpu/simd
 import cpu/simd512
 import ./bands
 import ./figures { Figure }
-import ./fleet { Batch, Cell, Sheet, Totals, batch_figure, hall_figure }
 import ./lane_sums { LaneSums, Packed, figure_in, part_of }
+import ./totals { Batch, Cell, Sheet, Totals, batch_figure, hall_figure }
 
 pub const count = 64
 

@@ -3,10 +3,9 @@ part peers
 
 import parallel
 import ./bands { Band }
-import ./fleet { Batch, Cell, Totals }
-import ./group { Tally }
 import ./odds { Fit, Matchup }
 import ./pools { ByBand, Count, Pools, View, batches_total, cell_total, count_in, is_pool_of }
+import ./totals { Batch, Cell, Tally, Totals, prefetch_cells }
 
 // Drives in one band still differ a little in age, so a batch may be this much worse than its
 // peers.
@@ -85,7 +84,7 @@ fn assess_batch(batches: [Batch], at: Size, pooled: Pools) -> Assessment {
       and compared(batches, at, :failures, :benefit_of_doubt, Int(Band.older)) > 0
   }
 
-  fleet.prefetch_cells(batches, at + 1)
+  prefetch_cells(batches, at + 1)
   assessment = judge(matchups_of(batches, at, pooled.as_served, :as_served), batches.size)
   if assessment.verdict is not :poor { return assessment }
   in_doubt = judge(matchups_of(batches, at, pooled.in_doubt(), :benefit_of_doubt), batches.size)

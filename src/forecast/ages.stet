@@ -3,7 +3,7 @@
 // Each step is therefore checked against the cells that served on both sides of it.
 import parallel
 import ../bands { Band, ByBand }
-import ../fleet { Batch, Cell, Totals }
+import ../totals { Batch, Cell, Totals, prefetch_cells }
 import ./evidence { prior_failures }
 
 // A band's record, and its link to the band before. `above` and `below` are each cell's failures on
@@ -29,7 +29,7 @@ type Borders = [Border; bands.count]
 fn borders_in(batches: [Batch], first_band: Size) -> Borders {
   var borders = [Border {}; bands.count]
   for at, batch in batches {
-    fleet.prefetch_cells(batches, at + 2)
+    prefetch_cells(batches, at + 2)
     for cell in batch.cells {
       if cell.by_band.size <= first_band { continue }
       served = cell.by_band[first_band..]

@@ -2,8 +2,7 @@
 // batch, and then each of its cells, gets a curve of its own, as a ratio to the rates that it would
 // otherwise have. Each band's ratio starts from the one before, and follows the band's own record.
 import ../bands { ByBand }
-import ../fleet { Ahead, Batch, Cell, Totals }
-import ../group { Tally }
+import ../totals { Ahead, Batch, Cell, Tally, Totals }
 import ./ages { AgeCurve }
 import ./evidence
 

@@ -1,6 +1,6 @@
 // Which of the failures on record the forecast counts, and how far it believes a few of them.
 import ../bands { Band }
-import ../fleet { Cell, Totals }
+import ../totals { Cell, Totals }
 
 // Each estimate starts with this many failures' worth of belief in a broader one, so that one
 // unlucky drive in a new hall or batch doesn't set the rate for thousands.

@@ -3,7 +3,7 @@
 import parallel
 import cpu/simd512
 import ../bands { ByBand }
-import ../fleet { Batch, Totals }
+import ../totals { Batch, Totals, prefetch_cells }
 import ./ages { AgeCurve }
 import ./curves { Basis }
 import ./demand { Demand, Forecast }
@@ -64,7 +64,7 @@ fn Part.of(batches: [Batch], hall_count: Size, first_band: Size) -> Part {
   var order = List.filled_by(batches.size, at => at)
   order.sort_by_int(at => batches[at].cells.size)
   for place, at in order {
-    if order.get(place + 2) is some(later) { fleet.prefetch_cells(batches, later) }
+    if order.get(place + 2) is some(later) { prefetch_cells(batches, later) }
     var failures = 0
     for cell in batches[at].cells {
       var rest = [0; bands.count]
@@ -187,7 +187,7 @@ fn scaled(take row: ByBand, factor: F64) -> ByBand {
 fn Part.forecast(self, batches: [Batch], basis: Basis, scale: F64, first_band: Size) -> Forecast {
   var forecast = Forecast { halls: @failures.map(past => Demand { past }) }
   for place, member in @members {
-    if @members.get(place + 2) is some(later) { fleet.prefetch_cells(batches, later.at) }
+    if @members.get(place + 2) is some(later) { prefetch_cells(batches, later.at) }
     var of_batch = 0.0
     curve_variance = basis.forecast(batches[member.at], member.factor * scale, (cell, prospect) => {
       edit demand = forecast.halls[cell.hall]

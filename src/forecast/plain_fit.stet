@@ -1,8 +1,7 @@
 // A drive's daily rate is its age band's rate, times a factor for its hall, times a factor for its
 // batch. This is the plain fit of those, which says what's right. fast_fit.stet is its fast twin.
 import ../bands { ByBand }
-import ../fleet { Cell, Totals }
-import ../group { Tally }
+import ../totals { Cell, Tally, Totals }
 import ./ages { AgeCurve }
 import ./curves { Basis }
 import ./demand { Demand, Forecast }

@@ -1,5 +1,5 @@
 // When both fits stop.
-import ../fleet { Totals }
+import ../totals { Totals }
 
 // Old batches and hot halls overlap, so each part of the model is fitted in turn with the others
 // held still, at least this many times over.
