@@ -2,8 +2,8 @@
 import parallel
 import ./bands
 import ./odds { Fit, Matchup }
-import ./pools { ByBand }
-import ./totals { Totals }
+import ./pools
+import ./totals { Tallies, Totals }
 import ./verdicts { Assessment }
 
 // Returns what the earlier report made of each of the period's batches, if it listed that one.
@@ -20,7 +20,7 @@ fn Change.of(matchups: [Matchup]) -> Change {
 }
 
 // A hall's own earlier service stands in for peers.
-fn matchups_of(period: ByBand, earlier: ByBand) -> List<Matchup> {
+fn matchups_of(period: Tallies, earlier: Tallies) -> List<Matchup> {
   var matchups = List<Matchup>()
   for band in 0..bands.count {
     if period[band].days > 0 and earlier[band].days > 0 {
@@ -31,7 +31,7 @@ fn matchups_of(period: ByBand, earlier: ByBand) -> List<Matchup> {
   matchups
 }
 
-fn by_hall(totals: Totals) -> List<ByBand> {
+fn by_hall(totals: Totals) -> List<Tallies> {
   pools.pool(totals.batches, totals.halls.size, totals.run_size())
 }
 

@@ -15,7 +15,7 @@ import ./service { Dates, Status }
 const no_day = 2_932_897
 
 // A day number for each row of a block.
-pub type Days = [i32; block_rows]
+pub type DayColumn = [i32; block_rows]
 
 // The vector code gives this for whatever isn't simply a date.
 const unread = -1_000_000
@@ -32,7 +32,7 @@ spec fn is_day_after(day: i32, text: [u8], before: Offset) -> Bool {
 }
 
 // Reads the dates that follow the first `count` offsets, and perhaps some after those.
-inline fn read_after(text: [u8], before: Offsets, count: Int, edit days: Days) {
+inline fn read_after(text: [u8], before: Offsets, count: Int, edit days: DayColumn) {
   claim every row in 0..min(count, block_rows) { is_day_after(days[row], text, before[row]) }
 
   (at_year, at_middle, at_end) = (text[1..], text[5..], text[7..])
@@ -63,7 +63,7 @@ fn day_in(cell: [u8]) -> i32 {
 
 // Reads the rows whose bits are set. Most drives have no date of removal or failure, so those that
 // do are packed together.
-inline fn read_some(column: Column, dated: u64, edit days: Days) {
+inline fn read_some(column: Column, dated: u64, edit days: DayColumn) {
   claim every row in 0..block_rows {
     if has_bit(dated, row) {
       is_day_after(days[row], column.text, column.before[row])
@@ -72,7 +72,9 @@ inline fn read_some(column: Column, dated: u64, edit days: Days) {
     }
   }
 
-  var before: Offsets = [0; block_rows], rows = [u8(0); block_rows], found: Days = [0; block_rows]
+  var before: Offsets = [0; block_rows]
+  var rows = [u8(0); block_rows]
+  var found: DayColumn = [0; block_rows]
   var rest = dated, count: Size = 0
   while rest != 0 {
     invariant count <= block_rows
@@ -108,7 +110,7 @@ inline fn read_some(column: Column, dated: u64, edit days: Days) {
   }
 }
 
-pub simd fn read_column(column: Column, edit days: Days) {
+pub simd fn read_column(column: Column, edit days: DayColumn) {
   // Each row gets the date in its cell. So a cell that's neither empty nor a date raises a doubt.
   claim every row in 0..block_rows {
     if succeeds and column.has(row) { is_day_in(days[row], column.cell(row)) }
@@ -155,9 +157,9 @@ pub simd fn read_column(column: Column, edit days: Days) {
 
 // The three columns of dates in a block.
 pub data BlockDates {
-  installed: Days = [0; block_rows],
-  removed: Days = [0; block_rows],
-  failed: Days = [0; block_rows],
+  installed: DayColumn = [0; block_rows],
+  removed: DayColumn = [0; block_rows],
+  failed: DayColumn = [0; block_rows],
 }
 
 // Whether a row holds these dates.
@@ -188,7 +190,7 @@ pub simd fn BlockDates.backdate(edit self, scope: Scope, size: Size) -> Int {
 
   simd512.enable()
   lag = i32(scope.lag)
-  var failed: Days = [0; block_rows]
+  var failed: DayColumn = [0; block_rows]
   for k in 0..block_rows {
     // Near the calendar's end, an empty cell would otherwise be within the lag.
     deadline = min(@removed[k], no_day - 1 - lag) + lag

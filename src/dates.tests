@@ -38,7 +38,7 @@ test "the vector code agrees with the calendar when any one byte is changed" {
 }
 
 fn days_in(written: [Text]) -> List<Int> {
-  var all = List<Int>(), days: Days = [0; block_rows]
+  var all = List<Int>(), days: DayColumn = [0; block_rows]
   each_column(written, column => {
     read_column(column, edit days)
     for day in days[..column.size] { all.push(day) }

@@ -146,7 +146,7 @@ proof fn nothing_past_oldest(batches: [Batch], at: Int, cell: Cell, view: View, 
   }
 }
 
-fn matchups_of(batches: [Batch], at: Size, pooled: [ByBand], view: View) -> List<Matchup> {
+fn matchups_of(batches: [Batch], at: Size, pooled: [Tallies], view: View) -> List<Matchup> {
   require at < batches.size
   proved require is_pool_of(pooled, batches, view)
   spec band_count = if view is :as_served { bands.count } else { bands.count - 1 }

@@ -1,9 +1,7 @@
 // Adds up what all the batches have served, by hall and band.
 import parallel
 import ./bands
-import ./totals { Batch, Cell, Tally, Totals, prefetch_cells }
-
-pub type ByBand = [Tally; bands.count]
+import ./totals { Batch, Cell, Tallies, Tally, Totals, prefetch_cells }
 
 // One of a tally's two numbers.
 pub type Count = days | failures
@@ -46,7 +44,7 @@ pub spec fn batches_total(batches: [Batch], hall: Int, band: Int, count: Count, 
   batches.sum(batch => cells_total(batch.cells, hall, band, count, view))
 }
 
-pub spec fn is_pool_of(pooled: [ByBand], batches: [Batch], view: View) -> Bool {
+pub spec fn is_pool_of(pooled: [Tallies], batches: [Batch], view: View) -> Bool {
   every hall in 0..pooled.size {
     every band in 0..bands.count {
       every count: Count {
@@ -56,7 +54,7 @@ pub spec fn is_pool_of(pooled: [ByBand], batches: [Batch], view: View) -> Bool {
   }
 }
 
-fn add_cell(edit pooled: [ByBand], cell: Cell, view: View) {
+fn add_cell(edit pooled: [Tallies], cell: Cell, view: View) {
   claim every hall in 0..pooled.size {
     every band in 0..bands.count {
       every count: Count {
@@ -71,10 +69,10 @@ fn add_cell(edit pooled: [ByBand], cell: Cell, view: View) {
 }
 
 // Adds up these batches, for each hall.
-fn pool_run(batches: [Batch], hall_count: Size, view: View) -> List<ByBand> {
+fn pool_run(batches: [Batch], hall_count: Size, view: View) -> List<Tallies> {
   claim result.size == hall_count and is_pool_of(result, batches, view)
 
-  var pooled = List<ByBand>.filled(hall_count, [Tally {}; bands.count])
+  var pooled = List<Tallies>.filled(hall_count, [Tally {}; bands.count])
   for i, batch in batches {
     invariant is_pool_of(pooled, batches[..i], view)
 
@@ -97,7 +95,7 @@ fn pool_run(batches: [Batch], hall_count: Size, view: View) -> List<ByBand> {
   pooled
 }
 
-fn add_pool(edit pooled: [ByBand], part: [ByBand]) {
+fn add_pool(edit pooled: [Tallies], part: [Tallies]) {
   require part.size == pooled.size
   claim every hall in 0..pooled.size {
     every band in 0..bands.count {
@@ -119,7 +117,7 @@ pub fn pool(
   hall_count: Size,
   run_size: Size,
   view: View = :as_served,
-) -> List<ByBand> {
+) -> List<Tallies> {
   require run_size > 0
   decreases batches.size
   claim result.size == hall_count and is_pool_of(result, batches, view)
@@ -138,9 +136,9 @@ pub fn pool(
 
 // The pools for both views. If nothing was carried into a period, they're the same, and one is
 // kept.
-pub data Pools { as_served: List<ByBand>, without_carried: List<ByBand>? }
+pub data Pools { as_served: List<Tallies>, without_carried: List<Tallies>? }
 
-pub fn Pools.in_doubt(self) -> [ByBand] {
+pub fn Pools.in_doubt(self) -> [Tallies] {
   if @without_carried is some(pooled) { pooled } else { @as_served }
 }
 

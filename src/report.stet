@@ -5,8 +5,8 @@ import ./bands { Band }
 import ./changes { Change }
 import ./forecast
 import ./odds { Fit }
-import ./tables { Cells }
-import ./totals { Batch, Cell, Census, Tally, Totals, prefetch_cells }
+import ./tables { Writer }
+import ./totals { Batch, Cell, Census, Tallies, Tally, Totals, prefetch_cells }
 import ./verdicts { Assessment }
 
 const days_per_year = 365.25
@@ -31,7 +31,7 @@ fn Summary.add(edit self, other: Summary) {
 data Overview {
   by_batch: List<Summary> = [],
   by_hall: List<Summary>,
-  by_band: [Tally; bands.count] = [Tally {}; bands.count],
+  by_band: Tallies = [Tally {}; bands.count],
 }
 
 fn Overview.of_run(batches: [Batch], hall_count: Size) -> Overview {
@@ -65,36 +65,36 @@ fn Overview.of(totals: Totals) -> Overview {
 
 const tally_headings: List<Text> = ["drive-days", "failures", "per year"]
 
-fn add_tally(edit cells: Cells, tally: Tally) {
+fn add_tally(edit writer: Writer, tally: Tally) {
   percent = 100.0 * F64(tally.failures) * days_per_year / F64(tally.days)
-  cells.add_count(tally.days)
-  cells.add_count(tally.failures)
-  cells.add(if tally.days == 0 { "-" } else { "{percent.to_fixed(2)}%" })
+  writer.add_count(tally.days)
+  writer.add_count(tally.failures)
+  writer.add(if tally.days == 0 { "-" } else { "{percent.to_fixed(2)}%" })
 }
 
 const summary_headings: List<Text> = ["drives", "running"] + tally_headings
 
-fn add_summary(edit cells: Cells, summary: Summary) {
-  cells.add_count(summary.drives)
-  cells.add_count(summary.running)
-  add_tally(edit cells, summary.tally)
+fn add_summary(edit writer: Writer, summary: Summary) {
+  writer.add_count(summary.drives)
+  writer.add_count(summary.running)
+  add_tally(edit writer, summary.tally)
 }
 
 fn ratio_text(fit: Fit) -> Text {
   if fit.expected == 0.0 { "-" } else { fit.ratio.to_fixed(2) }
 }
 
-fn add_comparison(edit cells: Cells, compared_days: Int, fit: Fit, all_days: Int) {
+fn add_comparison(edit writer: Writer, compared_days: Int, fit: Fit, all_days: Int) {
   if compared_days == 0 {
-    for text in ["0%", "-", "-", "-"] { cells.add(text) }
+    for text in ["0%", "-", "-", "-"] { writer.add(text) }
     return
   }
 
   percent = 100 * compared_days / all_days
-  cells.add(if percent == 0 { "<1%" } else { "{percent}%" })
-  cells.add_count(fit.observed)
-  cells.add(fit.expected.to_fixed(1))
-  cells.add(ratio_text(fit))
+  writer.add(if percent == 0 { "<1%" } else { "{percent}%" })
+  writer.add_count(fit.observed)
+  writer.add(fit.expected.to_fixed(1))
+  writer.add(ratio_text(fit))
 }
 
 const comparison_headings: List<Text> = ["compared", "observed", "expected"]
@@ -102,9 +102,9 @@ const comparison_headings: List<Text> = ["compared", "observed", "expected"]
 // What the earlier report made of each batch. It's none if there's no period.
 type History = List<Assessment?>?
 
-fn add_earlier(edit cells: Cells, earlier: Assessment?) {
-  cells.add(if earlier is some(one) { ratio_text(one.fit) } else { "-" })
-  cells.add(earlier?.verdict.label else "-")
+fn add_earlier(edit writer: Writer, earlier: Assessment?) {
+  writer.add(if earlier is some(one) { ratio_text(one.fit) } else { "-" })
+  writer.add(earlier?.verdict.label else "-")
 }
 
 // Poor batches come first and unassessable ones last. Within a verdict, the worst ratio is first.
@@ -127,18 +127,18 @@ fn batch_table(
   var headings: List<Text> =
     ["batch", "verdict"] + summary_headings + comparison_headings + ["ratio"]
   if history is not none { headings += ["earlier", "was"] }
-  tables.format(headings, 2, order.size, (row, edit cells) => {
+  tables.format(headings, 2, order.size, (row, edit writer) => {
     at = order[row]
-    cells.add_name(batches[at].name)
-    cells.add(assessments[at].verdict.label)
-    add_summary(edit cells, summaries[at])
+    writer.add_name(batches[at].name)
+    writer.add(assessments[at].verdict.label)
+    add_summary(edit writer, summaries[at])
     add_comparison(
-      edit cells,
+      edit writer,
       assessments[at].compared_days,
       assessments[at].fit,
       summaries[at].tally.days,
     )
-    if history is some(earlier) { add_earlier(edit cells, earlier[at]) }
+    if history is some(earlier) { add_earlier(edit writer, earlier[at]) }
   })
 }
 
@@ -156,30 +156,30 @@ fn hall_table(census: Census, summaries: [Summary]) -> Parts {
 
   var headings: List<Text> = ["hall"] + summary_headings + ["next quarter", "spares"]
   if has_period { headings += comparison_headings + ["change"] }
-  tables.format(headings, 1, summaries.size + 1, (row, edit cells) => {
-    cells.add_name(if row < summaries.size { totals.halls[row] } else { "all halls" })
+  tables.format(headings, 1, summaries.size + 1, (row, edit writer) => {
+    writer.add_name(if row < summaries.size { totals.halls[row] } else { "all halls" })
     summary = summaries.get(row) else whole
-    add_summary(edit cells, summary)
+    add_summary(edit writer, summary)
     if outlooks.get(row) is some(outlook) {
-      cells.add(outlook.failures)
-      cells.add_count(outlook.spares)
+      writer.add(outlook.failures)
+      writer.add_count(outlook.spares)
     } else {
-      cells.add("-")
-      cells.add("-")
+      writer.add("-")
+      writer.add("-")
     }
 
     if hall_changes.get(row) is some(change) {
-      add_comparison(edit cells, change.compared_days, change.fit, summary.tally.days)
+      add_comparison(edit writer, change.compared_days, change.fit, summary.tally.days)
     }
   })
 }
 
-fn age_table(by_band: [Tally; bands.count]) -> Parts {
+fn age_table(by_band: Tallies) -> Parts {
   reached = Band.all.filter(band => by_band[Int(band)].days > 0)
   headings: List<Text> = ["age"] + tally_headings
-  tables.format(headings, 1, reached.size, (row, edit cells) => {
-    cells.add(reached[row].label)
-    add_tally(edit cells, by_band[Int(reached[row])])
+  tables.format(headings, 1, reached.size, (row, edit writer) => {
+    writer.add(reached[row].label)
+    add_tally(edit writer, by_band[Int(reached[row])])
   })
 }
 

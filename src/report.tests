@@ -50,7 +50,7 @@ test "batches go by verdict, then by falling ratio, then by name" (rows: List<(V
   expect batch_order(assessments) == plain
 }
 
-// Returns the cells of the report's row that begins with this name.
+// Returns the values of the report's row that begins with this name.
 fn row_in(report: Str, name: Str) -> List<Text> {
   line = report.lines().first_where(line => line.starts_with("{name}  "))
     else panic("there's such a row")
@@ -114,7 +114,7 @@ fn report_on(drives: [Drive], as_of: Int, since: Offset? = none, lag: LogLag = 0
   parts_of(records.census_of(file_of(drives), Scope { as_of, since, lag })).flatten().utf8_lossy()
 }
 
-// Returns the rows of the first, second or third table, by their first cells. It's empty if the
+// Returns the rows of the first, second or third table, by their first values. It's empty if the
 // report has no tables.
 fn table_in(report: Str, number: Int) -> Map<Text, List<Text>> {
   sections = report
@@ -213,7 +213,9 @@ type Young = Int where 0 <= it <= 100
 // lives make for extreme rates.
 type ShortLived = List<(Name, Name, Young, Young?, Few)> where it.size <= 10
 
-fn number_in(cell: Str) -> F64 { cell.replace(",", "").to_float() else panic("it's a number") }
+fn number_in(value: Str) -> F64 {
+  value.replace(",", "").to_float() else panic("it's a number")
+}
 
 test "no row's forecast or spares are above its running drives, and the halls' forecasts add up" (
   lots: ShortLived,

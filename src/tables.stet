@@ -1,30 +1,30 @@
-// Lays out a table as `unicode.format_table` does, on all cores and with no Text for each cell.
+// Lays out a table as `unicode.format_table` does, on all cores and with no Text for each value.
 import parallel
 import unicode
 
-// A run of rows. Each cell has its end in `bytes`, and its width on a terminal.
-pub type Cells { bytes: List<u8> = [], spans: List<Span> = [] }
+// Collects the values in a run of rows. Each has its end in `bytes`, and its width on a terminal.
+pub type Writer { bytes: List<u8> = [], spans: List<Span> = [] }
 
 data Span { end: Size, width: Size }
 
-// Adds a cell of printable ASCII.
-pub fn Cells.add(edit self, text: Str) {
+// Adds a value of printable ASCII.
+pub fn Writer.add(edit self, text: Str) {
   @bytes.extend(text)
   @spans.push(Span { end: @bytes.size, width: text.size })
 }
 
 // Adds any text, with its control characters replaced.
-pub fn Cells.add_name(edit self, name: Str) {
+pub fn Writer.add_name(edit self, name: Str) {
   if name.bytes.all(byte => ' ' <= byte <= '~') { return @add(name) }
 
-  // The padding of an empty cell shows the name's width. The bars keep it from being dropped.
+  // The padding of an empty value shows the name's width. The bars keep it from being dropped.
   rows: List<List<Text>> = [["", "|"], [name, "|"]]
   (blank, line) = unicode.format_table(rows, []).cut('\n')
   @bytes.extend((line else panic("there are two rows")).trim_suffix("  |\n"))
   @spans.push(Span { end: @bytes.size, width: blank.size - "  |".size })
 }
 
-fn Cells.add_thousands(edit self, count: Size) {
+fn Writer.add_thousands(edit self, count: Size) {
   if count < 1000 { return @bytes.extend_number(count, 10) }
   @add_thousands(count / 1000)
   rest = count % 1000
@@ -32,13 +32,13 @@ fn Cells.add_thousands(edit self, count: Size) {
 }
 
 // Adds a number with commas between its thousands.
-pub fn Cells.add_count(edit self, count: Size) {
+pub fn Writer.add_count(edit self, count: Size) {
   start = @bytes.size
   @add_thousands(count)
   @spans.push(Span { end: @bytes.size, width: @bytes.size - start })
 }
 
-fn Cells.widths(self, columns: Size) -> List<Size> {
+fn Writer.widths(self, columns: Size) -> List<Size> {
   var widths = List<Size>.filled(columns, 0)
   for row in @spans.chunks(columns) {
     for column, span in row { widths[column] = max(widths[column], span.width) }
@@ -49,16 +49,16 @@ fn Cells.widths(self, columns: Size) -> List<Size> {
 
 const gap = 2
 
-fn Cells.lines(self, widths: [Size], left_columns: Size) -> List<u8> {
+fn Writer.lines(self, widths: [Size], left_columns: Size) -> List<u8> {
   rows = @spans.size / widths.size
   padding = rows * (widths.sum() + gap * (widths.size - 1)) - @spans.sum(span => span.width)
   var lines = List<u8>.filled(@bytes.size + padding + rows, ' '), start = 0, at = 0
   for row in @spans.chunks(widths.size) {
     for column, span in row {
-      (cell, spare) = (@bytes[start..span.end], widths[column] - span.width)
+      (value, spare) = (@bytes[start..span.end], widths[column] - span.width)
       to = if column < left_columns { at } else { at + spare }
-      lines[to..to + cell.size].copy_from(cell)
-      (start, at) = (span.end, at + cell.size + spare + gap)
+      lines[to..to + value.size].copy_from(value)
+      (start, at) = (span.end, at + value.size + spare + gap)
     }
 
     lines[at - gap] = '\n'
@@ -70,24 +70,24 @@ fn Cells.lines(self, widths: [Size], left_columns: Size) -> List<u8> {
 
 const rows_per_run = 256
 
-// Returns the table's text in parts. `add_row` adds one cell for each heading. The first
+// Returns the table's text in parts. `add_row` adds one value for each heading. The first
 // `left_columns` are aligned left, and the rest are numbers.
 pub fn format(
   headings: [Text],
   left_columns: Size,
   rows: Size,
-  add_row: pure fn(Size, edit Cells),
+  add_row: pure fn(Size, edit Writer),
 ) -> List<List<u8>> {
   require left_columns < headings.size
 
   runs = parallel.filled_by(rows / rows_per_run + 1, run => {
-    var cells = Cells {}
+    var writer = Writer {}
     if run == 0 {
-      for heading in headings { cells.add(heading) }
+      for heading in headings { writer.add(heading) }
     }
 
-    for row in run * rows_per_run..min((run + 1) * rows_per_run, rows) { add_row(row, edit cells) }
-    (cells, cells.widths(headings.size))
+    for row in run * rows_per_run..min((run + 1) * rows_per_run, rows) { add_row(row, edit writer) }
+    (writer, writer.widths(headings.size))
   })
 
   var widths = List<Size>.filled(headings.size, 0)

@@ -1,10 +1,10 @@
 fn expect_plain_table(rows: [(Text, Size)]) {
   var plain: List<List<Text>> = [["name", "n", "kind"]]
   for (name, count) in rows { plain.push([name, count.with_commas(), "-"]) }
-  parts = format(plain[0], 1, rows.size, (row, edit cells) => {
-    cells.add_name(rows[row].0)
-    cells.add_count(rows[row].1)
-    cells.add("-")
+  parts = format(plain[0], 1, rows.size, (row, edit writer) => {
+    writer.add_name(rows[row].0)
+    writer.add_count(rows[row].1)
+    writer.add("-")
   })
 
   expect parts.flatten().utf8_lossy() == unicode.format_table(plain, [:left, :right, :right])
@@ -28,7 +28,7 @@ test "wide, invisible and control characters are laid out as the library does" {
   expect_plain_table([(name, 999), ("a long name", 1000), (name + name + name, 1_002_003)])
 }
 
-test "the widest cell may be in any run" {
+test "the widest value may be in any run" {
   size = each(255, 256, 600)
   expect_plain_table(List.filled_by(size, n => ("x".repeat(n / 50), (size - n) * 7)))
 }

@@ -16,13 +16,16 @@ pub fn Tally.subtract(edit self, part: Tally) {
   @failures -= part.failures
 }
 
+// A tally for each age band.
+pub type Tallies = [Tally; bands.count]
+
 // The totals of one batch in one hall, as a reader adds them up. `hall` is a position in the list
 // of halls.
 pub data Sheet {
   hall: Size,
   drives: Int = 0,
   running: Int = 0,
-  by_band: [Tally; bands.count] = [Tally {}; bands.count],
+  by_band: Tallies = [Tally {}; bands.count],
   days_ahead: [Int; bands.count] = [0; bands.count],
   grace_days: [Int; bands.early_count] = [0; bands.early_count],
   carried: [Tally; bands.early_count] = [Tally {}; bands.early_count],
@@ -203,7 +206,7 @@ pub fn Cell.total(self) -> Tally {
   total
 }
 
-pub fn Totals.by_band(self) -> [Tally; bands.count] {
+pub fn Totals.by_band(self) -> Tallies {
   var by_band = [Tally {}; bands.count]
   for batch in @batches {
     for cell in batch.cells {

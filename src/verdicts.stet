@@ -4,8 +4,8 @@ part peers
 import parallel
 import ./bands { Band }
 import ./odds { Fit, Matchup }
-import ./pools { ByBand, Count, Pools, View, batches_total, cell_total, count_in, is_pool_of }
-import ./totals { Batch, Cell, Tally, Totals, prefetch_cells }
+import ./pools { Count, Pools, View, batches_total, cell_total, count_in, is_pool_of }
+import ./totals { Batch, Cell, Tallies, Tally, Totals, prefetch_cells }
 
 // Drives in one band still differ a little in age, so a batch may be this much worse than its
 // peers.

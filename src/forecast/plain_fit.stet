@@ -1,7 +1,7 @@
 // A drive's daily rate is its age band's rate, times a factor for its hall, times a factor for its
 // batch. This is the plain fit of those, which says what's right. fast_fit.stet is its fast twin.
 import ../bands { ByBand }
-import ../totals { Cell, Tally, Totals }
+import ../totals { Cell, Tallies, Tally, Totals }
 import ./ages { AgeCurve }
 import ./curves { Basis }
 import ./demand { Demand, Forecast }
@@ -9,7 +9,7 @@ import ./evidence { past_failures, prior_failures, variance }
 import ./rounds { fitting_rounds, most_rounds, settled_move }
 
 // Returns the service that the rates are fitted to.
-fn counted(served: [Tally], first_band: Size) -> [Tally; bands.count] {
+fn counted(served: [Tally], first_band: Size) -> Tallies {
   var by_band = [Tally {}; bands.count]
   for band in first_band..served.size { by_band[band] = served[band] }
   by_band
