@@ -37,7 +37,7 @@ fn block_of(drives: [Drive]) -> Drives {
 }
 
 test "cores that add drives at the same time get the plain totals" {
-  // One fleet fills its sums and an inbox, and the other has many cells and some unused names.
+  // One fleet fills its sums and an inbox, and the other has many placements and some unused names.
   (size, batches, halls) = each((7000, 1, 2), (400, 900, 300))
   shares = List.filled_by(3, core => any_drives(core, size, batches, halls))
   var all = List.filled_by(shards.count, _ => Shard.new())

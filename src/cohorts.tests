@@ -3,7 +3,7 @@
 // needs.
 import random
 import ./bands { Band, quarter_days }
-import ./totals { Batch, Cell, Sheet, Totals }
+import ./totals { Batch, Placement, Sheet, Totals }
 
 // Drives that were installed `age` days ago. Each of `rates` is an age, and the percentage that
 // fail in a year from that age on.
@@ -65,7 +65,10 @@ fn outcome_of(cohorts: [Cohort], failures: [List<Int>], period: Int?) -> Outcome
   }
 
   batches = sheets.map((name, of_batch) => {
-    Batch { name, cells: of_batch.filter(sheet => sheet.drives > 0).map(sheet => Cell.of(sheet)) }
+    Batch {
+      name,
+      placements: of_batch.filter(sheet => sheet.drives > 0).map(sheet => Placement.of(sheet)),
+    }
   })
 
   Outcome {

@@ -100,9 +100,11 @@ pub fn counted_carried(
 pub fn flattened(totals: Totals, is_carried: Bool = false) -> Map<(Text, Text, Int), Tally> {
   var flat = Map<(Text, Text, Int), Tally>()
   for batch in totals.batches {
-    for cell in batch.cells {
-      for band, tally in if is_carried { cell.carried } else { cell.by_band } {
-        if tally != Tally {} { flat[(batch.name, totals.halls[cell.hall], band)] = tally }
+    for placement in batch.placements {
+      for band, tally in if is_carried { placement.carried } else { placement.by_band } {
+        if tally != Tally {} {
+          flat[(batch.name, totals.halls[placement.hall], band)] = tally
+        }
       }
     }
   }

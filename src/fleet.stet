@@ -4,7 +4,7 @@ import ./figures { Figure }
 import ./group { Group }
 import ./scope { Scope }
 import ./service { Dates }
-import ./totals { Batch, Cell, Census, NoteCounts, Sheet, Totals, batch_figure, hall_figure }
+import ./totals { Batch, Placement, Census, NoteCounts, Sheet, Totals, batch_figure, hall_figure }
 
 // The drives that served within a scope.
 pub type Fleet {
@@ -64,7 +64,7 @@ pub fn Fleet.add(edit self, batch: Str, hall: Str, dates: Dates) {
     .add(drive, earlier)
 }
 
-fn cell_of(hall: Size, drives: Group) -> Cell {
+fn placement_of(hall: Size, drives: Group) -> Placement {
   claim result.hall == hall
   claim every figure: Figure { result.figure(figure) == drives.figure(figure) }
 
@@ -101,7 +101,7 @@ fn cell_of(hall: Size, drives: Group) -> Cell {
     if Int(band) >= bands.early_count { group.only_early_bands(drives, band) }
   }
 
-  Cell.of(sheet)
+  Placement.of(sheet)
 }
 
 fn Fleet.halls(self) -> List<Text> {
@@ -125,17 +125,17 @@ fn position_of(hall: Str, halls: [Text]) -> Size {
   halls.partition_point(other => other < hall)
 }
 
-fn cells_of(by_hall: Map<Text, Group>, halls: [Text]) -> List<Cell> {
+fn placements_of(by_hall: Map<Text, Group>, halls: [Text]) -> List<Placement> {
   proved require halls.is_sorted() and every hall, _ in by_hall { halls.has(hall) }
   claim every hall: Text, figure: Figure {
     hall_figure(result, halls, hall, figure)
       == if by_hall.get(hall) is some(drives) { drives.figure(figure) } else { 0 }
   }
 
-  var cells = List<Cell>()
+  var placements = List<Placement>()
   for hall, drives in by_hall {
     invariant every one: Text, figure: Figure {
-      hall_figure(cells, halls, one, figure)
+      hall_figure(placements, halls, one, figure)
         == if not _rest.has(one) and by_hall.get(one) is some(done) {
           done.figure(figure)
         } else {
@@ -143,11 +143,11 @@ fn cells_of(by_hall: Map<Text, Group>, halls: [Text]) -> List<Cell> {
         }
     }
 
-    cells.push(cell_of(position_of(hall, halls), drives))
+    placements.push(placement_of(position_of(hall, halls), drives))
   }
 
-  cells.sort_by(cell => cell.hall)
-  cells
+  placements.sort_by(placement => placement.hall)
+  placements
 }
 
 pub fn Fleet.totals(self) -> Totals {
@@ -164,7 +164,7 @@ pub fn Fleet.totals(self) -> Totals {
         == if _rest.has(batch) { 0 } else { @figure(batch, hall, figure) }
     }
 
-    batches.push(Batch { name, cells: cells_of(by_hall, halls) })
+    batches.push(Batch { name, placements: placements_of(by_hall, halls) })
   }
 
   batches.sort_by(batch => batch.name[..])

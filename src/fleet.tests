@@ -44,7 +44,7 @@ test "drives that are left out, or that failed after removal, are counted" {
   fleet.add("a", "h", Dates { installed: 0, removed: 5, failed: 101 })
   fleet.add("a", "h", Dates { installed: 0, removed: 5, failed: 5 })
   expect (fleet.counts.installed_later, fleet.counts.failed_after_removal) == (1, 1)
-  expect fleet.totals().batches.map(batch => batch.cells[0].total())
+  expect fleet.totals().batches.map(batch => batch.placements[0].total())
     == [Tally { days: 18, failures: 1 }]
 }
 
@@ -76,7 +76,8 @@ test "a drive whose service ended before the period is only counted as left out"
   fleet.add("a", "h", Dates { installed: 0, removed: 50, failed: 51 })
   expect (fleet.counts.ended_earlier, fleet.counts.failed_after_removal) == (2, 1)
   expect fleet.totals().halls == ["h"]
-  expect fleet.totals().batches.map(batch => (batch.cells[0].drives, batch.cells[0].total()))
+  expect fleet.totals().batches
+      .map(batch => (batch.placements[0].drives, batch.placements[0].total()))
     == [(1, Tally { days: 1 })]
 }
 
@@ -99,5 +100,5 @@ test "a drive is counted as logged late only if it was removed in the period" {
 
   expect (fleet.counts.ended_earlier, fleet.counts.logged_late, fleet.counts.failed_after_removal)
     == (2, 2, 1)
-  expect fleet.totals().batches.map(batch => batch.cells[0].total().failures) == [2, 0]
+  expect fleet.totals().batches.map(batch => batch.placements[0].total().failures) == [2, 0]
 }

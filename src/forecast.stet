@@ -17,10 +17,10 @@ fn forecast_from_arrivals(totals: Totals) -> Forecast? {
   rate = 1.0 / F64(served.sum(tally => tally.days))
   var halls = List.filled(totals.halls.size, Demand {})
   for batch in totals.batches {
-    for cell in batch.cells {
-      edit hall = halls[cell.hall]
-      hall.running += cell.running
-      for Ahead { band, days } in cell.days_ahead { hall.ahead[band] += rate * F64(days) }
+    for placement in batch.placements {
+      edit hall = halls[placement.hall]
+      hall.running += placement.running
+      for Ahead { band, days } in placement.days_ahead { hall.ahead[band] += rate * F64(days) }
     }
   }
 

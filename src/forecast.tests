@@ -66,7 +66,7 @@ test "a fit that takes hundreds of rounds to settle gets the plain forecast" {
   expect_plain_on(cohorts.evenly(fleet, period).totals)
 }
 
-test "a cell may have more days than fit in 32 bits" {
+test "a placement may have more days than fit in 32 bits" {
   lot = Lot { batch: "a", hall: "h", days: 700_000, drives: 7000, failures: 700 }
   expect_plain_forecast([lot, Lot { ..lot, batch: "b", drives: 1000 }])
 }

@@ -17,35 +17,35 @@ fn add_to_sheet(edit sheet: Sheet, sums: LaneSums) {
   for band in 0..bands.early_count { sheet.grace_days[band] += lane_sums.grace_days(sums, band) }
 }
 
-// Returns a cell for each hall of one batch, whose positions are sorted by hall. `places` has each
-// hall's position in the sorted list of halls.
-fn Shard.cells(self, positions: [Int], places: [Size]) -> List<Cell> {
+// Returns a placement for each hall of one batch, whose positions are sorted by hall. `places` has
+// each hall's position in the sorted list of halls.
+fn Shard.placements(self, positions: [Int], places: [Size]) -> List<Placement> {
   claim every halls: List<Text>, hall: Text, figure: Figure {
     hall_figure(result, halls, hall, figure)
       == positions.sum(at => @hall_part(at, places, halls, hall, figure))
   }
 
-  var cells = List<Cell>()
-  cells.reserve_exact(min(positions.size, places.size))
+  var placements = List<Placement>()
+  placements.reserve_exact(min(positions.size, places.size))
   var sheet = Sheet { hall: places[hall_of(@keys[positions[0]])] }
   for done, at in positions {
     invariant every halls: List<Text>, name: Text, figure: Figure {
-      hall_figure(cells, halls, name, figure)
+      hall_figure(placements, halls, name, figure)
           + (if halls.get(sheet.hall) == name { sheet.figure(figure) } else { 0 })
         == positions[..done].sum(one => @hall_part(one, places, halls, name, figure))
     }
 
     hall = places[hall_of(@keys[at])]
     if sheet.hall != hall {
-      cells.push(Cell.of(sheet))
+      placements.push(Placement.of(sheet))
       sheet = Sheet { hall }
     }
 
     add_to_sheet(edit sheet, @sums[at])
   }
 
-  cells.push(Cell.of(sheet))
-  cells
+  placements.push(Placement.of(sheet))
+  placements
 }
 
 fn Shard.batches(self, shard: Int, names: [Text], places: [Size]) -> List<Batch> {
@@ -82,7 +82,7 @@ fn Shard.batches(self, shard: Int, names: [Text], places: [Size]) -> List<Batch>
         }
     }
 
-    batches.push(Batch { name, cells: @cells(run, places) })
+    batches.push(Batch { name, placements: @placements(run, places) })
   }
 
   prove every halls: List<Text>, batch: Text, hall: Text, figure: Figure {

@@ -6,7 +6,7 @@ import ./cells { block_rows }
 import ./figures { Figure }
 import ./lane_sums { Packed }
 import ./service { Dates }
-import ./totals { Batch, Cell, Sheet, Tally, Totals, trimmed }
+import ./totals { Batch, Placement, Sheet, Tally, Totals, trimmed }
 
 // A stayer is a drive whose last day is in one of the first four bands, and that entered that band
 // before the period. It served `days` in all, and `earlier_days` of them were before the period.
@@ -100,18 +100,18 @@ fn subtract(edit by_band: List<Tally>, part: [Tally]) {
 
 // `past` is the same batch in the same hall, as it stood on the day before the period, and
 // `stayers` has those of its drives that are stayers.
-fn take_away(edit cell: Cell, past: Cell, stayers: Cell) {
-  claim cell.hall == old cell.hall
+fn take_away(edit placement: Placement, past: Placement, stayers: Placement) {
+  claim placement.hall == old placement.hall
   claim every figure: Figure {
-    cell.figure(figure) == difference(
+    placement.figure(figure) == difference(
       figure,
-      one => (old cell).figure(one),
+      one => (old placement).figure(one),
       one => past.figure(one),
       one => stayers.figure(one),
     )
   }
 
-  var carried = [Tally {}; bands.early_count], grace_days = cell.grace_days
+  var carried = [Tally {}; bands.early_count], grace_days = placement.grace_days
   for band in 0..bands.early_count {
     grace_days[band] -= stayers.grace_days[band]
     carried[band] = Tally {
@@ -120,44 +120,44 @@ fn take_away(edit cell: Cell, past: Cell, stayers: Cell) {
     }
   }
 
-  cell.drives -= past.drives - past.running
-  cell.grace_days = grace_days
-  subtract(edit cell.by_band, past.by_band)
-  cell.carried = copy trimmed(carried)
+  placement.drives -= past.drives - past.running
+  placement.grace_days = grace_days
+  subtract(edit placement.by_band, past.by_band)
+  placement.carried = copy trimmed(carried)
 }
 
-const no_drives = Cell.of(Sheet { hall: 0 })
+const no_drives = Placement.of(Sheet { hall: 0 })
 
-// Returns what's left of one batch's cells. Each one's hall is still a position in `halls`.
-fn cells_in_period(
+// Returns what's left of one batch's placements. Each one's hall is still a position in `halls`.
+fn placements_in_period(
   name: Str,
-  take cells: List<Cell>,
+  take placements: List<Placement>,
   halls: [Text],
   earlier: Totals,
   stayers: Totals,
-) -> List<Cell> {
-  (past_cells, stayer_cells) = (earlier.cells_of(name), stayers.cells_of(name))
-  for edit cell in cells {
-    hall = halls[cell.hall]
-    if earlier.cell_in(past_cells, hall) is some(past) {
-      take_away(edit cell, past, stayers.cell_in(stayer_cells, hall) else no_drives)
+) -> List<Placement> {
+  (past_placements, stayer_placements) = (earlier.placements_of(name), stayers.placements_of(name))
+  for edit placement in placements {
+    hall = halls[placement.hall]
+    if earlier.placement_in(past_placements, hall) is some(past) {
+      take_away(edit placement, past, stayers.placement_in(stayer_placements, hall) else no_drives)
     }
   }
 
-  cells.retain(cell => cell.drives > 0)
-  cells
+  placements.retain(placement => placement.drives > 0)
+  placements
 }
 
-fn renumbered(take cells: List<Cell>, places: [Size]) -> List<Cell> {
-  for edit cell in cells { cell.hall = places[cell.hall] }
-  cells
+fn renumbered(take placements: List<Placement>, places: [Size]) -> List<Placement> {
+  for edit placement in placements { placement.hall = places[placement.hall] }
+  placements
 }
 
-// Lists just the halls that have a cell.
+// Lists just the halls that have a placement.
 fn with_halls_in_use(take batches: List<Batch>, halls: [Text]) -> Totals {
   var is_used = List.filled(halls.size, false)
   for batch in batches {
-    for cell in batch.cells { is_used[cell.hall] = true }
+    for placement in batch.placements { is_used[placement.hall] = true }
   }
 
   var used = List<Text>(), places = List<Size>()
@@ -168,7 +168,7 @@ fn with_halls_in_use(take batches: List<Batch>, halls: [Text]) -> Totals {
 
   if used.size < halls.size {
     for edit batch in batches {
-      batch.cells = renumbered(replace(edit batch.cells, []), places)
+      batch.placements = renumbered(replace(edit batch.placements, []), places)
     }
   }
 
@@ -180,15 +180,17 @@ pub fn totals(take whole: Totals, earlier: Totals, stayers: Totals) -> Totals {
   halls = take whole.halls
   var batches = take whole.batches
   batches.parallel_each((_, edit batch) => {
-    batch.cells =
-      cells_in_period(batch.name, replace(edit batch.cells, []), halls, earlier, stayers)
+    batch.placements =
+      placements_in_period(batch.name, replace(edit batch.placements, []), halls, earlier, stayers)
   })
 
-  batches.retain(batch => not batch.cells.is_empty())
+  batches.retain(batch => not batch.placements.is_empty())
   with_halls_in_use(batches, halls)
 }
 
 // Returns how many drives' service ended before the period.
 pub fn ended_count(earlier: Totals) -> Int {
-  earlier.batches.sum(batch => batch.cells.sum(cell => cell.drives - cell.running))
+  earlier.batches.sum(
+    batch => batch.placements.sum(placement => placement.drives - placement.running)
+  )
 }

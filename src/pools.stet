@@ -1,7 +1,7 @@
 // Adds up what all the batches have served, by hall and band.
 import parallel
 import ./bands
-import ./totals { Batch, Cell, Tallies, Tally, Totals, prefetch_cells }
+import ./totals { Batch, Placement, Tallies, Tally, Totals, prefetch_placements }
 
 // One of a tally's two numbers.
 pub type Count = days | failures
@@ -16,32 +16,42 @@ pub type View = as_served | benefit_of_doubt
 
 // A period can miss a band's stormy start, so the benefit of the doubt leaves out what was carried
 // into it, whether that's a batch's or a peer's.
-pub spec fn cell_total(cell: Cell, band: Int, count: Count, view: View) -> Int {
-  count_in(cell.tally(band), count)
-    - if view is :as_served { 0 } else { count_in(cell.carried_in(band), count) }
+pub spec fn placement_total(placement: Placement, band: Int, count: Count, view: View) -> Int {
+  count_in(placement.tally(band), count)
+    - if view is :as_served { 0 } else { count_in(placement.carried_in(band), count) }
 }
 
-pub inline fn in_view(cell: Cell, band: Int, view: View) -> Tally {
+pub inline fn in_view(placement: Placement, band: Int, view: View) -> Tally {
   claim every count: Count {
-    count_in(result, count) == cell_total(cell, band, count, view)
+    count_in(result, count) == placement_total(placement, band, count, view)
   }
 
-  var tally = cell.by_band[band]
-  if view is :benefit_of_doubt { tally.subtract(cell.carried_in(band)) }
+  var tally = placement.by_band[band]
+  if view is :benefit_of_doubt { tally.subtract(placement.carried_in(band)) }
   tally
 }
 
-// What these cells have in one hall and band.
-pub spec fn cells_total(cells: [Cell], hall: Int, band: Int, count: Count, view: View) -> Int {
+// What these placements have in one hall and band.
+pub spec fn placements_total(
+  placements: [Placement],
+  hall: Int,
+  band: Int,
+  count: Count,
+  view: View,
+) -> Int {
   require 0 <= band < bands.count
 
-  cells.sum(cell => if cell.hall == hall { cell_total(cell, band, count, view) } else { 0 })
+  placements.sum(placement => if placement.hall == hall {
+    placement_total(placement, band, count, view)
+  } else {
+    0
+  })
 }
 
 pub spec fn batches_total(batches: [Batch], hall: Int, band: Int, count: Count, view: View) -> Int {
   require 0 <= band < bands.count
 
-  batches.sum(batch => cells_total(batch.cells, hall, band, count, view))
+  batches.sum(batch => placements_total(batch.placements, hall, band, count, view))
 }
 
 pub spec fn is_pool_of(pooled: [Tallies], batches: [Batch], view: View) -> Bool {
@@ -54,18 +64,20 @@ pub spec fn is_pool_of(pooled: [Tallies], batches: [Batch], view: View) -> Bool 
   }
 }
 
-fn add_cell(edit pooled: [Tallies], cell: Cell, view: View) {
+fn add_placement(edit pooled: [Tallies], placement: Placement, view: View) {
   claim every hall in 0..pooled.size {
     every band in 0..bands.count {
       every count: Count {
         count_in(pooled[hall][band], count)
           == count_in((old pooled)[hall][band], count)
-            + if cell.hall == hall { cell_total(cell, band, count, view) } else { 0 }
+            + if placement.hall == hall { placement_total(placement, band, count, view) } else { 0 }
       }
     }
   }
 
-  for band in 0..cell.by_band.size { pooled[cell.hall][band].add(in_view(cell, band, view)) }
+  for band in 0..placement.by_band.size {
+    pooled[placement.hall][band].add(in_view(placement, band, view))
+  }
 }
 
 // Adds up these batches, for each hall.
@@ -76,19 +88,19 @@ fn pool_run(batches: [Batch], hall_count: Size, view: View) -> List<Tallies> {
   for i, batch in batches {
     invariant is_pool_of(pooled, batches[..i], view)
 
-    prefetch_cells(batches, i + 2)
-    for j, cell in batch.cells {
+    prefetch_placements(batches, i + 2)
+    for j, placement in batch.placements {
       invariant every hall in 0..pooled.size {
         every band in 0..bands.count {
           every count: Count {
             count_in(pooled[hall][band], count)
               == batches_total(batches[..i], hall, band, count, view)
-                + cells_total(batch.cells[..j], hall, band, count, view)
+                + placements_total(batch.placements[..j], hall, band, count, view)
           }
         }
       }
 
-      add_cell(edit pooled, cell, view)
+      add_placement(edit pooled, placement, view)
     }
   }
 
@@ -147,7 +159,8 @@ pub fn Pools.of(totals: Totals) -> Pools {
   claim is_pool_of(result.in_doubt(), totals.batches, :benefit_of_doubt)
 
   (batches, hall_count, run_size) = (totals.batches, totals.halls.size, totals.run_size())
-  has_carried = batches.any(batch => batch.cells.any(cell => not cell.carried.is_empty()))
+  has_carried =
+    batches.any(batch => batch.placements.any(placement => not placement.carried.is_empty()))
   if not has_carried {
     proof views_agree(batches)
   }
@@ -164,7 +177,7 @@ pub fn Pools.of(totals: Totals) -> Pools {
 
 proof fn views_agree(batches: [Batch]) {
   require every batch in batches {
-    every cell in batch.cells { cell.carried.is_empty() }
+    every placement in batch.placements { placement.carried.is_empty() }
   }
 
   claim every hall: Int, band: Int, count: Count {
@@ -174,8 +187,8 @@ proof fn views_agree(batches: [Batch]) {
     }
   } by {
     prove every batch in batches {
-      cells_total(batch.cells, hall, band, count, :benefit_of_doubt)
-        == cells_total(batch.cells, hall, band, count, :as_served)
+      placements_total(batch.placements, hall, band, count, :benefit_of_doubt)
+        == placements_total(batch.placements, hall, band, count, :as_served)
     }
   }
 }

@@ -262,7 +262,7 @@ test "an empty cell isn't a failure logged late, even at the calendar's end" {
   lag = each<LogLag>(1, 90)
   scope = Scope { as_of: 2_932_896, lag }
   census = read_fast(input_of(text), scope, 40)
-  expect census.totals.batches.map(batch => batch.cells[0].total().failures) == [0, 1]
+  expect census.totals.batches.map(batch => batch.placements[0].total().failures) == [0, 1]
   expect census == census_of(text, scope)
 }
 
@@ -325,11 +325,11 @@ test "a note that looks like rows isn't read as drives, wherever the file is spl
   fake_rows = "\nf1,A,H,1970-01-01,,1970-01-02,\n".repeat(each(1, 2))
   text = "serial,batch,hall,installed,removed,failed,note\n"
     + "s1,A,H,1970-01-01,,,\"{fake_rows}\"\ns2,A,H,1970-01-01,,,\"{fake_rows}f2,A,H,1970-01-01,,,\"\n"
-  cell = read_fast(input_of(text), to_day_30, each(1..80)).totals.batches[0].cells[0]
-  expect (cell.drives, cell.total().failures) == (2, 0)
+  placement = read_fast(input_of(text), to_day_30, each(1..80)).totals.batches[0].placements[0]
+  expect (placement.drives, placement.total().failures) == (2, 0)
 }
 
-test "a file with thousands of names, and a cell that fills its sums, gets the plain totals" {
+test "a file with thousands of names, and a placement that fills its sums, gets the plain totals" {
   rows = List.filled_by(4500, n => {
     (batch, hall) = if n % 3 == 0 { (n, n % 70) } else { (1, 1) }
     "{n},b{batch},h{hall},{Date.from_day_number(n % 2600)},,{if n % 7 == 0 { "1977-03-01" } else { "" }}\n"

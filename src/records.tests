@@ -15,7 +15,7 @@ fn refusal(input: [u8]) -> Text {
 
 test "columns are found by name, whatever the quoting, spacing and line endings" {
   plain = totals_of(header + "s1,A,H,1970-01-01,,1970-01-10\ns2,A,H,1970-01-22,,\n")
-  expect plain.batches[0].cells[0].total() == Tally { days: 20, failures: 1 }
+  expect plain.batches[0].placements[0].total() == Tally { days: 20, failures: 1 }
   expect plain == totals_of(
     "\u{feff}failed, hall,note,batch,serial,removed,installed\r\n"
       + "1970-01-10 ,H,\"a,\nb\",\"A\",s1,,1970-01-01\r\n\r\n ,H ,, A,s2,\"\",1970-01-22"

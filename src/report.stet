@@ -6,7 +6,7 @@ import ./changes { Change }
 import ./forecast
 import ./odds { Fit }
 import ./tables { Writer }
-import ./totals { Batch, Cell, Census, Tallies, Tally, Totals, prefetch_cells }
+import ./totals { Batch, Placement, Census, Tallies, Tally, Totals, prefetch_placements }
 import ./verdicts { Assessment }
 
 const days_per_year = 365.25
@@ -14,11 +14,11 @@ const days_per_year = 365.25
 // The report is printed a part at a time, since joining the parts would copy them.
 type Parts = List<List<u8>>
 
-// The totals of any set of cells.
+// The totals of any set of placements.
 data Summary { drives: Int = 0, running: Int = 0, tally: Tally = Tally {} }
 
-fn Summary.of(cell: Cell) -> Summary {
-  Summary { drives: cell.drives, running: cell.running, tally: cell.total() }
+fn Summary.of(placement: Placement) -> Summary {
+  Summary { drives: placement.drives, running: placement.running, tally: placement.total() }
 }
 
 fn Summary.add(edit self, other: Summary) {
@@ -37,13 +37,13 @@ data Overview {
 fn Overview.of_run(batches: [Batch], hall_count: Size) -> Overview {
   var overview = Overview { by_hall: List.filled(hall_count, Summary {}) }
   for at, batch in batches {
-    prefetch_cells(batches, at + 2)
+    prefetch_placements(batches, at + 2)
     var of_batch = Summary {}
-    for cell in batch.cells {
-      summary = Summary.of(cell)
+    for placement in batch.placements {
+      summary = Summary.of(placement)
       of_batch.add(summary)
-      overview.by_hall[cell.hall].add(summary)
-      for band, tally in cell.by_band { overview.by_band[band].add(tally) }
+      overview.by_hall[placement.hall].add(summary)
+      for band, tally in placement.by_band { overview.by_band[band].add(tally) }
     }
 
     overview.by_batch.push(of_batch)

@@ -9,7 +9,7 @@ import cpu/simd512
 import ./bands
 import ./figures { Figure }
 import ./lane_sums { LaneSums, Packed, figure_in, part_of }
-import ./totals { Batch, Cell, Sheet, Totals, batch_figure, hall_figure }
+import ./totals { Batch, Placement, Sheet, Totals, batch_figure, hall_figure }
 
 pub const count = 64
 

@@ -46,11 +46,11 @@ pub spec fn Sheet.figure(self, figure: Figure) -> Int {
 
 pub data Ahead { band: Size, days: Int } where band < bands.count
 
-// The same totals, as they're kept. Most of a sheet is zeros, so `by_band` and `carried` stop at
-// the oldest band that has any service, and `days_ahead` has just the bands that will have some.
-// `carried` is the part of `by_band` that's from drives that entered an early band before the
-// period.
-pub data Cell {
+// A placement is one batch in one hall, and these are its totals as they're kept. Most of a sheet
+// is zeros, so `by_band` and `carried` stop at the oldest band that has any service, and
+// `days_ahead` has just the bands that will have some. `carried` is the part of `by_band` that's
+// from drives that entered an early band before the period.
+pub data Placement {
   hall: Size,
   drives: Int,
   running: Int,
@@ -60,11 +60,11 @@ pub data Cell {
   carried: List<Tally>,
 } where by_band.size <= bands.count, carried.size <= min(by_band.size, bands.early_count)
 
-pub inline fn Cell.tally(self, band: Int) -> Tally { @by_band.get(band) else Tally {} }
+pub inline fn Placement.tally(self, band: Int) -> Tally { @by_band.get(band) else Tally {} }
 
-pub inline fn Cell.carried_in(self, band: Int) -> Tally { @carried.get(band) else Tally {} }
+pub inline fn Placement.carried_in(self, band: Int) -> Tally { @carried.get(band) else Tally {} }
 
-pub spec fn Cell.figure(self, figure: Figure) -> Int {
+pub spec fn Placement.figure(self, figure: Figure) -> Int {
   opaque
   match figure {
     :drives => @drives
@@ -101,11 +101,11 @@ fn without_zeros(days_ahead: [Int; bands.count]) -> List<Ahead> {
   kept
 }
 
-pub fn Cell.of(sheet: Sheet) -> Cell {
+pub fn Placement.of(sheet: Sheet) -> Placement {
   claim result.hall == sheet.hall
   claim every figure: Figure { result.figure(figure) == sheet.figure(figure) }
 
-  Cell {
+  Placement {
     hall: sheet.hall,
     drives: sheet.drives,
     running: sheet.running,
@@ -116,21 +116,25 @@ pub fn Cell.of(sheet: Sheet) -> Cell {
   }
 }
 
-// A batch has one cell for each of its halls. With two, it could be compared with itself.
-pub data Batch { name: Text, cells: List<Cell> }
-  where every i in 1..cells.size { cells[i - 1].hall < cells[i].hall }
+// A batch has one placement for each of its halls. With two, it could be compared with itself.
+pub data Batch { name: Text, placements: List<Placement> }
+  where every i in 1..placements.size { placements[i - 1].hall < placements[i].hall }
 
-// Halls, batches and each batch's cells are sorted by name, so the order of the input doesn't show.
-// No name is there twice, so a batch can't be its own peer, or miss one in a second copy of a hall.
-// Each cell's hall is in the list.
+// Halls, batches and each batch's placements are sorted by name, so the order of the input doesn't
+// show. No name is there twice, so a batch can't be its own peer, or miss one in a second copy of a
+// hall. Each placement's hall is in the list.
 pub data Totals { halls: List<Text>, batches: List<Batch> }
   where (every i in 1..halls.size { halls[i - 1] < halls[i] })
       and every i in 1..batches.size { batches[i - 1].name < batches[i].name },
-    every batch in batches { (batch.cells.last()?.hall else -1) < halls.size }
+    every batch in batches { (batch.placements.last()?.hall else -1) < halls.size }
 
-// A figure of the cells that are in the hall of this name.
-pub spec fn hall_figure(cells: [Cell], halls: [Text], hall: Str, figure: Figure) -> Int {
-  cells.sum(cell => if halls.get(cell.hall) == hall { cell.figure(figure) } else { 0 })
+// A figure of the placements that are in the hall of this name.
+pub spec fn hall_figure(placements: [Placement], halls: [Text], hall: Str, figure: Figure) -> Int {
+  placements.sum(placement => if halls.get(placement.hall) == hall {
+    placement.figure(figure)
+  } else {
+    0
+  })
 }
 
 pub spec fn batch_figure(
@@ -141,7 +145,7 @@ pub spec fn batch_figure(
   figure: Figure,
 ) -> Int {
   batches.sum(one => if one.name == batch {
-    hall_figure(one.cells, halls, hall, figure)
+    hall_figure(one.placements, halls, hall, figure)
   } else {
     0
   })
@@ -169,38 +173,38 @@ pub fn Totals.find_hall(self, name: Str) -> Size? {
   if at < @halls.size and @halls[at] == name { at } else { none }
 }
 
-// A batch that isn't listed has no cells.
-pub fn Totals.cells_of(self, batch: Str) -> [Cell] {
-  if @find_batch(batch) is some(at) { @batches[at].cells } else { [] }
+// A batch that isn't listed has no placements.
+pub fn Totals.placements_of(self, batch: Str) -> [Placement] {
+  if @find_batch(batch) is some(at) { @batches[at].placements } else { [] }
 }
 
-// Finds a hall's cell among those of one of the batches.
-pub fn Totals.cell_in(self, cells: [Cell], hall: Str) -> read Cell? {
-  cell = try cells.get(cells.partition_point(one => @halls[one.hall] < hall))
-  if @halls[cell.hall] == hall { cell } else { none }
+// Finds a hall's placement among those of one of the batches.
+pub fn Totals.placement_in(self, placements: [Placement], hall: Str) -> read Placement? {
+  placement = try placements.get(placements.partition_point(one => @halls[one.hall] < hall))
+  if @halls[placement.hall] == hall { placement } else { none }
 }
 
 // The cores take runs of this many batches. Work on a run keeps sums for every hall, so a fleet
-// with few cells to a hall gets few runs. They don't depend on the machine, and so nor do sums of
-// floats.
+// with few placements to a hall gets few runs. They don't depend on the machine, and so nor do sums
+// of floats.
 pub fn Totals.run_size(self) -> Size {
   claim result > 0
 
-  cell_count = @batches.sum(batch => batch.cells.size)
-  run_count = (cell_count / (8 * @halls.size + 256)).clamp(1, 16)
+  placement_count = @batches.sum(batch => batch.placements.size)
+  run_count = (placement_count / (8 * @halls.size + 256)).clamp(1, 16)
   max(@batches.size.ceil_div(run_count), 1)
 }
 
 pub fn Totals.runs(self) -> List<[Batch]> { @batches.chunks(@run_size()).list() }
 
-// Each batch's cells are somewhere else in memory, so a loop over batches asks for them ahead.
-pub inline fn prefetch_cells(batches: [Batch], at: Int) {
+// Each batch's placements are somewhere else in memory, so a loop over batches asks for them ahead.
+pub inline fn prefetch_placements(batches: [Batch], at: Int) {
   if batches.get(at) is some(batch) {
-    for cell in 0..batch.cells.size { batch.cells.prefetch(cell) }
+    for placement in 0..batch.placements.size { batch.placements.prefetch(placement) }
   }
 }
 
-pub fn Cell.total(self) -> Tally {
+pub fn Placement.total(self) -> Tally {
   var total = Tally {}
   for tally in @by_band { total.add(tally) }
   total
@@ -209,8 +213,8 @@ pub fn Cell.total(self) -> Tally {
 pub fn Totals.by_band(self) -> Tallies {
   var by_band = [Tally {}; bands.count]
   for batch in @batches {
-    for cell in batch.cells {
-      for band, tally in cell.by_band { by_band[band].add(tally) }
+    for placement in batch.placements {
+      for band, tally in placement.by_band { by_band[band].add(tally) }
     }
   }
 

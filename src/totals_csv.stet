@@ -1,7 +1,7 @@
 // Prints the exact totals, with a row for each batch, hall and age band that has any service.
 import csv
 import ./bands { Band }
-import ./totals { Batch, Totals, prefetch_cells }
+import ./totals { Batch, Totals, prefetch_placements }
 
 // Returns the name as a cell of CSV, with the comma after it.
 fn leading_cell(edit writer: csv.Writer, name: Str) -> Text {
@@ -18,13 +18,13 @@ const band_cells: List<Text> = Band.all.map(band => "{band.label},")
 fn add_rows(edit out: List<u8>, batches: [Batch], hall_cells: [Text]) {
   var writer = new_writer(), start = List<u8>()
   for at, batch in batches {
-    prefetch_cells(batches, at + 1)
+    prefetch_placements(batches, at + 1)
     batch_cell = leading_cell(edit writer, batch.name)
-    for cell in batch.cells {
+    for placement in batch.placements {
       start.clear()
       start.extend(batch_cell)
-      start.extend(hall_cells[cell.hall])
-      for band, tally in cell.by_band {
+      start.extend(hall_cells[placement.hall])
+      for band, tally in placement.by_band {
         if tally.days == 0 { continue }
         out.extend(start)
         out.extend(band_cells[band])

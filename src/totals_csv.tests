@@ -4,10 +4,10 @@ fn plain_csv(totals: Totals) -> Text {
   var out = csv.Writer.for_programs(',', line_ending: :lf)
   out.write_row(["batch", "hall", "age", "drive_days", "failures"])
   for batch in totals.batches {
-    for cell in batch.cells {
-      for band, tally in cell.by_band {
+    for placement in batch.placements {
+      for band, tally in placement.by_band {
         if tally.days == 0 { continue }
-        hall = totals.halls[cell.hall]
+        hall = totals.halls[placement.hall]
         out.write_row([batch.name, hall, Band.all[band].label, "{tally.days}", "{tally.failures}"])
       }
     }

@@ -4,8 +4,8 @@ part peers
 import parallel
 import ./bands { Band }
 import ./odds { Fit, Matchup }
-import ./pools { Count, Pools, View, batches_total, cell_total, count_in, is_pool_of }
-import ./totals { Batch, Cell, Tallies, Tally, Totals, prefetch_cells }
+import ./pools { Count, Pools, View, batches_total, placement_total, count_in, is_pool_of }
+import ./totals { Batch, Placement, Tallies, Tally, Totals, prefetch_placements }
 
 // Drives in one band still differ a little in age, so a batch may be this much worse than its
 // peers.
@@ -84,7 +84,7 @@ fn assess_batch(batches: [Batch], at: Size, pooled: Pools) -> Assessment {
       and compared(batches, at, :failures, :benefit_of_doubt, Int(Band.older)) > 0
   }
 
-  prefetch_cells(batches, at + 1)
+  prefetch_placements(batches, at + 1)
   assessment = judge(matchups_of(batches, at, pooled.as_served, :as_served), batches.size)
   if assessment.verdict is not :poor { return assessment }
   in_doubt = judge(matchups_of(batches, at, pooled.in_doubt(), :benefit_of_doubt), batches.size)

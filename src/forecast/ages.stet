@@ -1,15 +1,15 @@
-// How a cell's rate changes as its drives age. Different batches and halls make up each band's
+// How a placement's rate changes as its drives age. Different batches and halls make up each band's
 // record, so the fitted rates can rise or fall between two bands where no drive's own rate does.
-// Each step is therefore checked against the cells that served on both sides of it.
+// Each step is therefore checked against the placements that served on both sides of it.
 import parallel
 import ../bands { Band, ByBand }
-import ../totals { Batch, Cell, Totals, prefetch_cells }
+import ../totals { Batch, Placement, Totals, prefetch_placements }
 import ./evidence { prior_failures }
 
-// A band's record, and its link to the band before. `above` and `below` are each cell's failures on
-// the two sides, weighted by its share of days on the other, so their ratio is the step within
-// cells (Mantel and Haenszel's estimate). `overlap` is the days that this rests on, and `trusted`
-// is the part that's from cells large enough to count.
+// A band's record, and its link to the band before. `above` and `below` are each placement's
+// failures on the two sides, weighted by its share of days on the other, so their ratio is the step
+// within placements (Mantel and Haenszel's estimate). `overlap` is the days that this rests on, and
+// `trusted` is the part that's from placements large enough to count.
 data Border {
   days: F64 = 0.0,
   failures: F64 = 0.0,
@@ -20,8 +20,8 @@ data Border {
 }
 
 // A drive that fails has served the band before, and doesn't serve the next. That alone looks like
-// a rise, so its own days are left out of its weight. That's rough in a cell of a few drives, and
-// so a cell counts half with this much overlap, as about 50 drives give.
+// a rise, so its own days are left out of its weight. That's rough in a placement of a few drives,
+// and so a placement counts half with this much overlap, as about 50 drives give.
 const half_trusted_days = 2000.0
 
 type Borders = [Border; bands.count]
@@ -29,14 +29,16 @@ type Borders = [Border; bands.count]
 fn borders_in(batches: [Batch], first_band: Size) -> Borders {
   var borders = [Border {}; bands.count]
   for at, batch in batches {
-    prefetch_cells(batches, at + 2)
-    for cell in batch.cells {
-      if cell.by_band.size <= first_band { continue }
-      served = cell.by_band[first_band..]
+    prefetch_placements(batches, at + 2)
+    for placement in batch.placements {
+      if placement.by_band.size <= first_band { continue }
+      served = placement.by_band[first_band..]
       var before = 0.0, failed_before = 0.0
-      per_drive = F64(served.sum(tally => tally.days)) / evidence.drives_on_record(cell, first_band)
-      for band in first_band..cell.by_band.size {
-        (days, failures) = (F64(cell.by_band[band].days), F64(cell.by_band[band].failures))
+      per_drive =
+        F64(served.sum(tally => tally.days)) / evidence.drives_on_record(placement, first_band)
+      for band in first_band..placement.by_band.size {
+        (days, failures) =
+          (F64(placement.by_band[band].days), F64(placement.by_band[band].failures))
         edit border = borders[band]
         border.days += days
         border.failures += failures
@@ -75,14 +77,15 @@ fn borders_of(totals: Totals, first_band: Size) -> Borders {
   borders
 }
 
-// From 0, if no cell served in both bands, to 1 if all split their days between them alike.
+// From 0, if no placement served in both bands, to 1 if all split their days between them alike.
 fn Border.linkage(self, before: Border) -> F64 {
   if @overlap == 0.0 { 0.0 } else { @overlap * (@days + before.days) / (@days * before.days) }
 }
 
-// Returns the factor by which the mix of cells has moved the fitted `step` into this band. `share`
-// is the band's part of the two bands' weighted days. The fitted step is smoothed, and that's kept,
-// since it's set beside what the same sums would give if every cell failed at the pooled rates.
+// Returns the factor by which the mix of placements has moved the fitted `step` into this band.
+// `share` is the band's part of the two bands' weighted days. The fitted step is smoothed, and
+// that's kept, since it's set beside what the same sums would give if every placement failed at the
+// pooled rates.
 fn Border.distortion(self, before: Border, step: F64, share: F64) -> F64 {
   if @trusted == 0.0 { return 1.0 }
   (prior_above, prior_below) =
@@ -90,13 +93,13 @@ fn Border.distortion(self, before: Border, step: F64, share: F64) -> F64 {
   weight = @linkage(before) * @trusted / @overlap
   pooled = (@failures * (1.0 - share) * weight + prior_above)
     / (before.failures * share * weight + prior_below)
-  within_cells = (@above + prior_above) / (@below + prior_below)
-  (pooled / within_cells).pow(@trusted / @overlap)
+  within_placements = (@above + prior_above) / (@below + prior_below)
+  (pooled / within_placements).pow(@trusted / @overlap)
 }
 
 // A lower rate may only mean that the band's drives were better, or their hall cooler, as when a
 // period sees each batch at ages of its own. Returns the share of a fall that isn't believed, which
-// is all of it if no cell links the bands. `rate` is the band's own.
+// is all of it if no placement links the bands. `rate` is the band's own.
 fn Border.doubt(self, before: Border, rate: F64) -> F64 {
   (1.0 - @linkage(before)).powi(2) * F64(prior_failures) / (@overlap * rate + F64(prior_failures))
 }
@@ -128,17 +131,17 @@ pub fn AgeCurve.new(
   AgeCurve { fitted, steps }
 }
 
-// Returns a cell's daily rate in a band, before any factors, given that in the band before. It's
-// the fitted rate wherever a stretch of the cell's service starts.
-pub inline fn AgeCurve.rate_in(self, cell: Cell, band: Size, before: F64) -> F64 {
-  is_start = cell.tally(band).days > 0 and cell.tally(band - 1).days == 0
+// Returns a placement's daily rate in a band, before any factors, given that in the band before.
+// It's the fitted rate wherever a stretch of the placement's service starts.
+pub inline fn AgeCurve.rate_in(self, placement: Placement, band: Size, before: F64) -> F64 {
+  is_start = placement.tally(band).days > 0 and placement.tally(band - 1).days == 0
   min(if is_start { @fitted[band] } else { before * @steps[band] }, 1.0)
 }
 
-pub fn AgeCurve.rates_of(self, cell: Cell) -> ByBand {
+pub fn AgeCurve.rates_of(self, placement: Placement) -> ByBand {
   var rates = [0.0; bands.count], rate = 0.0
   for band in 0..bands.count {
-    rate = @rate_in(cell, band, rate)
+    rate = @rate_in(placement, band, rate)
     rates[band] = rate
   }
 

@@ -16,7 +16,7 @@ test "a band's link to the one before is weaker, the fewer days span its start" 
   expect 0.0 < linkage_beside(900) < linkage_beside(730) / 3.0 < 1.0 / 3.0
 }
 
-test "a cell's rate follows the steps that cells have taken, and not those of their mix" {
+test "a placement's rate follows the steps that placements have taken, and not those of their mix" {
   // One batch doubles its rate at 365 days. The other has only just reached that age, and is
   // ten times as bad, so the two together fail less after that age than before.
   totals = cohorts.evenly([
@@ -29,7 +29,7 @@ test "a cell's rate follows the steps that cells have taken, and not those of th
   }
 
   band = Int(bands.Band.half_3)
-  rates = AgeCurve(totals, 2, mixed, days).rates_of(totals.batches[0].cells[0])
+  rates = AgeCurve(totals, 2, mixed, days).rates_of(totals.batches[0].placements[0])
   expect mixed[band] < mixed[band - 1] / 2.0
   expect (rates[band] / rates[band - 1]).is_near(2.0, 0.05)
 }

@@ -125,7 +125,7 @@ test "the spares last where one hall, one batch in one hall or many small batche
   expect_covered(fleet, 1.4)
 }
 
-test "a fleet of many small batches is forecast at its rate, however few drives a cell has" {
+test "a fleet of many small batches is forecast at its rate, however few drives a placement has" {
   (drives, period) = (each(1, 3, 10, 30, 100), each<Int?>(none, 92))
   names = List.filled_by(40_000 / drives / 4, n => "n{n}")
   var rng = random.new(1), fleet = List<Cohort>()
@@ -135,7 +135,7 @@ test "a fleet of many small batches is forecast at its rate, however few drives 
   }
 
   totals = cohorts.drawn(fleet, period, edit rng).totals
-  running = totals.batches.sum(batch => batch.cells.sum(cell => cell.running))
+  running = totals.batches.sum(batch => batch.placements.sum(placement => placement.running))
   outlook = forecast.outlooks(totals)?.last() else panic("some drives have failed")
   failures = outlook.failures.to_float() else panic("it's a number")
   expect (failures / (F64(running) * 0.1 * 91.0 / 365.25)).is_near(1.0, 0.1)

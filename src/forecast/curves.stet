@@ -1,8 +1,9 @@
 // One factor can't describe a batch that wears out early, or that only one hall is hard on. So each
-// batch, and then each of its cells, gets a curve of its own, as a ratio to the rates that it would
-// otherwise have. Each band's ratio starts from the one before, and follows the band's own record.
+// batch, and then each of its placements, gets a curve of its own, as a ratio to the rates that it
+// would otherwise have. Each band's ratio starts from the one before, and follows the band's own
+// record.
 import ../bands { ByBand }
-import ../totals { Ahead, Batch, Cell, Tally, Totals }
+import ../totals { Ahead, Batch, Placement, Tally, Totals }
 import ./ages { AgeCurve }
 import ./evidence
 
@@ -10,19 +11,20 @@ import ./evidence
 // one before.
 const batch_belief = 15.0
 
-// A hall's cells share this much, so that many small ones are followed as closely as a large one.
+// A hall's placements share this much, so that many small ones are followed as closely as a large
+// one.
 const hall_belief = 30.0
 
-// A large cell adds this share of next quarter's failures, so that a day or two in a new band
+// A large placement adds this share of next quarter's failures, so that a day or two in a new band
 // doesn't set its ratio.
 const belief_in_quarters = 0.1
 
 // The drives that are running have a good record just by having lasted, so one drive's share of a
-// cell's service is left out of it. That's rough in a cell of a few drives, and so its curve counts
-// half with this many of them to a band.
+// placement's service is left out of it. That's rough in a placement of a few drives, and so its
+// curve counts half with this many of them to a band.
 const half_trusted_drives = 10.0
 
-// A cell with no record of its own may be a tenth off the rate that it's given.
+// A placement with no record of its own may be a tenth off the rate that it's given.
 const untried_variance = 0.01
 
 // `expected` has the failures that each band's record was set against.
@@ -61,30 +63,30 @@ pub fn Basis.new(
 ) -> Basis {
   var running = List.filled(totals.halls.size, 0)
   for batch in totals.batches {
-    for cell in batch.cells { running[cell.hall] += cell.running }
+    for placement in batch.placements { running[placement.hall] += placement.running }
   }
 
   Basis { first_band, ages, by_hall, running }
 }
 
-inline fn Basis.record(self, cell: Cell, band: Size) -> Tally {
-  if band < @first_band { Tally {} } else { cell.tally(band) }
+inline fn Basis.record(self, placement: Placement, band: Size) -> Tally {
+  if band < @first_band { Tally {} } else { placement.tally(band) }
 }
 
-// One cell's part in its batch's curve, in the latest band.
+// One placement's part in its batch's curve, in the latest band.
 data Track { rate: F64 = 0.0, expected: F64 = 0.0, ratio: F64 = 1.0 }
 
-// Each cell's own ratio is allowed for, or the batch's would move as its halls' shares do.
-fn Basis.batch_curve(self, cells: [Cell], factor: F64, end: Size) -> Curve {
+// Each placement's own ratio is allowed for, or the batch's would move as its halls' shares do.
+fn Basis.batch_curve(self, placements: [Placement], factor: F64, end: Size) -> Curve {
   var curve = Curve { belief: batch_belief }
   var ratio = 1.0
-  var tracks = List.filled(cells.size, Track {})
+  var tracks = List.filled(placements.size, Track {})
   for band in 0..end {
     var failures = 0, expected = 0.0
     for at, edit track in tracks {
-      record = @record(cells[at], band)
-      track.rate = @ages.rate_in(cells[at], band, track.rate)
-      track.expected = track.rate * factor * @by_hall[cells[at].hall] * F64(record.days)
+      record = @record(placements[at], band)
+      track.rate = @ages.rate_in(placements[at], band, track.rate)
+      track.expected = track.rate * factor * @by_hall[placements[at].hall] * F64(record.days)
       failures += record.failures
       expected += track.expected * track.ratio
     }
@@ -92,7 +94,7 @@ fn Basis.batch_curve(self, cells: [Cell], factor: F64, end: Size) -> Curve {
     ratio = (F64(failures) + batch_belief * ratio) / (expected + batch_belief)
     (curve.expected[band], curve.ratio[band]) = (expected, ratio)
     for at, edit track in tracks {
-      track.ratio = (F64(@record(cells[at], band).failures) + batch_belief * track.ratio)
+      track.ratio = (F64(@record(placements[at], band).failures) + batch_belief * track.ratio)
         / (track.expected * ratio + batch_belief)
     }
   }
@@ -100,19 +102,28 @@ fn Basis.batch_curve(self, cells: [Cell], factor: F64, end: Size) -> Curve {
   curve
 }
 
-// `rates` has the cell's daily rates, with its batch's curve, and `ahead` the failures that they
-// bring next quarter.
-fn Basis.cell_curve(self, cell: Cell, rates: ByBand, ahead: F64, end: Size) -> Curve {
-  others = 1.0 - 1.0 / evidence.drives_on_record(cell, @first_band)
-  share = F64(cell.running) / F64(@running[cell.hall])
+// `rates` has the placement's daily rates, with its batch's curve, and `ahead` the failures that
+// they bring next quarter.
+fn Basis.placement_curve(
+  self,
+  placement: Placement,
+  rates: ByBand,
+  ahead: F64,
+  end: Size,
+) -> Curve {
+  others = 1.0 - 1.0 / evidence.drives_on_record(placement, @first_band)
+  share = F64(placement.running) / F64(@running[placement.hall])
   var ratio = 1.0
   var curve = Curve {
     belief: hall_belief * share + belief_in_quarters * ahead,
-    trust: evidence.trust(F64(cell.running) / F64(cell.days_ahead.size), half_trusted_drives),
+    trust: evidence.trust(
+      F64(placement.running) / F64(placement.days_ahead.size),
+      half_trusted_drives,
+    ),
   }
 
   for band in 0..end {
-    record = @record(cell, band)
+    record = @record(placement, band)
     expected = rates[band] * F64(record.days) * others
     ratio = (F64(record.failures) + curve.belief * ratio) / (expected + curve.belief)
     (curve.expected[band], curve.ratio[band]) = (expected, ratio)
@@ -121,25 +132,34 @@ fn Basis.cell_curve(self, cell: Cell, rates: ByBand, ahead: F64, end: Size) -> C
   curve
 }
 
-// Returns the band after the oldest that the cell's running drives will reach next quarter.
-fn end_of(cell: Cell) -> Size { (cell.days_ahead.last()?.band else -1) + 1 }
+// Returns the band after the oldest that the placement's running drives will reach next quarter.
+fn end_of(placement: Placement) -> Size { (placement.days_ahead.last()?.band else -1) + 1 }
 
-// `ahead` has a cell's failures next quarter in each band. `own_variance` leaves out the batch's
-// curve, and `on_batch` has the failures that rest on that curve, at a ratio of 1.
+// `ahead` has a placement's failures next quarter in each band. `own_variance` leaves out the
+// batch's curve, and `on_batch` has the failures that rest on that curve, at a ratio of 1.
 data Projection { ahead: ByBand, own_variance: F64, on_batch: ByBand }
 
-// `factor` and `shared` are the batch's factor and curve. The cell has to have running drives.
-inline fn Basis.project(self, cell: Cell, factor: F64, shared: Curve, end: Size) -> Projection {
-  var rates = @ages.rates_of(cell), like_batch = [0.0; bands.count]
-  for band, edit rate in rates { rate *= factor * @by_hall[cell.hall] * shared.ratio[band] }
-  for Ahead { band, days } in cell.days_ahead { like_batch[band] = rates[band] * F64(days) }
+// `factor` and `shared` are the batch's factor and curve. The placement has to have running drives.
+inline fn Basis.project(
+  self,
+  placement: Placement,
+  factor: F64,
+  shared: Curve,
+  end: Size,
+) -> Projection {
+  var rates = @ages.rates_of(placement), like_batch = [0.0; bands.count]
+  for band, edit rate in rates {
+    rate *= factor * @by_hall[placement.hall] * shared.ratio[band]
+  }
 
-  own = @cell_curve(cell, rates, like_batch.sum(), end)
+  for Ahead { band, days } in placement.days_ahead { like_batch[band] = rates[band] * F64(days) }
+
+  own = @placement_curve(placement, rates, like_batch.sum(), end)
   var ahead = like_batch
   for band, edit failures in ahead { failures *= 1.0 + own.trust * (own.ratio[band] - 1.0) }
 
   // No more can fail than are running, so an excess adds no doubt.
-  within = F64(cell.running) / max(ahead.sum(), F64(cell.running))
+  within = F64(placement.running) / max(ahead.sum(), F64(placement.running))
   var possible = copy like_batch
   for edit failures in possible { failures *= within }
 
@@ -150,26 +170,32 @@ inline fn Basis.project(self, cell: Cell, factor: F64, shared: Curve, end: Size)
   Projection { ahead, own_variance, on_batch }
 }
 
-// A cell's failures next quarter in each band, and the variance that both curves add to their sum.
+// A placement's failures next quarter in each band, and the variance that both curves add to their
+// sum.
 pub data Prospect { ahead: ByBand = [0.0; bands.count], variance: F64 = 0.0 }
 
-// Passes each of the batch's cells to `add`, with its prospect. `factor` is the batch's. Returns
-// the variance for them all, which isn't the sum of theirs, since they share the batch's curve.
-pub fn Basis.forecast(self, batch: Batch, factor: F64, add: fn(Cell, Prospect)) -> F64 {
+// Passes each of the batch's placements to `add`, with its prospect. `factor` is the batch's.
+// Returns the variance for them all, which isn't the sum of theirs, since they share the batch's
+// curve.
+pub fn Basis.forecast(self, batch: Batch, factor: F64, add: fn(Placement, Prospect)) -> F64 {
   var batch_end = 0
-  for cell in batch.cells { batch_end = max(batch_end, end_of(cell)) }
-  shared = @batch_curve(batch.cells, factor, batch_end)
+  for placement in batch.placements { batch_end = max(batch_end, end_of(placement)) }
+  shared = @batch_curve(batch.placements, factor, batch_end)
 
   var all_own_variance = 0.0, all_on_batch = [0.0; bands.count]
-  for cell in batch.cells {
-    if cell.running == 0 {
-      add(cell, Prospect {})
+  for placement in batch.placements {
+    if placement.running == 0 {
+      add(placement, Prospect {})
       continue
     }
 
-    end = end_of(cell)
-    Projection { ahead, own_variance, on_batch } = @project(cell, factor, shared, end)
-    add(cell, Prospect { ahead, variance: own_variance + shared.reliance(on_batch, end).variance })
+    end = end_of(placement)
+    Projection { ahead, own_variance, on_batch } = @project(placement, factor, shared, end)
+    add(placement, Prospect {
+      ahead,
+      variance: own_variance + shared.reliance(on_batch, end).variance,
+    })
+
     all_own_variance += own_variance
     for band in 0..end { all_on_batch[band] += on_batch[band] }
   }

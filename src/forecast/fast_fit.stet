@@ -1,9 +1,9 @@
-// The fast twin of plain_fit.stet. It works on all cores, with one pass over the cells in each
+// The fast twin of plain_fit.stet. It works on all cores, with one pass over the placements in each
 // round. That adds its floats in another order, so the two can differ in their last bits.
 import parallel
 import cpu/simd512
 import ../bands { ByBand }
-import ../totals { Batch, Totals, prefetch_cells }
+import ../totals { Batch, Totals, prefetch_placements }
 import ./ages { AgeCurve }
 import ./curves { Basis }
 import ./demand { Demand, Forecast }
@@ -38,8 +38,8 @@ inline fn factor_for(failures: F64, expected: F64) -> F64 {
 // A batch's factor isn't yet scaled to average 1. Its rows end at `end`.
 data Member { at: Size, end: Size, failures: F64, factor: F64 = 1.0 }
 
-// A run of batches, packed to stay in one core's cache. A cell takes one row of `halls` and `days`,
-// or more if its days don't fit. The last three fields are the sums from the latest pass.
+// A run of batches, packed to stay in one core's cache. A placement takes one row of `halls` and
+// `days`, or more if its days don't fit. The last three fields are the sums from the latest pass.
 data Part {
   members: List<Member> = [],
   halls: List<u32> = [],
@@ -56,24 +56,24 @@ fn Part.of(batches: [Batch], hall_count: Size, first_band: Size) -> Part {
     weighted_days: List.filled(hall_count, zeros),
   }
 
-  cell_count = batches.sum(batch => batch.cells.size)
-  part.halls.reserve_exact(cell_count)
-  part.days.reserve_exact(cell_count)
+  placement_count = batches.sum(batch => batch.placements.size)
+  part.halls.reserve_exact(placement_count)
+  part.days.reserve_exact(placement_count)
 
   // With batches of one size together, the loops over their rows are easy to predict.
   var order = List.filled_by(batches.size, at => at)
-  order.sort_by_int(at => batches[at].cells.size)
+  order.sort_by_int(at => batches[at].placements.size)
   for place, at in order {
-    if order.get(place + 2) is some(later) { prefetch_cells(batches, later) }
+    if order.get(place + 2) is some(later) { prefetch_placements(batches, later) }
     var failures = 0
-    for cell in batches[at].cells {
+    for placement in batches[at].placements {
       var rest = [0; bands.count]
-      for band, tally in cell.by_band {
+      for band, tally in placement.by_band {
         if band < first_band { continue }
         rest[band] = tally.days
         failures += tally.failures
-        part.failures[cell.hall][band] += F64(tally.failures)
-        part.weighted_days[cell.hall][band] += F64(tally.days)
+        part.failures[placement.hall][band] += F64(tally.failures)
+        part.weighted_days[placement.hall][band] += F64(tally.days)
       }
 
       loop {
@@ -83,7 +83,7 @@ fn Part.of(batches: [Batch], hall_count: Size, first_band: Size) -> Part {
           rest[band] -= Int(row[band])
         }
 
-        part.halls.push(u32(cell.hall))
+        part.halls.push(u32(placement.hall))
         part.days.push(row)
         if rest.sum() == 0 { break }
       }
@@ -187,23 +187,27 @@ fn scaled(take row: ByBand, factor: F64) -> ByBand {
 fn Part.forecast(self, batches: [Batch], basis: Basis, scale: F64, first_band: Size) -> Forecast {
   var forecast = Forecast { halls: @failures.map(past => Demand { past }) }
   for place, member in @members {
-    if @members.get(place + 2) is some(later) { prefetch_cells(batches, later.at) }
+    if @members.get(place + 2) is some(later) { prefetch_placements(batches, later.at) }
     var of_batch = 0.0
-    curve_variance = basis.forecast(batches[member.at], member.factor * scale, (cell, prospect) => {
-      edit demand = forecast.halls[cell.hall]
-      demand.running += cell.running
-      add(edit demand.ahead, prospect.ahead)
-      of_cell = min(prospect.ahead.sum(), F64(cell.running))
-      demand.curve_variance += prospect.variance
-      demand.batch_variance += variance(of_cell, member.failures)
-      of_batch += of_cell
+    curve_variance = basis.forecast(
+      batches[member.at],
+      member.factor * scale,
+      (placement, prospect) => {
+        edit demand = forecast.halls[placement.hall]
+        demand.running += placement.running
+        add(edit demand.ahead, prospect.ahead)
+        of_placement = min(prospect.ahead.sum(), F64(placement.running))
+        demand.curve_variance += prospect.variance
+        demand.batch_variance += variance(of_placement, member.failures)
+        of_batch += of_placement
 
-      // `plain_fit.forecast_of` gives the reasons for these two formulas.
-      here = F64(past_failures(cell, first_band))
-      weight = member.failures + F64(prior_failures)
-      demand.linked += here * (weight - here) / weight
-      demand.imported += of_cell * (member.failures - here) / weight
-    })
+        // `plain_fit.forecast_of` gives the reasons for these two formulas.
+        here = F64(past_failures(placement, first_band))
+        weight = member.failures + F64(prior_failures)
+        demand.linked += here * (weight - here) / weight
+        demand.imported += of_placement * (member.failures - here) / weight
+      },
+    )
 
     forecast.curve_variance += curve_variance
     forecast.batch_variance += variance(of_batch, member.failures)

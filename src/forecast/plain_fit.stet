@@ -1,7 +1,7 @@
 // A drive's daily rate is its age band's rate, times a factor for its hall, times a factor for its
 // batch. This is the plain fit of those, which says what's right. fast_fit.stet is its fast twin.
 import ../bands { ByBand }
-import ../totals { Cell, Tallies, Tally, Totals }
+import ../totals { Placement, Tallies, Tally, Totals }
 import ./ages { AgeCurve }
 import ./curves { Basis }
 import ./demand { Demand, Forecast }
@@ -44,10 +44,10 @@ data Model {
   by_batch: List<F64>,
 }
 
-// The failures that a cell's service would bring, before the hall's and batch's factors.
-fn Model.failures_by_age(self, cell: Cell) -> F64 {
+// The failures that a placement's service would bring, before the hall's and batch's factors.
+fn Model.failures_by_age(self, placement: Placement) -> F64 {
   var failures = 0.0
-  for band, tally in counted(cell.by_band, @first_band) {
+  for band, tally in counted(placement.by_band, @first_band) {
     failures += @by_age[band] * F64(tally.days)
   }
 
@@ -58,9 +58,9 @@ fn Model.failures_by_age(self, cell: Cell) -> F64 {
 fn Model.weighted_days(self, totals: Totals) -> ByBand {
   var days = [0.0; bands.count]
   for at, batch in totals.batches {
-    for cell in batch.cells {
-      for band, tally in counted(cell.by_band, @first_band) {
-        days[band] += @by_batch[at] * @by_hall[cell.hall] * F64(tally.days)
+    for placement in batch.placements {
+      for band, tally in counted(placement.by_band, @first_band) {
+        days[band] += @by_batch[at] * @by_hall[placement.hall] * F64(tally.days)
       }
     }
   }
@@ -94,10 +94,10 @@ fn Model.fit_ages(edit self, totals: Totals) {
 fn Model.fit_halls(edit self, totals: Totals) -> Bool {
   var records = List.filled(totals.halls.size, Record {})
   for at, batch in totals.batches {
-    for cell in batch.cells {
-      edit record = records[cell.hall]
-      record.observed += past_failures(cell, @first_band)
-      record.expected += @by_batch[at] * @failures_by_age(cell)
+    for placement in batch.placements {
+      edit record = records[placement.hall]
+      record.observed += past_failures(placement, @first_band)
+      record.expected += @by_batch[at] * @failures_by_age(placement)
     }
   }
 
@@ -114,10 +114,10 @@ fn Model.fit_halls(edit self, totals: Totals) -> Bool {
 fn Model.fit_batches(edit self, totals: Totals) {
   var records = List.filled(totals.batches.size, Record {})
   for at, batch in totals.batches {
-    for cell in batch.cells {
+    for placement in batch.placements {
       edit record = records[at]
-      record.observed += past_failures(cell, @first_band)
-      record.expected += @by_hall[cell.hall] * @failures_by_age(cell)
+      record.observed += past_failures(placement, @first_band)
+      record.expected += @by_hall[placement.hall] * @failures_by_age(placement)
     }
   }
 
@@ -157,23 +157,23 @@ pub fn forecast_of(totals: Totals, first_band: Size) -> Forecast {
   }
 
   for at, batch in totals.batches {
-    past = F64(batch.cells.sum(cell => past_failures(cell, first_band)))
+    past = F64(batch.placements.sum(placement => past_failures(placement, first_band)))
     var of_batch = 0.0
-    curve_variance = basis.forecast(batch, model.by_batch[at], (cell, prospect) => {
-      edit demand = forecast.halls[cell.hall]
-      demand.running += cell.running
-      for band, tally in counted(cell.by_band, first_band) {
+    curve_variance = basis.forecast(batch, model.by_batch[at], (placement, prospect) => {
+      edit demand = forecast.halls[placement.hall]
+      demand.running += placement.running
+      for band, tally in counted(placement.by_band, first_band) {
         demand.past[band] += F64(tally.failures)
       }
 
       for band, failures in prospect.ahead { demand.ahead[band] += failures }
-      of_cell = min(prospect.ahead.sum(), F64(cell.running))
+      of_placement = min(prospect.ahead.sum(), F64(placement.running))
       demand.curve_variance += prospect.variance
-      demand.batch_variance += variance(of_cell, past)
-      of_batch += of_cell
+      demand.batch_variance += variance(of_placement, past)
+      of_batch += of_placement
 
       // The batch's factor rests on `weight` failures, of which this hall had `here`.
-      here = F64(past_failures(cell, first_band))
+      here = F64(past_failures(placement, first_band))
       weight = past + F64(prior_failures)
 
       // The batch sets this hall beside others by the ratio of its failures here to the rest. A
@@ -181,7 +181,7 @@ pub fn forecast_of(totals: Totals, first_band: Size) -> Forecast {
       demand.linked += here * (weight - here) / weight
 
       // The forecast is imported as far as the factor rests on failures in other halls.
-      demand.imported += of_cell * (past - here) / weight
+      demand.imported += of_placement * (past - here) / weight
     })
 
     forecast.curve_variance += curve_variance

@@ -19,10 +19,10 @@ test "next quarter's days are split between the bands that a drive passes throug
       retired: 1,
     },
   ])
-  cell = totals.batches[0].cells[0]
-  age = cell.total().days / 3
+  placement = totals.batches[0].placements[0]
+  age = placement.total().days / 3
   for at, band in bands.Band.all {
-    expect cell.days_ahead.sum(one => if one.band == at { one.days } else { 0 })
+    expect placement.days_ahead.sum(one => if one.band == at { one.days } else { 0 })
       == List.filled_by(91, day => age + day).count(next => band.holds(next))
   }
 }

@@ -10,8 +10,8 @@ pub const fitting_rounds = 30
 pub const settled_move = 0.1
 
 // A fleet gets as many more rounds as fit in some hundredths of a second. In the fast fit, a hall
-// costs as much as about 50 cells.
+// costs as much as about 50 placements.
 pub fn most_rounds(totals: Totals) -> Int {
-  cost = totals.batches.sum(batch => batch.cells.size) + 50 * totals.halls.size
+  cost = totals.batches.sum(batch => batch.placements.size) + 50 * totals.halls.size
   (10_000_000 / cost).clamp(fitting_rounds, 1000)
 }
