@@ -2,7 +2,7 @@
 part calendar
 
 import masks
-import time { Date, DayNumber }
+import time { Date }
 import cpu/simd
 import cpu/simd512
 import ./cells { Column, Offset, Offsets, block_rows, rows_where }

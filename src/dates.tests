@@ -1,3 +1,4 @@
+import time { DayNumber }
 import ./columns { each_column }
 import ./service { Dates }
 
